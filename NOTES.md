@@ -1,0 +1,29 @@
+# Notes
+
+## Open questions
+- **May anyone join as a member?** The brief doesn't say. Today anyone with an email address can, and can then read every released class. If classes are for paying members, set `anyone_may_join` to false in share/joining.stet.
+- **May a lead teacher release their own class?** Today they may, since a studio may have just one.
+- **Should a run of poses be done all on one side and then all on the other?** Today each pose is done on the right and then on the left, before the next begins.
+
+## Rules that always hold
+Every version:
+1. It adds up exactly to its advertised time of 20, 40 or 60 minutes.
+2. It ends with the final rest.
+3. It gives the right and the left side the same time.
+4. It never has a pose unless every pose that prepares for it comes earlier.
+5. It keeps the teacher's order and every essential pose, and holds each pose between its shortest and longest time.
+
+Releases:
+
+6. Members see only released versions, and never a draft, a cut or a review note.
+7. A release never changes. A teacher's later edits reach members only in a new release.
+8. Only a lead teacher can release a class, or withdraw it.
+9. What's released is the class that was sent for review, just as the lead teacher saw it.
+
+Who may do what:
+
+10. A visitor can only join or sign in. A member reads and practices released classes.
+11. A teacher also writes classes. Only its teacher and the lead teachers can see or change a draft.
+12. A lead teacher also reviews classes, and gives out roles.
+
+## Other rules
