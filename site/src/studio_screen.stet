@@ -1,0 +1,70 @@
+// The classes that a teacher is working on. A lead teacher sees everyone's.
+import fields
+import icons { Icon }
+import extra/data_table
+import widgets/relative_time { RelativeTime }
+import ../../src/classes { ListedClass }
+import ./details_form { NewClassDialog }
+import ./layout { Shell }
+
+view StudioScreen() at "/studio" in Shell {
+  live listed = await Server.classes.list()
+  var is_adding = false
+
+  <title>"Studio"</title>
+  <header>
+    <hgroup>
+      <h1>"Studio"</h1>
+      <p>"Plan the hour once, and the shorter versions follow from it."</p>
+    </hgroup>
+    <button class="primary" on.click={@is_adding = true}>
+      <Icon name={icons.plus}/>"New class"
+    </button>
+  </header>
+  if @listed.is_empty() {
+    <div class="empty">
+      <h2>"No classes yet"</h2>
+      <p>"Start one, and list its poses in the order that you teach them."</p>
+    </div>
+  } else {
+    <ClassTable listed={@listed}/>
+  }
+  if @is_adding { <NewClassDialog on.close={@is_adding = false}/> }
+}
+
+data Row { id: Text, title: Text, teacher: Text, changed_at: Moment }
+
+Row is fields.Fields
+
+fn Row.new(class: ListedClass) -> Row {
+  Row {
+    id: class.id,
+    title: class.details.title,
+    teacher: class.teacher,
+    changed_at: class.changed_at,
+  }
+}
+
+view ClassTable(listed: List<ListedClass>) {
+  live columns = [
+    data_table.column("title", "Class", cell_class: "wrap"),
+    data_table.column("teacher", "Teacher"),
+    data_table.column("changed_at", "Changed"),
+  ]
+  live rows = listed.map(class => Row(class))
+  live table = data_table.table(@rows, row => row.id, @columns)
+
+  <div class="stack">
+    <div class="row"><data_table.Search table={@table}/></div>
+    <data_table.Table table={@table} label="Classes">
+      view cell(row, field) {
+        match field {
+          "title" => <a class="row-link" href="/studio/{row.id}">{row.title}</a>
+          "changed_at" => <RelativeTime at={row.changed_at} is_past={true}/>
+          else => "{@table.cell_text(row, field)}"
+        }
+      }
+    </data_table.Table>
+    if @table.page_count > 1 { <data_table.Footer table={@table}/> }
+  </div>
+}
