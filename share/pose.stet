@@ -1,0 +1,48 @@
+// The parts of a class, as its teacher describes them.
+import ./details { Remark, Title }
+import ./hold { Hold }
+
+// From the least important to the most. An essential pose is never dropped.
+pub table Priority | label: Str {
+  low              | "Low"
+  medium           | "Medium"
+  high             | "High"
+  essential        | "Essential"
+}
+
+pub data Range { shortest: Hold, longest: Hold }
+  where shortest.seconds <= longest.seconds, "The longest time can't be less than the shortest."
+
+pub fn Range.of(shortest: Int, longest: Int) -> Range {
+  Range { shortest: Hold { seconds: shortest }, longest: Hold { seconds: longest } }
+}
+
+pub fn Range.allows(self, seconds: Int) -> Bool { @shortest.seconds <= seconds <= @longest.seconds }
+
+// If a pose has sides, its times are for each side.
+pub data Pose {
+  name: Title,
+  cue: Remark = "",
+  has_sides: Bool = false,
+  time: Range,
+  priority: Priority = :medium,
+  prepared_by: List<Text> = [],  // the ids of earlier poses, all of which it needs
+}
+
+// How long the pose takes in all, if each side is held for `seconds`.
+pub fn Pose.total(self, seconds: Int) -> Int { if @has_sides { 2 * seconds } else { seconds } }
+
+pub fn Pose.shortest_total(self) -> Int { @total(@time.shortest.seconds) }
+pub fn Pose.longest_total(self) -> Int { @total(@time.longest.seconds) }
+
+// A pose at its place in a class. The same pose can come twice, so it's known by an id.
+pub data Slot { key id: Text, pose: Pose }
+
+// The final rest isn't among a class's poses, so nothing can move it or drop it.
+pub data Rest { name: Title, cue: Remark = "", time: Range }
+
+pub const usual_rest = Rest {
+  name: "Savasana",
+  cue: "Lie back, let the breath go its own way, and be still.",
+  time: Range.of(180, 480),
+}

@@ -1,0 +1,92 @@
+// A full class: its poses in order, and then the final rest.
+import ./pose { Pose, Rest, Slot, usual_rest }
+
+// That's a new pose every 30 seconds for an hour.
+pub const max_poses = 120
+
+pub data Sequence { slots: List<Slot> = [], rest: Rest = usual_rest }
+  where slots.size <= max_poses, is_in_order(slots)
+
+// Each pose has an id of its own, and comes after all the poses that prepare for it.
+pub fn is_in_order(slots: [Slot]) -> Bool {
+  var earlier = Set<Text>()
+  for slot in slots {
+    if earlier.has(slot.id) or not slot.pose.prepared_by.all(id => earlier.has(id)) { return false }
+    earlier.add(slot.id)
+  }
+
+  true
+}
+
+pub fn Sequence.position(self, id: Str) -> Size? { @slots.find_where(slot => slot.id == id) }
+
+// Why a change to a sequence can't be made.
+pub type Refusal =
+  | full
+  | gone
+  | preparation_gone(pose: Text)
+  | too_early(pose: Text, preparation: Text)
+  | still_needed(preparation: Text, pose: Text)
+
+pub fn Refusal.message(self) -> Text {
+  match self {
+    :full => "A class can have up to {max_poses} poses."
+    :gone => "That pose has been removed from the class."
+    :preparation_gone(pose) => "A pose that you chose to prepare for {pose} has been removed."
+    :too_early(pose, preparation) =>
+      "{pose} has to come after {preparation}, which prepares for it."
+    :still_needed(preparation, pose) =>
+      "{preparation} prepares for {pose}. Change or remove {pose} first."
+  }
+}
+
+pub fn Sequence.pose(self, id: Str) -> Pose { @slots[@position(id) else fail Refusal.gone].pose }
+
+// Puts a new pose just before the one with the id `before`, or else last.
+pub fn Sequence.adding(self, slot: Slot, before: Str?) -> Sequence {
+  var slots = copy @slots
+  slots.insert(place_before(slots, before), slot)
+  @with_slots(slots)
+}
+
+pub fn Sequence.replacing(self, id: Str, pose: Pose) -> Sequence {
+  var slots = copy @slots
+  slots[@position(id) else fail Refusal.gone].pose = pose
+  @with_slots(slots)
+}
+
+pub fn Sequence.moving(self, id: Str, before: Str?) -> Sequence {
+  if before == id { return self }
+  var slots = copy @slots
+  slot = slots.remove(@position(id) else fail Refusal.gone)
+  slots.insert(place_before(slots, before), slot)
+  @with_slots(slots)
+}
+
+// A preparation can't be removed, since the pose that needs it would then be taught without one.
+pub fn Sequence.removing(self, id: Str) -> Sequence {
+  if @slots.first_where(slot => slot.pose.prepared_by.has(id)) is some(needy) {
+    fail Refusal.still_needed(@pose(id).name, needy.pose.name)
+  }
+
+  @with_slots(@slots.filter(slot => slot.id != id))
+}
+
+fn place_before(slots: [Slot], before: Str?) -> Size {
+  id = before else return slots.size
+  slots.find_where(slot => slot.id == id) else fail Refusal.gone
+}
+
+fn Sequence.with_slots(self, take slots: List<Slot>) -> Sequence {
+  if slots.size > max_poses { fail Refusal.full }
+  for at, slot in slots {
+    for id in slot.pose.prepared_by {
+      found = slots.find_where(it => it.id == id) else fail Refusal.preparation_gone(slot.pose.name)
+      if found >= at {
+        fail Refusal.too_early(slot.pose.name, slots[found].pose.name)
+      }
+    }
+  }
+
+  Sequence { slots, rest: @rest }
+}
