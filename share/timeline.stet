@@ -1,0 +1,107 @@
+// The timed sequence that a member reads. The brief's four promises are claimed here, about the
+// very steps that are sent.
+import ./version { Timed, Version }
+
+pub type Part = whole | right | left | rest
+
+// The final rest's `pose_id` is empty.
+pub data Step {
+  pose_id: Text,
+  name: Text,
+  cue: Text,
+  prepared_by: List<Text>,
+  part: Part,
+  seconds: Int,
+}
+
+pub fn steps(version: Version) -> List<Step> {
+  // It adds up exactly to the advertised time.
+  claim result.sum(step => step.seconds) == version.length.minutes * 60
+
+  // It ends with the final rest, which is no shorter than the teacher allowed.
+  claim result.last() is some(last)
+    and last.part is :rest
+    and last.seconds >= version.rest.time.shortest.seconds
+
+  // A right side is followed by the left, for the same time, and no left side comes alone.
+  claim every at in 0..result.size { is_balanced_at(result, at) }
+
+  // No step comes without the poses that prepare for it.
+  claim every at in 0..result.size { is_prepared_at(result, at) }
+
+  // Every pose is there, with the preparation and the sides that its teacher gave it.
+  claim every timed in version.poses {
+    any step in result { begins(step, timed) }
+  }
+
+  var found = List<Step>()
+  for done, timed in version.poses {
+    invariant found.sum(step => step.seconds) == version.poses[..done].sum(it => it.total())
+    invariant every i in 0..done { any at in 0..found.size { begins(found[at], version.poses[i]) } }
+    invariant every at in 0..found.size { is_prepared_at(found, at) }
+
+    prove every id in timed.pose.prepared_by { any i in 0..done { version.poses[i].id == id } }
+    prove every id in timed.pose.prepared_by { any at in 0..found.size { found[at].pose_id == id } }
+
+    if timed.pose.has_sides {
+      found.push(step_of(timed, :right))
+      found.push(step_of(timed, :left))
+    } else {
+      found.push(step_of(timed, :whole))
+    }
+  }
+
+  found.push(rest_step(version))
+  found
+}
+
+fn step_of(timed: Timed, part: Part) -> Step {
+  pose = timed.pose
+  Step {
+    pose_id: timed.id,
+    name: pose.name,
+    cue: pose.cue,
+    prepared_by: pose.prepared_by,
+    part,
+    seconds: timed.seconds,
+  }
+}
+
+fn rest_step(version: Version) -> Step {
+  rest = version.rest
+  Step {
+    pose_id: "",
+    name: rest.name,
+    cue: rest.cue,
+    prepared_by: [],
+    part: :rest,
+    seconds: version.rest_seconds,
+  }
+}
+
+// How far into the class the step at this position begins.
+pub fn start_of(steps: [Step], at: Size) -> Int { steps[..at].sum(step => step.seconds) }
+
+spec fn is_balanced_at(steps: [Step], at: Int) -> Bool {
+  step = steps.get(at) else return false
+  match step.part {
+    :right => steps.get(at + 1) == Step { ..step, part: :left }
+    :left => steps.get(at - 1) == Step { ..step, part: :right }
+    :whole | :rest => true
+  }
+}
+
+spec fn is_prepared_at(steps: [Step], at: Int) -> Bool {
+  step = steps.get(at) else return false
+  every id in step.prepared_by {
+    any earlier in 0..at { steps[earlier].pose_id == id }
+  }
+}
+
+spec fn begins(step: Step, timed: Timed) -> Bool {
+  step.pose_id == timed.id
+    and step.name == timed.pose.name
+    and step.seconds == timed.seconds
+    and step.prepared_by == timed.pose.prepared_by
+    and (if timed.pose.has_sides { step.part is :right } else { step.part is :whole })
+}
