@@ -1,0 +1,10 @@
+// Derives a version of a class: it drops what it must, and then shares out the time.
+import ../share/sequence { Sequence }
+import ../share/version { Length, Version }
+import ./dropping { Misfit }
+import ./timing
+
+pub fn fit(sequence: Sequence, length: Length) -> Version fails Misfit {
+  dropped = Set.of(dropping.choose(sequence, length.seconds()).map(slot => slot.id))
+  timing.fill(sequence.slots.filter(slot => not dropped.has(slot.id)), sequence.rest, length)
+}

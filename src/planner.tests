@@ -1,0 +1,160 @@
+import ../share/hold { clock }
+import ../share/pose { Pose, Priority, Range, Rest, Slot }
+
+// The times are in minutes, and the pose's name is its id.
+pub fn pose(
+  name: Text,
+  shortest: Int,
+  longest: Int,
+  priority: Priority = :medium,
+  has_sides: Bool = false,
+  needs: List<Text> = [],
+) -> Slot {
+  time = Range.of(shortest * 60, longest * 60)
+  Slot { id: name, pose: Pose { name, time, priority, has_sides, prepared_by: needs } }
+}
+
+// The final rest is just 5 minutes, which leaves 15 for the poses of a short version.
+pub fn class(slots: List<Slot>) -> Sequence {
+  Sequence { slots, rest: Rest { name: "Rest", time: Range.of(300, 300) } }
+}
+
+fn in_twenty(slots: List<Slot>) -> Text {
+  fit(class(slots), :short).poses.map(timed => "{timed.id} {clock(timed.seconds)}").join(", ")
+}
+
+test "poses are shortened before any is dropped, and the less important give up more" {
+  expect in_twenty([pose("A", 5, 10, :low), pose("B", 5, 10, :essential)]) == "A 6:00, B 9:00"
+  expect in_twenty([pose("A", 5, 10, :low), pose("B", 10, 15, :essential)]) == "A 5:00, B 10:00"
+}
+
+test "a pose with sides counts twice" {
+  expect in_twenty([pose("A", 1, 9, has_sides: true), pose("B", 4, 4)]) == "A 5:30, B 4:00"
+}
+
+test "the least important pose is dropped, wherever it comes" {
+  expect in_twenty([pose("A", 6, 9, :low), pose("B", 6, 6, :high), pose("C", 6, 9)])
+    == "B 6:00, C 9:00"
+}
+
+test "among equals, the pose that saves most is dropped, and then the later one" {
+  expect in_twenty([pose("A", 7, 7), pose("B", 6, 9), pose("C", 6, 6)]) == "B 9:00, C 6:00"
+  expect in_twenty([pose("A", 6, 9), pose("B", 6, 6), pose("C", 6, 9)]) == "A 9:00, B 6:00"
+}
+
+test "a preparation of low priority stays for as long as the pose that needs it" {
+  slots = [
+    pose("A", 3, 3, :low),
+    pose("B", 3, 3, :low, needs: ["A"]),
+    pose("C", 6, 9),
+    pose("D", 6, 9, :high, needs: ["B"]),
+  ]
+  expect in_twenty(slots) == "A 3:00, B 3:00, D 9:00"
+}
+
+test "a pose is spared if the class would be too short without it" {
+  expect in_twenty([pose("A", 1, 1, :low), pose("B", 10, 10), pose("C", 14, 14, :high)])
+    == "A 1:00, C 14:00"
+}
+
+test "a class that can't fit says why" {
+  expect in_twenty([]) fails :too_short(300)
+  expect in_twenty([pose("A", 1, 7, has_sides: true)]) fails :too_short(1140)
+  expect in_twenty([
+    pose("A", 8, 9, :low),
+    pose("B", 8, 9, :essential, needs: ["A"]),
+  ]) fails :too_long(1260)
+  expect in_twenty([pose("A", 10, 10), pose("B", 10, 10)]) fails :inexact
+}
+
+test "an odd 5 seconds never go to just one side" {
+  sided = pose("A", 1, 9, :essential, has_sides: true)
+  fixed = Slot { id: "B", pose: Pose { name: "B", time: Range.of(65, 65), priority: :essential } }
+  expect in_twenty([sided, fixed]) fails :inexact
+
+  loose = Slot { id: "B", pose: Pose { name: "B", time: Range.of(60, 65), priority: :essential } }
+  expect in_twenty([sided, loose]) == "A 7:00, B 1:00"
+}
+
+test "the largest class is planned, and one that can never add up is given up on" {
+  tight = List.filled_by(120, i => Slot {
+    id: "{i}",
+    pose: Pose { name: "Flow", time: Range.of(35, 35) },
+  })
+
+  expect fit(class(tight), :short) fails :inexact
+  expect fit(class(tight), :medium).poses.size == 60
+}
+
+// ## Against a slow model, which tries every choice of poses
+
+data Sketch { shortest: u8, slack: u8, priority: Priority, has_sides: Bool, needs: u8 }
+
+// A third of the poses have a fixed time, since that's when a choice is hardest to find.
+fn sketched(sketches: [Sketch]) -> Sequence {
+  class(List.filled_by(min(sketches.size, 8), i => {
+    sketch = sketches[i]
+    shortest = 5 + Int(sketch.shortest) * 37 % 90 * 5
+    longest = shortest + if sketch.slack % 3 == 0 { 0 } else { Int(sketch.slack) * 53 % 120 * 5 }
+    prepared_by: List<Text> = if sketch.needs % 10 < i { ["{sketch.needs % 10}"] } else { [] }
+    pose = Pose {
+      name: "{i}",
+      time: Range.of(shortest, longest),
+      priority: sketch.priority,
+      has_sides: sketch.has_sides,
+      prepared_by,
+    }
+
+    Slot { id: "{i}", pose }
+  }))
+}
+
+// Whether these poses can last exactly `seconds`, found by listing every total that they can make.
+fn can_last(slots: [Slot], seconds: Int) -> Bool {
+  var totals = Set.of([300])
+  for slot in slots {
+    (time, sides) = (slot.pose.time, if slot.pose.has_sides { 2 } else { 1 })
+    var next = Set<Int>()
+    for total in totals {
+      for hold in time.shortest.seconds..=time.longest.seconds by 5 {
+        if total + hold * sides <= seconds { next.add(total + hold * sides) }
+      }
+    }
+
+    totals = next
+  }
+
+  totals.has(seconds)
+}
+
+// Whether some version exists that keeps every pose of priority `least` or above.
+fn has_version(slots: [Slot], least: Priority, seconds: Int) -> Bool {
+  for choice in 0..1 << slots.size {
+    kept = slots.filter(slot => (choice >> (slot.id.to_int() else never)) & 1 == 1)
+    is_kept = Set.of(kept.map(slot => slot.id))
+    keeps_important =
+      slots.all(slot => Int(slot.pose.priority) < Int(least) or is_kept.has(slot.id))
+    is_prepared = kept.all(slot => slot.pose.prepared_by.all(id => is_kept.has(id)))
+    if keeps_important and is_prepared and can_last(kept, seconds) { return true }
+  }
+
+  false
+}
+
+test "a version is found whenever there is one, and drops nothing more important than it must" (
+  sketches: [Sketch; 6],
+  count: u8,
+) {
+  sequence = sketched(sketches[..6 - Int(count) % 3])
+  version = fit(sequence, :short) catch _ {
+    expect not has_version(sequence.slots, :essential, 1200)
+    return
+  }
+
+  expect version.length is :short and version.is_cut_from(sequence)
+  for slot in sequence.slots {
+    if version.seconds_of(slot.id) is none {
+      expect not has_version(sequence.slots, slot.pose.priority, 1200)
+    }
+  }
+}
