@@ -34,7 +34,7 @@ pub fn choose(sequence: Sequence, seconds: Int) -> List<Slot> fails Misfit {
 // The least important pose goes first. Among equals it's the one that saves most time, and then the
 // later one. A preparation waits until all that it prepares for have gone, so the essential poses
 // and their preparations are never listed.
-fn drop_order(slots: [Slot]) -> List<Slot> {
+pub fn drop_order(slots: [Slot]) -> List<Slot> {
   var left = slots.reversed(), order = List<Slot>()
   loop {
     needed = Set.of(left.flat_map(slot => slot.pose.prepared_by))

@@ -2,7 +2,7 @@ import ../share/hold { clock }
 import ../share/pose { Pose, Priority, Range, Rest, Slot }
 
 // The times are in minutes, and the pose's name is its id.
-pub fn pose(
+pub fn slot_of(
   name: Text,
   shortest: Int,
   longest: Int,
@@ -24,51 +24,52 @@ fn in_twenty(slots: List<Slot>) -> Text {
 }
 
 test "poses are shortened before any is dropped, and the less important give up more" {
-  expect in_twenty([pose("A", 5, 10, :low), pose("B", 5, 10, :essential)]) == "A 6:00, B 9:00"
-  expect in_twenty([pose("A", 5, 10, :low), pose("B", 10, 15, :essential)]) == "A 5:00, B 10:00"
+  expect in_twenty([slot_of("A", 5, 10, :low), slot_of("B", 5, 10, :essential)]) == "A 6:00, B 9:00"
+  expect in_twenty([slot_of("A", 5, 10, :low), slot_of("B", 10, 15, :essential)])
+    == "A 5:00, B 10:00"
 }
 
 test "a pose with sides counts twice" {
-  expect in_twenty([pose("A", 1, 9, has_sides: true), pose("B", 4, 4)]) == "A 5:30, B 4:00"
+  expect in_twenty([slot_of("A", 1, 9, has_sides: true), slot_of("B", 4, 4)]) == "A 5:30, B 4:00"
 }
 
 test "the least important pose is dropped, wherever it comes" {
-  expect in_twenty([pose("A", 6, 9, :low), pose("B", 6, 6, :high), pose("C", 6, 9)])
+  expect in_twenty([slot_of("A", 6, 9, :low), slot_of("B", 6, 6, :high), slot_of("C", 6, 9)])
     == "B 6:00, C 9:00"
 }
 
 test "among equals, the pose that saves most is dropped, and then the later one" {
-  expect in_twenty([pose("A", 7, 7), pose("B", 6, 9), pose("C", 6, 6)]) == "B 9:00, C 6:00"
-  expect in_twenty([pose("A", 6, 9), pose("B", 6, 6), pose("C", 6, 9)]) == "A 9:00, B 6:00"
+  expect in_twenty([slot_of("A", 7, 7), slot_of("B", 6, 9), slot_of("C", 6, 6)]) == "B 9:00, C 6:00"
+  expect in_twenty([slot_of("A", 6, 9), slot_of("B", 6, 6), slot_of("C", 6, 9)]) == "A 9:00, B 6:00"
 }
 
 test "a preparation of low priority stays for as long as the pose that needs it" {
   slots = [
-    pose("A", 3, 3, :low),
-    pose("B", 3, 3, :low, needs: ["A"]),
-    pose("C", 6, 9),
-    pose("D", 6, 9, :high, needs: ["B"]),
+    slot_of("A", 3, 3, :low),
+    slot_of("B", 3, 3, :low, needs: ["A"]),
+    slot_of("C", 6, 9),
+    slot_of("D", 6, 9, :high, needs: ["B"]),
   ]
   expect in_twenty(slots) == "A 3:00, B 3:00, D 9:00"
 }
 
 test "a pose is spared if the class would be too short without it" {
-  expect in_twenty([pose("A", 1, 1, :low), pose("B", 10, 10), pose("C", 14, 14, :high)])
+  expect in_twenty([slot_of("A", 1, 1, :low), slot_of("B", 10, 10), slot_of("C", 14, 14, :high)])
     == "A 1:00, C 14:00"
 }
 
 test "a class that can't fit says why" {
   expect in_twenty([]) fails :too_short(300)
-  expect in_twenty([pose("A", 1, 7, has_sides: true)]) fails :too_short(1140)
+  expect in_twenty([slot_of("A", 1, 7, has_sides: true)]) fails :too_short(1140)
   expect in_twenty([
-    pose("A", 8, 9, :low),
-    pose("B", 8, 9, :essential, needs: ["A"]),
+    slot_of("A", 8, 9, :low),
+    slot_of("B", 8, 9, :essential, needs: ["A"]),
   ]) fails :too_long(1260)
-  expect in_twenty([pose("A", 10, 10), pose("B", 10, 10)]) fails :inexact
+  expect in_twenty([slot_of("A", 10, 10), slot_of("B", 10, 10)]) fails :inexact
 }
 
 test "an odd 5 seconds never go to just one side" {
-  sided = pose("A", 1, 9, :essential, has_sides: true)
+  sided = slot_of("A", 1, 9, :essential, has_sides: true)
   fixed = Slot { id: "B", pose: Pose { name: "B", time: Range.of(65, 65), priority: :essential } }
   expect in_twenty([sided, fixed]) fails :inexact
 

@@ -1,0 +1,122 @@
+// Says in a teacher's words what the planner did to a class, and why.
+import ../share/hold { clock }
+import ../share/pose { Priority, Range, Slot }
+import ../share/sequence { Sequence }
+import ../share/version { Length, Version }
+import ./dropping { Misfit }
+import ./planner
+import ./reach { Reach }
+
+// A pose is `:spared` if it stays though a more important one was dropped.
+pub type Change = dropped | spared | shortened
+
+pub data Note { change: Change, name: Text, reason: Text }
+
+// A class at one length. If it doesn't fit there's no version, and `problem` says what to do.
+pub data Plan {
+  key length: Length,
+  version: Version? = none,
+  notes: List<Note> = [],
+  problem: Text = "",
+}
+
+pub fn plans(sequence: Sequence) -> List<Plan> { Length.all.map(length => plan(sequence, length)) }
+
+fn plan(sequence: Sequence, length: Length) -> Plan {
+  version = planner.fit(sequence, length) catch misfit {
+    return Plan { length, problem: advice(misfit, length.seconds()) }
+  }
+
+  dropped = dropping.drop_order(sequence.slots).filter(slot => version.seconds_of(slot.id) is none)
+  notes = drop_notes(sequence, dropped, length)
+    + spared_notes(version, dropped)
+    + shortening_notes(version)
+  Plan { length, version, notes }
+}
+
+fn advice(misfit: Misfit, seconds: Int) -> Text {
+  match misfit {
+    :too_short(longest) => "At its longest the class lasts {clock(longest)}, which is {clock(seconds - longest)} too short. Add poses, or allow longer times."
+    :too_long(shortest) => "The essential poses, their preparation and the final rest need at least {clock(shortest)}, which is {clock(shortest - seconds)} too long. Allow shorter times, or make fewer poses essential."
+    :inexact => "No choice of poses was found that adds up to exactly {clock(seconds)} with equal sides. Widen the times of a few poses, or of the final rest."
+  }
+}
+
+// Follows the drops in the order that they were made, with how far over the class was before each.
+fn drop_notes(sequence: Sequence, dropped: [Slot], length: Length) -> List<Note> {
+  var over = Reach(sequence.slots, sequence.rest).least - length.seconds(), notes = List<Note>()
+  for slot in dropped {
+    saved = slot.pose.shortest_total()
+    need = if over > 0 {
+      "Even with every pose at its shortest the class was {clock(over)} over, and this saves {clock(saved)}."
+    } else {
+      "With it, the class couldn't add up to exactly {clock(length.seconds())} with equal sides."
+    }
+
+    needy = dropped.filter(it => it.pose.prepared_by.has(slot.id)).map(it => it.pose.name)
+    freed = if needy.is_empty() { "" } else { ", and no longer needed for {needy.join(" or ")}" }
+    notes.push(Note {
+      change: :dropped,
+      name: slot.pose.name,
+      reason: "{rank(slot.pose.priority)}{freed}. {need}",
+    })
+
+    over -= saved
+  }
+
+  notes
+}
+
+fn spared_notes(version: Version, dropped: [Slot]) -> List<Note> {
+  highest_dropped = dropped.map(slot => Int(slot.pose.priority)).max() else return []
+  kept = version.poses.map(timed => Slot { id: timed.id, pose: timed.pose })
+  spared = kept.filter(slot => Int(slot.pose.priority) < highest_dropped)
+  spared.map(slot => Note {
+    change: :spared,
+    name: slot.pose.name,
+    reason: "{rank(slot.pose.priority)}, but {why_spared(slot, kept, version)}.",
+  })
+}
+
+fn why_spared(slot: Slot, kept: [Slot], version: Version) -> Text {
+  needy = kept.filter(it => it.pose.prepared_by.has(slot.id)).map(it => it.pose.name)
+  if not needy.is_empty() { return "it prepares for {needy.join(" and ")}" }
+
+  seconds = version.length.seconds()
+  if Reach(kept, version.rest).without(slot.pose).has(seconds) { return "there's room for it now" }
+  "without it the other poses couldn't fill exactly {clock(seconds)}"
+}
+
+fn shortening_notes(version: Version) -> List<Note> {
+  var notes = version.poses.filter_map(timed => {
+    pose = timed.pose
+    shortening(pose.name, rank(pose.priority), pose.time, timed.seconds, pose.has_sides)
+  })
+
+  rest = version.rest
+  if shortening(rest.name, "The final rest", rest.time, version.rest_seconds, false) is some(note) {
+    notes.push(note)
+  }
+
+  notes
+}
+
+fn shortening(name: Str, rank: Str, time: Range, seconds: Int, has_sides: Bool) -> Note? {
+  (shortest, longest) = (time.shortest.seconds, time.longest.seconds)
+  if seconds == longest { return none }
+
+  side = if has_sides { " a side" } else { "" }
+  amount = if seconds == shortest {
+    "all"
+  } else {
+    "{clock(longest - seconds)} of the {clock(longest - shortest)}"
+  }
+
+  reason =
+    "From {time.longest} to {clock(seconds)}{side}. {rank}, giving up {amount} that it can spare."
+  Note { change: :shortened, name, reason }
+}
+
+fn rank(priority: Priority) -> Text {
+  if priority is :essential { "Essential" } else { "{priority.label} priority" }
+}

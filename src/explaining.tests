@@ -1,0 +1,60 @@
+import ../share/pose { Pose }
+import ./planner { class, slot_of }
+
+fn explained(slots: List<Slot>) -> List<Text> {
+  plan(class(slots), :short).notes.map(note => "{note.change.name} {note.name}: {note.reason}")
+}
+
+test "each drop says how far over the class was, and each shortening what was given up" {
+  slots = [
+    slot_of("Lunge", 1, 2, :low, has_sides: true),
+    slot_of("Bridge", 3, 3, :low),
+    slot_of("Squat", 4, 4, :low),
+    slot_of("Crow", 2, 2, needs: ["Squat"]),
+    slot_of("Wheel", 8, 8, :high, needs: ["Bridge"]),
+    slot_of("Twist", 1, 5, :essential, has_sides: true),
+  ]
+  expect explained(slots) == [
+    "dropped Lunge: Low priority. Even with every pose at its shortest the class was 6:00 over, and this saves 2:00.",
+    "dropped Crow: Medium priority. Even with every pose at its shortest the class was 4:00 over, and this saves 2:00.",
+    "dropped Squat: Low priority, and no longer needed for Crow. Even with every pose at its shortest the class was 2:00 over, and this saves 4:00.",
+    "spared Bridge: Low priority, but it prepares for Wheel.",
+    "shortened Twist: From 5:00 to 2:00 a side. Essential, giving up 3:00 of the 4:00 that it can spare.",
+  ]
+}
+
+test "a pose that outlasts a more important one says why" {
+  needed = [slot_of("A", 1, 1, :low), slot_of("B", 10, 10), slot_of("C", 14, 14, :high)]
+  expect explained(needed)[1]
+    == "spared A: Low priority, but without it the other poses couldn't fill exactly 20:00."
+
+  freed = [
+    slot_of("A", 1, 1, :low),
+    slot_of("B", 10, 10, needs: ["A"]),
+    slot_of("C", 14, 15, :high),
+  ]
+  expect explained(freed)[1..] == [
+    "spared A: Low priority, but there's room for it now.",
+    "shortened C: From 15:00 to 14:00. High priority, giving up all that it can spare.",
+  ]
+}
+
+test "a pose that's dropped to keep the sides equal says so" {
+  odd = Slot { id: "B", pose: Pose { name: "B", time: Range.of(65, 65) } }
+  expect explained([slot_of("A", 1, 9, :essential, has_sides: true), odd])[0]
+    == "dropped B: Medium priority. With it, the class couldn't add up to exactly 20:00 with equal sides."
+}
+
+test "a shorter final rest is explained, and nothing is if nothing was cut" {
+  expect explained([slot_of("A", 5, 15)]).is_empty()
+  notes = plan(Sequence { slots: [slot_of("A", 15, 15)] }, :short).notes
+  expect notes.map(note => note.reason)
+    == ["From 8:00 to 5:00. The final rest, giving up 3:00 of the 5:00 that it can spare."]
+}
+
+test "a length that doesn't fit says by how much" {
+  problems = plans(class([slot_of("A", 18, 50, :essential)])).map(it => it.problem)
+  expect problems[0].contains("need at least 23:00, which is 3:00 too long")
+  expect problems[1] == ""
+  expect problems[2].contains("lasts 55:00, which is 5:00 too short")
+}
