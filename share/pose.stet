@@ -27,10 +27,12 @@ pub data Pose {
   time: Range,
   priority: Priority = :medium,
   prepared_by: List<Text> = [],  // the ids of earlier poses, all of which it needs
-}
+} where Set.of(prepared_by).size == prepared_by.size, "Choose each preparation just once."
 
 // How long the pose takes in all, if each side is held for `seconds`.
-pub fn Pose.total(self, seconds: Int) -> Int { if @has_sides { 2 * seconds } else { seconds } }
+pub fn Pose.total(self, seconds: Int) -> Int {
+  if @has_sides { 2 * seconds } else { seconds }
+}
 
 pub fn Pose.shortest_total(self) -> Int { @total(@time.shortest.seconds) }
 pub fn Pose.longest_total(self) -> Int { @total(@time.longest.seconds) }

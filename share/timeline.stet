@@ -37,11 +37,19 @@ pub fn steps(version: Version) -> List<Step> {
   var found = List<Step>()
   for done, timed in version.poses {
     invariant found.sum(step => step.seconds) == version.poses[..done].sum(it => it.total())
-    invariant every i in 0..done { any at in 0..found.size { begins(found[at], version.poses[i]) } }
+    invariant every i in 0..done {
+      any at in 0..found.size { begins(found[at], version.poses[i]) }
+    }
+
     invariant every at in 0..found.size { is_prepared_at(found, at) }
 
-    prove every id in timed.pose.prepared_by { any i in 0..done { version.poses[i].id == id } }
-    prove every id in timed.pose.prepared_by { any at in 0..found.size { found[at].pose_id == id } }
+    prove every id in timed.pose.prepared_by {
+      any i in 0..done { version.poses[i].id == id }
+    }
+
+    prove every id in timed.pose.prepared_by {
+      any at in 0..found.size { found[at].pose_id == id }
+    }
 
     if timed.pose.has_sides {
       found.push(step_of(timed, :right))

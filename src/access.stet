@@ -1,7 +1,7 @@
 // Who may do what. Queries and mutations get their rows from these functions, and don't test the
 // user themselves.
 import calls
-import server/backend { User }
+import server/backend { Tx, User }
 import server/private_rows { Private }
 import ./roles { Role }
 import ./state { Draft, State }
@@ -38,4 +38,17 @@ pub fn classes(db: State, user: User) -> List<Class> {
   }
 
   found
+}
+
+pub fn class_to_read(db: State, user: User, id: Str) -> Class { class(db, user.id, user.role, id) }
+pub fn class_to_change(db: State, tx: Tx, id: Str) -> Class { class(db, tx.user_id, tx.role, id) }
+
+// Another teacher's class gets the same answer as one that isn't there.
+fn class(db: State, user_id: Str, rank: Int, id: Str) -> Class {
+  check_teacher(rank)
+  if db.drafts.get(id) is some(stored) and open(stored, user_id, rank) is some(draft) {
+    return Class { id, teacher_id: stored.owner, draft }
+  }
+
+  fail calls.not_found("That class has been deleted, or isn't one of yours.")
 }

@@ -1,9 +1,11 @@
 import server/access_test { Customer }
-import server/scenarios { anonymous }
+import server/scenarios { TestClient, anonymous }
 import server/two_worlds
 import ./account { joined, signed_in }
 import ./main { play }
 import ./people { invited }
+import ./planner { slot_of }
+import ./poses { hip_class, rename, slots_of }
 
 // This fails if a teacher can see or change another's class, or anyone can use what their role
 // doesn't allow. It finds each export by itself.
@@ -40,6 +42,7 @@ fn set_up_users(name: Str) -> Customer {
   (member, signed_out, lead) = (joined("pupil-{name}"), joined("old-{name}"), signed_in("admin"))
   expect signed_out.post("/_calls/sign_out", "").status() == 204
   ((teacher, _), (leaver, leaver_id)) = (invited(name, :teacher), invited("left-{name}", :lead))
+  plan_class(teacher, name)
   Customer {
     people: [teacher, copy member],
     staff: [copy lead],
@@ -47,4 +50,14 @@ fn set_up_users(name: Str) -> Customer {
     refused: [(signed_out, "/_calls/account/me"), (member, not_for_members)],
     leavers: [(leaver, lead.new_call(Server.people.set_disabled(leaver_id, true)))],
   }
+}
+
+// The test can't make up these calls, whose arguments have to agree with what's saved.
+fn plan_class(teacher: TestClient, name: Str) {
+  id = hip_class(teacher, "Hips by {name}")
+  slots = slots_of(teacher, id)
+  rename(teacher, id, slots[0], "Flow by {name}")
+  teacher.send(
+    Server.poses.add(id, none, slot_of("Bind", 1, 2, needs: [slots[0].id, slots[1].id]).pose)
+  )
 }

@@ -1,9 +1,12 @@
-// Teachers' classes: listing them, and starting one.
+// Teachers' classes: listing, starting, describing, copying and deleting them.
+import calls { Edit, Seen }
 import server/backend { Tx, User }
 import server/private_rows { Private }
-import ../share/details { Details }
-import ./access
+import ../share/details { Details, Title }
+import ../share/sequence { Sequence }
+import ./access { Class }
 import ./account
+import ./explaining { Plan }
 import ./state { Draft, State }
 
 pub data ListedClass { key id: Text, details: Details, teacher: Text, changed_at: Moment }
@@ -19,10 +22,65 @@ export query list(user: User, db: State) -> List<ListedClass> {
   })
 }
 
+// The class as someone saw it when they decided what to do with it.
+pub data Stamp { id: Text, revision: Int }
+
+pub fn Stamp.new(class: Class) -> Stamp { Stamp { id: class.id, revision: class.draft.revision } }
+
+pub data OpenClass {
+  stamp: Stamp,
+  details: Details,
+  teacher: Text,
+  sequence: Sequence,
+  plans: List<Plan>,
+}
+
+export query one(user: User, db: State, id: Text) -> OpenClass {
+  class = access.class_to_read(db, user, id)
+  OpenClass {
+    stamp: Stamp(class),
+    details: class.draft.details,
+    teacher: account.name_of(db, class.teacher_id),
+    sequence: class.draft.sequence,
+    plans: explaining.plans(class.draft.sequence),
+  }
+}
+
 // Returns the new class's id.
 export mutation create(edit db: State, edit tx: Tx, details: Details) -> Text {
+  add(edit db, edit tx, details, Sequence {})
+}
+
+// The copy belongs to whoever makes it. Returns its id.
+export mutation duplicate(edit db: State, edit tx: Tx, id: Text) -> Text {
+  draft = access.class_to_change(db, tx, id).draft
+  title = Title.of("{draft.details.title} (copy)") else draft.details.title
+  add(edit db, edit tx, Details { ..draft.details, title }, draft.sequence)
+}
+
+export mutation describe(edit db: State, edit tx: Tx, id: Text, details: Edit<Details>) -> Details {
+  class = access.class_to_change(db, tx, id)
+  edited = details.over(class.draft.details)
+  save_edit(edit db, tx, class, Draft { ..class.draft, details: edited })
+  edited
+}
+
+export mutation delete(edit db: State, edit tx: Tx, seen: Seen<Stamp>) {
+  class = access.class_to_change(db, tx, seen.value.id)
+  seen.check_unchanged(Stamp(class))
+  db.drafts.remove(class.id)
+}
+
+fn add(edit db: State, edit tx: Tx, details: Details, sequence: Sequence) -> Text {
   access.check_teacher(tx.role)
   id = tx.new_id()
-  db.drafts.insert(id, Private(tx.user_id, Draft { details, changed_at: tx.now }))
+  db.drafts.insert(id, Private(tx.user_id, Draft { details, sequence, changed_at: tx.now }))
   id
+}
+
+// Saving a form as it was isn't a change.
+pub fn save_edit(edit db: State, tx: Tx, class: Class, edited: Draft) {
+  if edited == class.draft { return }
+  draft = Draft { ..edited, revision: class.draft.revision + 1, changed_at: tx.now }
+  db.drafts.put(class.id, Private(class.teacher_id, draft))
 }

@@ -3,6 +3,7 @@ import server/scenarios
 import ./account { joined, signed_in }
 import ./main { play }
 import ./people { invited }
+import ./poses { hip_class, rename, slots_of }
 
 test "a teacher's list has their own classes, and a lead teacher's has everyone's"
     with scenarios, test_tabs {
@@ -26,5 +27,41 @@ test "a member can't plan a class" with scenarios, test_tabs {
     expect mia.open_tab("/studio").is_visible("Only teachers can plan classes.")
     expect mia.send(Server.classes.create(Details { title: "Yin" })) fails e
       and e.kind is :forbidden
+  })
+}
+
+test "another teacher can't open, copy, change or delete a class" with scenarios {
+  play(() => {
+    ((ann, _), (bo, _)) = (invited("ann", :teacher), invited("bo", :teacher))
+    id = hip_class(ann)
+    class = ann.send(Server.classes.one(id))
+    expect bo.send(Server.classes.one(id)) fails e and e.kind is :not_found
+    expect bo.send(Server.classes.duplicate(id)) fails e and e.kind is :not_found
+    expect rename(bo, id, class.sequence.slots[0], "Mine") fails e and e.kind is :not_found
+    expect bo.send(Server.classes.delete(Seen.of(class.stamp))) fails e and e.kind is :not_found
+  })
+}
+
+test "a teacher who is made a member loses their classes" with scenarios {
+  play(() => {
+    (ann, ann_id) = invited("ann", :teacher)
+    id = hip_class(ann)
+    signed_in("admin").send(Server.people.set_role(ann_id, :member))
+    expect ann.send(Server.classes.one(id)) fails e and e.kind is :forbidden
+  })
+}
+
+test "a copy goes its own way, and a class that has changed isn't deleted unseen" with scenarios {
+  play(() => {
+    (ann, _) = invited("ann", :teacher)
+    id = hip_class(ann)
+    (copy_id, stamp) =
+      (ann.send(Server.classes.duplicate(id)), ann.send(Server.classes.one(id)).stamp)
+    rename(ann, id, slots_of(ann, id)[0], "Dance")
+    expect slots_of(ann, copy_id)[0].pose.name == "Flow"
+    expect ann.send(Server.classes.delete(Seen.of(stamp))) fails e and e.code == "changed_elsewhere"
+
+    ann.send(Server.classes.delete(Seen.of(ann.send(Server.classes.one(id)).stamp)))
+    expect ann.send(Server.classes.list()).map(it => it.details.title) == ["Hips (copy)"]
   })
 }

@@ -39,7 +39,8 @@ pub fn drop_order(slots: [Slot]) -> List<Slot> {
   loop {
     needed = Set.of(left.flat_map(slot => slot.pose.prepared_by))
     free = left.filter(slot => slot.pose.priority is not :essential and not needed.has(slot.id))
-    next = free.min_by(slot => (Int(slot.pose.priority), -slot.pose.shortest_total())) else return order
+    next =
+      free.min_by(slot => (Int(slot.pose.priority), -slot.pose.shortest_total())) else return order
     left.retain(slot => slot.id != next.id)
     order.push(next)
   }

@@ -5,13 +5,19 @@ import server/private_rows { Private }
 import server/saved_state
 import server/store
 import ../share/details { Details }
+import ../share/sequence { Sequence }
 import ./roles { Role }
 
 pub type UserName = Text
   where not it.is_blank() and it.char_count() <= 100, "Enter a name of up to 100 characters."
 
-// A teacher's working copy of a class.
-pub data Draft { details: Details, changed_at: Moment }
+// A teacher's working copy of a class. `revision` goes up with each change.
+pub data Draft {
+  details: Details,
+  sequence: Sequence = Sequence {},
+  revision: Int = 1,
+  changed_at: Moment,
+}
 
 pub type State {
   // By user id. Show these to others, and not email addresses.

@@ -8,7 +8,12 @@ import ./reach { Reach }
 pub fn fill(slots: [Slot], rest: Rest, length: Length) -> Version {
   require Reach(slots, rest).has(length.seconds())
 
-  var shares = slots.map(slot => Share { time: slot.pose.time, has_sides: slot.pose.has_sides, priority: slot.pose.priority })
+  var shares = slots.map(slot => Share {
+    time: slot.pose.time,
+    has_sides: slot.pose.has_sides,
+    priority: slot.pose.priority,
+  })
+
   shares.push(Share { time: rest.time, has_sides: false, priority: :essential })
 
   var reach = Reach(slots, rest)
@@ -18,14 +23,22 @@ pub fn fill(slots: [Slot], rest: Rest, length: Length) -> Version {
     reach = reach.lengthening(shares[next].has_sides)
   }
 
-  poses = List.filled_by(slots.size, i => Timed { id: slots[i].id, pose: slots[i].pose, seconds: shares[i].seconds() })
+  poses = List.filled_by(slots.size, i => Timed {
+    id: slots[i].id,
+    pose: slots[i].pose,
+    seconds: shares[i].seconds(),
+  })
+
   Version { length, poses, rest, rest_seconds: shares[slots.size].seconds() }
 }
 
 fn next_to_lengthen(shares: [Share], reach: Reach, seconds: Int) -> Size? {
   var best: Size? = none
   for at, share in shares {
-    if share.extra == share.slack() or not reach.lengthening(share.has_sides).has(seconds) { continue }
+    if share.extra == share.slack() or not reach.lengthening(share.has_sides).has(seconds) {
+      continue
+    }
+
     if best is not some(other) or share.is_behind(shares[other]) { best = at }
   }
 

@@ -1,0 +1,104 @@
+import tasks
+import server/scenarios { TestClient, kill, start }
+import ../share/details { Details }
+import ../share/pose { Range }
+import ./account { signed_in }
+import ./main { play }
+import ./people { invited }
+import ./planner { slot_of }
+
+with scenarios
+
+pub fn slots_of(teacher: TestClient, id: Str) -> List<Slot> {
+  teacher.send(Server.classes.one(id)).sequence.slots
+}
+
+// Makes a class whose three versions are easy to work out by hand, and returns its id.
+// - In 20 minutes it's Lunge 2:00 a side, Pigeon 5:00 a side and a rest of 6:00.
+// - In 40 it also has Flow for 20:00, and in 60 everything is at its longest.
+pub fn hip_class(teacher: TestClient, title: details.Title = "Hips") -> Text {
+  id = teacher.send(Server.classes.create(Details { title }))
+  teacher.send(Server.poses.add(id, none, slot_of("Flow", 20, 25).pose))
+  teacher.send(Server.poses.add(id, none, slot_of("Lunge", 2, 3, :low, has_sides: true).pose))
+  needs: List<Text> = [slots_of(teacher, id)[1].id]
+  teacher.send(
+    Server.poses.add(id, none, slot_of("Pigeon", 5, 7, :high, has_sides: true, needs: needs).pose)
+  )
+  teacher.send(Server.poses.add(id, none, slot_of("Twist", 4, 7, :low).pose))
+
+  rest = teacher.send(Server.classes.one(id)).sequence.rest
+  _ = teacher.send(Server.poses.update_rest(id, Edit.of(rest, Rest {
+    ..rest,
+    time: Range.of(360, 480),
+  })))
+
+  id
+}
+
+pub fn rename(teacher: TestClient, id: Str, slot: Slot, name: details.Title) {
+  _ = teacher.send(Server.poses.update(id, slot.id, Edit.of(slot.pose, Pose { ..slot.pose, name })))
+}
+
+fn names(teacher: TestClient, id: Str) -> Text {
+  slots_of(teacher, id).map(it => it.pose.name).join(" ")
+}
+
+test "the server won't move or remove a preparation from under the pose that needs it" {
+  play(() => {
+    (ann, _) = invited("ann", :teacher)
+    id = hip_class(ann)
+    lunge = slots_of(ann, id)[1]
+    expect ann.send(Server.poses.move(id, lunge.id, none)) fails e
+      and e.message == "Pigeon has to come after Lunge, which prepares for it."
+    expect ann.send(Server.poses.remove(id, Seen.of(lunge))) fails e
+      and e.message == "Lunge prepares for Pigeon. Change or remove Pigeon first."
+    expect names(ann, id) == "Flow Lunge Pigeon Twist"
+  })
+}
+
+test "a screen that's behind can't overwrite or remove a pose that has changed" {
+  play(() => {
+    ((ann, _), lead) = (invited("ann", :teacher), signed_in("admin"))
+    id = hip_class(ann)
+    (flow, twist) = (slots_of(ann, id)[0], slots_of(ann, id)[3])
+    rename(lead, id, twist, "Fold")
+    expect rename(ann, id, twist, "Boat") fails e and e.code == "changed_elsewhere"
+    expect ann.send(Server.poses.remove(id, Seen.of(twist))) fails e
+      and e.code == "changed_elsewhere"
+
+    rename(ann, id, flow, "Dance")
+    expect names(ann, id) == "Dance Lunge Pigeon Fold"
+  })
+}
+
+test "if one person removes a pose as another makes it a preparation, just one succeeds" {
+  play(() => {
+    ((ann, _), lead) = (invited("ann", :teacher), signed_in("admin"))
+    id = hip_class(ann)
+    twist = slots_of(ann, id)[3]
+    simulate(only: [], () => {
+      replies = tasks.map_index(2, i => if i == 0 {
+        ann.post_call(Server.poses.remove(id, Seen.of(twist)))
+      } else {
+        lead.post_call(Server.poses.add(id, none, slot_of("Bind", 1, 2, needs: [twist.id]).pose))
+      })
+
+      expect replies.count(reply => reply.status() == 200) == 1
+      expect names(ann, id) is "Flow Lunge Pigeon" | "Flow Lunge Pigeon Twist Bind"
+    })
+  })
+}
+
+test "a pose is added once, even if it's sent again after the server is killed" {
+  play(() => {
+    (ann, _) = invited("ann", :teacher)
+    id = hip_class(ann)
+    same_call = ann.with_header("idempotency-key", "k1")
+    adding = Server.poses.add(id, slots_of(ann, id)[0].id, slot_of("Cat", 1, 2).pose)
+    same_call.send(adding)
+    kill()
+    start([])
+    same_call.send(adding)
+    expect names(ann, id) == "Cat Flow Lunge Pigeon Twist"
+  })
+}
