@@ -1,5 +1,6 @@
 // The parts of a class, as its teacher describes them.
 import ./details { Remark, Title }
+import ./figure { Figure }
 import ./hold { Hold }
 
 // From the least important to the most. An essential pose is never dropped.
@@ -23,6 +24,7 @@ pub fn Range.allows(self, seconds: Int) -> Bool { @shortest.seconds <= seconds <
 pub data Pose {
   name: Title,
   cue: Remark = "",
+  figure: Figure = :seated,
   has_sides: Bool = false,
   time: Range,
   priority: Priority = :medium,

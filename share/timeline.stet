@@ -1,5 +1,6 @@
 // The timed sequence that a member reads. The brief's four promises are claimed here, about the
 // very steps that are sent.
+import ./figure { Figure }
 import ./version { Timed, Version }
 
 pub type Part = whole | right | left | rest
@@ -9,6 +10,7 @@ pub data Step {
   pose_id: Text,
   name: Text,
   cue: Text,
+  figure: Figure,
   prepared_by: List<Text>,
   part: Part,
   seconds: Int,
@@ -69,6 +71,7 @@ fn step_of(timed: Timed, part: Part) -> Step {
     pose_id: timed.id,
     name: pose.name,
     cue: pose.cue,
+    figure: pose.figure,
     prepared_by: pose.prepared_by,
     part,
     seconds: timed.seconds,
@@ -81,6 +84,7 @@ fn rest_step(version: Version) -> Step {
     pose_id: "",
     name: rest.name,
     cue: rest.cue,
+    figure: :lying,
     prepared_by: [],
     part: :rest,
     seconds: version.rest_seconds,
