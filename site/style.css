@@ -14,6 +14,8 @@ h1 { font-size: 2rem; font-weight: 500; overflow-wrap: anywhere }
 .brand { font-family: var(--font-heading); font-size: 1.25rem }
 .account-link { display: flex; align-items: center; gap: 0.5rem; color: inherit; text-decoration: none }
 .short-form { max-width: 26rem }
+.drawing { flex: none; width: 2.75rem; height: 2.75rem; color: var(--primary-text) }
+.drawing.mirrored { transform: scaleX(-1) }
 
 /* A main column, and a narrower one that goes below it on a small screen. */
 .beside { display: grid; grid-template-columns: minmax(0, 1fr); gap: 2rem; align-items: start }

@@ -57,6 +57,7 @@ fn plan_class(teacher: TestClient, name: Str) {
   id = hip_class(teacher, "Hips by {name}")
   slots = slots_of(teacher, id)
   rename(teacher, id, slots[0], "Flow by {name}")
+  teacher.send(Server.poses.move(id, slots[3].id, slots[2].id))
   teacher.send(
     Server.poses.add(id, none, slot_of("Bind", 1, 2, needs: [slots[0].id, slots[1].id]).pose)
   )

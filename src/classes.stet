@@ -71,7 +71,7 @@ export mutation delete(edit db: State, edit tx: Tx, seen: Seen<Stamp>) {
   db.drafts.remove(class.id)
 }
 
-fn add(edit db: State, edit tx: Tx, details: Details, sequence: Sequence) -> Text {
+pub fn add(edit db: State, edit tx: Tx, details: Details, sequence: Sequence) -> Text {
   access.check_teacher(tx.role)
   id = tx.new_id()
   db.drafts.insert(id, Private(tx.user_id, Draft { details, sequence, changed_at: tx.now }))

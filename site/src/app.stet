@@ -5,6 +5,7 @@ import site
 import ./layout { Layout }
 import ./account_screen
 import ./studio_screen
+import ./class_screen
 import ./library_screen
 import ./people_screen
 import ./reset_screens

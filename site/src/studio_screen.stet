@@ -4,6 +4,7 @@ import icons { Icon }
 import extra/data_table
 import widgets/relative_time { RelativeTime }
 import ../../src/classes { ListedClass }
+import ../../src/samples
 import ./details_form { NewClassDialog }
 import ./layout { Shell }
 
@@ -25,6 +26,7 @@ view StudioScreen() at "/studio" in Shell {
     <div class="empty">
       <h2>"No classes yet"</h2>
       <p>"Start one, and list its poses in the order that you teach them."</p>
+      <button on.click={await Server.samples.load()}>"Add three sample classes"</button>
     </div>
   } else {
     <ClassTable listed={@listed}/>

@@ -1,0 +1,18 @@
+.poses { display: grid; grid-template-columns: minmax(0, 1fr); gap: 0.5rem }
+.pose { display: flex; flex: 1; align-items: center; gap: 0.75rem; min-width: 0 }
+.about { flex: 1; min-width: 0; overflow-wrap: anywhere }
+.about p { display: flex; flex-wrap: wrap; align-items: center; gap: 0 0.5rem }
+.about b { font-weight: 550 }
+.about small { color: var(--muted-foreground) }
+.given { font-variant-numeric: tabular-nums; font-weight: 550; white-space: nowrap }
+
+.dropped b { color: var(--muted-foreground); text-decoration: line-through }
+.dropped :global(.drawing) { opacity: 0.35 }
+.dropped .given { color: var(--clay); font-size: 0.85rem; font-weight: 400 }
+.rest { padding: 0.5rem 0.75rem; border-radius: var(--radius); background: var(--wash) }
+
+.priority { padding: 0 0.45rem; border: 1px solid transparent; border-radius: 1rem; font-size: 0.72rem; white-space: nowrap }
+.priority-low { border: 1px dashed var(--input); color: var(--muted-foreground) }
+.priority-medium { background: var(--muted); color: var(--muted-foreground) }
+.priority-high { background: color-mix(in oklab, var(--primary) 22%, var(--card)) }
+.priority-essential { background: var(--primary); color: var(--primary-foreground) }
