@@ -51,6 +51,8 @@ type Search { seconds: Int, dropped: List<Slot> = [], spared: List<Slot> = [], t
 // Drops the candidates in turn until the class fits, and returns whether it does. That's usually
 // all, but if it leaves too little to fill the time, this goes back and spares some.
 fn Search.drop_among(edit self, candidates: [Slot], reach: Reach) -> Bool {
+  claim terminates
+
   if reach.has(@seconds) { return true }
 
   most_saved = candidates.sum(slot => slot.pose.shortest_total())

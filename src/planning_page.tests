@@ -1,9 +1,10 @@
 // Scenes of the screen on which a teacher writes a class.
-import test_tabs { css }
+import test_tabs { BrowserTab, css, wait }
 import server/scenarios
+import ./account { signed_in }
 import ./main { play }
 import ./people { invited }
-import ./poses { hip_class }
+import ./poses { hip_class, rename, slots_of }
 
 with scenarios, test_tabs
 
@@ -38,5 +39,118 @@ test "a teacher with no classes can add the samples" {
     tab = invited("ann", :teacher).0.open_tab("/studio")
     tab.click("Add three sample classes")
     expect tab.texts(css(".row-link")) == ["Morning flow", "The way to Wheel", "Evening hips"]
+  })
+}
+
+fn names(tab: BrowserTab) -> Text { tab.texts(css(".about .name")).join(", ") }
+
+test "a teacher builds a class from a suggested pose and one of their own" {
+  play(() => {
+    tab = invited("ann", :teacher).0.open_tab("/studio")
+    tab.click("New class")
+    tab.type("Name", "Hips")
+    tab.click("Create")
+    expect tab.has_text(css(".problem"), "lasts 8:00, which is 12:00 too short")
+
+    tab.click("Add a pose")
+    tab.type("Name", "lun")
+    tab.click(css("[role=option]", text: "Low lunge"))
+    expect tab.value("Longest, each side") == "2:00"
+    tab.click("Add")
+
+    tab.click("Add a pose")
+    tab.type("Name", "Frog")
+    tab.type("Shortest", "90s")
+    tab.type("Longest", "8m")
+    tab.click("High")
+    tab.type("Prepared by", "low")
+    tab.click(css("[role=option]", text: "1. Low lunge"))
+    tab.click("Add")
+    expect names(tab) == "Low lunge, Frog, Savasana"
+    expect tab.texts(css(".priority")) == ["Medium", "High"]
+    expect tab.is_visible("1:30–8:00 · after Low lunge")
+    expect tab.texts(css(".given")) == ["2 × 2:00", "8:00", "8:00"]
+  })
+}
+
+test "a mistake in a pose's times is explained, and what was typed stays" {
+  play(() => {
+    (ann, _) = invited("ann", :teacher)
+    tab = ann.open_tab("/studio/{hip_class(ann)}")
+    tab.click("Edit Twist")
+    tab.type("Shortest", "30")
+    tab.click("Save")
+    expect tab.has_text(css("dialog"), "a time such as 1:30")
+    tab.type("Shortest", "9:00")
+    tab.click("Save")
+    expect tab.has_text(css("dialog"), "The longest time can't be less than the shortest.")
+    tab.type("Longest", "9:00")
+    tab.type("Name", " ")
+    tab.click("Save")
+    expect tab.has_text(css("dialog"), "Give it a name")
+    tab.type("Name", "Long twist")
+    tab.click("Save")
+    expect tab.texts(css(".about small"))[3] == "9:00" and tab.is_visible("Long twist")
+  })
+}
+
+test "poses are inserted, moved and removed, but never past their preparation" {
+  play(() => {
+    (ann, _) = invited("ann", :teacher)
+    tab = ann.open_tab("/studio/{hip_class(ann)}")
+    move_up(tab, "Twist")
+    expect names(tab) == "Flow, Lunge, Twist, Pigeon, Savasana"
+    move_up(tab, "Pigeon")
+    move_up(tab, "Pigeon")
+    expect tab.is_visible("Pigeon has to come after Lunge, which prepares for it.")
+
+    tab.click("More for Flow")
+    tab.click("Remove")
+    tab.click("Remove it")
+    tab.click("More for Lunge")
+    tab.click("Add a pose before")
+    tab.type("Name", "tree")
+    tab.click(css("[role=option]", text: "Tree"))
+    tab.click("Add")
+    expect names(tab) == "Tree, Lunge, Pigeon, Twist, Savasana"
+  })
+}
+
+fn move_up(tab: BrowserTab, name: Str) {
+  tab.press_in("Move {name}", "space")
+  tab.press("up")
+  tab.press("space")
+}
+
+test "the final rest's times can be changed, even over a bad line" {
+  play(() => {
+    (ann, _) = invited("ann", :teacher)
+    tab = ann.open_tab("/studio/{hip_class(ann)}")
+    tab.click("Edit the final rest")
+    tab.type("Shortest", "7:00")
+    tab.set_network(each(:lost_request(1), :lost_reply(1)))
+    tab.click("Save")
+    wait(45s)
+
+    // Pigeon and its preparation no longer fit in 20 minutes, so Twist comes back to fill them.
+    expect tab.is_visible("7:00–8:00")
+    expect tab.texts(css(".given")) == ["Dropped", "2 × 2:45", "Dropped", "6:30", "8:00"]
+  })
+}
+
+test "an edit doesn't overwrite someone else's until the teacher says so" {
+  play(() => {
+    (ann, _) = invited("ann", :teacher)
+    id = hip_class(ann)
+    tab = ann.open_tab("/studio/{id}")
+    tab.click("Edit Twist")
+    tab.type("Name", "Bind")
+    rename(signed_in("admin"), id, slots_of(ann, id)[3], "Spiral")
+    wait(5s)
+    tab.click("Save")
+    expect slots_of(ann, id)[3].pose.name == "Spiral"
+    tab.click("Keep mine")
+    tab.click("Save")
+    expect slots_of(ann, id)[3].pose.name == "Bind"
   })
 }

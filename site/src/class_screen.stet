@@ -15,7 +15,7 @@ view ClassScreen(id: Text, edit length: Length = :short) at "/studio/{id}" in Sh
     <p>"{@class.details.level.label} · {@class.teacher}"</p>
   </hgroup>
   <div class="beside">
-    <PoseList sequence={@class.sequence} version={@version}/>
+    <PoseList class_id={id} sequence={@class.sequence} version={@version}/>
     <PlanPanel plans={@class.plans} pose_count={@class.sequence.slots.size} length={edit @length}/>
   </div>
 }

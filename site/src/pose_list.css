@@ -2,13 +2,15 @@
 .pose { display: flex; flex: 1; align-items: center; gap: 0.75rem; min-width: 0 }
 .about { flex: 1; min-width: 0; overflow-wrap: anywhere }
 .about p { display: flex; flex-wrap: wrap; align-items: center; gap: 0 0.5rem }
-.about b { font-weight: 550 }
+.name { width: auto; font-weight: 550 }
+.name:hover { text-decoration: underline }
 .about small { color: var(--muted-foreground) }
 .given { font-variant-numeric: tabular-nums; font-weight: 550; white-space: nowrap }
 
-.dropped b { color: var(--muted-foreground); text-decoration: line-through }
+.dropped .name { color: var(--muted-foreground); text-decoration: line-through }
 .dropped :global(.drawing) { opacity: 0.35 }
 .dropped .given { color: var(--clay); font-size: 0.85rem; font-weight: 400 }
+.add { border-style: dashed; box-shadow: none }
 .rest { padding: 0.5rem 0.75rem; border-radius: var(--radius); background: var(--wash) }
 
 .priority { padding: 0 0.45rem; border: 1px solid transparent; border-radius: 1rem; font-size: 0.72rem; white-space: nowrap }

@@ -1,0 +1,6 @@
+.pair { display: grid; grid-template-columns: repeat(2, minmax(0, 1fr)); gap: 1rem; align-items: start }
+.field { display: grid; gap: 0.375rem }
+.picture { display: flex; align-items: end; gap: 0.5rem }
+.picture label { flex: 1; min-width: 0 }
+.suggestion { display: flex; align-items: center; gap: 0.5rem }
+.suggestion :global(.drawing) { width: 1.75rem; height: 1.75rem }

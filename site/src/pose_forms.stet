@@ -1,0 +1,198 @@
+// The dialogs in which a teacher describes a pose, or the final rest.
+import editing { Draft }
+import text_search
+import widgets/combobox
+import widgets/dialog
+import ../../share/common_poses { CommonPose }
+import ../../share/figure { Figure }
+import ../../share/pose { Pose, Priority, Range, Rest, Slot }
+import ../../src/poses
+import ./drawing { Drawing }
+import ./layout { Field }
+
+// `before` is the id of the pose that the new one goes ahead of, and `earlier` are those it
+// follows.
+pub view NewPoseDialog(class_id: Text, before: Text?, earlier: List<Slot>, on.close) {
+  var draft = Draft<Pose>.blank()
+
+  <dialog.AlertDialog aria-label="Add a pose" on.close={on.close()}>
+    <form
+      edits={edit @draft}
+      key={class_id}
+      on.submit={
+        await Server.poses.add(class_id, before, form)
+        form.reset()
+        on.close()
+      }
+    >
+      <h2>"Add a pose"</h2>
+      <PoseFields pose={edit @draft} earlier={earlier}/>
+      <footer>
+        <button type="button" on.click={on.close()}>"Cancel"</button>
+        <button class="primary">"Add"</button>
+      </footer>
+    </form>
+  </dialog.AlertDialog>
+}
+
+pub view PoseDialog(class_id: Text, slot: Slot, earlier: List<Slot>, on.close) {
+  var draft = Draft.of(slot.pose)
+
+  <dialog.AlertDialog aria-label="Edit a pose" on.close={on.close()}>
+    <form
+      edits={edit @draft}
+      key={slot.id}
+      on.submit={
+        await Server.poses.update(class_id, slot.id, form)
+        on.close()
+      }
+    >
+      <h2>"Edit a pose"</h2>
+      <PoseFields pose={edit @draft} earlier={earlier}/>
+      <footer>
+        <button type="button" on.click={on.close()}>"Cancel"</button>
+        <button class="primary">"Save"</button>
+      </footer>
+    </form>
+  </dialog.AlertDialog>
+}
+
+pub view RestDialog(class_id: Text, rest: Rest, on.close) {
+  var draft = Draft.of(rest)
+
+  <dialog.AlertDialog aria-label="Edit the final rest" on.close={on.close()}>
+    <form
+      edits={edit @draft}
+      key={class_id}
+      on.submit={
+        await Server.poses.update_rest(class_id, form)
+        on.close()
+      }
+    >
+      <h2>"Edit the final rest"</h2>
+      <Field label="Name" value={edit @draft.name} required autocomplete="off"/>
+      <RangeFields time={edit @draft.time} has_sides={false}/>
+      <div><label>"Cue" <textarea rows="2" value={edit @draft.cue}></textarea></label></div>
+      <footer>
+        <button type="button" on.click={on.close()}>"Cancel"</button>
+        <button class="primary">"Save"</button>
+      </footer>
+    </form>
+  </dialog.AlertDialog>
+}
+
+view PoseFields(edit pose: Draft<Pose>, earlier: List<Slot>) {
+  <div class="pair">
+    <NameField pose={edit @pose}/>
+    <div class="picture">
+      <label>
+        "Picture"
+        <select value={edit @pose.figure}>
+          for figure in Figure.all key figure {
+            <option value={figure.name}>{figure.label}</option>
+          }
+        </select>
+      </label>
+      if @pose.figure.value() is some(figure) { <Drawing figure={figure}/> }
+    </div>
+  </div>
+  <label>
+    <input type="checkbox" checked={edit @pose.has_sides}/> "Done on the right, then the left"
+  </label>
+  <RangeFields time={edit @pose.time} has_sides={@pose.has_sides.value() == true}/>
+  <fieldset>
+    <legend>"Priority"</legend>
+    <div class="row">
+      for priority in Priority.all key priority {
+        <label>
+          <input type="radio" value={priority.name} checked={edit @pose.priority}/> {priority.label}
+        </label>
+      }
+    </div>
+    <small class="muted">"Low goes first when time is short. Essential is never dropped."</small>
+  </fieldset>
+  if not earlier.is_empty() { <PreparationField pose={edit @pose} earlier={earlier}/> }
+  <div><label>"Cue" <textarea rows="2" value={edit @pose.cue}></textarea></label></div>
+}
+
+// Picking a well-known pose fills in all but its priority and preparation, which depend on the
+// class.
+view NameField(edit pose: Draft<Pose>) {
+  live typed = @pose.name.text()
+  live matches = CommonPose.all.filter(common => text_search.contains(common.title, @typed))
+
+  fn fill_in(common: CommonPose) {
+    usual = common.pose()
+    @pose.name.set(usual.name)
+    @pose.figure.set(usual.figure)
+    @pose.has_sides.set(usual.has_sides)
+    @pose.time.set(usual.time)
+    @pose.cue.set(usual.cue)
+  }
+
+  <div class="field">
+    <label for="pose-name">"Name"</label>
+    <combobox.Combobox
+      id="pose-name"
+      text={@typed}
+      options={@matches}
+      no_options=""
+      form-part={edit @pose.name}
+      autofocus
+      on.input={editing.enter(edit @pose.name, value)}
+      on.pick={fill_in(value)}
+    >
+      view row(common) {
+        <span class="suggestion"><Drawing figure={common.figure}/>{common.title}</span>
+      }
+    </combobox.Combobox>
+  </div>
+}
+
+view RangeFields(edit time: Draft<Range>, has_sides: Bool) {
+  live suffix = if has_sides { ", each side" } else { "" }
+
+  <div class="pair">
+    <Field
+      label="Shortest{@suffix}"
+      value={edit @time.shortest}
+      placeholder="0:45"
+      required
+      autocomplete="off"
+    />
+    <Field
+      label="Longest{@suffix}"
+      value={edit @time.longest}
+      placeholder="2:00"
+      required
+      autocomplete="off"
+    />
+  </div>
+}
+
+view PreparationField(edit pose: Draft<Pose>, earlier: List<Slot>) {
+  var search = ""
+
+  // The same pose can come twice, so each is shown with its place.
+  live options = List.filled_by(earlier.size, at => combobox.Option {
+    value: earlier[at].id,
+    label: "{at + 1}. {earlier[at].pose.name}",
+  })
+
+  live chosen = (@pose.prepared_by.value() else []).map(id => {
+    @options.first_where(option => option.value == id)
+      else combobox.Option { value: id, label: "A pose that's no longer earlier" }
+  })
+
+  <div class="field">
+    <label for="preparation">"Prepared by"</label>
+    <combobox.MultiSelect
+      id="preparation"
+      chosen={@chosen}
+      options={@options.filter(option => text_search.contains(option.label, @search))}
+      on.search={@search = value}
+      on.change={@pose.prepared_by.set(value.map(option => option.value))}
+    />
+    <small class="muted">"No version has this pose without all of these."</small>
+  </div>
+}
