@@ -10,6 +10,7 @@
   --clay: light-dark(#a85a34, #e2a17e);
 }
 
+p { margin: 0 }
 h1 { font-size: 2rem; font-weight: 500; overflow-wrap: anywhere }
 .brand { font-family: var(--font-heading); font-size: 1.25rem }
 .account-link { display: flex; align-items: center; gap: 0.5rem; color: inherit; text-decoration: none }

@@ -154,3 +154,24 @@ test "an edit doesn't overwrite someone else's until the teacher says so" {
     expect slots_of(ann, id)[3].pose.name == "Bind"
   })
 }
+
+test "a class is renamed, copied and deleted from its menu" {
+  play(() => {
+    (ann, _) = invited("ann", :teacher)
+    tab = ann.open_tab("/studio/{hip_class(ann)}")
+    tab.click("More for this class")
+    tab.click("Name and description")
+    tab.type("Name", "Open hips")
+    tab.type("Level", "gentle")
+    tab.click("Save")
+    expect tab.texts(css("h1")) == ["Open hips"] and tab.is_visible("Gentle · ann")
+
+    tab.click("More for this class")
+    tab.click("Make a copy")
+    expect tab.texts(css("h1")) == ["Open hips (copy)"]
+    tab.click("More for this class")
+    tab.click("Delete")
+    tab.click("Delete it")
+    expect tab.texts(css(".row-link")) == ["Open hips"]
+  })
+}

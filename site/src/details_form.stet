@@ -1,4 +1,4 @@
-// The dialog in which a teacher names and describes a class.
+// The dialogs in which a teacher names and describes a class.
 import editing { Draft }
 import router
 import widgets/dialog
@@ -24,6 +24,28 @@ pub view NewClassDialog(on.close) {
       <footer>
         <button type="button" on.click={on.close()}>"Cancel"</button>
         <button class="primary">"Create"</button>
+      </footer>
+    </form>
+  </dialog.AlertDialog>
+}
+
+pub view DetailsDialog(id: Text, details: Details, on.close) {
+  var draft = Draft.of(details)
+
+  <dialog.AlertDialog aria-label="Name and description" on.close={on.close()}>
+    <form
+      edits={edit @draft}
+      key={id}
+      on.submit={
+        await Server.classes.describe(id, form)
+        on.close()
+      }
+    >
+      <h2>"Name and description"</h2>
+      <DetailsFields details={edit @draft}/>
+      <footer>
+        <button type="button" on.click={on.close()}>"Cancel"</button>
+        <button class="primary">"Save"</button>
       </footer>
     </form>
   </dialog.AlertDialog>

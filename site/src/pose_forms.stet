@@ -102,7 +102,7 @@ view PoseFields(edit pose: Draft<Pose>, earlier: List<Slot>) {
   <RangeFields time={edit @pose.time} has_sides={@pose.has_sides.value() == true}/>
   <fieldset>
     <legend>"Priority"</legend>
-    <div class="row">
+    <div class="priorities">
       for priority in Priority.all key priority {
         <label>
           <input type="radio" value={priority.name} checked={edit @pose.priority}/> {priority.label}

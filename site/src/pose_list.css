@@ -1,4 +1,6 @@
 .poses { display: grid; grid-template-columns: minmax(0, 1fr); gap: 0.5rem }
+.heads { display: flex; justify-content: space-between; padding-inline: 0.25rem 3.25rem; font-size: 0.8rem; color: var(--muted-foreground) }
+.place { min-width: 1.1rem; text-align: end; font-size: 0.8rem; color: var(--muted-foreground) }
 .pose { display: flex; flex: 1; align-items: center; gap: 0.75rem; min-width: 0 }
 .about { flex: 1; min-width: 0; overflow-wrap: anywhere }
 .about p { display: flex; flex-wrap: wrap; align-items: center; gap: 0 0.5rem }
@@ -12,6 +14,9 @@
 .dropped .given { color: var(--clay); font-size: 0.85rem; font-weight: 400 }
 .add { border-style: dashed; box-shadow: none }
 .rest { padding: 0.5rem 0.75rem; border-radius: var(--radius); background: var(--wash) }
+@media (min-width: 48rem) {
+  .rest { padding-inline-start: 4.4rem }
+}
 
 .priority { padding: 0 0.45rem; border: 1px solid transparent; border-radius: 1rem; font-size: 0.72rem; white-space: nowrap }
 .priority-low { border: 1px dashed var(--input); color: var(--muted-foreground) }

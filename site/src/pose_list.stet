@@ -34,6 +34,10 @@ pub view PoseList(class_id: Text, sequence: Sequence, version: Version?) {
         "Add the poses in the order that you teach them. The final rest always comes last."
       </p>
     } else {
+      <p class="heads">
+        <span>"The full class"</span>
+        if version is some(shown) { <span>"In {shown.length.minutes} minutes"</span> }
+      </p>
       <Sortable
         items={@slots}
         id={slot => slot.id}
@@ -106,6 +110,7 @@ view PoseRow(class_id: Text, slot: Slot, sequence: Sequence, version: Version?, 
   }
 
   <div class="pose" class.dropped={version is not none and @seconds is none}>
+    <span class="place wide-only">"{slots_before(sequence, slot.id).size + 1}"</span>
     <Drawing figure={@pose.figure}/>
     <div class="about">
       <p>

@@ -1,0 +1,49 @@
+// The top of a class's screens in the studio.
+import calls
+import icons { Icon }
+import router
+import widgets/dialog
+import widgets/menus
+import ../../src/classes { OpenClass }
+import ./details_form { DetailsDialog }
+
+pub view ClassHeader(class: OpenClass) {
+  <title>{class.details.title}</title>
+  <header>
+    <hgroup>
+      <h1>{class.details.title}</h1>
+      <p>"{class.details.level.label} · {class.teacher}"</p>
+    </hgroup>
+    <div class="row">
+      <ClassMenu class={class}/>
+    </div>
+  </header>
+}
+
+view ClassMenu(class: OpenClass) {
+  live decision = calls.deciding_on(class.stamp)
+  var is_describing = false
+
+  fn duplicate() {
+    id = await Server.classes.duplicate(class.stamp.id)
+    router.push("/studio/{id}")
+  }
+
+  fn delete() {
+    question = "Delete {class.details.title}?"
+    if await dialog.confirm(question, detail: "Its poses go with it, for good.", accept: "Delete it", is_destructive: true) {
+      await Server.classes.delete(@decision.seen)
+      router.replace("/studio")
+    }
+  }
+
+  <menus.Menu class="icon" aria-label="More for this class">
+    view label() { <Icon name={icons.ellipsis}/> }
+    <menus.MenuItem on.click={@is_describing = true}>"Name and description"</menus.MenuItem>
+    <menus.MenuItem on.click={await duplicate()}>"Make a copy"</menus.MenuItem>
+    <menus.MenuItem on.click={await delete()}>"Delete"</menus.MenuItem>
+  </menus.Menu>
+  if @is_describing {
+    <DetailsDialog id={class.stamp.id} details={class.details} on.close={@is_describing = false}/>
+  }
+}
