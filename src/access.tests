@@ -6,6 +6,7 @@ import ./main { play }
 import ./people { invited }
 import ./planner { slot_of }
 import ./poses { hip_class, rename, slots_of }
+import ./review { publish, seen_by, send_for_review }
 
 // This fails if a teacher can see or change another's class, or anyone can use what their role
 // doesn't allow. It finds each export by itself.
@@ -46,7 +47,10 @@ fn set_up_users(name: Str) -> Customer {
   Customer {
     people: [teacher, copy member],
     staff: [copy lead],
-    staff_only: ["/_calls/people/*"],
+    staff_only: [
+      "/_calls/people/*", "/_calls/review/release", "/_calls/review/send_back",
+      "/_calls/review/withdraw",
+    ],
     refused: [(signed_out, "/_calls/account/me"), (member, not_for_members)],
     leavers: [(leaver, lead.new_call(Server.people.set_disabled(leaver_id, true)))],
   }
@@ -61,4 +65,9 @@ fn plan_class(teacher: TestClient, name: Str) {
   teacher.send(
     Server.poses.add(id, none, slot_of("Bind", 1, 2, needs: [slots[0].id, slots[1].id]).pose)
   )
+
+  publish(teacher, hip_class(teacher, "Released by {name}"))
+  send_for_review(teacher, id)
+  teacher.send(Server.review.take_back(seen_by(teacher, id)))
+  send_for_review(teacher, id)
 }

@@ -7,7 +7,7 @@ import ../share/sequence { Sequence }
 import ./access { Class }
 import ./account
 import ./explaining { Plan }
-import ./state { Draft, State }
+import ./state { Draft, Stage, State }
 
 pub data ListedClass { key id: Text, details: Details, teacher: Text, changed_at: Moment }
 
@@ -68,6 +68,10 @@ export mutation describe(edit db: State, edit tx: Tx, id: Text, details: Edit<De
 export mutation delete(edit db: State, edit tx: Tx, seen: Seen<Stamp>) {
   class = access.class_to_change(db, tx, seen.value.id)
   seen.check_unchanged(Stamp(class))
+  if db.on_offer.has(class.id) {
+    fail calls.invalid("Members can see this class. A lead teacher has to withdraw it first.")
+  }
+
   db.drafts.remove(class.id)
 }
 
@@ -78,9 +82,15 @@ pub fn add(edit db: State, edit tx: Tx, details: Details, sequence: Sequence) ->
   id
 }
 
-// Saving a form as it was isn't a change.
+// An edit takes a class out of review, so that nothing is released while it's half changed. Saving
+// a form as it was isn't an edit.
 pub fn save_edit(edit db: State, tx: Tx, class: Class, edited: Draft) {
   if edited == class.draft { return }
-  draft = Draft { ..edited, revision: class.draft.revision + 1, changed_at: tx.now }
+  stage: Stage = if edited.stage is :in_review { :drafting } else { edited.stage }
+  save(edit db, tx, class, Draft { ..edited, stage })
+}
+
+pub fn save(edit db: State, tx: Tx, class: Class, changed: Draft) {
+  draft = Draft { ..changed, revision: class.draft.revision + 1, changed_at: tx.now }
   db.drafts.put(class.id, Private(class.teacher_id, draft))
 }

@@ -50,6 +50,7 @@ type Search { seconds: Int, dropped: List<Slot> = [], spared: List<Slot> = [], t
 
 // Drops the candidates in turn until the class fits, and returns whether it does. That's usually
 // all, but if it leaves too little to fill the time, this goes back and spares some.
+// allow(deep-input): each call has one candidate fewer, and a class has at most `max_poses`.
 fn Search.drop_among(edit self, candidates: [Slot], reach: Reach) -> Bool {
   claim terminates
 

@@ -8,3 +8,10 @@ pub fn fit(sequence: Sequence, length: Length) -> Version fails Misfit {
   dropped = Set.of(dropping.choose(sequence, length.seconds()).map(slot => slot.id))
   timing.fill(sequence.slots.filter(slot => not dropped.has(slot.id)), sequence.rest, length)
 }
+
+pub fn lengths_that_fit(sequence: Sequence) -> List<Length> {
+  Length.all.filter(length => {
+    _ = dropping.choose(sequence, length.seconds()) catch _ { return false }
+    true
+  })
+}

@@ -7,6 +7,7 @@ import ./classes
 import ./people
 import ./poses
 import ./reset
+import ./review
 import ./samples
 import ./state { database }
 
@@ -24,6 +25,7 @@ pub fn add(edit router: backend.Router) {
   people.add_routes(edit router)
   poses.add_routes(edit router)
   reset.add_routes(edit router)
+  review.add_routes(edit router)
   samples.add_routes(edit router)
   backend.add_sign_out(edit router, database)
   router.background(() => account_mail.send_codes(database))

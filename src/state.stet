@@ -4,20 +4,35 @@ import server/members
 import server/private_rows { Private }
 import server/saved_state
 import server/store
-import ../share/details { Details }
+import ../share/details { Details, Remark }
 import ../share/sequence { Sequence }
+import ../share/version { Version }
+import ./access
 import ./roles { Role }
 
 pub type UserName = Text
   where not it.is_blank() and it.char_count() <= 100, "Enter a name of up to 100 characters."
 
+pub type Stage = drafting | in_review | sent_back(note: Remark)
+
 // A teacher's working copy of a class. `revision` goes up with each change.
 pub data Draft {
   details: Details,
   sequence: Sequence = Sequence {},
+  stage: Stage = :drafting,
   revision: Int = 1,
   changed_at: Moment,
 }
+
+// What a lead teacher released. It has its own copy of everything, so no later edit can reach it.
+pub data Release {
+  details: Details,
+  sequence: Sequence,
+  versions: List<Version>,
+  teacher: Text,
+  released_by: Text,
+  released_at: Moment,
+} where not versions.is_empty(), versions.all(version => version.is_cut_from(sequence))
 
 pub type State {
   // By user id. Show these to others, and not email addresses.
@@ -25,6 +40,12 @@ pub type State {
 
   // By class id. Each belongs to its teacher.
   pub drafts: store.Table<Text, Private<Draft>> = store.Table(),
+
+  // By class id and number. A class's releases count from 1.
+  pub releases: store.Table<(Text, Int), Release> = store.Table(),
+
+  // The number of the release that members see, by class id.
+  pub on_offer: store.Table<Text, Int> = store.Table(),
 }
 
 pub State is store.Tables
@@ -48,7 +69,7 @@ pub State is saved_state.Stored {
   // This runs after every change, whichever mutation, job or sign-up made it. If a rule is broken,
   // nothing is saved.
   fn rules(before: State, after: State, edit tx: saved_state.Tx) {
-    State { names, drafts } = after
+    State { names, drafts, releases, on_offer } = after
     is_lead = tx.role >= Role.lead.rank()
     is_teacher = tx.role >= Role.teacher.rank()
 
@@ -61,9 +82,46 @@ pub State is saved_state.Stored {
         and (new_row?.owner else tx.user_id) == tx.user_id
     })
 
-    tx.guard_rule(
+    kept_own_drafts = tx.keeps_rule(
       "only its teacher or a lead teacher can change a class",
       only_own_drafts or is_lead,
     )
+    proved require kept_own_drafts
+
+    kept_releases =
+      tx.keeps_rule("a release never changes", releases.all_old_rows(before.releases, _ => false))
+    proved require kept_releases
+
+    is_library_untouched = releases.all_changes(before.releases, (_, _, _) => false)
+      and on_offer.all_changes(before.on_offer, (_, _, _) => false)
+    kept_library = tx.keeps_rule(
+      "only a lead teacher can release or withdraw a class",
+      is_library_untouched or is_lead,
+    )
+    proved require kept_library
+
+    are_reviewed = releases.all_changes(before.releases, (key, _, release) => {
+      release is not some(added) or is_as_reviewed(before, tx, key.0, added)
+    })
+
+    kept_reviewed = tx.keeps_rule("what's released is the class that was in review", are_reviewed)
+    proved require kept_reviewed
   }
+
+  fn invariants(before: State, after: State, edit checks: saved_state.Checks) {
+    are_released = after.on_offer.all_changes(before.on_offer, (id, _, offered) => {
+      offered is not some(number) or after.releases.has((id, number))
+    })
+
+    kept_released = checks.keeps_rule("only a release is on offer", are_released)
+    proved require kept_released
+  }
+}
+
+fn is_as_reviewed(before: State, tx: saved_state.Tx, id: Str, release: Release) -> Bool {
+  stored = before.drafts.get(id) else return false
+  draft = access.open(stored, tx.user_id, tx.role) else return false
+  draft.stage is :in_review
+    and draft.details == release.details
+    and draft.sequence == release.sequence
 }

@@ -1,15 +1,40 @@
 // These tests break each rule in `State.rules` on purpose. The mutations never do, so nothing else
 // would notice if a rule were weakened or removed.
 
-fn draft_by(teacher_id: Str, title: details.Title) -> Private<Draft> {
-  Private(teacher_id, Draft { details: Details { title }, changed_at: Moment.epoch() })
+import ../share/details { Title }
+import ./planner { class, slot_of }
+
+fn draft_by(teacher_id: Str, title: Title, stage: Stage = :in_review) -> Private<Draft> {
+  sequence = class([slot_of("Flow", 10, 20)])
+  Private(teacher_id, Draft {
+    details: Details { title },
+    sequence,
+    stage,
+    changed_at: Moment.epoch(),
+  })
 }
 
-// Returns whether the rules let this user make the edit, starting from a State in which Ann has one
-// class.
+fn release_of(title: Title, pose_name: Title = "Flow") -> Release {
+  sequence = class([slot_of(pose_name, 10, 20)])
+  version = planner.fit(sequence, :short) catch _ { panic("that fits") }
+  Release {
+    details: Details { title },
+    sequence,
+    versions: [version],
+    teacher: "Ann",
+    released_by: "Lee",
+    released_at: Moment.epoch(),
+  }
+}
+
+// Returns whether the rules let this user make the edit. Ann's class 1 has been released and is in
+// review again, and her class 3 has never been sent.
 fn is_allowed(user_id: Str, role: Role, make_edit: fn(edit State)) -> Bool {
   var before = State {}
   before.drafts.insert("1", draft_by("ann", "Flow"))
+  before.drafts.insert("3", draft_by("ann", "Flow", stage: :drafting))
+  before.releases.insert(("1", 1), release_of("Old flow"))
+  before.on_offer.insert("1", 1)
   var after = copy before, tx = saved_state.fake_tx(user_id, Moment.epoch(), role.rank())
   make_edit(edit after)
   saved_state.run_rules(before, after, edit tx)
@@ -30,4 +55,34 @@ test "only its teacher or a lead teacher can change a class" {
   expect not is_allowed("bo", :teacher, db => db.drafts.put(each("1", "2"), edited))
   expect not is_allowed("bo", :teacher, db => db.drafts.put("1", draft_by("bo", "Mine now")))
   expect not is_allowed("bo", :teacher, db => db.drafts.remove("1"))
+}
+
+test "a release never changes" {
+  expect not is_allowed("lee", :lead, db => db.releases.put(("1", 1), release_of("Flow")))
+  expect not is_allowed("lee", :lead, db => db.releases.remove(("1", 1)))
+}
+
+test "only a lead teacher can release or withdraw a class" {
+  role = each(Role.member, Role.teacher, Role.lead)
+  expect is_allowed("ann", role, db => db.releases.put(("1", 2), release_of("Flow")))
+    == (role is :lead)
+  expect is_allowed("ann", role, db => db.on_offer.remove("1")) == (role is :lead)
+}
+
+test "what's released is the class that was in review" {
+  expect not is_allowed("lee", :lead, db => db.releases.put(("1", 2), release_of("Other name")))
+  expect not is_allowed(
+    "lee",
+    :lead,
+    db => db.releases.put(("1", 2), release_of("Flow", pose_name: "Crow")),
+  )
+  expect not is_allowed(
+    "lee",
+    :lead,
+    db => db.releases.put((each("2", "3"), 1), release_of("Flow")),
+  )
+}
+
+test "only a release is on offer" {
+  expect not is_allowed("lee", :lead, db => db.on_offer.put("1", 2))
 }

@@ -31,7 +31,12 @@ view ClassMenu(class: OpenClass) {
 
   fn delete() {
     question = "Delete {class.details.title}?"
-    if await dialog.confirm(question, detail: "Its poses go with it, for good.", accept: "Delete it", is_destructive: true) {
+    if await dialog.confirm(
+      question,
+      detail: "Its poses go with it, for good.",
+      accept: "Delete it",
+      is_destructive: true,
+    ) {
       await Server.classes.delete(@decision.seen)
       router.replace("/studio")
     }

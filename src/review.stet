@@ -1,0 +1,93 @@
+// A class's way to members: its teacher sends it for review, and a lead teacher sends it back or
+// releases it. Each decision is refused if the class has changed since the person saw it.
+import calls { Seen }
+import server/backend { Staff, Tx }
+import ../share/details { Remark }
+import ../share/sequence { Sequence }
+import ../share/version { Length, Version }
+import ./access { Class }
+import ./account
+import ./classes { Stamp }
+import ./planner
+import ./state { Draft, Release, State }
+
+export mutation submit(edit db: State, edit tx: Tx, seen: Seen<Stamp>) {
+  class = class_as_seen(db, tx, seen)
+  if planner.lengths_that_fit(class.draft.sequence).is_empty() {
+    fail calls.invalid("The class doesn't fit any length yet, so there's nothing to review.")
+  }
+
+  classes.save(edit db, tx, class, Draft { ..class.draft, stage: :in_review })
+}
+
+export mutation take_back(edit db: State, edit tx: Tx, seen: Seen<Stamp>) {
+  class = class_in_review(db, tx, seen)
+  classes.save(edit db, tx, class, Draft { ..class.draft, stage: :drafting })
+}
+
+export mutation send_back(_: Staff, edit db: State, edit tx: Tx, seen: Seen<Stamp>, note: Remark) {
+  class = class_in_review(db, tx, seen)
+  if note.is_blank() {
+    fail calls.invalid("Tell the teacher what to change.", field: "note")
+  }
+
+  classes.save(edit db, tx, class, Draft { ..class.draft, stage: :sent_back(note) })
+}
+
+// The new release takes the place of the last, at every length.
+export mutation release(
+  _: Staff,
+  edit db: State,
+  edit tx: Tx,
+  seen: Seen<Stamp>,
+  lengths: List<Length>,
+) {
+  class = class_in_review(db, tx, seen)
+  draft = class.draft
+  number = db.releases.count_under(class.id) + 1
+  db.releases.insert((class.id, number), Release {
+    details: draft.details,
+    sequence: draft.sequence,
+    versions: versions_of(draft.sequence, lengths),
+    teacher: account.name_of(db, class.teacher_id),
+    released_by: account.name_of(db, tx.user_id),
+    released_at: tx.now,
+  })
+
+  db.on_offer.put(class.id, number)
+  classes.save(edit db, tx, class, Draft { ..draft, stage: :drafting })
+}
+
+// `number` is the release that the lead teacher saw on offer.
+export mutation withdraw(_: Staff, edit db: State, id: Text, number: Seen<Int>) {
+  offered = db.on_offer.get(id) else fail calls.not_found("That class has already been withdrawn.")
+  number.check_unchanged(offered)
+  db.on_offer.remove(id)
+}
+
+fn versions_of(sequence: Sequence, lengths: [Length]) -> List<Version> {
+  if lengths.is_empty() {
+    fail calls.invalid("Choose a length to release.", field: "lengths")
+  }
+
+  Length.all.filter(length => lengths.has(length)).map(length => {
+    planner.fit(sequence, length) catch _ {
+      fail calls.invalid("The class doesn't fit {length.minutes} minutes.")
+    }
+  })
+}
+
+fn class_as_seen(db: State, tx: Tx, seen: Seen<Stamp>) -> Class {
+  class = access.class_to_change(db, tx, seen.value.id)
+  seen.check_unchanged(Stamp(class))
+  class
+}
+
+fn class_in_review(db: State, tx: Tx, seen: Seen<Stamp>) -> Class {
+  class = class_as_seen(db, tx, seen)
+  if class.draft.stage is not :in_review {
+    fail calls.invalid("That class isn't waiting for review.")
+  }
+
+  class
+}

@@ -1,0 +1,115 @@
+import tasks
+import server/scenarios { TestClient }
+import ../share/details { Details }
+import ./account { signed_in }
+import ./main { play }
+import ./people { invited }
+import ./planner { slot_of }
+import ./poses { hip_class, rename, slots_of }
+
+with scenarios
+
+pub fn seen_by(person: TestClient, id: Str) -> Seen<Stamp> {
+  Seen.of(person.send(Server.classes.one(id)).stamp)
+}
+
+pub fn send_for_review(teacher: TestClient, id: Str) {
+  teacher.send(Server.review.submit(seen_by(teacher, id)))
+}
+
+pub fn publish(teacher: TestClient, id: Str, lengths: List<Length> = [:short, :medium, :full]) {
+  send_for_review(teacher, id)
+  lead = signed_in("admin")
+  lead.send(Server.review.release(seen_by(lead, id), lengths))
+}
+
+test "only a lead teacher decides, and only on a class that's in review" {
+  play(() => {
+    ((ann, _), lead) = (invited("ann", :teacher), signed_in("admin"))
+    id = hip_class(ann)
+    expect lead.send(Server.review.release(seen_by(lead, id), [:short])) fails e
+      and e.message == "That class isn't waiting for review."
+
+    send_for_review(ann, id)
+    expect ann.send(Server.review.release(seen_by(ann, id), [:short])) fails e
+      and e.kind is :forbidden
+    expect ann.send(Server.review.send_back(seen_by(ann, id), "No")) fails e
+      and e.kind is :forbidden
+    lead.send(Server.review.release(seen_by(lead, id), [:short]))
+    expect ann.send(Server.review.withdraw(id, Seen.of(1))) fails e and e.kind is :forbidden
+  })
+}
+
+test "a class that's edited in review isn't released, even once it has been sent again" {
+  play(() => {
+    ((ann, _), lead) = (invited("ann", :teacher), signed_in("admin"))
+    id = hip_class(ann)
+    send_for_review(ann, id)
+    as_reviewed = seen_by(lead, id)
+    rename(ann, id, slots_of(ann, id)[0], "Headstand")
+    expect lead.send(Server.review.release(seen_by(lead, id), [:short])) fails e
+      and e.message == "That class isn't waiting for review."
+
+    send_for_review(ann, id)
+    expect lead.send(Server.review.release(as_reviewed, [:short])) fails e
+      and e.code == "changed_elsewhere"
+  })
+}
+
+test "saving a pose as it was leaves the class in review" {
+  play(() => {
+    ((ann, _), lead) = (invited("ann", :teacher), signed_in("admin"))
+    id = hip_class(ann)
+    send_for_review(ann, id)
+    as_reviewed = seen_by(lead, id)
+    rename(ann, id, slots_of(ann, id)[0], "Flow")
+    lead.send(Server.review.release(as_reviewed, [:short]))
+  })
+}
+
+test "a length that doesn't fit can't be released, and nor can none at all" {
+  play(() => {
+    (ann, _) = invited("ann", :teacher)
+    id = ann.send(Server.classes.create(Details { title: "Brief" }))
+    expect send_for_review(ann, id) fails e and e.message.contains("doesn't fit any length")
+    ann.send(Server.poses.add(id, none, slot_of("Flow", 10, 20).pose))
+    expect publish(ann, id, lengths: [:short, :medium]) fails e
+      and e.message == "The class doesn't fit 40 minutes."
+    expect publish(ann, id, lengths: []) fails e and e.message == "Choose a length to release."
+  })
+}
+
+test "of several people who decide on a class at once, just one does" {
+  play(() => {
+    ((ann, _), (lee, _), lead) =
+      (invited("ann", :teacher), invited("lee", :lead), signed_in("admin"))
+    id = hip_class(ann)
+    send_for_review(ann, id)
+    seen = seen_by(lead, id)
+    simulate(only: [], () => {
+      replies = tasks.map_index(4, i => match i {
+        0 => lead.post_call(Server.review.release(seen, [:short]))
+        1 => lee.post_call(Server.review.release(seen, [:full]))
+        2 => lee.post_call(Server.review.send_back(seen, "Too hard"))
+        else => ann.post_call(Server.review.take_back(seen))
+      })
+
+      expect replies.count(reply => reply.status() == 200) == 1
+    })
+  })
+}
+
+test "a class is withdrawn before it's deleted, and a newer release isn't withdrawn unseen" {
+  play(() => {
+    ((ann, _), lead) = (invited("ann", :teacher), signed_in("admin"))
+    id = hip_class(ann)
+    publish(ann, id)
+    publish(ann, id)
+    expect ann.send(Server.classes.delete(seen_by(ann, id))) fails e
+      and e.message.contains("withdraw it first")
+    expect lead.send(Server.review.withdraw(id, Seen.of(1))) fails e
+      and e.code == "changed_elsewhere"
+    lead.send(Server.review.withdraw(id, Seen.of(2)))
+    ann.send(Server.classes.delete(seen_by(ann, id)))
+  })
+}
