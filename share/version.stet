@@ -12,6 +12,12 @@ pub table Length | minutes: Int {
 
 pub fn Length.seconds(self) -> Int { @minutes * 60 }
 
+// Such as "20, 40 min".
+pub fn lengths_text(lengths: [Length]) -> Text {
+  if lengths.is_empty() { return "None" }
+  "{lengths.map(length => "{length.minutes}").join(", ")} min"
+}
+
 // A pose that's kept. There's just one time for it, so its two sides can't differ.
 pub data Timed { id: Text, pose: Pose, seconds: Int } where pose.time.allows(seconds)
 

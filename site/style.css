@@ -14,6 +14,7 @@ p { margin: 0 }
 h1 { font-size: 2rem; font-weight: 500; overflow-wrap: anywhere }
 .brand { font-family: var(--font-heading); font-size: 1.25rem }
 .account-link { display: flex; align-items: center; gap: 0.5rem; color: inherit; text-decoration: none }
+.written { white-space: pre-line; overflow-wrap: anywhere }
 .short-form { max-width: 26rem }
 .drawing { flex: none; width: 2.75rem; height: 2.75rem; color: var(--primary-text) }
 .drawing.mirrored { transform: scaleX(-1) }

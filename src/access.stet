@@ -40,6 +40,11 @@ pub fn classes(db: State, user: User) -> List<Class> {
   found
 }
 
+pub fn classes_to_review(db: State, user: User) -> List<Class> {
+  if not is_lead(user.role) { return [] }
+  classes(db, user).filter(class => class.draft.stage is :in_review)
+}
+
 pub fn class_to_read(db: State, user: User, id: Str) -> Class { class(db, user.id, user.role, id) }
 pub fn class_to_change(db: State, tx: Tx, id: Str) -> Class { class(db, tx.user_id, tx.role, id) }
 

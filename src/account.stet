@@ -10,13 +10,14 @@ pub type UserName = state.UserName
 
 pub fn name_of(db: State, user_id: Str) -> Text { db.names.get(user_id) else "" }
 
-pub data Me { name: Text, is_teacher: Bool, is_lead: Bool }
+pub data Me { name: Text, is_teacher: Bool, is_lead: Bool, to_review: Int }
 
 export query me(user: User, db: State) -> Me {
   Me {
     name: name_of(db, user.id),
     is_teacher: access.is_teacher(user.role),
     is_lead: access.is_lead(user.role),
+    to_review: access.classes_to_review(db, user).size,
   }
 }
 

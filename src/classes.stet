@@ -4,20 +4,34 @@ import server/backend { Tx, User }
 import server/private_rows { Private }
 import ../share/details { Details, Title }
 import ../share/sequence { Sequence }
+import ../share/version { Length }
 import ./access { Class }
 import ./account
 import ./explaining { Plan }
+import ./planner
 import ./state { Draft, Stage, State }
+import ./status { Status }
 
-pub data ListedClass { key id: Text, details: Details, teacher: Text, changed_at: Moment }
+pub data ListedClass {
+  key id: Text,
+  title: Text,
+  teacher: Text,
+  status: Status,
+  fitting: List<Length>,
+  on_offer: List<Length>,
+  changed_at: Moment,
+}
 
 // The class that was changed last comes first.
 export query list(user: User, db: State) -> List<ListedClass> {
   classes = access.classes(db, user).sorted_by(class => class.draft.changed_at).reversed()
   classes.map(class => ListedClass {
     id: class.id,
-    details: class.draft.details,
+    title: class.draft.details.title,
     teacher: account.name_of(db, class.teacher_id),
+    status: status.of(db, class),
+    fitting: planner.lengths_that_fit(class.draft.sequence),
+    on_offer: db.release_on_offer(class.id)?.lengths() else [],
     changed_at: class.draft.changed_at,
   })
 }
@@ -31,6 +45,7 @@ pub data OpenClass {
   stamp: Stamp,
   details: Details,
   teacher: Text,
+  status: Status,
   sequence: Sequence,
   plans: List<Plan>,
 }
@@ -41,6 +56,7 @@ export query one(user: User, db: State, id: Text) -> OpenClass {
     stamp: Stamp(class),
     details: class.draft.details,
     teacher: account.name_of(db, class.teacher_id),
+    status: status.of(db, class),
     sequence: class.draft.sequence,
     plans: explaining.plans(class.draft.sequence),
   }

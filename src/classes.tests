@@ -62,6 +62,6 @@ test "a copy goes its own way, and a class that has changed isn't deleted unseen
     expect ann.send(Server.classes.delete(Seen.of(stamp))) fails e and e.code == "changed_elsewhere"
 
     ann.send(Server.classes.delete(Seen.of(ann.send(Server.classes.one(id)).stamp)))
-    expect ann.send(Server.classes.list()).map(it => it.details.title) == ["Hips (copy)"]
+    expect ann.send(Server.classes.list()).map(it => it.title) == ["Hips (copy)"]
   })
 }

@@ -6,7 +6,7 @@ import server/saved_state
 import server/store
 import ../share/details { Details, Remark }
 import ../share/sequence { Sequence }
-import ../share/version { Version }
+import ../share/version { Length, Version }
 import ./access
 import ./roles { Role }
 
@@ -34,6 +34,8 @@ pub data Release {
   released_at: Moment,
 } where not versions.is_empty(), versions.all(version => version.is_cut_from(sequence))
 
+pub fn Release.lengths(self) -> List<Length> { @versions.map(version => version.length) }
+
 pub type State {
   // By user id. Show these to others, and not email addresses.
   pub names: store.Table<Text, UserName> = store.Table(),
@@ -49,6 +51,10 @@ pub type State {
 }
 
 pub State is store.Tables
+
+pub fn State.release_on_offer(self, class_id: Str) -> Release? {
+  @releases.get((class_id, try @on_offer.get(class_id)))
+}
 
 pub const database = saved_state.Database<State>.new()
 

@@ -5,6 +5,8 @@ import router
 import widgets/dialog
 import widgets/menus
 import ../../src/classes { OpenClass }
+import ../../src/review
+import ./class_status { StatusBadge }
 import ./details_form { DetailsDialog }
 
 pub view ClassHeader(class: OpenClass) {
@@ -12,12 +14,31 @@ pub view ClassHeader(class: OpenClass) {
   <header>
     <hgroup>
       <h1>{class.details.title}</h1>
-      <p>"{class.details.level.label} · {class.teacher}"</p>
+      <p class="row">
+        <StatusBadge status={class.status}/>
+        <span>"{class.details.level.label} · {class.teacher}"</span>
+      </p>
     </hgroup>
     <div class="row">
+      <ReviewButton class={class}/>
       <ClassMenu class={class}/>
     </div>
   </header>
+}
+
+view ReviewButton(class: OpenClass) {
+  live decision = calls.deciding_on(class.stamp)
+
+  if class.status is :in_review {
+    <button on.click={await Server.review.take_back(@decision.seen)}>"Take back"</button>
+  } else {
+    <button
+      class.primary={class.status is not :released}
+      on.click={await Server.review.submit(@decision.seen)}
+    >
+      <Icon name={icons.send}/>"Send for review"
+    </button>
+  }
 }
 
 view ClassMenu(class: OpenClass) {

@@ -2,6 +2,7 @@
 import ../../share/version { Length }
 import ../../src/classes
 import ./class_header { ClassHeader }
+import ./class_status { StatusNotice }
 import ./layout { Shell }
 import ./plan_panel { PlanPanel }
 import ./pose_list { PoseList }
@@ -11,6 +12,7 @@ view ClassScreen(id: Text, edit length: Length = :short) at "/studio/{id}" in Sh
   live version = @class.plans.first_where(plan => plan.length == @length)?.version
 
   <ClassHeader class={@class}/>
+  <StatusNotice status={@class.status}/>
   <div class="beside">
     <PoseList class_id={id} sequence={@class.sequence} version={@version}/>
     <PlanPanel plans={@class.plans} pose_count={@class.sequence.slots.size} length={edit @length}/>

@@ -41,6 +41,9 @@ pub view Shell(children: view()) in Layout {
         if @me.is_teacher {
           <a href="/studio" aria-current={if @section == "studio" { "page" }}>
             <Icon name={icons.notebook_pen}/>"Studio"
+            if @me.to_review > 0 {
+              <span class="badge warning">"{@me.to_review} to review"</span>
+            }
           </a>
         }
         if @me.is_lead {

@@ -3,8 +3,10 @@ import fields
 import icons { Icon }
 import extra/data_table
 import widgets/relative_time { RelativeTime }
+import ../../share/version { lengths_text }
 import ../../src/classes { ListedClass }
 import ../../src/samples
+import ./class_status { StatusBadge, status_label }
 import ./details_form { NewClassDialog }
 import ./layout { Shell }
 
@@ -34,14 +36,25 @@ view StudioScreen() at "/studio" in Shell {
   if @is_adding { <NewClassDialog on.close={@is_adding = false}/> }
 }
 
-data Row { id: Text, title: Text, teacher: Text, changed_at: Moment }
+data Row {
+  id: Text,
+  title: Text,
+  status: Text,
+  fitting: Text,
+  on_offer: Text,
+  teacher: Text,
+  changed_at: Moment,
+}
 
 Row is fields.Fields
 
 fn Row.new(class: ListedClass) -> Row {
   Row {
     id: class.id,
-    title: class.details.title,
+    title: class.title,
+    status: status_label(class.status),
+    fitting: lengths_text(class.fitting),
+    on_offer: lengths_text(class.on_offer),
     teacher: class.teacher,
     changed_at: class.changed_at,
   }
@@ -50,6 +63,9 @@ fn Row.new(class: ListedClass) -> Row {
 view ClassTable(listed: List<ListedClass>) {
   live columns = [
     data_table.column("title", "Class", cell_class: "wrap"),
+    data_table.column("status", "Status", filter: true),
+    data_table.column("fitting", "Fits"),
+    data_table.column("on_offer", "Members see"),
     data_table.column("teacher", "Teacher"),
     data_table.column("changed_at", "Changed"),
   ]
@@ -57,11 +73,15 @@ view ClassTable(listed: List<ListedClass>) {
   live table = data_table.table(@rows, row => row.id, @columns)
 
   <div class="stack">
-    <div class="row"><data_table.Search table={@table}/></div>
+    <div class="row">
+      <data_table.Search table={@table}/><data_table.Filter table={@table} field="status"/>
+    </div>
     <data_table.Table table={@table} label="Classes">
       view cell(row, field) {
+        class = listed.first_where(it => it.id == row.id) else return
         match field {
           "title" => <a class="row-link" href="/studio/{row.id}">{row.title}</a>
+          "status" => <StatusBadge status={class.status}/>
           "changed_at" => <RelativeTime at={row.changed_at} is_past={true}/>
           else => "{@table.cell_text(row, field)}"
         }
