@@ -7,7 +7,7 @@ import ./main { play }
 import ./people { invited }
 import ./planner { slot_of }
 import ./poses { hip_class, rename, slots_of }
-import ./review { publish }
+import ./review { publish, send_for_review }
 import ./classes
 
 with scenarios, test_tabs
@@ -46,5 +46,83 @@ test "the studio lists each class's status, the lengths that it fits and those t
       "Brief | Draft | 20 min | None",
       "Edited | Edited since release | 20, 40, 60 min | 20, 60 min",
     ]
+  })
+}
+
+test "a lead teacher opens a class from the queue, compares its versions and releases two" {
+  play(() => {
+    (ann, _) = invited("ann", :teacher)
+    id = hip_class(ann)
+    send_for_review(ann, id)
+    expect not ann.open_tab("/studio/{id}/review").is_visible("Release to members")
+
+    tab = signed_in("admin").open_tab("/studio")
+    tab.click("Review Hips")
+    expect tab.texts(css(".comparison td b"))
+      == ["Flow", "Lunge", "Pigeon", "Twist", "Savasana", "Total"]
+    expect tab.texts(css(".comparison td span")).chunks(3).map(row => row.join(" | ")) == [
+      "Dropped | 20:00 | 25:00",
+      "2 × 2:00 | 2 × 2:00 | 2 × 3:00",
+      "2 × 5:00 | 2 × 5:00 | 2 × 7:00",
+      "Dropped | Dropped | 7:00",
+      "6:00 | 6:00 | 8:00",
+      "20:00 | 40:00 | 60:00",
+    ]
+
+    tab.click("40 minutes")
+    tab.click("Release to members")
+    expect tab.texts(css("hgroup .badge")) == ["Released"]
+    expect ann.send(Server.classes.list())[0].on_offer == [:short, :full]
+  })
+}
+
+test "a class is sent back with a note, which its teacher sees until they send it again" {
+  play(() => {
+    (ann, _) = invited("ann", :teacher)
+    id = hip_class(ann)
+    send_for_review(ann, id)
+    office = signed_in("admin").open_tab("/studio/{id}/review")
+    office.type("Or ask for changes", " ")
+    office.click("Send back")
+    expect office.is_visible("Tell the teacher what to change.")
+    office.type("Or ask for changes", "Pigeon is too long.")
+    office.click("Send back")
+
+    rename(ann, id, slots_of(ann, id)[2], "Short pigeon")
+    tab = ann.open_tab("/studio/{id}")
+    expect tab.is_visible("Sent back: Pigeon is too long.")
+    tab.click("Send for review")
+    expect not tab.is_visible("Sent back: Pigeon is too long.")
+  })
+}
+
+test "Release is stopped once if the class was changed while the screen was out of sight" {
+  play(() => {
+    (ann, _) = invited("ann", :teacher)
+    id = hip_class(ann)
+    send_for_review(ann, id)
+    office = signed_in("admin").open_tab("/studio/{id}/review")
+    office.hide()
+    rename(ann, id, slots_of(ann, id)[0], "Headstand")
+    send_for_review(ann, id)
+    office.show()
+    office.click("Release to members")
+    expect office.has_text(css("body"), "has changed since")
+    expect ann.send(Server.classes.list())[0].on_offer.is_empty()
+    office.click("Release to members")
+    expect office.texts(css("hgroup .badge")) == ["Released"]
+  })
+}
+
+test "a length that doesn't fit isn't offered for release" {
+  play(() => {
+    lead = signed_in("admin")
+    id = lead.send(Server.classes.create(Details { title: "Brief" }))
+    lead.send(Server.poses.add(id, none, slot_of("Flow", 10, 20).pose))
+    tab = lead.open_tab("/studio/{id}/review")
+    tab.click("Send for review")
+    expect tab.is_disabled("40 minutes (doesn't fit)")
+    tab.click("Release to members")
+    expect lead.send(Server.classes.list())[0].on_offer == [:short]
   })
 }

@@ -9,6 +9,7 @@ import ./class_screen
 import ./library_screen
 import ./people_screen
 import ./reset_screens
+import ./review_screen
 import ./sign_in { Welcome }
 
 const config = site.Config {}

@@ -9,7 +9,9 @@ import ../../src/review
 import ./class_status { StatusBadge }
 import ./details_form { DetailsDialog }
 
-pub view ClassHeader(class: OpenClass) {
+pub type Section = poses | review
+
+pub view ClassHeader(class: OpenClass, section: Section) {
   <title>{class.details.title}</title>
   <header>
     <hgroup>
@@ -24,6 +26,14 @@ pub view ClassHeader(class: OpenClass) {
       <ClassMenu class={class}/>
     </div>
   </header>
+  <nav class="sections" aria-label="This class">
+    <a href="/studio/{class.stamp.id}" aria-current={if section is :poses { "page" }}>
+      "Poses"
+    </a>
+    <a href="/studio/{class.stamp.id}/review" aria-current={if section is :review { "page" }}>
+      "Review"
+    </a>
+  </nav>
 }
 
 view ReviewButton(class: OpenClass) {

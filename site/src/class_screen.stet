@@ -11,7 +11,7 @@ view ClassScreen(id: Text, edit length: Length = :short) at "/studio/{id}" in Sh
   live class = await Server.classes.one(id)
   live version = @class.plans.first_where(plan => plan.length == @length)?.version
 
-  <ClassHeader class={@class}/>
+  <ClassHeader class={@class} section={:poses}/>
   <StatusNotice status={@class.status}/>
   <div class="beside">
     <PoseList class_id={id} sequence={@class.sequence} version={@version}/>

@@ -4,6 +4,7 @@ import icons { Icon }
 import extra/data_table
 import widgets/relative_time { RelativeTime }
 import ../../share/version { lengths_text }
+import ../../src/account
 import ../../src/classes { ListedClass }
 import ../../src/samples
 import ./class_status { StatusBadge, status_label }
@@ -12,6 +13,8 @@ import ./layout { Shell }
 
 view StudioScreen() at "/studio" in Shell {
   live listed = await Server.classes.list()
+  live me = await Server.account.me()
+  live waiting = @listed.filter(class => @me.is_lead and class.status is :in_review).reversed()
   var is_adding = false
 
   <title>"Studio"</title>
@@ -24,6 +27,7 @@ view StudioScreen() at "/studio" in Shell {
       <Icon name={icons.plus}/>"New class"
     </button>
   </header>
+  if not @waiting.is_empty() { <ReviewQueue waiting={@waiting}/> }
   if @listed.is_empty() {
     <div class="empty">
       <h2>"No classes yet"</h2>
@@ -34,6 +38,27 @@ view StudioScreen() at "/studio" in Shell {
     <ClassTable listed={@listed}/>
   }
   if @is_adding { <NewClassDialog on.close={@is_adding = false}/> }
+}
+
+view ReviewQueue(waiting: List<ListedClass>) {
+  <div class="card stack queue">
+    <h2>"Waiting for your review"</h2>
+    <ul class="list">
+      for class in waiting {
+        <li>
+          <div>
+            {class.title}
+            <small>
+              "{class.teacher}, sent " <RelativeTime at={class.changed_at} is_past={true}/>
+            </small>
+          </div>
+          <a class="button" href="/studio/{class.id}/review" aria-label="Review {class.title}">
+            "Review"
+          </a>
+        </li>
+      }
+    </ul>
+  </div>
 }
 
 data Row {

@@ -1,0 +1,29 @@
+// Where a lead teacher compares a class's versions and decides on it. Its teacher can look too.
+import ../../share/version { Length }
+import ../../src/account
+import ../../src/classes
+import ./class_header { ClassHeader }
+import ./class_status { StatusNotice }
+import ./comparison { Comparison }
+import ./decision_form { Decision }
+import ./layout { Shell }
+import ./plan_panel { PlanPanel }
+
+view ReviewScreen(id: Text, edit length: Length = :short) at "/studio/{id}/review" in Shell {
+  live class = await Server.classes.one(id)
+  live me = await Server.account.me()
+
+  <ClassHeader class={@class} section={:review}/>
+  if @me.is_lead and @class.status is :in_review {
+    <Decision class={@class} is_on_offer={@class.is_on_offer}/>
+  } else {
+    <StatusNotice status={@class.status}/>
+  }
+  <div class="beside">
+    <div class="stack">
+      if not @class.details.summary.is_blank() { <p class="written">{@class.details.summary}</p> }
+      <Comparison sequence={@class.sequence} plans={@class.plans}/>
+    </div>
+    <PlanPanel plans={@class.plans} pose_count={@class.sequence.slots.size} length={edit @length}/>
+  </div>
+}
