@@ -16,6 +16,10 @@ pub data Step {
   seconds: Int,
 }
 
+pub fn Step.title(self) -> Text {
+  if @part is :right | :left { "{@name}, {@part.name} side" } else { @name }
+}
+
 pub fn steps(version: Version) -> List<Step> {
   // It adds up exactly to the advertised time.
   claim result.sum(step => step.seconds) == version.length.minutes * 60

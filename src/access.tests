@@ -14,6 +14,7 @@ test "each route keeps users apart" with scenarios {
   set_time_limit(5m)
   access_test.run(play, set_up_users, [
     :shared("/_calls/account/join"),
+    :shared("/_calls/library/*"),
     :shared("/_calls/reset/*"),
   ])
 }
@@ -33,9 +34,24 @@ test "only a lead teacher can tell what a member's email address is" with scenar
   })
 }
 
+test "a member or another teacher can't tell what has become of a class since its release"
+    with scenarios {
+  set_time_limit(5m)
+  two_worlds.run(play, worlds => {
+    ((ann, _), (bo, _), mia) = (invited("ann", :teacher), invited("bo", :teacher), joined("mia"))
+    id = hip_class(ann)
+    publish(ann, id)
+    _ = worlds.secretly(owner: ann, outsiders: [bo, mia, anonymous()], () => {
+      rename(ann, id, slots_of(ann, id)[0], "Headstand")
+      ann.post_call(Server.review.submit(seen_by(ann, id)))
+    })
+  })
+}
+
 // What a member may use comes after `except`, so that a route that's added later is refused too.
 const not_for_members = """
   /_calls/* except /_calls/account/* /_calls/reset/* /_calls/session /_calls/sign_out
+  /_calls/library/*
   """
 
 // This is called for each of two teachers, on one server.

@@ -10,6 +10,7 @@ import ./library_screen
 import ./people_screen
 import ./reset_screens
 import ./review_screen
+import ./routine_screen
 import ./sign_in { Welcome }
 
 const config = site.Config {}

@@ -1,0 +1,123 @@
+import calls { Edit, Seen }
+import test_tabs { BrowserTab, css, wait }
+import server/scenarios { TestClient, anonymous, kill, start }
+import ./account { joined, signed_in }
+import ./main { play }
+import ./people { invited }
+import ./poses { hip_class, rename, slots_of }
+import ./review { publish, seen_by, send_for_review }
+import ./classes
+
+with scenarios
+
+fn first_pose(member: TestClient, id: Str) -> Text {
+  member.send(Server.library.one(id)).routines.last()?.steps[0].name else ""
+}
+
+test "members see nothing until it's released, and no edit until it's released again" {
+  play(() => {
+    ((ann, _), mia) = (invited("ann", :teacher), joined("mia"))
+    id = hip_class(ann)
+    send_for_review(ann, id)
+    expect mia.send(Server.library.list(:short)).is_empty()
+    expect first_pose(mia, id) fails e and e.kind is :not_found
+
+    publish(ann, id)
+    as_released = mia.send(Server.library.one(id))
+    rename(ann, id, slots_of(ann, id)[0], "Dance")
+    _ = ann.send(
+      Server.classes.describe(id, Edit.of(Details { title: "Hips" }, Details { title: "Knees" }))
+    )
+    send_for_review(ann, id)
+    kill()
+    start([])
+    expect mia.send(Server.library.one(id)) == as_released and first_pose(mia, id) == "Flow"
+
+    publish(ann, id)
+    expect first_pose(mia, id) == "Dance"
+    expect anonymous().send(Server.library.one(id)) fails e and e.kind is :signed_out
+  })
+}
+
+test "a withdrawn class goes from members' sight, and no earlier release comes back" {
+  play(() => {
+    ((ann, _), mia) = (invited("ann", :teacher), joined("mia"))
+    id = hip_class(ann)
+    publish(ann, id)
+    publish(ann, id, lengths: [:full])
+    expect mia.send(Server.library.list(:short)).is_empty()
+    signed_in("admin").send(Server.review.withdraw(id, Seen.of(2)))
+    expect mia.send(Server.library.list(:full)).is_empty()
+    expect first_pose(mia, id) fails e and e.kind is :not_found
+  })
+}
+
+test "a release is made once and whole, even if the server crashes or its disk fails" {
+  play(() => {
+    ((ann, _), lead) = (invited("ann", :teacher), signed_in("admin"))
+    id = hip_class(ann)
+    send_for_review(ann, id)
+    same_call = lead.with_header("idempotency-key", "k1")
+    releasing = Server.review.release(seen_by(lead, id), [:short, :medium])
+    _ = simulate(() => same_call.post_call(releasing))
+    same_call.send(releasing)
+    expect ann.send(Server.library.one(id)).routines.map(it => it.length) == [:short, :medium]
+    lead.send(Server.review.withdraw(id, Seen.of(1)))
+  })
+}
+
+// ## Through the page
+
+fn sequence_on(tab: BrowserTab) -> List<Text> {
+  (starts, names, holds) =
+    (tab.texts(css(".start")), tab.texts(css(".steps h2")), tab.texts(css(".held")))
+  List.filled_by(names.size, i => "{starts[i]} {names[i]} {holds[i]}")
+}
+
+test "a member picks a length and reads its timed sequence" with test_tabs {
+  play(() => {
+    (ann, _) = invited("ann", :teacher)
+    publish(ann, hip_class(ann), lengths: [:short, :full])
+    tab = joined("mia").open_tab("/")
+    expect tab.texts(css(".facts")) == ["20 min · 2 poses · 6:00 rest"]
+    tab.click("60 min")
+    expect tab.texts(css(".facts")) == ["60 min · 4 poses · 8:00 rest"]
+    tab.click("Hips")
+    expect tab.texts(css(".lengths button")) == ["20 min", "60 min"]
+    expect tab.texts(css(".start"))
+      == ["0:00", "25:00", "28:00", "31:00", "38:00", "45:00", "52:00", "60:00"]
+
+    tab.click("20 min")
+    expect sequence_on(tab) == [
+      "0:00 Lunge, right side 2:00",
+      "2:00 Lunge, left side 2:00",
+      "4:00 Pigeon, right side 5:00",
+      "9:00 Pigeon, left side 5:00",
+      "14:00 Savasana 6:00",
+    ]
+    expect tab.texts(css(".prepares")) == ["Prepares you for Pigeon"]
+  })
+}
+
+test "the list has just the classes at the chosen length that match, newest first" with test_tabs {
+  play(() => {
+    ((ann, _), (bo, _)) = (invited("ann", :teacher), invited("bo", :teacher))
+    tab = joined("mia").open_tab("/")
+    expect tab.is_visible("No 20-minute classes have been released yet.")
+    (older, newer) = (hip_class(ann, "Dawn"), hip_class(bo, "Dusk"))
+    publish(bo, newer)
+    wait(1s)
+    publish(ann, older, lengths: [:short])
+    wait(5s)
+    expect tab.texts(css(".offer h2")) == ["Dawn", "Dusk"]
+    tab.type("Search", "bo")
+    expect tab.texts(css(".offer h2")) == ["Dusk"]
+    tab.type("Level", "gentle")
+    expect tab.is_visible("No 20-minute class matches. Try another search or level.")
+
+    tab.visit("/?length=medium&level=moderate")
+    expect tab.texts(css(".offer h2")) == ["Dusk"]
+    tab.visit("/classes/{older}?length=medium")
+    expect tab.is_visible("This class isn't offered in 40 minutes. Pick another length.")
+  })
+}
