@@ -82,7 +82,8 @@ fn plan_class(teacher: TestClient, name: Str) {
     Server.poses.add(id, none, slot_of("Bind", 1, 2, needs: [slots[0].id, slots[1].id]).pose)
   )
 
-  publish(teacher, hip_class(teacher, "Released by {name}"))
+  publish(teacher, id)
+  _ = hip_class(teacher, "Draft by {name}")
   send_for_review(teacher, id)
   teacher.send(Server.review.take_back(seen_by(teacher, id)))
   send_for_review(teacher, id)

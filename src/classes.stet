@@ -46,7 +46,6 @@ pub data OpenClass {
   details: Details,
   teacher: Text,
   status: Status,
-  is_on_offer: Bool,
   sequence: Sequence,
   plans: List<Plan>,
 }
@@ -58,7 +57,6 @@ export query one(user: User, db: State, id: Text) -> OpenClass {
     details: class.draft.details,
     teacher: account.name_of(db, class.teacher_id),
     status: status.of(db, class),
-    is_on_offer: db.on_offer.has(id),
     sequence: class.draft.sequence,
     plans: explaining.plans(class.draft.sequence),
   }

@@ -126,3 +126,42 @@ test "a length that doesn't fit isn't offered for release" {
     expect lead.send(Server.classes.list())[0].on_offer == [:short]
   })
 }
+
+test "the review marks what has changed since the last release" {
+  play(() => {
+    (ann, _) = invited("ann", :teacher)
+    id = hip_class(ann)
+    publish(ann, id)
+    rename(ann, id, slots_of(ann, id)[0], "Dance")
+    publish(ann, id)
+    tab = signed_in("admin").open_tab("/studio/{id}/review")
+    expect not tab.is_visible("Changed since the last release")
+
+    rename(ann, id, slots_of(ann, id)[0], "Headstand")
+    wait(5s)
+    expect tab.is_visible("Changed since the last release")
+    expect tab.texts(css(".changes del")) == ["Dance"]
+      and tab.texts(css(".changes ins")) == ["Headstand"]
+  })
+}
+
+test "releases are listed, and a lead teacher withdraws the one that members see" {
+  play(() => {
+    (ann, _) = invited("ann", :teacher)
+    id = hip_class(ann)
+    publish(ann, id)
+    publish(ann, id, lengths: [:medium])
+    tab = ann.open_tab("/studio/{id}/review")
+    expect tab.texts(css(".releases span")) == ["Release 2: 40 min", "Release 1: 20, 40, 60 min"]
+    expect not tab.is_visible("Withdraw")
+    tab.click("What members see")
+    expect tab.texts(css(".start")).last() == "40:00"
+
+    office = signed_in("admin").open_tab("/studio/{id}/review")
+    office.click("Withdraw")
+    office.click("Withdraw it")
+    wait(5s)
+    expect office.texts(css("hgroup .badge")) == ["Draft"]
+    expect tab.is_visible("That class isn't on offer at the moment.")
+  })
+}

@@ -4,6 +4,7 @@ import server/http
 import ./account
 import ./account_mail
 import ./classes
+import ./history
 import ./library
 import ./people
 import ./poses
@@ -23,6 +24,7 @@ pub fn config() -> http.Config {
 pub fn add(edit router: backend.Router) {
   account.add_routes(edit router)
   classes.add_routes(edit router)
+  history.add_routes(edit router)
   library.add_routes(edit router)
   people.add_routes(edit router)
   poses.add_routes(edit router)

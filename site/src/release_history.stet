@@ -1,0 +1,72 @@
+// A class's releases, and what has changed in it since the last.
+import calls
+import extra/diff_view
+import extra/prose_diff { Paragraph, Span }
+import locale
+import widgets/dialog
+import ../../share/details { Details }
+import ../../share/pose { Slot }
+import ../../share/sequence { Sequence }
+import ../../share/version { lengths_text }
+import ../../src/history { PastRelease, Snapshot }
+import ../../src/review
+import ./pose_list { preparation_names, range_text }
+
+pub view Changes(latest: Snapshot, details: Details, sequence: Sequence) {
+  if latest.details != details or latest.sequence != sequence {
+    <div class="card stack changes">
+      <h2>"Changed since the last release"</h2>
+      <diff_view.Prose before={written_out(latest.details, latest.sequence)} after={written_out(details, sequence)}/>
+    </div>
+  }
+}
+
+// Everything that a teacher can edit is in here, so that no change goes unmarked.
+fn written_out(details: Details, sequence: Sequence) -> List<Paragraph> {
+  rest = sequence.rest
+  [paragraph(details.title, "{details.level.label}. {details.summary}")]
+    + sequence.slots.map(slot => pose_paragraph(slot, sequence))
+    + [paragraph(rest.name, "Final rest, {range_text(rest.time)}. {rest.cue}")]
+}
+
+fn pose_paragraph(slot: Slot, sequence: Sequence) -> Paragraph {
+  pose = slot.pose
+  sides = if pose.has_sides { " a side" } else { "" }
+  after = if pose.prepared_by.is_empty() { "" } else { ", after {preparation_names(slot, sequence)}" }
+  paragraph(pose.name, "{pose.priority.label}, {range_text(pose.time)}{sides}{after}. {pose.cue} (Picture: {pose.figure.label})")
+}
+
+fn paragraph(name: Str, about: Str) -> Paragraph {
+  Paragraph { spans: [Span { text: name, marks: [:bold] }, Span { text: " · {about}" }] }
+}
+
+pub view Releases(class_id: Text, releases: List<PastRelease>, may_withdraw: Bool) {
+  if not releases.is_empty() {
+    <h2>"Releases"</h2>
+    <ul class="list releases">
+      for release in releases { <ReleaseRow class_id={class_id} release={release} may_withdraw={may_withdraw}/> }
+    </ul>
+  }
+}
+
+view ReleaseRow(class_id: Text, release: PastRelease, may_withdraw: Bool) {
+  live decision = calls.deciding_on(release.number)
+
+  fn withdraw() {
+    detail = "Members won't see it at any length until it's released again."
+    if await dialog.confirm("Withdraw this class?", detail: detail, accept: "Withdraw it", is_destructive: true) {
+      await Server.review.withdraw(class_id, @decision.seen)
+    }
+  }
+
+  <li>
+    <div>
+      <span>"Release {release.number}: {lengths_text(release.lengths)}"</span>
+      <small>"{release.released_by}, {locale.date_time(release.released_at)}"</small>
+    </div>
+    if release.is_on_offer {
+      <a href="/classes/{class_id}?length={release.lengths[0].name}">"What members see"</a>
+      if may_withdraw { <button on.click={await withdraw()}>"Withdraw"</button> }
+    }
+  </li>
+}
