@@ -98,6 +98,17 @@ fn rest_step(version: Version) -> Step {
 // How far into the class the step at this position begins.
 pub fn start_of(steps: [Step], at: Size) -> Int { steps[..at].sum(step => step.seconds) }
 
+// Which step is under way this far into the class. It's none once the class is over.
+pub fn position_at(steps: [Step], seconds: Int) -> Size? {
+  var end = 0
+  for at, step in steps {
+    end += step.seconds
+    if seconds < end { return at }
+  }
+
+  none
+}
+
 spec fn is_balanced_at(steps: [Step], at: Int) -> Bool {
   step = steps.get(at) else return false
   match step.part {

@@ -63,3 +63,8 @@ test "a version is cut from a class only if it has that class's poses, and every
   expect not hips()
     .is_cut_from(Sequence { ..class_of([lunge, pigeon]), rest: Rest { ..usual_rest, name: "Nap" } })
 }
+
+test "each step is under way from its first second to its last" {
+  steps = timeline.steps(hips())
+  expect [0, 299, 300, 1199, 1200].map(it => timeline.position_at(steps, it)) == [0, 0, 1, 3, none]
+}

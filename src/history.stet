@@ -6,7 +6,13 @@ import ../share/version { Length }
 import ./access
 import ./state { State }
 
-pub data PastRelease { key number: Int, lengths: List<Length>, released_by: Text, released_at: Moment, is_on_offer: Bool }
+pub data PastRelease {
+  key number: Int,
+  lengths: List<Length>,
+  released_by: Text,
+  released_at: Moment,
+  is_on_offer: Bool,
+}
 
 // The class as it was when it was last released.
 pub data Snapshot { details: Details, sequence: Sequence }
@@ -28,5 +34,8 @@ export query of_class(user: User, db: State, id: Text) -> History {
   })
 
   latest = db.releases.get((class.id, releases.size))
-  History { releases, latest: latest.map(it => Snapshot { details: it.details, sequence: it.sequence }) }
+  History {
+    releases,
+    latest: latest.map(it => Snapshot { details: it.details, sequence: it.sequence }),
+  }
 }

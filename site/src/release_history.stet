@@ -1,8 +1,8 @@
 // A class's releases, and what has changed in it since the last.
 import calls
+import locale
 import extra/diff_view
 import extra/prose_diff { Paragraph, Span }
-import locale
 import widgets/dialog
 import ../../share/details { Details }
 import ../../share/pose { Slot }
@@ -16,7 +16,10 @@ pub view Changes(latest: Snapshot, details: Details, sequence: Sequence) {
   if latest.details != details or latest.sequence != sequence {
     <div class="card stack changes">
       <h2>"Changed since the last release"</h2>
-      <diff_view.Prose before={written_out(latest.details, latest.sequence)} after={written_out(details, sequence)}/>
+      <diff_view.Prose
+        before={written_out(latest.details, latest.sequence)}
+        after={written_out(details, sequence)}
+      />
     </div>
   }
 }
@@ -32,8 +35,16 @@ fn written_out(details: Details, sequence: Sequence) -> List<Paragraph> {
 fn pose_paragraph(slot: Slot, sequence: Sequence) -> Paragraph {
   pose = slot.pose
   sides = if pose.has_sides { " a side" } else { "" }
-  after = if pose.prepared_by.is_empty() { "" } else { ", after {preparation_names(slot, sequence)}" }
-  paragraph(pose.name, "{pose.priority.label}, {range_text(pose.time)}{sides}{after}. {pose.cue} (Picture: {pose.figure.label})")
+  after = if pose.prepared_by.is_empty() {
+    ""
+  } else {
+    ", after {preparation_names(slot, sequence)}"
+  }
+
+  paragraph(
+    pose.name,
+    "{pose.priority.label}, {range_text(pose.time)}{sides}{after}. {pose.cue} (Picture: {pose.figure.label})",
+  )
 }
 
 fn paragraph(name: Str, about: Str) -> Paragraph {
@@ -44,7 +55,9 @@ pub view Releases(class_id: Text, releases: List<PastRelease>, may_withdraw: Boo
   if not releases.is_empty() {
     <h2>"Releases"</h2>
     <ul class="list releases">
-      for release in releases { <ReleaseRow class_id={class_id} release={release} may_withdraw={may_withdraw}/> }
+      for release in releases {
+        <ReleaseRow class_id={class_id} release={release} may_withdraw={may_withdraw}/>
+      }
     </ul>
   }
 }
@@ -54,7 +67,12 @@ view ReleaseRow(class_id: Text, release: PastRelease, may_withdraw: Bool) {
 
   fn withdraw() {
     detail = "Members won't see it at any length until it's released again."
-    if await dialog.confirm("Withdraw this class?", detail: detail, accept: "Withdraw it", is_destructive: true) {
+    if await dialog.confirm(
+      "Withdraw this class?",
+      detail: detail,
+      accept: "Withdraw it",
+      is_destructive: true,
+    ) {
       await Server.review.withdraw(class_id, @decision.seen)
     }
   }

@@ -25,7 +25,9 @@ view ReviewScreen(id: Text, edit length: Length = :short) at "/studio/{id}/revie
   <div class="beside">
     <div class="stack">
       if not @class.details.summary.is_blank() { <p class="written">{@class.details.summary}</p> }
-      if @past.latest is some(latest) { <Changes latest={latest} details={@class.details} sequence={@class.sequence}/> }
+      if @past.latest is some(latest) {
+        <Changes latest={latest} details={@class.details} sequence={@class.sequence}/>
+      }
       <Comparison sequence={@class.sequence} plans={@class.plans}/>
       <Releases class_id={id} releases={@past.releases} may_withdraw={@me.is_lead}/>
     </div>

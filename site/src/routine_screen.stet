@@ -7,11 +7,15 @@ import ../../src/library
 import ./drawing { Drawing }
 import ./layout { Shell }
 import ./length_picker { LengthPicker }
+import ./player { Player }
 import ./ribbon { Ribbon, RibbonKey }
 
 view RoutineScreen(id: Text, edit length: Length = :short) at "/classes/{id}" in Shell {
   live class = await Server.library.one(id)
   live routine = @class.routines.first_where(it => it.length == @length)
+
+  // This is a copy, so that a new release can't change a practice that has begun.
+  var practice: List<Step>? = none
 
   <title>"{@class.details.title}, {@length.minutes} minutes"</title>
   <article class="routine">
@@ -22,10 +26,13 @@ view RoutineScreen(id: Text, edit length: Length = :short) at "/classes/{id}" in
     if not @class.details.summary.is_blank() { <p class="written">{@class.details.summary}</p> }
     <div class="toolbar">
       <LengthPicker offered={@class.routines.map(it => it.length)} length={edit @length}/>
-      if @routine is not none {
+      if @routine is some(routine) {
         <div class="row">
           <button class="ghost" on.click={Window.print()}>
             <Icon name={icons.printer}/>"Print"
+          </button>
+          <button class="primary" on.click={@practice = routine.steps}>
+            <Icon name={icons.play}/>"Start"
           </button>
         </div>
       }
@@ -39,6 +46,9 @@ view RoutineScreen(id: Text, edit length: Length = :short) at "/classes/{id}" in
       </p>
     }
   </article>
+  if @practice is some(steps) {
+    <Player title={@class.details.title} steps={steps} on.close={@practice = none}/>
+  }
 }
 
 view StepList(steps: List<Step>) {

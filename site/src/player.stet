@@ -1,0 +1,127 @@
+// Leads a member through a class, with a countdown for each step and a bell between them.
+import browser
+import icons { Icon }
+import tab
+import widgets/dialog
+import ../../share/hold { clock }
+import ../../share/timeline { Step }
+import ./chime
+import ./drawing { Drawing }
+import ./ribbon { Ribbon }
+
+pub view Player(title: Str, steps: List<Step>, on.close) {
+  var elapsed = 0s
+  var is_paused = false
+  var has_bell = true
+
+  live total = timeline.start_of(steps, steps.size)
+  live seconds = min(@elapsed.ms() / 1000, @total)
+  live current = timeline.position_at(steps, @seconds)
+  live is_running = not @is_paused and @current is not none
+
+  // This goes by the clock and not by counting ticks, since a browser slows a hidden tab's timers.
+  task count_time {
+    run while @is_running
+
+    var last = Clock.monotonic()
+    loop {
+      await sleep(250ms)
+      now = Clock.monotonic()
+      @elapsed += now - last
+      last = now
+    }
+  }
+
+  task ring_bell {
+    restart on @current
+
+    if @has_bell { chime.ring() }
+  }
+
+  task stay_awake {
+    run while @is_running and tab.visible
+
+    await keep_screen_on()
+  }
+
+  fn go_to(position: Int) {
+    @elapsed = 1s * timeline.start_of(steps, position.clamp(0, steps.size))
+  }
+
+  <dialog.AlertDialog class="player" aria-label="Practice" on.close={on.close()}>
+    <div class="top">
+      <p>{title}</p>
+      <button
+        class="ghost icon"
+        aria-label="Bell"
+        aria-pressed={@has_bell}
+        on.click={@has_bell = not @has_bell}
+      >
+        <Icon name={if @has_bell { icons.bell } else { icons.bell_off }}/>
+      </button>
+      <button class="ghost icon" aria-label="Close" on.click={on.close()}>
+        <Icon name={icons.x}/>
+      </button>
+    </div>
+    if @current is some(at) {
+      <CurrentStep step={steps[at]} left={timeline.start_of(steps, at + 1) - @seconds}/>
+      <div class="controls">
+        <button class="icon" aria-label="Previous" on.click={go_to(at - 1)}>
+          <Icon name={icons.skip_back}/>
+        </button>
+        <button class="primary" autofocus on.click={@is_paused = not @is_paused}>
+          if @is_paused {
+            <Icon name={icons.play}/>"Resume"
+          } else {
+            <Icon name={icons.pause}/>"Pause"
+          }
+        </button>
+        <button class="icon" aria-label="Next" on.click={go_to(at + 1)}>
+          <Icon name={icons.skip_forward}/>
+        </button>
+      </div>
+      <div class="progress">
+        <p>
+          <span class="next">
+            if steps.get(at + 1) is some(next) { "Next: {next.title()}" }
+          </span>
+          <span class="remaining">"{clock(@total - @seconds)} left"</span>
+        </p>
+        <div class="track">
+          <Ribbon steps={steps}/>
+          <div class="to-come" style.width="{100.0 * F64(@total - @seconds) / F64(@total)}%"></div>
+        </div>
+      </div>
+    } else {
+      <div class="stage">
+        <Drawing figure={:seated}/>
+        <h2>"That's the class"</h2>
+        <p class="cue">"Roll to one side, and come up slowly."</p>
+        <button class="primary" autofocus on.click={on.close()}>"Done"</button>
+      </div>
+    }
+  </dialog.AlertDialog>
+}
+
+view CurrentStep(step: Step, left: Int) {
+  <div class="stage">
+    <Drawing figure={step.figure} is_mirrored={step.part is :left}/>
+    <h2 aria-live="polite">{step.title()}</h2>
+    <p class="cue written">{step.cue}</p>
+    <p class="countdown" role="timer">{clock(left)}</p>
+  </div>
+}
+
+// Stops a phone from dimming, until the task ends. A browser may refuse, and the class goes on.
+fn keep_screen_on() {
+  if not window.supports("WakeLock") { return }
+  lock = await window.navigator.wake_lock.request() catch _ { return }
+  on_exit(() => release(lock))
+  _ = await lock.next_release()
+}
+
+action release(lock: WakeLockSentinel) {
+  overlap if running
+
+  await lock.release() catch _ {}
+}
