@@ -1,5 +1,5 @@
 // Joining, signing in, and a user's own account.
-import calls
+import calls { Edit }
 import server/backend { Password, Session, User }
 import ../share/joining { anyone_may_join }
 import ./access
@@ -10,15 +10,25 @@ pub type UserName = state.UserName
 
 pub fn name_of(db: State, user_id: Str) -> Text { db.names.get(user_id) else "" }
 
-pub data Me { name: Text, is_teacher: Bool, is_lead: Bool, to_review: Int }
+fn own_name(db: State, user: User) -> UserName {
+  db.names.get(user.id) else panic("an account and its name are saved together")
+}
+
+pub data Me { name: UserName, is_teacher: Bool, is_lead: Bool, to_review: Int }
 
 export query me(user: User, db: State) -> Me {
   Me {
-    name: name_of(db, user.id),
+    name: own_name(db, user),
     is_teacher: access.is_teacher(user.role),
     is_lead: access.is_lead(user.role),
     to_review: access.classes_to_review(db, user).size,
   }
+}
+
+export mutation rename(user: User, edit db: State, name: Edit<UserName>) -> UserName {
+  new_name = name.over(own_name(db, user))
+  db.names.put(user.id, new_name)
+  new_name
 }
 
 // The page calls this twice: the first call mails a code, and the second brings it. Without that, a

@@ -121,3 +121,17 @@ test "the list has just the classes at the chosen length that match, newest firs
     expect tab.is_visible("This class isn't offered in 40 minutes. Pick another length.")
   })
 }
+
+test "a teacher's new name reaches members with their next release" with test_tabs {
+  play(() => {
+    ((ann, _), mia) = (invited("ann", :teacher), joined("mia"))
+    id = hip_class(ann)
+    publish(ann, id)
+    tab = ann.open_tab("/account")
+    tab.type("Your name", "Ann Okafor")
+    tab.click("Change name")
+    expect mia.send(Server.library.one(id)).teacher == "ann"
+    publish(ann, id)
+    expect mia.open_tab("/").is_visible("Moderate · with Ann Okafor")
+  })
+}
