@@ -10,11 +10,12 @@
   --clay: light-dark(#a85a34, #e2a17e);
 }
 
-p { margin: 0 }
+p:where(:not(.flow > *, hgroup > *)) { margin: 0 }
 h1 { font-size: 2rem; font-weight: 500; overflow-wrap: anywhere }
 .brand { font-family: var(--font-heading); font-size: 1.25rem }
 .account-link { display: flex; align-items: center; gap: 0.5rem; color: inherit; text-decoration: none }
 .written { white-space: pre-line; overflow-wrap: anywhere }
+.alert { max-width: none }
 .short-form { max-width: 26rem }
 .drawing { flex: none; width: 2.75rem; height: 2.75rem; color: var(--primary-text) }
 .drawing.mirrored { transform: scaleX(-1) }

@@ -7,7 +7,8 @@ import ./dropping { Misfit }
 import ./planner
 import ./reach { Reach }
 
-// A pose is `:spared` if it stays though a more important one was dropped.
+// A pose is `:spared` if it stays though a more important one was dropped, or an equal one was and
+// this is a preparation.
 pub type Change = dropped | spared | shortened
 
 pub data Note { change: Change, name: Text, reason: Text }
@@ -70,7 +71,12 @@ fn drop_notes(sequence: Sequence, dropped: [Slot], length: Length) -> List<Note>
 fn spared_notes(version: Version, dropped: [Slot]) -> List<Note> {
   highest_dropped = dropped.map(slot => Int(slot.pose.priority)).max() else return []
   kept = version.poses.map(timed => Slot { id: timed.id, pose: timed.pose })
-  spared = kept.filter(slot => Int(slot.pose.priority) < highest_dropped)
+  spared = kept.filter(slot => {
+    priority = Int(slot.pose.priority)
+    is_needed = kept.any(it => it.pose.prepared_by.has(slot.id))
+    priority < highest_dropped or (priority == highest_dropped and is_needed)
+  })
+
   spared.map(slot => Note {
     change: :spared,
     name: slot.pose.name,

@@ -58,3 +58,12 @@ test "a length that doesn't fit says by how much" {
   expect problems[1] == ""
   expect problems[2].contains("lasts 55:00, which is 5:00 too short")
 }
+
+test "a preparation that outlasts its equals says why" {
+  slots = [
+    slot_of("A", 9, 9, :low),
+    slot_of("B", 2, 2, :low),
+    slot_of("C", 6, 6, :high, needs: ["A"]),
+  ]
+  expect explained(slots)[1..] == ["spared A: Low priority, but it prepares for C."]
+}

@@ -4,6 +4,7 @@ import ../../src/classes
 import ./class_header { ClassHeader }
 import ./class_status { StatusNotice }
 import ./layout { Shell }
+import ./length_picker { LengthPicker }
 import ./plan_panel { PlanPanel }
 import ./pose_list { PoseList }
 
@@ -13,6 +14,9 @@ view ClassScreen(id: Text, edit length: Length = :short) at "/studio/{id}" in Sh
 
   <ClassHeader class={@class} section={:poses}/>
   <StatusNotice status={@class.status}/>
+
+  // On a phone, the panel and its tabs are a long way down.
+  <div class="narrow-only"><LengthPicker offered={Length.all} length={edit @length}/></div>
   <div class="beside">
     <PoseList class_id={id} sequence={@class.sequence} version={@version}/>
     <PlanPanel plans={@class.plans} pose_count={@class.sequence.slots.size} length={edit @length}/>

@@ -7,7 +7,7 @@ import ../../share/sequence { Sequence, max_poses }
 import ../../share/timeline
 import ../../share/version { Length, Version }
 import ../../src/explaining { Plan }
-import ./pose_list { preparation_names, range_text, time_text }
+import ./pose_text { range_text, time_text, timing_text }
 
 // `times` has a cell for each length.
 data Row { id: Text, name: Text, about: Text, cue: Text = "", times: List<Text> }
@@ -52,16 +52,10 @@ pub view Comparison(sequence: Sequence, plans: List<Plan>) {
 
 fn pose_row(slot: Slot, sequence: Sequence, plans: [Plan]) -> Row {
   pose = slot.pose
-  after = if pose.prepared_by.is_empty() {
-    ""
-  } else {
-    " · after {preparation_names(slot, sequence)}"
-  }
-
   Row {
     id: slot.id,
     name: pose.name,
-    about: "{pose.priority.label} · {range_text(pose.time)}{after}",
+    about: "{pose.priority.label} · {timing_text(slot, sequence)}",
     cue: pose.cue,
     times: cells(plans, version => time_text(version.seconds_of(slot.id), pose.has_sides)),
   }

@@ -42,7 +42,9 @@ pub view Shell(children: view()) in Layout {
           <a href="/studio" aria-current={if @section == "studio" { "page" }}>
             <Icon name={icons.notebook_pen}/>"Studio"
             if @me.to_review > 0 {
-              <span class="badge warning">"{@me.to_review} to review"</span>
+              <span class="badge warning">
+                "{@me.to_review}"<span class="wide-only">" to review"</span>
+              </span>
             }
           </a>
         }

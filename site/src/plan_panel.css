@@ -6,6 +6,7 @@
 .figures dd { margin: 0; font: 500 1.35rem var(--font-heading); font-variant-numeric: lining-nums }
 
 summary { font-weight: 600 }
+.rule { font-size: 0.85rem; color: var(--muted-foreground) }
 ul { display: grid; gap: 0.6rem; margin: 0.5rem 0 0; padding: 0; list-style: none }
 li { padding-inline-start: 0.7rem; border-inline-start: 2px solid var(--border); font-size: 0.85rem; overflow-wrap: anywhere }
 li b { display: block; font-weight: 550 }

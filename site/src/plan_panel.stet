@@ -61,10 +61,17 @@ table heading(change: Change) -> Str {
   :shortened => "Shortened"
 }
 
+table change_rule(change: Change) -> Str {
+  :dropped   => "The lowest priority goes first, and among equals, the pose that saves most."
+  :spared    => "These stay, though they matter no more than a pose that was dropped."
+  :shortened => "The lower a pose's priority, the more of its spare time it gives up."
+}
+
 view NoteList(change: Change, notes: List<Note>) {
   if not notes.is_empty() {
     <details class="notes-{change.name}" open>
       <summary>"{heading(change)} ({notes.size})"</summary>
+      <p class="rule">{change_rule(change)}</p>
       <ul>
         for at, note in notes key at { <li><b>{note.name}</b>" "<span>{note.reason}</span></li> }
       </ul>

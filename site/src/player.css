@@ -4,7 +4,7 @@
 }
 .player > * { margin: 0 }
 .top { display: flex; align-items: center; gap: 0.25rem }
-.top p { flex: 1; color: var(--muted-foreground) }
+.top p { flex: 1; max-width: none; color: var(--muted-foreground) }
 
 .stage { display: flex; flex: 1; flex-direction: column; align-items: center; justify-content: center; gap: 0.6rem; text-align: center }
 .stage :global(.drawing) { width: 30vh; height: 30vh }
@@ -14,10 +14,11 @@
 
 .controls { display: flex; justify-content: center; gap: 1rem }
 .controls button { min-width: 3.25rem; min-height: 3.25rem; border-radius: 2rem }
+.controls .icon { background: var(--card) }
 .controls .primary { width: 9rem; font-size: 1.05rem }
 
 .progress { display: grid; gap: 0.5rem; align-self: center; width: min(100%, 46rem) }
-.progress p { display: flex; justify-content: space-between; gap: 1rem }
+.progress p { display: flex; max-width: none; justify-content: space-between; gap: 1rem }
 .remaining { font-variant-numeric: tabular-nums; white-space: nowrap }
 .track { position: relative }
 .to-come { position: absolute; inset-block: 0; inset-inline-end: 0; background: var(--wash); opacity: 0.7 }

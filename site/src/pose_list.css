@@ -1,5 +1,5 @@
 .poses { display: grid; grid-template-columns: minmax(0, 1fr); gap: 0.5rem }
-.heads { display: flex; justify-content: space-between; padding-inline: 0.25rem 3.25rem; font-size: 0.8rem; color: var(--muted-foreground) }
+.heads { display: flex; max-width: none; justify-content: space-between; padding-inline: 0.25rem 3.25rem; font-size: 0.8rem; color: var(--muted-foreground) }
 .place { min-width: 1.1rem; text-align: end; font-size: 0.8rem; color: var(--muted-foreground) }
 .pose { display: flex; flex: 1; align-items: center; gap: 0.75rem; min-width: 0 }
 .about { flex: 1; min-width: 0; overflow-wrap: anywhere }

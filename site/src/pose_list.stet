@@ -5,12 +5,13 @@ import extra/sortable { Sortable }
 import widgets/dialog
 import widgets/menus
 import ../../share/hold { clock }
-import ../../share/pose { Priority, Range, Rest, Slot }
+import ../../share/pose { Priority, Rest, Slot }
 import ../../share/sequence { Sequence }
 import ../../share/version { Version }
 import ../../src/poses
 import ./drawing { Drawing }
 import ./pose_forms { NewPoseDialog, PoseDialog, RestDialog }
+import ./pose_text { range_text, time_text, timing_text }
 
 // The dialog that's open.
 type Form = new_pose(before: Text?) | pose(id: Text) | rest
@@ -122,11 +123,7 @@ view PoseRow(class_id: Text, slot: Slot, sequence: Sequence, version: Version?, 
           {@pose.name}
         </button> <PriorityBadge priority={@pose.priority}/>
       </p>
-      <small>
-        {range_text(@pose.time)}
-        if @pose.has_sides { " a side" }
-        if not @pose.prepared_by.is_empty() { " · after {preparation_names(slot, sequence)}" }
-      </small>
+      <small>{timing_text(slot, sequence)}</small>
     </div>
     if version is not none {
       <p class="given">{time_text(@seconds, @pose.has_sides)}</p>
@@ -158,19 +155,6 @@ view RestRow(rest: Rest, version: Version?, on.edit) {
   </div>
 }
 
-pub view PriorityBadge(priority: Priority) {
+view PriorityBadge(priority: Priority) {
   <span class="priority priority-{priority.name}">{priority.label}</span>
-}
-
-pub fn range_text(time: Range) -> Text {
-  if time.shortest == time.longest { "{time.shortest}" } else { "{time.shortest}–{time.longest}" }
-}
-
-pub fn time_text(seconds: Int?, has_sides: Bool) -> Text {
-  held = seconds else return "Dropped"
-  if has_sides { "2 × {clock(held)}" } else { clock(held) }
-}
-
-pub fn preparation_names(slot: Slot, sequence: Sequence) -> Text {
-  sequence.slots.filter(it => slot.pose.prepared_by.has(it.id)).map(it => it.pose.name).join(", ")
 }

@@ -5,12 +5,13 @@ import extra/diff_view
 import extra/prose_diff { Paragraph, Span }
 import widgets/dialog
 import ../../share/details { Details }
-import ../../share/pose { Slot }
+import ../../share/hold { Hold }
+import ../../share/pose { Range, Slot }
 import ../../share/sequence { Sequence }
 import ../../share/version { lengths_text }
 import ../../src/history { PastRelease, Snapshot }
 import ../../src/review
-import ./pose_list { preparation_names, range_text }
+import ./pose_text { preparation_names }
 
 pub view Changes(latest: Snapshot, details: Details, sequence: Sequence) {
   if latest.details != details or latest.sequence != sequence {
@@ -24,12 +25,12 @@ pub view Changes(latest: Snapshot, details: Details, sequence: Sequence) {
   }
 }
 
-// Everything that a teacher can edit is in here, so that no change goes unmarked.
+// Every field that a teacher can edit has to be in here, or a change to it would go unmarked.
 fn written_out(details: Details, sequence: Sequence) -> List<Paragraph> {
   rest = sequence.rest
   [paragraph(details.title, "{details.level.label}. {details.summary}")]
     + sequence.slots.map(slot => pose_paragraph(slot, sequence))
-    + [paragraph(rest.name, "Final rest, {range_text(rest.time)}. {rest.cue}")]
+    + [paragraph(rest.name, "Final rest, {range_in_words(rest.time)}. {rest.cue}")]
 }
 
 fn pose_paragraph(slot: Slot, sequence: Sequence) -> Paragraph {
@@ -43,8 +44,19 @@ fn pose_paragraph(slot: Slot, sequence: Sequence) -> Paragraph {
 
   paragraph(
     pose.name,
-    "{pose.priority.label}, {range_text(pose.time)}{sides}{after}. {pose.cue} (Picture: {pose.figure.label})",
+    "{pose.priority.label}, {range_in_words(pose.time)}{sides}{after}. {pose.cue} (Picture: {pose.figure.label})",
   )
+}
+
+fn range_in_words(time: Range) -> Text { "{one_word(time.shortest)} to {one_word(time.longest)}" }
+
+// The comparison goes word by word, and would mark the two halves of "2:30" separately.
+fn one_word(hold: Hold) -> Text {
+  match (hold.seconds / 60, hold.seconds % 60) {
+    (0, seconds) => "{seconds}s"
+    (minutes, 0) => "{minutes}m"
+    (minutes, seconds) => "{minutes}m{seconds}s"
+  }
 }
 
 fn paragraph(name: Str, about: Str) -> Paragraph {

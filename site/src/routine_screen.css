@@ -15,6 +15,8 @@
 .held { font-size: 1.05rem; font-weight: 550; font-variant-numeric: tabular-nums }
 
 @media (max-width: 30rem) {
+  .toolbar > :global(*), .toolbar .primary { flex: 1 0 auto }
+  .toolbar .row { flex-basis: 100% }
   .steps li { gap: 0.6rem; padding-inline: 0.25rem }
 }
 @media print { .toolbar { display: none } }

@@ -21,7 +21,7 @@ view RoutineScreen(id: Text, edit length: Length = :short) at "/classes/{id}" in
   <article class="routine">
     <hgroup>
       <h1>{@class.details.title}</h1>
-      <p>"{@class.details.level.label} · with {@class.teacher}"</p>
+      <p>"{@length.minutes} minutes · {@class.details.level.label} · with {@class.teacher}"</p>
     </hgroup>
     if not @class.details.summary.is_blank() { <p class="written">{@class.details.summary}</p> }
     <div class="toolbar">

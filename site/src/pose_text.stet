@@ -1,0 +1,28 @@
+// How the studio's screens word a pose's times and its preparation.
+import ../../share/hold { clock }
+import ../../share/pose { Range, Slot }
+import ../../share/sequence { Sequence }
+
+// Such as "1:00–2:30 a side · after Low lunge".
+pub fn timing_text(slot: Slot, sequence: Sequence) -> Text {
+  var text = range_text(slot.pose.time)
+  if slot.pose.has_sides { text.add(" a side") }
+  if not slot.pose.prepared_by.is_empty() {
+    text.add(" · after {preparation_names(slot, sequence)}")
+  }
+
+  text
+}
+
+pub fn range_text(time: Range) -> Text {
+  if time.shortest == time.longest { "{time.shortest}" } else { "{time.shortest}–{time.longest}" }
+}
+
+pub fn time_text(seconds: Int?, has_sides: Bool) -> Text {
+  held = seconds else return "Dropped"
+  if has_sides { "2 × {clock(held)}" } else { clock(held) }
+}
+
+pub fn preparation_names(slot: Slot, sequence: Sequence) -> Text {
+  sequence.slots.filter(it => slot.pose.prepared_by.has(it.id)).map(it => it.pose.name).join(", ")
+}
