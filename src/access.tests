@@ -1,4 +1,6 @@
+import calls { Seen }
 import server/access_test { Customer }
+import server/request_search
 import server/scenarios { TestClient, anonymous }
 import server/two_worlds
 import ./account { joined, signed_in }
@@ -7,6 +9,7 @@ import ./people { invited }
 import ./planner { slot_of }
 import ./poses { hip_class, rename, slots_of }
 import ./review { publish, seen_by, send_for_review }
+import ./classes
 
 // This fails if a teacher can see or change another's class, or anyone can use what their role
 // doesn't allow. It finds each export by itself.
@@ -48,6 +51,12 @@ test "a member or another teacher can't tell what has become of a class since it
   })
 }
 
+test "no request breaks a rule, or makes the server panic" (seed: request_search.Seed)
+    with scenarios {
+  set_time_limit(10m)
+  request_search.run(play, seed, set_up_users)
+}
+
 // What a member may use comes after `except`, so that a route that's added later is refused too.
 const not_for_members = """
   /_calls/* except /_calls/account/* /_calls/reset/* /_calls/session /_calls/sign_out
@@ -83,7 +92,11 @@ fn plan_class(teacher: TestClient, name: Str) {
   )
 
   publish(teacher, id)
-  _ = hip_class(teacher, "Draft by {name}")
+  spare = hip_class(teacher, "Draft by {name}")
+  teacher.send(Server.poses.remove(spare, Seen.of(slots_of(teacher, spare)[0])))
+  teacher.send(
+    Server.classes.delete(seen_by(teacher, teacher.send(Server.classes.duplicate(spare))))
+  )
   send_for_review(teacher, id)
   teacher.send(Server.review.take_back(seen_by(teacher, id)))
   send_for_review(teacher, id)

@@ -165,3 +165,17 @@ test "releases are listed, and a lead teacher withdraws the one that members see
     expect tab.is_visible("That class isn't on offer at the moment.")
   })
 }
+
+test "the comparison has every pose of a long class" {
+  set_time_limit(2m)
+  play(() => {
+    lead = signed_in("admin")
+    id = lead.send(Server.classes.create(Details { title: "Long" }))
+    for number in 1..=60 {
+      lead.send(Server.poses.add(id, none, slot_of("Pose {number}", 1, 1).pose))
+    }
+
+    names = lead.open_tab("/studio/{id}/review").texts(css(".comparison td b"))
+    expect names.size == 62 and names[59] == "Pose 60"
+  })
+}

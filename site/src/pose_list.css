@@ -4,7 +4,7 @@
 .pose { display: flex; flex: 1; align-items: center; gap: 0.75rem; min-width: 0 }
 .about { flex: 1; min-width: 0; overflow-wrap: anywhere }
 .about p { display: flex; flex-wrap: wrap; align-items: center; gap: 0 0.5rem }
-.name { width: auto; font-weight: 550 }
+.name { width: auto; max-width: 100%; overflow-wrap: anywhere; white-space: normal; text-align: start; font-weight: 550 }
 .name:hover { text-decoration: underline }
 .about small { color: var(--muted-foreground) }
 .given { font-variant-numeric: tabular-nums; font-weight: 550; white-space: nowrap }

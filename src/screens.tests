@@ -1,0 +1,47 @@
+// What has to be true of every screen.
+import test_tabs { css }
+import server/scenarios
+import ./account { signed_in }
+import ./main { play }
+import ./poses { hip_class, rename, slots_of }
+import ./review { publish, send_for_review }
+
+with scenarios, test_tabs
+
+test "each screen fits a phone, even with the longest names" {
+  set_time_limit(2m)
+  play(() => {
+    lead = signed_in("admin")
+    id = hip_class(lead, "W".repeat(80))
+    rename(lead, id, slots_of(lead, id)[1], "M".repeat(80))
+    publish(lead, id)
+    rename(lead, id, slots_of(lead, id)[2], "H".repeat(80))
+    send_for_review(lead, id)
+
+    tab = lead.open_tab("/account")
+    tab.resize(360, 740)
+    paths: List<Text> = [
+      "/",
+      "/classes/{id}",
+      "/studio",
+      "/studio/{id}",
+      "/studio/{id}/review",
+      "/people",
+    ]
+    for path in paths {
+      tab.visit(path)
+      expect not tab.overflows_horizontally(css("html"))
+    }
+  })
+}
+
+test "pressing things at random breaks nothing" {
+  set_time_limit(3m)
+  play(() => {
+    lead = signed_in("admin")
+    id = hip_class(lead)
+    publish(lead, id)
+    send_for_review(lead, id)
+    lead.open_tab(each("/studio/{id}", "/studio/{id}/review", "/classes/{id}")).run_random_steps(40)
+  })
+}

@@ -1,0 +1,99 @@
+#!/usr/bin/env python3
+"""Runs the largest and the hardest classes through the built server, among 200 ordinary ones."""
+import json
+import os
+import subprocess
+import time
+import urllib.error
+import urllib.request
+import uuid
+
+URL = os.environ["URL"]
+LOGIN = {"email": "lead@example.com", "password": "a-long-password"}
+MAX_POSES = 120
+cookie = ""
+
+
+def call(name, **arguments):
+    global cookie
+    headers = {"content-type": "application/json", "origin": URL, "cookie": cookie,
+               "idempotency-key": str(uuid.uuid4())}
+    request = urllib.request.Request(f"{URL}/_calls/{name}", json.dumps(arguments).encode(), headers)
+    with urllib.request.urlopen(request, timeout=30) as reply:
+        cookie = reply.headers.get("set-cookie", cookie).split(";")[0]
+        return json.load(reply)
+
+
+def timed(name, **arguments):
+    started = time.monotonic()
+    result = call(name, **arguments)
+    print(f"{name} took {time.monotonic() - started:.2f} s")
+    return result
+
+
+def wait_for_server():
+    for _ in range(300):
+        try:
+            return urllib.request.urlopen(f"{URL}/healthz").close()
+        except OSError:
+            time.sleep(0.1)
+
+
+def add_poses(class_id, count, **fields):
+    pose = {"name": "🧘" * 80, "cue": "🧘" * 500, **fields}
+    for _ in range(count):
+        call("poses/add", class_id=class_id, before=None, pose=pose)
+
+
+def release(class_id):
+    call("review/submit", seen=call("classes/one", id=class_id)["stamp"])
+    call("review/release", seen=call("classes/one", id=class_id)["stamp"],
+         lengths=["short", "medium", "full"])
+
+
+def check_largest_class():
+    class_id = call("classes/create", details={"title": "Largest"})
+    add_poses(class_id, MAX_POSES, has_sides=True, time={"shortest": "0:20", "longest": "60:00"})
+    release(class_id)
+    routines = timed("library/one", id=class_id)["routines"]
+    assert [sum(step["seconds"] for step in it["steps"]) for it in routines] == [1200, 2400, 3600]
+
+
+def check_hardest_class():
+    """Every time is a fixed multiple of 10 seconds but the rest's, so no search can succeed."""
+    class_id = call("classes/create", details={"title": "Hardest"})
+    rest = call("classes/one", id=class_id)["sequence"]["rest"]
+    odd_rest = {**rest, "time": {"shortest": "3:05", "longest": "3:05"}}
+    call("poses/update_rest", class_id=class_id, rest={"was": rest, "now": odd_rest})
+
+    fixed = {"shortest": "0:40", "longest": "0:40"}
+    add_poses(class_id, 20, time=fixed)
+    first = [slot["id"] for slot in call("classes/one", id=class_id)["sequence"]["slots"]]
+    add_poses(class_id, MAX_POSES - 20, time=fixed, prepared_by=first)
+    plans = timed("classes/one", id=class_id)["plans"]
+    assert all("No choice of poses" in plan["problem"] for plan in plans)
+
+
+def check_lists():
+    for _ in range(67):
+        call("samples/load")
+    for listed in call("classes/list")[:200]:
+        release(listed["id"])
+    assert len(timed("classes/list")) == 203
+    assert len(timed("library/list", length="short")) == 201
+
+
+settings = {"ADMIN_EMAIL": LOGIN["email"], "ADMIN_PASSWORD": LOGIN["password"]}
+server = subprocess.Popen([os.environ["PROGRAM"]], env={**os.environ, **settings},
+                          stderr=subprocess.DEVNULL)
+try:
+    wait_for_server()
+    call("account/sign_in", **LOGIN)
+    check_largest_class()
+    check_hardest_class()
+    check_lists()
+except urllib.error.HTTPError as refusal:
+    raise SystemExit(f"{refusal.url}: {refusal.code} {refusal.read().decode()}")
+finally:
+    server.terminate()
+    server.wait()
