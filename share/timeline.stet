@@ -24,10 +24,10 @@ pub fn steps(version: Version) -> List<Step> {
   // It adds up exactly to the advertised time.
   claim result.sum(step => step.seconds) == version.length.minutes * 60
 
-  // It ends with the final rest, which is no shorter than the teacher allowed.
+  // It ends with the final rest, for a time that the teacher allowed.
   claim result.last() is some(last)
     and last.part is :rest
-    and last.seconds >= version.rest.time.shortest.seconds
+    and version.rest.time.shortest.seconds <= last.seconds <= version.rest.time.longest.seconds
 
   // A right side is followed by the left, for the same time, and no left side comes alone.
   claim every at in 0..result.size { is_balanced_at(result, at) }
@@ -38,6 +38,13 @@ pub fn steps(version: Version) -> List<Step> {
   // Every pose is there, with the preparation and the sides that its teacher gave it.
   claim every timed in version.poses {
     any step in result { begins(step, timed) }
+  }
+
+  // Nobody is told to hold a pose for longer than its teacher allowed.
+  claim every step in result {
+    step.part is :rest or any timed in version.poses {
+      timed.id == step.pose_id and step.seconds <= timed.pose.time.longest.seconds
+    }
   }
 
   var found = List<Step>()

@@ -1,5 +1,5 @@
-import ../share/pose { Pose }
-import ./planner { class, slot_of }
+import ../share/pose { Pose, Rest }
+import ./planner { Sketch, class, sketched, slot_of }
 
 fn explained(slots: List<Slot>) -> List<Text> {
   plan(class(slots), :short).notes.map(note => "{note.change.name} {note.name}: {note.reason}")
@@ -66,4 +66,25 @@ test "a preparation that outlasts its equals says why" {
     slot_of("C", 6, 6, :high, needs: ["A"]),
   ]
   expect explained(slots)[1..] == ["spared A: Low priority, but it prepares for C."]
+}
+
+test "in a class of any shape, every cut is explained once, and nothing else is called a cut" (
+  sketches: [Sketch; 30],
+  rest: Range,
+) {
+  sequence = Sequence { slots: sketched(sketches).slots, rest: Rest { name: "Rest", time: rest } }
+  for it in plans(sequence) {
+    version = it.version else continue
+    expect version.is_cut_from(sequence)
+    for slot in sequence.slots {
+      changes = it.notes
+        .filter(note => note.name == slot.pose.name and note.change is not :spared)
+        .map(note => note.change)
+      match version.seconds_of(slot.id) {
+        none => expect changes == [:dropped]
+        some(seconds) if seconds < slot.pose.time.longest.seconds => expect changes == [:shortened]
+        some(_) => expect changes.is_empty()
+      }
+    }
+  }
 }

@@ -89,11 +89,11 @@ test "the largest class is planned, and one that can never add up is given up on
 
 // ## Against a slow model, which tries every choice of poses
 
-data Sketch { shortest: u8, slack: u8, priority: Priority, has_sides: Bool, needs: u8 }
+pub data Sketch { shortest: u8, slack: u8, priority: Priority, has_sides: Bool, needs: u8 }
 
 // A third of the poses have a fixed time, since that's when a choice is hardest to find.
-fn sketched(sketches: [Sketch]) -> Sequence {
-  class(List.filled_by(min(sketches.size, 8), i => {
+pub fn sketched(sketches: [Sketch]) -> Sequence {
+  class(List.filled_by(sketches.size, i => {
     sketch = sketches[i]
     shortest = 5 + Int(sketch.shortest) * 37 % 90 * 5
     longest = shortest + if sketch.slack % 3 == 0 { 0 } else { Int(sketch.slack) * 53 % 120 * 5 }
