@@ -77,6 +77,27 @@ test "an odd 5 seconds never go to just one side" {
   expect in_twenty([sided, loose]) == "A 7:00, B 1:00"
 }
 
+test "the only pose that could take an odd 5 seconds isn't used up, or counted on once it's dropped" {
+  sided = Slot {
+    id: "A",
+    pose: Pose { name: "A", has_sides: true, time: Range.of(60, 70), priority: :low },
+  }
+
+  single = Slot {
+    id: "B",
+    pose: Pose { name: "B", time: Range.of(770, 775), priority: :essential },
+  }
+
+  expect in_twenty([sided, single]) == "A 1:05, B 12:50"
+
+  fixed = Slot { id: "B", pose: Pose { name: "B", time: Range.of(65, 65), priority: :essential } }
+  expect in_twenty([
+    slot_of("A", 1, 9, :essential, has_sides: true),
+    fixed,
+    slot_of("C", 14, 15),
+  ]) fails :inexact
+}
+
 test "the largest class is planned, and one that can never add up is given up on" {
   tight = List.filled_by(120, i => Slot {
     id: "{i}",
