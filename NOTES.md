@@ -27,3 +27,19 @@ Who may do what:
 12. A lead teacher also reviews classes, and gives out roles.
 
 ## Other rules
+Planning:
+- A time is 5 seconds to an hour, in steps of 5, and is typed as 1:30, 45s or 2m. For a pose with sides it's for each side. Moving between poses takes no time of its own.
+- A class has up to 120 poses. A pose may have several preparations, and needs them all.
+- A preparation can't be removed, or moved after the pose that needs it.
+- Poses are dropped only if shortening isn't enough. The lowest priority goes first, then the one that saves most, then the later one. A preparation stays for as long as a pose that needs it.
+- If dropping a pose would leave too little to fill the time exactly, it's spared, and the next one goes.
+- Spare time is shared in proportion to each pose's range and priority. The final rest counts as essential.
+- The hour is fitted just as the shorter versions are. A class needn't fit every length.
+
+Review:
+- A class can be sent for review once it fits one length. Any edit takes it out of review.
+- Sending a class back needs a note, which its teacher sees until they send it again.
+- The lead teacher chooses the lengths to release. A release replaces the last one at every length.
+- A withdrawn class goes from members' screens at once, even during a practice. A new release leaves a practice that has begun as it was.
+- A class can't be deleted while members can see it. A copy belongs to whoever makes it.
+- A release keeps the teacher's name as it was then. A teacher's classes stay when they leave, and the lead teachers look after them.
