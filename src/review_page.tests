@@ -179,3 +179,17 @@ test "the comparison has every pose of a long class" {
     expect names.size == 62 and names[59] == "Pose 60"
   })
 }
+
+test "the queue has just the classes in review, the longest wait first, and only for a lead teacher" {
+  play(() => {
+    (ann, _) = invited("ann", :teacher)
+    (later, _, sooner) =
+      (hip_class(ann, "Later"), hip_class(ann, "Unsent"), hip_class(ann, "Sooner"))
+    send_for_review(ann, sooner)
+    wait(1m)
+    send_for_review(ann, later)
+    queue = signed_in("admin").open_tab("/studio").texts(css(".queue li b"))
+    expect queue == ["Sooner", "Later"]
+    expect ann.open_tab("/studio", browser: "phone").count(css(".queue")) == 0
+  })
+}

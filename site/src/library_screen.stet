@@ -69,3 +69,9 @@ fn highlights(figures: [Figure]) -> List<Figure> {
   count = min(figures.size, 4)
   List.filled_by(count, i => figures[(2 * i + 1) * figures.size / (2 * count)])
 }
+
+expect highlights([]).is_empty()
+expect highlights([:tree, :boat]) == [:tree, :boat]
+
+expect highlights([:seated, :tree, :fold, :boat, :crow, :wheel, :child, :lying])
+  == [:tree, :boat, :wheel, :lying]

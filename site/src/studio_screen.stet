@@ -47,7 +47,7 @@ view ReviewQueue(waiting: List<ListedClass>) {
       for class in waiting {
         <li>
           <div>
-            {class.title}
+            <b>{class.title}</b>
             <small>
               "{class.teacher}, sent " <RelativeTime at={class.changed_at} is_past={true}/>
             </small>
