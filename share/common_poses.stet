@@ -1,4 +1,5 @@
 // Well-known poses, which the pose form suggests so that a teacher needn't type them out.
+import text_search
 import ./details { Remark, Title }
 import ./figure { Figure }
 import ./pose { Pose, Range }
@@ -48,6 +49,14 @@ pub fn CommonPose.pose(self) -> Pose {
     time: Range.of(@shortest, @longest),
   }
 }
+
+// The poses whose names begin with what was typed come first.
+pub fn matching(typed: Str) -> List<CommonPose> {
+  found = CommonPose.all.filter(common => text_search.contains(common.title, typed))
+  found.sorted_by(common => not common.title.lower_ascii().starts_with(typed.lower_ascii()))
+}
+
+expect matching("War")[..4] == [:warrior_one, :warrior_two, :warrior_three, :down_dog]
 
 test "each common pose has times that a teacher could have typed" (common: CommonPose) {
   expect common.pose().time.allows(common.shortest)

@@ -119,7 +119,7 @@ view PoseFields(edit pose: Draft<Pose>, earlier: List<Slot>) {
 // class.
 view NameField(edit pose: Draft<Pose>) {
   live typed = @pose.name.text()
-  live matches = CommonPose.all.filter(common => text_search.contains(common.title, @typed))
+  live matches = common_poses.matching(@typed)
 
   fn fill_in(common: CommonPose) {
     usual = common.pose()
