@@ -26,7 +26,7 @@ share/ has what a class and a version are. In src/, planner.stet derives a versi
 - A new release has just the description, poses and rest of a class that was in review.
 - Only its teacher or a lead teacher can change a draft.
 
-**Proved about drafts:** one function opens them, and only for their teacher or a lead teacher. The members' two queries never call it. That its callers pass it the real user is only tested.
+**Proved about drafts:** one function opens them, and only for their teacher or a lead teacher. The two queries that show classes to members never call it. That its callers pass it the real user is only tested.
 
 **Only tested:**
 - That the planner finds a version when there is one, and drops nothing more important than it must. It's compared with trying every choice, on classes of up to six poses. On a large class whose times hardly vary, it may give up, and says that it found none.
