@@ -7,15 +7,16 @@ import ./reach { Reach }
 pub type Misfit =
   | too_short(longest: Int)  // with every pose at its longest
   | too_long(shortest: Int)  // with only what can't be dropped, at its shortest
-  | inexact
+  | inexact                  // No choice of poses adds up.
+  | gave_up                  // There may be a choice that does.
 
 // Finding poses that add up exactly can take for ever if their times hardly vary, so the search
-// gives up on a set of candidates after this many tries.
-const max_tries = 2_000
+// gives up after this many tries.
+const max_tries = 100_000
 
 // Returns the poses to drop, in the order that they go. It takes as few from the front of
 // `drop_order` as it can, so a pose is never dropped if dropping less important ones would do.
-pub fn choose(sequence: Sequence, seconds: Int) -> List<Slot> fails Misfit {
+pub fn choose(sequence: Sequence, seconds: Int, tries: Int = max_tries) -> List<Slot> fails Misfit {
   whole = Reach(sequence.slots, sequence.rest)
   if whole.most < seconds { fail Misfit.too_short(whole.most) }
 
@@ -23,8 +24,8 @@ pub fn choose(sequence: Sequence, seconds: Int) -> List<Slot> fails Misfit {
   shortest = whole.least - order.sum(slot => slot.pose.shortest_total())
   if shortest > seconds { fail Misfit.too_long(shortest) }
 
+  var search = Search { seconds, tries_left: tries }
   for count in 0..=order.size {
-    var search = Search { seconds }
     if search.drop_among(order[..count], whole) { return search.dropped }
   }
 
@@ -46,21 +47,22 @@ pub fn drop_order(slots: [Slot]) -> List<Slot> {
   }
 }
 
-type Search { seconds: Int, dropped: List<Slot> = [], spared: List<Slot> = [], tries: Int = 0 }
+type Search { seconds: Int, tries_left: Int, dropped: List<Slot> = [], spared: List<Slot> = [] }
 
 // Drops the candidates in turn until the class fits, and returns whether it does. That's usually
 // all, but if it leaves too little to fill the time, this goes back and spares some.
+// Giving up is a failure, since on false the caller goes on to drop something more important.
 // allow(deep-input): each call has one candidate fewer, and a class has at most `max_poses`.
-fn Search.drop_among(edit self, candidates: [Slot], reach: Reach) -> Bool {
+fn Search.drop_among(edit self, candidates: [Slot], reach: Reach) -> Bool fails Misfit {
   claim terminates
 
   if reach.has(@seconds) { return true }
 
   most_saved = candidates.sum(slot => slot.pose.shortest_total())
-  is_hopeless = reach.most < @seconds or reach.least - most_saved > @seconds
-  if is_hopeless or @tries == max_tries { return false }
+  if reach.most < @seconds or reach.least - most_saved > @seconds { return false }
   next = candidates.first() else return false
-  @tries += 1
+  if @tries_left == 0 { fail Misfit.gave_up }
+  @tries_left -= 1
 
   if not @spared.any(slot => slot.pose.prepared_by.has(next.id)) {
     @dropped.push(next)

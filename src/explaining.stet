@@ -40,6 +40,7 @@ fn advice(misfit: Misfit, seconds: Int) -> Text {
     :too_short(longest) => "At its longest the class lasts {clock(longest)}, which is {clock(seconds - longest)} too short. Add poses, or allow longer times."
     :too_long(shortest) => "The essential poses, their preparation and the final rest need at least {clock(shortest)}, which is {clock(shortest - seconds)} too long. Allow shorter times, or make fewer poses essential."
     :inexact => "No choice of poses was found that adds up to exactly {clock(seconds)} with equal sides. Widen the times of a few poses, or of the final rest."
+    :gave_up => "There are too many choices of poses to try for exactly {clock(seconds)}, since their times hardly vary. Widen the times of a few poses, or of the final rest."
   }
 }
 

@@ -14,6 +14,12 @@ pub fn slot_of(
   Slot { id: name, pose: Pose { name, time, priority, has_sides, prepared_by: needs } }
 }
 
+// A pose whose time, in seconds, can't vary.
+pub fn fixed_slot(name: Text, seconds: Int, priority: Priority, needs: List<Text> = []) -> Slot {
+  time = Range.of(seconds, seconds)
+  Slot { id: name, pose: Pose { name, time, priority, prepared_by: needs } }
+}
+
 // The final rest is just 5 minutes, which leaves 15 for the poses of a short version.
 pub fn class(slots: List<Slot>) -> Sequence {
   Sequence { slots, rest: Rest { name: "Rest", time: Range.of(300, 300) } }
@@ -104,8 +110,19 @@ test "the largest class is planned, and one that can never add up is given up on
     pose: Pose { name: "Flow", time: Range.of(35, 35) },
   })
 
-  expect fit(class(tight), :short) fails :inexact
+  expect fit(class(tight), :short) fails :gave_up
   expect fit(class(tight), :medium).poses.size == 60
+}
+
+// Only 6:05 and one minute fill the time beside the high pose, and the 6:05 is first in line to go.
+pub fn class_with_minutes(count: Int) -> List<Slot> {
+  [fixed_slot("Long", 365, :low)]
+    + List.filled_by(count, i => fixed_slot("Minute {i}", 60, :low))
+    + [fixed_slot("High", 55, :high), fixed_slot("Peak", 420, :essential)]
+}
+
+test "a high pose isn't dropped because the way to keep it takes long to find" {
+  expect in_twenty(class_with_minutes(14)) == "Long 6:05, Minute 0 1:00, High 0:55, Peak 7:00"
 }
 
 // ## Against a slow model, which tries every choice of poses
@@ -132,7 +149,7 @@ pub fn sketched(sketches: [Sketch]) -> Sequence {
 }
 
 // Whether these poses can last exactly `seconds`, found by listing every total that they can make.
-fn can_last(slots: [Slot], seconds: Int) -> Bool {
+pub fn can_last(slots: [Slot], seconds: Int) -> Bool {
   var totals = Set.of([300])
   for slot in slots {
     (time, sides) = (slot.pose.time, if slot.pose.has_sides { 2 } else { 1 })

@@ -71,7 +71,7 @@ def check_hardest_class():
     first = [slot["id"] for slot in call("classes/one", id=class_id)["sequence"]["slots"]]
     add_poses(class_id, MAX_POSES - 20, time=fixed, prepared_by=first)
     plans = timed("classes/one", id=class_id)["plans"]
-    assert all("No choice of poses" in plan["problem"] for plan in plans)
+    assert all("too many choices" in plan["problem"] for plan in plans)
 
 
 def check_lists():
