@@ -1,7 +1,9 @@
 // Chooses the poses to drop from a class that's too long even with every pose at its shortest.
+import bitset { BitSet }
 import ../share/pose { Slot }
 import ../share/sequence { Sequence }
 import ./reach { Reach }
+import ./totals { Candidates }
 
 // Why a class can't be made to last a given time.
 pub type Misfit =
@@ -10,13 +12,15 @@ pub type Misfit =
   | inexact                  // No choice of poses adds up.
   | gave_up                  // There may be a choice that does.
 
-// Finding poses that add up exactly can take for ever if their times hardly vary, so the search
-// gives up after this many tries.
-const max_tries = 100_000
+// Finding poses that add up exactly can take for ever, if their times hardly vary and their
+// preparations are tangled. Once its `steps` are spent, the search stops ruling out choices by
+// their totals, and once its `tries` are, it gives up.
+pub data Effort { tries: Size = 100_000, steps: Size = 50_000 }
 
 // Returns the poses to drop, in the order that they go. It takes as few from the front of
 // `drop_order` as it can, so a pose is never dropped if dropping less important ones would do.
-pub fn choose(sequence: Sequence, seconds: Int, tries: Int = max_tries) -> List<Slot> fails Misfit {
+pub fn choose(sequence: Sequence, seconds: Size, effort: Effort = Effort {}) -> List<Slot>
+    fails Misfit {
   whole = Reach(sequence.slots, sequence.rest)
   if whole.most < seconds { fail Misfit.too_short(whole.most) }
 
@@ -24,9 +28,10 @@ pub fn choose(sequence: Sequence, seconds: Int, tries: Int = max_tries) -> List<
   shortest = whole.least - order.sum(slot => slot.pose.shortest_total())
   if shortest > seconds { fail Misfit.too_long(shortest) }
 
-  var search = Search { seconds, tries_left: tries }
+  var search = Search { candidates: Candidates(order), seconds, left: effort }
   for count in 0..=order.size {
-    if search.drop_among(order[..count], whole) { return search.dropped }
+    dropped = search.drop_among(BitSet.of(List.filled_by(count, at => at)), whole) else continue
+    return dropped.list().map(at => order[at])
   }
 
   fail Misfit.inexact
@@ -47,31 +52,39 @@ pub fn drop_order(slots: [Slot]) -> List<Slot> {
   }
 }
 
-type Search { seconds: Int, tries_left: Int, dropped: List<Slot> = [], spared: List<Slot> = [] }
+type Search { candidates: Candidates, seconds: Size, left: Effort, has_gone_back: Bool = false }
 
-// Drops the candidates in turn until the class fits, and returns whether it does. That's usually
-// all, but if it leaves too little to fill the time, this goes back and spares some.
-// Giving up is a failure, since on false the caller goes on to drop something more important.
-// allow(deep-input): each call has one candidate fewer, and a class has at most `max_poses`.
-fn Search.drop_among(edit self, candidates: [Slot], reach: Reach) -> Bool fails Misfit {
+// Drops the candidates in `open` in turn until the class fits, and returns those. That's usually
+// all, but if it leaves too little to fill the time, this goes back and spares some. It returns
+// none only if no choice fits, since the caller then goes on to drop something more important.
+// allow(deep-input): each call has a candidate fewer, and a class has at most `max_poses`.
+fn Search.drop_among(edit self, open: BitSet, reach: Reach) -> BitSet? fails Misfit {
   claim terminates
+  claim @left.tries <= old @left.tries
+  decreases @left.tries
 
-  if reach.has(@seconds) { return true }
+  if reach.has(@seconds) { return BitSet() }
+  if @is_hopeless(open, reach) { return none }
+  next = try open.first_from(0)
+  if @left.tries == 0 { fail Misfit.gave_up }
+  @left.tries -= 1
 
-  most_saved = candidates.sum(slot => slot.pose.shortest_total())
-  if reach.most < @seconds or reach.least - most_saved > @seconds { return false }
-  next = candidates.first() else return false
-  if @tries_left == 0 { fail Misfit.gave_up }
-  @tries_left -= 1
-
-  if not @spared.any(slot => slot.pose.prepared_by.has(next.id)) {
-    @dropped.push(next)
-    if @drop_among(candidates[1..], reach.without(next.pose)) { return true }
-    _ = @dropped.pop()
+  var others = copy open
+  others.remove(next)
+  if @drop_among(others, reach.without(@candidates.slots[next].pose)) is some(found) {
+    var dropped = copy found
+    dropped.add(next)
+    return dropped
   }
 
-  @spared.push(next)
-  if @drop_among(candidates[1..], reach) { return true }
-  _ = @spared.pop()
-  false
+  @has_gone_back = true
+  others.remove_all(@candidates.lineages[next])
+  @drop_among(others, reach)
+}
+
+// Most classes fit without going back, so the totals are only worked out after that.
+fn Search.is_hopeless(edit self, open: BitSet, reach: Reach) -> Bool {
+  reach.most < @seconds
+    or @candidates.without(open, reach).least > @seconds
+    or (@has_gone_back and @candidates.rules_out(open, reach, @seconds, edit @left.steps))
 }

@@ -1,12 +1,13 @@
 import random
 import ../share/pose { Pose, Priority, Range }
-import ./planner { can_last, class, class_with_minutes }
+import ../share/sequence { max_poses }
+import ./planner { can_last, class, class_with_minutes, fixed_slot }
 
 // What becomes of a class in 20 minutes: the ids of the poses that are dropped, or else why not.
 type Outcome = drops(List<Text>) | no_version | gave_up
 
-fn outcome(slots: List<Slot>, tries: Int = max_tries) -> Outcome {
-  dropped = choose(class(slots), 1200, tries: tries) catch misfit {
+fn outcome(slots: List<Slot>, effort: Effort = Effort {}) -> Outcome {
+  dropped = choose(class(slots), 1200, effort: effort) catch misfit {
     return if misfit is :gave_up { :gave_up } else { :no_version }
   }
 
@@ -14,7 +15,8 @@ fn outcome(slots: List<Slot>, tries: Int = max_tries) -> Outcome {
 }
 
 test "a search that runs out of tries says so, and doesn't drop a more important pose instead" {
-  expect outcome(class_with_minutes(14), tries: each(0, 1, 20)) == :gave_up
+  effort = Effort { tries: each(0, 1, 20, 2_000), steps: 0 }
+  expect outcome(class_with_minutes(14), effort: effort) == :gave_up
 }
 
 // ## Classes whose times hardly vary, which make the search go back
@@ -22,12 +24,13 @@ test "a search that runs out of tries says so, and doesn't drop a more important
 // Most times are whole minutes, so that many choices make the same totals, and just a few poses can
 // supply the odd seconds. A pose has up to `max_needs` preparations.
 fn tight_slots(seed: u64, count: Size, max_needs: Size) -> List<Slot> {
-  times = [60, 60, 120, 120, 180, 240, 300, 30, 5, 55, 125, 365]
+  (round_times, odd_times) = ([60, 60, 60, 120, 120, 180, 240, 300], [5, 30, 55, 125, 365])
   priorities: [Priority] = [:low, :low, :low, :medium, :medium, :medium, :high, :high, :essential]
   var rng = random.new(seed), slots = List<Slot>()
   for at in 0..count {
+    times: [Int] = if rng.below(count) < 4 { odd_times } else { round_times }
     shortest = times[rng.below(times.size)]
-    longest = shortest + if rng.below(8) == 0 { rng.below(4) * 5 } else { 0 }
+    longest = shortest + if rng.below(count) < 2 { rng.below(4) * 5 } else { 0 }
     var prepared_by = List<Text>()
     for _ in 0..max_needs {
       other = rng.below(3 * at + 1)
@@ -85,11 +88,56 @@ fn model_outcome(slots: [Slot]) -> Outcome {
   :no_version
 }
 
-test "it drops just what the model does, or if its tries run out, nothing" (seed: u64, tries: u8) {
-  slots = tight_slots(seed, count: 12, max_needs: 2)
+test "it drops just what the model does, or if its tries run out, nothing" (
+  seed: u64,
+  tries: u8,
+  steps: u8,
+) {
+  slots = tight_slots(seed, count: 12, max_needs: 3)
   expected = model_outcome(slots)
   expect outcome(slots) == expected
+  expect outcome(slots, effort: Effort { steps: Int(steps) }) == expected
 
-  hurried = outcome(slots, tries: Int(tries))
+  hurried = outcome(slots, effort: Effort { tries: Int(tries), steps: Int(steps) })
   expect hurried == expected or hurried is :gave_up
+}
+
+// ## Classes that are too large for the model
+
+// Makes a class around a version of 20 minutes, by lowering the priority of each pose that it
+// leaves out to below `least`, and adding one for the seconds that are left over.
+fn planted(seed: u64, count: Size, max_needs: Size, least: Priority) -> List<Slot> {
+  var slots = tight_slots(seed, count - 1, max_needs), rng = random.stream(seed, 1)
+  var kept = Set<Text>(), left = 900
+  for edit slot in slots {
+    seconds = slot.pose.shortest_total()
+    is_wanted = seconds % 60 != 0 or rng.below(count) < 6
+    if is_wanted and seconds < left and slot.pose.prepared_by.all(id => kept.has(id)) {
+      kept.add(slot.id)
+      left -= seconds
+    } else {
+      slot.pose.priority = Priority.all[rng.below(Int(least))]
+    }
+  }
+
+  slots + [fixed_slot("Last", left, least)]
+}
+
+test "a large class keeps its important poses whenever some version does" (seed: u64, extra: u8) {
+  set_time_limit(2m)
+  var rng = random.stream(seed, 2)
+  (count, max_needs) = (max_poses - Int(extra) % 100, rng.below(4))
+  least = Priority.all[1 + rng.below(3)]
+  slots = planted(seed, count, max_needs, least)
+  match outcome(slots) {
+    :drops(ids) => expect slots.all(it => Int(it.pose.priority) < Int(least) or not ids.has(it.id))
+    :no_version => expect false
+    :gave_up => expect max_needs > 1
+  }
+}
+
+test "ruling out choices by their totals doesn't change which is made" (seed: u64) {
+  slots = tight_slots(seed, count: 24, max_needs: 2)
+  plain = outcome(slots, effort: Effort { tries: 20_000, steps: 0 })
+  if plain is not :gave_up { expect outcome(slots) == plain }
 }

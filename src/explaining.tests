@@ -1,5 +1,5 @@
 import ../share/pose { Pose, Rest }
-import ./planner { Sketch, class, sketched, slot_of }
+import ./planner { Sketch, class, fixed_slot, sketched, slot_of }
 
 fn explained(slots: List<Slot>) -> List<Text> {
   plan(class(slots), :short).notes.map(note => "{note.change.name} {note.name}: {note.reason}")
@@ -57,6 +57,18 @@ test "a length that doesn't fit says by how much" {
   expect problems[0].contains("need at least 23:00, which is 3:00 too long")
   expect problems[1] == ""
   expect problems[2].contains("lasts 55:00, which is 5:00 too short")
+}
+
+test "a class that can't add up is told apart from one that has too many choices to try" {
+  simple = [slot_of("A", 10, 10), slot_of("B", 10, 10)]
+  expect plan(class(simple), :short).problem.starts_with("No choice of poses")
+
+  tangled = List.filled_by(120, i => {
+    needs: List<Text> = if i < 60 { [] } else { ["{i - 60}", "{(i - 59) % 60}", "{(i - 53) % 60}"] }
+    fixed_slot("{i}", 35, :low, needs: needs)
+  })
+
+  expect plan(class(tangled), :short).problem.starts_with("There are too many choices")
 }
 
 test "a preparation that outlasts its equals says why" {

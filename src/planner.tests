@@ -104,13 +104,13 @@ test "the only pose that could take an odd 5 seconds isn't used up, or counted o
   ]) fails :inexact
 }
 
-test "the largest class is planned, and one that can never add up is given up on" {
+test "the largest class is planned, and one that can never add up is known not to" {
   tight = List.filled_by(120, i => Slot {
     id: "{i}",
     pose: Pose { name: "Flow", time: Range.of(35, 35) },
   })
 
-  expect fit(class(tight), :short) fails :gave_up
+  expect fit(class(tight), :short) fails :inexact
   expect fit(class(tight), :medium).poses.size == 60
 }
 
@@ -122,7 +122,8 @@ pub fn class_with_minutes(count: Int) -> List<Slot> {
 }
 
 test "a high pose isn't dropped because the way to keep it takes long to find" {
-  expect in_twenty(class_with_minutes(14)) == "Long 6:05, Minute 0 1:00, High 0:55, Peak 7:00"
+  expect in_twenty(class_with_minutes(each(14, 117)))
+    == "Long 6:05, Minute 0 1:00, High 0:55, Peak 7:00"
 }
 
 // ## Against a slow model, which tries every choice of poses

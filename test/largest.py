@@ -59,19 +59,27 @@ def check_largest_class():
     assert [sum(step["seconds"] for step in it["steps"]) for it in routines] == [1200, 2400, 3600]
 
 
-def check_hardest_class():
+def problems_of_inexact_class(title, first_count, needs_of):
     """Every time is a fixed multiple of 10 seconds but the rest's, so no search can succeed."""
-    class_id = call("classes/create", details={"title": "Hardest"})
+    class_id = call("classes/create", details={"title": title})
     rest = call("classes/one", id=class_id)["sequence"]["rest"]
     odd_rest = {**rest, "time": {"shortest": "3:05", "longest": "3:05"}}
     call("poses/update_rest", class_id=class_id, rest={"was": rest, "now": odd_rest})
 
     fixed = {"shortest": "0:40", "longest": "0:40"}
-    add_poses(class_id, 20, time=fixed)
+    add_poses(class_id, first_count, time=fixed)
     first = [slot["id"] for slot in call("classes/one", id=class_id)["sequence"]["slots"]]
-    add_poses(class_id, MAX_POSES - 20, time=fixed, prepared_by=first)
-    plans = timed("classes/one", id=class_id)["plans"]
-    assert all("too many choices" in plan["problem"] for plan in plans)
+    for at in range(MAX_POSES - first_count):
+        add_poses(class_id, 1, time=fixed, prepared_by=needs_of(first, at))
+    return [plan["problem"] for plan in timed("classes/one", id=class_id)["plans"]]
+
+
+def check_hardest_classes():
+    dense = problems_of_inexact_class("Dense", 20, lambda first, _: first)
+    assert all("No choice of poses" in problem for problem in dense)
+    tangled = problems_of_inexact_class(
+        "Tangled", 60, lambda first, at: [first[(at + gap) % 60] for gap in (0, 1, 7)])
+    assert all("too many choices" in problem for problem in tangled)
 
 
 def check_lists():
@@ -79,7 +87,7 @@ def check_lists():
         call("samples/load")
     for listed in call("classes/list")[:200]:
         release(listed["id"])
-    assert len(timed("classes/list")) == 203
+    assert len(timed("classes/list")) == 204
     assert len(timed("library/list", length="short")) == 201
 
 
@@ -90,7 +98,7 @@ try:
     wait_for_server()
     call("account/sign_in", **LOGIN)
     check_largest_class()
-    check_hardest_class()
+    check_hardest_classes()
     check_lists()
 except urllib.error.HTTPError as refusal:
     raise SystemExit(f"{refusal.url}: {refusal.code} {refusal.read().decode()}")
