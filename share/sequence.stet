@@ -9,10 +9,21 @@ pub data Sequence { slots: List<Slot> = [], rest: Rest = usual_rest }
 
 // Each pose has an id of its own, and comes after all the poses that prepare for it.
 pub fn is_in_order(slots: [Slot]) -> Bool {
-  var earlier = Set<Text>()
-  for slot in slots {
-    if earlier.has(slot.id) or not slot.pose.prepared_by.all(id => earlier.has(id)) { return false }
-    earlier.add(slot.id)
+  claim result == every at in 0..slots.size {
+    (every earlier in 0..at { slots[earlier].id != slots[at].id })
+      and every id in slots[at].pose.prepared_by {
+        any earlier in 0..at { slots[earlier].id == id }
+      }
+  }
+
+  var seen = Set<Text>()
+  for done, slot in slots {
+    invariant every id: Text {
+      seen.has(id) == any earlier in 0..done { slots[earlier].id == id }
+    }
+
+    if seen.has(slot.id) or not slot.pose.prepared_by.all(id => seen.has(id)) { return false }
+    seen.add(slot.id)
   }
 
   true

@@ -1,7 +1,8 @@
 // The timed sequence that a member reads. The brief's four promises are claimed here, about the
 // very steps that are sent.
 import ./figure { Figure }
-import ./version { Timed, Version }
+import ./sequence { Sequence }
+import ./version { Timed, Version, keep_order }
 
 pub type Part = whole | right | left | rest
 
@@ -40,10 +41,15 @@ pub fn steps(version: Version) -> List<Step> {
     any step in result { begins(step, timed) }
   }
 
-  // Nobody is told to hold a pose for longer than its teacher allowed.
+  // The poses come in the version's order, each just once, and the only rest is the final one.
+  claim pose_ids(result) == version.poses.map(timed => timed.id)
+  claim result.count(step => step.part is :rest) == 1
+
+  // Nobody is told to hold a pose for longer or shorter than its teacher allowed.
   claim every step in result {
     step.part is :rest or any timed in version.poses {
-      timed.id == step.pose_id and step.seconds <= timed.pose.time.longest.seconds
+      timed.id == step.pose_id
+        and timed.pose.time.shortest.seconds <= step.seconds <= timed.pose.time.longest.seconds
     }
   }
 
@@ -55,6 +61,8 @@ pub fn steps(version: Version) -> List<Step> {
     }
 
     invariant every at in 0..found.size { is_prepared_at(found, at) }
+    invariant pose_ids(found) == version.poses[..done].map(it => it.id)
+    invariant found.count(step => step.part is :rest) == 0
 
     prove every id in timed.pose.prepared_by {
       any i in 0..done { version.poses[i].id == id }
@@ -74,6 +82,12 @@ pub fn steps(version: Version) -> List<Step> {
 
   found.push(rest_step(version))
   found
+}
+
+// Every version in a release is cut from its class, so members get the poses in the teacher's order.
+pub proof fn keeps_teachers_order(version: Version, sequence: Sequence) {
+  require version.is_cut_from(sequence)
+  claim if steps(version) returns found { keep_order(pose_ids(found), sequence.slots) }
 }
 
 fn step_of(timed: Timed, part: Part) -> Step {
@@ -116,6 +130,11 @@ pub fn position_at(steps: [Step], seconds: Int) -> Size? {
   none
 }
 
+// A pose with sides is counted at its right side.
+spec fn pose_ids(steps: [Step]) -> [Text] {
+  steps.filter(step => step.part is :whole | :right).map(step => step.pose_id)
+}
+
 spec fn is_balanced_at(steps: [Step], at: Int) -> Bool {
   step = steps.get(at) else return false
   match step.part {
@@ -135,6 +154,8 @@ spec fn is_prepared_at(steps: [Step], at: Int) -> Bool {
 spec fn begins(step: Step, timed: Timed) -> Bool {
   step.pose_id == timed.id
     and step.name == timed.pose.name
+    and step.cue == timed.pose.cue
+    and step.figure == timed.pose.figure
     and step.seconds == timed.seconds
     and step.prepared_by == timed.pose.prepared_by
     and (if timed.pose.has_sides { step.part is :right } else { step.part is :whole })

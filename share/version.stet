@@ -1,7 +1,7 @@
 // A class at one of its advertised lengths. A Version that breaks a rule can't be made, saved or
 // read back, so the rules don't depend on the planner being right.
 import json { Json }
-import ./pose { Pose, Rest }
+import ./pose { Pose, Rest, Slot }
 import ./sequence { Sequence }
 
 pub table Length | minutes: Int {
@@ -55,8 +55,15 @@ pub fn Version.seconds_of(self, id: Str) -> Int? {
 
 // Whether this has the class's own poses and rest, unaltered and in order, and every essential one.
 pub fn Version.is_cut_from(self, sequence: Sequence) -> Bool {
+  claim if result { @follows(sequence) }
+
   var found = 0
-  for slot in sequence.slots {
+  for done, slot in sequence.slots {
+    invariant 0 <= found <= @poses.size
+    invariant are_among(@poses[..found], sequence.slots[..done])
+    invariant have_essentials(@poses, sequence.slots[..done])
+    invariant keep_order(@poses[..found].map(timed => timed.id), sequence.slots)
+
     if @poses.get(found) is some(next) and next.id == slot.id and next.pose == slot.pose {
       found += 1
     } else if slot.pose.priority is :essential {
@@ -65,4 +72,38 @@ pub fn Version.is_cut_from(self, sequence: Sequence) -> Bool {
   }
 
   found == @poses.size and @rest == sequence.rest
+}
+
+spec fn Version.follows(self, sequence: Sequence) -> Bool {
+  are_among(@poses, sequence.slots)
+    and have_essentials(@poses, sequence.slots)
+    and keep_order(@poses.map(timed => timed.id), sequence.slots)
+    and @rest == sequence.rest
+}
+
+spec fn are_among(poses: [Timed], slots: [Slot]) -> Bool {
+  every timed in poses {
+    any slot in slots { slot.id == timed.id and slot.pose == timed.pose }
+  }
+}
+
+spec fn have_essentials(poses: [Timed], slots: [Slot]) -> Bool {
+  every slot in slots {
+    if slot.pose.priority is :essential {
+      any timed in poses { timed.id == slot.id }
+    }
+  }
+}
+
+// Of any two poses, the earlier is the one that the teacher put first. So none comes twice.
+pub spec fn keep_order(ids: [Text], slots: [Slot]) -> Bool {
+  every j in 0..ids.size {
+    every i in 0..j {
+      every a in 0..slots.size {
+        every b in 0..slots.size {
+          if slots[a].id == ids[i] and slots[b].id == ids[j] { a < b }
+        }
+      }
+    }
+  }
 }

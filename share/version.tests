@@ -64,6 +64,13 @@ test "a version is cut from a class only if it has that class's poses, and every
     .is_cut_from(Sequence { ..class_of([lunge, pigeon]), rest: Rest { ..usual_rest, name: "Nap" } })
 }
 
+test "a version isn't cut from a class that has its poses in another order" {
+  (cat, tree) = (timed("Cat", 300), timed("Tree", 540))
+  version = Version { ..hips(), poses: [cat, tree] }
+  expect version.is_cut_from(class_of([cat, tree]))
+  expect not version.is_cut_from(class_of([tree, cat]))
+}
+
 test "each step is under way from its first second to its last" {
   steps = timeline.steps(hips())
   expect [0, 299, 300, 1199, 1200].map(it => timeline.position_at(steps, it)) == [0, 0, 1, 3, none]
