@@ -71,7 +71,7 @@ fn versions_of(sequence: Sequence, lengths: [Length]) -> List<Version> {
   }
 
   Length.all.filter(length => lengths.has(length)).map(length => {
-    planner.fit(sequence, length) catch _ {
+    planner.version_of(sequence, length) else {
       fail calls.invalid("The class doesn't fit {length.minutes} minutes.")
     }
   })

@@ -8,6 +8,7 @@ import ../share/details { Details, Remark }
 import ../share/sequence { Sequence }
 import ../share/version { Length, Version }
 import ./access
+import ./planner
 import ./roles { Role }
 
 pub type UserName = Text
@@ -112,6 +113,13 @@ pub State is saved_state.Stored {
 
     kept_reviewed = tx.keeps_rule("what's released is the class that was in review", are_reviewed)
     proved require kept_reviewed
+
+    are_planned = releases.all_changes(before.releases, (_, _, release) => {
+      release is not some(added) or is_as_planned(added)
+    })
+
+    kept_planned = tx.keeps_rule("a release has the planner's versions, one a length", are_planned)
+    proved require kept_planned
   }
 
   fn invariants(before: State, after: State, edit checks: saved_state.Checks) {
@@ -130,4 +138,11 @@ fn is_as_reviewed(before: State, tx: saved_state.Tx, id: Str, release: Release) 
   draft.stage is :in_review
     and draft.details == release.details
     and draft.sequence == release.sequence
+}
+
+// The review screen shows these same versions, as `classes.one` claims.
+fn is_as_planned(release: Release) -> Bool {
+  versions = release.versions
+  versions.all(version => planner.version_of(release.sequence, version.length) == version)
+    and Length.all.all(length => versions.count(version => version.length == length) <= 1)
 }

@@ -2,20 +2,25 @@
 // would notice if a rule were weakened or removed.
 
 import ../share/details { Title }
+import ../share/version { Timed }
 import ./planner { class, slot_of }
 
+// It fits 20 minutes and 40.
+fn sequence_with(pose_name: Title) -> Sequence {
+  class([slot_of(pose_name, 10, 40), slot_of("Twist", 1, 5, :low)])
+}
+
 fn draft_by(teacher_id: Str, title: Title, stage: Stage = :in_review) -> Private<Draft> {
-  sequence = class([slot_of("Flow", 10, 20)])
   Private(teacher_id, Draft {
     details: Details { title },
-    sequence,
+    sequence: sequence_with("Flow"),
     stage,
     changed_at: Moment.epoch(),
   })
 }
 
 fn release_of(title: Title, pose_name: Title = "Flow") -> Release {
-  sequence = class([slot_of(pose_name, 10, 20)])
+  sequence = sequence_with(pose_name)
   version = planner.fit(sequence, :short) catch _ { panic("that fits") }
   Release {
     details: Details { title },
@@ -81,6 +86,26 @@ test "what's released is the class that was in review" {
     :lead,
     db => db.releases.put((each("2", "3"), 1), release_of("Flow")),
   )
+}
+
+fn may_release(versions: List<Version>) -> Bool {
+  release = Release { ..release_of("Flow"), versions }
+  is_allowed("lee", :lead, db => db.releases.put(("1", 2), release))
+}
+
+test "a release has the planner's versions, and no length twice" {
+  sequence = sequence_with("Flow")
+  (short, medium) = (planner.fit(sequence, :short), planner.fit(sequence, :medium))
+  expect may_release([short, medium]) and may_release([medium])
+  expect not may_release([short, short])
+
+  (flow, twist) = (short.poses[0], short.poses[1])
+  other_poses: List<Timed> = each(
+    [Timed { ..flow, seconds: 900 }],
+    [Timed { ..flow, seconds: flow.seconds - 5 }, Timed { ..twist, seconds: twist.seconds + 5 }],
+  )
+  other_cut = Version { ..short, poses: other_poses }
+  expect not may_release([other_cut]) and not may_release([medium, other_cut])
 }
 
 test "only a release is on offer" {
