@@ -53,7 +53,9 @@ pub data OpenClass {
 export query one(user: User, db: State, id: Text) -> OpenClass {
   // It shows the planner's versions, which are the only ones that `State.rules` lets be released.
   claim if succeeds {
-    every plan in result.plans { plan.version == planner.version_of(result.sequence, plan.length) }
+    every plan in result.plans {
+      plan.version == planner.version_of(result.sequence, plan.length)
+    }
   }
 
   class = access.class_to_read(db, user, id)

@@ -71,9 +71,8 @@ fn versions_of(sequence: Sequence, lengths: [Length]) -> List<Version> {
   }
 
   Length.all.filter(length => lengths.has(length)).map(length => {
-    planner.version_of(sequence, length) else {
-      fail calls.invalid("The class doesn't fit {length.minutes} minutes.")
-    }
+    planner.version_of(sequence, length)
+      else fail calls.invalid("The class doesn't fit {length.minutes} minutes.")
   })
 }
 

@@ -120,6 +120,17 @@ pub State is saved_state.Stored {
 
     kept_planned = tx.keeps_rule("a release has the planner's versions, one a length", are_planned)
     proved require kept_planned
+
+    are_new = on_offer.all_changes(before.on_offer, (id, _, offered) => {
+      offered is not some(number) or not before.releases.has((id, number))
+    })
+
+    kept_new = tx.keeps_rule("a release that has gone off offer never comes back", are_new)
+    proved require kept_new
+
+    are_offered = releases.all_changes(before.releases, (key, _, _) => on_offer.get(key.0) == key.1)
+    kept_offered = tx.keeps_rule("a new release takes the place of the last", are_offered)
+    proved require kept_offered
   }
 
   fn invariants(before: State, after: State, edit checks: saved_state.Checks) {
@@ -129,8 +140,25 @@ pub State is saved_state.Stored {
 
     kept_released = checks.keeps_rule("only a release is on offer", are_released)
     proved require kept_released
+
+    are_latest = after.on_offer.all_changes(before.on_offer, (id, _, offered) => {
+      offered is not some(number) or number == after.releases.count_under(id)
+    })
+
+    kept_latest = checks.keeps_rule("what's on offer is a class's latest release", are_latest)
+    proved require kept_latest
+
+    // Either table can break this, by offering a class or by deleting one.
+    have_classes = after.on_offer.all_changes(
+      before.on_offer,
+      (id, _, _) => after.has_class_if_offered(id),
+    ) and after.drafts.all_changes(before.drafts, (id, _, _) => after.has_class_if_offered(id))
+    kept_classes = checks.keeps_rule("a deleted class isn't on offer", have_classes)
+    proved require kept_classes
   }
 }
+
+fn State.has_class_if_offered(self, id: Str) -> Bool { @drafts.has(id) or not @on_offer.has(id) }
 
 fn is_as_reviewed(before: State, tx: saved_state.Tx, id: Str, release: Release) -> Bool {
   stored = before.drafts.get(id) else return false

@@ -32,18 +32,38 @@ fn release_of(title: Title, pose_name: Title = "Flow") -> Release {
   }
 }
 
-// Returns whether the rules let this user make the edit. Ann's class 1 has been released and is in
-// review again, and her class 3 has never been sent.
-fn is_allowed(user_id: Str, role: Role, make_edit: fn(edit State)) -> Bool {
+// Returns the first rule that this user's edit breaks. Ann's class 1 has been released and is in
+// review again, her class 3 has never been sent, her class 4 is on its second release, and her
+// class 5 has been withdrawn.
+fn broken_rule(user_id: Str, role: Role, make_edit: fn(edit State)) -> Text? {
   var before = State {}
   before.drafts.insert("1", draft_by("ann", "Flow"))
-  before.drafts.insert("3", draft_by("ann", "Flow", stage: :drafting))
-  before.releases.insert(("1", 1), release_of("Old flow"))
+  for id in ["3", "4", "5"] {
+    before.drafts.insert(id, draft_by("ann", "Flow", stage: :drafting))
+  }
+
+  for (id, number) in [("1", 1), ("4", 1), ("4", 2), ("5", 1)] {
+    before.releases.insert((id, number), release_of("Old flow"))
+  }
+
   before.on_offer.insert("1", 1)
+  before.on_offer.insert("4", 2)
   var after = copy before, tx = saved_state.fake_tx(user_id, Moment.epoch(), role.rank())
   make_edit(edit after)
   saved_state.run_rules(before, after, edit tx)
-  tx.broken_rule is none
+  "{try tx.broken_rule}"
+}
+
+fn is_allowed(user_id: Str, role: Role, make_edit: fn(edit State)) -> Bool {
+  broken_rule(user_id, role, make_edit) is none
+}
+
+// What a lead teacher's edit breaks. The tests name the rule, so that another can't cover for it.
+fn broken_by(make_edit: fn(edit State)) -> Text? { broken_rule("lee", :lead, make_edit) }
+
+fn State.offer(edit self, id: Str, number: Int, release: Release) {
+  @releases.put((id, number), release)
+  @on_offer.put(id, number)
 }
 
 test "only a lead teacher can set someone else's name" {
@@ -59,45 +79,43 @@ test "only its teacher or a lead teacher can change a class" {
   expect not is_allowed("ann", :member, db => db.drafts.put(each("1", "2"), edited))
   expect not is_allowed("bo", :teacher, db => db.drafts.put(each("1", "2"), edited))
   expect not is_allowed("bo", :teacher, db => db.drafts.put("1", draft_by("bo", "Mine now")))
-  expect not is_allowed("bo", :teacher, db => db.drafts.remove("1"))
+  expect not is_allowed("bo", :teacher, db => db.drafts.remove(each("1", "3")))
 }
 
 test "a release never changes" {
-  expect not is_allowed("lee", :lead, db => db.releases.put(("1", 1), release_of("Flow")))
-  expect not is_allowed("lee", :lead, db => db.releases.remove(("1", 1)))
+  rule = "a release never changes"
+  expect broken_by(db => db.releases.put(("1", 1), release_of("Flow"))) == rule
+  expect broken_by(db => db.releases.remove((each("1", "4", "5"), 1))) == rule
 }
 
 test "only a lead teacher can release or withdraw a class" {
   role = each(Role.member, Role.teacher, Role.lead)
-  expect is_allowed("ann", role, db => db.releases.put(("1", 2), release_of("Flow")))
-    == (role is :lead)
-  expect is_allowed("ann", role, db => db.on_offer.remove("1")) == (role is :lead)
+  rule: Text? = if role is :lead {
+    none
+  } else {
+    "only a lead teacher can release or withdraw a class"
+  }
+
+  expect broken_rule("ann", role, db => db.offer("1", 2, release_of("Flow"))) == rule
+  expect broken_rule("ann", role, db => db.on_offer.remove("1")) == rule
 }
 
 test "what's released is the class that was in review" {
-  expect not is_allowed("lee", :lead, db => db.releases.put(("1", 2), release_of("Other name")))
-  expect not is_allowed(
-    "lee",
-    :lead,
-    db => db.releases.put(("1", 2), release_of("Flow", pose_name: "Crow")),
-  )
-  expect not is_allowed(
-    "lee",
-    :lead,
-    db => db.releases.put((each("2", "3"), 1), release_of("Flow")),
-  )
+  rule = "what's released is the class that was in review"
+  expect broken_by(db => db.offer("1", 2, release_of("Other name"))) == rule
+  expect broken_by(db => db.offer("1", 2, release_of("Flow", pose_name: "Crow"))) == rule
+  expect broken_by(db => db.offer(each("2", "3"), 1, release_of("Flow"))) == rule
 }
 
-fn may_release(versions: List<Version>) -> Bool {
-  release = Release { ..release_of("Flow"), versions }
-  is_allowed("lee", :lead, db => db.releases.put(("1", 2), release))
+fn broken_by_releasing(versions: List<Version>) -> Text? {
+  broken_by(db => db.offer("1", 2, Release { ..release_of("Flow"), versions }))
 }
 
 test "a release has the planner's versions, and no length twice" {
-  sequence = sequence_with("Flow")
+  (rule, sequence) = ("a release has the planner's versions, one a length", sequence_with("Flow"))
   (short, medium) = (planner.fit(sequence, :short), planner.fit(sequence, :medium))
-  expect may_release([short, medium]) and may_release([medium])
-  expect not may_release([short, short])
+  expect broken_by_releasing([short, medium]) is none and broken_by_releasing([medium]) is none
+  expect broken_by_releasing([short, short]) == rule
 
   (flow, twist) = (short.poses[0], short.poses[1])
   other_poses: List<Timed> = each(
@@ -105,9 +123,32 @@ test "a release has the planner's versions, and no length twice" {
     [Timed { ..flow, seconds: flow.seconds - 5 }, Timed { ..twist, seconds: twist.seconds + 5 }],
   )
   other_cut = Version { ..short, poses: other_poses }
-  expect not may_release([other_cut]) and not may_release([medium, other_cut])
+  expect broken_by_releasing([other_cut]) == rule
+  expect broken_by_releasing([medium, other_cut]) == rule
 }
 
 test "only a release is on offer" {
-  expect not is_allowed("lee", :lead, db => db.on_offer.put("1", 2))
+  expect broken_by(db => db.on_offer.put("1", 2)) == "only a release is on offer"
+}
+
+test "a release that was replaced or withdrawn never comes back" {
+  expect broken_by(db => db.on_offer.put(each("4", "5"), 1))
+    == "a release that has gone off offer never comes back"
+}
+
+test "a new release has the next number, and takes the place of the last" {
+  expect broken_by(db => db.releases.put(("1", 2), release_of("Flow")))
+    == "a new release takes the place of the last"
+  expect broken_by(db => db.offer("1", each(0, 3), release_of("Flow")))
+    == "what's on offer is a class's latest release"
+}
+
+test "a class isn't deleted while it's on offer, or offered as it's deleted" {
+  rule = "a deleted class isn't on offer"
+  expect broken_by(db => db.drafts.remove("1")) == rule
+  expect broken_by(db => db.drafts.remove(each("3", "5"))) is none
+  expect broken_by(db => {
+    db.offer("1", 2, release_of("Flow"))
+    db.drafts.remove("1")
+  }) == rule
 }
