@@ -95,6 +95,13 @@ pub State is saved_state.Stored {
     )
     proved require kept_own_drafts
 
+    are_revised = drafts.all_changes(before.drafts, (_, old_row, new_row) => {
+      old_row is not some(was) or new_row is not some(now) or is_revised(was, now, tx)
+    })
+
+    kept_revised = tx.keeps_rule("an edit is a new revision, and isn't in review", are_revised)
+    proved require kept_revised
+
     kept_releases =
       tx.keeps_rule("a release never changes", releases.all_old_rows(before.releases, _ => false))
     proved require kept_releases
@@ -159,6 +166,15 @@ pub State is saved_state.Stored {
 }
 
 fn State.has_class_if_offered(self, id: Str) -> Bool { @drafts.has(id) or not @on_offer.has(id) }
+
+// A decision names the revision that was seen, so that has to stand for just one state of the
+// class.
+fn is_revised(old_row: Private<Draft>, new_row: Private<Draft>, tx: saved_state.Tx) -> Bool {
+  was = access.open(old_row, tx.user_id, tx.role) else return false
+  now = access.open(new_row, tx.user_id, tx.role) else return false
+  is_same_class = now.details == was.details and now.sequence == was.sequence
+  now.revision > was.revision and (is_same_class or now.stage is not :in_review)
+}
 
 fn is_as_reviewed(before: State, tx: saved_state.Tx, id: Str, release: Release) -> Bool {
   stored = before.drafts.get(id) else return false

@@ -10,11 +10,18 @@ fn sequence_with(pose_name: Title) -> Sequence {
   class([slot_of(pose_name, 10, 40), slot_of("Twist", 1, 5, :low)])
 }
 
-fn draft_by(teacher_id: Str, title: Title, stage: Stage = :in_review) -> Private<Draft> {
+fn draft_by(
+  teacher_id: Str,
+  title: Title,
+  stage: Stage = :in_review,
+  revision: Int = 1,
+  pose_name: Title = "Flow",
+) -> Private<Draft> {
   Private(teacher_id, Draft {
     details: Details { title },
-    sequence: sequence_with("Flow"),
+    sequence: sequence_with(pose_name),
     stage,
+    revision,
     changed_at: Moment.epoch(),
   })
 }
@@ -73,13 +80,26 @@ test "only a lead teacher can set someone else's name" {
 }
 
 test "only its teacher or a lead teacher can change a class" {
-  edited = draft_by("ann", "Slow flow")
+  rule = "only its teacher or a lead teacher can change a class"
+  edited = draft_by("ann", "Slow flow", stage: :drafting, revision: 2)
+  taken = draft_by("bo", "Mine now", stage: :drafting, revision: 2)
   expect is_allowed("ann", :teacher, db => db.drafts.put("1", edited))
   expect is_allowed("bo", :lead, db => db.drafts.put("1", edited))
-  expect not is_allowed("ann", :member, db => db.drafts.put(each("1", "2"), edited))
-  expect not is_allowed("bo", :teacher, db => db.drafts.put(each("1", "2"), edited))
-  expect not is_allowed("bo", :teacher, db => db.drafts.put("1", draft_by("bo", "Mine now")))
-  expect not is_allowed("bo", :teacher, db => db.drafts.remove(each("1", "3")))
+  expect broken_rule("ann", :member, db => db.drafts.put(each("1", "2"), edited)) == rule
+  expect broken_rule("bo", :teacher, db => db.drafts.put(each("1", "2"), edited)) == rule
+  expect broken_rule("bo", :teacher, db => db.drafts.put("1", taken)) == rule
+  expect broken_rule("bo", :teacher, db => db.drafts.remove(each("1", "3"))) == rule
+}
+
+test "an edit is a new revision, and takes the class out of review" {
+  unnoticed = each(
+    draft_by("ann", "Slow flow", stage: :drafting),
+    draft_by("ann", "Slow flow", revision: 2),
+    draft_by("ann", "Flow", revision: 2, pose_name: "Crow"),
+  )
+  expect broken_by(db => db.drafts.put("1", unnoticed))
+    == "an edit is a new revision, and isn't in review"
+  expect broken_by(db => db.drafts.put("3", draft_by("ann", "Flow", revision: 2))) is none
 }
 
 test "a release never changes" {
