@@ -27,6 +27,14 @@ pub fn open(stored: Private<Draft>, user_id: Str, rank: Int) -> read Draft? {
 // A class's draft, in the hands of someone who may see it and change it.
 pub data Class { id: Text, teacher_id: Text, draft: Draft }
 
+// The class is just as it's saved, and this user may open it.
+pub spec fn Class.is_saved_for(self, db: State, user_id: Str, rank: Int) -> Bool {
+  db.drafts.row(@id) is some(stored)
+    and stored.owner == @teacher_id
+    and open(stored, user_id, rank) is some(draft)
+    and identical(draft, @draft)
+}
+
 // A teacher gets their own classes, and a lead teacher gets everyone's.
 pub fn classes(db: State, user: User) -> List<Class> {
   check_teacher(user.role)
@@ -50,6 +58,8 @@ pub fn class_to_change(db: State, tx: Tx, id: Str) -> Class { class(db, tx.user_
 
 // Another teacher's class gets the same answer as one that isn't there.
 fn class(db: State, user_id: Str, rank: Int, id: Str) -> Class {
+  claim if succeeds { result.id == id and result.is_saved_for(db, user_id, rank) }
+
   check_teacher(rank)
   if db.drafts.get(id) is some(stored) and open(stored, user_id, rank) is some(draft) {
     return Class { id, teacher_id: stored.owner, draft }

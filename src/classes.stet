@@ -4,7 +4,7 @@ import server/backend { Tx, User }
 import server/private_rows { Private }
 import ../share/details { Details, Title }
 import ../share/sequence { Sequence }
-import ../share/version { Length }
+import ../share/version { Length, Version }
 import ./access { Class }
 import ./account
 import ./explaining { Plan }
@@ -36,10 +36,22 @@ export query list(user: User, db: State) -> List<ListedClass> {
   })
 }
 
-// The class as someone saw it when they decided what to do with it.
-pub data Stamp { id: Text, revision: Int }
+// The class as someone saw it when they decided what to do with it. It has the versions too, since
+// an update to the planner can change those while a screen is open.
+pub data Stamp { id: Text, revision: Int, outlines: List<Outline> }
 
-pub fn Stamp.new(class: Class) -> Stamp { Stamp { id: class.id, revision: class.draft.revision } }
+pub fn Stamp.new(class: Class) -> Stamp {
+  versions = Length.all.filter_map(length => planner.version_of(class.draft.sequence, length))
+  Stamp { id: class.id, revision: class.draft.revision, outlines: versions.map(outline) }
+}
+
+// What tells two versions of one revision apart: the poses that are kept, and their times.
+pub data Outline { length: Length, holds: List<(Text, Int)>, rest_seconds: Int }
+
+pub fn outline(version: Version) -> Outline {
+  holds = version.poses.map(timed => (timed.id, timed.seconds))
+  Outline { length: version.length, holds, rest_seconds: version.rest_seconds }
+}
 
 pub data OpenClass {
   stamp: Stamp,
@@ -59,13 +71,15 @@ export query one(user: User, db: State, id: Text) -> OpenClass {
   }
 
   class = access.class_to_read(db, user, id)
+  plans = explaining.plans(class.draft.sequence)
+  outlines = plans.filter_map(plan => plan.version.map(outline))
   OpenClass {
-    stamp: Stamp(class),
+    stamp: Stamp { id: class.id, revision: class.draft.revision, outlines },
     details: class.draft.details,
     teacher: account.name_of(db, class.teacher_id),
     status: status.of(db, class),
     sequence: class.draft.sequence,
-    plans: explaining.plans(class.draft.sequence),
+    plans,
   }
 }
 
@@ -108,12 +122,24 @@ pub fn add(edit db: State, edit tx: Tx, details: Details, sequence: Sequence) ->
 // An edit takes a class out of review, so that nothing is released while it's half changed. Saving
 // a form as it was isn't an edit.
 pub fn save_edit(edit db: State, tx: Tx, class: Class, edited: Draft) {
+  proved require class.is_saved_for(db, tx.user_id, tx.role)
+
   if edited == class.draft { return }
   stage: Stage = if edited.stage is :in_review { :drafting } else { edited.stage }
   save(edit db, tx, class, Draft { ..edited, stage })
 }
 
 pub fn save(edit db: State, tx: Tx, class: Class, changed: Draft) {
+  proved require class.is_saved_for(db, tx.user_id, tx.role)
+  proved require if changed.stage is :in_review {
+    identical(changed.details, class.draft.details)
+      and identical(changed.sequence, class.draft.sequence)
+  }
+
+  claim (old db).drafts.row(class.id) is some(was)
+    and db.drafts.row(class.id) is some(now)
+    and state.is_revised(was, now, tx)
+
   draft = Draft { ..changed, revision: class.draft.revision + 1, changed_at: tx.now }
   db.drafts.put(class.id, Private(class.teacher_id, draft))
 }

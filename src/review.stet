@@ -42,6 +42,18 @@ export mutation release(
   seen: Seen<Stamp>,
   lengths: List<Length>,
 ) {
+  // What goes on offer is the revision that the lead teacher saw, in the versions that they saw, at
+  // just the lengths that they chose.
+  claim if succeeds {
+    (old db).drafts.row(seen.value.id) is some(stored)
+      and access.open(stored, tx.user_id, tx.role) is some(reviewed)
+      and reviewed.revision == seen.value.revision
+      and db.release_on_offer(seen.value.id) is some(added)
+      and added.sequence == reviewed.sequence
+      and (every version in added.versions { seen.value.outlines.has(classes.outline(version)) })
+      and every length: Length { added.lengths().has(length) == lengths.has(length) }
+  }
+
   class = class_in_review(db, tx, seen)
   draft = class.draft
   number = db.releases.count_under(class.id) + 1

@@ -1,11 +1,13 @@
 import tasks
 import server/scenarios { TestClient }
 import ../share/details { Details }
+import ../share/timeline
 import ./account { signed_in }
 import ./main { play }
 import ./people { invited }
 import ./planner { slot_of }
 import ./poses { hip_class, rename, slots_of }
+import ./library
 
 with scenarios
 
@@ -53,6 +55,33 @@ test "a class that's edited in review isn't released, even once it has been sent
     send_for_review(ann, id)
     expect lead.send(Server.review.release(as_reviewed, [:short])) fails e
       and e.code == "changed_elsewhere"
+  })
+}
+
+test "versions that the lead teacher didn't see aren't released, though the class is the same" {
+  play(() => {
+    ((ann, _), lead) = (invited("ann", :teacher), signed_in("admin"))
+    id = hip_class(ann)
+    send_for_review(ann, id)
+
+    // This is how a screen would differ if an earlier planner had drawn it.
+    var stamp = seen_by(lead, id).value
+    stamp.outlines[0].holds[0].1 += 5
+    stamp.outlines[0].rest_seconds -= 10
+    expect lead.send(Server.review.release(Seen.of(stamp), [:short])) fails e
+      and e.code == "changed_elsewhere"
+  })
+}
+
+test "members are sent the versions that were reviewed, and a length that's named twice once" {
+  play(() => {
+    ((ann, _), lead) = (invited("ann", :teacher), signed_in("admin"))
+    id = hip_class(ann)
+    send_for_review(ann, id)
+    shown = lead.send(Server.classes.one(id))
+    lead.send(Server.review.release(Seen.of(shown.stamp), [:full, :short, :full]))
+    expect ann.send(Server.library.one(id)).routines.map(it => it.steps)
+      == [shown.plans[0], shown.plans[2]].filter_map(plan => plan.version.map(timeline.steps))
   })
 }
 

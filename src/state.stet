@@ -169,7 +169,7 @@ fn State.has_class_if_offered(self, id: Str) -> Bool { @drafts.has(id) or not @o
 
 // A decision names the revision that was seen, so that has to stand for just one state of the
 // class.
-fn is_revised(old_row: Private<Draft>, new_row: Private<Draft>, tx: saved_state.Tx) -> Bool {
+pub fn is_revised(old_row: Private<Draft>, new_row: Private<Draft>, tx: saved_state.Tx) -> Bool {
   was = access.open(old_row, tx.user_id, tx.role) else return false
   now = access.open(new_row, tx.user_id, tx.role) else return false
   is_same_class = now.details == was.details and now.sequence == was.sequence
