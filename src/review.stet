@@ -72,6 +72,9 @@ export mutation release(
 
 // `number` is the release that the lead teacher saw on offer.
 export mutation withdraw(_: Staff, edit db: State, id: Text, number: Seen<Int>) {
+  claim succeeds == ((old db).on_offer.row(id) == number.value)
+  claim if succeeds { db.on_offer.row(id) is none }
+
   offered = db.on_offer.get(id) else fail calls.not_found("That class has already been withdrawn.")
   number.check_unchanged(offered)
   db.on_offer.remove(id)
