@@ -51,6 +51,22 @@ test "a member or another teacher can't tell what has become of a class since it
   })
 }
 
+test "a member or another teacher can't tell that a class was written, reviewed or sent back"
+    with scenarios {
+  set_time_limit(5m)
+  two_worlds.run(play, worlds => {
+    ((ann, _), (bo, _), mia) = (invited("ann", :teacher), invited("bo", :teacher), joined("mia"))
+    lead = signed_in("admin")
+    plan_class(bo, "bo")
+    _ = worlds.secretly(owner: ann, outsiders: [bo, mia, anonymous()], () => {
+      send_for_review(ann, hip_class(ann, "Waiting"))
+      id = hip_class(ann, "Headstands")
+      send_for_review(ann, id)
+      lead.post_call(Server.review.send_back(seen_by(lead, id), "Too risky"))
+    })
+  })
+}
+
 test "no request breaks a rule, or makes the server panic" (seed: request_search.Seed)
     with scenarios {
   set_time_limit(10m)
