@@ -84,7 +84,8 @@ pub fn steps(version: Version) -> List<Step> {
   found
 }
 
-// Every version in a release is cut from its class, so members get the poses in the teacher's order.
+// Every version in a release is cut from its class, so members get the poses in the teacher's
+// order.
 pub proof fn keeps_teachers_order(version: Version, sequence: Sequence) {
   require version.is_cut_from(sequence)
   claim if steps(version) returns found { keep_order(pose_ids(found), sequence.slots) }

@@ -22,9 +22,16 @@ export query list(_: User, db: State, length: Length) -> List<Offer> {
   claim never uses access.open
 
   // It has just the classes that are on offer at this length, as they were released.
-  claim if succeeds { every listed in result { is_listed_rightly(db, listed, length) } }
   claim if succeeds {
-    every id: Text { if is_offered_at(db, id, length) { any listed in result { listed.id == id } } }
+    every listed in result { is_listed_rightly(db, listed, length) }
+  }
+
+  claim if succeeds {
+    every id: Text {
+      if is_offered_at(db, id, length) {
+        any listed in result { listed.id == id }
+      }
+    }
   }
 
   var offers = List<(Moment, Offer)>()
@@ -32,7 +39,9 @@ export query list(_: User, db: State, length: Length) -> List<Offer> {
   for done, id in ids {
     invariant every it in offers { is_listed_rightly(db, it.1, length) }
     invariant every i in 0..done {
-      if is_offered_at(db, ids[i], length) { any it in offers { it.1.id == ids[i] } }
+      if is_offered_at(db, ids[i], length) {
+        any it in offers { it.1.id == ids[i] }
+      }
     }
 
     release = db.release_on_offer(id) else panic("only a release is on offer")
@@ -86,7 +95,8 @@ export query one(_: User, db: State, id: Text) -> ReleasedClass {
   ReleasedClass { details: release.details, teacher: release.teacher, routines }
 }
 
-// This doesn't call `release_on_offer`, or a mistake there would change the claims along with the code.
+// This doesn't call `release_on_offer`, or a mistake there would change the claims along with the
+// code.
 spec fn offered(db: State, id: Str) -> Release? { db.releases.row((id, try db.on_offer.row(id))) }
 
 spec fn is_offered_at(db: State, id: Str, length: Length) -> Bool {

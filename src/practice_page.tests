@@ -1,11 +1,14 @@
 // Scenes of a member practicing with the timer.
+import calls { Edit, Seen }
 import test_tabs { BrowserTab, css, wait }
 import server/scenarios
-import ./account { joined }
+import ../share/details { Details }
+import ./account { joined, signed_in }
 import ./main { play }
 import ./people { invited }
 import ./poses { hip_class, rename, slots_of }
 import ./review { publish }
+import ./classes
 
 with scenarios, test_tabs
 
@@ -57,10 +60,54 @@ test "a new release doesn't change a practice that has begun" {
     tab = begin_practice(id)
     tab.click("Pause")
     rename(ann, id, slots_of(ann, id)[1], "Lizard")
+    _ = ann.send(
+      Server.classes.describe(id, Edit.of(Details { title: "Hips" }, Details { title: "Knees" }))
+    )
     publish(ann, id)
     wait(5s)
     expect showing(tab).starts_with("Lunge, right side")
+    expect tab.texts(css(".player .top p")) == ["Hips"]
     tab.click("Close")
     expect tab.is_visible("Lizard, right side")
+  })
+}
+
+test "a class that's withdrawn during a practice goes, and a new release doesn't resume it" {
+  set_time_limit(2m)
+  play(() => {
+    ((ann, _), lead) = (invited("ann", :teacher), signed_in("admin"))
+    id = hip_class(ann)
+    publish(ann, id)
+    tab = begin_practice(id)
+    if each(false, true) { tab.click("Pause") }
+    expect showing(tab).starts_with("Lunge, right side")
+
+    lead.send(Server.review.withdraw(id, Seen.of(1)))
+    wait(5s)
+    expect tab.is_visible("That class isn't on offer at the moment.")
+    expect tab.count(css(".player, .steps")) == 0
+
+    publish(ann, id)
+    wait(5s)
+    expect tab.is_visible("Start") and showing(tab) == ""
+  })
+}
+
+test "a member who is out of reach goes on practicing, and loses the class once they're back" {
+  set_time_limit(2m)
+  play(() => {
+    ((ann, _), lead) = (invited("ann", :teacher), signed_in("admin"))
+    id = hip_class(ann)
+    publish(ann, id)
+    tab = begin_practice(id)
+    is_offline = each(false, true)
+    if is_offline { tab.set_network(:offline) } else { tab.hide() }
+    lead.send(Server.review.withdraw(id, Seen.of(1)))
+    wait(1m)
+    expect showing(tab).starts_with("Lunge, right side")
+
+    if is_offline { tab.set_network(:ok) } else { tab.show() }
+    wait(5s)
+    expect tab.is_visible("That class isn't on offer at the moment.") and showing(tab) == ""
   })
 }

@@ -1,5 +1,5 @@
-// Proves that a draft makes no difference to what someone who may not see it is sent, whether that's
-// a reply or a refusal. Nothing calls this code.
+// Proves that a draft makes no difference to what someone who may not see it is sent, whether
+// that's a reply or a refusal. Nothing calls this code.
 import server/backend { User }
 import server/private_rows { Private }
 import ./classes

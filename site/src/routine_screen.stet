@@ -10,12 +10,14 @@ import ./length_picker { LengthPicker }
 import ./player { Player }
 import ./ribbon { Ribbon, RibbonKey }
 
+data Practice { title: Text, steps: List<Step> }
+
 view RoutineScreen(id: Text, edit length: Length = :short) at "/classes/{id}" in Shell {
   live class = await Server.library.one(id)
   live routine = @class.routines.first_where(it => it.length == @length)
 
   // This is a copy, so that a new release can't change a practice that has begun.
-  var practice: List<Step>? = none
+  var practice: Practice? = none
 
   <title>"{@class.details.title}, {@length.minutes} minutes"</title>
   <article class="routine">
@@ -31,7 +33,10 @@ view RoutineScreen(id: Text, edit length: Length = :short) at "/classes/{id}" in
           <button class="ghost" on.click={Window.print()}>
             <Icon name={icons.printer}/>"Print"
           </button>
-          <button class="primary" on.click={@practice = routine.steps}>
+          <button
+            class="primary"
+            on.click={@practice = Practice { title: @class.details.title, steps: routine.steps }}
+          >
             <Icon name={icons.play}/>"Start"
           </button>
         </div>
@@ -46,8 +51,8 @@ view RoutineScreen(id: Text, edit length: Length = :short) at "/classes/{id}" in
       </p>
     }
   </article>
-  if @practice is some(steps) {
-    <Player title={@class.details.title} steps={steps} on.close={@practice = none}/>
+  if @practice is some(practice) {
+    <Player title={practice.title} steps={practice.steps} on.close={@practice = none}/>
   }
 }
 
