@@ -51,6 +51,21 @@ test "a teacher who is made a member loses their classes" with scenarios {
   })
 }
 
+test "a class stays its teacher's when a lead teacher edits it, and a copy is its maker's"
+    with scenarios {
+  play(() => {
+    ((ann, ann_id), lead) = (invited("ann", :teacher), signed_in("admin"))
+    id = hip_class(ann)
+    rename(lead, id, slots_of(lead, id)[0], "Dance")
+    _ = lead.send(Server.classes.duplicate(id))
+    expect ann.send(Server.classes.list()).map(it => it.id) == [id]
+
+    lead.send(Server.people.set_disabled(ann_id, true))
+    rename(lead, id, slots_of(lead, id)[0], "Sway")
+    expect lead.send(Server.classes.one(id)).teacher == "ann"
+  })
+}
+
 test "a copy goes its own way, and a class that has changed isn't deleted unseen" with scenarios {
   play(() => {
     (ann, _) = invited("ann", :teacher)

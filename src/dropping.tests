@@ -129,11 +129,10 @@ test "a large class keeps its important poses whenever some version does" (seed:
   (count, max_needs) = (max_poses - Int(extra) % 100, rng.below(4))
   least = Priority.all[1 + rng.below(3)]
   slots = planted(seed, count, max_needs, least)
-  match outcome(slots) {
-    :drops(ids) => expect slots.all(it => Int(it.pose.priority) < Int(least) or not ids.has(it.id))
-    :no_version => expect false
-    :gave_up => expect max_needs > 1
-  }
+  found = outcome(slots)
+  if found is :gave_up and max_needs > 1 { return }
+  expect found is :drops(ids)
+    and slots.all(it => Int(it.pose.priority) < Int(least) or not ids.has(it.id))
 }
 
 test "ruling out choices by their totals doesn't change which is made" (seed: u64) {

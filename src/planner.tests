@@ -35,6 +35,14 @@ test "poses are shortened before any is dropped, and the less important give up 
     == "A 5:00, B 10:00"
 }
 
+test "spare time goes by each pose's range, and the final rest counts as essential" {
+  expect in_twenty([slot_of("A", 5, 15), slot_of("B", 4, 9)]) == "A 9:00, B 6:00"
+
+  rest = Rest { name: "Rest", time: Range.of(300, 900) }
+  expect fit(Sequence { slots: [slot_of("A", 5, 15, :essential)], rest }, :short).rest_seconds
+    == 600
+}
+
 test "a pose with sides counts twice" {
   expect in_twenty([slot_of("A", 1, 9, has_sides: true), slot_of("B", 4, 4)]) == "A 5:30, B 4:00"
 }
