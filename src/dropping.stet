@@ -21,6 +21,15 @@ pub data Effort { tries: Size = 100_000, steps: Size = 50_000 }
 // `drop_order` as it can, so a pose is never dropped if dropping less important ones would do.
 pub fn choose(sequence: Sequence, seconds: Size, effort: Effort = Effort {}) -> List<Slot>
     fails Misfit {
+  // Once the search has given up, no poses are chosen.
+  claim if succeeds { Search.drop_among never failed }
+
+  // Nothing is dropped if shortening is enough, and an essential pose never is.
+  claim if succeeds and Reach(sequence.slots, sequence.rest).has(seconds) { result.is_empty() }
+  claim if succeeds {
+    every slot in result { slot.pose.priority is not :essential }
+  }
+
   whole = Reach(sequence.slots, sequence.rest)
   if whole.most < seconds { fail Misfit.too_short(whole.most) }
 
@@ -30,6 +39,8 @@ pub fn choose(sequence: Sequence, seconds: Size, effort: Effort = Effort {}) -> 
 
   var search = Search { candidates: Candidates(order), seconds, left: effort }
   for count in 0..=order.size {
+    invariant Search.drop_among never failed
+
     dropped = search.drop_among(BitSet.of(List.filled_by(count, at => at)), whole) else continue
     return dropped.list().map(at => order[at])
   }
@@ -41,6 +52,8 @@ pub fn choose(sequence: Sequence, seconds: Size, effort: Effort = Effort {}) -> 
 // later one. A preparation waits until all that it prepares for have gone, so the essential poses
 // and their preparations are never listed.
 pub fn drop_order(slots: [Slot]) -> List<Slot> {
+  claim every slot in result { slot.pose.priority is not :essential }
+
   var left = slots.reversed(), order = List<Slot>()
   loop {
     needed = Set.of(left.flat_map(slot => slot.pose.prepared_by))
@@ -60,6 +73,8 @@ type Search { candidates: Candidates, seconds: Size, left: Effort, has_gone_back
 // allow(deep-input): each call has a candidate fewer, and a class has at most `max_poses`.
 fn Search.drop_among(edit self, open: BitSet, reach: Reach) -> BitSet? fails Misfit {
   claim terminates
+  claim if reach.has(old @seconds) { succeeds and result is some(dropped) and dropped.is_empty() }
+  claim if succeeds { Search.drop_among never failed }
   claim @left.tries <= old @left.tries
   decreases @left.tries
 
