@@ -63,6 +63,14 @@ pub data OpenClass {
 }
 
 export query one(user: User, db: State, id: Text) -> OpenClass {
+  // It shows the saved class, under the revision that a decision will name.
+  claim if succeeds {
+    db.drafts.row(id) is some(stored)
+      and access.open(stored, user.id, user.role) is some(draft)
+      and (result.stamp.id, result.stamp.revision) == (id, draft.revision)
+      and (result.details, result.sequence) == (draft.details, draft.sequence)
+  }
+
   // It shows the planner's versions, which are the only ones that `State.rules` lets be released.
   claim if succeeds {
     every plan in result.plans {

@@ -64,8 +64,12 @@ test "versions that the lead teacher didn't see aren't released, though the clas
     id = hip_class(ann)
     send_for_review(ann, id)
 
-    // This is how a screen would differ if an earlier planner had drawn it.
+    (lunge, pigeon) = (slots_of(ann, id)[1].id, slots_of(ann, id)[2].id)
     var stamp = seen_by(lead, id).value
+    expect stamp.outlines[0]
+      == classes.Outline { length: :short, holds: [(lunge, 120), (pigeon, 300)], rest_seconds: 360 }
+
+    // This is how a screen would differ if an earlier planner had drawn it.
     stamp.outlines[0].holds[0].1 += 5
     stamp.outlines[0].rest_seconds -= 10
     expect lead.send(Server.review.release(Seen.of(stamp), [:short])) fails e
