@@ -15,10 +15,10 @@ Every version:
 
 Releases:
 
-6. Members see only released versions, and never a draft, a cut or a review note.
-7. A release never changes. A teacher's later edits reach members only in a new release.
+6. Members see only the latest release of a class that's on offer, and never a draft, a cut or a review note.
+7. A release never changes, and never comes back once it's replaced or withdrawn. A teacher's later edits reach members only in a new release.
 8. Only a lead teacher can release a class, or withdraw it.
-9. What's released is the class that was sent for review, just as the lead teacher saw it.
+9. What's released is the class that was sent for review, in just the versions that the lead teacher saw.
 
 Who may do what:
 
@@ -33,6 +33,7 @@ Planning:
 - A preparation can't be removed, or moved after the pose that needs it.
 - Poses are dropped only if shortening isn't enough. The lowest priority goes first, then the one that saves most, then the later one. A preparation stays for as long as a pose that needs it.
 - If dropping a pose would leave too little to fill the time exactly, it's spared, and the next one goes.
+- If there are too many choices to try, the class has no version at that length, and its teacher is told to widen some times. A more important pose is never dropped to get round that.
 - Spare time is shared in proportion to each pose's range and priority. The final rest counts as essential.
 - The hour is fitted just as the shorter versions are. A class needn't fit every length.
 
@@ -40,6 +41,6 @@ Review:
 - A class can be sent for review once it fits one length. Any edit takes it out of review.
 - Sending a class back needs a note, which its teacher sees until they send it again.
 - The lead teacher chooses the lengths to release. A release replaces the last one at every length.
-- A withdrawn class goes from members' screens at once, even during a practice. A new release leaves a practice that has begun as it was.
+- A withdrawn class goes from members' screens at once, even during a practice. A tab that's hidden or offline goes on until it's back. A new release leaves a practice that has begun as it was.
 - A class can't be deleted while members can see it. A copy belongs to whoever makes it.
 - A release keeps the teacher's name as it was then. A teacher's classes stay when they leave, and the lead teachers look after them.

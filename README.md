@@ -14,25 +14,44 @@ Open http://127.0.0.1:8081 and sign in with those, as the first lead teacher. An
 share/ has what a class and a version are. In src/, planner.stet derives a version, state.stet has the saved data and its rules, and access.stet says who may do what. site/ is the page.
 
 ## How sure each rule is
-**Checked whenever a version is made or read back:** it adds up, has every pose's preparation, and keeps each time in its range. A release is also checked to have the class's own poses in order, with every essential one. The planner itself isn't proved, so a mistake in it would give an error in place of a bad version.
+The proofs are about calls that return, and take Stet's store and sign-in on trust. None covers the page.
+
+**Checked whenever a version is made or read back:** it adds up, has every pose's preparation, and keeps each time in its range. A release is also checked to have the class's own poses in order, with every essential one, and it's proved that nothing else passes that check. So a mistake in the planner that broke one of these would give an error in place of a bad release. Who may set someone's name is checked at each change.
 
 **Proved of the timed sequence that's made from a version** (share/timeline.stet):
 - It adds up exactly to the advertised time, and ends with the final rest.
 - Each right side is followed by the left, for the same time.
-- No pose comes without its preparation before it, or is held for longer than its teacher allowed.
+- No pose comes without its preparation before it, or is held for more or less time than its teacher allowed.
+- It has each of the version's poses once, in order. For a released version, that's the teacher's order.
+
+**Proved of the choice of poses to drop** (src/dropping.stet): it never has an essential pose, and it's empty if shortening is enough. The sums that say whether shortening is enough are only tested.
 
 **Proved of every change to the saved data** (src/state.stet):
 - A release is never changed or removed, and only a lead teacher can add one or change what's on offer.
-- A new release has just the description, poses and rest of a class that was in review.
-- Only its teacher or a lead teacher can change a draft.
+- A new release has just the description, poses and rest of a class that was in review. Its versions are the planner's for that class, and no two have one length.
+- A new release takes the place of the last. One that was replaced or withdrawn never comes back, and a deleted class isn't on offer.
+- Only its teacher or a lead teacher can change a draft. Each change is a new revision, and an edit takes the class out of review.
 
-**Proved about drafts:** one function opens them, and only for their teacher or a lead teacher. The two queries that show classes to members never call it. That its callers pass it the real user is only tested.
+These don't cover rows that an earlier build saved. But the server won't start on rows that offer a deleted class, or any release but a class's latest.
+
+**Proved of a lead teacher's decision** (src/classes.stet, src/review.stet):
+- The review screen is sent the saved class and the planner's versions of it.
+- A release is made only of the revision and the versions that the request names, at just the lengths that it asks for. That the request names what the screen showed is only tested.
+- A class is withdrawn just when the request names the release that's on offer.
+
+**Proved of what members are sent** (src/library.stet): the list has just the classes on offer at the chosen length, as they were described when released. A class comes with the timed sequence of each version in the release on offer, and is refused just when there's none.
+
+**Proved about drafts** (src/access.stet, src/privacy.stet):
+- One function opens them, and only for their teacher or a lead teacher. The two queries that show classes to members never call it.
+- No draft makes any difference to the reply for a released class.
+- A member or another teacher who asks for a draft or its history gets the same refusal whether or not it exists. That the other routes give nothing away is only tested.
 
 **Only tested:**
-- That the planner finds a version when there is one, and drops nothing more important than it must. It's compared with trying every choice, on classes of up to six poses. On a large class whose times hardly vary, it may give up, and says that it found none.
+- That the planner finds a version when there is one, and drops nothing more important than it must. Its exact choice is compared with trying every one on classes of 12 poses, also with its limits turned down until it reaches them. Classes of up to 120 poses are built around a version that it has to match or better.
+- That when the planner gives up, it says so and offers no version at that length. In the tests that takes a large class whose times hardly vary, in which poses have several preparations each.
 - The explanations, and how spare time is shared.
-- That members get the release that's on offer, and that a decision from a screen that's behind is refused.
-- All that the page shows. The timer's bell and its keeping a phone awake aren't tested.
+- That a valid request is accepted, and that sending for review, sending back, taking back and deleting are refused from a screen that's behind.
+- All that the page shows, including a class that's withdrawn or released again during a practice. The timer's bell and its keeping a phone awake aren't tested.
 
 ## Stet's parts
 The page uses the look, data_table, sortable, diff_view, combobox, dialog, menus, tabs, toasts and icons. It leaves out shortcuts, since the timer's one key is Space on its focused button, and tooltips, since nothing that someone needs is behind a hover. The pose list is sortable and not a data_table, whose rows can't be dragged.
