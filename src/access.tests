@@ -84,6 +84,7 @@ fn set_up_users(name: Str) -> Customer {
   (member, signed_out, lead) = (joined("pupil-{name}"), joined("old-{name}"), signed_in("admin"))
   expect signed_out.post("/_calls/sign_out", "").status() == 204
   ((teacher, _), (leaver, leaver_id)) = (invited(name, :teacher), invited("left-{name}", :lead))
+  lead.send(Server.people.set_role(invited("helper-{name}", :member).1, :teacher))
   plan_class(teacher, name)
   Customer {
     people: [teacher, copy member],
@@ -115,5 +116,7 @@ fn plan_class(teacher: TestClient, name: Str) {
   )
   send_for_review(teacher, id)
   teacher.send(Server.review.take_back(seen_by(teacher, id)))
+  send_for_review(teacher, id)
+  signed_in("admin").send(Server.review.send_back(seen_by(teacher, id), "Slower, {name}"))
   send_for_review(teacher, id)
 }
