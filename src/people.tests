@@ -60,3 +60,17 @@ test "a lead teacher can disable another, even the first, but not themselves" wi
     expect ann.send(Server.people.set_disabled(ann_id, true)) fails e and e.kind is :forbidden
   })
 }
+
+test "only a lead teacher can withdraw an invitation, whose code then doesn't work" with scenarios {
+  play(() => {
+    ((ann, _), lead, since) = (invited("ann", :teacher), signed_in("admin"), checkpoint())
+    lead.send(Server.people.invite("bo", "bo@example.com", :lead))
+    (code, id) = (mailed_code("bo", since), id_of(lead, "bo"))
+    expect ann.send(Server.people.withdraw(id)) fails e and e.kind is :forbidden
+
+    lead.send(Server.people.withdraw(id))
+    expect not lead.send(Server.people.list()).any(it => it.id == id)
+    expect anonymous().send(Server.reset.set_password(code, "a-password")) fails e
+      and e.kind is :invalid
+  })
+}
