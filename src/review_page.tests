@@ -114,6 +114,25 @@ test "Release is stopped once if the class was changed while the screen was out 
   })
 }
 
+test "Release is stopped once if the class left review and came back, and a length stays left out" {
+  play(() => {
+    (ann, _) = invited("ann", :teacher)
+    id = hip_class(ann)
+    send_for_review(ann, id)
+    office = signed_in("admin").open_tab("/studio/{id}/review")
+    office.click("20 minutes")
+    rename(ann, id, slots_of(ann, id)[0], "Headstand")
+    wait(5s)
+    send_for_review(ann, id)
+    wait(5s)
+    office.click("Release to members")
+    expect ann.send(Server.classes.list())[0].on_offer.is_empty()
+    expect office.has_text(css("body"), "has changed since")
+    office.click("Release to members")
+    expect ann.send(Server.classes.list())[0].on_offer == [:medium, :full]
+  })
+}
+
 test "a length that doesn't fit isn't offered for release" {
   play(() => {
     lead = signed_in("admin")
