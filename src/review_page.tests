@@ -1,4 +1,5 @@
 // Scenes of a class's review, on the teacher's screens and the lead teacher's.
+import calls { Seen }
 import test_tabs { css, wait }
 import server/scenarios
 import ../share/details { Details }
@@ -7,7 +8,7 @@ import ./main { play }
 import ./people { invited }
 import ./planner { slot_of }
 import ./poses { hip_class, rename, slots_of }
-import ./review { publish, send_for_review }
+import ./review { publish, seen_by, send_for_review }
 import ./classes
 
 with scenarios, test_tabs
@@ -130,6 +131,54 @@ test "Release is stopped once if the class left review and came back, and a leng
     expect office.has_text(css("body"), "has changed since")
     office.click("Release to members")
     expect ann.send(Server.classes.list())[0].on_offer == [:medium, :full]
+  })
+}
+
+// What other people can do to a released class that's in review again, while a lead teacher's
+// screen is open on it.
+type Meanwhile = change_pose | take_back | send_back | release | withdraw_and_release
+
+test "whatever others do to a class, no first press decides on what the lead teacher didn't read" {
+  set_time_limit(3m)
+  play(() => {
+    ((ann, _), (lee, _)) = (invited("ann", :teacher), invited("lee", :lead))
+    id = hip_class(ann)
+    publish(ann, id)
+    send_for_review(ann, id)
+    office = signed_in("admin").open_tab("/studio/{id}/review")
+    (meanwhile, is_hidden) = (each(Meanwhile.all), each(false, true))
+    if is_hidden { office.hide() }
+    match meanwhile {
+      :change_pose => rename(ann, id, slots_of(ann, id)[0], "Headstand")
+      :take_back => ann.send(Server.review.take_back(seen_by(ann, id)))
+      :send_back => lee.send(Server.review.send_back(seen_by(lee, id), "Too hard"))
+      :release => lee.send(Server.review.release(seen_by(lee, id), [:full]))
+      :withdraw_and_release => {
+        lee.send(Server.review.withdraw(id, Seen.of(1)))
+        wait(5s)
+        lee.send(Server.review.release(seen_by(lee, id), [:full]))
+      }
+    }
+
+    wait(5s)
+    send_for_review(ann, id)
+    wait(5s)
+    if is_hidden { office.show() }
+
+    // Withdraw decides on the release that's on offer, and the others on the draft.
+    has_new_release = meanwhile is :release | :withdraw_and_release
+    button = if has_new_release {
+      each("Release to members", "Send back", "Withdraw")
+    } else {
+      each("Release to members", "Send back")
+    }
+
+    before = ann.send(Server.classes.list())
+    if button == "Send back" { office.type("Or ask for changes", "Slower") }
+    office.click(button)
+    if button == "Withdraw" { office.click("Withdraw it") }
+    expect ann.send(Server.classes.list()) == before
+    expect office.has_text(css("body"), "has changed since")
   })
 }
 
