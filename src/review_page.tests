@@ -182,6 +182,25 @@ test "whatever others do to a class, no first press decides on what the lead tea
   })
 }
 
+test "a lead teacher's own decisions stop nothing, and each release starts with every length" {
+  play(() => {
+    lead = signed_in("admin")
+    tab = lead.open_tab("/studio/{hip_class(lead)}/review")
+    tab.click("Send for review")
+    for minutes in [20, 40, 60] { tab.click("{minutes} minutes") }
+    tab.click("Release to members")
+    expect tab.is_visible("Choose a length to release.")
+    tab.click("40 minutes")
+    tab.click("Release to members")
+    tab.click("Send for review")
+    tab.click("Release to members")
+    expect tab.texts(css(".releases span")) == ["Release 2: 20, 40, 60 min", "Release 1: 40 min"]
+    tab.click("Withdraw")
+    tab.click("Withdraw it")
+    expect lead.send(Server.classes.list())[0].on_offer.is_empty()
+  })
+}
+
 test "a length that doesn't fit isn't offered for release" {
   play(() => {
     lead = signed_in("admin")

@@ -1,53 +1,67 @@
 // The lead teacher's two answers to a class that's in review.
 import calls
 import widgets/toasts
+import ../../share/version { Length }
 import ../../src/classes { OpenClass }
 import ../../src/review
 
+// Draw this whatever the class's status. It has to be there while the class leaves review and comes
+// back, or it wouldn't know that the class had changed, or which lengths were left out.
 pub view Decision(class: OpenClass, is_on_offer: Bool) {
   live decision = calls.deciding_on(class.stamp)
+  var left_out: List<Length> = []
+  live chosen = class.plans
+    .filter(plan => plan.version is not none and not @left_out.has(plan.length))
+    .map(plan => plan.length)
 
-  <div class="card decision">
-    <form
-      on.submit={
-        await Server.review.release(@decision.seen, form)
-        toasts.show("Released. Members can see it now.", kind: :success)
-      }
-    >
-      <fieldset name="lengths">
-        <legend>"Lengths to release"</legend>
-        for plan in class.plans {
-          fits = plan.version is not none
-          <label>
-            <input
-              type="checkbox"
-              name="lengths"
-              value={plan.length.name}
-              checked={fits}
-              disabled={not fits}
-            />
-            "{plan.length.minutes} minutes"
-            if not fits { " (doesn't fit)" }
-          </label>
+  fn choose(length: Length, is_chosen: Bool) {
+    @left_out.retain(other => other != length)
+    if not is_chosen { @left_out.push(length) }
+  }
+
+  if class.status is :in_review {
+    <div class="card decision">
+      <form
+        on.submit={
+          await Server.review.release(@decision.seen, @chosen)
+          @left_out = []
+          toasts.show("Released. Members can see it now.", kind: :success)
         }
-      </fieldset>
-      if is_on_offer {
-        <small class="muted">
-          "This replaces the last release, so a length that you leave out goes off the list."
-        </small>
-      }
-      <button class="primary">"Release to members"</button>
-    </form>
-    <form
-      on.submit={
-        await Server.review.send_back(@decision.seen, form)
-        toasts.show("Sent back to {class.teacher}.")
-      }
-    >
-      <div>
-        <label>"Or ask for changes" <textarea name="note" rows="3" required></textarea></label>
-      </div>
-      <button>"Send back"</button>
-    </form>
-  </div>
+      >
+        <fieldset name="lengths">
+          <legend>"Lengths to release"</legend>
+          for plan in class.plans {
+            fits = plan.version is not none
+            <label>
+              <input
+                type="checkbox"
+                checked={@chosen.has(plan.length)}
+                disabled={not fits}
+                on.change={choose(plan.length, checked)}
+              />
+              "{plan.length.minutes} minutes"
+              if not fits { " (doesn't fit)" }
+            </label>
+          }
+        </fieldset>
+        if is_on_offer {
+          <small class="muted">
+            "This replaces the last release, so a length that you leave out goes off the list."
+          </small>
+        }
+        <button class="primary">"Release to members"</button>
+      </form>
+      <form
+        on.submit={
+          await Server.review.send_back(@decision.seen, form)
+          toasts.show("Sent back to {class.teacher}.")
+        }
+      >
+        <div>
+          <label>"Or ask for changes" <textarea name="note" rows="3" required></textarea></label>
+        </div>
+        <button>"Send back"</button>
+      </form>
+    </div>
+  }
 }

@@ -64,18 +64,8 @@ fn paragraph(name: Str, about: Str) -> Paragraph {
 }
 
 pub view Releases(class_id: Text, releases: List<PastRelease>, may_withdraw: Bool) {
-  if not releases.is_empty() {
-    <h2>"Releases"</h2>
-    <ul class="list releases">
-      for release in releases {
-        <ReleaseRow class_id={class_id} release={release} may_withdraw={may_withdraw}/>
-      }
-    </ul>
-  }
-}
-
-view ReleaseRow(class_id: Text, release: PastRelease, may_withdraw: Bool) {
-  live decision = calls.deciding_on(release.number)
+  // A new release brings a new row, so a row's own decision wouldn't notice it. They count from 1.
+  live decision = calls.deciding_on(releases.first_where(it => it.is_on_offer)?.number else 0)
 
   fn withdraw() {
     detail = "Members won't see it at any length until it's released again."
@@ -89,14 +79,21 @@ view ReleaseRow(class_id: Text, release: PastRelease, may_withdraw: Bool) {
     }
   }
 
-  <li>
-    <div>
-      <span>"Release {release.number}: {lengths_text(release.lengths)}"</span>
-      <small>"{release.released_by}, {locale.date_time(release.released_at)}"</small>
-    </div>
-    if release.is_on_offer {
-      <a href="/classes/{class_id}?length={release.lengths[0].name}">"What members see"</a>
-      if may_withdraw { <button on.click={await withdraw()}>"Withdraw"</button> }
-    }
-  </li>
+  if not releases.is_empty() {
+    <h2>"Releases"</h2>
+    <ul class="list releases">
+      for release in releases {
+        <li>
+          <div>
+            <span>"Release {release.number}: {lengths_text(release.lengths)}"</span>
+            <small>"{release.released_by}, {locale.date_time(release.released_at)}"</small>
+          </div>
+          if release.is_on_offer {
+            <a href="/classes/{class_id}?length={release.lengths[0].name}">"What members see"</a>
+            if may_withdraw { <button on.click={await withdraw()}>"Withdraw"</button> }
+          }
+        </li>
+      }
+    </ul>
+  }
 }

@@ -17,11 +17,10 @@ view ReviewScreen(id: Text, edit length: Length = :short) at "/studio/{id}/revie
   live me = await Server.account.me()
 
   <ClassHeader class={@class} section={:review}/>
-  if @me.is_lead and @class.status is :in_review {
+  if @me.is_lead {
     <Decision class={@class} is_on_offer={@past.releases.any(release => release.is_on_offer)}/>
-  } else {
-    <StatusNotice status={@class.status}/>
   }
+  if not @me.is_lead or @class.status is not :in_review { <StatusNotice status={@class.status}/> }
   <div class="beside">
     <div class="stack">
       if not @class.details.summary.is_blank() { <p class="written">{@class.details.summary}</p> }
