@@ -1,3 +1,4 @@
+import calls { Edit }
 import tasks
 import server/scenarios { TestClient }
 import ../share/details { Details }
@@ -73,6 +74,18 @@ test "versions that the lead teacher didn't see aren't released, though the clas
     stamp.outlines[0].holds[0].1 += 5
     stamp.outlines[0].rest_seconds -= 10
     expect lead.send(Server.review.release(Seen.of(stamp), [:short])) fails e
+      and e.code == "changed_elsewhere"
+  })
+}
+
+test "a name that the lead teacher didn't see isn't released" {
+  play(() => {
+    ((ann, _), lead) = (invited("ann", :teacher), signed_in("admin"))
+    id = hip_class(ann)
+    send_for_review(ann, id)
+    as_reviewed = seen_by(lead, id)
+    _ = ann.send(Server.account.rename(Edit.of("ann", "Ann, who is cheaper at home")))
+    expect lead.send(Server.review.release(as_reviewed, [:short])) fails e
       and e.code == "changed_elsewhere"
   })
 }
