@@ -2,6 +2,7 @@ import calls { Edit }
 import tasks
 import server/scenarios { TestClient }
 import ../share/details { Details }
+import ../share/pose { Rest }
 import ../share/timeline
 import ./account { signed_in }
 import ./main { play }
@@ -87,6 +88,39 @@ test "a name that the lead teacher didn't see isn't released" {
     _ = ann.send(Server.account.rename(Edit.of("ann", "Ann, who is cheaper at home")))
     expect lead.send(Server.review.release(as_reviewed, [:short])) fails e
       and e.code == "changed_elsewhere"
+  })
+}
+
+// The saves that a teacher can make, apart from decisions.
+type TeachersSave = describe | add_pose | edit_pose | move_pose | remove_pose | edit_rest | own_name
+
+fn make_save(teacher: TestClient, id: Str, save: TeachersSave) {
+  class = teacher.send(Server.classes.one(id))
+  (first, rest) = (class.sequence.slots[0], class.sequence.rest)
+  match save {
+    :describe => _ =
+      teacher.send(Server.classes.describe(id, Edit.of(class.details, Details { title: "Unread" })))
+    :add_pose => teacher.send(Server.poses.add(id, none, slot_of("Unread", 1, 2).pose))
+    :edit_pose => rename(teacher, id, first, "Unread")
+    :move_pose => teacher.send(Server.poses.move(id, first.id, none))
+    :remove_pose => teacher.send(Server.poses.remove(id, Seen.of(first)))
+    :edit_rest =>
+      _ = teacher.send(Server.poses.update_rest(id, Edit.of(rest, Rest { ..rest, cue: "Unread" })))
+    :own_name => _ = teacher.send(Server.account.rename(Edit.of("ann", "Unread")))
+  }
+}
+
+test "whatever a teacher saves after the lead teacher has looked, none of it reaches members" {
+  play(() => {
+    ((ann, _), lead) = (invited("ann", :teacher), signed_in("admin"))
+    id = hip_class(ann)
+    publish(ann, id)
+    send_for_review(ann, id)
+    (as_reviewed, as_released) = (seen_by(lead, id), lead.send(Server.library.one(id)))
+    make_save(ann, id, each(TeachersSave.all))
+    if ann.send(Server.classes.one(id)).status is not :in_review { send_for_review(ann, id) }
+    _ = lead.post_call(Server.review.release(as_reviewed, [:short, :medium, :full]))
+    expect lead.send(Server.library.one(id)) == as_released
   })
 }
 
