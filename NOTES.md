@@ -44,4 +44,4 @@ Review:
 - If someone else changes a class or its release while a lead teacher's review screen is open, their next press is stopped once and they're told. A length that they've left out stays out until they release the class or leave the screen.
 - A withdrawn class goes from members' screens at once, even during a practice. A tab that's hidden or offline goes on until it's back. A new release leaves a practice that has begun as it was.
 - A class can't be deleted while members can see it. A copy belongs to whoever makes it.
-- A release keeps the teacher's name as it was then. A teacher's classes stay when they leave, and the lead teachers look after them.
+- A release keeps the teacher's name as the lead teacher saw it. A teacher's classes stay when they leave, and the lead teachers look after them.

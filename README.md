@@ -36,7 +36,7 @@ These don't cover rows that an earlier build saved. But the server won't start o
 
 **Proved of a lead teacher's decision** (src/classes.stet, src/review.stet):
 - The review screen is sent the saved class and the planner's versions of it.
-- A release is made only of the revision and the versions that the request names, at just the lengths that it asks for. That the request names what the screen showed is only tested.
+- A release is made only of the revision, the teacher's name and the versions that the request names, at just the lengths that it asks for. That the request names what the screen showed is only tested.
 - A class is withdrawn just when the request names the release that's on offer.
 
 **Proved of what members are sent** (src/library.stet): the list has just the classes on offer at the chosen length, as they were described when released. A class comes with the timed sequence of each version in the release on offer, and is refused just when there's none.

@@ -36,13 +36,14 @@ export query list(user: User, db: State) -> List<ListedClass> {
   })
 }
 
-// The class as someone saw it when they decided what to do with it. It has the versions too, since
-// an update to the planner can change those while a screen is open.
-pub data Stamp { id: Text, revision: Int, outlines: List<Outline> }
+// The class as someone saw it when they decided what to do with it. It has the teacher's name and
+// the versions too, since a release has those, and they can change without a new revision.
+pub data Stamp { id: Text, revision: Int, teacher: Text, outlines: List<Outline> }
 
-pub fn Stamp.new(class: Class) -> Stamp {
+pub fn Stamp.new(db: State, class: Class) -> Stamp {
   versions = Length.all.filter_map(length => planner.version_of(class.draft.sequence, length))
-  Stamp { id: class.id, revision: class.draft.revision, outlines: versions.map(outline) }
+  teacher = account.name_of(db, class.teacher_id)
+  Stamp { id: class.id, revision: class.draft.revision, teacher, outlines: versions.map(outline) }
 }
 
 // What tells two versions of one revision apart: the poses that are kept, and their times.
@@ -56,7 +57,6 @@ pub fn outline(version: Version) -> Outline {
 pub data OpenClass {
   stamp: Stamp,
   details: Details,
-  teacher: Text,
   status: Status,
   sequence: Sequence,
   plans: List<Plan>,
@@ -81,10 +81,10 @@ export query one(user: User, db: State, id: Text) -> OpenClass {
   class = access.class_to_read(db, user, id)
   plans = explaining.plans(class.draft.sequence)
   outlines = plans.filter_map(plan => plan.version.map(outline))
+  teacher = account.name_of(db, class.teacher_id)
   OpenClass {
-    stamp: Stamp { id: class.id, revision: class.draft.revision, outlines },
+    stamp: Stamp { id: class.id, revision: class.draft.revision, teacher, outlines },
     details: class.draft.details,
-    teacher: account.name_of(db, class.teacher_id),
     status: status.of(db, class),
     sequence: class.draft.sequence,
     plans,
@@ -112,7 +112,7 @@ export mutation describe(edit db: State, edit tx: Tx, id: Text, details: Edit<De
 
 export mutation delete(edit db: State, edit tx: Tx, seen: Seen<Stamp>) {
   class = access.class_to_change(db, tx, seen.value.id)
-  seen.check_unchanged(Stamp(class))
+  seen.check_unchanged(Stamp(db, class))
   if db.on_offer.has(class.id) {
     fail calls.invalid("Members can see this class. A lead teacher has to withdraw it first.")
   }

@@ -62,7 +62,7 @@ test "a class stays its teacher's when a lead teacher edits it, and a copy is it
 
     lead.send(Server.people.set_disabled(ann_id, true))
     rename(lead, id, slots_of(lead, id)[0], "Sway")
-    expect lead.send(Server.classes.one(id)).teacher == "ann"
+    expect lead.send(Server.classes.one(id)).stamp.teacher == "ann"
   })
 }
 

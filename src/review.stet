@@ -42,14 +42,15 @@ export mutation release(
   seen: Seen<Stamp>,
   lengths: List<Length>,
 ) {
-  // What goes on offer is the revision that the lead teacher saw, in the versions that they saw, at
-  // just the lengths that they chose.
+  // What goes on offer is the revision that the lead teacher saw, under the name and in the
+  // versions that they saw, at just the lengths that they chose.
   claim if succeeds {
     (old db).drafts.row(seen.value.id) is some(stored)
       and access.open(stored, tx.user_id, tx.role) is some(reviewed)
       and reviewed.revision == seen.value.revision
       and db.release_on_offer(seen.value.id) is some(added)
       and added.sequence == reviewed.sequence
+      and added.teacher == seen.value.teacher
       and (every version in added.versions { seen.value.outlines.has(classes.outline(version)) })
       and every length: Length { added.lengths().has(length) == lengths.has(length) }
   }
@@ -93,7 +94,7 @@ fn versions_of(sequence: Sequence, lengths: [Length]) -> List<Version> {
 
 fn class_as_seen(db: State, tx: Tx, seen: Seen<Stamp>) -> Class {
   class = access.class_to_change(db, tx, seen.value.id)
-  seen.check_unchanged(Stamp(class))
+  seen.check_unchanged(Stamp(db, class))
   class
 }
 

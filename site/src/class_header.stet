@@ -18,7 +18,7 @@ pub view ClassHeader(class: OpenClass, section: Section) {
       <h1>{class.details.title}</h1>
       <p class="row">
         <StatusBadge status={class.status}/>
-        <span>"{class.details.level.label} · {class.teacher}"</span>
+        <span>"{class.details.level.label} · {class.stamp.teacher}"</span>
       </p>
     </hgroup>
     <div class="row">

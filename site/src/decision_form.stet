@@ -54,7 +54,7 @@ pub view Decision(class: OpenClass, is_on_offer: Bool) {
       <form
         on.submit={
           await Server.review.send_back(@decision.seen, form)
-          toasts.show("Sent back to {class.teacher}.")
+          toasts.show("Sent back to {class.stamp.teacher}.")
         }
       >
         <div>
