@@ -112,6 +112,17 @@ test "the only pose that could take an odd 5 seconds isn't used up, or counted o
   ]) fails :inexact
 }
 
+test "an odd 5 seconds cost just the pose that has them, and any that it prepares for" {
+  slots = [
+    slot_of("Pigeon", 1, 9, :essential, has_sides: true),
+    fixed_slot("Cat", 60, :low),
+    fixed_slot("Tree", 120, :medium),
+    fixed_slot("Bridge", 65, :high),
+    fixed_slot("Wheel", 60, :medium, needs: ["Bridge"]),
+  ]
+  expect in_twenty(slots) == "Pigeon 6:00, Cat 1:00, Tree 2:00"
+}
+
 test "the largest class is planned, and one that can never add up is known not to" {
   tight = List.filled_by(120, i => Slot {
     id: "{i}",
