@@ -1,5 +1,6 @@
+import random
 import ../share/pose { Pose, Rest }
-import ./planner { Sketch, class, fixed_slot, sketched, slot_of }
+import ./planner { Sketch, can_last, class, fixed_slot, sketched, slot_of }
 
 fn explained(slots: List<Slot>) -> List<Text> {
   plan(class(slots), :short).notes.map(note => "{note.change.name} {note.name}: {note.reason}")
@@ -98,5 +99,51 @@ test "in a class of any shape, every cut is explained once, and nothing else is 
         some(_) => expect changes.is_empty()
       }
     }
+  }
+}
+
+// Only poses with sides can stretch, so an odd 5 seconds can't be made up.
+fn stretching_in_tens(seed: u64) -> List<Slot> {
+  var rng = random.new(seed), slots = List<Slot>()
+  for at in 0..7 {
+    (shortest, has_sides, other) = (5 + 5 * rng.below(30), rng.below(2) == 0, rng.below(20))
+    pose = Pose {
+      name: "{at}",
+      time: Range.of(shortest, shortest + if has_sides { 5 * rng.below(80) } else { 0 }),
+      priority: Priority.all[rng.below(4)],
+      has_sides,
+      prepared_by: if other < at { ["{other}"] } else { [] },
+    }
+
+    slots.push(Slot { id: "{at}", pose })
+  }
+
+  slots
+}
+
+test "a pose is dropped because the class is too long, or else because it couldn't be put back" (
+  seed: u64,
+) {
+  slots = stretching_in_tens(seed)
+  planned = plan(class(slots), :short)
+  version = planned.version else return
+  var over = slots.sum(slot => slot.pose.shortest_total()) - 900
+  for note in planned.notes.filter(it => it.change is :dropped) {
+    dropped = slots.first_where(slot => slot.id == note.name) else panic("a pose's name is its id")
+    if over > 0 {
+      expect note.reason.contains("was {clock(over)} over")
+    } else {
+      var ids = Set.of(version.poses.map(timed => timed.id) + [dropped.id])
+      for slot in slots.reversed() {
+        if ids.has(slot.id) {
+          for id in slot.pose.prepared_by { ids.add(id) }
+        }
+      }
+
+      expect note.reason.contains("With it, the class couldn't add up")
+      expect not can_last(slots.filter(slot => ids.has(slot.id)), 1200)
+    }
+
+    over -= dropped.pose.shortest_total()
   }
 }
