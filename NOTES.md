@@ -33,6 +33,7 @@ Planning:
 - A preparation can't be removed, or moved after the pose that needs it.
 - Poses are dropped only if shortening isn't enough. The lowest priority goes first, then the one that saves most, then the later one. A preparation stays for as long as a pose that needs it.
 - If dropping a pose would leave too little to fill the time exactly, it's spared, and the next one goes.
+- A class that's short enough can still miss by 5 seconds, if only its poses with sides can stretch. Then just one pose with an odd 5 seconds goes, with any that it prepares for.
 - If there are too many choices to try, the class has no version at that length, and its teacher is told to widen some times. A more important pose is never dropped to get round that.
 - Spare time is shared in proportion to each pose's range and priority. The final rest counts as essential.
 - The hour is fitted just as the shorter versions are. A class needn't fit every length.

@@ -42,7 +42,7 @@ pub fn choose(sequence: Sequence, seconds: Size, effort: Effort = Effort {}) -> 
     invariant Search.drop_among never failed
 
     dropped = search.drop_among(BitSet.of(List.filled_by(count, at => at)), whole) else continue
-    return dropped.list().map(at => order[at])
+    return search.worth_dropping(dropped, whole).map(at => order[at])
   }
 
   fail Misfit.inexact
@@ -95,6 +95,22 @@ fn Search.drop_among(edit self, open: BitSet, reach: Reach) -> BitSet? fails Mis
   @has_gone_back = true
   others.remove_all(@candidates.lineages[next])
   @drop_among(others, reach)
+}
+
+// Once a class is short enough, all that can stop it fitting is an odd 5 seconds, and the search
+// ends at the first drop that mends those. So the poses that it passed on the way there can stay,
+// unless they need that one.
+fn Search.worth_dropping(self, dropped: BitSet, whole: Reach) -> List<Size> {
+  last = dropped.last() else return []
+  var reach = whole, found = List<Size>()
+  for at in dropped.iter() {
+    if reach.least > @seconds or @candidates.lineages[at].has(last) {
+      found.push(at)
+      reach = reach.without(@candidates.slots[at].pose)
+    }
+  }
+
+  found
 }
 
 // Most classes fit without going back, so the totals are only worked out after that.

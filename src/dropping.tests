@@ -1,7 +1,7 @@
 import random
 import ../share/pose { Pose, Priority, Range }
 import ../share/sequence { max_poses }
-import ./planner { can_last, class, class_with_minutes, fixed_slot }
+import ./planner { can_last, class, class_with_minutes, fixed_slot, stretching_in_tens }
 
 // What becomes of a class in 20 minutes: the ids of the poses that are dropped, or else why not.
 type Outcome = drops(List<Text>) | no_version | gave_up
@@ -81,11 +81,25 @@ fn model_outcome(slots: [Slot]) -> Outcome {
       ids = dropped.map(i => order[i])
       kept = slots.filter(slot => not ids.has(slot.id))
       is_prepared = kept.all(slot => not slot.pose.prepared_by.any(id => ids.has(id)))
-      if is_prepared and can_last(kept, 1200) { return :drops(ids) }
+      if is_prepared and can_last(kept, 1200) { return :drops(model_put_back(slots, ids)) }
     }
   }
 
   :no_version
+}
+
+// A pose whose turn comes when the class is already short enough stays, if it can.
+fn model_put_back(slots: [Slot], ids: [Text]) -> List<Text> {
+  var gone = List<Text>()
+  for at, id in reverse ids {
+    at_its_turn = slots.filter(slot => not ids[..at].has(slot.id))
+    kept = at_its_turn.filter(slot => not gone.has(slot.id))
+    is_prepared = kept.all(slot => not slot.pose.prepared_by.any(it => gone.has(it)))
+    is_too_long = at_its_turn.sum(slot => slot.pose.shortest_total()) > 900
+    if is_too_long or not is_prepared or not can_last(kept, 1200) { gone.insert(0, id) }
+  }
+
+  gone
 }
 
 test "it drops just what the model does, or if its tries run out, nothing" (
@@ -100,6 +114,11 @@ test "it drops just what the model does, or if its tries run out, nothing" (
 
   hurried = outcome(slots, effort: Effort { tries: Int(tries), steps: Int(steps) })
   expect hurried == expected or hurried is :gave_up
+}
+
+test "it drops just what the model does when an odd 5 seconds can't be made up" (seed: u64) {
+  slots = stretching_in_tens(seed)
+  expect outcome(slots) == model_outcome(slots)
 }
 
 // ## Classes that are too large for the model

@@ -1,6 +1,5 @@
-import random
 import ../share/pose { Pose, Rest }
-import ./planner { Sketch, can_last, class, fixed_slot, sketched, slot_of }
+import ./planner { Sketch, can_last, class, fixed_slot, sketched, slot_of, stretching_in_tens }
 
 fn explained(slots: List<Slot>) -> List<Text> {
   plan(class(slots), :short).notes.map(note => "{note.change.name} {note.name}: {note.reason}")
@@ -100,25 +99,6 @@ test "in a class of any shape, every cut is explained once, and nothing else is 
       }
     }
   }
-}
-
-// Only poses with sides can stretch, so an odd 5 seconds can't be made up.
-fn stretching_in_tens(seed: u64) -> List<Slot> {
-  var rng = random.new(seed), slots = List<Slot>()
-  for at in 0..7 {
-    (shortest, has_sides, other) = (5 + 5 * rng.below(30), rng.below(2) == 0, rng.below(20))
-    pose = Pose {
-      name: "{at}",
-      time: Range.of(shortest, shortest + if has_sides { 5 * rng.below(80) } else { 0 }),
-      priority: Priority.all[rng.below(4)],
-      has_sides,
-      prepared_by: if other < at { ["{other}"] } else { [] },
-    }
-
-    slots.push(Slot { id: "{at}", pose })
-  }
-
-  slots
 }
 
 test "a pose is dropped because the class is too long, or else because it couldn't be put back" (

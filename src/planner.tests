@@ -1,3 +1,4 @@
+import random
 import ../share/hold { clock }
 import ../share/pose { Pose, Priority, Range, Rest, Slot }
 
@@ -166,6 +167,25 @@ pub fn sketched(sketches: [Sketch]) -> Sequence {
 
     Slot { id: "{i}", pose }
   }))
+}
+
+// Only poses with sides can stretch, so an odd 5 seconds can't be made up.
+pub fn stretching_in_tens(seed: u64) -> List<Slot> {
+  var rng = random.new(seed), slots = List<Slot>()
+  for at in 0..7 {
+    (shortest, has_sides, other) = (5 + 5 * rng.below(30), rng.below(2) == 0, rng.below(20))
+    pose = Pose {
+      name: "{at}",
+      time: Range.of(shortest, shortest + if has_sides { 5 * rng.below(80) } else { 0 }),
+      priority: Priority.all[rng.below(4)],
+      has_sides,
+      prepared_by: if other < at { ["{other}"] } else { [] },
+    }
+
+    slots.push(Slot { id: "{at}", pose })
+  }
+
+  slots
 }
 
 // Whether these poses can last exactly `seconds`, found by listing every total that they can make.
