@@ -91,6 +91,16 @@ def check_lists():
     assert len(timed("library/list", length="short")) == 201
 
 
+def check_list_of_hardest_classes():
+    """Planning all of these would take minutes, and a request has no room to hold them all."""
+    listed = call("classes/list")
+    tangled = next(it["id"] for it in listed if it["title"] == "Tangled")
+    for _ in range(1000):
+        call("classes/duplicate", id=tangled)
+    assert timed("account/me")["to_review"] == 0
+    assert len(timed("classes/list")) == len(listed) + 1000
+
+
 settings = {"ADMIN_EMAIL": LOGIN["email"], "ADMIN_PASSWORD": LOGIN["password"]}
 server = subprocess.Popen([os.environ["PROGRAM"]], env={**os.environ, **settings},
                           stderr=subprocess.DEVNULL)
@@ -100,6 +110,7 @@ try:
     check_largest_class()
     check_hardest_classes()
     check_lists()
+    check_list_of_hardest_classes()
 except urllib.error.HTTPError as refusal:
     raise SystemExit(f"{refusal.url}: {refusal.code} {refusal.read().decode()}")
 finally:
