@@ -4,6 +4,7 @@ import server/backend { Password, Session, User }
 import ../share/joining { anyone_may_join }
 import ./access
 import ./account_mail
+import ./dropping
 import ./state { database, State }
 
 pub type UserName = state.UserName
@@ -17,6 +18,9 @@ fn own_name(db: State, user: User) -> UserName {
 pub data Me { name: UserName, is_teacher: Bool, is_lead: Bool, to_review: Int }
 
 export query me(user: User, db: State) -> Me {
+  // Every screen waits for this, and it looks at every class.
+  claim never uses dropping.choose
+
   Me {
     name: own_name(db, user),
     is_teacher: access.is_teacher(user.role),

@@ -7,6 +7,7 @@ import ../share/sequence { Sequence }
 import ../share/version { Length, Version }
 import ./access { Class }
 import ./account
+import ./dropping
 import ./explaining { Plan }
 import ./planner
 import ./state { Draft, Stage, State }
@@ -24,6 +25,9 @@ pub data ListedClass {
 
 // The class that was changed last comes first.
 export query list(user: User, db: State) -> List<ListedClass> {
+  // There can be any number of classes, and one can take a while to plan.
+  claim never uses dropping.choose
+
   classes = access.classes(db, user).sorted_by(class => class.draft.changed_at).reversed()
   classes.map(class => ListedClass {
     id: class.id,

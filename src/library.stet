@@ -6,6 +6,7 @@ import ../share/figure { Figure }
 import ../share/timeline { Step }
 import ../share/version { Length, Version }
 import ./access
+import ./dropping
 import ./state { Release, State }
 
 // A class at one length. `figures` has a picture for each of its poses.
@@ -20,6 +21,7 @@ pub data Offer {
 // The newest release comes first.
 export query list(_: User, db: State, length: Length) -> List<Offer> {
   claim never uses access.open
+  claim never uses dropping.choose
 
   // It has just the classes that are on offer at this length, as they were released.
   claim if succeeds {
