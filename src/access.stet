@@ -35,22 +35,25 @@ pub spec fn Class.is_saved_for(self, db: State, user_id: Str, rank: Int) -> Bool
     and identical(draft, @draft)
 }
 
-// A teacher gets their own classes, and a lead teacher gets everyone's.
-pub fn classes(db: State, user: User) -> List<Class> {
+// What `pick` makes of each of a teacher's own classes, or for a lead teacher, of everyone's. Pick
+// only a little, since a request has no room for all the drafts at once.
+pub fn classes<T: Owned>(db: State, user: User, pick: fn(Class) -> T?) -> List<T> {
   check_teacher(user.role)
-  var found = List<Class>()
+  var found = List<T>()
   for row in db.drafts.all() {
     stored = row.value()
     draft = open(stored, user.id, user.role) else continue
-    found.push(Class { id: row.key(), teacher_id: stored.owner, draft })
+    if pick(Class { id: row.key(), teacher_id: stored.owner, draft }) is some(picked) {
+      found.push(picked)
+    }
   }
 
   found
 }
 
-pub fn classes_to_review(db: State, user: User) -> List<Class> {
-  if not is_lead(user.role) { return [] }
-  classes(db, user).filter(class => class.draft.stage is :in_review)
+pub fn count_to_review(db: State, user: User) -> Int {
+  if not is_lead(user.role) { return 0 }
+  classes(db, user, class => some(class.draft.stage is :in_review)).count(is_waiting => is_waiting)
 }
 
 pub fn class_to_read(db: State, user: User, id: Str) -> Class { class(db, user.id, user.role, id) }

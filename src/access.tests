@@ -108,6 +108,7 @@ fn plan_class(teacher: TestClient, name: Str) {
     Server.poses.add(id, none, slot_of("Bind", 1, 2, needs: [slots[0].id, slots[1].id]).pose)
   )
 
+  _ = teacher.send(Server.classes.fits([id]))
   publish(teacher, id)
   spare = hip_class(teacher, "Draft by {name}")
   teacher.send(Server.poses.remove(spare, Seen.of(slots_of(teacher, spare)[0])))

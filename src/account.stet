@@ -25,7 +25,7 @@ export query me(user: User, db: State) -> Me {
     name: own_name(db, user),
     is_teacher: access.is_teacher(user.role),
     is_lead: access.is_lead(user.role),
-    to_review: access.classes_to_review(db, user).size,
+    to_review: access.count_to_review(db, user),
   }
 }
 

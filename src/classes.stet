@@ -18,7 +18,6 @@ pub data ListedClass {
   title: Text,
   teacher: Text,
   status: Status,
-  fitting: List<Length>,
   on_offer: List<Length>,
   changed_at: Moment,
 }
@@ -28,15 +27,27 @@ export query list(user: User, db: State) -> List<ListedClass> {
   // There can be any number of classes, and one can take a while to plan.
   claim never uses dropping.choose
 
-  classes = access.classes(db, user).sorted_by(class => class.draft.changed_at).reversed()
-  classes.map(class => ListedClass {
+  listed = access.classes(db, user, class => some(ListedClass {
     id: class.id,
     title: class.draft.details.title,
     teacher: account.name_of(db, class.teacher_id),
     status: status.of(db, class),
-    fitting: planner.lengths_that_fit(class.draft.sequence),
     on_offer: db.release_on_offer(class.id)?.lengths() else [],
     changed_at: class.draft.changed_at,
+  }))
+
+  listed.sorted_by(class => class.changed_at).reversed()
+}
+
+pub data Fit { key id: Text, lengths: List<Length> }
+
+// The lengths that these classes fit. It leaves out any that the user can't open.
+export query fits(user: User, db: State, ids: List<Text>) -> List<Fit> {
+  wanted = Set.of(ids)
+  access.classes(db, user, class => if wanted.has(class.id) {
+    some(Fit { id: class.id, lengths: planner.lengths_that_fit(class.draft.sequence) })
+  } else {
+    none
   })
 }
 

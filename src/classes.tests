@@ -36,6 +36,8 @@ test "another teacher can't open, copy, change or delete a class" with scenarios
     id = hip_class(ann)
     class = ann.send(Server.classes.one(id))
     expect bo.send(Server.classes.one(id)) fails e and e.kind is :not_found
+    expect ann.send(Server.classes.fits([id, "gone"])) == [Fit { id, lengths: Length.all }]
+    expect bo.send(Server.classes.fits([id])).is_empty()
     expect bo.send(Server.classes.duplicate(id)) fails e and e.kind is :not_found
     expect rename(bo, id, class.sequence.slots[0], "Mine") fails e and e.kind is :not_found
     expect bo.send(Server.classes.delete(Seen.of(class.stamp))) fails e and e.kind is :not_found

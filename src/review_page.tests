@@ -50,6 +50,22 @@ test "the studio lists each class's status, the lengths that it fits and those t
   })
 }
 
+test "a class that a search brings from a later page is shown with the lengths that it fits" {
+  play(() => {
+    lead = signed_in("admin")
+    _ = hip_class(lead)
+    for _ in 0..30 {
+      _ = lead.send(Server.classes.create(Details { title: "Empty" }))
+    }
+
+    tab = lead.open_tab("/studio")
+    expect not tab.is_visible("Hips")
+    tab.type("Search", "Hips")
+    wait(5s)
+    expect tab.texts(css("tbody td"))[..3] == ["Hips", "Draft", "20, 40, 60 min"]
+  })
+}
+
 test "a lead teacher opens a class from the queue, compares its versions and releases two" {
   play(() => {
     (ann, _) = invited("ann", :teacher)

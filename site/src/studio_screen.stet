@@ -61,15 +61,7 @@ view ReviewQueue(waiting: List<ListedClass>) {
   </div>
 }
 
-data Row {
-  id: Text,
-  title: Text,
-  status: Text,
-  fitting: Text,
-  on_offer: Text,
-  teacher: Text,
-  changed_at: Moment,
-}
+data Row { id: Text, title: Text, status: Text, on_offer: Text, teacher: Text, changed_at: Moment }
 
 Row is fields.Fields
 
@@ -78,7 +70,6 @@ fn Row.new(class: ListedClass) -> Row {
     id: class.id,
     title: class.title,
     status: status_label(class.status),
-    fitting: lengths_text(class.fitting),
     on_offer: lengths_text(class.on_offer),
     teacher: class.teacher,
     changed_at: class.changed_at,
@@ -89,13 +80,16 @@ view ClassTable(listed: List<ListedClass>) {
   live columns = [
     data_table.column("title", "Class", cell_class: "wrap"),
     data_table.column("status", "Status", filter: true),
-    data_table.column("fitting", "Fits"),
+    data_table.column("fits", "Fits", has_data: false),
     data_table.column("on_offer", "Members see"),
     data_table.column("teacher", "Teacher"),
     data_table.column("changed_at", "Changed"),
   ]
   live rows = listed.map(class => Row(class))
   live table = data_table.table(@rows, row => row.id, @columns)
+
+  // Planning takes time, so it's only done for the rows on show, and nothing waits for it.
+  live fits = Server.classes.fits(@table.page.map(row => row.id))
 
   <div class="stack">
     <div class="row">
@@ -107,6 +101,9 @@ view ClassTable(listed: List<ListedClass>) {
         match field {
           "title" => <a class="row-link" href="/studio/{row.id}">{row.title}</a>
           "status" => <StatusBadge status={class.status}/>
+          "fits" => if @fits?.first_where(it => it.id == row.id) is some(fit) {
+            {lengths_text(fit.lengths)}
+          }
           "changed_at" => <RelativeTime at={row.changed_at} is_past={true}/>
           else => "{@table.cell_text(row, field)}"
         }
