@@ -1,8 +1,9 @@
 // Scenes of a class's review, on the teacher's screens and the lead teacher's.
-import calls { Seen }
+import calls { Edit, Seen }
 import test_tabs { css, wait }
 import server/scenarios
 import ../share/details { Details }
+import ../share/pose { Pose }
 import ./account { signed_in }
 import ./main { play }
 import ./people { invited }
@@ -245,6 +246,21 @@ test "the review marks what has changed since the last release" {
     expect tab.is_visible("Changed since the last release")
     expect tab.texts(css(".changes del")) == ["Dance"]
       and tab.texts(css(".changes ins")) == ["Headstand"]
+  })
+}
+
+test "the review marks a change of preparation between two poses that have one name" {
+  play(() => {
+    (ann, _) = invited("ann", :teacher)
+    id = hip_class(ann)
+    ann.send(Server.poses.add(id, slots_of(ann, id)[0].id, slot_of("Lunge", 1, 1).pose))
+    publish(ann, id)
+    (brief_lunge, pigeon) = (slots_of(ann, id)[0], slots_of(ann, id)[3])
+    less_prepared = Pose { ..pigeon.pose, prepared_by: [brief_lunge.id] }
+    _ = ann.send(Server.poses.update(id, pigeon.id, Edit.of(pigeon.pose, less_prepared)))
+
+    tab = signed_in("admin").open_tab("/studio/{id}/review")
+    expect tab.count(css(".changes del")) == 1 and tab.count(css(".changes ins")) == 1
   })
 }
 
