@@ -261,6 +261,7 @@ test "the review marks a change of preparation between two poses that have one n
 
     tab = signed_in("admin").open_tab("/studio/{id}/review")
     expect tab.count(css(".changes del")) == 1 and tab.count(css(".changes ins")) == 1
+    expect tab.is_visible("High · 5:00–7:00 a side · after Lunge (1 of 2)")
   })
 }
 

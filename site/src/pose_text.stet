@@ -24,5 +24,15 @@ pub fn time_text(seconds: Int?, has_sides: Bool) -> Text {
 }
 
 pub fn preparation_names(slot: Slot, sequence: Sequence) -> Text {
-  sequence.slots.filter(it => slot.pose.prepared_by.has(it.id)).map(it => it.pose.name).join(", ")
+  preparations = sequence.slots.filter(it => slot.pose.prepared_by.has(it.id))
+  preparations.map(it => distinct_name(it, sequence)).join(", ")
+}
+
+// A name that comes more than once is counted, as in "Low lunge (2 of 3)". A pose's place in the
+// class would change whenever another was added ahead of it.
+fn distinct_name(slot: Slot, sequence: Sequence) -> Text {
+  namesakes = sequence.slots.filter(it => it.pose.name == slot.pose.name)
+  if namesakes.size == 1 { return slot.pose.name }
+  at = namesakes.find_where(it => it.id == slot.id) else panic("the pose is in the class")
+  "{slot.pose.name} ({at + 1} of {namesakes.size})"
 }
