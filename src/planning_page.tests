@@ -73,6 +73,22 @@ test "a teacher builds a class from a suggested pose and one of their own" {
   })
 }
 
+fn pick_suggestion(tab: BrowserTab, name: Str) {
+  tab.type("Name", name)
+  tab.click(css("[role=option]", text: name))
+}
+
+test "picking a suggested name keeps a cue that the teacher wrote" {
+  play(() => {
+    (ann, _) = invited("ann", :teacher)
+    tab = ann.open_tab("/studio/{hip_class(ann)}")
+    tab.click("Edit Twist")
+    tab.type("Cue", "Skip this if you're pregnant.")
+    pick_suggestion(tab, "Reclined twist")
+    expect tab.value("Cue") == "Skip this if you're pregnant."
+  })
+}
+
 test "a mistake in a pose's times is explained, and what was typed stays" {
   play(() => {
     (ann, _) = invited("ann", :teacher)
