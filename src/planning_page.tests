@@ -1,6 +1,7 @@
 // Scenes of the screen on which a teacher writes a class.
 import test_tabs { BrowserTab, css, wait }
 import server/scenarios
+import ../share/common_poses { CommonPose }
 import ./account { signed_in }
 import ./main { play }
 import ./people { invited }
@@ -86,6 +87,35 @@ test "picking a suggested name keeps a cue that the teacher wrote" {
     tab.type("Cue", "Skip this if you're pregnant.")
     pick_suggestion(tab, "Reclined twist")
     expect tab.value("Cue") == "Skip this if you're pregnant."
+  })
+}
+
+test "a suggestion's cue takes the place of a blank or a suggested one, and of no other" {
+  set_time_limit(2m)
+  play(() => {
+    (ann, _) = invited("ann", :teacher)
+    id = hip_class(ann)
+    tab = ann.open_tab("/studio/{id}")
+    tab.click("Add a pose")
+    pick_suggestion(tab, "Cobra")
+    (cobra, camel) = (CommonPose.cobra.cue, CommonPose.camel.cue)
+    (cue, expected): (Text, Text) = each(
+      ("", camel),
+      (cobra, camel),
+      ("{cobra} Gently.", "{cobra} Gently."),
+      ("My own.", "My own."),
+    )
+
+    tab.type("Cue", cue)
+    is_saved_first = each(false, true)
+    if is_saved_first {
+      tab.click("Add")
+      tab.click("Edit Cobra")
+    }
+
+    pick_suggestion(tab, "Camel")
+    tab.click(if is_saved_first { "Save" } else { "Add" })
+    expect (slots_of(ann, id)[4].pose.name, slots_of(ann, id)[4].pose.cue) == ("Camel", expected)
   })
 }
 
