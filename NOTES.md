@@ -30,6 +30,7 @@ Who may do what:
 Planning:
 - A time is 5 seconds to an hour, in steps of 5, and is typed as 1:30, 45s or 2m. For a pose with sides it's for each side. Moving between poses takes no time of its own.
 - A class has up to 120 poses. A pose may have several preparations, and needs them all.
+- Picking a suggested name sets the pose's picture, sides and times. It sets the cue too, unless the teacher has written their own.
 - A preparation can't be removed, or moved after the pose that needs it. If the class has its name more than once, it's shown as in "after Lunge (2 of 3)".
 - Poses are dropped only if shortening isn't enough. The lowest priority goes first, then the one that saves most, then the later one. A preparation stays for as long as a pose that needs it.
 - If dropping a pose would leave too little to fill the time exactly, it's spared, and the next one goes.

@@ -116,7 +116,7 @@ view PoseFields(edit pose: Draft<Pose>, earlier: List<Slot>) {
 }
 
 // Picking a well-known pose fills in all but its priority and preparation, which depend on the
-// class.
+// class. It leaves a cue that the teacher wrote.
 view NameField(edit pose: Draft<Pose>) {
   live typed = @pose.name.text()
   live matches = common_poses.matching(@typed)
@@ -127,7 +127,8 @@ view NameField(edit pose: Draft<Pose>) {
     @pose.figure.set(usual.figure)
     @pose.has_sides.set(usual.has_sides)
     @pose.time.set(usual.time)
-    @pose.cue.set(usual.cue)
+    cue = @pose.cue.text()
+    if cue.is_blank() or CommonPose.all.any(it => it.cue == cue) { @pose.cue.set(usual.cue) }
   }
 
   <div class="field">
