@@ -25,9 +25,10 @@ pub fn steps(version: Version) -> List<Step> {
   // It adds up exactly to the advertised time.
   claim result.sum(step => step.seconds) == version.length.minutes * 60
 
-  // It ends with the final rest, for a time that the teacher allowed.
+  // It ends with the final rest, in the teacher's words and for a time that they allowed.
   claim result.last() is some(last)
     and last.part is :rest
+    and (last.name, last.cue) == (version.rest.name, version.rest.cue)
     and version.rest.time.shortest.seconds <= last.seconds <= version.rest.time.longest.seconds
 
   // A right side is followed by the left, for the same time, and no left side comes alone.

@@ -106,5 +106,7 @@ spec fn is_offered_at(db: State, id: Str, length: Length) -> Bool {
 }
 
 spec fn is_listed_rightly(db: State, listed: Offer, length: Length) -> Bool {
-  is_offered_at(db, listed.id, length) and offered(db, listed.id)?.details == listed.details
+  is_offered_at(db, listed.id, length)
+    and offered(db, listed.id)?.details == listed.details
+    and offered(db, listed.id)?.teacher == listed.teacher
 }

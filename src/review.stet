@@ -55,6 +55,8 @@ export mutation release(
       and every length: Length { added.lengths().has(length) == lengths.has(length) }
   }
 
+  claim leaves_other_offers(old db, db, seen.value.id)
+
   class = class_in_review(db, tx, seen)
   draft = class.draft
   number = db.releases.count_under(class.id) + 1
@@ -75,10 +77,18 @@ export mutation release(
 export mutation withdraw(_: Staff, edit db: State, id: Text, number: Seen<Int>) {
   claim succeeds == ((old db).on_offer.row(id) == number.value)
   claim if succeeds { db.on_offer.row(id) is none }
+  claim leaves_other_offers(old db, db, id)
 
   offered = db.on_offer.get(id) else fail calls.not_found("That class has already been withdrawn.")
   number.check_unchanged(offered)
   db.on_offer.remove(id)
+}
+
+// A decision on one class never takes another from members, or changes which release they see.
+spec fn leaves_other_offers(before: State, after: State, id: Str) -> Bool {
+  every other: Text {
+    other == id or after.on_offer.row(other) == before.on_offer.row(other)
+  }
 }
 
 fn versions_of(sequence: Sequence, lengths: [Length]) -> List<Version> {
