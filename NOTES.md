@@ -4,6 +4,10 @@
 - **May anyone join as a member?** The brief doesn't say. Today anyone with an email address can, and can then read every released class. If classes are for paying members, set `anyone_may_join` to false in share/joining.stet.
 - **May a lead teacher release their own class?** Today they may, since a studio may have just one.
 - **Should a run of poses be done all on one side and then all on the other?** Today each pose is done on the right and then on the left, before the next begins.
+- **Should a dropped pose come back if a later cut leaves room for it?** Today it doesn't, since the brief says to drop the least important until the class fits. So Morning flow loses Chair at 20 minutes, though its 30 seconds would fit. Bringing it back would shorten more important poses, and keep a low pose where a medium one has gone.
+- **Should a class that's withdrawn reach a hidden or offline tab?** Today that member goes on practicing it until the tab is back. The alternative is to stop any practice that loses touch with the server, which would also stop those with a poor signal.
+- **Is it all right that the planner can give up?** A large class of fixed times, whose poses have several preparations each, can then have no version at a length though one exists. The alternative is a search with no limit on its time.
+- **Should there be a limit on a teacher's classes?** Today there's none, so a teacher who copies a large class many thousands of times can fill the server's memory. A deleted class's releases are kept for good too.
 
 ## Rules that always hold
 Every version:
@@ -45,5 +49,6 @@ Review:
 - The lead teacher chooses the lengths to release. A release replaces the last one at every length.
 - If someone else changes a class or its release while a lead teacher's review screen is open, their next press is stopped once and they're told. A length that they've left out stays out until they release the class or leave the screen.
 - A withdrawn class goes from members' screens at once, even during a practice. A tab that's hidden or offline goes on until it's back. A new release leaves a practice that has begun as it was.
+- The studio shows the versions that the planner makes today. After an update to the planner, those can differ from a release of the same class, until it's released again.
 - A class can't be deleted while members can see it. A copy belongs to whoever makes it.
 - A release keeps the teacher's name as the lead teacher saw it. A teacher's classes stay when they leave, and the lead teachers look after them.

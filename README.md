@@ -38,8 +38,9 @@ These don't cover rows that an earlier build saved. But the server won't start o
 - The review screen is sent the saved class and the planner's versions of it.
 - A release is made only of the revision, the teacher's name and the versions that the request names, at just the lengths that it asks for. That the request names what the screen showed is only tested.
 - A class is withdrawn just when the request names the release that's on offer.
+- Releasing or withdrawing one class leaves every other on offer as it was.
 
-**Proved of what members are sent** (src/library.stet): the list has just the classes on offer at the chosen length, as they were described when released. A class comes with the timed sequence of each version in the release on offer, and is refused just when there's none.
+**Proved of what members are sent** (src/library.stet): the list has just the classes on offer at the chosen length, each with the description and the teacher that it was released with. The rest of each card isn't proved. A class comes with the timed sequence of each version in the release on offer, and is refused just when there's none.
 
 **Proved about drafts** (src/access.stet, src/privacy.stet):
 - One function opens them, and only for their teacher or a lead teacher. The two queries that show classes to members never call it.
@@ -47,11 +48,12 @@ These don't cover rows that an earlier build saved. But the server won't start o
 - A member or another teacher who asks for a draft or its history gets the same refusal whether or not it exists. That the other routes give nothing away is only tested.
 
 **Only tested:**
-- That the planner finds a version when there is one, and drops nothing more important than it must. Its exact choice is compared with trying every one on classes of 12 poses, also with its limits turned down until it reaches them. Classes of up to 120 poses are built around a version that it has to match or better.
+- That the planner finds a version when there is one, and drops nothing more important than it must. Its exact choice is compared with trying every one on classes of up to 12 poses, at 20 minutes and with a fixed rest, also with its limits turned down until it reaches them. Classes of up to 120 poses are built around a version that it has to match or better.
 - That when the planner gives up, it says so and offers no version at that length. In the tests that takes a large class whose times hardly vary, in which poses have several preparations each.
-- The explanations, and how spare time is shared.
+- The explanations, including that the reason for each drop is true, and how spare time is shared.
+- That the Studio's list still opens with 1,000 of the largest classes. The compiler checks that it never runs the planner.
 - That a valid request is accepted, and that sending for review, sending back, taking back and deleting are refused from a screen that's behind.
-- All that the page shows, including a class that's withdrawn or released again during a practice. The timer's bell and its keeping a phone awake aren't tested.
+- All that the page shows and sends, including a class that changes under an open review screen, or one that's withdrawn or released again during a practice. The timer's bell and its keeping a phone awake aren't tested.
 
 ## Stet's parts
 The page uses the look, data_table, sortable, diff_view, combobox, dialog, menus, tabs, toasts and icons. It leaves out shortcuts, since the timer's one key is Space on its focused button, and tooltips, since nothing that someone needs is behind a hover. The pose list is sortable and not a data_table, whose rows can't be dragged.
