@@ -6,7 +6,7 @@
 - **Should a run of poses be done all on one side and then all on the other?** Today each pose is done on the right and then on the left, before the next begins.
 - **Should a dropped pose come back if a later cut leaves room for it?** Today it doesn't, since the brief says to drop the least important until the class fits. So Morning flow loses Chair at 20 minutes, though its 30 seconds would fit. Bringing it back would shorten more important poses, and keep a low pose where a medium one has gone.
 - **Should a class that's withdrawn reach a hidden or offline tab?** Today that member goes on practicing it until the tab is back. The alternative is to stop any practice that loses touch with the server, which would also stop those with a poor signal.
-- **Is it all right that the planner can give up?** A large class of fixed times, whose poses have several preparations each, can then have no version at a length though one exists. The alternative is a search with no limit on its time.
+- **Is it all right that the planner can give up?** A class of fixed times and a fixed rest, whose poses have several preparations each, can then have no version at a length though one exists. That can happen with as few as 41 poses, and its teacher is told to widen some times. The alternative is a search with no limit on its time.
 - **Should there be a limit on a teacher's classes?** Today there's none, so a teacher who copies a large class many thousands of times can fill the server's memory. A deleted class's releases are kept for good too.
 
 ## Rules that always hold

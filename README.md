@@ -49,7 +49,7 @@ These don't cover rows that an earlier build saved. But the server won't start o
 
 **Only tested:**
 - That the planner finds a version when there is one, and drops nothing more important than it must. Its exact choice is compared with trying every one on classes of up to 12 poses, at 20 minutes and with a fixed rest, also with its limits turned down until it reaches them. Classes of up to 120 poses are built around a version that it has to match or better.
-- That when the planner gives up, it says so and offers no version at that length. In the tests that takes a large class whose times hardly vary, in which poses have several preparations each.
+- That when the planner gives up, it says so and offers no version at that length. In the classes tried, that takes some 40 poses or more, whose times hardly vary and which have several preparations each.
 - The explanations, including that the reason for each drop is true, and how spare time is shared.
 - That the Studio's list still opens with 1,000 of the largest classes. The compiler checks that it never runs the planner.
 - That a valid request is accepted, and that sending for review, sending back, taking back and deleting are refused from a screen that's behind.
