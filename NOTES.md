@@ -1,14 +1,5 @@
 # Notes
 
-## Open questions
-- **May anyone join as a member?** The brief doesn't say. Today anyone with an email address can, and can then read every released class. If classes are for paying members, set `anyone_may_join` to false in share/joining.stet.
-- **May a lead teacher release their own class?** Today they may, since a studio may have just one.
-- **Should a run of poses be done all on one side and then all on the other?** Today each pose is done on the right and then on the left, before the next begins.
-- **Should a dropped pose come back if a later cut leaves room for it?** Today it doesn't, since the brief says to drop the least important until the class fits. So Morning flow loses Chair at 20 minutes, though its 30 seconds would fit. Bringing it back would shorten more important poses, and keep a low pose where a medium one has gone.
-- **Should a class that's withdrawn reach a hidden or offline tab?** Today that member goes on practicing it until the tab is back. The alternative is to stop any practice that loses touch with the server, which would also stop those with a poor signal.
-- **Is it all right that the planner can give up?** A class of fixed times and a fixed rest, whose poses have several preparations each, can then have no version at a length though one exists. That can happen with as few as 41 poses, and its teacher is told to widen some times. The alternative is a search with no limit on its time.
-- **Should there be a limit on a teacher's classes?** Today there's none, so a teacher who copies a large class many thousands of times can fill the server's memory. A deleted class's releases are kept for good too.
-
 ## Rules that always hold
 Every version:
 1. It adds up exactly to its advertised time of 20, 40 or 60 minutes.
@@ -31,24 +22,32 @@ Who may do what:
 12. A lead teacher also reviews classes, and gives out roles.
 
 ## Other rules
+People:
+- Anyone with an email address may join as a member, and can then read every released class.
+- There's no limit on a teacher's classes, since teachers are invited.
+
 Planning:
 - A time is 5 seconds to an hour, in steps of 5, and is typed as 1:30, 45s or 2m. For a pose with sides it's for each side. Moving between poses takes no time of its own.
+- Each pose with sides is done on the right and then the left, before the next begins.
 - A class has up to 120 poses. A pose may have several preparations, and needs them all.
 - Picking a suggested name sets the pose's picture, sides and times. It sets the cue too, unless the teacher has written their own.
+- Escape may close a form and discard its typing, as Cancel does.
 - A preparation can't be removed, or moved after the pose that needs it. If the class has its name more than once, it's shown as in "after Lunge (2 of 3)".
 - Poses are dropped only if shortening isn't enough. The lowest priority goes first, then the one that saves most, then the later one. A preparation stays for as long as a pose that needs it.
+- A dropped pose doesn't come back, even if a later cut leaves room for it. The time is better spent on the more important poses.
 - If dropping a pose would leave too little to fill the time exactly, it's spared, and the next one goes.
 - A class that's short enough can still miss by 5 seconds, if only its poses with sides can stretch. Then just one pose with an odd 5 seconds goes, with any that it prepares for.
-- If there are too many choices to try, the class has no version at that length, and its teacher is told to widen some times. A more important pose is never dropped to get round that.
+- The planner may give up, so long as it says so. If there are too many choices to try, the class has no version at that length, and its teacher is told to widen some times. A more important pose is never dropped to get round that.
 - Spare time is shared in proportion to each pose's range and priority. The final rest counts as essential.
 - The hour is fitted just as the shorter versions are. A class needn't fit every length.
 
 Review:
 - A class can be sent for review once it fits one length. Any edit takes it out of review.
 - Sending a class back needs a note, which its teacher sees until they send it again.
+- A lead teacher may release their own class.
 - The lead teacher chooses the lengths to release. A release replaces the last one at every length.
 - If someone else changes a class or its release while a lead teacher's review screen is open, their next press is stopped once and they're told. A length that they've left out stays out until they release the class or leave the screen.
-- A withdrawn class goes from members' screens at once, even during a practice. A tab that's hidden or offline goes on until it's back. A new release leaves a practice that has begun as it was.
+- A withdrawn class goes from members' screens at once, even during a practice. A tab that's hidden or offline may go on with it until it's back. A new release leaves a practice that has begun as it was.
 - The studio shows the versions that the planner makes today. After an update to the planner, those can differ from a release of the same class, until it's released again.
 - A class can't be deleted while members can see it. A copy belongs to whoever makes it.
 - A release keeps the teacher's name as the lead teacher saw it. A teacher's classes stay when they leave, and the lead teachers look after them.
