@@ -12,7 +12,7 @@ import ./classes
 
 with scenarios, test_tabs
 
-fn showing(tab: BrowserTab) -> Text {
+pub fn showing(tab: BrowserTab) -> Text {
   tab.texts(css(".stage h2, .countdown, .next, .remaining")).join(" | ")
 }
 

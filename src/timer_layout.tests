@@ -1,0 +1,142 @@
+// Scenes of the timer on a phone that's propped beside the mat, where nobody can scroll the page.
+import calls { Edit }
+import test_tabs { BoundingBox, BrowserTab, css, open_blank_tab, wait }
+import server/scenarios
+import ../share/pose { Pose }
+import ./account { joined, sign_in_by_form }
+import ./main { play }
+import ./people { invited }
+import ./poses { hip_class, slots_of }
+import ./practice_page { showing }
+import ./review { publish }
+import ./classes
+import ./samples
+
+with scenarios, test_tabs
+
+data Screen { width: Int, height: Int }
+
+fn Screen.box(self) -> BoundingBox {
+  BoundingBox { x: 0.0, y: 0.0, width: F64(@width), height: F64(@height) }
+}
+
+// A touch screen has larger buttons, and has to be added before the first page.
+fn begin_on_phone(id: Str, screen: Screen) -> BrowserTab {
+  (_, tab) = (joined("mia"), open_blank_tab())
+  tab.add_touch_screen()
+  tab.resize(screen.width, screen.height)
+  tab.visit("/classes/{id}")
+  sign_in_by_form(tab, "mia", "a-password")
+  tab.click("Start")
+  wait(500ms)
+  tab
+}
+
+// A browser rounds a scroll position to a whole pixel.
+fn is_inside(inner: BoundingBox, outer: BoundingBox) -> Bool {
+  inner.x > outer.x - 1.0
+    and inner.y > outer.y - 1.0
+    and inner.x + inner.width < outer.x + outer.width + 1.0
+    and inner.y + inner.height < outer.y + outer.height + 1.0
+}
+
+// Says which of these parts aren't wholly on the screen, and which cover one another.
+fn misplaced(tab: BrowserTab, screen: Screen, parts: [Text]) -> List<Text> {
+  boxes = parts.map(part => tab.bounding_box(part))
+  var faults = List<Text>()
+  for at, box in boxes {
+    if not is_inside(box, screen.box()) { faults.push("{parts[at]} is off the screen") }
+    for earlier in 0..at {
+      if box.overlaps(boxes[earlier]) { faults.push("{parts[at]} covers {parts[earlier]}") }
+    }
+  }
+
+  faults
+}
+
+fn timer_parts() -> List<Text> {
+  texts = [".stage h2", ".countdown", ".next", ".remaining"].map(selector => css(selector))
+  texts + ["Previous", "Pause", "Next", "Bell", "Close"]
+}
+
+fn cue_shows_first_line(tab: BrowserTab) -> Bool {
+  (words, place) = (tab.bounding_box(css(".cue span")), tab.bounding_box(css(".cue")))
+  is_inside(BoundingBox { ..words, height: 20.0 }, place)
+}
+
+fn cue_shows_last_line(tab: BrowserTab) -> Bool {
+  (words, place) = (tab.bounding_box(css(".cue span")), tab.bounding_box(css(".cue")))
+  is_inside(BoundingBox { ..words, y: words.y + words.height - 20.0, height: 20.0 }, place)
+}
+
+fn scroll_cue_to_end(tab: BrowserTab) {
+  tab.scroll_by(css(".cue"), 0.0, 20_000.0)
+  wait(1s)
+}
+
+test "Morning flow's timer is all on a phone that's on its side, and so is Done" {
+  set_time_limit(2m)
+  play(() => {
+    (ann, _) = invited("ann", :teacher)
+    ann.send(Server.samples.load())
+    id = ann.send(Server.classes.list()).filter(it => it.title == "Morning flow")[0].id
+    publish(ann, id)
+    screen = each(Screen { width: 740, height: 300 }, Screen { width: 844, height: 390 })
+    tab = begin_on_phone(id, screen)
+    expect tab.texts(css(".stage h2, .next, .remaining"))
+      == ["Seated breathing", "Next: Cat and cow", "20:00 left"]
+    expect misplaced(tab, screen, timer_parts()) == []
+
+    while tab.is_visible("Next") { tab.click("Next") }
+    expect misplaced(tab, screen, ["Done", "Bell", "Close"]) == []
+  })
+}
+
+test "a long name leaves room for its side, and a long cue scrolls from its first line" {
+  set_time_limit(2m)
+  play(() => {
+    (ann, _) = invited("ann", :teacher)
+    id = hip_class(ann)
+    lunge = slots_of(ann, id)[1]
+    (name, cue) = ("Low lunge ".repeat(8), "Let the hips sink forward".repeat(20))
+    _ = ann.send(Server.poses.update(id, lunge.id, Edit.of(lunge.pose, Pose {
+      ..lunge.pose,
+      name,
+      cue,
+    })))
+
+    publish(ann, id)
+
+    screen = each(Screen { width: 360, height: 560 }, Screen { width: 640, height: 300 })
+    tab = begin_on_phone(id, screen)
+    for side in ["right side", "left side"] {
+      expect misplaced(tab, screen, timer_parts()) == []
+      expect is_inside(
+        tab.bounding_box(css("h2 .side", text: side)),
+        tab.bounding_box(css(".stage h2")),
+      )
+      expect cue_shows_first_line(tab) and not cue_shows_last_line(tab)
+
+      // The countdown ticks while this waits, which mustn't send the cue back to its top.
+      scroll_cue_to_end(tab)
+      expect cue_shows_last_line(tab) and not cue_shows_first_line(tab)
+      tab.click("Next")
+    }
+  })
+}
+
+test "the timer goes on when the phone is turned" {
+  set_time_limit(2m)
+  play(() => {
+    (ann, _) = invited("ann", :teacher)
+    id = hip_class(ann)
+    publish(ann, id)
+    tab = begin_on_phone(id, Screen { width: 390, height: 664 })
+    wait(130s)
+    tab.resize(664, 390)
+    expect showing(tab) == "Lunge, left side | 1:50 | Next: Pigeon, right side | 17:50 left"
+    expect misplaced(tab, Screen { width: 664, height: 390 }, timer_parts()) == []
+    wait(10s)
+    expect showing(tab) == "Lunge, left side | 1:40 | Next: Pigeon, right side | 17:40 left"
+  })
+}
