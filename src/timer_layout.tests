@@ -1,8 +1,11 @@
 // Scenes of the timer on a phone that's propped beside the mat, where nobody can scroll the page.
 import calls { Edit }
+import random
 import test_tabs { BoundingBox, BrowserTab, css, open_blank_tab, wait }
-import server/scenarios
-import ../share/pose { Pose }
+import server/scenarios { TestClient }
+import ../share/details { Details }
+import ../share/pose { Pose, Range, Rest }
+import ../share/timeline { Step }
 import ./account { joined, sign_in_by_form }
 import ./main { play }
 import ./people { invited }
@@ -10,6 +13,7 @@ import ./poses { hip_class, slots_of }
 import ./practice_page { showing }
 import ./review { publish }
 import ./classes
+import ./library
 import ./samples
 
 with scenarios, test_tabs
@@ -138,5 +142,89 @@ test "the timer goes on when the phone is turned" {
     expect misplaced(tab, Screen { width: 664, height: 390 }, timer_parts()) == []
     wait(10s)
     expect showing(tab) == "Lunge, left side | 1:40 | Next: Pigeon, right side | 17:40 left"
+  })
+}
+
+// Has the shortest, the widest and the tallest names and cues, in every pairing. Each name comes
+// with sides and without, and is followed by itself and by another.
+fn class_of_extremes(teacher: TestClient) -> Text {
+  id = teacher.send(Server.classes.create(Details { title: "W".repeat(80) }))
+  names: List<Text> = ["A", "W".repeat(80), "🧘 ".repeat(40)]
+  cues: List<Text> = ["", "W".repeat(500), "I\n".repeat(250)]
+  for name in names {
+    for cue in cues {
+      pose = Pose { name, cue, has_sides: not cue.is_empty(), time: Range.of(60, 60) }
+      teacher.send(Server.poses.add(id, none, pose))
+    }
+  }
+
+  // This takes up the other 45 minutes of the hour, which makes the widest countdown.
+  rest = Rest { name: names[1], cue: cues[2], time: Range.of(2700, 2700) }
+  was = teacher.send(Server.classes.one(id)).sequence.rest
+  _ = teacher.send(Server.poses.update_rest(id, Edit.of(was, rest)))
+  publish(teacher, id, lengths: [:full])
+  id
+}
+
+// The smallest screens each way up, the narrowest and the lowest of the larger ones, and some
+// that are drawn.
+fn screens() -> List<Screen> {
+  edges = [(360, 560), (640, 300), (360, 1400), (640, 559), (561, 560), (640, 561), (1920, 300)]
+  var rng = random.new(1), found = edges.map(((width, height)) => Screen { width, height })
+  for _ in 0..2 {
+    found.push(Screen { width: 360 + rng.below(700), height: 560 + rng.below(700) })
+    found.push(Screen { width: 640 + rng.below(700), height: 300 + rng.below(260) })
+  }
+
+  found
+}
+
+// At least the start of the step's name can be read in this place, and all of its side.
+fn shows_name_and_side(tab: BrowserTab, place: Str, step: Step) -> Bool {
+  (box, name) = (tab.bounding_box(css(place)), tab.bounding_box(css("{place} .name")))
+  if not is_inside(name, box) or name.height < 16.0 or name.width < 12.0 { return false }
+  if step.part is :whole | :rest { return tab.count(css("{place} .side")) == 0 }
+
+  side = css("{place} .side", text: "{step.part.name} side")
+  is_inside(tab.bounding_box(side), box)
+    and not tab.bounding_box(side).overlaps(name)
+    and not tab.overflows_horizontally(side)
+}
+
+test "whatever a teacher wrote, every step is all on any screen, and so is the closing one" {
+  set_time_limit(5m)
+  play(() => {
+    (ann, _) = invited("ann", :teacher)
+    id = class_of_extremes(ann)
+    steps = ann.send(Server.library.one(id)).routines[0].steps
+    all_screens = screens()
+    tab = begin_on_phone("{id}?length=full", all_screens[0])
+    for at, step in steps {
+      var parts = timer_parts()
+      if not step.cue.is_empty() { parts.push(css(".cue")) }
+      if step.part is :rest { parts.retain(part => part != css(".next")) }
+      for screen in all_screens {
+        tab.resize(screen.width, screen.height)
+        expect (screen, misplaced(tab, screen, parts)) == (screen, [])
+        expect not tab.overflows_horizontally(css(".player, .countdown, .remaining, .cue"))
+        expect shows_name_and_side(tab, ".stage h2", step)
+        if steps.get(at + 1) is some(next) { expect shows_name_and_side(tab, ".next", next) }
+        if not step.cue.is_empty() { expect cue_shows_first_line(tab) }
+      }
+
+      // The next step has to start from its first line, even if it has the same cue.
+      if not step.cue.is_empty() {
+        scroll_cue_to_end(tab)
+        expect cue_shows_last_line(tab)
+          and misplaced(tab, all_screens[all_screens.size - 1], parts) == []
+      }
+
+      tab.click("Next")
+    }
+
+    for screen in all_screens {
+      tab.resize(screen.width, screen.height)
+      expect misplaced(tab, screen, [css(".stage h2"), css(".cue"), "Done", "Bell", "Close"]) == []
+    }
   })
 }
