@@ -21,6 +21,10 @@ Who may do what:
 11. A teacher also writes classes. Only its teacher and the lead teachers can see or change a draft.
 12. A lead teacher also reviews classes, and gives out roles.
 
+Practice:
+
+13. A member can always see which pose and side they're in, and can pause or close without scrolling.
+
 ## Other rules
 People:
 - Anyone with an email address may join as a member, and can then read every released class.
@@ -51,3 +55,8 @@ Review:
 - The studio shows the versions that the planner makes today. After an update to the planner, those can differ from a release of the same class, until it's released again.
 - A class can't be deleted while members can see it. A copy belongs to whoever makes it.
 - A release keeps the teacher's name as the lead teacher saw it. A teacher's classes stay when they leave, and the lead teachers look after them.
+
+The timer:
+- On any screen from 360 by 560 upright, or 640 by 300 sideways, it shows the pose's name and side, its countdown, the next pose, the time left and all five buttons at once. The closing screen shows Done.
+- The picture shrinks to make room. A name that's too long is cut short, whether it's the class's, the pose's or the next pose's, but a side always shows.
+- A cue that's too long scrolls in its own place, and starts from its first line at each step.

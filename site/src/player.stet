@@ -64,7 +64,7 @@ pub view Player(title: Str, steps: List<Step>, on.close) {
       </button>
     </div>
     if @current is some(at) {
-      <CurrentStep step={steps[at]} left={timeline.start_of(steps, at + 1) - @seconds}/>
+      <CurrentStep at={at} step={steps[at]} left={timeline.start_of(steps, at + 1) - @seconds}/>
       <div class="controls">
         <button class="icon" aria-label="Previous" on.click={go_to(at - 1)}>
           <Icon name={icons.skip_back}/>
@@ -83,7 +83,7 @@ pub view Player(title: Str, steps: List<Step>, on.close) {
       <div class="progress">
         <p>
           <span class="next">
-            if steps.get(at + 1) is some(next) { "Next: {next.title()}" }
+            if steps.get(at + 1) is some(next) { <StepTitle prefix="Next: " step={next}/> }
           </span>
           <span class="remaining">"{clock(@total - @seconds)} left"</span>
         </p>
@@ -103,13 +103,23 @@ pub view Player(title: Str, steps: List<Step>, on.close) {
   </dialog.AlertDialog>
 }
 
-view CurrentStep(step: Step, left: Int) {
-  <div class="stage">
+view CurrentStep(at: Int, step: Step, left: Int) {
+  <div class="stage current">
     <Drawing figure={step.figure} is_mirrored={step.part is :left}/>
-    <h2 aria-live="polite">{step.title()}</h2>
-    <p class="cue written">{step.cue}</p>
+    <h2 aria-live="polite"><StepTitle step={step}/></h2>
+    // The key makes each step's cue start from its first line.
+    <p class="cue written" key={at}><span>{step.cue}</span></p>
     <p class="countdown" role="timer">{clock(left)}</p>
   </div>
+}
+
+// The name and the side are apart, so that only the name is ever cut short.
+view StepTitle(step: Step, prefix: Str = "") {
+  if step.part is :right | :left {
+    <span class="name">"{prefix}{step.name},"</span>" "<span class="side">"{step.part.name} side"</span>
+  } else {
+    <span class="name">"{prefix}{step.name}"</span>
+  }
 }
 
 // Stops a phone from dimming, until the task ends. A browser may refuse, and the class goes on.
