@@ -228,3 +228,26 @@ test "whatever a teacher wrote, every step is all on any screen, and so is the c
     }
   })
 }
+
+test "the notice that a phone is offline covers no part of the timer" {
+  set_time_limit(2m)
+  play(() => {
+    (ann, _) = invited("ann", :teacher)
+    all_screens = screens()
+    tab = begin_on_phone("{class_of_extremes(ann)}?length=full", all_screens[0])
+    tab.set_network(:offline)
+
+    // This goes to a pose that leaves the least room.
+    for _ in 0..6 { tab.click("Next") }
+    wait(45s)
+    notice = css("[role=status]", showing: "couldn't be brought up to date")
+    for screen in all_screens {
+      tab.resize(screen.width, screen.height)
+      expect (screen, misplaced(tab, screen, timer_parts() + [css(".cue"), notice])) == (screen, [])
+      expect cue_shows_first_line(tab)
+    }
+
+    tab.click("Dismiss")
+    expect not tab.is_visible(notice) and tab.is_visible(css(".top p"))
+  })
+}
