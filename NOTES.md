@@ -60,3 +60,4 @@ The timer:
 - On any screen from 360 by 560 upright, or 640 by 300 sideways, it shows the pose's name and side, its countdown, the next pose, the time left and all five buttons at once. The closing screen shows Done.
 - The picture shrinks to make room. A name that's too long is cut short, whether it's the class's, the pose's or the next pose's, but a side always shows.
 - A cue that's too long scrolls in its own place, and starts from its first line at each step.
+- A notice, such as that the phone is offline, takes the place of the class's name, so that it covers nothing.

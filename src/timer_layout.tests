@@ -240,7 +240,7 @@ test "the notice that a phone is offline covers no part of the timer" {
     // This goes to a pose that leaves the least room.
     for _ in 0..6 { tab.click("Next") }
     wait(45s)
-    notice = css("[role=status]", showing: "couldn't be brought up to date")
+    notice = css("[role=status], [role=alert]", showing: "couldn't be brought up to date")
     for screen in all_screens {
       tab.resize(screen.width, screen.height)
       expect (screen, misplaced(tab, screen, timer_parts() + [css(".cue"), notice])) == (screen, [])

@@ -5,7 +5,10 @@
 }
 .player > * { margin: 0 }
 .top { display: flex; align-items: center; gap: 0.25rem }
-.top p { flex: 1; max-width: none; overflow: hidden; color: var(--muted-foreground); text-overflow: ellipsis; white-space: nowrap }
+.top > p { flex: 1; max-width: none; overflow: hidden; color: var(--muted-foreground); text-overflow: ellipsis; white-space: nowrap }
+.top:has(.notices) > p { display: none }
+.notices { flex: 1; max-height: 3.25rem; overflow-y: auto; font-size: 0.8rem; line-height: 1.25 }
+.notices > :global(*) { display: flex; align-items: center; gap: 0.5rem }
 
 .stage { display: flex; flex: 1; flex-direction: column; align-items: center; justify-content: center; gap: 0.6rem; min-height: 0; text-align: center }
 .stage :global(.drawing) { flex: 1 0 3rem; width: min(100%, 30vh); min-height: 0; max-height: 30vh }

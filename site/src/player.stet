@@ -1,6 +1,7 @@
 // Leads a member through a class, with a countdown for each step and a bell between them.
 import browser
 import icons { Icon }
+import notices { Notices }
 import tab
 import widgets/dialog
 import ../../share/hold { clock }
@@ -51,6 +52,9 @@ pub view Player(title: Str, steps: List<Step>, on.close) {
   <dialog.AlertDialog class="player" aria-label="Practice" on.close={on.close()}>
     <div class="top">
       <p>{title}</p>
+      // These would otherwise lie over the buttons, as when the phone loses its signal.
+      <Notices class="notices"/>
+      <Notices status class="notices"/>
       <button
         class="ghost icon"
         aria-label="Bell"
