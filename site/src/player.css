@@ -26,7 +26,7 @@
 
 .progress { display: grid; gap: 0.5rem; align-self: center; width: min(100%, 46rem) }
 .progress p { display: flex; max-width: none; justify-content: space-between; gap: 1rem }
-.next { --name-lines: 1 }
+.next { --name-lines: 1; word-break: break-all }
 .remaining { font-variant-numeric: tabular-nums; white-space: nowrap }
 .track { position: relative }
 .to-come { position: absolute; inset-block: 0; inset-inline-end: 0; background: var(--wash); opacity: 0.7 }
