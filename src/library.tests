@@ -3,10 +3,11 @@ import test_tabs { BrowserTab, css, wait }
 import server/scenarios { TestClient, anonymous, kill, start }
 import ./account { joined, signed_in }
 import ./main { play }
-import ./people { invited }
+import ./people { id_of, invited }
 import ./poses { hip_class, rename, slots_of }
-import ./review { publish, seen_by, send_for_review }
+import ./review { TeachersSave, make_save, publish, seen_by, send_for_review }
 import ./classes
+import ./samples
 
 with scenarios
 
@@ -49,6 +50,59 @@ test "a withdrawn class goes from members' sight, and no earlier release comes b
     signed_in("admin").send(Server.review.withdraw(id, Seen.of(2)))
     expect mia.send(Server.library.list(:full)).is_empty()
     expect first_pose(mia, id) fails e and e.kind is :not_found
+  })
+}
+
+// All that a member is sent about the classes on offer.
+fn library_of(member: TestClient) -> List<(Length, Offer, ReleasedClass)> {
+  Length.all.flat_map(length => {
+    member.send(Server.library.list(length))
+      .map(offer => (length, offer, member.send(Server.library.one(offer.id))))
+  })
+}
+
+test "members keep a class as it was released when its next draft is sent back" {
+  play(() => {
+    ((ann, _), lead, mia) = (invited("ann", :teacher), signed_in("admin"), joined("mia"))
+    id = hip_class(ann)
+    publish(ann, id)
+    as_released = library_of(mia)
+    expect as_released.map(it => (it.0.minutes, it.1.id)) == [(20, id), (40, id), (60, id)]
+
+    rename(ann, id, slots_of(ann, id)[0], "Dance")
+    send_for_review(ann, id)
+    lead.send(Server.review.send_back(seen_by(lead, id), "Keep the old name"))
+    expect library_of(mia) == as_released and first_pose(mia, id) == "Flow"
+  })
+}
+
+test "none of a lead teacher's other saves changes what members are sent" {
+  set_time_limit(2m)
+  play(() => {
+    ((ann, ann_id), lead, mia) = (invited("ann", :teacher), signed_in("admin"), joined("mia"))
+    (id, own_id) = (hip_class(ann), hip_class(lead, "Knees"))
+    publish(ann, id)
+    publish(lead, own_id)
+    as_released = library_of(mia)
+    expect as_released.size == 6
+
+    make_save(lead, id, each(TeachersSave.all))
+    send_for_review(lead, id)
+    lead.send(Server.review.take_back(seen_by(lead, id)))
+    send_for_review(lead, id)
+    lead.send(Server.review.send_back(seen_by(lead, id), "Slower"))
+    lead.send(Server.classes.delete(seen_by(lead, lead.send(Server.classes.duplicate(id)))))
+    _ = lead.send(Server.classes.create(Details { title: "Hips" }))
+    lead.send(Server.samples.load())
+    expect library_of(mia) == as_released
+
+    lead.send(Server.people.invite("bo", "bo@example.com", :teacher))
+    lead.send(Server.people.withdraw(id_of(lead, "bo")))
+    lead.send(Server.people.set_role(ann_id, :member))
+    lead.send(Server.people.set_disabled(ann_id, true))
+    lead.send(Server.people.set_disabled(ann_id, false))
+    lead.send(Server.account.change_password("a-password", "another-password"))
+    expect library_of(mia) == as_released
   })
 }
 

@@ -92,9 +92,16 @@ test "a name that the lead teacher didn't see isn't released" {
 }
 
 // The saves that a teacher can make, apart from decisions.
-type TeachersSave = describe | add_pose | edit_pose | move_pose | remove_pose | edit_rest | own_name
+pub type TeachersSave =
+  | describe
+  | add_pose
+  | edit_pose
+  | move_pose
+  | remove_pose
+  | edit_rest
+  | own_name
 
-fn make_save(teacher: TestClient, id: Str, save: TeachersSave) {
+pub fn make_save(teacher: TestClient, id: Str, save: TeachersSave) {
   class = teacher.send(Server.classes.one(id))
   (first, rest) = (class.sequence.slots[0], class.sequence.rest)
   match save {
@@ -106,7 +113,8 @@ fn make_save(teacher: TestClient, id: Str, save: TeachersSave) {
     :remove_pose => teacher.send(Server.poses.remove(id, Seen.of(first)))
     :edit_rest =>
       _ = teacher.send(Server.poses.update_rest(id, Edit.of(rest, Rest { ..rest, cue: "Unread" })))
-    :own_name => _ = teacher.send(Server.account.rename(Edit.of("ann", "Unread")))
+    :own_name => _ =
+      teacher.send(Server.account.rename(Edit.of(teacher.send(Server.account.me()).name, "Unread")))
   }
 }
 
