@@ -120,7 +120,8 @@ view CurrentStep(at: Int, step: Step, left: Int) {
 // The name and the side are apart, so that only the name is ever cut short.
 view StepTitle(step: Step, prefix: Str = "") {
   if step.part is :right | :left {
-    <span class="name">"{prefix}{step.name},"</span>" "<span class="side">"{step.part.name} side"</span>
+    <span class="name">"{prefix}{step.name},"</span>" "
+    <span class="side">"{step.part.name} side"</span>
   } else {
     <span class="name">"{prefix}{step.name}"</span>
   }
