@@ -14,16 +14,17 @@ Releases:
 7. A release never changes, and never comes back once it's replaced or withdrawn. A teacher's later edits reach members only in a new release.
 8. Only a lead teacher can release a class, or withdraw it.
 9. What's released is the class that was sent for review, in just the versions that the lead teacher saw.
+10. Nothing but a release or a withdrawal changes what members are offered.
 
 Who may do what:
 
-10. A visitor can only join or sign in. A member reads and practices released classes.
-11. A teacher also writes classes. Only its teacher and the lead teachers can see or change a draft.
-12. A lead teacher also reviews classes, and gives out roles.
+11. A visitor can only join or sign in. A member reads and practices released classes.
+12. A teacher also writes classes. Only its teacher and the lead teachers can see or change a draft.
+13. A lead teacher also reviews classes, and gives out roles.
 
 Practice:
 
-13. A member can always see which pose and side they're in, and can pause or close without scrolling.
+14. A member can always see which pose and side they're in, and can pause or close without scrolling.
 
 ## Other rules
 People:

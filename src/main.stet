@@ -15,11 +15,20 @@ import server/saved_state
 import ./access
 import ./people
 import ./privacy
+import ./review
 import ./routes
 import ./state { database }
 
 // Only this function can look inside a saved draft, and it claims whom it does that for.
 claim never uses private_rows.read_as except [access.open]
+
+// Only a release or a withdrawal changes what members are offered.
+claim never uses state.State.put_on_offer except [review.release]
+claim never uses state.State.take_off_offer except [review.withdraw]
+
+// No other save makes one on the side. The rest of review.stet's claim that for themselves.
+claim never uses review.release except [review.add_routes]
+claim never uses review.withdraw except [review.add_routes]
 
 fn main() {
   system.private_file_modes()  // so that this machine's other users can't read what it saves

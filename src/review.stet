@@ -12,6 +12,8 @@ import ./planner
 import ./state { Draft, Release, State }
 
 export mutation submit(edit db: State, edit tx: Tx, seen: Seen<Stamp>) {
+  claim identical(db.on_offer, (old db).on_offer)
+
   class = class_as_seen(db, tx, seen)
   if planner.lengths_that_fit(class.draft.sequence).is_empty() {
     fail calls.invalid("The class doesn't fit any length yet, so there's nothing to review.")
@@ -21,11 +23,15 @@ export mutation submit(edit db: State, edit tx: Tx, seen: Seen<Stamp>) {
 }
 
 export mutation take_back(edit db: State, edit tx: Tx, seen: Seen<Stamp>) {
+  claim identical(db.on_offer, (old db).on_offer)
+
   class = class_in_review(db, tx, seen)
   classes.save(edit db, tx, class, Draft { ..class.draft, stage: :drafting })
 }
 
 export mutation send_back(_: Staff, edit db: State, edit tx: Tx, seen: Seen<Stamp>, note: Remark) {
+  claim identical(db.on_offer, (old db).on_offer)
+
   class = class_in_review(db, tx, seen)
   if note.is_blank() {
     fail calls.invalid("Tell the teacher what to change.", field: "note")
@@ -69,7 +75,7 @@ export mutation release(
     released_at: tx.now,
   })
 
-  db.on_offer.put(class.id, number)
+  db.put_on_offer(class.id, number)
   classes.save(edit db, tx, class, Draft { ..draft, stage: :drafting })
 }
 
@@ -81,7 +87,7 @@ export mutation withdraw(_: Staff, edit db: State, id: Text, number: Seen<Int>) 
 
   offered = db.on_offer.get(id) else fail calls.not_found("That class has already been withdrawn.")
   number.check_unchanged(offered)
-  db.on_offer.remove(id)
+  db.take_off_offer(id)
 }
 
 // A decision on one class never takes another from members, or changes which release they see.

@@ -47,11 +47,15 @@ pub type State {
   // By class id and number. A class's releases count from 1.
   pub releases: store.Table<(Text, Int), Release> = store.Table(),
 
-  // The number of the release that members see, by class id.
-  pub on_offer: store.Table<Text, Int> = store.Table(),
+  // The number of the release that members see, by class id. Only the two methods below can change
+  // it, and main.stet claims who calls them.
+  pub readonly on_offer: store.Table<Text, Int> = store.Table(),
 }
 
 pub State is store.Tables
+
+pub fn State.put_on_offer(edit self, class_id: Str, number: Int) { @on_offer.put(class_id, number) }
+pub fn State.take_off_offer(edit self, class_id: Str) { @on_offer.remove(class_id) }
 
 pub fn State.release_on_offer(self, class_id: Str) -> Release? {
   @releases.get((class_id, try @on_offer.get(class_id)))
