@@ -2,10 +2,15 @@
 import test_tabs { BrowserTab, css, wait }
 import server/scenarios
 import ../share/common_poses { CommonPose }
+import ../share/details { Details }
+import ../share/pose { Pose, Range, Rest }
 import ./account { signed_in }
 import ./main { play }
 import ./people { invited }
 import ./poses { hip_class, rename, slots_of }
+import ./review { publish }
+import ./library
+import ./classes
 
 with scenarios, test_tabs
 
@@ -116,6 +121,74 @@ test "a suggestion's cue takes the place of a blank or a suggested one, and of n
     pick_suggestion(tab, "Camel")
     tab.click(if is_saved_first { "Save" } else { "Add" })
     expect (slots_of(ann, id)[4].pose.name, slots_of(ann, id)[4].pose.cue) == ("Camel", expected)
+  })
+}
+
+test "a pose that's given sides is released for the right and then the left" {
+  set_time_limit(2m)
+  play(() => {
+    (ann, _) = invited("ann", :teacher)
+    id = hip_class(ann)
+    tab = ann.open_tab("/studio/{id}")
+    tab.click("Edit Twist")
+    tab.click("Done on the right, then the left")
+    tab.click("Save")
+    publish(ann, id)
+
+    steps = ann.send(Server.library.one(id)).routines[2].steps
+    expect steps[5..].map(step => step.title())
+      == ["Twist, right side", "Twist, left side", "Savasana"]
+    expect steps[5].seconds == steps[6].seconds
+  })
+}
+
+// Each record is written out in full, so that the form has to get every field right.
+test "each form saves all of its fields, and nothing else" {
+  set_time_limit(2m)
+  play(() => {
+    (ann, _) = invited("ann", :teacher)
+    id = hip_class(ann)
+    var slots = slots_of(ann, id)
+    tab = ann.open_tab("/studio/{id}")
+    tab.click("Edit Pigeon")
+    tab.type("Name", "Fold over")
+    tab.type("Picture", "fold")
+    tab.click("Done on the right, then the left")
+    tab.type("Shortest", "1:05")
+    tab.type("Longest", "2:10")
+    tab.click("Essential")
+    tab.type("Prepared by", "flow")
+    tab.click(css("[role=option]", text: "1. Flow"))
+    tab.type("Cue", "Hang.")
+    tab.click("Save")
+    slots[2].pose = Pose {
+      name: "Fold over",
+      cue: "Hang.",
+      figure: :fold,
+      has_sides: false,
+      time: Range.of(65, 130),
+      priority: :essential,
+      prepared_by: [slots[1].id, slots[0].id],
+    }
+
+    tab.click("Edit the final rest")
+    tab.type("Name", "Stillness")
+    tab.type("Shortest", "3:15")
+    tab.type("Longest", "4:20")
+    tab.type("Cue", "Sleep.")
+    tab.click("Save")
+    rest = Rest { name: "Stillness", cue: "Sleep.", time: Range.of(195, 260) }
+
+    tab.click("More for this class")
+    tab.click("Name and description")
+    tab.type("Name", "Knees")
+    tab.type("Level", "strong")
+    tab.type("What members can expect", "Folds.")
+    tab.click("Save")
+
+    saved = ann.send(Server.classes.one(id))
+    expect saved.details == Details { title: "Knees", summary: "Folds.", level: :strong }
+    expect (saved.sequence.slots, saved.sequence.rest) == (slots, rest)
   })
 }
 
