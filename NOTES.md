@@ -22,9 +22,13 @@ Who may do what:
 12. A teacher also writes classes. Only its teacher and the lead teachers can see or change a draft.
 13. A lead teacher also reviews classes, and gives out roles.
 
+Editing:
+
+14. An edit saves all that the teacher asked for, and nothing else.
+
 Practice:
 
-14. A member can always see which pose and side they're in, and can pause or close without scrolling.
+15. A member can always see which pose and side they're in, and can pause or close without scrolling.
 
 ## Other rules
 People:

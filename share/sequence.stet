@@ -55,6 +55,10 @@ pub fn Sequence.pose(self, id: Str) -> Pose { @slots[@position(id) else fail Ref
 
 // Puts a new pose just before the one with the id `before`, or else last.
 pub fn Sequence.adding(self, slot: Slot, before: Str?) -> Sequence {
+  claim if succeeds {
+    result.rest == @rest and is_inserted(result.slots, @slots, slot, before)
+  }
+
   var slots = copy @slots
   slots.insert(place_before(slots, before), slot)
   @with_slots(slots)
@@ -67,6 +71,13 @@ pub fn Sequence.replacing(self, id: Str, pose: Pose) -> Sequence {
 }
 
 pub fn Sequence.moving(self, id: Str, before: Str?) -> Sequence {
+  claim if succeeds and before == id { result == self }
+  claim if succeeds and before != id {
+    result.rest == @rest
+      and @position(id) is some(at)
+      and is_inserted(result.slots, @slots[..at] + @slots[at + 1..], @slots[at], before)
+  }
+
   if before == id { return self }
   var slots = copy @slots
   slot = slots.remove(@position(id) else fail Refusal.gone)
@@ -83,12 +94,23 @@ pub fn Sequence.removing(self, id: Str) -> Sequence {
   @with_slots(@slots.filter(slot => slot.id != id))
 }
 
+// Whether `all` is `others` with this slot just ahead of the one called `before`, or else last.
+spec fn is_inserted(all: [Slot], others: [Slot], slot: Slot, before: Str?) -> Bool {
+  any at in 0..=others.size {
+    others.get(at)?.id == before and all == others[..at] + [slot] + others[at..]
+  }
+}
+
 fn place_before(slots: [Slot], before: Str?) -> Size {
   id = before else return slots.size
   slots.find_where(slot => slot.id == id) else fail Refusal.gone
 }
 
 fn Sequence.with_slots(self, take slots: List<Slot>) -> Sequence {
+  claim if succeeds {
+    identical(result.slots, slots) and identical(result.rest, @rest)
+  }
+
   if slots.size > max_poses { fail Refusal.full }
   for at, slot in slots {
     for id in slot.pose.prepared_by {

@@ -119,6 +119,13 @@ export mutation duplicate(edit db: State, edit tx: Tx, id: Text) -> Text {
 }
 
 export mutation describe(edit db: State, edit tx: Tx, id: Text, details: Edit<Details>) -> Details {
+  claim if succeeds {
+    edit_of(old db, db, tx, id) is some((was, now))
+      and details.over(was.details) returns asked
+      and (now.details, result) == (asked, asked)
+      and now.sequence == was.sequence
+  }
+
   class = access.class_to_change(db, tx, id)
   edited = details.over(class.draft.details)
   save_edit(edit db, tx, class, Draft { ..class.draft, details: edited })
@@ -140,6 +147,21 @@ pub fn add(edit db: State, edit tx: Tx, details: Details, sequence: Sequence) ->
   id = tx.new_id()
   db.drafts.insert(id, Private(tx.user_id, Draft { details, sequence, changed_at: tx.now }))
   id
+}
+
+spec fn draft_in(db: State, tx: Tx, id: Str) -> Draft? {
+  access.open(try db.drafts.row(id), tx.user_id, tx.role)
+}
+
+// A class before and after an edit. It's none if that also touched another class or anyone's name,
+// gave this class to another teacher, or changed its stage other than to take it out of review.
+pub spec fn edit_of(before: State, after: State, tx: Tx, id: Str) -> (Draft, Draft)? {
+  is_alone = after.drafts.differs_only_at(before.drafts, id)
+    and identical(after.names, before.names)
+    and after.drafts.row(id)?.owner == before.drafts.row(id)?.owner
+  (was, now) = (try draft_in(before, tx, id), try draft_in(after, tx, id))
+  keeps_stage = now.stage == was.stage or (was.stage is :in_review and now.stage is :drafting)
+  if is_alone and keeps_stage { (was, now) } else { none }
 }
 
 // An edit takes a class out of review, so that nothing is released while it's half changed. Saving
