@@ -1,5 +1,8 @@
 import test_tabs { css }
 import server/scenarios
+import ../share/hold { clock }
+import ../share/pose { Range }
+import ../share/timeline
 import ./account { joined, signed_in }
 import ./main { play }
 import ./people { invited }
@@ -65,6 +68,28 @@ test "a class stays its teacher's when a lead teacher edits it, and a copy is it
     lead.send(Server.people.set_disabled(ann_id, true))
     rename(lead, id, slots_of(lead, id)[0], "Sway")
     expect lead.send(Server.classes.one(id)).stamp.teacher == "ann"
+  })
+}
+
+test "a copy has all of its class" with scenarios {
+  play(() => {
+    (ann, _) = invited("ann", :teacher)
+    id = hip_class(ann)
+    details = Details { title: "Hips", summary: "Slow and low.", level: :gentle }
+    _ = ann.send(Server.classes.describe(id, Edit.of(Details { title: "Hips" }, details)))
+    copied = ann.send(Server.classes.one(ann.send(Server.classes.duplicate(id))))
+    expect copied.details == Details { ..details, title: "Hips (copy)" }
+    expect copied.sequence == ann.send(Server.classes.one(id)).sequence
+    expect copied.sequence.rest.time == Range.of(360, 480)
+
+    steps = timeline.steps(copied.plans[0].version else panic("it fits 20 minutes"))
+    expect steps.map(step => "{step.title()} {clock(step.seconds)}") == [
+      "Lunge, right side 2:00",
+      "Lunge, left side 2:00",
+      "Pigeon, right side 5:00",
+      "Pigeon, left side 5:00",
+      "Savasana 6:00",
+    ]
   })
 }
 
