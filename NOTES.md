@@ -25,10 +25,11 @@ Who may do what:
 Editing:
 
 14. An edit saves all that the teacher asked for, and nothing else.
+15. A copy has all of its class: its summary, level, poses and final rest.
 
 Practice:
 
-15. A member can always see which pose and side they're in, and can pause or close without scrolling.
+16. A member can always see which pose and side they're in, and can pause or close without scrolling.
 
 ## Other rules
 People:

@@ -108,11 +108,21 @@ export query one(user: User, db: State, id: Text) -> OpenClass {
 
 // Returns the new class's id.
 export mutation create(edit db: State, edit tx: Tx, details: Details) -> Text {
+  claim if succeeds { added(old db, db, tx, result)?.details == details }
+
   add(edit db, edit tx, details, Sequence {})
 }
 
 // The copy belongs to whoever makes it. Returns its id.
 export mutation duplicate(edit db: State, edit tx: Tx, id: Text) -> Text {
+  claim if succeeds {
+    draft_in(old db, tx, id) is some(original)
+      and added(old db, db, tx, result) is some(copied)
+      and copied.sequence == original.sequence
+      and copied.details == Details { ..original.details, title: copied.details.title }
+      and copied.details.title.starts_with(original.details.title)
+  }
+
   draft = access.class_to_change(db, tx, id).draft
   title = Title.of("{draft.details.title} (copy)") else draft.details.title
   add(edit db, edit tx, Details { ..draft.details, title }, draft.sequence)
@@ -151,6 +161,16 @@ pub fn add(edit db: State, edit tx: Tx, details: Details, sequence: Sequence) ->
 
 spec fn draft_in(db: State, tx: Tx, id: Str) -> Draft? {
   access.open(try db.drafts.row(id), tx.user_id, tx.role)
+}
+
+// The new class that a change gave this user. It's none if that also touched another class.
+spec fn added(before: State, after: State, tx: Tx, id: Str) -> Draft? {
+  is_alone = before.drafts.row(id) is none and after.drafts.differs_only_at(before.drafts, id)
+  if is_alone and after.drafts.row(id)?.owner == tx.user_id {
+    draft_in(after, tx, id)
+  } else {
+    none
+  }
 }
 
 // A class before and after an edit. It's none if that also touched another class or anyone's name,
