@@ -34,11 +34,17 @@ The proofs are about calls that return, and take Stet's store and sign-in on tru
 
 These don't cover rows that an earlier build saved. But the server won't start on rows that offer a deleted class, or any release but a class's latest.
 
+**Proved of a teacher's edits** (src/poses.stet, src/classes.stet, share/sequence.stet), when the server accepts one:
+- An edit of a pose, of the final rest or of the description saves every field as the request has it. Adding, moving or removing a pose does just that.
+- The rest of the class and every other class stay as they were, except that the class may leave review. That a form sends what was typed is only tested.
+- A copy has its class's summary, level, poses and final rest, and a name that begins with its class's. It belongs to whoever made it, and no other class changes.
+
 **Proved of a lead teacher's decision** (src/classes.stet, src/review.stet):
 - The review screen is sent the saved class and the planner's versions of it.
 - A release is made only of the revision, the teacher's name and the versions that the request names, at just the lengths that it asks for. That the request names what the screen showed is only tested.
 - A class is withdrawn just when the request names the release that's on offer.
 - Releasing or withdrawing one class leaves every other on offer as it was.
+- No other save changes what's on offer, whoever makes it. The compiler checks that only those two can reach it (src/main.stet).
 
 **Proved of what members are sent** (src/library.stet): the list has just the classes on offer at the chosen length, each with the description and the teacher that it was released with. The rest of each card isn't proved. A class comes with the timed sequence of each version in the release on offer, and is refused just when there's none.
 
@@ -53,10 +59,11 @@ These don't cover rows that an earlier build saved. But the server won't start o
 - The explanations, including that the reason for each drop is true, and how spare time is shared.
 - That the Studio's list still opens with 1,000 of the largest classes. The compiler checks that it never runs the planner.
 - That a valid request is accepted, and that sending for review, sending back, taking back and deleting are refused from a screen that's behind.
+- That the whole timer fits the screen, in Chromium with a touch screen and the usual size of text. Every step of a class with extreme names and cues is measured on 11 screens, from 360 by 560 and 640 by 300.
 - All that the page shows and sends, including a class that changes under an open review screen, or one that's withdrawn or released again during a practice. The timer's bell and its keeping a phone awake aren't tested.
 
 ## Stet's parts
-The page uses the look, data_table, sortable, diff_view, combobox, dialog, menus, tabs, toasts and icons. It leaves out shortcuts, since the timer's one key is Space on its focused button, and tooltips, since nothing that someone needs is behind a hover. The pose list is sortable and not a data_table, whose rows can't be dragged.
+The page uses the look, data_table, sortable, diff_view, combobox, dialog, menus, tabs, toasts, notices and icons. It leaves out shortcuts, since the timer's one key is Space on its focused button, and tooltips, since nothing that someone needs is behind a hover. The pose list is sortable and not a data_table, whose rows can't be dragged.
 
 ## Putting it online
 Stet's pages are experimental, and `stet doc KNOWN.pages` lists their known bugs.

@@ -26,7 +26,7 @@ claim never uses private_rows.read_as except [access.open]
 claim never uses state.State.put_on_offer except [review.release]
 claim never uses state.State.take_off_offer except [review.withdraw]
 
-// No other save makes one on the side. The rest of review.stet's claim that for themselves.
+// Nor does another file call those two. Each other decision in review.stet has its own claim.
 claim never uses review.release except [review.add_routes]
 claim never uses review.withdraw except [review.add_routes]
 
