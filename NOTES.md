@@ -1,12 +1,15 @@
 # Notes
 
+## Open questions
+- Should a round go when that's the only way to add up exactly? Today one goes only while the class is too long. So a class with very narrow times can lose a pose, or have no version, where one round fewer would have fitted.
+
 ## Rules that always hold
 Every version:
 1. It adds up exactly to its advertised time of 20, 40 or 60 minutes.
 2. It ends with the final rest.
-3. It gives the right and the left side the same time.
-4. It never has a pose unless every pose that prepares for it comes earlier.
-5. It keeps the teacher's order and every essential pose, and holds each pose between its shortest and longest time.
+3. It gives the right and the left side the same time. In every round of a series, the left side follows the right with the same poses, in the same order and for the same times.
+4. It never has a pose unless every pose that prepares for it comes earlier. Nor does it have any of a series without its first pose, which is the way in.
+5. It keeps the teacher's order and every essential pose, and holds each pose between its shortest and longest time. Each series in it has a number of rounds that its teacher allowed.
 
 Releases:
 
@@ -25,11 +28,11 @@ Who may do what:
 Editing:
 
 14. An edit saves all that the teacher asked for, and nothing else.
-15. A copy has all of its class: its summary, level, poses and final rest.
+15. A copy has all of its class: its summary, level, poses, series and final rest.
 
 Practice:
 
-16. A member can always see which pose and side they're in, and can pause or close without scrolling.
+16. A member can always see which pose and side they're in, and in a series which round, and can pause or close without scrolling.
 
 ## Other rules
 People:
@@ -38,18 +41,32 @@ People:
 
 Planning:
 - A time is 5 seconds to an hour, in steps of 5, and is typed as 1:30, 45s or 2m. For a pose with sides it's for each side. Moving between poses takes no time of its own.
-- Each pose with sides is done on the right and then the left, before the next begins.
+- Outside a series, each pose with sides is done on the right and then the left, before the next begins.
 - A class has up to 120 poses. A pose may have several preparations, and needs them all.
 - Picking a suggested name sets the pose's picture, sides and times. It sets the cue too, unless the teacher has written their own.
 - Escape may close a form and discard its typing, as Cancel does.
 - A preparation can't be removed, or moved after the pose that needs it. If the class has its name more than once, it's shown as in "after Lunge (2 of 3)".
-- Poses are dropped only if shortening isn't enough. The lowest priority goes first, then the one that saves most, then the later one. A preparation stays for as long as a pose that needs it.
+- Poses are dropped only if shortening and cutting rounds aren't enough. The lowest priority goes first, then the one that saves most, then the later one. A preparation stays for as long as a pose that needs it.
 - A dropped pose doesn't come back, even if a later cut leaves room for it. The time is better spent on the more important poses.
 - If dropping a pose would leave too little to fill the time exactly, it's spared, and the next one goes.
-- A class that's short enough can still miss by 5 seconds, if only its poses with sides can stretch. Then just one pose with an odd 5 seconds goes, with any that it prepares for.
+- A class that's short enough can still miss by 5 seconds, if only its poses with sides can stretch. Then just one pose with an odd 5 seconds goes, with any that it prepares for. With a series it can miss by up to 35 seconds, and several poses may have to go. Those are the least important that will do, and none goes that could stay.
 - The planner may give up, so long as it says so. If there are too many choices to try, the class has no version at that length, and its teacher is told to widen some times. A more important pose is never dropped to get round that.
 - Spare time is shared in proportion to each pose's range and priority. The final rest counts as essential.
 - The hour is fitted just as the shorter versions are. A class needn't fit every length.
+
+Series:
+- A series has every pose from its first to its last, and at least two. It has a name of up to 80 characters, and a fewest and a most number of rounds, from 1 to 4. Series can't overlap, or include the final rest.
+- Its first pose must have sides. The others are done on both sides whether or not they have any, so their times are for each.
+- A pose that's added or moved between two poses of a series joins it. One that's put just before or after it doesn't, unless it was already in it. A moved pose leaves only if it's no longer next to one of the others.
+- Ungrouping a series keeps its poses, and a series that's left with one pose is ungrouped. Any other edit that would break these rules is refused, with the reason.
+- Changing a series is an edit like any other, for review, history and release.
+- A round is the kept poses in order on the right, and then on the left. A pose has the same time in every round.
+- Each series starts with its most rounds. While the class is too long with every pose at its shortest, one round goes: from the series with the most left, then the one where it saves most, then the later one. None goes below its fewest.
+- A round is spared if without it the class would be too short with every pose at its longest, and the next series is tried.
+- Only then are poses dropped, and the rounds stay as they are. A pose goes from every round, so what it saves counts each time that it's done.
+- The first pose stays as long as any of the others, as a preparation does. If it alone stays it still has its rounds, and if it goes too, the version doesn't have the series.
+- Teachers see each version's rounds, and the reason for each round that's cut or spared, even at a length that doesn't fit. They're told when a pose stays because it's the way in.
+- The timed sequence and its printout give the series, round and side of each step in a series.
 
 Review:
 - A class can be sent for review once it fits one length. Any edit takes it out of review.
@@ -63,7 +80,7 @@ Review:
 - A release keeps the teacher's name as the lead teacher saw it. A teacher's classes stay when they leave, and the lead teachers look after them.
 
 The timer:
-- On any screen from 360 by 560 upright, or 640 by 300 sideways, it shows the pose's name and side, its countdown, the next pose, the time left and all five buttons at once. The closing screen shows Done.
-- The picture shrinks to make room. A name that's too long is cut short, whether it's the class's, the pose's or the next pose's, but a side always shows.
+- On any screen from 360 by 560 upright, or 640 by 300 sideways, it shows the pose's name and side, any series and round, its countdown, the next pose, the time left and all five buttons at once. The closing screen shows Done.
+- The picture shrinks to make room. A name that's too long is cut short, whether it's the class's, the series', the pose's or the next pose's, but a side and a round always show.
 - A cue that's too long scrolls in its own place, and starts from its first line at each step.
 - A notice, such as that the phone is offline, takes the place of the class's name, so that it covers nothing.
