@@ -1,11 +1,15 @@
 // A full class: its poses in order, and then the final rest.
 import ./pose { Pose, Rest, Slot, usual_rest }
+import ./series { Series, Span }
 
 // That's a new pose every 30 seconds for an hour.
 pub const max_poses = 120
 
-pub data Sequence { slots: List<Slot> = [], rest: Rest = usual_rest }
-  where slots.size <= max_poses, is_in_order(slots)
+pub data Sequence {
+  slots: List<Slot> = [],
+  rest: Rest = usual_rest,
+  series: Map<Text, Series> = Map(),  // by id
+} where slots.size <= max_poses, is_in_order(slots), are_apart(series.values(), slots)
 
 // Each pose has an id of its own, and comes after all the poses that prepare for it.
 pub fn is_in_order(slots: [Slot]) -> Bool {
@@ -29,7 +33,29 @@ pub fn is_in_order(slots: [Slot]) -> Bool {
   true
 }
 
+// Each series has two poses or more, begins with one that has sides, and shares none with another.
+fn are_apart(all: [Series], slots: [Slot]) -> Bool {
+  var spans = List<Span>()
+  for series in all {
+    span = series.span(slots) else return false
+    if span.first >= span.last or not slots[span.first].pose.has_sides { return false }
+    if spans.any(other => other.overlaps(span)) { return false }
+    spans.push(span)
+  }
+
+  true
+}
+
 pub fn Sequence.position(self, id: Str) -> Size? { @slots.find_where(slot => slot.id == id) }
+
+// The series that the pose at this position is in.
+pub fn Sequence.series_at(self, at: Int) -> Series? {
+  for _, series in @series {
+    if series.span(@slots) is some(span) and span.has(at) { return series }
+  }
+
+  none
+}
 
 // Why a change to a sequence can't be made.
 pub type Refusal =
@@ -38,6 +64,10 @@ pub type Refusal =
   | preparation_gone(pose: Text)
   | too_early(pose: Text, preparation: Text)
   | still_needed(preparation: Text, pose: Text)
+  | series_gone
+  | too_few_poses(series: Text)
+  | no_sides(series: Text, pose: Text)
+  | overlap(series: Text, other: Text)
 
 pub fn Refusal.message(self) -> Text {
   match self {
@@ -48,6 +78,12 @@ pub fn Refusal.message(self) -> Text {
       "{pose} has to come after {preparation}, which prepares for it."
     :still_needed(preparation, pose) =>
       "{preparation} prepares for {pose}. Change or remove {pose} first."
+    :series_gone => "That series has been ungrouped."
+    :too_few_poses(series) =>
+      "{series} needs at least two poses, so its last has to come after its first."
+    :no_sides(series, pose) =>
+      "{series} has to begin with a pose that has sides, and {pose} would have none."
+    :overlap(series, other) => "{series} would overlap {other}. A pose can be in just one series."
   }
 }
 
@@ -61,13 +97,13 @@ pub fn Sequence.adding(self, slot: Slot, before: Str?) -> Sequence {
 
   var slots = copy @slots
   slots.insert(place_before(slots, before), slot)
-  @with_slots(slots)
+  @with_parts(slots, @series)
 }
 
 pub fn Sequence.replacing(self, id: Str, pose: Pose) -> Sequence {
   var slots = copy @slots
   slots[@position(id) else fail Refusal.gone].pose = pose
-  @with_slots(slots)
+  @with_parts(slots, @series)
 }
 
 pub fn Sequence.moving(self, id: Str, before: Str?) -> Sequence {
@@ -82,7 +118,7 @@ pub fn Sequence.moving(self, id: Str, before: Str?) -> Sequence {
   var slots = copy @slots
   slot = slots.remove(@position(id) else fail Refusal.gone)
   slots.insert(place_before(slots, before), slot)
-  @with_slots(slots)
+  @with_parts(slots, @series_after_moving(id, slots))
 }
 
 // A preparation can't be removed, since the pose that needs it would then be taught without one.
@@ -91,7 +127,32 @@ pub fn Sequence.removing(self, id: Str) -> Sequence {
     fail Refusal.still_needed(@pose(id).name, needy.pose.name)
   }
 
-  @with_slots(@slots.filter(slot => slot.id != id))
+  slots = @slots.filter(slot => slot.id != id)
+  @with_parts(slots, @series_after_moving(id, slots))
+}
+
+pub fn Sequence.series_with(self, id: Str) -> Series {
+  @series.get(id) else fail Refusal.series_gone
+}
+
+// Makes a series, or changes the one that has this id.
+pub fn Sequence.grouping(self, id: Str, series: Series) -> Sequence {
+  var all = copy @series
+  all[id] = series
+  @with_parts(@slots, all)
+}
+
+pub fn Sequence.ungrouping(self, id: Str) -> Sequence {
+  @with_parts(@slots, @series.filter((other, _) => other != id))
+}
+
+fn Sequence.series_after_moving(self, id: Str, slots: [Slot]) -> Map<Text, Series> {
+  var all = Map<Text, Series>()
+  for series_id, series in @series {
+    if series.after_moving(id, @slots, slots) is some(left) { all[series_id] = left }
+  }
+
+  all
 }
 
 // Whether `all` is `others` with this slot just ahead of the one called `before`, or else last.
@@ -106,9 +167,11 @@ fn place_before(slots: [Slot], before: Str?) -> Size {
   slots.find_where(slot => slot.id == id) else fail Refusal.gone
 }
 
-fn Sequence.with_slots(self, take slots: List<Slot>) -> Sequence {
+fn Sequence.with_parts(self, take slots: List<Slot>, take series: Map<Text, Series>) -> Sequence {
   claim if succeeds {
-    identical(result.slots, slots) and identical(result.rest, @rest)
+    identical(result.slots, slots)
+      and identical(result.rest, @rest)
+      and identical(result.series, series)
   }
 
   if slots.size > max_poses { fail Refusal.full }
@@ -121,5 +184,19 @@ fn Sequence.with_slots(self, take slots: List<Slot>) -> Sequence {
     }
   }
 
-  Sequence { slots, rest: @rest }
+  check_series(series.values(), slots)
+  Sequence { slots, rest: @rest, series }
+}
+
+fn check_series(all: [Series], slots: [Slot]) {
+  spans = all.map(series => series.span(slots) else fail Refusal.gone)
+  for at, span in spans {
+    (name, first) = (all[at].name, slots[span.first].pose)
+    if span.first >= span.last { fail Refusal.too_few_poses(name) }
+    if spans[..at].find_where(other => other.overlaps(span)) is some(earlier) {
+      fail Refusal.overlap(name, all[earlier].name)
+    }
+
+    if not first.has_sides { fail Refusal.no_sides(name, first.name) }
+  }
 }
