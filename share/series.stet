@@ -1,12 +1,20 @@
 // Poses that are taught one side at a time: all on the right, and then all on the left.
 import ./details { Title }
-import ./pose { Slot }
+import ./pose { Pose, Slot }
 
 pub type Rounds = Int where 1 <= it <= 4, "A series can have 1 to 4 rounds."
 
 // It has every pose from `first` to `last`, which are ids.
 pub data Series { name: Title, first: Text, last: Text, fewest: Rounds, most: Rounds }
   where fewest <= most, "The most rounds can't be less than the fewest."
+
+// A series as it's done in one version.
+pub data Repeat { series: Series, rounds: Rounds } where series.fewest <= rounds <= series.most
+
+// In a series, even a pose without sides is done on both.
+pub fn times_done(pose: Pose, repeat: Repeat?) -> Int {
+  if repeat is some(it) { 2 * it.rounds } else if pose.has_sides { 2 } else { 1 }
+}
 
 // The positions of a series' first and last pose.
 pub data Span { first: Size, last: Size }

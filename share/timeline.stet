@@ -2,9 +2,15 @@
 // very steps that are sent.
 import ./figure { Figure }
 import ./sequence { Sequence }
+import ./series { Repeat }
 import ./version { Timed, Version, keep_order }
 
 pub type Part = whole | right | left | rest
+
+// Such as round 1 of 2 of Standing.
+pub data Round { series: Text, number: Int, count: Int }
+
+pub fn Round.label(self) -> Text { "round {@number} of {@count}" }
 
 // The final rest's `pose_id` is empty.
 pub data Step {
@@ -15,11 +21,15 @@ pub data Step {
   prepared_by: List<Text>,
   part: Part,
   seconds: Int,
+  round: Round? = none,
 }
 
 pub fn Step.title(self) -> Text {
   if @part is :right | :left { "{@name}, {@part.name} side" } else { @name }
 }
+
+// Just one step of each pose is its first.
+pub fn Step.is_first(self) -> Bool { @part is :whole | :right and (@round?.number else 1) == 1 }
 
 pub fn steps(version: Version) -> List<Step> {
   // It adds up exactly to the advertised time.
@@ -31,8 +41,22 @@ pub fn steps(version: Version) -> List<Step> {
     and (last.name, last.cue) == (version.rest.name, version.rest.cue)
     and version.rest.time.shortest.seconds <= last.seconds <= version.rest.time.longest.seconds
 
-  // A right side is followed by the left, for the same time, and no left side comes alone.
+  // The left side gets the same poses as the right, in the same order, rounds and times.
+  claim on_side(result, :left) == on_side(result, :right).map(step => Step { ..step, part: :left })
+
+  // Outside a series, a right side is followed by the left, and no left side comes alone.
   claim every at in 0..result.size { is_balanced_at(result, at) }
+
+  // A series is done all on the right and then all on the left, round after round, with no break.
+  claim every from in 0..version.poses.size {
+    every to in from + 1..=version.poses.size {
+      if version.poses[from].repeat is some(repeat) and is_whole_series(version.poses, from, to) {
+        any at in 0..=result.size {
+          result[at..].starts_with(in_rounds(version.poses[from..to], repeat, repeat.rounds))
+        }
+      }
+    }
+  }
 
   // No step comes without the poses that prepare for it.
   claim every at in 0..result.size { is_prepared_at(result, at) }
@@ -42,7 +66,7 @@ pub fn steps(version: Version) -> List<Step> {
     any step in result { begins(step, timed) }
   }
 
-  // The poses come in the version's order, each just once, and the only rest is the final one.
+  // The poses come in the version's order, and the only rest is the final one.
   claim pose_ids(result) == version.poses.map(timed => timed.id)
   claim result.count(step => step.part is :rest) == 1
 
@@ -54,31 +78,11 @@ pub fn steps(version: Version) -> List<Step> {
     }
   }
 
-  var found = List<Step>()
-  for done, timed in version.poses {
-    invariant found.sum(step => step.seconds) == version.poses[..done].sum(it => it.total())
-    invariant every i in 0..done {
-      any at in 0..found.size { begins(found[at], version.poses[i]) }
-    }
-
-    invariant every at in 0..found.size { is_prepared_at(found, at) }
-    invariant pose_ids(found) == version.poses[..done].map(it => it.id)
-    invariant found.count(step => step.part is :rest) == 0
-
-    prove every id in timed.pose.prepared_by {
-      any i in 0..done { version.poses[i].id == id }
-    }
-
-    prove every id in timed.pose.prepared_by {
-      any at in 0..found.size { found[at].pose_id == id }
-    }
-
-    if timed.pose.has_sides {
-      found.push(step_of(timed, :right))
-      found.push(step_of(timed, :left))
-    } else {
-      found.push(step_of(timed, :whole))
-    }
+  var found = List<Step>(), done = 0
+  while done < version.poses.size {
+    end = end_of_group(version.poses, done)
+    found.extend(steps_of_group(version.poses[done..end]))
+    done = end
   }
 
   found.push(rest_step(version))
@@ -92,7 +96,39 @@ pub proof fn keeps_teachers_order(version: Version, sequence: Sequence) {
   claim if steps(version) returns found { keep_order(pose_ids(found), sequence.slots) }
 }
 
-fn step_of(timed: Timed, part: Part) -> Step {
+// A group is the poses of a series, or else one pose by itself.
+fn end_of_group(poses: [Timed], from: Size) -> Size {
+  repeat = poses[from].repeat else return from + 1
+  var end = from + 1
+  while end < poses.size and poses[end].repeat == repeat { end += 1 }
+  end
+}
+
+fn steps_of_group(group: [Timed]) -> List<Step> {
+  first = group[0]
+  repeat = first.repeat else {
+    if first.pose.has_sides { return both_sides(group, none) }
+    return [step_of(first, :whole, none)]
+  }
+
+  var found = List<Step>()
+  for number in 1..=repeat.rounds {
+    found.extend(both_sides(group, Round {
+      series: repeat.series.name,
+      number,
+      count: repeat.rounds,
+    }))
+  }
+
+  found
+}
+
+fn both_sides(group: [Timed], round: Round?) -> List<Step> {
+  group.map(timed => step_of(timed, :right, round))
+    + group.map(timed => step_of(timed, :left, round))
+}
+
+fn step_of(timed: Timed, part: Part, round: Round?) -> Step {
   pose = timed.pose
   Step {
     pose_id: timed.id,
@@ -102,6 +138,7 @@ fn step_of(timed: Timed, part: Part) -> Step {
     prepared_by: pose.prepared_by,
     part,
     seconds: timed.seconds,
+    round,
   }
 }
 
@@ -132,13 +169,32 @@ pub fn position_at(steps: [Step], seconds: Int) -> Size? {
   none
 }
 
-// A pose with sides is counted at its right side.
+// A pose is counted at its right side, and in a series, in the first round.
 spec fn pose_ids(steps: [Step]) -> [Text] {
-  steps.filter(step => step.part is :whole | :right).map(step => step.pose_id)
+  steps.filter(step => step.is_first()).map(step => step.pose_id)
+}
+
+spec fn on_side(steps: [Step], part: Part) -> [Step] { steps.filter(step => step.part == part) }
+
+spec fn is_whole_series(poses: [Timed], from: Int, to: Int) -> Bool {
+  repeat = poses.get(from)?.repeat
+  poses.get(from - 1)?.repeat != repeat
+    and poses.get(to)?.repeat != repeat
+    and every at in from..to { poses.get(at)?.repeat == repeat }
+}
+
+// The first `number` rounds of a series.
+spec fn in_rounds(poses: [Timed], repeat: Repeat, number: Int) -> [Step] {
+  if not 1 <= number <= repeat.rounds { return [] }
+  round = Round { series: repeat.series.name, number, count: repeat.rounds }
+  in_rounds(poses, repeat, number - 1)
+    + poses.map(timed => step_of(timed, :right, round))
+    + poses.map(timed => step_of(timed, :left, round))
 }
 
 spec fn is_balanced_at(steps: [Step], at: Int) -> Bool {
   step = steps.get(at) else return false
+  if step.round is not none { return true }
   match step.part {
     :right => steps.get(at + 1) == Step { ..step, part: :left }
     :left => steps.get(at - 1) == Step { ..step, part: :right }
@@ -160,5 +216,10 @@ spec fn begins(step: Step, timed: Timed) -> Bool {
     and step.figure == timed.pose.figure
     and step.seconds == timed.seconds
     and step.prepared_by == timed.pose.prepared_by
-    and (if timed.pose.has_sides { step.part is :right } else { step.part is :whole })
+    and (step.round is none) == (timed.repeat is none)
+    and (if timed.pose.has_sides or timed.repeat is not none {
+      step.part is :right
+    } else {
+      step.part is :whole
+    })
 }

@@ -3,6 +3,7 @@
 import json { Json }
 import ./pose { Pose, Rest, Slot }
 import ./sequence { Sequence }
+import ./series { Repeat, Series, times_done }
 
 pub table Length | minutes: Int {
   short          | 20
@@ -18,15 +19,18 @@ pub fn lengths_text(lengths: [Length]) -> Text {
   "{lengths.map(length => "{length.minutes}").join(", ")} min"
 }
 
-// A pose that's kept. There's just one time for it, so its two sides can't differ.
-pub data Timed { id: Text, pose: Pose, seconds: Int } where pose.time.allows(seconds)
+// A pose that's kept. There's just one time for it, so its sides and its rounds can't differ.
+pub data Timed { id: Text, pose: Pose, seconds: Int, repeat: Repeat? = none }
+  where pose.time.allows(seconds)
 
-pub fn Timed.total(self) -> Int { @pose.total(@seconds) }
+pub fn Timed.times(self) -> Int { times_done(@pose, @repeat) }
+pub fn Timed.total(self) -> Int { @times() * @seconds }
 
 pub data Version { length: Length, poses: List<Timed>, rest: Rest, rest_seconds: Int }
   where rest.time.allows(rest_seconds),
     poses.sum(timed => timed.total()) + rest_seconds == length.seconds(),
-    is_prepared(poses)
+    is_prepared(poses),
+    is_led_in(poses)
 
 pub Version is Json
 
@@ -48,23 +52,46 @@ spec fn comes_before(poses: [Timed], id: Str, at: Int) -> Bool {
   any earlier in 0..min(at, poses.size) { poses[earlier].id == id }
 }
 
+// Each series begins with its way in, and its other poses follow with the same number of rounds.
+fn is_led_in(poses: [Timed]) -> Bool {
+  claim result == every at in 0..poses.size {
+    if poses[at].repeat is some(repeat) and poses[at].id != repeat.series.first {
+      at > 0 and poses[at - 1].repeat == repeat
+    }
+  }
+
+  for at, timed in poses {
+    repeat = timed.repeat else continue
+    if timed.id != repeat.series.first and poses.get(at - 1)?.repeat != repeat { return false }
+  }
+
+  true
+}
+
+// It's none if all of the series' poses were dropped.
+pub fn Version.rounds_of(self, series: Series) -> Int? {
+  @poses.first_where(timed => timed.repeat?.series == series)?.repeat?.rounds
+}
+
 // How long each side of a pose is held, or none if the pose was dropped.
 pub fn Version.seconds_of(self, id: Str) -> Int? {
   @poses.first_where(timed => timed.id == id)?.seconds
 }
 
-// Whether this has the class's own poses and rest, unaltered and in order, and every essential one.
+// Whether this has the class's own poses, series and rest, unaltered and in order, and every
+// essential one.
 pub fn Version.is_cut_from(self, sequence: Sequence) -> Bool {
   claim if result { @follows(sequence) }
 
   var found = 0
   for done, slot in sequence.slots {
     invariant 0 <= found <= @poses.size
-    invariant are_among(@poses[..found], sequence.slots[..done])
+    invariant are_among(@poses[..found], sequence, done)
     invariant have_essentials(@poses, sequence.slots[..done])
     invariant keep_order(@poses[..found].map(timed => timed.id), sequence.slots)
 
     if @poses.get(found) is some(next) and next.id == slot.id and next.pose == slot.pose {
+      if next.repeat?.series != sequence.series_at(done) { return false }
       found += 1
     } else if slot.pose.priority is :essential {
       return false
@@ -75,15 +102,19 @@ pub fn Version.is_cut_from(self, sequence: Sequence) -> Bool {
 }
 
 spec fn Version.follows(self, sequence: Sequence) -> Bool {
-  are_among(@poses, sequence.slots)
+  are_among(@poses, sequence, sequence.slots.size)
     and have_essentials(@poses, sequence.slots)
     and keep_order(@poses.map(timed => timed.id), sequence.slots)
     and @rest == sequence.rest
 }
 
-spec fn are_among(poses: [Timed], slots: [Slot]) -> Bool {
+// Each is one of the class's first `count` poses, and is in the series that it's in there.
+spec fn are_among(poses: [Timed], sequence: Sequence, count: Int) -> Bool {
   every timed in poses {
-    any slot in slots { slot.id == timed.id and slot.pose == timed.pose }
+    any at in 0..min(count, sequence.slots.size) {
+      sequence.slots[at] == Slot { id: timed.id, pose: timed.pose }
+        and sequence.series_at(at) == timed.repeat?.series
+    }
   }
 }
 

@@ -1,5 +1,6 @@
 import json
 import ./pose { Priority, Range, Slot, usual_rest }
+import ./series { by_name }
 import ./timeline
 
 fn timed(
@@ -74,4 +75,65 @@ test "a version isn't cut from a class that has its poses in another order" {
 test "each step is under way from its first second to its last" {
   steps = timeline.steps(hips())
   expect [0, 299, 300, 1199, 1200].map(it => timeline.position_at(steps, it)) == [0, 0, 1, 3, none]
+}
+
+// ## With a series
+
+const standing = Series { name: "Standing", first: "Lunge", last: "Dog", fewest: 2, most: 3 }
+
+// Two rounds of 1:00 and 2:00 on each side, then 2:00, and a rest of 6:00.
+fn in_two_rounds() -> Version {
+  repeat = Repeat { series: standing, rounds: 2 }
+  poses = [
+    Timed { ..timed("Lunge", 60, has_sides: true), repeat },
+    Timed { ..timed("Dog", 120), repeat },
+    timed("Bridge", 120),
+  ]
+  Version { length: :short, poses, rest: usual_rest, rest_seconds: 360 }
+}
+
+test "a series is read a side at a time, round by round, even where a pose has no sides" {
+  lines = timeline.steps(in_two_rounds()).map(step => {
+    round = step.round.map(it => " ({it.series}, {it.label()})") else ""
+    "{step.title()} {step.seconds}{round}"
+  })
+
+  expect lines == [
+    "Lunge, right side 60 (Standing, round 1 of 2)",
+    "Dog, right side 120 (Standing, round 1 of 2)",
+    "Lunge, left side 60 (Standing, round 1 of 2)",
+    "Dog, left side 120 (Standing, round 1 of 2)",
+    "Lunge, right side 60 (Standing, round 2 of 2)",
+    "Dog, right side 120 (Standing, round 2 of 2)",
+    "Lunge, left side 60 (Standing, round 2 of 2)",
+    "Dog, left side 120 (Standing, round 2 of 2)",
+    "Bridge 120",
+    "Savasana 360",
+  ]
+}
+
+test "a version can't be read in without a series' way in, or with rounds that aren't allowed" {
+  text = json.encode(in_two_rounds())
+  expect json.try_decode<Version>(text) == in_two_rounds()
+
+  (sound, broken) = each(
+    (`"fewest":2`, `"fewest":3`),
+    (`"fewest":2,"most":3`, `"fewest":1,"most":1`),
+    (`"rounds":2`, `"rounds":3`),
+    (`"first":"Lunge"`, `"first":"Chair"`),
+  )
+  expect text.contains(sound)
+  expect json.try_decode<Version>(text.replace(sound, broken)) is none
+}
+
+test "a version is cut from a class only if it has just that class's series" {
+  (version, class) = (in_two_rounds(), class_of(in_two_rounds().poses))
+  expect version.is_cut_from(Sequence { ..class, series: by_name([standing]) })
+  expect not version.is_cut_from(class)
+
+  other = each(Series { ..standing, fewest: 3 }, Series { ..standing, last: "Bridge" })
+  expect not version.is_cut_from(Sequence { ..class, series: by_name([other]) })
+
+  ungrouped = Version { ..hips(), poses: [timed("Lunge", 300, has_sides: true), timed("Dog", 240)] }
+  expect not ungrouped.is_cut_from(Sequence { ..class, series: by_name([standing]) })
 }
