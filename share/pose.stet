@@ -20,7 +20,7 @@ pub fn Range.of(shortest: Int, longest: Int) -> Range {
 
 pub fn Range.allows(self, seconds: Int) -> Bool { @shortest.seconds <= seconds <= @longest.seconds }
 
-// If a pose has sides, its times are for each side.
+// If a pose has sides or is in a series, its times are for each side.
 pub data Pose {
   name: Title,
   cue: Remark = "",
@@ -30,14 +30,6 @@ pub data Pose {
   priority: Priority = :medium,
   prepared_by: List<Text> = [],  // the ids of earlier poses, all of which it needs
 } where Set.of(prepared_by).size == prepared_by.size, "Choose each preparation just once."
-
-// How long the pose takes in all, if each side is held for `seconds`.
-pub fn Pose.total(self, seconds: Int) -> Int {
-  if @has_sides { 2 * seconds } else { seconds }
-}
-
-pub fn Pose.shortest_total(self) -> Int { @total(@time.shortest.seconds) }
-pub fn Pose.longest_total(self) -> Int { @total(@time.longest.seconds) }
 
 // A pose at its place in a class. The same pose can come twice, so it's known by an id.
 pub data Slot { key id: Text, pose: Pose }

@@ -1,13 +1,13 @@
 import random
-import ../share/pose { Pose, Priority, Range }
+import ../share/pose { Pose, Priority, Range, Slot }
 import ../share/sequence { max_poses }
-import ./planner { can_last, class, class_with_minutes, fixed_slot, stretching_in_tens }
+import ./planner { can_last, class, class_with_minutes, fixed_slot, least_of, stretching_in_tens }
 
 // What becomes of a class in 20 minutes: the ids of the poses that are dropped, or else why not.
 type Outcome = drops(List<Text>) | no_version | gave_up
 
 fn outcome(slots: List<Slot>, effort: Effort = Effort {}) -> Outcome {
-  dropped = choose(class(slots), 1200, effort: effort) catch misfit {
+  dropped = choose(Lineup(class(slots)), 1200, effort: effort) catch misfit {
     return if misfit is :gave_up { :gave_up } else { :no_version }
   }
 
@@ -95,7 +95,7 @@ fn model_put_back(slots: [Slot], ids: [Text]) -> List<Text> {
     at_its_turn = slots.filter(slot => not ids[..at].has(slot.id))
     kept = at_its_turn.filter(slot => not gone.has(slot.id))
     is_prepared = kept.all(slot => not slot.pose.prepared_by.any(it => gone.has(it)))
-    is_too_long = at_its_turn.sum(slot => slot.pose.shortest_total()) > 900
+    is_too_long = at_its_turn.sum(slot => least_of(slot)) > 900
     if is_too_long or not is_prepared or not can_last(kept, 1200) { gone.insert(0, id) }
   }
 
@@ -129,7 +129,7 @@ fn planted(seed: u64, count: Size, max_needs: Size, least: Priority) -> List<Slo
   var slots = tight_slots(seed, count - 1, max_needs), rng = random.stream(seed, 1)
   var kept = Set<Text>(), left = 900
   for edit slot in slots {
-    seconds = slot.pose.shortest_total()
+    seconds = least_of(slot)
     is_wanted = seconds % 60 != 0 or rng.below(count) < 6
     if is_wanted and seconds < left and slot.pose.prepared_by.all(id => kept.has(id)) {
       kept.add(slot.id)

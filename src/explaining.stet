@@ -1,9 +1,10 @@
 // Says in a teacher's words what the planner did to a class, and why.
 import ../share/hold { clock }
-import ../share/pose { Priority, Range, Slot }
+import ../share/pose { Priority, Range }
 import ../share/sequence { Sequence }
 import ../share/version { Length, Version }
 import ./dropping { Misfit }
+import ./lineup { Entry, Lineup }
 import ./planner
 import ./reach { Reach }
 
@@ -28,10 +29,11 @@ fn plan(sequence: Sequence, length: Length) -> Plan {
     return Plan { length, problem: advice(misfit, length.seconds()) }
   }
 
-  dropped = dropping.drop_order(sequence.slots).filter(slot => version.seconds_of(slot.id) is none)
-  notes = drop_notes(sequence, dropped, length)
-    + spared_notes(version, dropped)
-    + shortening_notes(version)
+  lineup = Lineup(sequence)
+  dropped =
+    dropping.drop_order(lineup.entries).filter(entry => version.seconds_of(entry.id) is none)
+  notes =
+    drop_notes(lineup, dropped, length) + spared_notes(version, dropped) + shortening_notes(version)
   Plan { length, version, notes }
 }
 
@@ -45,22 +47,22 @@ fn advice(misfit: Misfit, seconds: Int) -> Text {
 }
 
 // Follows the drops in the order that they were made, with how far over the class was before each.
-fn drop_notes(sequence: Sequence, dropped: [Slot], length: Length) -> List<Note> {
-  var over = Reach(sequence.slots, sequence.rest).least - length.seconds(), notes = List<Note>()
-  for slot in dropped {
-    saved = slot.pose.shortest_total()
+fn drop_notes(lineup: Lineup, dropped: [Entry], length: Length) -> List<Note> {
+  var over = Reach(lineup.entries, lineup.rest).least - length.seconds(), notes = List<Note>()
+  for entry in dropped {
+    saved = entry.shortest_total()
     need = if over > 0 {
       "Even with every pose at its shortest the class was {clock(over)} over, and this saves {clock(saved)}."
     } else {
       "With it, the class couldn't add up to exactly {clock(length.seconds())} with equal sides."
     }
 
-    needy = dropped.filter(it => it.pose.prepared_by.has(slot.id)).map(it => it.pose.name)
+    needy = dropped.filter(it => it.pose.prepared_by.has(entry.id)).map(it => it.pose.name)
     freed = if needy.is_empty() { "" } else { ", and no longer needed for {needy.join(" or ")}" }
     notes.push(Note {
       change: :dropped,
-      name: slot.pose.name,
-      reason: "{rank(slot.pose.priority)}{freed}. {need}",
+      name: entry.pose.name,
+      reason: "{rank(entry.pose.priority)}{freed}. {need}",
     })
 
     over -= saved
@@ -69,28 +71,28 @@ fn drop_notes(sequence: Sequence, dropped: [Slot], length: Length) -> List<Note>
   notes
 }
 
-fn spared_notes(version: Version, dropped: [Slot]) -> List<Note> {
-  highest_dropped = dropped.map(slot => Int(slot.pose.priority)).max() else return []
-  kept = version.poses.map(timed => Slot { id: timed.id, pose: timed.pose })
-  spared = kept.filter(slot => {
-    priority = Int(slot.pose.priority)
-    is_needed = kept.any(it => it.pose.prepared_by.has(slot.id))
+fn spared_notes(version: Version, dropped: [Entry]) -> List<Note> {
+  highest_dropped = dropped.map(entry => Int(entry.pose.priority)).max() else return []
+  kept = version.poses.map(timed => Entry { id: timed.id, pose: timed.pose, repeat: timed.repeat })
+  spared = kept.filter(entry => {
+    priority = Int(entry.pose.priority)
+    is_needed = kept.any(it => it.pose.prepared_by.has(entry.id))
     priority < highest_dropped or (priority == highest_dropped and is_needed)
   })
 
-  spared.map(slot => Note {
+  spared.map(entry => Note {
     change: :spared,
-    name: slot.pose.name,
-    reason: "{rank(slot.pose.priority)}, but {why_spared(slot, kept, version)}.",
+    name: entry.pose.name,
+    reason: "{rank(entry.pose.priority)}, but {why_spared(entry, kept, version)}.",
   })
 }
 
-fn why_spared(slot: Slot, kept: [Slot], version: Version) -> Text {
-  needy = kept.filter(it => it.pose.prepared_by.has(slot.id)).map(it => it.pose.name)
+fn why_spared(entry: Entry, kept: [Entry], version: Version) -> Text {
+  needy = kept.filter(it => it.pose.prepared_by.has(entry.id)).map(it => it.pose.name)
   if not needy.is_empty() { return "it prepares for {needy.join(" and ")}" }
 
   seconds = version.length.seconds()
-  if Reach(kept, version.rest).without(slot.pose).has(seconds) { return "there's room for it now" }
+  if Reach(kept, version.rest).without(entry).has(seconds) { return "there's room for it now" }
   "without it the other poses couldn't fill exactly {clock(seconds)}"
 }
 

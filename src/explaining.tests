@@ -1,5 +1,7 @@
-import ../share/pose { Pose, Rest }
-import ./planner { Sketch, can_last, class, fixed_slot, sketched, slot_of, stretching_in_tens }
+import ../share/pose { Pose, Rest, Slot }
+import ./planner {
+  Sketch, can_last, class, fixed_slot, least_of, sketched, slot_of, stretching_in_tens,
+}
 
 fn explained(slots: List<Slot>) -> List<Text> {
   plan(class(slots), :short).notes.map(note => "{note.change.name} {note.name}: {note.reason}")
@@ -107,7 +109,7 @@ test "a pose is dropped because the class is too long, or else because it couldn
   slots = stretching_in_tens(seed)
   planned = plan(class(slots), :short)
   version = planned.version else return
-  var over = slots.sum(slot => slot.pose.shortest_total()) - 900
+  var over = slots.sum(slot => least_of(slot)) - 900
   for note in planned.notes.filter(it => it.change is :dropped) {
     dropped = slots.first_where(slot => slot.id == note.name) else panic("a pose's name is its id")
     if over > 0 {
@@ -124,6 +126,6 @@ test "a pose is dropped because the class is too long, or else because it couldn
       expect not can_last(slots.filter(slot => ids.has(slot.id)), 1200)
     }
 
-    over -= dropped.pose.shortest_total()
+    over -= least_of(dropped)
   }
 }

@@ -2,13 +2,15 @@
 import ../share/sequence { Sequence }
 import ../share/version { Length, Version }
 import ./dropping { Misfit }
+import ./lineup { Lineup }
 import ./timing
 
 pub fn fit(sequence: Sequence, length: Length) -> Version fails Misfit {
   claim if succeeds { result.length == length }
 
-  dropped = Set.of(dropping.choose(sequence, length.seconds()).map(slot => slot.id))
-  timing.fill(sequence.slots.filter(slot => not dropped.has(slot.id)), sequence.rest, length)
+  lineup = Lineup(sequence)
+  dropped = Set.of(dropping.choose(lineup, length.seconds()).map(entry => entry.id))
+  timing.fill(lineup.entries.filter(entry => not dropped.has(entry.id)), lineup.rest, length)
 }
 
 pub fn version_of(sequence: Sequence, length: Length) -> Version? {
@@ -17,7 +19,7 @@ pub fn version_of(sequence: Sequence, length: Length) -> Version? {
 
 pub fn lengths_that_fit(sequence: Sequence) -> List<Length> {
   Length.all.filter(length => {
-    _ = dropping.choose(sequence, length.seconds()) catch _ { return false }
+    _ = dropping.choose(Lineup(sequence), length.seconds()) catch _ { return false }
     true
   })
 }

@@ -1,6 +1,7 @@
 import random
 import ../share/hold { clock }
 import ../share/pose { Pose, Priority, Range, Rest, Slot }
+import ../share/series { Rounds, Series, by_name, held, warriors }
 
 // The times are in minutes, and the pose's name is its id.
 pub fn slot_of(
@@ -19,6 +20,11 @@ pub fn slot_of(
 pub fn fixed_slot(name: Text, seconds: Int, priority: Priority, needs: List<Text> = []) -> Slot {
   time = Range.of(seconds, seconds)
   Slot { id: name, pose: Pose { name, time, priority, prepared_by: needs } }
+}
+
+// What a pose outside a series takes at its shortest.
+pub fn least_of(slot: Slot) -> Int {
+  slot.pose.time.shortest.seconds * if slot.pose.has_sides { 2 } else { 1 }
 }
 
 // The final rest is just 5 minutes, which leaves 15 for the poses of a short version.
@@ -144,6 +150,63 @@ pub fn class_with_minutes(count: Int) -> List<Slot> {
 test "a high pose isn't dropped because the way to keep it takes long to find" {
   expect in_twenty(class_with_minutes(each(14, 117)))
     == "Long 6:05, Minute 0 1:00, High 0:55, Peak 7:00"
+}
+
+// ## With a series
+
+pub fn series_of(
+  first: Slot,
+  last: Slot,
+  fewest: Rounds,
+  most: Rounds,
+  name: Text = "S",
+) -> Series {
+  Series { name, first: first.id, last: last.id, fewest, most }
+}
+
+pub fn class_with(slots: List<Slot>, series: [Series], rest: Range) -> Sequence {
+  Sequence { slots, series: by_name(series), rest: Rest { name: "Rest", time: rest } }
+}
+
+// The 20 minute version, with how often each pose is done.
+pub fn planned(sequence: Sequence) -> Text {
+  version = fit(sequence, :short)
+  poses = version.poses.map(timed => "{timed.id} {timed.times()}×{clock(timed.seconds)}")
+  "{poses.join(", ")}, rest {clock(version.rest_seconds)}"
+}
+
+test "what a pose saves counts each time that it's done, and the way in stays though it's low" {
+  expect planned(warriors(fewest: 4))
+    == "Breathing 1×2:00, Lunge 8×0:30, Warrior 8×1:00, Bridge 1×3:00, rest 3:00"
+}
+
+test "a way in that's left alone keeps its rounds, and it goes if it has to" {
+  (a, b) = (held("A", 60, 60, :low), held("B", 60, 60))
+  series = [series_of(a, b, 3, 3)]
+  expect planned(class_with([a, b], series, Range.of(600, 900))) == "A 6×1:00, rest 14:00"
+  expect planned(class_with([a, b, slot_of("C", 5, 5, :high)], series, Range.of(600, 900)))
+    == "C 1×5:00, rest 15:00"
+}
+
+pub fn three_rounds(rest: Range) -> Sequence {
+  (a, b) = (held("A", 60, 120, :essential), held("B", 60, 120, :essential))
+  class_with([a, b], [series_of(a, b, 3, 3)], rest)
+}
+
+test "three rounds grow 30 seconds at a time, and the rest has to make up the difference" {
+  expect planned(three_rounds(Range.of(295, 310))) == "A 6×1:15, B 6×1:15, rest 5:00"
+  expect planned(three_rounds(Range.of(305, 325))) fails :inexact
+}
+
+test "a gap that takes two poses to mend costs just those two" {
+  class = three_rounds(Range.of(240, 240))
+  others = [
+    fixed_slot("Thirty", 30, :low),
+    fixed_slot("Ten", 10, :low),
+    fixed_slot("Five", 5, :medium),
+  ]
+  expect planned(Sequence { ..class, slots: class.slots + others })
+    == "A 6×1:20, B 6×1:15, Thirty 1×0:30, rest 4:00"
 }
 
 // ## Against a slow model, which tries every choice of poses

@@ -1,37 +1,49 @@
 // The lengths of class that some poses can be stretched to, with the final rest.
-import ../share/pose { Pose, Rest, Slot }
+import ../share/pose { Range, Rest }
+import ./lineup { Entry }
 
-// `single_slack` is the part of the difference that's in poses with no sides, and in the rest.
-pub data Reach { least: Int, most: Int, single_slack: Int }
+// A pose is done 1, 2, 4, 6 or 8 times. Of those that are done n times, `slack[n]` is how often one
+// can be lengthened by 5 seconds.
+pub data Reach { least: Int, most: Int, slack: [Int; 9] }
 
-pub fn Reach.new(slots: [Slot], rest: Rest) -> Reach {
-  (shortest, longest) = (rest.time.shortest.seconds, rest.time.longest.seconds)
+pub fn Reach.new(entries: [Entry], rest: Rest) -> Reach {
+  var slack = [0; 9]
+  slack[1] = slack_of(rest.time)
+  for entry in entries { slack[entry.times()] += slack_of(entry.pose.time) }
   Reach {
-    least: shortest + slots.sum(slot => slot.pose.shortest_total()),
-    most: longest + slots.sum(slot => slot.pose.longest_total()),
-    single_slack: longest - shortest + slots.sum(slot => single_slack_of(slot.pose)),
+    least: rest.time.shortest.seconds + entries.sum(entry => entry.shortest_total()),
+    most: rest.time.longest.seconds + entries.sum(entry => entry.longest_total()),
+    slack,
   }
 }
 
-pub fn Reach.without(self, pose: Pose) -> Reach {
-  Reach {
-    least: @least - pose.shortest_total(),
-    most: @most - pose.longest_total(),
-    single_slack: @single_slack - single_slack_of(pose),
-  }
+pub fn Reach.without(self, entry: Entry) -> Reach {
+  var slack = @slack
+  slack[entry.times()] -= slack_of(entry.pose.time)
+  Reach { least: @least - entry.shortest_total(), most: @most - entry.longest_total(), slack }
 }
 
-// What's still in reach once a pose has been lengthened by 5 seconds, on each side if it has two.
-pub fn Reach.lengthening(self, has_sides: Bool) -> Reach {
-  if has_sides { return Reach { ..self, least: @least + 10 } }
-  Reach { ..self, least: @least + 5, single_slack: @single_slack - 5 }
+// What's still in reach once a pose has been lengthened by 5 seconds, each time that it's done.
+pub fn Reach.lengthening(self, times: Int) -> Reach {
+  var slack = @slack
+  slack[times] -= 1
+  Reach { ..self, least: @least + 5 * times, slack }
 }
 
-// A pose with sides grows 10 seconds at a time, so an odd 5 seconds need something that has none.
+// A pose that's done 6 times grows 30 seconds at a time, so there can be gaps between the least and
+// the most. Each of 1, 2, 4 and 8 divides the next, so among those it's safe to take the largest
+// first. And four sixes can stand in for any 24 of theirs, so at most three need be held back.
 pub fn Reach.has(self, seconds: Int) -> Bool {
-  @least <= seconds <= @most and (@single_slack > 0 or (seconds - @least) % 10 == 0)
+  if not @least <= seconds <= @most { return false }
+  spare = (seconds - @least) / 5
+  most_sixes = min(@slack[6], spare / 6)
+  for sixes in max(0, most_sixes - 3)..=most_sixes {
+    var left = spare - 6 * sixes
+    for times in [8, 4, 2, 1] { left -= times * min(@slack[times], left / times) }
+    if left == 0 { return true }
+  }
+
+  false
 }
 
-fn single_slack_of(pose: Pose) -> Int {
-  if pose.has_sides { 0 } else { pose.longest_total() - pose.shortest_total() }
-}
+fn slack_of(time: Range) -> Int { (time.longest.seconds - time.shortest.seconds) / 5 }

@@ -1,31 +1,31 @@
 // Rules out a whole set of choices at once. Many choices of poses make the same total, and an hour
 // has only 721 totals, so this works with those.
 import bitset { BitSet }
-import ../share/pose { Pose, Slot }
+import ./lineup { Entry }
 import ./reach { Reach }
 
 // The poses that may be dropped, each known by its position. A pose's lineage has its own position,
-// and those of all that prepare for it, directly or not.
-pub type Candidates { pub readonly slots: List<Slot>, pub readonly lineages: List<BitSet> }
+// and those of all that it needs, directly or not.
+pub type Candidates { pub readonly entries: List<Entry>, pub readonly lineages: List<BitSet> }
 
 // In `order`, a preparation comes after all the poses that need it.
-pub fn Candidates.new(take order: List<Slot>) -> Candidates {
+pub fn Candidates.new(take order: List<Entry>) -> Candidates {
   var lineages = List.filled_by(order.size, at => BitSet.of([at]))
-  for at, slot in reverse order {
-    for id in slot.pose.prepared_by {
+  for at, entry in reverse order {
+    for id in entry.needs() {
       preparation = order.find_where(it => it.id == id) else continue
       inherited = copy lineages[preparation]
       lineages[at].add_all(inherited)
     }
   }
 
-  Candidates { slots: order, lineages }
+  Candidates { entries: order, lineages }
 }
 
 // What's left in reach if all of `open` are dropped.
 pub fn Candidates.without(self, open: BitSet, reach: Reach) -> Reach {
   var left = reach
-  for at in open.iter() { left = left.without(@slots[at].pose) }
+  for at in open.iter() { left = left.without(@entries[at]) }
   left
 }
 
@@ -73,7 +73,7 @@ fn Candidates.with_any_of(
     var linked = @linked_to(last, left)
     left.remove_all(linked)
     linked.remove(last)
-    if_kept = try @with_any_of(linked, adding(found, @slots[last].pose), edit steps_left)
+    if_kept = try @with_any_of(linked, adding(found, @entries[last]), edit steps_left)
     unaffected = BitSet.of(linked.list().filter(at => not @lineages[at].has(last)))
     found = try @with_any_of(unaffected, found, edit steps_left)
     for i, is_made in if_kept { found[i] = found[i] or is_made }
@@ -86,7 +86,7 @@ fn Candidates.with_any_of(
 // The choice among those has no bearing on the choice among the others.
 fn Candidates.linked_to(self, start: Size, open: BitSet) -> BitSet {
   var linked = BitSet.of([start])
-  for _ in @slots {
+  for _ in @entries {
     count = linked.count()
     for at in open.iter() {
       if @lineages[at].has_any(linked) {
@@ -101,11 +101,12 @@ fn Candidates.linked_to(self, start: Size, open: BitSet) -> BitSet {
   linked
 }
 
-// The totals that can be made once this pose is kept as well. With sides it grows two at a time.
-fn adding(totals: [Bool], pose: Pose) -> Totals {
-  (least, most) = (pose.shortest_total() / 5, pose.longest_total() / 5)
-  stride = if pose.has_sides { 2 } else { 1 }
-  var found = List.filled(totals.size, false), furthest = [-1, -1]
+// The totals that can be made once this pose is kept as well. It grows once for each time it's
+// done.
+fn adding(totals: [Bool], entry: Entry) -> Totals {
+  (least, most) = (entry.shortest_total() / 5, entry.longest_total() / 5)
+  stride = entry.times()
+  var found = List.filled(totals.size, false), furthest = [-1; 8]
   for i in least..totals.size {
     if totals[i - least] { furthest[i % stride] = i - least + most }
     found[i] = i <= furthest[i % stride]

@@ -1,0 +1,24 @@
+import ../share/pose { Pose }
+import ../share/series { Repeat, standing }
+
+pub fn entry_done(times: Int, time: Range) -> Entry {
+  repeat = if times > 2 { Repeat { series: standing, rounds: times / 2 } } else { none }
+  Entry { id: "A", pose: Pose { name: "A", time, has_sides: times > 1 }, repeat }
+}
+
+test "a length is in reach just when some times add up to it" (choices: [u8; 5]) {
+  slacks = choices.map(it => if it % 3 == 0 { 0 } else { Int(it) % 11 })
+  var entries = List<Entry>(), totals = Set.of([5])
+  for at, times in [1, 2, 4, 6, 8] {
+    entries.push(entry_done(times, Range.of(5, 5 + 5 * slacks[at])))
+    var next = Set<Int>()
+    for total in totals {
+      for hold in 5..=5 + 5 * slacks[at] by 5 { next.add(total + times * hold) }
+    }
+
+    totals = next
+  }
+
+  reach = Reach(entries, Rest { name: "Rest", time: Range.of(5, 5) })
+  for seconds in 0..=1200 by 5 { expect reach.has(seconds) == totals.has(seconds) }
+}
