@@ -7,6 +7,7 @@ import ./dropping { Misfit }
 import ./lineup { Entry, Lineup }
 import ./planner
 import ./reach { Reach }
+import ./rounds
 
 // A pose is `:spared` if it stays though a more important one was dropped, or an equal one was and
 // this is a preparation.
@@ -29,7 +30,7 @@ fn plan(sequence: Sequence, length: Length) -> Plan {
     return Plan { length, problem: advice(misfit, length.seconds()) }
   }
 
-  lineup = Lineup(sequence)
+  lineup = rounds.trim(sequence, length.seconds()).lineup
   dropped =
     dropping.drop_order(lineup.entries).filter(entry => version.seconds_of(entry.id) is none)
   notes =

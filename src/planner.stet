@@ -1,14 +1,15 @@
-// Derives a version of a class: it drops what it must, and then shares out the time.
+// Derives a version of a class: it cuts the rounds and drops the poses that it must, and then
+// shares out the time.
 import ../share/sequence { Sequence }
 import ../share/version { Length, Version }
 import ./dropping { Misfit }
-import ./lineup { Lineup }
+import ./rounds
 import ./timing
 
 pub fn fit(sequence: Sequence, length: Length) -> Version fails Misfit {
   claim if succeeds { result.length == length }
 
-  lineup = Lineup(sequence)
+  lineup = rounds.trim(sequence, length.seconds()).lineup
   dropped = Set.of(dropping.choose(lineup, length.seconds()).map(entry => entry.id))
   timing.fill(lineup.entries.filter(entry => not dropped.has(entry.id)), lineup.rest, length)
 }
@@ -19,7 +20,8 @@ pub fn version_of(sequence: Sequence, length: Length) -> Version? {
 
 pub fn lengths_that_fit(sequence: Sequence) -> List<Length> {
   Length.all.filter(length => {
-    _ = dropping.choose(Lineup(sequence), length.seconds()) catch _ { return false }
+    lineup = rounds.trim(sequence, length.seconds()).lineup
+    _ = dropping.choose(lineup, length.seconds()) catch _ { return false }
     true
   })
 }

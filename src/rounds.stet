@@ -1,0 +1,78 @@
+// Cuts rounds from a class that's too long even with every pose at its shortest.
+import ../share/sequence { Sequence }
+import ../share/series { Repeat }
+import ./lineup { Lineup }
+import ./reach { Reach }
+
+// The last round of `repeat` had its turn to go when the class was `over` seconds too long. Without
+// it the class would last `longest` at most, and it's spared if that's too short.
+pub data Turn { repeat: Repeat, over: Int, saves: Int, longest: Int, is_spared: Bool }
+
+// The class with the rounds that are left, and the turns that led there, in order.
+pub data Trimmed { lineup: Lineup, turns: List<Turn> }
+
+pub fn trim(sequence: Sequence, seconds: Int) -> Trimmed {
+  var lineup = Lineup(sequence), turns = List<Turn>()
+  whole = Reach(lineup.entries, lineup.rest)
+  var least = whole.least, most = whole.most, tallies = tally(lineup)
+  while least > seconds {
+    at = next_to_cut(tallies) else break
+    Tally { repeat, shortest, longest, .. } = copy tallies[at]
+    is_spared = most - longest < seconds
+    turns.push(Turn {
+      repeat,
+      over: least - seconds,
+      saves: shortest,
+      longest: most - longest,
+      is_spared,
+    })
+
+    // Cuts only make the class shorter, so a round that's spared once would be spared again.
+    if is_spared {
+      tallies[at].is_spared = true
+    } else {
+      tallies[at].repeat = Repeat { ..repeat, rounds: repeat.rounds - 1 }
+      least -= shortest
+      most -= longest
+    }
+  }
+
+  for it in tallies {
+    for at in it.from..it.to { lineup.entries[at].repeat = it.repeat }
+  }
+
+  Trimmed { lineup, turns }
+}
+
+// A series, where its poses are, and the shortest and the longest that one round of it can take.
+data Tally {
+  repeat: Repeat,
+  from: Size,
+  to: Size,
+  shortest: Int = 0,
+  longest: Int = 0,
+  is_spared: Bool = false,
+}
+
+fn tally(lineup: Lineup) -> List<Tally> {
+  var tallies = List<Tally>()
+  for at, entry in lineup.entries {
+    repeat = entry.repeat else continue
+    if entry.id == repeat.series.first { tallies.push(Tally { repeat, from: at, to: at }) }
+    edit current = tallies[tallies.size - 1]
+    current.to = at + 1
+    current.shortest += 2 * entry.pose.time.shortest.seconds
+    current.longest += 2 * entry.pose.time.longest.seconds
+  }
+
+  tallies
+}
+
+// It's the series with the most rounds left, then the one where it saves most, then the later one.
+fn next_to_cut(tallies: [Tally]) -> Size? {
+  open = List.filled_by(tallies.size, at => at).filter(at => {
+    not tallies[at].is_spared and tallies[at].repeat.rounds > tallies[at].repeat.series.fewest
+  })
+
+  open.max_by(at => (tallies[at].repeat.rounds, tallies[at].shortest, at))
+}

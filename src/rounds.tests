@@ -1,0 +1,224 @@
+import random
+import ../share/pose { Priority, Range, Slot }
+import ../share/series { Rounds, Series, held, warriors }
+import ../share/timeline
+import ./planner { class_with, planned, series_of }
+
+test "Warriors loses two rounds and no pose in 20 minutes, and nothing in 40 or 60" {
+  steps = timeline.steps(planner.fit(warriors(), :short))
+  side = ["Lunge 30", "Warrior 60", "Triangle 60", "Dog 30"].join(", ")
+  expect steps.map(step => "{step.name} {step.seconds}").join(", ")
+    == "Breathing 120, {side}, {side}, {side}, {side}, Bridge 180, Savasana 180"
+  expect steps[1..17].chunks(4).map(it => it.count(step => step.part is :left)) == [0, 4, 0, 4]
+
+  longer = planner.fit(warriors(), each(:medium, :full))
+  expect longer.rounds_of(series.standing) == 4 and timeline.steps(longer).size == 35
+}
+
+test "a series stops at its fewest rounds, and only then is a pose dropped" {
+  expect planned(warriors(fewest: 3))
+    == "Breathing 1×2:00, Lunge 6×0:30, Warrior 6×1:00, Dog 6×0:30, Bridge 1×3:00, rest 3:00"
+}
+
+pub fn class_with_spared_round() -> Sequence {
+  (a, b) = (held("A", 120, 120, :high), held("B", 120, 120, :high))
+  bridge = held("Bridge", 180, 180, :low, has_sides: false)
+  class_with([a, b, bridge], [series_of(a, b, 1, 2)], Range.of(240, 360))
+}
+
+test "a round is spared if the class would be too short without it" {
+  expect planned(class_with_spared_round()) == "A 4×2:00, B 4×2:00, rest 4:00"
+}
+
+// Each has two poses with sides and fixed times, and from 1 to `most` rounds.
+fn two_series(a: (Int, Int, Rounds), b: (Int, Int, Rounds), rest: Range) -> Sequence {
+  slots: List<Slot> = [
+    held("A1", a.0, a.0),
+    held("A2", a.1, a.1),
+    held("B1", b.0, b.0),
+    held("B2", b.1, b.1),
+  ]
+  series = [
+    series_of(slots[2], slots[3], 1, b.2, name: "B"),
+    series_of(slots[0], slots[1], 1, a.2, name: "A"),
+  ]
+  class_with(slots, series, rest)
+}
+
+test "a round goes from the series with the most left, and then where it saves most" {
+  expect planned(two_series((30, 30, 4), (60, 90, 2), Range.of(300, 600)))
+    == "A1 4×0:30, A2 4×0:30, B1 4×1:00, B2 4×1:30, rest 6:00"
+  expect planned(two_series((30, 30, 4), (60, 90, 2), Range.of(420, 720)))
+    == "A1 4×0:30, A2 4×0:30, B1 2×1:00, B2 2×1:30, rest 11:00"
+}
+
+test "among equals, a round goes from the series that's later in the class" {
+  expect planned(two_series((60, 60, 2), (60, 60, 2), Range.of(300, 600)))
+    == "A1 4×1:00, A2 4×1:00, B1 2×1:00, B2 2×1:00, rest 8:00"
+}
+
+test "when a round is spared, the next series is tried" {
+  expect planned(two_series((30, 30, 2), (60, 120, 2), Range.of(360, 360)))
+    == "A1 2×0:30, A2 2×0:30, B1 4×1:00, B2 4×2:00, rest 6:00"
+}
+
+// ## A slow model, written from the ticket, which tries every choice of poses
+
+// Has up to three series. Half of the classes have times that hardly vary, which leaves gaps.
+pub fn drawn_class(seed: u64) -> Sequence {
+  var rng = random.new(seed), slots = List<Slot>(), series = List<Series>()
+  is_tight = rng.below(2) == 0
+  for at in 0..9 {
+    (shortest, other) = (5 + 5 * rng.below(14), rng.below(30))
+    slack = if is_tight { 0 } else { 5 * rng.below(3) * rng.below(6) }
+    priority = Priority.all[rng.below(7) / 2]
+    var slot = held("{at}", shortest, shortest + slack, priority, has_sides: rng.below(3) == 0)
+    if other < at { slot.pose.prepared_by = ["{other}"] }
+    slots.push(slot)
+  }
+
+  var first = rng.below(4)
+  while first < slots.size - 1 {
+    (last, most) = (min(first + 1 + rng.below(2), slots.size - 1), 1 + rng.below(4))
+    slots[first].pose.has_sides = true
+    slots[first].pose.time.longest.seconds += 5 * rng.below(40)
+    series.push(series_of(slots[first], slots[last], 1 + rng.below(most), most, name: "S{first}"))
+    first = last + 1 + rng.below(6)
+  }
+
+  rest = 5 + 5 * rng.below(140)
+  class_with(
+    slots,
+    series.reversed(),
+    Range.of(rest, rest + if is_tight { 0 } else { 5 * rng.below(20) }),
+  )
+}
+
+// A pose's id is its position. `rounds` goes by the series' name.
+type Model { class: Sequence, rounds: Map<Text, Int> }
+
+fn position(id: Str) -> Int { id.to_int() else panic("an id is a position") }
+
+fn Model.series_of(self, at: Int) -> Series? {
+  @class.series.values().first_where(it => position(it.first) <= at <= position(it.last))
+}
+
+fn Model.times(self, at: Int) -> Int {
+  if @series_of(at) is some(series) { return 2 * @rounds[series.name] }
+  if @class.slots[at].pose.has_sides { 2 } else { 1 }
+}
+
+fn Model.kept(self, gone: [Int]) -> List<Int> {
+  List.filled_by<Int>(@class.slots.size, at => at).filter(at => not gone.has(at))
+}
+
+fn Model.shortest(self, gone: [Int]) -> Int {
+  @class.rest.time.shortest.seconds
+    + @kept(gone).sum(at => @times(at) * @class.slots[at].pose.time.shortest.seconds)
+}
+
+fn Model.longest(self) -> Int {
+  @class.rest.time.longest.seconds
+    + @kept([]).sum(at => @times(at) * @class.slots[at].pose.time.longest.seconds)
+}
+
+fn Model.without_round(self, series: Series) -> Model {
+  var rounds = copy @rounds
+  rounds[series.name] -= 1
+  Model { class: @class, rounds }
+}
+
+fn model_rounds(class: Sequence) -> Model {
+  var model = Model {
+    class,
+    rounds: Map.of(class.series.values(), it => (Text(it.name), Int(it.most))),
+  }
+
+  while model.shortest([]) > 1200 {
+    ranked = class.series.values().sorted_by(it => {
+      (-model.rounds[it.name], model.without_round(it).shortest([]), -position(it.first))
+    })
+
+    next = ranked.first_where(it => {
+      model.rounds[it.name] > it.fewest and model.without_round(it).longest() >= 1200
+    })
+
+    model = model.without_round(next else break)
+  }
+
+  model
+}
+
+fn Model.is_needed(self, at: Int, gone: [Int]) -> Bool {
+  @kept(gone).any(other => {
+    @class.slots[other].pose.prepared_by.has("{at}")
+      or (other != at and @series_of(other)?.first == "{at}")
+  })
+}
+
+fn Model.order(self) -> List<Int> {
+  var gone = List<Int>()
+  loop {
+    free = @kept(gone).filter(at => {
+      @class.slots[at].pose.priority is not :essential and not @is_needed(at, gone)
+    })
+
+    next = free.min_by(at => (Int(@class.slots[at].pose.priority), @shortest([at]), -at))
+    gone.push(next else return gone)
+  }
+}
+
+fn Model.fits(self, gone: [Int]) -> Bool {
+  if @shortest(gone) > 1200 or gone.any(at => @is_needed(at, gone)) { return false }
+  rest = @class.rest.time
+  var totals = List.filled_by(241, i => rest.allows(5 * i))
+  for at in @kept(gone) {
+    (time, times) = (@class.slots[at].pose.time, @times(at))
+    var next = List.filled(241, false)
+    for i, is_made in totals {
+      if not is_made { continue }
+      for hold in time.shortest.seconds / 5..=time.longest.seconds / 5 {
+        if i + times * hold <= 240 { next[i + times * hold] = true }
+      }
+    }
+
+    totals = next
+  }
+
+  totals[240]
+}
+
+// Every choice among these, beginning with those that leave out the later ones.
+fn choices(among: [Int]) -> List<List<Int>> {
+  List.filled_by(1 << among.size, bits => {
+    List.filled_by(among.size, i => i).filter(i => (bits >> i) & 1 == 1).map(i => among[i])
+  })
+}
+
+// It goes no further down the order than it has to, and while the class is too long, spares a pose
+// only if it has to. After that, just the least important poses that make it add up go.
+fn Model.drops(self) -> List<Int>? {
+  order = @order()
+  for count in 0..=order.size {
+    for spared in choices(order[..count].reversed()) {
+      var gone = order[..count].filter(at => not spared.has(at))
+      if not @fits(gone) { continue }
+      while gone.size > 0 and @shortest(gone[..gone.size - 1]) <= 1200 { _ = gone.pop() }
+      more = choices(order.filter(at => not gone.has(at))).first_where(it => @fits(gone + it))
+      return gone + (more else panic("one choice was just found"))
+    }
+  }
+
+  none
+}
+
+test "the planner keeps just the rounds and the poses that the model does" (seed: u64) {
+  set_time_limit(2m)
+  class = drawn_class(seed)
+  model = model_rounds(class)
+  expected = model.drops().map(gone => model.kept(gone).map(at => (at, model.times(at))))
+  version = planner.version_of(class, :short)
+  expect version.map(it => it.poses.map(timed => (position(timed.id), timed.times()))) == expected
+  expect planner.lengths_that_fit(class).has(:short) == (expected is not none)
+  if version is some(found) { expect found.is_cut_from(class) }
+}
