@@ -7,11 +7,11 @@ import ./dropping { Misfit }
 import ./lineup { Entry, Lineup }
 import ./planner
 import ./reach { Reach }
-import ./rounds
+import ./rounds { Turn }
 
 // A pose is `:spared` if it stays though a more important one was dropped, or an equal one was and
-// this is a preparation.
-pub type Change = dropped | spared | shortened
+// this is a preparation or a way in.
+pub type Change = round_cut | round_spared | dropped | spared | shortened
 
 pub data Note { change: Change, name: Text, reason: Text }
 
@@ -26,25 +26,44 @@ pub data Plan {
 pub fn plans(sequence: Sequence) -> List<Plan> { Length.all.map(length => plan(sequence, length)) }
 
 fn plan(sequence: Sequence, length: Length) -> Plan {
+  trimmed = rounds.trim(sequence, length.seconds())
+  (lineup, round_notes) = (trimmed.lineup, trimmed.turns.map(round_note))
   version = planner.fit(sequence, length) catch misfit {
-    return Plan { length, problem: advice(misfit, length.seconds()) }
+    problem = advice(misfit, length.seconds(), has_series: not sequence.series.is_empty())
+    return Plan { length, notes: round_notes, problem }
   }
 
-  lineup = rounds.trim(sequence, length.seconds()).lineup
   dropped =
     dropping.drop_order(lineup.entries).filter(entry => version.seconds_of(entry.id) is none)
-  notes =
-    drop_notes(lineup, dropped, length) + spared_notes(version, dropped) + shortening_notes(version)
+  notes = round_notes
+    + drop_notes(lineup, dropped, length)
+    + spared_notes(version, dropped)
+    + shortening_notes(version)
   Plan { length, version, notes }
 }
 
-fn advice(misfit: Misfit, seconds: Int) -> Text {
+fn advice(misfit: Misfit, seconds: Int, has_series: Bool) -> Text {
   match misfit {
     :too_short(longest) => "At its longest the class lasts {clock(longest)}, which is {clock(seconds - longest)} too short. Add poses, or allow longer times."
+    :too_long(shortest) if has_series => "With the rounds that are left, the essential poses, their preparation and ways in, and the final rest need at least {clock(shortest)}, which is {clock(shortest - seconds)} too long. Allow shorter times or fewer rounds, or make fewer poses essential."
     :too_long(shortest) => "The essential poses, their preparation and the final rest need at least {clock(shortest)}, which is {clock(shortest - seconds)} too long. Allow shorter times, or make fewer poses essential."
     :inexact => "No choice of poses was found that adds up to exactly {clock(seconds)} with equal sides. Widen the times of a few poses, or of the final rest."
     :gave_up => "There are too many choices of poses to try for exactly {clock(seconds)}, since their times hardly vary. Widen the times of a few poses, or of the final rest."
   }
+}
+
+fn round_note(turn: Turn) -> Note {
+  (name, number) = (turn.repeat.series.name, turn.repeat.rounds)
+  if turn.is_spared {
+    reason = "Round {number} stays. Without it the class would last {clock(turn.longest)} at most, which is too short."
+    return Note { change: :round_spared, name, reason }
+  }
+
+  Note { change: :round_cut, name, reason: "Round {number} goes. {saving(turn.over, turn.saves)}" }
+}
+
+fn saving(over: Int, saved: Int) -> Text {
+  "Even with every pose at its shortest the class was {clock(over)} over, and this saves {clock(saved)}."
 }
 
 // Follows the drops in the order that they were made, with how far over the class was before each.
@@ -53,12 +72,12 @@ fn drop_notes(lineup: Lineup, dropped: [Entry], length: Length) -> List<Note> {
   for entry in dropped {
     saved = entry.shortest_total()
     need = if over > 0 {
-      "Even with every pose at its shortest the class was {clock(over)} over, and this saves {clock(saved)}."
+      saving(over, saved)
     } else {
       "With it, the class couldn't add up to exactly {clock(length.seconds())} with equal sides."
     }
 
-    needy = dropped.filter(it => it.pose.prepared_by.has(entry.id)).map(it => it.pose.name)
+    needy = dropped.filter(it => it.needs().has(entry.id)).map(it => it.pose.name)
     freed = if needy.is_empty() { "" } else { ", and no longer needed for {needy.join(" or ")}" }
     notes.push(Note {
       change: :dropped,
@@ -75,10 +94,10 @@ fn drop_notes(lineup: Lineup, dropped: [Entry], length: Length) -> List<Note> {
 fn spared_notes(version: Version, dropped: [Entry]) -> List<Note> {
   highest_dropped = dropped.map(entry => Int(entry.pose.priority)).max() else return []
   kept = version.poses.map(timed => Entry { id: timed.id, pose: timed.pose, repeat: timed.repeat })
+  needed = Set.of(kept.flat_map(entry => entry.needs()))
   spared = kept.filter(entry => {
     priority = Int(entry.pose.priority)
-    is_needed = kept.any(it => it.pose.prepared_by.has(entry.id))
-    priority < highest_dropped or (priority == highest_dropped and is_needed)
+    priority < highest_dropped or (priority == highest_dropped and needed.has(entry.id))
   })
 
   spared.map(entry => Note {
@@ -90,6 +109,13 @@ fn spared_notes(version: Version, dropped: [Entry]) -> List<Note> {
 
 fn why_spared(entry: Entry, kept: [Entry], version: Version) -> Text {
   needy = kept.filter(it => it.pose.prepared_by.has(entry.id)).map(it => it.pose.name)
+  if entry.repeat is some(repeat)
+      and repeat.series.first == entry.id
+      and kept.count(it => it.repeat == repeat) > 1 {
+    also = if needy.is_empty() { "" } else { ", and prepares for {needy.join(" and ")}" }
+    return "it's the way into {repeat.series.name}{also}"
+  }
+
   if not needy.is_empty() { return "it prepares for {needy.join(" and ")}" }
 
   seconds = version.length.seconds()
@@ -100,7 +126,7 @@ fn why_spared(entry: Entry, kept: [Entry], version: Version) -> Text {
 fn shortening_notes(version: Version) -> List<Note> {
   var notes = version.poses.filter_map(timed => {
     pose = timed.pose
-    shortening(pose.name, rank(pose.priority), pose.time, timed.seconds, pose.has_sides)
+    shortening(pose.name, rank(pose.priority), pose.time, timed.seconds, timed.times() > 1)
   })
 
   rest = version.rest

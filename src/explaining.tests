@@ -1,10 +1,15 @@
 import ../share/pose { Pose, Rest, Slot }
+import ../share/series { held, warriors }
+import ./rounds { class_with_spared_round, drawn_class }
 import ./planner {
-  Sketch, can_last, class, fixed_slot, least_of, sketched, slot_of, stretching_in_tens,
+  class_with, series_of, three_rounds, Sketch, can_last, class, fixed_slot, least_of, sketched,
+  slot_of, stretching_in_tens,
 }
 
-fn explained(slots: List<Slot>) -> List<Text> {
-  plan(class(slots), :short).notes.map(note => "{note.change.name} {note.name}: {note.reason}")
+fn explained(slots: List<Slot>) -> List<Text> { notes_on(class(slots)) }
+
+fn notes_on(sequence: Sequence) -> List<Text> {
+  plan(sequence, :short).notes.map(note => "{note.change.name} {note.name}: {note.reason}")
 }
 
 test "each drop says how far over the class was, and each shortening what was given up" {
@@ -128,4 +133,87 @@ test "a pose is dropped because the class is too long, or else because it couldn
 
     over -= least_of(dropped)
   }
+}
+
+// ## With a series
+
+fn cuts_of(sequence: Sequence) -> List<Text> {
+  notes_on(sequence).filter(note => not note.starts_with("shortened"))
+}
+
+test "each round that's cut says how far over the class was, and what it saves" {
+  expect cuts_of(warriors()) == [
+    "round_cut Standing: Round 4 goes. Even with every pose at its shortest the class was 12:00 over, and this saves 6:00.",
+    "round_cut Standing: Round 3 goes. Even with every pose at its shortest the class was 6:00 over, and this saves 6:00.",
+  ]
+  expect notes_on(warriors()).has(
+    "shortened Dog: From 1:00 to 0:30 a side. Medium priority, giving up all that it can spare."
+  )
+}
+
+test "a drop saves its time in every round, and the way in says why it stays" {
+  expect cuts_of(warriors(fewest: 3))[1..] == [
+    "dropped Triangle: Medium priority. Even with every pose at its shortest the class was 6:00 over, and this saves 6:00.",
+    "spared Lunge: Low priority, but it's the way into Standing.",
+  ]
+  expect cuts_of(warriors(fewest: 4)) == [
+    "dropped Triangle: Medium priority. Even with every pose at its shortest the class was 12:00 over, and this saves 8:00.",
+    "dropped Dog: Medium priority. Even with every pose at its shortest the class was 4:00 over, and this saves 4:00.",
+    "spared Lunge: Low priority, but it's the way into Standing.",
+  ]
+}
+
+test "a way in that's a preparation too says both, and one that's left alone says neither" {
+  var sequence = warriors(fewest: 3)
+  sequence.slots[2].pose.prepared_by = ["Lunge"]
+  expect cuts_of(sequence)[2]
+    == "spared Lunge: Low priority, but it's the way into Standing, and prepares for Warrior."
+
+  (a, b) = (held("A", 60, 60, :low), held("B", 60, 60))
+  expect cuts_of(class_with([a, b], [series_of(a, b, 3, 3)], Range.of(600, 900)))[1]
+    == "spared A: Low priority, but without it the other poses couldn't fill exactly 20:00."
+}
+
+test "a round that's spared says why, even if the class then doesn't fit" {
+  var sequence = class_with_spared_round()
+  spared = "round_spared S: Round 2 stays. Without it the class would last 17:00 at most, which is too short."
+  expect cuts_of(sequence) == [
+    spared,
+    "dropped Bridge: Low priority. Even with every pose at its shortest the class was 3:00 over, and this saves 3:00.",
+  ]
+
+  for at in 0..3 { sequence.slots[at].pose.priority = :essential }
+  expect cuts_of(sequence) == [spared]
+  expect plan(sequence, :short).problem.starts_with("With the rounds that are left")
+  expect plan(sequence, :short).problem.contains("need at least 23:00, which is 3:00 too long")
+}
+
+test "a series that can't add up has its teacher widen some times" {
+  expect plan(three_rounds(Range.of(305, 325)), :short).problem.contains("Widen the times")
+}
+
+test "with series of any shape, each cut is explained once, and the savings add up" (seed: u64) {
+  sequence = drawn_class(seed)
+  planned = plan(sequence, :short)
+  version = planned.version else return
+  for _, series in sequence.series {
+    rounds_left = version.rounds_of(series) else continue
+    expect planned.notes.count(it => it.change is :round_cut and it.name == series.name)
+      == series.most - rounds_left
+  }
+
+  dropped = planned.notes.filter(it => it.change is :dropped).map(it => it.name)
+  expect Set.of(dropped + version.poses.map(it => it.id)).size == sequence.slots.size
+  expect dropped.size + version.poses.size == sequence.slots.size
+
+  // Each cut begins where the last left off, and they end as soon as the class is short enough.
+  whole = Lineup(sequence)
+  var over = Reach(whole.entries, whole.rest).least - 1200
+  for note in planned.notes {
+    (_, some(saved)) = note.reason.cut_text("this saves ") else continue
+    expect over > 0 and note.reason.contains("was {clock(over)} over")
+    over -= hold.Hold.read(saved.replace(".", ""))?.seconds else panic("that's a time")
+  }
+
+  expect over <= 0
 }

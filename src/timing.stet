@@ -37,9 +37,7 @@ pub fn fill(entries: [Entry], rest: Rest, length: Length) -> Version {
 fn next_to_lengthen(shares: [Share], reach: Reach, seconds: Int) -> Size? {
   var best: Size? = none
   for at, share in shares {
-    if share.extra == share.slack() or not reach.lengthening(share.times).has(seconds) {
-      continue
-    }
+    if share.extra == share.slack() or not reach.lengthening(share.times).has(seconds) { continue }
 
     if best is not some(other) or share.is_behind(shares[other]) { best = at }
   }

@@ -45,26 +45,30 @@ view PlanDetail(plan: Plan, pose_count: Int) {
       <Ribbon steps={steps}/>
       <RibbonKey/>
       if plan.notes.is_empty() { <p class="muted">"Nothing had to be cut."</p> }
-      for change in Change.all key change {
-        <NoteList change={change} notes={plan.notes.filter(note => note.change == change)}/>
-      }
     } else {
       <h3>"It doesn't fit {plan.length.minutes} minutes yet"</h3>
       <p class="problem">{plan.problem}</p>
+    }
+    for change in Change.all key change {
+      <NoteList change={change} notes={plan.notes.filter(note => note.change == change)}/>
     }
   </div>
 }
 
 table heading(change: Change) -> Str {
-  :dropped   => "Dropped"
-  :spared    => "Kept all the same"
-  :shortened => "Shortened"
+  :round_cut    => "Rounds cut"
+  :round_spared => "Rounds spared"
+  :dropped      => "Dropped"
+  :spared       => "Kept all the same"
+  :shortened    => "Shortened"
 }
 
 table change_rule(change: Change) -> Str {
-  :dropped   => "The lowest priority goes first, and among equals, the pose that saves most."
-  :spared    => "These stay, though they matter no more than a pose that was dropped."
-  :shortened => "The lower a pose's priority, the more of its spare time it gives up."
+  :round_cut    => "A round goes from the series with the most left, then where it saves most, then the later one."
+  :round_spared => "A round stays if the class couldn't fill the time without it."
+  :dropped      => "The lowest priority goes first, and among equals, the pose that saves most."
+  :spared       => "These stay, though they matter no more than a pose that was dropped."
+  :shortened    => "The lower a pose's priority, the more of its spare time it gives up."
 }
 
 view NoteList(change: Change, notes: List<Note>) {
