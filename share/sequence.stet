@@ -1,15 +1,12 @@
 // A full class: its poses in order, and then the final rest.
 import ./pose { Pose, Rest, Slot, usual_rest }
-import ./series { Series, Span }
+import ./series { Group, Series, Span }
 
 // That's a new pose every 30 seconds for an hour.
 pub const max_poses = 120
 
-pub data Sequence {
-  slots: List<Slot> = [],
-  rest: Rest = usual_rest,
-  series: Map<Text, Series> = Map(),  // by id
-} where slots.size <= max_poses, is_in_order(slots), are_apart(series.values(), slots)
+pub data Sequence { slots: List<Slot> = [], rest: Rest = usual_rest, groups: List<Group> = [] }
+  where slots.size <= max_poses, is_in_order(slots), are_apart(groups, slots)
 
 // Each pose has an id of its own, and comes after all the poses that prepare for it.
 pub fn is_in_order(slots: [Slot]) -> Bool {
@@ -34,10 +31,10 @@ pub fn is_in_order(slots: [Slot]) -> Bool {
 }
 
 // Each series has two poses or more, begins with one that has sides, and shares none with another.
-fn are_apart(all: [Series], slots: [Slot]) -> Bool {
+fn are_apart(groups: [Group], slots: [Slot]) -> Bool {
   var spans = List<Span>()
-  for series in all {
-    span = series.span(slots) else return false
+  for group in groups {
+    span = group.series.span(slots) else return false
     if span.first >= span.last or not slots[span.first].pose.has_sides { return false }
     if spans.any(other => other.overlaps(span)) { return false }
     spans.push(span)
@@ -50,8 +47,8 @@ pub fn Sequence.position(self, id: Str) -> Size? { @slots.find_where(slot => slo
 
 // The series that the pose at this position is in.
 pub fn Sequence.series_at(self, at: Int) -> Series? {
-  for _, series in @series {
-    if series.span(@slots) is some(span) and span.has(at) { return series }
+  for group in @groups {
+    if group.series.span(@slots) is some(span) and span.has(at) { return group.series }
   }
 
   none
@@ -92,18 +89,20 @@ pub fn Sequence.pose(self, id: Str) -> Pose { @slots[@position(id) else fail Ref
 // Puts a new pose just before the one with the id `before`, or else last.
 pub fn Sequence.adding(self, slot: Slot, before: Str?) -> Sequence {
   claim if succeeds {
-    result.rest == @rest and is_inserted(result.slots, @slots, slot, before)
+    result.rest == @rest
+      and result.groups == @groups
+      and is_inserted(result.slots, @slots, slot, before)
   }
 
   var slots = copy @slots
   slots.insert(place_before(slots, before), slot)
-  @with_parts(slots, @series)
+  @with_parts(slots, @groups)
 }
 
 pub fn Sequence.replacing(self, id: Str, pose: Pose) -> Sequence {
   var slots = copy @slots
   slots[@position(id) else fail Refusal.gone].pose = pose
-  @with_parts(slots, @series)
+  @with_parts(slots, @groups)
 }
 
 pub fn Sequence.moving(self, id: Str, before: Str?) -> Sequence {
@@ -118,7 +117,7 @@ pub fn Sequence.moving(self, id: Str, before: Str?) -> Sequence {
   var slots = copy @slots
   slot = slots.remove(@position(id) else fail Refusal.gone)
   slots.insert(place_before(slots, before), slot)
-  @with_parts(slots, @series_after_moving(id, slots))
+  @with_parts(slots, @groups_after_moving(id, slots))
 }
 
 // A preparation can't be removed, since the pose that needs it would then be taught without one.
@@ -128,31 +127,30 @@ pub fn Sequence.removing(self, id: Str) -> Sequence {
   }
 
   slots = @slots.filter(slot => slot.id != id)
-  @with_parts(slots, @series_after_moving(id, slots))
+  @with_parts(slots, @groups_after_moving(id, slots))
 }
 
-pub fn Sequence.series_with(self, id: Str) -> Series {
-  @series.get(id) else fail Refusal.series_gone
+pub fn Sequence.series(self, id: Str) -> Series {
+  @groups.first_where(group => group.id == id)?.series else fail Refusal.series_gone
 }
 
-// Makes a series, or changes the one that has this id.
-pub fn Sequence.grouping(self, id: Str, series: Series) -> Sequence {
-  var all = copy @series
-  all[id] = series
-  @with_parts(@slots, all)
+pub fn Sequence.grouping(self, group: Group) -> Sequence { @with_parts(@slots, @groups + [group]) }
+
+pub fn Sequence.regrouping(self, id: Str, series: Series) -> Sequence {
+  var groups = copy @groups
+  groups[@groups.find_where(group => group.id == id) else fail Refusal.series_gone].series = series
+  @with_parts(@slots, groups)
 }
 
 pub fn Sequence.ungrouping(self, id: Str) -> Sequence {
-  @with_parts(@slots, @series.filter((other, _) => other != id))
+  @with_parts(@slots, @groups.filter(group => group.id != id))
 }
 
-fn Sequence.series_after_moving(self, id: Str, slots: [Slot]) -> Map<Text, Series> {
-  var all = Map<Text, Series>()
-  for series_id, series in @series {
-    if series.after_moving(id, @slots, slots) is some(left) { all[series_id] = left }
-  }
-
-  all
+fn Sequence.groups_after_moving(self, id: Str, slots: [Slot]) -> List<Group> {
+  @groups.filter_map(group => Group {
+    ..group,
+    series: try group.series.after_moving(id, @slots, slots),
+  })
 }
 
 // Whether `all` is `others` with this slot just ahead of the one called `before`, or else last.
@@ -167,11 +165,11 @@ fn place_before(slots: [Slot], before: Str?) -> Size {
   slots.find_where(slot => slot.id == id) else fail Refusal.gone
 }
 
-fn Sequence.with_parts(self, take slots: List<Slot>, take series: Map<Text, Series>) -> Sequence {
+fn Sequence.with_parts(self, take slots: List<Slot>, take groups: List<Group>) -> Sequence {
   claim if succeeds {
     identical(result.slots, slots)
       and identical(result.rest, @rest)
-      and identical(result.series, series)
+      and identical(result.groups, groups)
   }
 
   if slots.size > max_poses { fail Refusal.full }
@@ -184,17 +182,17 @@ fn Sequence.with_parts(self, take slots: List<Slot>, take series: Map<Text, Seri
     }
   }
 
-  check_series(series.values(), slots)
-  Sequence { slots, rest: @rest, series }
+  check_series(groups, slots)
+  Sequence { slots, rest: @rest, groups }
 }
 
-fn check_series(all: [Series], slots: [Slot]) {
-  spans = all.map(series => series.span(slots) else fail Refusal.gone)
+fn check_series(groups: [Group], slots: [Slot]) {
+  spans = groups.map(group => group.series.span(slots) else fail Refusal.gone)
   for at, span in spans {
-    (name, first) = (all[at].name, slots[span.first].pose)
+    (name, first) = (groups[at].series.name, slots[span.first].pose)
     if span.first >= span.last { fail Refusal.too_few_poses(name) }
     if spans[..at].find_where(other => other.overlaps(span)) is some(earlier) {
-      fail Refusal.overlap(name, all[earlier].name)
+      fail Refusal.overlap(name, groups[earlier].series.name)
     }
 
     if not first.has_sides { fail Refusal.no_sides(name, first.name) }

@@ -8,6 +8,9 @@ pub type Rounds = Int where 1 <= it <= 4, "A series can have 1 to 4 rounds."
 pub data Series { name: Title, first: Text, last: Text, fewest: Rounds, most: Rounds }
   where fewest <= most, "The most rounds can't be less than the fewest."
 
+// A series in its class. Its name and its poses can change, so it's known by an id.
+pub data Group { key id: Text, series: Series }
+
 // A series as it's done in one version.
 pub data Repeat { series: Series, rounds: Rounds } where series.fewest <= rounds <= series.most
 

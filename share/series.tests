@@ -14,7 +14,9 @@ pub fn held(
 }
 
 // Each series' name is its id.
-pub fn by_name(all: [Series]) -> Map<Text, Series> { Map.of(all, it => (Text(it.name), it)) }
+pub fn by_name(all: [Series]) -> List<Group> {
+  all.map(series => Group { id: series.name, series })
+}
 
 pub const standing = Series { name: "Standing", first: "Lunge", last: "Dog", fewest: 1, most: 4 }
 
@@ -27,7 +29,7 @@ pub fn warriors(fewest: Rounds = 1) -> Sequence {
     held("Dog", 30, 60, has_sides: false),
     held("Bridge", 180, 360, has_sides: false),
   ]
-  Sequence { slots, series: by_name([Series { ..standing, fewest }]) }
+  Sequence { slots, groups: by_name([Series { ..standing, fewest }]) }
 }
 
 // Each series is in brackets.
@@ -62,7 +64,7 @@ test "a moved pose stays in its series while it's next to one of the others" {
 }
 
 test "a series outlasts its first pose, and is ungrouped when it's left with one" {
-  expect warriors().removing("Lunge").series == by_name([Series { ..standing, first: "Warrior" }])
+  expect warriors().removing("Lunge").groups == by_name([Series { ..standing, first: "Warrior" }])
 
   pair = warriors().removing("Warrior").removing("Triangle")
   expect written(pair.removing("Dog")) == "Breathing Lunge Bridge"
@@ -79,24 +81,28 @@ test "no edit leaves a series beginning with a pose that has no sides" {
       "Lunge",
     )
   expect warriors().moving("Dog", "Warrior").removing("Lunge") fails :no_sides("Standing", "Dog")
-  expect warriors().grouping("Standing", Series { ..standing, first: "Breathing" }) fails :no_sides(
-    "Standing",
-    "Breathing",
-  )
+  expect warriors()
+    .regrouping("Standing", Series { ..standing, first: "Breathing" }) fails :no_sides(
+      "Standing",
+      "Breathing",
+    )
 }
 
 test "a series has two poses or more, all in the class and none in another series" {
   second = Series { ..standing, name: "Floor", first: "Triangle", last: "Bridge" }
-  expect warriors().grouping("Floor", second) fails :overlap("Floor", "Standing")
-  expect warriors().grouping("Standing", Series {
+  expect warriors().grouping(Group { id: "Floor", series: second }) fails :overlap(
+    "Floor",
+    "Standing",
+  )
+  expect warriors().regrouping("Standing", Series {
     ..standing,
     last: each("Lunge", "Breathing"),
   }) fails :too_few_poses("Standing")
 
-  expect warriors().grouping("Standing", Series { ..standing, last: "Savasana" }) fails :gone
+  expect warriors().regrouping("Standing", Series { ..standing, last: "Savasana" }) fails :gone
 
-  shorter = warriors().grouping("Standing", Series { ..standing, last: "Warrior" })
-  expect written(shorter.grouping("Floor", second))
+  shorter = warriors().regrouping("Standing", Series { ..standing, last: "Warrior" })
+  expect written(shorter.grouping(Group { id: "Floor", series: second }))
     == "Breathing [Lunge Warrior] [Triangle Dog Bridge]"
 }
 
@@ -116,8 +122,8 @@ test "a class whose series breaks a rule can't be read in" {
     (`"last":"Dog"`, `"last":"Lunge"`),
     (`"last":"Dog"`, `"last":"Crow"`),
     (
-      `"series":{`,
-      `"series":{"B":{"name":"B","first":"Warrior","last":"Triangle","fewest":1,"most":1},`,
+      `"groups":[`,
+      `"groups":[{"id":"B","series":{"name":"B","first":"Warrior","last":"Triangle","fewest":1,"most":1}},`,
     ),
   )
   expect text.contains(sound)
@@ -164,7 +170,7 @@ test "any moves and removals leave the series as the model does, or are refused 
   set_time_limit(1m)
   var class = Sequence {
     slots: List.filled_by(10, i => held("{i}", 30, 60, has_sides: i % 3 != 2)),
-    series: by_name([
+    groups: by_name([
       Series { ..standing, name: "A", first: "0", last: "2" },
       Series { ..standing, name: "B", first: "3", last: "4" },
       Series { ..standing, name: "C", first: "6", last: "8" },

@@ -80,8 +80,8 @@ pub fn steps(version: Version) -> List<Step> {
 
   var found = List<Step>(), done = 0
   while done < version.poses.size {
-    end = end_of_group(version.poses, done)
-    found.extend(steps_of_group(version.poses[done..end]))
+    end = end_of_block(version.poses, done)
+    found.extend(steps_of_block(version.poses[done..end]))
     done = end
   }
 
@@ -96,24 +96,24 @@ pub proof fn keeps_teachers_order(version: Version, sequence: Sequence) {
   claim if steps(version) returns found { keep_order(pose_ids(found), sequence.slots) }
 }
 
-// A group is the poses of a series, or else one pose by itself.
-fn end_of_group(poses: [Timed], from: Size) -> Size {
+// A block is the poses of a series, or else one pose by itself.
+fn end_of_block(poses: [Timed], from: Size) -> Size {
   repeat = poses[from].repeat else return from + 1
   var end = from + 1
   while end < poses.size and poses[end].repeat == repeat { end += 1 }
   end
 }
 
-fn steps_of_group(group: [Timed]) -> List<Step> {
-  first = group[0]
+fn steps_of_block(block: [Timed]) -> List<Step> {
+  first = block[0]
   repeat = first.repeat else {
-    if first.pose.has_sides { return both_sides(group, none) }
+    if first.pose.has_sides { return both_sides(block, none) }
     return [step_of(first, :whole, none)]
   }
 
   var found = List<Step>()
   for number in 1..=repeat.rounds {
-    found.extend(both_sides(group, Round {
+    found.extend(both_sides(block, Round {
       series: repeat.series.name,
       number,
       count: repeat.rounds,
@@ -123,9 +123,9 @@ fn steps_of_group(group: [Timed]) -> List<Step> {
   found
 }
 
-fn both_sides(group: [Timed], round: Round?) -> List<Step> {
-  group.map(timed => step_of(timed, :right, round))
-    + group.map(timed => step_of(timed, :left, round))
+fn both_sides(block: [Timed], round: Round?) -> List<Step> {
+  block.map(timed => step_of(timed, :right, round))
+    + block.map(timed => step_of(timed, :left, round))
 }
 
 fn step_of(timed: Timed, part: Part, round: Round?) -> Step {

@@ -128,12 +128,12 @@ test "a version can't be read in without a series' way in, or with rounds that a
 
 test "a version is cut from a class only if it has just that class's series" {
   (version, class) = (in_two_rounds(), class_of(in_two_rounds().poses))
-  expect version.is_cut_from(Sequence { ..class, series: by_name([standing]) })
+  expect version.is_cut_from(Sequence { ..class, groups: by_name([standing]) })
   expect not version.is_cut_from(class)
 
   other = each(Series { ..standing, fewest: 3 }, Series { ..standing, last: "Bridge" })
-  expect not version.is_cut_from(Sequence { ..class, series: by_name([other]) })
+  expect not version.is_cut_from(Sequence { ..class, groups: by_name([other]) })
 
   ungrouped = Version { ..hips(), poses: [timed("Lunge", 300, has_sides: true), timed("Dog", 240)] }
-  expect not ungrouped.is_cut_from(Sequence { ..class, series: by_name([standing]) })
+  expect not ungrouped.is_cut_from(Sequence { ..class, groups: by_name([standing]) })
 }

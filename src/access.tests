@@ -3,10 +3,12 @@ import server/access_test { Customer }
 import server/request_search
 import server/scenarios { TestClient, anonymous }
 import server/two_worlds
+import ../share/series { Series }
 import ./account { joined, signed_in }
+import ./grouping { edit_series, sequence_of }
 import ./main { play }
 import ./people { invited }
-import ./planner { slot_of }
+import ./planner { series_of, slot_of }
 import ./poses { hip_class, rename, slots_of }
 import ./review { publish, seen_by, send_for_review }
 import ./classes
@@ -44,6 +46,7 @@ test "a member or another teacher can't tell what has become of a class since it
     ((ann, _), (bo, _), mia) = (invited("ann", :teacher), invited("bo", :teacher), joined("mia"))
     id = hip_class(ann)
     publish(ann, id)
+    plan_class(bo, "bo")
     _ = worlds.secretly(owner: ann, outsiders: [bo, mia, anonymous()], () => {
       rename(ann, id, slots_of(ann, id)[0], "Headstand")
       ann.post_call(Server.review.submit(seen_by(ann, id)))
@@ -120,4 +123,15 @@ fn plan_class(teacher: TestClient, name: Str) {
   send_for_review(teacher, id)
   signed_in("admin").send(Server.review.send_back(seen_by(teacher, id), "Slower, {name}"))
   send_for_review(teacher, id)
+  plan_series(teacher, name)
+}
+
+fn plan_series(teacher: TestClient, name: Str) {
+  id = hip_class(teacher, "Rounds by {name}")
+  slots = slots_of(teacher, id)
+  _ = teacher.send(
+    Server.poses.add_series(id, series_of(slots[1], slots[3], 1, 1, name: "Series by {name}"))
+  )
+  edit_series(teacher, id, series => Series { ..series, most: 2 })
+  teacher.send(Server.poses.ungroup(id, Seen.of(sequence_of(teacher, id).groups[0])))
 }

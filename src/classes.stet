@@ -61,12 +61,19 @@ pub fn Stamp.new(db: State, class: Class) -> Stamp {
   Stamp { id: class.id, revision: class.draft.revision, teacher, outlines: versions.map(outline) }
 }
 
-// What tells two versions of one revision apart: the poses that are kept, and their times.
-pub data Outline { length: Length, holds: List<(Text, Int)>, rest_seconds: Int }
+// What tells two versions of one revision apart: the poses that are kept, their times, and the
+// rounds of those that are in a series.
+pub data Outline {
+  length: Length,
+  holds: List<(Text, Int)>,
+  rounds: List<(Text, Int)>,
+  rest_seconds: Int,
+}
 
 pub fn outline(version: Version) -> Outline {
   holds = version.poses.map(timed => (timed.id, timed.seconds))
-  Outline { length: version.length, holds, rest_seconds: version.rest_seconds }
+  rounds = version.poses.filter_map(timed => timed.repeat.map(it => (timed.id, Int(it.rounds))))
+  Outline { length: version.length, holds, rounds, rest_seconds: version.rest_seconds }
 }
 
 pub data OpenClass {

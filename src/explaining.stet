@@ -29,7 +29,7 @@ fn plan(sequence: Sequence, length: Length) -> Plan {
   trimmed = rounds.trim(sequence, length.seconds())
   (lineup, round_notes) = (trimmed.lineup, trimmed.turns.map(round_note))
   version = planner.fit(sequence, length) catch misfit {
-    problem = advice(misfit, length.seconds(), has_series: not sequence.series.is_empty())
+    problem = advice(misfit, length.seconds(), has_series: not sequence.groups.is_empty())
     return Plan { length, notes: round_notes, problem }
   }
 

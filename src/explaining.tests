@@ -196,7 +196,7 @@ test "with series of any shape, each cut is explained once, and the savings add 
   sequence = drawn_class(seed)
   planned = plan(sequence, :short)
   version = planned.version else return
-  for _, series in sequence.series {
+  for series in sequence.groups.map(group => group.series) {
     rounds_left = version.rounds_of(series) else continue
     expect planned.notes.count(it => it.change is :round_cut and it.name == series.name)
       == series.most - rounds_left

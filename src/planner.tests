@@ -165,7 +165,7 @@ pub fn series_of(
 }
 
 pub fn class_with(slots: List<Slot>, series: [Series], rest: Range) -> Sequence {
-  Sequence { slots, series: by_name(series), rest: Rest { name: "Rest", time: rest } }
+  Sequence { slots, groups: by_name(series), rest: Rest { name: "Rest", time: rest } }
 }
 
 // The 20 minute version, with how often each pose is done.

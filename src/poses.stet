@@ -1,9 +1,10 @@
-// Changes to a class's poses and its final rest. Each touches one pose, so two people can work on
-// different ones at once.
+// Changes to a class's poses, series and final rest. Each touches just one, so two people can work
+// on different ones at once.
 import calls { Edit, Seen }
 import server/backend { Tx }
 import ../share/pose { Pose, Rest, Slot }
 import ../share/sequence { Refusal, Sequence }
+import ../share/series { Group, Series }
 import ./access
 import ./classes
 import ./state { Draft, State }
@@ -30,6 +31,7 @@ export mutation update(
   claim if succeeds {
     sequence_edit(old db, db, tx, class_id) is some((was, now))
       and now.rest == was.rest
+      and now.groups == was.groups
       and now.slots.size == was.slots.size
       and was.position(id) is some(at)
       and pose.over(was.slots[at].pose) returns asked
@@ -57,6 +59,8 @@ export mutation remove(edit db: State, edit tx: Tx, class_id: Text, seen: Seen<S
     sequence_edit(old db, db, tx, class_id) is some((was, now))
       and now.rest == was.rest
       and now.slots == was.slots.filter(slot => slot.id != seen.value.id)
+      and was.removing(seen.value.id) returns asked
+      and now.groups == asked.groups
   }
 
   id = seen.value.id
@@ -72,12 +76,69 @@ export mutation update_rest(edit db: State, edit tx: Tx, class_id: Text, rest: E
       and rest.over(was.rest) returns asked
       and (now.rest, result) == (asked, asked)
       and now.slots == was.slots
+      and now.groups == was.groups
   }
 
   change(edit db, tx, class_id, sequence => Sequence {
     ..sequence,
     rest: rest.over(sequence.rest),
   }).rest
+}
+
+// Returns the new series' id.
+export mutation add_series(edit db: State, edit tx: Tx, class_id: Text, series: Series) -> Text {
+  claim if succeeds {
+    groups_edit(old db, db, tx, class_id) is some((was, now))
+      and now == was + [Group { id: result, series }]
+  }
+
+  group = Group { id: tx.new_id(), series }
+  _ = change(edit db, tx, class_id, sequence => sequence.grouping(group))
+  group.id
+}
+
+export mutation update_series(
+  edit db: State,
+  edit tx: Tx,
+  class_id: Text,
+  id: Text,
+  series: Edit<Series>,
+) -> Series {
+  claim if succeeds {
+    groups_edit(old db, db, tx, class_id) is some((was, now))
+      and now.size == was.size
+      and was.find_where(group => group.id == id) is some(at)
+      and series.over(was[at].series) returns asked
+      and (now[at], result) == (Group { id, series: asked }, asked)
+      and every other in 0..was.size { other == at or now[other] == was[other] }
+  }
+
+  saved = change(
+    edit db,
+    tx,
+    class_id,
+    sequence => sequence.regrouping(id, series.over(sequence.series(id))),
+  )
+  saved.series(id) catch _ { panic("it was just saved") }
+}
+
+export mutation ungroup(edit db: State, edit tx: Tx, class_id: Text, seen: Seen<Group>) {
+  claim if succeeds {
+    groups_edit(old db, db, tx, class_id) is some((was, now))
+      and now == was.filter(group => group.id != seen.value.id)
+  }
+
+  id = seen.value.id
+  _ = change(edit db, tx, class_id, sequence => {
+    seen.check_unchanged(Group { id, series: sequence.series(id) })
+    sequence.ungrouping(id)
+  })
+}
+
+// A class's series before and after a change. It's none if the change touched anything else.
+spec fn groups_edit(before: State, after: State, tx: Tx, id: Str) -> (List<Group>, List<Group>)? {
+  (was, now) = try sequence_edit(before, after, tx, id)
+  if now.slots == was.slots and now.rest == was.rest { (was.groups, now.groups) } else { none }
 }
 
 // A class's sequence before and after a change. It's none if the change touched its description,

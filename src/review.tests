@@ -7,7 +7,7 @@ import ../share/timeline
 import ./account { signed_in }
 import ./main { play }
 import ./people { invited }
-import ./planner { slot_of }
+import ./planner { series_of, slot_of }
 import ./poses { hip_class, rename, slots_of }
 import ./library
 
@@ -68,8 +68,12 @@ test "versions that the lead teacher didn't see aren't released, though the clas
 
     (lunge, pigeon) = (slots_of(ann, id)[1].id, slots_of(ann, id)[2].id)
     var stamp = seen_by(lead, id).value
-    expect stamp.outlines[0]
-      == classes.Outline { length: :short, holds: [(lunge, 120), (pigeon, 300)], rest_seconds: 360 }
+    expect stamp.outlines[0] == classes.Outline {
+      length: :short,
+      holds: [(lunge, 120), (pigeon, 300)],
+      rounds: [],
+      rest_seconds: 360,
+    }
 
     // This is how a screen would differ if an earlier planner had drawn it.
     stamp.outlines[0].holds[0].1 += 5
@@ -99,6 +103,7 @@ pub type TeachersSave =
   | move_pose
   | remove_pose
   | edit_rest
+  | add_series
   | own_name
 
 pub fn make_save(teacher: TestClient, id: Str, save: TeachersSave) {
@@ -113,6 +118,9 @@ pub fn make_save(teacher: TestClient, id: Str, save: TeachersSave) {
     :remove_pose => teacher.send(Server.poses.remove(id, Seen.of(first)))
     :edit_rest =>
       _ = teacher.send(Server.poses.update_rest(id, Edit.of(rest, Rest { ..rest, cue: "Unread" })))
+    :add_series => _ = teacher.send(
+      Server.poses.add_series(id, series_of(class.sequence.slots[1], class.sequence.slots[2], 1, 2))
+    )
     :own_name => _ =
       teacher.send(Server.account.rename(Edit.of(teacher.send(Server.account.me()).name, "Unread")))
   }

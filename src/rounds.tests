@@ -100,7 +100,9 @@ type Model { class: Sequence, rounds: Map<Text, Int> }
 fn position(id: Str) -> Int { id.to_int() else panic("an id is a position") }
 
 fn Model.series_of(self, at: Int) -> Series? {
-  @class.series.values().first_where(it => position(it.first) <= at <= position(it.last))
+  @class.groups
+    .map(group => group.series)
+    .first_where(it => position(it.first) <= at <= position(it.last))
 }
 
 fn Model.times(self, at: Int) -> Int {
@@ -131,11 +133,11 @@ fn Model.without_round(self, series: Series) -> Model {
 fn model_rounds(class: Sequence) -> Model {
   var model = Model {
     class,
-    rounds: Map.of(class.series.values(), it => (Text(it.name), Int(it.most))),
+    rounds: Map.of(class.groups.map(group => group.series), it => (Text(it.name), Int(it.most))),
   }
 
   while model.shortest([]) > 1200 {
-    ranked = class.series.values().sorted_by(it => {
+    ranked = class.groups.map(group => group.series).sorted_by(it => {
       (-model.rounds[it.name], model.without_round(it).shortest([]), -position(it.first))
     })
 
