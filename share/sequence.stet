@@ -54,6 +54,8 @@ pub fn Sequence.series_at(self, at: Int) -> Series? {
   none
 }
 
+pub fn Sequence.series_of(self, id: Str) -> Series? { @series_at(try @position(id)) }
+
 // Why a change to a sequence can't be made.
 pub type Refusal =
   | full

@@ -17,6 +17,7 @@ h1 { font-size: 2rem; font-weight: 500; overflow-wrap: anywhere }
 .written { white-space: pre-line; overflow-wrap: anywhere }
 .alert { max-width: none }
 .short-form { max-width: 26rem }
+.pair { display: grid; grid-template-columns: repeat(2, minmax(0, 1fr)); gap: 1rem; align-items: start }
 .drawing { flex: none; width: 2.75rem; height: 2.75rem; color: var(--primary-text) }
 .drawing.mirrored { transform: scaleX(-1) }
 

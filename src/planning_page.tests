@@ -235,7 +235,7 @@ test "poses are inserted, moved and removed, but never past their preparation" {
   })
 }
 
-fn move_up(tab: BrowserTab, name: Str) {
+pub fn move_up(tab: BrowserTab, name: Str) {
   tab.press_in("Move {name}", "space")
   tab.press("up")
   tab.press("space")

@@ -57,7 +57,7 @@ fn pose_row(slot: Slot, sequence: Sequence, plans: [Plan]) -> Row {
     name: pose.name,
     about: "{pose.priority.label} · {timing_text(slot, sequence)}",
     cue: pose.cue,
-    times: cells(plans, version => time_text(version.seconds_of(slot.id), pose.has_sides)),
+    times: cells(plans, version => time_text(version, slot.id)),
   }
 }
 

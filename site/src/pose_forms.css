@@ -1,4 +1,3 @@
-.pair { display: grid; grid-template-columns: repeat(2, minmax(0, 1fr)); gap: 1rem; align-items: start }
 .field { display: grid; gap: 0.375rem }
 .picture { display: flex; align-items: end; gap: 0.5rem }
 .picture label { flex: 1; min-width: 0 }

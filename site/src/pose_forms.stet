@@ -12,7 +12,13 @@ import ./layout { Field }
 
 // `before` is the id of the pose that the new one goes ahead of, and `earlier` are those it
 // follows.
-pub view NewPoseDialog(class_id: Text, before: Text?, earlier: List<Slot>, on.close) {
+pub view NewPoseDialog(
+  class_id: Text,
+  before: Text?,
+  earlier: List<Slot>,
+  is_in_series: Bool,
+  on.close,
+) {
   var draft = Draft<Pose>.blank()
 
   <dialog.AlertDialog aria-label="Add a pose" on.close={on.close()}>
@@ -26,7 +32,7 @@ pub view NewPoseDialog(class_id: Text, before: Text?, earlier: List<Slot>, on.cl
       }
     >
       <h2>"Add a pose"</h2>
-      <PoseFields pose={edit @draft} earlier={earlier}/>
+      <PoseFields pose={edit @draft} earlier={earlier} is_in_series={is_in_series}/>
       <footer>
         <button type="button" on.click={on.close()}>"Cancel"</button>
         <button class="primary">"Add"</button>
@@ -35,7 +41,7 @@ pub view NewPoseDialog(class_id: Text, before: Text?, earlier: List<Slot>, on.cl
   </dialog.AlertDialog>
 }
 
-pub view PoseDialog(class_id: Text, slot: Slot, earlier: List<Slot>, on.close) {
+pub view PoseDialog(class_id: Text, slot: Slot, earlier: List<Slot>, is_in_series: Bool, on.close) {
   var draft = Draft.of(slot.pose)
 
   <dialog.AlertDialog aria-label="Edit a pose" on.close={on.close()}>
@@ -48,7 +54,7 @@ pub view PoseDialog(class_id: Text, slot: Slot, earlier: List<Slot>, on.close) {
       }
     >
       <h2>"Edit a pose"</h2>
-      <PoseFields pose={edit @draft} earlier={earlier}/>
+      <PoseFields pose={edit @draft} earlier={earlier} is_in_series={is_in_series}/>
       <footer>
         <button type="button" on.click={on.close()}>"Cancel"</button>
         <button class="primary">"Save"</button>
@@ -81,7 +87,7 @@ pub view RestDialog(class_id: Text, rest: Rest, on.close) {
   </dialog.AlertDialog>
 }
 
-view PoseFields(edit pose: Draft<Pose>, earlier: List<Slot>) {
+view PoseFields(edit pose: Draft<Pose>, earlier: List<Slot>, is_in_series: Bool) {
   <div class="pair">
     <NameField pose={edit @pose}/>
     <div class="picture">
@@ -99,7 +105,7 @@ view PoseFields(edit pose: Draft<Pose>, earlier: List<Slot>) {
   <label>
     <input type="checkbox" checked={edit @pose.has_sides}/> "Done on the right, then the left"
   </label>
-  <RangeFields time={edit @pose.time} has_sides={@pose.has_sides.value() == true}/>
+  <RangeFields time={edit @pose.time} has_sides={is_in_series or @pose.has_sides.value() == true}/>
   <fieldset>
     <legend>"Priority"</legend>
     <div class="priorities">

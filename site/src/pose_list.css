@@ -12,11 +12,16 @@
 .dropped .name { color: var(--muted-foreground); text-decoration: line-through }
 .dropped :global(.drawing) { opacity: 0.35 }
 .dropped .given { color: var(--clay); font-size: 0.85rem; font-weight: 400 }
-.add { border-style: dashed; box-shadow: none }
+.add { flex: 1; border-style: dashed; box-shadow: none }
 .rest { padding: 0.5rem 0.75rem; border-radius: var(--radius); background: var(--wash) }
 @media (min-width: 48rem) {
   .rest { padding-inline-start: 4.4rem }
 }
+
+.entry { display: grid; flex: 1; grid-template-columns: minmax(0, 1fr); gap: 0.5rem; min-width: 0 }
+.poses :global(li):has(> .in-series) { box-shadow: inset 0.25rem 0 var(--primary) }
+.series { display: flex; align-items: center; gap: 0.75rem; padding-bottom: 0.5rem; border-bottom: 1px solid var(--input); color: var(--primary-text) }
+.series-end { max-width: none; padding-top: 0.25rem; border-top: 1px solid var(--input); overflow-wrap: anywhere; font-size: 0.8rem; color: var(--primary-text) }
 
 .priority { padding: 0 0.45rem; border: 1px solid transparent; border-radius: 1rem; font-size: 0.72rem; white-space: nowrap }
 .priority-low { border: 1px dashed var(--input); color: var(--muted-foreground) }

@@ -7,30 +7,32 @@ import widgets/menus
 import ../../share/hold { clock }
 import ../../share/pose { Priority, Rest, Slot }
 import ../../share/sequence { Sequence }
+import ../../share/series { Group }
 import ../../share/version { Version }
 import ../../src/poses
 import ./drawing { Drawing }
 import ./pose_forms { NewPoseDialog, PoseDialog, RestDialog }
-import ./pose_text { range_text, time_text, timing_text }
+import ./pose_text { allowed_rounds_text, range_text, rounds_text, time_text, timing_text }
+import ./series_forms { NewSeriesDialog, SeriesDialog }
 
 // The dialog that's open.
-type Form = new_pose(before: Text?) | pose(id: Text) | rest
+type Form = new_pose(before: Text?) | pose(id: Text) | new_series | series(id: Text) | rest
 
 pub view PoseList(class_id: Text, sequence: Sequence, version: Version?) {
   var open: Form? = none
 
   // A move shows at once. If the server refuses it, the pose goes back and a notice says why.
-  live slots = {
+  live arranged = {
     var moved = copy sequence
     for call in Server.poses.move.pending {
       moved = moved.moving(call.args.id, call.args.before) catch _ { continue }
     }
 
-    moved.slots
+    moved
   }
 
   <div class="poses">
-    if @slots.is_empty() {
+    if sequence.slots.is_empty() {
       <p class="empty">
         "Add the poses in the order that you teach them. The final rest always comes last."
       </p>
@@ -40,26 +42,47 @@ pub view PoseList(class_id: Text, sequence: Sequence, version: Version?) {
         if version is some(shown) { <span>"In {shown.length.minutes} minutes"</span> }
       </p>
       <Sortable
-        items={@slots}
+        items={@arranged.slots}
         id={slot => slot.id}
         name={slot => slot.pose.name}
         label="Poses"
         on.move={Server.poses.move(class_id, value.id, value.before)}
       >
         view row(slot) {
-          <PoseRow
-            class_id={class_id}
-            slot={slot}
-            sequence={sequence}
-            version={version}
-            on.open={@open = value}
-          />
+          series = @arranged.series_of(slot.id)
+          <div class="entry" class.in-series={series is not none}>
+            for group in @arranged.groups if group.series.first == slot.id {
+              <SeriesRow
+                class_id={class_id}
+                group={group}
+                version={version}
+                on.open={@open = value}
+              />
+            }
+            <PoseRow
+              class_id={class_id}
+              slot={slot}
+              sequence={sequence}
+              version={version}
+              on.open={@open = value}
+            />
+            if series is some(it) and it.last == slot.id {
+              <p class="series-end">"End of {it.name}"</p>
+            }
+          </div>
         }
       </Sortable>
     }
-    <button class="add" on.click={@open = :new_pose(none)}>
-      <Icon name={icons.plus}/>"Add a pose"
-    </button>
+    <div class="row">
+      <button class="add" on.click={@open = :new_pose(none)}>
+        <Icon name={icons.plus}/>"Add a pose"
+      </button>
+      if sequence.slots.size >= 2 {
+        <button class="add" on.click={@open = :new_series}>
+          <Icon name={icons.repeat}/>"Make a series"
+        </button>
+      }
+    </div>
     <RestRow rest={sequence.rest} version={version} on.edit={@open = :rest}/>
   </div>
   if @open is some(shown) {
@@ -73,6 +96,9 @@ view OpenForm(shown: Form, class_id: Text, sequence: Sequence, on.close) {
       class_id={class_id}
       before={before}
       earlier={slots_before(sequence, before)}
+      is_in_series={
+        before is some(id) and sequence.series_of(id) is some(series) and series.first != id
+      }
       on.close={on.close()}
     />
     :pose(id) => if sequence.position(id) is some(at) {
@@ -80,11 +106,24 @@ view OpenForm(shown: Form, class_id: Text, sequence: Sequence, on.close) {
         class_id={class_id}
         slot={sequence.slots[at]}
         earlier={slots_before(sequence, id)}
+        is_in_series={sequence.series_at(at) is not none}
         on.close={on.close()}
       />
     } else {
       <p class="alert warning" role="status">
         "Someone has removed the pose that you were editing."
+      </p>
+    }
+    :new_series => <NewSeriesDialog
+      class_id={class_id}
+      slots={sequence.slots}
+      on.close={on.close()}
+    />
+    :series(id) => if sequence.groups.first_where(it => it.id == id) is some(group) {
+      <SeriesDialog class_id={class_id} group={group} slots={sequence.slots} on.close={on.close()}/>
+    } else {
+      <p class="alert warning" role="status">
+        "Someone has ungrouped the series that you were editing."
       </p>
     }
     :rest => <RestDialog class_id={class_id} rest={sequence.rest} on.close={on.close()}/>
@@ -125,14 +164,42 @@ view PoseRow(class_id: Text, slot: Slot, sequence: Sequence, version: Version?, 
       </p>
       <small>{timing_text(slot, sequence)}</small>
     </div>
-    if version is not none {
-      <p class="given">{time_text(@seconds, @pose.has_sides)}</p>
-    }
+    if version is some(shown) { <p class="given">{time_text(shown, slot.id)}</p> }
     <menus.Menu class="ghost icon small" aria-label="More for {@pose.name}">
       view label() { <Icon name={icons.ellipsis}/> }
       <menus.MenuItem on.click={on.open(:pose(slot.id))}>"Edit"</menus.MenuItem>
       <menus.MenuItem on.click={on.open(:new_pose(slot.id))}>"Add a pose before"</menus.MenuItem>
       <menus.MenuItem on.click={await remove()}>"Remove"</menus.MenuItem>
+    </menus.Menu>
+  </div>
+}
+
+// This heads the first pose of a series.
+view SeriesRow(class_id: Text, group: Group, version: Version?, on.open: Form) {
+  live series = group.series
+  live decision = calls.deciding_on(group)
+
+  <div class="series">
+    <Icon name={icons.repeat}/>
+    <div class="about">
+      <p>
+        <button
+          class="plain name"
+          aria-label="Edit the series {@series.name}"
+          on.click={on.open(:series(group.id))}
+        >
+          {@series.name}
+        </button>
+      </p>
+      <small>"Series · {allowed_rounds_text(@series)}"</small>
+    </div>
+    if version is some(shown) { <p class="given">{rounds_text(shown, @series)}</p> }
+    <menus.Menu class="ghost icon small" aria-label="More for the series {@series.name}">
+      view label() { <Icon name={icons.ellipsis}/> }
+      <menus.MenuItem on.click={on.open(:series(group.id))}>"Edit"</menus.MenuItem>
+      <menus.MenuItem on.click={await Server.poses.ungroup(class_id, @decision.seen)}>
+        "Ungroup"
+      </menus.MenuItem>
     </menus.Menu>
   </div>
 }

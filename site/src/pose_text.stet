@@ -1,12 +1,14 @@
-// How the studio's screens word a pose's times and its preparation.
+// How the studio's screens word a pose's times and its preparation, and a series' rounds.
 import ../../share/hold { clock }
 import ../../share/pose { Range, Slot }
 import ../../share/sequence { Sequence }
+import ../../share/series { Series }
+import ../../share/version { Version }
 
 // Such as "1:00–2:30 a side · after Low lunge".
 pub fn timing_text(slot: Slot, sequence: Sequence) -> Text {
   var text = range_text(slot.pose.time)
-  if slot.pose.has_sides { text.add(" a side") }
+  if has_two_sides(slot, sequence) { text.add(" a side") }
   if not slot.pose.prepared_by.is_empty() {
     text.add(" · after {preparation_names(slot, sequence)}")
   }
@@ -14,13 +16,27 @@ pub fn timing_text(slot: Slot, sequence: Sequence) -> Text {
   text
 }
 
+pub fn has_two_sides(slot: Slot, sequence: Sequence) -> Bool {
+  slot.pose.has_sides or sequence.series_of(slot.id) is not none
+}
+
 pub fn range_text(time: Range) -> Text {
   if time.shortest == time.longest { "{time.shortest}" } else { "{time.shortest}–{time.longest}" }
 }
 
-pub fn time_text(seconds: Int?, has_sides: Bool) -> Text {
-  held = seconds else return "Dropped"
-  if has_sides { "2 × {clock(held)}" } else { clock(held) }
+// Such as "4 × 0:30", for two rounds.
+pub fn time_text(version: Version, id: Str) -> Text {
+  timed = version.poses.first_where(it => it.id == id) else return "Dropped"
+  if timed.times() > 1 { "{timed.times()} × {clock(timed.seconds)}" } else { clock(timed.seconds) }
+}
+
+pub fn allowed_rounds_text(series: Series) -> Text {
+  most = series.most.with_noun("round", "rounds")
+  if series.fewest == series.most { most } else { "{series.fewest} to {most}" }
+}
+
+pub fn rounds_text(version: Version, series: Series) -> Text {
+  version.rounds_of(series)?.with_noun("round", "rounds") else "Dropped"
 }
 
 pub fn preparation_names(slot: Slot, sequence: Sequence) -> Text {

@@ -1,0 +1,120 @@
+// Scenes of a series on the teacher's, the lead teacher's and the member's screens.
+import test_tabs { BrowserTab, css, wait }
+import server/scenarios
+import ../share/sequence { Sequence }
+import ../share/series { Series }
+import ./grouping { sequence_of, ungrouped_warriors, warriors_class }
+import ./main { play }
+import ./people { invited }
+import ./planning_page { move_up }
+import ./poses { slots_of }
+
+with scenarios, test_tabs
+
+fn listed(tab: BrowserTab) -> Text { tab.texts(css(".about .name, .series-end")).join(", ") }
+
+test "a teacher makes a series, and reads its rounds at each length" {
+  set_time_limit(2m)
+  play(() => {
+    (ann, _) = invited("ann", :teacher)
+    id = ungrouped_warriors(ann)
+    (slots, tab) = (slots_of(ann, id), ann.open_tab("/studio/{id}"))
+    tab.click("Make a series")
+    tab.type("Name", "Standing")
+    tab.type("First pose", "2. Lunge")
+    tab.type("Last pose", "5. Dog")
+    tab.type("Most rounds", "4")
+    tab.click("Make it")
+    expect sequence_of(ann, id).groups.map(group => group.series)
+      == [Series { name: "Standing", first: slots[1].id, last: slots[4].id, fewest: 1, most: 4 }]
+
+    expect listed(tab)
+      == "Breathing, Standing, Lunge, Warrior, Triangle, Dog, End of Standing, Bridge, Savasana"
+    expect tab.texts(css(".in-series .about small")) == [
+      "Series · 1 to 4 rounds",
+      "0:30–1:00 a side",
+      "1:00–2:00 a side",
+      "1:00–1:30 a side",
+      "0:30–1:00 a side",
+    ]
+    expect tab.texts(css(".given")).join(", ")
+      == "2:00, 2 rounds, 4 × 0:30, 4 × 1:00, 4 × 1:00, 4 × 0:30, 3:00, 3:00"
+    expect tab.texts(css(".notes-round_cut b")) == ["Standing", "Standing"]
+    expect tab.count(css(".notes-dropped")) == 0
+
+    tab.click("40 min")
+    expect tab.texts(css(".series .given")) == ["4 rounds"]
+    tab.click("Edit Dog")
+    expect tab.value("Shortest, each side") == "0:30"
+  })
+}
+
+test "a teacher changes every part of a series, and then ungroups it" {
+  set_time_limit(2m)
+  play(() => {
+    (ann, _) = invited("ann", :teacher)
+    id = warriors_class(ann)
+    (slots, tab) = (slots_of(ann, id), ann.open_tab("/studio/{id}"))
+    tab.click("Edit the series Standing")
+    tab.type("Name", "Legs")
+    tab.type("First pose", "3. Warrior")
+    tab.type("Last pose", "6. Bridge")
+    tab.type("Fewest rounds", "2")
+    tab.type("Most rounds", "3")
+    tab.click("Save")
+    expect sequence_of(ann, id).groups.map(group => group.series)
+      == [Series { name: "Legs", first: slots[2].id, last: slots[5].id, fewest: 2, most: 3 }]
+
+    tab.click("More for the series Legs")
+    tab.click("Ungroup")
+    expect sequence_of(ann, id) == Sequence { slots } and tab.count(css(".in-series")) == 0
+  })
+}
+
+test "a series that breaks a rule is refused with the reason" {
+  set_time_limit(2m)
+  play(() => {
+    (ann, _) = invited("ann", :teacher)
+    id = warriors_class(ann)
+    (before, tab) = (sequence_of(ann, id), ann.open_tab("/studio/{id}"))
+    tab.click("Edit the series Standing")
+    for (fewest, most, reason) in [
+      ("0", "2", "A series can have 1 to 4 rounds."),
+      ("3", "2", "The most rounds can't be less than the fewest."),
+      ("1", "5", "A series can have 1 to 4 rounds."),
+    ] {
+      tab.type("Fewest rounds", fewest)
+      tab.type("Most rounds", most)
+      tab.click("Save")
+      expect tab.has_text(css("dialog"), reason)
+    }
+
+    tab.click("Cancel")
+    tab.click("Make a series")
+    tab.type("Name", "Floor")
+    tab.type("First pose", "4. Triangle")
+    tab.type("Last pose", "6. Bridge")
+    tab.click("Make it")
+    expect tab.has_text(css("dialog"), "Floor would overlap Standing.")
+    expect sequence_of(ann, id) == before
+  })
+}
+
+test "the list shows where a series begins and ends as its poses are moved" {
+  set_time_limit(2m)
+  play(() => {
+    (ann, _) = invited("ann", :teacher)
+    tab = ann.open_tab("/studio/{warriors_class(ann)}")
+    move_up(tab, "Warrior")
+    move_up(tab, "Bridge")
+    moved = "Breathing, Standing, Warrior, Lunge, Triangle, Bridge, Dog, End of Standing, Savasana"
+    expect listed(tab) == moved
+
+    for _ in 0..3 { move_up(tab, "Bridge") }
+    wait(1s)
+    expect tab.is_visible(
+      "Standing has to begin with a pose that has sides, and Bridge would have none."
+    )
+    expect listed(tab).starts_with("Breathing, Standing, Warrior, Bridge, Lunge")
+  })
+}
