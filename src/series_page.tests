@@ -1,13 +1,18 @@
 // Scenes of a series on the teacher's, the lead teacher's and the member's screens.
 import test_tabs { BrowserTab, css, wait }
 import server/scenarios
+import ../share/details { Details }
 import ../share/sequence { Sequence }
-import ../share/series { Series }
-import ./grouping { sequence_of, ungrouped_warriors, warriors_class }
+import ../share/series { Series, held }
+import ./account { signed_in }
+import ./grouping { edit_series, sequence_of, ungrouped_warriors, warriors_class }
 import ./main { play }
 import ./people { invited }
+import ./planner { series_of }
 import ./planning_page { move_up }
 import ./poses { slots_of }
+import ./review { publish, send_for_review }
+import ./classes
 
 with scenarios, test_tabs
 
@@ -116,5 +121,49 @@ test "the list shows where a series begins and ends as its poses are moved" {
       "Standing has to begin with a pose that has sides, and Bridge would have none."
     )
     expect listed(tab).starts_with("Breathing, Standing, Warrior, Bridge, Lunge")
+  })
+}
+
+// ## Review
+
+test "the lead teacher sees each version's rounds, and a change to a series since its release" {
+  set_time_limit(2m)
+  play(() => {
+    (ann, _) = invited("ann", :teacher)
+    id = warriors_class(ann)
+    publish(ann, id)
+    edit_series(ann, id, series => Series { ..series, fewest: 3 })
+    send_for_review(ann, id)
+
+    tab = signed_in("admin").open_tab("/studio/{id}/review")
+    expect tab.texts(css(".changes del")) == ["1"] and tab.texts(css(".changes ins")) == ["3"]
+    expect tab.has_text(css(".changes"), "to 4 rounds, from Lunge to Dog.")
+    expect tab.texts(css(".comparison tbody small"))[1] == "Series · 3 to 4 rounds · Lunge to Dog"
+    rows = tab.texts(css(".comparison tbody td")).chunks(4).map(row => row[1..].join(" | "))
+    expect rows[1] == "3 rounds | 4 rounds | 4 rounds"
+    expect rows[2].starts_with("6 × 0:30 | 8 × ") and rows[4].starts_with("Dropped | 8 × ")
+    expect tab.is_visible("Low priority, but it's the way into Standing.")
+
+    edit_series(ann, id, series => Series { ..series, name: "Legs" })
+    wait(5s)
+    expect tab.texts(css("hgroup .badge")) == ["Edited since release"]
+  })
+}
+
+test "the comparison has a row for everything in a class that's all series" {
+  set_time_limit(3m)
+  play(() => {
+    lead = signed_in("admin")
+    id = lead.send(Server.classes.create(Details { title: "Pairs" }))
+    for _ in 0..120 {
+      lead.send(Server.poses.add(id, none, held("Pose", 5, 5).pose))
+    }
+
+    for pair in slots_of(lead, id).chunks(2) {
+      _ = lead.send(Server.poses.add_series(id, series_of(pair[0], pair[1], 1, 1)))
+    }
+
+    names = lead.open_tab("/studio/{id}/review").texts(css(".comparison tbody b"))
+    expect names.size == 182 and names[181] == "Total"
   })
 }

@@ -1,21 +1,24 @@
-// A class's versions side by side, with a row for each pose.
+// A class's versions side by side, with a row for each pose and each series.
 import fields
 import extra/data_table
 import ../../share/hold { clock }
 import ../../share/pose { Slot }
 import ../../share/sequence { Sequence, max_poses }
+import ../../share/series { Group }
 import ../../share/timeline
 import ../../share/version { Length, Version }
 import ../../src/explaining { Plan }
-import ./pose_text { range_text, time_text, timing_text }
+import ./pose_text {
+  allowed_rounds_text, range_text, rounds_text, span_text, time_text, timing_text,
+}
 
 // `times` has a cell for each length.
 data Row { id: Text, name: Text, about: Text, cue: Text = "", times: List<Text> }
 
 Row is fields.Fields
 
-// One page has every pose, the final rest and the total.
-const whole_class = data_table.Query { page_size: max_poses + 2 }
+// One page has every pose, a series for each two, the final rest and the total.
+const whole_class = data_table.Query { page_size: max_poses + max_poses / 2 + 2 }
 
 pub view Comparison(sequence: Sequence, plans: List<Plan>) {
   live columns = [data_table.column("name", "Pose", sortable: false, cell_class: "wrap")]
@@ -28,7 +31,7 @@ pub view Comparison(sequence: Sequence, plans: List<Plan>) {
       )
     )
   live rows =
-    sequence.slots.map(slot => pose_row(slot, sequence, plans)) + closing_rows(sequence, plans)
+    sequence.slots.flat_map(slot => rows_at(slot, sequence, plans)) + closing_rows(sequence, plans)
   live table = data_table.table(@rows, row => row.id, @columns, query: whole_class)
 
   <data_table.Table
@@ -48,6 +51,22 @@ pub view Comparison(sequence: Sequence, plans: List<Plan>) {
       }
     }
   </data_table.Table>
+}
+
+// A series' row comes just before its first pose's.
+fn rows_at(slot: Slot, sequence: Sequence, plans: [Plan]) -> List<Row> {
+  starting = sequence.groups.filter(group => group.series.first == slot.id)
+  starting.map(group => series_row(group, sequence, plans)) + [pose_row(slot, sequence, plans)]
+}
+
+fn series_row(group: Group, sequence: Sequence, plans: [Plan]) -> Row {
+  series = group.series
+  Row {
+    id: "series {group.id}",
+    name: series.name,
+    about: "Series · {allowed_rounds_text(series)} · {span_text(series, sequence)}",
+    times: cells(plans, version => rounds_text(version, series)),
+  }
 }
 
 fn pose_row(slot: Slot, sequence: Sequence, plans: [Plan]) -> Row {

@@ -35,6 +35,12 @@ pub fn allowed_rounds_text(series: Series) -> Text {
   if series.fewest == series.most { most } else { "{series.fewest} to {most}" }
 }
 
+// Such as "Lunge to Dog".
+pub fn span_text(series: Series, sequence: Sequence) -> Text {
+  ends = sequence.slots.filter(slot => slot.id == series.first or slot.id == series.last)
+  ends.map(slot => distinct_name(slot, sequence)).join(" to ")
+}
+
 pub fn rounds_text(version: Version, series: Series) -> Text {
   version.rounds_of(series)?.with_noun("round", "rounds") else "Dropped"
 }

@@ -11,7 +11,7 @@ import ../../share/sequence { Sequence }
 import ../../share/version { lengths_text }
 import ../../src/history { PastRelease, Snapshot }
 import ../../src/review
-import ./pose_text { preparation_names }
+import ./pose_text { allowed_rounds_text, preparation_names, span_text }
 
 pub view Changes(latest: Snapshot, details: Details, sequence: Sequence) {
   if latest.details != details or latest.sequence != sequence {
@@ -29,8 +29,21 @@ pub view Changes(latest: Snapshot, details: Details, sequence: Sequence) {
 fn written_out(details: Details, sequence: Sequence) -> List<Paragraph> {
   rest = sequence.rest
   [paragraph(details.title, "{details.level.label}. {details.summary}")]
-    + sequence.slots.map(slot => pose_paragraph(slot, sequence))
+    + sequence.slots.flat_map(slot => paragraphs_at(slot, sequence))
     + [paragraph(rest.name, "Final rest, {range_in_words(rest.time)}. {rest.cue}")]
+}
+
+// A series is written just before its first pose.
+fn paragraphs_at(slot: Slot, sequence: Sequence) -> List<Paragraph> {
+  starting = sequence.groups.map(group => group.series).filter(series => series.first == slot.id)
+  headings = starting.map(series => {
+    paragraph(
+      series.name,
+      "Series, {allowed_rounds_text(series)}, from {span_text(series, sequence)}.",
+    )
+  })
+
+  headings + [pose_paragraph(slot, sequence)]
 }
 
 fn pose_paragraph(slot: Slot, sequence: Sequence) -> Paragraph {

@@ -1,6 +1,7 @@
 import random
 import ../../share/figure { Figure }
 import ../../share/pose { Pose, Priority, Rest }
+import ../../share/series { Group, Series }
 
 // Makes a class in which names come more than once, with one number for each thing that a teacher
 // can choose. Each is 0 or 1.
@@ -44,4 +45,20 @@ test "two classes that differ are never written out alike" (seed: u64) {
       expect after == before or written_out(after.0, after.1) != written_out(before.0, before.1)
     }
   }
+}
+
+test "two classes whose series differ are never written out alike" {
+  (about, plain) = class_of(List.filled_by(47, i => if i % 10 == 3 { 1 } else { 0 }))
+  var classes: List<Sequence> = [plain]
+  for (first, last) in [("0", "1"), ("0", "2"), ("1", "2"), ("2", "3")] {
+    for (fewest, most) in [(1, 1), (1, 2), (2, 2)] {
+      for name in ["Legs", "Hips"] {
+        series = Series { name: Text(name), first, last, fewest, most }
+        classes.push(Sequence { ..plain, groups: [Group { id: "a", series }] })
+      }
+    }
+  }
+
+  written = classes.map(class => written_out(about, class))
+  for at, one in written { expect not written[..at].has(one) }
 }
