@@ -122,7 +122,7 @@ test "a release is made once and whole, even if the server crashes or its disk f
 
 // ## Through the page
 
-fn sequence_on(tab: BrowserTab) -> List<Text> {
+pub fn sequence_on(tab: BrowserTab) -> List<Text> {
   (starts, names, holds) =
     (tab.texts(css(".start")), tab.texts(css(".steps h2")), tab.texts(css(".held")))
   List.filled_by(names.size, i => "{starts[i]} {names[i]} {holds[i]}")

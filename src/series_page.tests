@@ -1,11 +1,14 @@
 // Scenes of a series on the teacher's, the lead teacher's and the member's screens.
+import calls { Edit }
 import test_tabs { BrowserTab, css, wait }
 import server/scenarios
 import ../share/details { Details }
+import ../share/pose { Pose }
 import ../share/sequence { Sequence }
 import ../share/series { Series, held }
-import ./account { signed_in }
+import ./account { joined, signed_in }
 import ./grouping { edit_series, sequence_of, ungrouped_warriors, warriors_class }
+import ./library { sequence_on }
 import ./main { play }
 import ./people { invited }
 import ./planner { series_of }
@@ -165,5 +168,38 @@ test "the comparison has a row for everything in a class that's all series" {
 
     names = lead.open_tab("/studio/{id}/review").texts(css(".comparison tbody b"))
     expect names.size == 182 and names[181] == "Total"
+  })
+}
+
+// ## For members
+
+test "a member reads the series, round and side of each step in a series, on paper too" {
+  set_time_limit(2m)
+  play(() => {
+    (ann, _) = invited("ann", :teacher)
+    id = warriors_class(ann)
+    (lunge, warrior) = (slots_of(ann, id)[1], slots_of(ann, id)[2])
+    prepared = Pose { ..warrior.pose, prepared_by: [lunge.id] }
+    _ = ann.send(Server.poses.update(id, warrior.id, Edit.of(warrior.pose, prepared)))
+    publish(ann, id)
+
+    tab = joined("mia").open_tab("/classes/{id}")
+    tab.set_printing(each(false, true))
+    steps = sequence_on(tab)
+    expect steps[..10] == [
+      "0:00 Breathing 2:00",
+      "2:00 Lunge, right side 0:30",
+      "2:30 Warrior, right side 1:00",
+      "3:30 Triangle, right side 1:00",
+      "4:30 Dog, right side 0:30",
+      "5:00 Lunge, left side 0:30",
+      "5:30 Warrior, left side 1:00",
+      "6:30 Triangle, left side 1:00",
+      "7:30 Dog, left side 0:30",
+      "8:00 Lunge, right side 0:30",
+    ]
+    expect steps[16..] == ["13:30 Dog, left side 0:30", "14:00 Bridge 3:00", "17:00 Savasana 3:00"]
+    expect tab.texts(css(".round")) == List.filled_by(16, i => "Standing, round {1 + i / 8} of 2")
+    expect tab.texts(css(".prepares")) == ["Prepares you for Warrior", "Prepares you for Warrior"]
   })
 }

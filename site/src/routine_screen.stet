@@ -59,11 +59,16 @@ view RoutineScreen(id: Text, edit length: Length = :short) at "/classes/{id}" in
 view StepList(steps: List<Step>) {
   <ol class="steps">
     for at, step in steps key at {
-      <li class="step-{step.part.name}">
+      <li
+        class="step-{step.part.name}"
+        class.in-series={step.round is not none}
+        class.side-begins={step.round is not none and steps.get(at - 1)?.part != step.part}
+      >
         <span class="start">{clock(timeline.start_of(steps, at))}</span>
         <Drawing figure={step.figure} is_mirrored={step.part is :left}/>
         <div class="about">
           <h2>{step.title()}</h2>
+          if step.round is some(round) { <p class="round">"{round.series}, {round.label()}"</p> }
           if step.part is not :left {
             <p class="muted written">{step.cue}</p>
             if prepares_for(step, steps) is some(names) {
@@ -82,6 +87,6 @@ view StepList(steps: List<Step>) {
 
 // Tells someone who might skip a pose what depends on it.
 fn prepares_for(step: Step, steps: [Step]) -> Text? {
-  later = steps.filter(it => it.part is not :left and it.prepared_by.has(step.pose_id))
+  later = steps.filter(it => it.is_first() and it.prepared_by.has(step.pose_id))
   if later.is_empty() { none } else { later.map(it => it.name).join(", ") }
 }
