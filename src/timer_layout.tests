@@ -5,11 +5,13 @@ import test_tabs { BoundingBox, BrowserTab, css, open_blank_tab, wait }
 import server/scenarios { TestClient }
 import ../share/details { Details }
 import ../share/pose { Pose, Range, Rest }
+import ../share/series { Series }
 import ../share/timeline { Step }
 import ./account { joined, sign_in_by_form }
+import ./grouping { edit_series, warriors_class }
 import ./main { play }
 import ./people { invited }
-import ./poses { hip_class, slots_of }
+import ./poses { hip_class, rename, slots_of }
 import ./practice_page { showing }
 import ./review { publish }
 import ./classes
@@ -59,9 +61,12 @@ fn misplaced(tab: BrowserTab, screen: Screen, parts: [Text]) -> List<Text> {
 }
 
 fn timer_parts() -> List<Text> {
-  texts = [".stage h2", ".countdown", ".next", ".remaining"].map(selector => css(selector))
+  texts =
+    [".stage h2", ".countdown", ".next", ".remaining", ".track"].map(selector => css(selector))
   texts + ["Previous", "Pause", "Next", "Bell", "Close"]
 }
+
+fn parts_in_series() -> List<Text> { timer_parts() + [css(".player .round")] }
 
 fn cue_shows_first_line(tab: BrowserTab) -> Bool {
   (words, place) = (tab.bounding_box(css(".cue span")), tab.bounding_box(css(".cue")))
@@ -147,7 +152,7 @@ test "the timer goes on when the phone is turned" {
 
 // Has the shortest, the widest and the tallest names and cues, in every pairing. Each name comes
 // with sides and without, and is followed by itself and by another.
-fn class_of_extremes(teacher: TestClient) -> Text {
+fn class_of_extremes(teacher: TestClient, has_series: Bool) -> Text {
   id = teacher.send(Server.classes.create(Details { title: "W".repeat(80) }))
   names: List<Text> = ["A", "W".repeat(80), "🧘 ".repeat(40)]
   cues: List<Text> = ["", "W".repeat(500), "I\n".repeat(250)]
@@ -158,8 +163,23 @@ fn class_of_extremes(teacher: TestClient) -> Text {
     }
   }
 
-  // This takes up the other 45 minutes of the hour, which makes the widest countdown.
-  rest = Rest { name: names[1], cue: cues[2], time: Range.of(2700, 2700) }
+  // Each begins at a name's first pose with sides, and the first two take in a pose without.
+  if has_series {
+    slots = slots_of(teacher, id)
+    for at, name in names {
+      (first, last) = (slots[3 * at + 1].id, slots[min(3 * at + 3, 8)].id)
+      _ = teacher.send(Server.poses.add_series(id, Series {
+        name,
+        first,
+        last,
+        fewest: 1,
+        most: 1,
+      }))
+    }
+  }
+
+  // This takes up the rest of the hour, which makes the widest countdown.
+  rest = Rest { name: names[1], cue: cues[2], time: Range.of(2580, 2700) }
   was = teacher.send(Server.classes.one(id)).sequence.rest
   _ = teacher.send(Server.poses.update_rest(id, Edit.of(was, rest)))
   publish(teacher, id, lengths: [:full])
@@ -191,16 +211,59 @@ fn shows_name_and_side(tab: BrowserTab, place: Str, step: Step) -> Bool {
     and not tab.overflows_horizontally(side)
 }
 
-test "whatever a teacher wrote, every step is all on any screen, and so is the closing one" {
+// At least the start of the series' name can be read, and all of the round.
+fn shows_series_and_round(tab: BrowserTab, label: Str) -> Bool {
+  (box, name) = (tab.bounding_box(css(".player .round")), tab.bounding_box(css(".round .name")))
+  count = css(".round .count", text: label)
+  is_inside(name, box)
+    and name.height >= 16.0
+    and name.width >= 12.0
+    and is_inside(tab.bounding_box(count), box)
+    and not tab.bounding_box(count).overlaps(name)
+    and not tab.overflows_horizontally(count)
+}
+
+test "the timer shows the series, the round and the side, however long the names are" {
   set_time_limit(5m)
   play(() => {
     (ann, _) = invited("ann", :teacher)
-    id = class_of_extremes(ann)
+    id = warriors_class(ann)
+    (series, dog): (Text, Text) = each(("Standing", "Dog"), ("S".repeat(80), "D".repeat(80)))
+    edit_series(ann, id, it => Series { ..it, name: series })
+    rename(ann, id, slots_of(ann, id)[4], dog)
+    publish(ann, id)
+
+    screen = each(Screen { width: 360, height: 560 }, Screen { width: 640, height: 300 })
+    tab = begin_on_phone(id, screen)
+    expect tab.count(css(".player .round")) == 0
+    wait(280s)
+    expect showing(tab) == "{dog}, right side | 0:20 | Next: Lunge, left side | 15:20 left"
+    expect tab.texts(css(".player .round")) == ["{series}, round 1 of 2"]
+    expect misplaced(tab, screen, parts_in_series()) == []
+    expect shows_series_and_round(tab, "round 1 of 2")
+    expect shows_name_and_side(
+      tab,
+      ".stage h2",
+      ann.send(Server.library.one(id)).routines[0].steps[4],
+    )
+
+    wait(210s)
+    expect showing(tab) == "Lunge, right side | 0:20 | Next: Warrior, right side | 11:50 left"
+    expect misplaced(tab, screen, parts_in_series()) == []
+    expect shows_series_and_round(tab, "round 2 of 2")
+  })
+}
+
+test "whatever a teacher wrote, every step is all on any screen, and so is the closing one" {
+  set_time_limit(10m)
+  play(() => {
+    (ann, _) = invited("ann", :teacher)
+    id = class_of_extremes(ann, has_series: each(false, true))
     steps = ann.send(Server.library.one(id)).routines[0].steps
     all_screens = screens()
     tab = begin_on_phone("{id}?length=full", all_screens[0])
     for at, step in steps {
-      var parts = timer_parts()
+      var parts = if step.round is none { timer_parts() } else { parts_in_series() }
       if not step.cue.is_empty() { parts.push(css(".cue")) }
       if step.part is :rest { parts.retain(part => part != css(".next")) }
       for screen in all_screens {
@@ -208,6 +271,7 @@ test "whatever a teacher wrote, every step is all on any screen, and so is the c
         expect (screen, misplaced(tab, screen, parts)) == (screen, [])
         expect not tab.overflows_horizontally(css(".player, .countdown, .remaining, .cue"))
         expect shows_name_and_side(tab, ".stage h2", step)
+        if step.round is some(round) { expect shows_series_and_round(tab, round.label()) }
         if steps.get(at + 1) is some(next) { expect shows_name_and_side(tab, ".next", next) }
         if not step.cue.is_empty() { expect cue_shows_first_line(tab) }
       }
@@ -234,16 +298,18 @@ test "the notice that a phone is offline covers no part of the timer" {
   play(() => {
     (ann, _) = invited("ann", :teacher)
     all_screens = screens()
-    tab = begin_on_phone("{class_of_extremes(ann)}?length=full", all_screens[0])
+    has_series = each(false, true)
+    tab = begin_on_phone("{class_of_extremes(ann, has_series)}?length=full", all_screens[0])
     tab.set_network(:offline)
 
     // This goes to a pose that leaves the least room.
-    for _ in 0..6 { tab.click("Next") }
+    for _ in 0..if has_series { 7 } else { 6 } { tab.click("Next") }
+    parts = if has_series { parts_in_series() } else { timer_parts() }
     wait(45s)
     notice = css("[role=status], [role=alert]", showing: "couldn't be brought up to date")
     for screen in all_screens {
       tab.resize(screen.width, screen.height)
-      expect (screen, misplaced(tab, screen, timer_parts() + [css(".cue"), notice])) == (screen, [])
+      expect (screen, misplaced(tab, screen, parts + [css(".cue"), notice])) == (screen, [])
       expect cue_shows_first_line(tab)
     }
 

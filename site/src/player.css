@@ -18,6 +18,9 @@
 
 .name { display: -webkit-inline-box; -webkit-box-orient: vertical; -webkit-line-clamp: var(--name-lines); overflow: hidden; overflow-wrap: anywhere; vertical-align: bottom }
 .side { display: inline-block; white-space: nowrap }
+.round { --name-lines: 1; display: flex; gap: 0.3em; max-width: 100%; font-weight: 550; color: var(--primary-text); word-break: break-all }
+.count { white-space: nowrap }
+.stage:has(.round) h2 { --name-lines: 2 }
 
 .controls { display: flex; justify-content: center; gap: 1rem }
 .controls button { min-width: 3.25rem; min-height: 3.25rem; border-radius: 2rem }
@@ -43,10 +46,21 @@
       "progress progress progress"  auto
       / minmax(0, 2fr) minmax(0, 1fr) 1fr;
   }
+  .player[open]:has(.round) {
+    grid-template:
+      "top      top      top"       auto
+      "title    round    round"     auto
+      "title    picture  countdown" auto
+      "cue      picture  countdown" minmax(0, 1fr)
+      "cue      controls controls"  auto
+      "progress progress progress"  auto
+      / minmax(0, 2fr) minmax(0, 1fr) 1fr;
+  }
   .top { grid-area: top }
   .stage { grid-area: title / title / controls / controls }
   .current { display: contents }
   .current h2 { --name-lines: 2; grid-area: title; text-align: start }
+  .round { grid-area: round; justify-content: center }
   .current .cue { grid-area: cue; text-align: start }
   .current :global(.drawing) { grid-area: picture; width: 100%; height: 100%; max-height: none }
   .countdown { grid-area: countdown; place-self: center }

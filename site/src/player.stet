@@ -111,6 +111,11 @@ view CurrentStep(at: Int, step: Step, left: Int) {
   <div class="stage current">
     <Drawing figure={step.figure} is_mirrored={step.part is :left}/>
     <h2 aria-live="polite"><StepTitle step={step}/></h2>
+    if step.round is some(round) {
+      <p class="round">
+        <span class="name">"{round.series},"</span>" "<span class="count">{round.label()}</span>
+      </p>
+    }
     // The key makes each step's cue start from its first line.
     <p class="cue written" key={at}><span>{step.cue}</span></p>
     <p class="countdown" role="timer">{clock(left)}</p>
