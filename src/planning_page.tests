@@ -43,8 +43,9 @@ test "a teacher reads each version's times, totals and reasons" {
 test "a teacher with no classes can add the samples" {
   play(() => {
     tab = invited("ann", :teacher).0.open_tab("/studio")
-    tab.click("Add three sample classes")
-    expect tab.texts(css(".row-link")) == ["Morning flow", "The way to Wheel", "Evening hips"]
+    tab.click("Add four sample classes")
+    expect tab.texts(css(".row-link"))
+      == ["Morning flow", "The way to Wheel", "Evening hips", "Standing strong"]
   })
 }
 

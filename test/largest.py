@@ -83,11 +83,11 @@ def check_hardest_classes():
 
 
 def check_lists():
-    for _ in range(67):
+    for _ in range(50):
         call("samples/load")
     for listed in call("classes/list")[:200]:
         release(listed["id"])
-    assert len(timed("classes/list")) == 204
+    assert len(timed("classes/list")) == 203
     assert len(timed("library/list", length="short")) == 201
 
 

@@ -32,7 +32,7 @@ view StudioScreen() at "/studio" in Shell {
     <div class="empty">
       <h2>"No classes yet"</h2>
       <p>"Start one, and list its poses in the order that you teach them."</p>
-      <button on.click={await Server.samples.load()}>"Add three sample classes"</button>
+      <button on.click={await Server.samples.load()}>"Add four sample classes"</button>
     </div>
   } else {
     <ClassTable listed={@listed}/>
