@@ -59,16 +59,46 @@ def check_largest_class():
     assert [sum(step["seconds"] for step in it["steps"]) for it in routines] == [1200, 2400, 3600]
 
 
-def problems_of_inexact_class(title, first_count, needs_of):
-    """Every time is a fixed multiple of 10 seconds but the rest's, so no search can succeed."""
+def pose_ids(class_id):
+    return [slot["id"] for slot in call("classes/one", id=class_id)["sequence"]["slots"]]
+
+
+def add_series(class_id, ids, size, fewest, most):
+    for at in range(0, len(ids), size):
+        series = {"name": "🧘" * 80, "first": ids[at], "last": ids[at + size - 1],
+                  "fewest": fewest, "most": most}
+        call("poses/add_series", class_id=class_id, series=series)
+
+
+def check_largest_series():
+    """Every step is 5 seconds, and each pose is prepared by all those before it."""
+    for size, fewest in [(MAX_POSES, 4), (2, 1)]:
+        class_id = call("classes/create", details={"title": "Largest series"})
+        for _ in range(MAX_POSES):
+            add_poses(class_id, 1, has_sides=True, time={"shortest": "0:05", "longest": "60:00"},
+                      prepared_by=pose_ids(class_id))
+        add_series(class_id, pose_ids(class_id), size, fewest, most=4)
+        timed("classes/one", id=class_id)
+        release(class_id)
+        routines = timed("library/one", id=class_id)["routines"]
+        assert [sum(step["seconds"] for step in it["steps"]) for it in routines] == [1200, 2400, 3600]
+        assert len(routines[2]["steps"]) > 670
+
+
+def problems_of_inexact_class(title, first_count, needs_of, has_series=False):
+    """Every pose takes a multiple of 10 seconds but the rest, so no search can succeed."""
     class_id = call("classes/create", details={"title": title})
     rest = call("classes/one", id=class_id)["sequence"]["rest"]
     odd_rest = {**rest, "time": {"shortest": "3:05", "longest": "3:05"}}
     call("poses/update_rest", class_id=class_id, rest={"was": rest, "now": odd_rest})
 
     fixed = {"shortest": "0:40", "longest": "0:40"}
-    add_poses(class_id, first_count, time=fixed)
-    first = [slot["id"] for slot in call("classes/one", id=class_id)["sequence"]["slots"]]
+    if has_series:
+        add_poses(class_id, first_count, has_sides=True, time={"shortest": "0:05", "longest": "0:20"})
+        add_series(class_id, pose_ids(class_id), 2, fewest=3, most=4)
+    else:
+        add_poses(class_id, first_count, time=fixed)
+    first = pose_ids(class_id)
     for at in range(MAX_POSES - first_count):
         add_poses(class_id, 1, time=fixed, prepared_by=needs_of(first, at))
     return [plan["problem"] for plan in timed("classes/one", id=class_id)["plans"]]
@@ -77,9 +107,10 @@ def problems_of_inexact_class(title, first_count, needs_of):
 def check_hardest_classes():
     dense = problems_of_inexact_class("Dense", 20, lambda first, _: first)
     assert all("No choice of poses" in problem for problem in dense)
-    tangled = problems_of_inexact_class(
-        "Tangled", 60, lambda first, at: [first[(at + gap) % 60] for gap in (0, 1, 7)])
-    assert all("too many choices" in problem for problem in tangled)
+    for title, has_series in [("Tangled", False), ("Tangled series", True)]:
+        tangled = problems_of_inexact_class(
+            title, 60, lambda first, at: [first[(at + gap) % 60] for gap in (0, 1, 7)], has_series)
+        assert all("too many choices" in problem for problem in tangled)
 
 
 def check_lists():
@@ -87,8 +118,8 @@ def check_lists():
         call("samples/load")
     for listed in call("classes/list")[:200]:
         release(listed["id"])
-    assert len(timed("classes/list")) == 203
-    assert len(timed("library/list", length="short")) == 201
+    assert len(timed("classes/list")) == 206
+    assert len(timed("library/list", length="short")) == 203
 
 
 def check_list_of_hardest_classes():
@@ -108,6 +139,7 @@ try:
     wait_for_server()
     call("account/sign_in", **LOGIN)
     check_largest_class()
+    check_largest_series()
     check_hardest_classes()
     check_lists()
     check_list_of_hardest_classes()
