@@ -32,8 +32,15 @@ pub fn is_in_order(slots: [Slot]) -> Bool {
 
 // Each series has two poses or more, begins with one that has sides, and shares none with another.
 fn are_apart(groups: [Group], slots: [Slot]) -> Bool {
+  claim result == every at in 0..groups.size { stands_apart(groups, at, slots) }
+
   var spans = List<Span>()
-  for group in groups {
+  for done, group in groups {
+    invariant spans.size == done
+    invariant every at in 0..done {
+      groups[at].series.span(slots) == spans[at] and stands_apart(groups, at, slots)
+    }
+
     span = group.series.span(slots) else return false
     if span.first >= span.last or not slots[span.first].pose.has_sides { return false }
     if spans.any(other => other.overlaps(span)) { return false }
@@ -43,15 +50,37 @@ fn are_apart(groups: [Group], slots: [Slot]) -> Bool {
   true
 }
 
+spec fn stands_apart(groups: [Group], at: Int, slots: [Slot]) -> Bool {
+  span = groups.get(at)?.series.span(slots) else return false
+  span.first < span.last and slots[span.first].pose.has_sides and every earlier in 0..at {
+    groups[earlier].series.span(slots) is some(other)
+      and (other.last < span.first or span.last < other.first)
+  }
+}
+
 pub fn Sequence.position(self, id: Str) -> Size? { @slots.find_where(slot => slot.id == id) }
 
 // The series that the pose at this position is in.
 pub fn Sequence.series_at(self, at: Int) -> Series? {
+  claim every group in @groups {
+    if @is_within(at, group.series) { result == group.series }
+  }
+
+  claim if result is some(series) {
+    @is_within(at, series) and any group in @groups { group.series == series }
+  }
+
   for group in @groups {
     if group.series.span(@slots) is some(span) and span.has(at) { return group.series }
   }
 
   none
+}
+
+spec fn Sequence.is_within(self, at: Int, series: Series) -> Bool {
+  @position(series.first) is some(first)
+    and @position(series.last) is some(last)
+    and first <= at <= last
 }
 
 pub fn Sequence.series_of(self, id: Str) -> Series? { @series_at(try @position(id)) }
@@ -115,6 +144,8 @@ pub fn Sequence.moving(self, id: Str, before: Str?) -> Sequence {
       and is_inserted(result.slots, @slots[..at] + @slots[at + 1..], @slots[at], before)
   }
 
+  claim if succeeds { result.keeps_series_of(self, id) }
+
   if before == id { return self }
   var slots = copy @slots
   slot = slots.remove(@position(id) else fail Refusal.gone)
@@ -124,6 +155,8 @@ pub fn Sequence.moving(self, id: Str, before: Str?) -> Sequence {
 
 // A preparation can't be removed, since the pose that needs it would then be taught without one.
 pub fn Sequence.removing(self, id: Str) -> Sequence {
+  claim if succeeds { result.keeps_series_of(self, id) }
+
   if @slots.first_where(slot => slot.pose.prepared_by.has(id)) is some(needy) {
     fail Refusal.still_needed(@pose(id).name, needy.pose.name)
   }
@@ -153,6 +186,20 @@ fn Sequence.groups_after_moving(self, id: Str, slots: [Slot]) -> List<Group> {
     ..group,
     series: try group.series.after_moving(id, @slots, slots),
   })
+}
+
+// Moving or removing a pose makes no series, and changes no series' name or rounds. One that the
+// pose wasn't in keeps its first and last pose too.
+spec fn Sequence.keeps_series_of(self, was: Sequence, id: Str) -> Bool {
+  (every now in @groups {
+    any group in was.groups {
+      (now.id, now.series.name) == (group.id, group.series.name)
+        and (now.series.fewest, now.series.most) == (group.series.fewest, group.series.most)
+    }
+  })
+    and every group in was.groups {
+      @groups.has(group) or (was.position(id) is some(at) and was.is_within(at, group.series))
+    }
 }
 
 // Whether `all` is `others` with this slot just ahead of the one called `before`, or else last.

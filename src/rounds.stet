@@ -12,12 +12,16 @@ pub data Turn { repeat: Repeat, over: Int, saves: Int, longest: Int, is_spared: 
 pub data Trimmed { lineup: Lineup, turns: List<Turn> }
 
 pub fn trim(sequence: Sequence, seconds: Int) -> Trimmed {
+  // No round goes if shortening is enough.
+  spec full = Lineup(sequence)
+  claim if Reach(full.entries, full.rest).least <= seconds { result.lineup == full }
+
   var lineup = Lineup(sequence), turns = List<Turn>()
   whole = Reach(lineup.entries, lineup.rest)
   var least = whole.least, most = whole.most, tallies = tally(lineup)
   while least > seconds {
     at = next_to_cut(tallies) else break
-    Tally { repeat, shortest, longest, .. } = copy tallies[at]
+    Tally { repeat, from, to, shortest, longest, .. } = copy tallies[at]
     is_spared = most - longest < seconds
     turns.push(Turn {
       repeat,
@@ -31,14 +35,12 @@ pub fn trim(sequence: Sequence, seconds: Int) -> Trimmed {
     if is_spared {
       tallies[at].is_spared = true
     } else {
-      tallies[at].repeat = Repeat { ..repeat, rounds: repeat.rounds - 1 }
+      fewer = Repeat { ..repeat, rounds: repeat.rounds - 1 }
+      tallies[at].repeat = fewer
+      for edit entry in lineup.entries[from..to] { entry.repeat = fewer }
       least -= shortest
       most -= longest
     }
-  }
-
-  for it in tallies {
-    for at in it.from..it.to { lineup.entries[at].repeat = it.repeat }
   }
 
   Trimmed { lineup, turns }
