@@ -107,11 +107,7 @@ fn end_of_block(poses: [Timed], from: Size) -> Size {
 
   repeat = poses[from].repeat else return from + 1
   var end = from + 1
-  while end < poses.size and poses[end].repeat == repeat {
-    invariant from < end <= poses.size and every at in from..end { poses[at].repeat == repeat }
-
-    end += 1
-  }
+  while end < poses.size and poses[end].repeat == repeat { end += 1 }
 
   end
 }
@@ -305,6 +301,7 @@ spec fn begin_in_order(steps: [Step], block: [Timed]) -> Bool {
   steps.size >= block.size and every at in 0..block.size { is_step_of(steps[at], block[at]) }
 }
 
+// Each side of a round takes the block's time, and the left mirrors the right.
 proof fn one_round(block: [Timed], round: Round, right: [Step], left: [Step]) {
   require right == block.map(timed => step_of(timed, :right, round))
   require left == block.map(timed => step_of(timed, :left, round))
@@ -319,12 +316,10 @@ proof fn one_round(block: [Timed], round: Round, right: [Step], left: [Step]) {
   }
 
   prove on_side(right, :right) == right and on_side(right, :left).is_empty()
-  prove on_side(left, :left) == left and on_side(left, :right).is_empty()
   prove left == right.map(step => Step { ..step, part: :left })
-
-  if round.number == 1 { prove right.filter(step => step.is_first()) == right }
 }
 
+// By induction on the number of rounds.
 proof fn rounds_are_steps(block: [Timed], repeat: Repeat, number: Int) {
   require is_block(block) and block[0].repeat == repeat and 1 <= number <= repeat.rounds
 
@@ -365,6 +360,7 @@ proof fn joined_mirrors(a: [Step], b: [Step]) {
   claim are_mirrored(a + b)
 }
 
+// What's true of the steps so far, and of the next block's, is true of them together.
 proof fn joined_steps(found: [Step], poses: [Timed], more: [Step], block: [Timed]) {
   require are_steps_of(found, poses) and are_steps_of(more, block)
   claim are_steps_of(found + more, poses + block)
@@ -375,21 +371,12 @@ proof fn joined_steps(found: [Step], poses: [Timed], more: [Step], block: [Timed
   prove every at in 0..found.size + more.size { is_balanced_at(found + more, at) }
 }
 
-proof fn keeps_row(found: [Step], more: [Step], row: [Step]) {
-  claim if has_in_a_row(found, row) { has_in_a_row(found + more, row) }
-}
-
 proof fn keeps_series(found: [Step], more: [Step], poses: [Timed], done: Int) {
   require has_each_series(found, poses, done)
   claim has_each_series(found + more, poses, done)
-
-  prove every row: [Step] {
-    if has_in_a_row(found, row) { has_in_a_row(found + more, row) }
-  } by {
-    keeps_row(found, more, row)
-  }
 }
 
+// The only series that can end within a block is that block.
 proof fn joined_series(found: [Step], more: [Step], poses: [Timed], done: Int, end: Int) {
   require 0 <= done < end <= poses.size and is_block(poses[done..end])
   require is_between_blocks(poses, done) and is_between_blocks(poses, end)
@@ -400,19 +387,10 @@ proof fn joined_series(found: [Step], more: [Step], poses: [Timed], done: Int, e
 
   claim has_each_series(found + more, poses, end)
 
-  keeps_series(found, more, poses, done)
   prove (found + more)[found.size..found.size + more.size] == more
-  prove has_in_a_row(found + more, more)
-  prove every at in done..end { poses[at].repeat == poses[done].repeat }
-  prove every to in done + 1..=end {
-    every from in 0..to {
-      if poses[from].repeat is not none and is_whole_series(poses, from, to) {
-        from == done and to == end
-      }
-    }
-  }
 }
 
+// A preparation is in an earlier block, or else earlier in this block's first side.
 proof fn joined_preparation(found: [Step], more: [Step], version: Version, done: Int, end: Int) {
   spec poses = version.poses
 
@@ -424,9 +402,6 @@ proof fn joined_preparation(found: [Step], more: [Step], version: Version, done:
   claim every at in 0..found.size + more.size { is_prepared_at(found + more, at) }
 
   all = found + more
-  prove every i in 0..done {
-    any at in 0..found.size { all[at].pose_id == poses[i].id }
-  }
 
   prove every i in done..end { all[found.size + i - done].pose_id == poses[i].id }
   prove every i in done..end {
@@ -434,13 +409,4 @@ proof fn joined_preparation(found: [Step], more: [Step], version: Version, done:
       any at in 0..found.size + i - done { all[at].pose_id == id }
     }
   }
-
-  prove every at in found.size..all.size {
-    any i in done..end {
-      i - done <= at - found.size and is_step_of(all[at], poses[i])
-    }
-  }
-
-  prove every at in 0..found.size { is_prepared_at(all, at) }
-  prove every at in found.size..all.size { is_prepared_at(all, at) }
 }

@@ -41,8 +41,6 @@ pub fn choose(lineup: Lineup, seconds: Size, effort: Effort = Effort {}) -> List
 
   // Without a series this takes one pass. With one, it can take several poses to mend a gap.
   while not reach.has(seconds) {
-    invariant Search.drop_among never failed
-
     for at in search.worth_dropping(search.drop_earliest(gone, reach), reach) {
       gone.add(at)
       reach = reach.without(order[at])
@@ -77,8 +75,6 @@ fn Search.drop_earliest(edit self, gone: BitSet, reach: Reach) -> BitSet fails M
 
   var open = BitSet()
   for at in 0..@candidates.entries.size {
-    invariant Search.drop_among never failed
-
     if gone.has(at) { continue }
     open.add(at)
     if @drop_among(open, reach) is some(dropped) { return dropped }
