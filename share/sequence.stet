@@ -110,7 +110,7 @@ pub fn Refusal.message(self) -> Text {
     :too_few_poses(series) =>
       "{series} needs at least two poses, so its last has to come after its first."
     :no_sides(series, pose) =>
-      "{series} has to begin with a pose that has sides, and {pose} would have none."
+      "{pose} would be the first pose of {series}, so it has to have sides."
     :overlap(series, other) => "{series} would overlap {other}. A pose can be in just one series."
   }
 }

@@ -95,11 +95,11 @@ test "an edit that would break a series is refused with the reason, and changes 
     before = ann.send(Server.classes.one(id))
     [_, lunge, _, triangle, dog, bridge] = slots_of(ann, id) else panic("it has six poses")
     expect ann.send(Server.poses.move(id, dog.id, lunge.id)) fails e
-      and e.message == "Standing has to begin with a pose that has sides, and Dog would have none."
+      and e.message == "Dog would be the first pose of Standing, so it has to have sides."
 
     one_sided = Edit.of(lunge.pose, Pose { ..lunge.pose, has_sides: false })
     expect ann.send(Server.poses.update(id, lunge.id, one_sided)) fails e
-      and e.message.ends_with("and Lunge would have none.")
+      and e.message.starts_with("Lunge would be the first pose")
     expect ann.send(Server.poses.add_series(id, series_of(triangle, bridge, 1, 2))) fails e
       and e.message == "S would overlap Standing. A pose can be in just one series."
     expect edit_series(ann, id, it => Series { ..it, last: lunge.id }) fails e

@@ -120,9 +120,7 @@ test "the list shows where a series begins and ends as its poses are moved" {
 
     for _ in 0..3 { move_up(tab, "Bridge") }
     wait(1s)
-    expect tab.is_visible(
-      "Standing has to begin with a pose that has sides, and Bridge would have none."
-    )
+    expect tab.is_visible("Bridge would be the first pose of Standing, so it has to have sides.")
     expect listed(tab).starts_with("Breathing, Standing, Warrior, Bridge, Lunge")
   })
 }
