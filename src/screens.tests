@@ -2,7 +2,9 @@
 import test_tabs { css }
 import server/scenarios
 import ./account { signed_in }
+import ./grouping { warriors_class }
 import ./main { play }
+import ./planner { series_of }
 import ./poses { hip_class, rename, slots_of }
 import ./review { publish, send_for_review }
 
@@ -14,6 +16,12 @@ test "each screen fits a phone, even with the longest names" {
     lead = signed_in("admin")
     id = hip_class(lead, "W".repeat(80))
     rename(lead, id, slots_of(lead, id)[1], "M".repeat(80))
+    if each(false, true) {
+      slots = slots_of(lead, id)
+      series = series_of(slots[1], slots[2], 1, 4, name: "S".repeat(80))
+      _ = lead.send(Server.poses.add_series(id, series))
+    }
+
     publish(lead, id)
     rename(lead, id, slots_of(lead, id)[2], "H".repeat(80))
     send_for_review(lead, id)
@@ -39,7 +47,7 @@ test "pressing things at random breaks nothing" {
   set_time_limit(3m)
   play(() => {
     lead = signed_in("admin")
-    id = hip_class(lead)
+    id = if each(false, true) { warriors_class(lead) } else { hip_class(lead) }
     publish(lead, id)
     send_for_review(lead, id)
     lead.open_tab(each("/studio/{id}", "/studio/{id}/review", "/classes/{id}")).run_random_steps(40)
