@@ -1,11 +1,11 @@
 # Stillpoint
 
-A yoga studio's class planner. A teacher lists an hour's poses once, and it derives the 20, 40 and 60 minute versions, with a reason for every cut. A lead teacher reviews and releases them. Members pick a length, and read the timed sequence or follow it with a timer. NOTES.md has the rules.
+A yoga studio's class planner. A teacher lists an hour's poses once, and it derives the 20, 40 and 60 minute versions, with a reason for every cut. Poses can be grouped into a series, which is done all on the right and then all on the left, and loses rounds before any pose is dropped. A lead teacher reviews and releases them. Members pick a length, and read the timed sequence or follow it with a timer. NOTES.md has the rules.
 
 ## Starting it
     ADMIN_EMAIL=you@example.com ADMIN_PASSWORD=a-long-password stet run --watch
 
-Open http://127.0.0.1:8081 and sign in with those, as the first lead teacher. An empty Studio offers three sample classes, and People is where you invite teachers. `stet run` prints the mail that it would send. It needs Node 22.15 or later.
+Open http://127.0.0.1:8081 and sign in with those, as the first lead teacher. An empty Studio offers four sample classes, one with a series, and People is where you invite teachers. `stet run` prints the mail that it would send. It needs Node 22.15 or later.
 
     stet test     # add --scripts for the built server, which needs Chromium and Python
     stet prove
@@ -16,28 +16,30 @@ share/ has what a class and a version are. In src/, planner.stet derives a versi
 ## How sure each rule is
 The proofs are about calls that return, and take Stet's store and sign-in on trust. None covers the page.
 
-**Checked whenever a version is made or read back:** it adds up, has every pose's preparation, and keeps each time in its range. A release is also checked to have the class's own poses in order, with every essential one, and it's proved that nothing else passes that check. So a mistake in the planner that broke one of these would give an error in place of a bad release. Who may set someone's name is checked at each change.
+**Checked whenever a version is made or read back:** it adds up, has every pose's preparation, and keeps each time in its range. Each series in it has its way in, and a number of rounds that its teacher allowed. A release is also checked to have the class's own poses in order, each in its own series, with every essential one, and it's proved that nothing else passes that check. So a mistake in the planner that broke one of these would give an error in place of a bad release. Whenever a class is made or read back, each series is checked to have two poses or more, to begin with one that has sides, and to overlap no other. Who may set someone's name is checked at each change.
 
 **Proved of the timed sequence that's made from a version** (share/timeline.stet):
 - It adds up exactly to the advertised time, and ends with the final rest.
-- Each right side is followed by the left, for the same time.
+- The left side has the same poses as the right, in the same order, in the same rounds and for the same times.
+- Outside a series, each right side is followed at once by the left. A series is done all on the right and then all on the left, for each of its rounds in turn, with nothing in between.
 - No pose comes without its preparation before it, or is held for more or less time than its teacher allowed.
-- It has each of the version's poses once, in order. For a released version, that's the teacher's order.
+- It has each of the version's poses in order, and just once if left sides and later rounds aren't counted. For a released version, that's the teacher's order.
 
-**Proved of the choice of poses to drop** (src/dropping.stet): it never has an essential pose, and it's empty if shortening is enough. The sums that say whether shortening is enough are only tested.
+**Proved of what's cut** (src/rounds.stet, src/dropping.stet): no round goes if the class is short enough with them all. An essential pose is never dropped, and no pose is if shortening is enough with the rounds that are left. The sums behind both are only tested.
 
 **Proved of every change to the saved data** (src/state.stet):
 - A release is never changed or removed, and only a lead teacher can add one or change what's on offer.
-- A new release has just the description, poses and rest of a class that was in review. Its versions are the planner's for that class, and no two have one length.
+- A new release has just the description, poses, series and rest of a class that was in review. Its versions are the planner's for that class, and no two have one length.
 - A new release takes the place of the last. One that was replaced or withdrawn never comes back, and a deleted class isn't on offer.
 - Only its teacher or a lead teacher can change a draft. Each change is a new revision, and an edit takes the class out of review.
 
 These don't cover rows that an earlier build saved. But the server won't start on rows that offer a deleted class, or any release but a class's latest.
 
 **Proved of a teacher's edits** (src/poses.stet, src/classes.stet, share/sequence.stet), when the server accepts one:
-- An edit of a pose, of the final rest or of the description saves every field as the request has it. Adding, moving or removing a pose does just that.
+- An edit of a pose, a series, the final rest or the description saves every field as the request has it. Making or ungrouping a series does just that, and so does adding a pose.
+- Moving or removing a pose changes no other pose, no series' name or rounds, and no first or last pose but those of its own series. What becomes of that series is only tested.
 - The rest of the class and every other class stay as they were, except that the class may leave review. That a form sends what was typed is only tested.
-- A copy has its class's summary, level, poses and final rest, and a name that begins with its class's. It belongs to whoever made it, and no other class changes.
+- A copy has its class's summary, level, poses, series and final rest, and a name that begins with its class's. It belongs to whoever made it, and no other class changes.
 
 **Proved of a lead teacher's decision** (src/classes.stet, src/review.stet):
 - The review screen is sent the saved class and the planner's versions of it.
@@ -55,11 +57,13 @@ These don't cover rows that an earlier build saved. But the server won't start o
 
 **Only tested:**
 - That the planner finds a version when there is one, and drops nothing more important than it must. Its exact choice is compared with trying every one on classes of up to 12 poses, at 20 minutes and with a fixed rest, also with its limits turned down until it reaches them. Classes of up to 120 poses are built around a version that it has to match or better.
+- Which rounds are cut or spared, and which poses go after that. Both are compared with a slow model, on classes of 9 poses with a few series, at 20 minutes.
+- Which poses a series has after a move or a removal, and when that's refused, which is compared with a model too.
 - That when the planner gives up, it says so and offers no version at that length. In the classes tried, that takes some 40 poses or more, whose times hardly vary and which have several preparations each.
-- The explanations, including that the reason for each drop is true, and how spare time is shared.
+- The explanations, including that the reason for each drop and each round is true, and how spare time is shared.
 - That the Studio's list still opens with 1,000 of the largest classes. The compiler checks that it never runs the planner.
 - That a valid request is accepted, and that sending for review, sending back, taking back and deleting are refused from a screen that's behind.
-- That the whole timer fits the screen, in Chromium with a touch screen and the usual size of text. Every step of a class with extreme names and cues is measured on 11 screens, from 360 by 560 and 640 by 300.
+- That the whole timer fits the screen, in Chromium with a touch screen and the usual size of text. Every step of a class with extreme names and cues, with series and without, is measured on 11 screens, from 360 by 560 and 640 by 300.
 - All that the page shows and sends, including a class that changes under an open review screen, or one that's withdrawn or released again during a practice. The timer's bell and its keeping a phone awake aren't tested.
 
 ## Stet's parts
@@ -67,6 +71,8 @@ The page uses the look, data_table, sortable, diff_view, combobox, dialog, menus
 
 ## Putting it online
 Stet's pages are experimental, and `stet doc KNOWN.pages` lists their known bugs.
+
+Once a class has a series, a build from before series won't start on the data.
 
 For a hosting service, run `stet release --verify --target x86_64-linux-gnu` and then `stet deploy docker`, which adds a Dockerfile and out/backup. Ship everything in out/, and give it these settings. `stet doc DEPLOY BACKUPS` has the rest.
 - HOST=0.0.0.0 serves other machines, and PORT is 8080 by default. HOSTS lists the names that people call it by, separated by commas, such as notes.example.com or a router's nas.lan or nas.fritz.box. The server refuses any other, apart from an address or a local name such as localhost.
