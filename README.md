@@ -25,7 +25,7 @@ The proofs are about calls that return, and take Stet's store and sign-in on tru
 - No pose comes without its preparation before it, or is held for more or less time than its teacher allowed.
 - It has each of the version's poses in order, and just once if left sides and later rounds aren't counted. For a released version, that's the teacher's order.
 
-**Proved of what's cut** (src/rounds.stet, src/dropping.stet): no round goes if the class is short enough with them all. An essential pose is never dropped, and no pose is if shortening is enough with the rounds that are left. The sums behind both are only tested.
+**Proved of what's cut** (src/rounds.stet, src/dropping.stet): no round goes if the class is short enough with them all. An essential pose is never dropped, and no pose is if shortening is enough with the rounds that are left. The sums behind both are only tested, and so is that each series starts with its most rounds.
 
 **Proved of every change to the saved data** (src/state.stet):
 - A release is never changed or removed, and only a lead teacher can add one or change what's on offer.
