@@ -1,7 +1,8 @@
 # Notes
 
 ## Open questions
-- Should a round go when that's the only way to add up exactly? Today one goes only while the class is too long. So a class with very narrow times can lose a pose, or have no version, where one round fewer would have fitted.
+- May a version be without an essential pose, if its teacher saved it for the longer ones? The ticket doesn't say, so rule 5 stands: there's no version at a length that leaves out an essential pose, or anything that it needs.
+- What should happen when a preparation, or a series' first pose, is saved for the longer versions? Rule 4 stands, so the poses that need it are left out with it, whatever was chosen for them. The other way would be to refuse that choice.
 
 ## Rules that always hold
 Every version:
@@ -10,29 +11,30 @@ Every version:
 3. It gives the right and the left side the same time. In every round of a series, the left side follows the right with the same poses, in the same order and for the same times.
 4. It never has a pose unless every pose that prepares for it comes earlier. Nor does it have any of a series without its first pose, which is the way in.
 5. It keeps the teacher's order and every essential pose, and holds each pose between its shortest and longest time. Each series in it has a number of rounds that its teacher allowed.
+6. It never has a pose whose teacher saved it for a longer version.
 
 Releases:
 
-6. Members see only the latest release of a class that's on offer, and never a draft, a cut or a review note.
-7. A release never changes, and never comes back once it's replaced or withdrawn. A teacher's later edits reach members only in a new release.
-8. Only a lead teacher can release a class, or withdraw it.
-9. What's released is the class that was sent for review, in just the versions that the lead teacher saw.
-10. Nothing but a release or a withdrawal changes what members are offered.
+7. Members see only the latest release of a class that's on offer, and never a draft, a cut, what's left out or a review note.
+8. A release never changes, and never comes back once it's replaced or withdrawn. A teacher's later edits reach members only in a new release.
+9. Only a lead teacher can release a class, or withdraw it.
+10. What's released is the class that was sent for review, in just the versions that the lead teacher saw.
+11. Nothing but a release or a withdrawal changes what members are offered.
 
 Who may do what:
 
-11. A visitor can only join or sign in. A member reads and practices released classes.
-12. A teacher also writes classes. Only its teacher and the lead teachers can see or change a draft.
-13. A lead teacher also reviews classes, and gives out roles.
+12. A visitor can only join or sign in. A member reads and practices released classes.
+13. A teacher also writes classes. Only its teacher and the lead teachers can see or change a draft.
+14. A lead teacher also reviews classes, and gives out roles.
 
 Editing:
 
-14. An edit saves all that the teacher asked for, and nothing else.
-15. A copy has all of its class: its summary, level, poses, series and final rest.
+15. An edit saves all that the teacher asked for, and nothing else.
+16. A copy has all of its class: its summary, level, poses, series and final rest.
 
 Practice:
 
-16. A member can always see which pose and side they're in, and in a series which round, and can pause or close without scrolling.
+17. A member can always see which pose and side they're in, and in a series which round, and can pause or close without scrolling.
 
 ## Other rules
 People:
@@ -58,15 +60,25 @@ Series:
 - A series has every pose from its first to its last, and at least two. It has a name of up to 80 characters, and a fewest and a most number of rounds, from 1 to 4. Series can't overlap, or include the final rest.
 - Its first pose must have sides. The others are done on both sides whether or not they have any, so their times are for each.
 - A pose that's added or moved between two poses of a series joins it. One that's put just before or after it doesn't, unless it was already in it. A moved pose leaves only if it's no longer next to one of the others.
+- In the list of poses, each drag handle is level with the pose that it moves, and clear of a series' heading.
 - Ungrouping a series keeps its poses, and a series that's left with one pose is ungrouped. Any other edit that would break these rules is refused, with the reason.
 - Changing a series is an edit like any other, for review, history and release.
 - A round is the kept poses in order on the right, and then on the left. A pose has the same time in every round.
-- Each series starts with its most rounds. While the class is too long with every pose at its shortest, one round goes: from the series with the most left, then the one where it saves most, then the later one. None goes below its fewest.
+- Each series starts with its most rounds. While the class is too long with every pose at its shortest, one round goes: from the series with the most left, then the one where it saves most, then the later one. None goes below its fewest, and none goes just to make the times add up.
 - A round is spared if without it the class would be too short with every pose at its longest, and the next series is tried.
 - Only then are poses dropped, and the rounds stay as they are. A pose goes from every round, so what it saves counts each time that it's done.
 - The first pose stays as long as any of the others, as a preparation does. If it alone stays it still has its rounds, and if it goes too, the version doesn't have the series.
 - Teachers see each version's rounds, and the reason for each round that's cut or spared, even at a length that doesn't fit. They're told when a pose stays because it's the way in.
 - The timed sequence and its printout give the series, round and side of each step in a series.
+
+Saving a pose for the longer versions:
+- Each pose is for every length, for 40 and 60 minutes, or for 60 minutes only. It starts at every length, as do the poses that were saved before there was a choice. The final rest has no choice.
+- At any other length it's left out before a round is cut or a pose is dropped, and what's left is fitted as usual. Its own preparations stay, unless they're dropped.
+- A pose that needs one that's left out is left out too. So a series' first pose takes the whole series with it.
+- There's no version if what's left can't be fitted, or if an essential pose is left out. The teacher is told why, and what was left out.
+- The explanations list what's left out apart from what's dropped. They say that its teacher chose that, or else which pose it needs.
+- The list of poses and the review screen show the choice, unless it's every length. Where a version is without the pose for that reason, they say "Left out" and not "Dropped".
+- Changing the choice is an edit like any other, for review, history and release.
 
 Review:
 - A class can be sent for review once it fits one length. Any edit takes it out of review.
