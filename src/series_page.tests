@@ -1,6 +1,6 @@
 // Scenes of a series on the teacher's, the lead teacher's and the member's screens.
 import calls { Edit }
-import test_tabs { BrowserTab, css, wait }
+import test_tabs { BoundingBox, BrowserTab, css, wait }
 import server/scenarios
 import ../share/details { Details }
 import ../share/pose { Pose }
@@ -122,6 +122,31 @@ test "the list shows where a series begins and ends as its poses are moved" {
     wait(1s)
     expect tab.is_visible("Bridge would be the first pose of Standing, so it has to have sides.")
     expect listed(tab).starts_with("Breathing, Standing, Warrior, Bridge, Lunge")
+  })
+}
+
+fn middle(box: BoundingBox) -> F64 { box.y + box.height / 2.0 }
+
+test "every handle is level with its pose, and clear of a series' heading" {
+  set_time_limit(2m)
+  play(() => {
+    (ann, _) = invited("ann", :teacher)
+    id = warriors_class(ann)
+    if each(false, true) {
+      edit_series(ann, id, it => Series { ..it, name: "Standing ".repeat(8) })
+    }
+
+    tab = ann.open_tab("/studio/{id}")
+    for width in [1280, 360] {
+      tab.resize(width, 900)
+      (rows, heading) = (tab.bounding_boxes(css("li .pose")), tab.bounding_box(css(".series")))
+      for at, slot in slots_of(ann, id) {
+        handle = tab.bounding_box("Move {slot.pose.name}")
+        expect (middle(handle) - middle(rows[at])).abs() < 1.0
+        expect handle.x + handle.width <= rows[at].x
+        expect handle.y >= heading.y + heading.height or handle.y + handle.height <= heading.y
+      }
+    }
   })
 }
 

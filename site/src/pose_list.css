@@ -18,10 +18,14 @@
   .rest { padding-inline-start: 4.4rem }
 }
 
-.entry { display: grid; flex: 1; grid-template-columns: minmax(0, 1fr); gap: 0.5rem; min-width: 0 }
+/* A series' heading and its end have rows of their own, so that the handle is beside just the pose. */
+.poses :global(li):has(> .entry) { display: grid; grid-template: auto auto auto / auto minmax(0, 1fr); row-gap: 0 }
+.poses :global(li):has(> .entry) > :global(button) { grid-area: 2 / 1 }
+.entry { display: contents }
+.entry > .pose { grid-area: 2 / 2 }
 .poses :global(li):has(> .in-series) { box-shadow: inset 0.25rem 0 var(--primary) }
-.series { display: flex; align-items: center; gap: 0.75rem; padding-bottom: 0.5rem; border-bottom: 1px solid var(--input); color: var(--primary-text) }
-.series-end { max-width: none; padding-top: 0.25rem; border-top: 1px solid var(--input); overflow-wrap: anywhere; font-size: 0.8rem; color: var(--primary-text) }
+.series { grid-area: 1 / 2; display: flex; align-items: center; gap: 0.75rem; margin-bottom: 0.5rem; padding-bottom: 0.5rem; border-bottom: 1px solid var(--input); color: var(--primary-text) }
+.series-end { grid-area: 3 / 2; max-width: none; margin-top: 0.5rem; padding-top: 0.25rem; border-top: 1px solid var(--input); overflow-wrap: anywhere; font-size: 0.8rem; color: var(--primary-text) }
 
 .priority { padding: 0 0.45rem; border: 1px solid transparent; border-radius: 1rem; font-size: 0.72rem; white-space: nowrap }
 .priority-low { border: 1px dashed var(--input); color: var(--muted-foreground) }
