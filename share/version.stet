@@ -13,6 +13,9 @@ pub table Length | minutes: Int {
 
 pub fn Length.seconds(self) -> Int { @minutes * 60 }
 
+// Whether its teacher lets this pose be in a version of this length.
+pub fn Length.admits(self, pose: Pose) -> Bool { @minutes >= pose.lengths.least_minutes }
+
 // Such as "20, 40 min".
 pub fn lengths_text(lengths: [Length]) -> Text {
   if lengths.is_empty() { return "None" }
@@ -30,7 +33,8 @@ pub data Version { length: Length, poses: List<Timed>, rest: Rest, rest_seconds:
   where rest.time.allows(rest_seconds),
     poses.sum(timed => timed.total()) + rest_seconds == length.seconds(),
     is_prepared(poses),
-    is_led_in(poses)
+    is_led_in(poses),
+    poses.all(timed => length.admits(timed.pose))
 
 pub Version is Json
 

@@ -43,6 +43,7 @@ test "a version that breaks a rule can't be read in" {
     (`"id":"Lunge"`, `"id":"Squat"`),
     (`"shortest":"3:00"`, `"shortest":"7:00"`),
     (`"longest":"10:00"`, `"longest":"4:45"`),
+    (`"lengths":"every_length"`, `"lengths":"from_forty"`),
   )
   expect text.contains(sound)
   expect json.try_decode<Version>(text.replace(sound, broken)) is none

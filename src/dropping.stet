@@ -6,6 +6,7 @@ import ./totals { Candidates }
 
 // Why a class can't be made to last a given time.
 pub type Misfit =
+  | essential_left_out(name: Text)
   | too_short(longest: Int)  // with every pose at its longest
   | too_long(shortest: Int)  // with only what can't be dropped, at its shortest
   | inexact                  // No choice of poses adds up.
@@ -27,6 +28,10 @@ pub fn choose(lineup: Lineup, seconds: Size, effort: Effort = Effort {}) -> List
   claim if succeeds and Reach(lineup.entries, lineup.rest).has(seconds) { result.is_empty() }
   claim if succeeds {
     every entry in result { entry.pose.priority is not :essential }
+  }
+
+  if lineup.left_out.first_where(entry => entry.pose.priority is :essential) is some(entry) {
+    fail Misfit.essential_left_out(entry.pose.name)
   }
 
   whole = Reach(lineup.entries, lineup.rest)

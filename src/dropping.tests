@@ -7,7 +7,7 @@ import ./planner { can_last, class, class_with_minutes, fixed_slot, least_of, st
 type Outcome = drops(List<Text>) | no_version | gave_up
 
 fn outcome(slots: List<Slot>, effort: Effort = Effort {}) -> Outcome {
-  dropped = choose(Lineup(class(slots)), 1200, effort: effort) catch misfit {
+  dropped = choose(Lineup(class(slots), :short), 1200, effort: effort) catch misfit {
     return if misfit is :gave_up { :gave_up } else { :no_version }
   }
 

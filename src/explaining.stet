@@ -26,7 +26,7 @@ pub data Plan {
 pub fn plans(sequence: Sequence) -> List<Plan> { Length.all.map(length => plan(sequence, length)) }
 
 fn plan(sequence: Sequence, length: Length) -> Plan {
-  trimmed = rounds.trim(sequence, length.seconds())
+  trimmed = rounds.trim(sequence, length)
   (lineup, round_notes) = (trimmed.lineup, trimmed.turns.map(round_note))
   version = planner.fit(sequence, length) catch misfit {
     problem = advice(misfit, length.seconds(), has_series: not sequence.groups.is_empty())
@@ -44,6 +44,7 @@ fn plan(sequence: Sequence, length: Length) -> Plan {
 
 fn advice(misfit: Misfit, seconds: Int, has_series: Bool) -> Text {
   match misfit {
+    :essential_left_out(name) => "{name} is essential, so no version can be without it, but it's left out at this length. Allow it here, with all that it needs, or give it a lower priority."
     :too_short(longest) => "At its longest the class lasts {clock(longest)}, which is {clock(seconds - longest)} too short. Add poses, or allow longer times."
     :too_long(shortest) if has_series => "With the rounds that are left, the essential poses, their preparation and ways in, and the final rest need at least {clock(shortest)}, which is {clock(shortest - seconds)} too long. Allow shorter times or fewer rounds, or make fewer poses essential."
     :too_long(shortest) => "The essential poses, their preparation and the final rest need at least {clock(shortest)}, which is {clock(shortest - seconds)} too long. Allow shorter times, or make fewer poses essential."

@@ -207,7 +207,7 @@ test "with series of any shape, each cut is explained once, and the savings add 
   expect dropped.size + version.poses.size == sequence.slots.size
 
   // Each cut begins where the last left off, and they end as soon as the class is short enough.
-  whole = Lineup(sequence)
+  whole = Lineup(sequence, :short)
   var over = Reach(whole.entries, whole.rest).least - 1200
   for note in planned.notes {
     (_, some(saved)) = note.reason.cut_text("this saves ") else continue

@@ -1,5 +1,5 @@
-// Derives a version of a class: it cuts the rounds and drops the poses that it must, and then
-// shares out the time.
+// Derives a version of a class: it leaves out what's saved for a longer one, cuts the rounds and
+// drops the poses that it must, and then shares out the time.
 import ../share/sequence { Sequence }
 import ../share/version { Length, Version }
 import ./dropping { Misfit }
@@ -9,7 +9,7 @@ import ./timing
 pub fn fit(sequence: Sequence, length: Length) -> Version fails Misfit {
   claim if succeeds { result.length == length }
 
-  lineup = rounds.trim(sequence, length.seconds()).lineup
+  lineup = rounds.trim(sequence, length).lineup
   dropped = Set.of(dropping.choose(lineup, length.seconds()).map(entry => entry.id))
   timing.fill(lineup.entries.filter(entry => not dropped.has(entry.id)), lineup.rest, length)
 }
@@ -20,7 +20,7 @@ pub fn version_of(sequence: Sequence, length: Length) -> Version? {
 
 pub fn lengths_that_fit(sequence: Sequence) -> List<Length> {
   Length.all.filter(length => {
-    lineup = rounds.trim(sequence, length.seconds()).lineup
+    lineup = rounds.trim(sequence, length).lineup
     _ = dropping.choose(lineup, length.seconds()) catch _ { return false }
     true
   })

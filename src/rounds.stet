@@ -1,6 +1,7 @@
 // Cuts rounds from a class that's too long even with every pose at its shortest.
 import ../share/sequence { Sequence }
 import ../share/series { Repeat }
+import ../share/version { Length }
 import ./lineup { Lineup }
 import ./reach { Reach }
 
@@ -11,12 +12,13 @@ pub data Turn { repeat: Repeat, over: Int, saves: Int, longest: Int, is_spared: 
 // The class with the rounds that are left, and the turns that led there, in order.
 pub data Trimmed { lineup: Lineup, turns: List<Turn> }
 
-pub fn trim(sequence: Sequence, seconds: Int) -> Trimmed {
+pub fn trim(sequence: Sequence, length: Length) -> Trimmed {
   // No round goes if shortening is enough.
-  spec full = Lineup(sequence)
-  claim if Reach(full.entries, full.rest).least <= seconds { result.lineup == full }
+  spec full = Lineup(sequence, length)
+  claim if Reach(full.entries, full.rest).least <= length.seconds() { result.lineup == full }
 
-  var lineup = Lineup(sequence), turns = List<Turn>()
+  seconds = length.seconds()
+  var lineup = Lineup(sequence, length), turns = List<Turn>()
   whole = Reach(lineup.entries, lineup.rest)
   var least = whole.least, most = whole.most, tallies = tally(lineup)
   while least > seconds {

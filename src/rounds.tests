@@ -1,5 +1,5 @@
 import random
-import ../share/pose { Priority, Range, Slot }
+import ../share/pose { Lengths, Priority, Range, Slot }
 import ../share/series { Rounds, Series, held, warriors }
 import ../share/timeline
 import ./planner { class_with, planned, series_of }
@@ -94,6 +94,16 @@ pub fn drawn_class(seed: u64) -> Sequence {
   )
 }
 
+// The same, with a pose or two saved for the longer versions.
+pub fn drawn_class_with_choices(seed: u64) -> Sequence {
+  var class = drawn_class(seed), rng = random.stream(seed, 1)
+  for _ in 0..=rng.below(2) {
+    class.slots[rng.below(class.slots.size)].pose.lengths = Lengths.all[1 + rng.below(2)]
+  }
+
+  class
+}
+
 // A pose's id is its position. `rounds` goes by the series' name.
 type Model { class: Sequence, rounds: Map<Text, Int> }
 
@@ -110,8 +120,18 @@ fn Model.times(self, at: Int) -> Int {
   if @class.slots[at].pose.has_sides { 2 } else { 1 }
 }
 
+// In 20 minutes, that's any pose that isn't for every length, and any that needs such a pose.
+fn Model.is_left_out(self, at: Int) -> Bool {
+  pose = @class.slots[at].pose
+  way_in = @series_of(at).map(series => position(series.first)) else at
+  pose.lengths is not :every_length
+    or pose.prepared_by.any(id => @is_left_out(position(id)))
+    or (way_in != at and @is_left_out(way_in))
+}
+
 fn Model.kept(self, gone: [Int]) -> List<Int> {
-  List.filled_by<Int>(@class.slots.size, at => at).filter(at => not gone.has(at))
+  all = List.filled_by<Int>(@class.slots.size, at => at)
+  all.filter(at => not gone.has(at) and not @is_left_out(at))
 }
 
 fn Model.shortest(self, gone: [Int]) -> Int {
@@ -200,6 +220,10 @@ fn choices(among: [Int]) -> List<List<Int>> {
 // It goes no further down the order than it has to, and while the class is too long, spares a pose
 // only if it has to. After that, just the least important poses that make it add up go.
 fn Model.drops(self) -> List<Int>? {
+  for at, slot in @class.slots {
+    if slot.pose.priority is :essential and @is_left_out(at) { return none }
+  }
+
   order = @order()
   for count in 0..=order.size {
     for spared in choices(order[..count].reversed()) {
@@ -216,7 +240,7 @@ fn Model.drops(self) -> List<Int>? {
 
 test "the planner keeps just the rounds and the poses that the model does" (seed: u64) {
   set_time_limit(2m)
-  class = drawn_class(seed)
+  class = each(drawn_class(seed), drawn_class_with_choices(seed))
   model = model_rounds(class)
   expected = model.drops().map(gone => model.kept(gone).map(at => (at, model.times(at))))
   version = planner.version_of(class, :short)

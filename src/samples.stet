@@ -43,7 +43,7 @@ fn morning_flow() -> (Details, Sequence) {
   )
 }
 
-fn backbends() -> (Details, Sequence) {
+pub fn backbends() -> (Details, Sequence) {
   summary = "A patient climb to Wheel, opening the shoulders and the front of the hips on the way."
   (
     Details { title: "The way to Wheel", summary, level: :strong },
