@@ -11,7 +11,7 @@ import ./rounds { Turn }
 
 // A pose is `:spared` if it stays though a more important one was dropped, or an equal one was and
 // this is a preparation or a way in.
-pub type Change = round_cut | round_spared | dropped | spared | shortened
+pub type Change = left_out | round_cut | round_spared | dropped | spared | shortened
 
 pub data Note { change: Change, name: Text, reason: Text }
 
@@ -27,30 +27,60 @@ pub fn plans(sequence: Sequence) -> List<Plan> { Length.all.map(length => plan(s
 
 fn plan(sequence: Sequence, length: Length) -> Plan {
   trimmed = rounds.trim(sequence, length)
-  (lineup, round_notes) = (trimmed.lineup, trimmed.turns.map(round_note))
+  lineup = trimmed.lineup
+  first_notes = left_out_notes(lineup.left_out, length) + trimmed.turns.map(round_note)
   version = planner.fit(sequence, length) catch misfit {
-    problem = advice(misfit, length.seconds(), has_series: not sequence.groups.is_empty())
-    return Plan { length, notes: round_notes, problem }
+    return Plan { length, notes: first_notes, problem: advice(misfit, length.seconds(), lineup) }
   }
 
   dropped =
     dropping.drop_order(lineup.entries).filter(entry => version.seconds_of(entry.id) is none)
-  notes = round_notes
+  notes = first_notes
     + drop_notes(lineup, dropped, length)
     + spared_notes(version, dropped)
     + shortening_notes(version)
   Plan { length, version, notes }
 }
 
-fn advice(misfit: Misfit, seconds: Int, has_series: Bool) -> Text {
+fn advice(misfit: Misfit, seconds: Int, lineup: Lineup) -> Text {
+  has_series = lineup.entries.any(entry => entry.repeat is not none)
   match misfit {
     :essential_left_out(name) => "{name} is essential, so no version can be without it, but it's left out at this length. Allow it here, with all that it needs, or give it a lower priority."
+    :too_short(longest) if not lineup.left_out.is_empty() => "With {name_or_count(lineup.left_out)} left out, the class lasts {clock(longest)} at most, which is {clock(seconds - longest)} too short. Add poses, allow longer times, or leave less out."
     :too_short(longest) => "At its longest the class lasts {clock(longest)}, which is {clock(seconds - longest)} too short. Add poses, or allow longer times."
     :too_long(shortest) if has_series => "With the rounds that are left, the essential poses, their preparation and ways in, and the final rest need at least {clock(shortest)}, which is {clock(shortest - seconds)} too long. Allow shorter times or fewer rounds, or make fewer poses essential."
     :too_long(shortest) => "The essential poses, their preparation and the final rest need at least {clock(shortest)}, which is {clock(shortest - seconds)} too long. Allow shorter times, or make fewer poses essential."
     :inexact => "No choice of poses was found that adds up to exactly {clock(seconds)} with equal sides. Widen the times of a few poses, or of the final rest."
     :gave_up => "There are too many choices of poses to try for exactly {clock(seconds)}, since their times hardly vary. Widen the times of a few poses, or of the final rest."
   }
+}
+
+fn name_or_count(entries: [Entry]) -> Text {
+  if entries is [only] { only.pose.name } else { "{entries.size} poses" }
+}
+
+fn left_out_notes(left_out: [Entry], length: Length) -> List<Note> {
+  left_out.map(entry => Note {
+    change: :left_out,
+    name: entry.pose.name,
+    reason: why_left_out(entry, left_out, length),
+  })
+}
+
+fn why_left_out(entry: Entry, left_out: [Entry], length: Length) -> Text {
+  if not length.admits(entry.pose) {
+    return "Its teacher chose {entry.pose.lengths.label} for it."
+  }
+
+  if entry.repeat?.series is some(series)
+      and series.first != entry.id
+      and left_out.first_where(it => it.id == series.first) is some(way_in) {
+    return "It goes with {way_in.pose.name}, which is the way into {series.name}."
+  }
+
+  preparation = left_out.first_where(it => entry.pose.prepared_by.has(it.id))
+    else panic("it needs a pose that's left out")
+  "It goes with {preparation.pose.name}, which prepares for it."
 }
 
 fn round_note(turn: Turn) -> Note {

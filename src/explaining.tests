@@ -1,6 +1,8 @@
 import ../share/pose { Pose, Rest, Slot }
 import ../share/series { held, warriors }
-import ./rounds { class_with_spared_round, drawn_class }
+import ./lineup { choosing, headstand_class }
+import ./samples
+import ./rounds { class_with_spared_round, drawn_class, drawn_class_with_choices }
 import ./planner {
   class_with, series_of, three_rounds, Sketch, can_last, class, fixed_slot, least_of, sketched,
   slot_of, stretching_in_tens,
@@ -193,7 +195,7 @@ test "a series that can't add up has its teacher widen some times" {
 }
 
 test "with series of any shape, each cut is explained once, and the savings add up" (seed: u64) {
-  sequence = drawn_class(seed)
+  sequence = each(drawn_class(seed), drawn_class_with_choices(seed))
   planned = plan(sequence, :short)
   version = planned.version else return
   for series in sequence.groups.map(group => group.series) {
@@ -202,9 +204,11 @@ test "with series of any shape, each cut is explained once, and the savings add 
       == series.most - rounds_left
   }
 
-  dropped = planned.notes.filter(it => it.change is :dropped).map(it => it.name)
-  expect Set.of(dropped + version.poses.map(it => it.id)).size == sequence.slots.size
-  expect dropped.size + version.poses.size == sequence.slots.size
+  gone = planned.notes.filter(it => it.change is :dropped | :left_out).map(it => it.name)
+  expect Set.of(gone + version.poses.map(it => it.id)).size == sequence.slots.size
+  expect gone.size + version.poses.size == sequence.slots.size
+  expect planned.notes.any(it => it.change is :left_out)
+    == sequence.slots.any(slot => slot.pose.lengths is not :every_length)
 
   // Each cut begins where the last left off, and they end as soon as the class is short enough.
   whole = Lineup(sequence, :short)
@@ -216,4 +220,60 @@ test "with series of any shape, each cut is explained once, and the savings add 
   }
 
   expect over <= 0
+}
+
+// ## With poses that are saved for the longer versions
+
+test "a pose that's left out is its teacher's choice, and isn't called dropped" {
+  class = choosing(samples.backbends().1, "crow", :hour_only)
+  about_crow = plan(class, each(:short, :medium)).notes.filter(note => note.name == "Crow")
+  reason = "Its teacher chose 60 minutes only for it."
+  expect about_crow == [Note { change: :left_out, name: "Crow", reason }]
+  expect plan(class, :full).notes.all(note => note.change is not :left_out)
+}
+
+test "how far over a class was doesn't count what's left out" {
+  expect cuts_of(choosing(warriors(), "Bridge", :from_forty)) == [
+    "left_out Bridge: Its teacher chose 40 and 60 minutes for it.",
+    "round_cut Standing: Round 4 goes. Even with every pose at its shortest the class was 9:00 over, and this saves 6:00.",
+    "round_cut Standing: Round 3 goes. Even with every pose at its shortest the class was 3:00 over, and this saves 6:00.",
+  ]
+  expect cuts_of(choosing(warriors(), "Triangle", :hour_only)) == [
+    "left_out Triangle: Its teacher chose 60 minutes only for it.",
+    "round_cut Standing: Round 4 goes. Even with every pose at its shortest the class was 4:00 over, and this saves 4:00.",
+  ]
+}
+
+test "a class that can't fill the time says what was left out, and how long it then lasts" {
+  class = choosing(headstand_class(), "Headstand", :from_forty)
+  expect notes_on(class) == ["left_out Headstand: Its teacher chose 40 and 60 minutes for it."]
+  expect plan(class, :short).problem
+    .starts_with("With Headstand left out, the class lasts 19:00 at most, which is 1:00 too short.")
+  expect plan(choosing(class, "Child", :hour_only), :short).problem
+    .starts_with("With 2 poses left out, the class lasts 12:00 at most")
+}
+
+test "a pose that goes with another names it, and isn't called its teacher's choice" {
+  var class = choosing(choosing(warriors(), "Lunge", :from_forty), "Dog", :hour_only)
+  class.slots[5].pose.prepared_by = ["Breathing", "Warrior"]
+  expect notes_on(class) == [
+    "left_out Lunge: Its teacher chose 40 and 60 minutes for it.",
+    "left_out Warrior: It goes with Lunge, which is the way into Standing.",
+    "left_out Triangle: It goes with Lunge, which is the way into Standing.",
+    "left_out Dog: Its teacher chose 60 minutes only for it.",
+    "left_out Bridge: It goes with Warrior, which prepares for it.",
+  ]
+
+  var led_in = choosing(warriors(), "Breathing", :hour_only)
+  led_in.slots[1].pose.prepared_by = ["Breathing"]
+  expect notes_on(led_in)[1] == "left_out Lunge: It goes with Breathing, which prepares for it."
+}
+
+test "a length that leaves out an essential pose says so, and lists what led to that" {
+  class = choosing(samples.backbends().1, "bridge", :from_forty)
+  expect plan(class, :short).problem.starts_with("Wheel is essential")
+  expect notes_on(class) == [
+    "left_out Bridge: Its teacher chose 40 and 60 minutes for it.",
+    "left_out Wheel: It goes with Bridge, which prepares for it.",
+  ]
 }

@@ -11,6 +11,7 @@ ul { display: grid; gap: 0.6rem; margin: 0.5rem 0 0; padding: 0; list-style: non
 li { padding-inline-start: 0.7rem; border-inline-start: 2px solid var(--border); font-size: 0.85rem; overflow-wrap: anywhere }
 li b { display: block; font-weight: 550 }
 li span { color: var(--muted-foreground) }
+.notes-left_out li { border-color: var(--muted-foreground) }
 .notes-round_cut li, .notes-dropped li { border-color: var(--clay) }
 .notes-round_spared li, .notes-spared li { border-color: var(--primary) }
 

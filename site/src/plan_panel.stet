@@ -56,6 +56,7 @@ view PlanDetail(plan: Plan, pose_count: Int) {
 }
 
 table heading(change: Change) -> Str {
+  :left_out     => "Left out"
   :round_cut    => "Rounds cut"
   :round_spared => "Rounds spared"
   :dropped      => "Dropped"
@@ -64,6 +65,7 @@ table heading(change: Change) -> Str {
 }
 
 table change_rule(change: Change) -> Str {
+  :left_out     => "A pose that's saved for a longer version goes before any cut, with all that need it."
   :round_cut    => "A round goes from the series with the most left, then where it saves most, then the later one."
   :round_spared => "A round stays if the class couldn't fill the time without it."
   :dropped      => "The lowest priority goes first, and among equals, the pose that saves most."
