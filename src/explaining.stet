@@ -19,6 +19,7 @@ pub data Note { change: Change, name: Text, reason: Text }
 pub data Plan {
   key length: Length,
   version: Version? = none,
+  left_out: List<Text> = [],  // the ids of those poses
   notes: List<Note> = [],
   problem: Text = "",
 }
@@ -28,9 +29,11 @@ pub fn plans(sequence: Sequence) -> List<Plan> { Length.all.map(length => plan(s
 fn plan(sequence: Sequence, length: Length) -> Plan {
   trimmed = rounds.trim(sequence, length)
   lineup = trimmed.lineup
+  left_out = lineup.left_out.map(entry => entry.id)
   first_notes = left_out_notes(lineup.left_out, length) + trimmed.turns.map(round_note)
   version = planner.fit(sequence, length) catch misfit {
-    return Plan { length, notes: first_notes, problem: advice(misfit, length.seconds(), lineup) }
+    problem = advice(misfit, length.seconds(), lineup)
+    return Plan { length, left_out, notes: first_notes, problem }
   }
 
   dropped =
@@ -39,7 +42,7 @@ fn plan(sequence: Sequence, length: Length) -> Plan {
     + drop_notes(lineup, dropped, length)
     + spared_notes(version, dropped)
     + shortening_notes(version)
-  Plan { length, version, notes }
+  Plan { length, version, left_out, notes }
 }
 
 fn advice(misfit: Misfit, seconds: Int, lineup: Lineup) -> Text {

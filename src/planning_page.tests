@@ -80,7 +80,7 @@ test "a teacher builds a class from a suggested pose and one of their own" {
   })
 }
 
-fn pick_suggestion(tab: BrowserTab, name: Str) {
+pub fn pick_suggestion(tab: BrowserTab, name: Str) {
   tab.type("Name", name)
   tab.click(css("[role=option]", text: name))
 }
@@ -158,6 +158,7 @@ test "each form saves all of its fields, and nothing else" {
     tab.type("Shortest", "1:05")
     tab.type("Longest", "2:10")
     tab.click("Essential")
+    tab.click("60 minutes only")
     tab.type("Prepared by", "flow")
     tab.click(css("[role=option]", text: "1. Flow"))
     tab.type("Cue", "Hang.")
@@ -170,6 +171,7 @@ test "each form saves all of its fields, and nothing else" {
       time: Range.of(65, 130),
       priority: :essential,
       prepared_by: [slots[1].id, slots[0].id],
+      lengths: :hour_only,
     }
 
     tab.click("Edit the final rest")

@@ -10,7 +10,7 @@ import ./pose_list { PoseList }
 
 view ClassScreen(id: Text, edit length: Length = :short) at "/studio/{id}" in Shell {
   live class = await Server.classes.one(id)
-  live version = @class.plans.first_where(plan => plan.length == @length)?.version
+  live plan = @class.plans.first_where(it => it.length == @length) else panic("each has a plan")
 
   <ClassHeader class={@class} section={:poses}/>
   <StatusNotice status={@class.status}/>
@@ -18,7 +18,7 @@ view ClassScreen(id: Text, edit length: Length = :short) at "/studio/{id}" in Sh
   // On a phone, the panel and its tabs are a long way down.
   <div class="narrow-only"><LengthPicker offered={Length.all} length={edit @length}/></div>
   <div class="beside">
-    <PoseList class_id={id} sequence={@class.sequence} version={@version}/>
+    <PoseList class_id={id} sequence={@class.sequence} plan={@plan}/>
     <PlanPanel plans={@class.plans} pose_count={@class.sequence.slots.size} length={edit @length}/>
   </div>
 }

@@ -65,7 +65,7 @@ fn series_row(group: Group, sequence: Sequence, plans: [Plan]) -> Row {
     id: "series {group.id}",
     name: series.name,
     about: "Series · {allowed_rounds_text(series)} · {span_text(series, sequence)}",
-    times: cells(plans, version => rounds_text(version, series)),
+    times: plans.map(plan => rounds_text(plan, series)),
   }
 }
 
@@ -76,7 +76,7 @@ fn pose_row(slot: Slot, sequence: Sequence, plans: [Plan]) -> Row {
     name: pose.name,
     about: "{pose.priority.label} · {timing_text(slot, sequence)}",
     cue: pose.cue,
-    times: cells(plans, version => time_text(version, slot.id)),
+    times: plans.map(plan => time_text(plan, slot.id)),
   }
 }
 

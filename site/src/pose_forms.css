@@ -3,4 +3,4 @@
 .picture label { flex: 1; min-width: 0 }
 .suggestion { display: flex; align-items: center; gap: 0.5rem }
 .suggestion :global(.drawing) { width: 1.75rem; height: 1.75rem }
-.priorities { display: flex; flex-wrap: wrap; gap: 0.5rem 1.25rem }
+.choices { display: flex; flex-wrap: wrap; gap: 0.5rem 1.25rem }

@@ -5,7 +5,7 @@ import widgets/combobox
 import widgets/dialog
 import ../../share/common_poses { CommonPose }
 import ../../share/figure { Figure }
-import ../../share/pose { Pose, Priority, Range, Rest, Slot }
+import ../../share/pose { Lengths, Pose, Priority, Range, Rest, Slot }
 import ../../src/poses
 import ./drawing { Drawing }
 import ./layout { Field }
@@ -108,7 +108,7 @@ view PoseFields(edit pose: Draft<Pose>, earlier: List<Slot>, is_in_series: Bool)
   <RangeFields time={edit @pose.time} has_sides={is_in_series or @pose.has_sides.value() == true}/>
   <fieldset>
     <legend>"Priority"</legend>
-    <div class="priorities">
+    <div class="choices">
       for priority in Priority.all key priority {
         <label>
           <input type="radio" value={priority.name} checked={edit @pose.priority}/> {priority.label}
@@ -117,12 +117,13 @@ view PoseFields(edit pose: Draft<Pose>, earlier: List<Slot>, is_in_series: Bool)
     </div>
     <small class="muted">"Low goes first when time is short. Essential is never dropped."</small>
   </fieldset>
+  <LengthsField lengths={edit @pose.lengths}/>
   if not earlier.is_empty() { <PreparationField pose={edit @pose} earlier={earlier}/> }
   <div><label>"Cue" <textarea rows="2" value={edit @pose.cue}></textarea></label></div>
 }
 
-// Picking a well-known pose fills in all but its priority and preparation, which depend on the
-// class. It leaves a cue that the teacher wrote.
+// Picking a well-known pose fills in all but its priority, lengths and preparation, which depend on
+// the class. It leaves a cue that the teacher wrote.
 view NameField(edit pose: Draft<Pose>) {
   live typed = @pose.name.text()
   live matches = common_poses.matching(@typed)
@@ -175,6 +176,22 @@ view RangeFields(edit time: Draft<Range>, has_sides: Bool) {
       autocomplete="off"
     />
   </div>
+}
+
+view LengthsField(edit lengths: Draft<Lengths>) {
+  <fieldset>
+    <legend>"Versions that it may be in"</legend>
+    <div class="choices">
+      for choice in Lengths.all key choice {
+        <label>
+          <input type="radio" value={choice.name} checked={edit @lengths}/> {choice.label}
+        </label>
+      }
+    </div>
+    <small class="muted">
+      "It's left out of the others, with any pose that needs it. If one of those is essential, there's no version at that length."
+    </small>
+  </fieldset>
 }
 
 view PreparationField(edit pose: Draft<Pose>, earlier: List<Slot>) {

@@ -12,6 +12,7 @@
 .dropped .name { color: var(--muted-foreground); text-decoration: line-through }
 .dropped :global(.drawing) { opacity: 0.35 }
 .dropped .given { color: var(--clay); font-size: 0.85rem; font-weight: 400 }
+.dropped.left-out .given { color: var(--muted-foreground) }
 .add { flex: 1; border-style: dashed; box-shadow: none }
 .rest { padding: 0.5rem 0.75rem; border-radius: var(--radius); background: var(--wash) }
 @media (min-width: 48rem) {
@@ -27,7 +28,8 @@
 .series { grid-area: 1 / 2; display: flex; align-items: center; gap: 0.75rem; margin-bottom: 0.5rem; padding-bottom: 0.5rem; border-bottom: 1px solid var(--input); color: var(--primary-text) }
 .series-end { grid-area: 3 / 2; max-width: none; margin-top: 0.5rem; padding-top: 0.25rem; border-top: 1px solid var(--input); overflow-wrap: anywhere; font-size: 0.8rem; color: var(--primary-text) }
 
-.priority { padding: 0 0.45rem; border: 1px solid transparent; border-radius: 1rem; font-size: 0.72rem; white-space: nowrap }
+.priority, .saved-for { padding: 0 0.45rem; border: 1px solid transparent; border-radius: 1rem; font-size: 0.72rem; white-space: nowrap }
+.saved-for { border-color: var(--primary); color: var(--primary-text) }
 .priority-low { border: 1px dashed var(--input); color: var(--muted-foreground) }
 .priority-medium { background: var(--muted); color: var(--muted-foreground) }
 .priority-high { background: color-mix(in oklab, var(--primary) 22%, var(--card)) }

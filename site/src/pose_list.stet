@@ -9,6 +9,7 @@ import ../../share/pose { Priority, Rest, Slot }
 import ../../share/sequence { Sequence }
 import ../../share/series { Group }
 import ../../share/version { Version }
+import ../../src/explaining { Plan }
 import ../../src/poses
 import ./drawing { Drawing }
 import ./pose_forms { NewPoseDialog, PoseDialog, RestDialog }
@@ -18,7 +19,7 @@ import ./series_forms { NewSeriesDialog, SeriesDialog }
 // The dialog that's open.
 type Form = new_pose(before: Text?) | pose(id: Text) | new_series | series(id: Text) | rest
 
-pub view PoseList(class_id: Text, sequence: Sequence, version: Version?) {
+pub view PoseList(class_id: Text, sequence: Sequence, plan: Plan) {
   var open: Form? = none
 
   // A move shows at once. If the server refuses it, the pose goes back and a notice says why.
@@ -39,7 +40,7 @@ pub view PoseList(class_id: Text, sequence: Sequence, version: Version?) {
     } else {
       <p class="heads">
         <span>"The full class"</span>
-        if version is some(shown) { <span>"In {shown.length.minutes} minutes"</span> }
+        if plan.version is not none { <span>"In {plan.length.minutes} minutes"</span> }
       </p>
       <Sortable
         items={@arranged.slots}
@@ -52,18 +53,13 @@ pub view PoseList(class_id: Text, sequence: Sequence, version: Version?) {
           series = @arranged.series_of(slot.id)
           <div class="entry" class.in-series={series is not none}>
             for group in @arranged.groups if group.series.first == slot.id {
-              <SeriesRow
-                class_id={class_id}
-                group={group}
-                version={version}
-                on.open={@open = value}
-              />
+              <SeriesRow class_id={class_id} group={group} plan={plan} on.open={@open = value}/>
             }
             <PoseRow
               class_id={class_id}
               slot={slot}
               sequence={sequence}
-              version={version}
+              plan={plan}
               on.open={@open = value}
             />
             if series is some(it) and it.last == slot.id {
@@ -83,7 +79,7 @@ pub view PoseList(class_id: Text, sequence: Sequence, version: Version?) {
         </button>
       }
     </div>
-    <RestRow rest={sequence.rest} version={version} on.edit={@open = :rest}/>
+    <RestRow rest={sequence.rest} version={plan.version} on.edit={@open = :rest}/>
   </div>
   if @open is some(shown) {
     <OpenForm shown={shown} class_id={class_id} sequence={sequence} on.close={@open = none}/>
@@ -134,9 +130,9 @@ fn slots_before(sequence: Sequence, id: Str?) -> List<Slot> {
   sequence.slots[..(sequence.slots.find_where(slot => slot.id == id) else sequence.slots.size)]
 }
 
-view PoseRow(class_id: Text, slot: Slot, sequence: Sequence, version: Version?, on.open: Form) {
+view PoseRow(class_id: Text, slot: Slot, sequence: Sequence, plan: Plan, on.open: Form) {
   live pose = slot.pose
-  live seconds = version?.seconds_of(slot.id)
+  live is_absent = plan.version is some(version) and version.seconds_of(slot.id) is none
   live decision = calls.deciding_on(slot)
 
   fn remove() {
@@ -149,7 +145,7 @@ view PoseRow(class_id: Text, slot: Slot, sequence: Sequence, version: Version?, 
     }
   }
 
-  <div class="pose" class.dropped={version is not none and @seconds is none}>
+  <div class="pose" class.dropped={@is_absent} class.left-out={plan.left_out.has(slot.id)}>
     <span class="place wide-only">"{slots_before(sequence, slot.id).size + 1}"</span>
     <Drawing figure={@pose.figure}/>
     <div class="about">
@@ -161,10 +157,13 @@ view PoseRow(class_id: Text, slot: Slot, sequence: Sequence, version: Version?, 
         >
           {@pose.name}
         </button> <PriorityBadge priority={@pose.priority}/>
+        if @pose.lengths is not :every_length {
+          <span class="saved-for">{@pose.lengths.label}</span>
+        }
       </p>
       <small>{timing_text(slot, sequence)}</small>
     </div>
-    if version is some(shown) { <p class="given">{time_text(shown, slot.id)}</p> }
+    if plan.version is not none { <p class="given">{time_text(plan, slot.id)}</p> }
     <menus.Menu class="ghost icon small" aria-label="More for {@pose.name}">
       view label() { <Icon name={icons.ellipsis}/> }
       <menus.MenuItem on.click={on.open(:pose(slot.id))}>"Edit"</menus.MenuItem>
@@ -175,7 +174,7 @@ view PoseRow(class_id: Text, slot: Slot, sequence: Sequence, version: Version?, 
 }
 
 // This heads the first pose of a series.
-view SeriesRow(class_id: Text, group: Group, version: Version?, on.open: Form) {
+view SeriesRow(class_id: Text, group: Group, plan: Plan, on.open: Form) {
   live series = group.series
   live decision = calls.deciding_on(group)
 
@@ -193,7 +192,7 @@ view SeriesRow(class_id: Text, group: Group, version: Version?, on.open: Form) {
       </p>
       <small>"Series · {allowed_rounds_text(@series)}"</small>
     </div>
-    if version is some(shown) { <p class="given">{rounds_text(shown, @series)}</p> }
+    if plan.version is not none { <p class="given">{rounds_text(plan, @series)}</p> }
     <menus.Menu class="ghost icon small" aria-label="More for the series {@series.name}">
       view label() { <Icon name={icons.ellipsis}/> }
       <menus.MenuItem on.click={on.open(:series(group.id))}>"Edit"</menus.MenuItem>

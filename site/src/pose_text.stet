@@ -3,7 +3,7 @@ import ../../share/hold { clock }
 import ../../share/pose { Range, Slot }
 import ../../share/sequence { Sequence }
 import ../../share/series { Series }
-import ../../share/version { Version }
+import ../../src/explaining { Plan }
 
 // Such as "1:00–2:30 a side · after Low lunge".
 pub fn timing_text(slot: Slot, sequence: Sequence) -> Text {
@@ -25,8 +25,8 @@ pub fn range_text(time: Range) -> Text {
 }
 
 // Such as "4 × 0:30", for two rounds.
-pub fn time_text(version: Version, id: Str) -> Text {
-  timed = version.poses.first_where(it => it.id == id) else return "Dropped"
+pub fn time_text(plan: Plan, id: Str) -> Text {
+  timed = plan.version?.poses.first_where(it => it.id == id) else return absence_text(plan, id)
   if timed.times() > 1 { "{timed.times()} × {clock(timed.seconds)}" } else { clock(timed.seconds) }
 }
 
@@ -41,8 +41,13 @@ pub fn span_text(series: Series, sequence: Sequence) -> Text {
   ends.map(slot => distinct_name(slot, sequence)).join(" to ")
 }
 
-pub fn rounds_text(version: Version, series: Series) -> Text {
-  version.rounds_of(series)?.with_noun("round", "rounds") else "Dropped"
+pub fn rounds_text(plan: Plan, series: Series) -> Text {
+  plan.version?.rounds_of(series)?.with_noun("round", "rounds")
+    else absence_text(plan, series.first)
+}
+
+fn absence_text(plan: Plan, id: Str) -> Text {
+  if plan.version is none { "–" } else if plan.left_out.has(id) { "Left out" } else { "Dropped" }
 }
 
 pub fn preparation_names(slot: Slot, sequence: Sequence) -> Text {

@@ -1,0 +1,113 @@
+// Scenes of a pose that's saved for the longer versions.
+import calls { Edit }
+import test_tabs { BrowserTab, css }
+import server/scenarios { TestClient }
+import ../share/details { Details }
+import ./grouping { warriors_class }
+import ./lineup { headstand_class }
+import ./main { play }
+import ./people { invited }
+import ./planning_page { move_up, pick_suggestion }
+import ./poses { slots_of }
+import ./classes
+
+with scenarios, test_tabs
+
+fn choose(tab: BrowserTab, name: Str, choice: Str) {
+  tab.click("Edit {name}")
+  tab.click(css("label", text: choice))
+  tab.click("Save")
+}
+
+fn given(tab: BrowserTab) -> Text { tab.texts(css(".given")).join(", ") }
+
+test "a teacher saves a pose for the longer versions, and then takes that back" {
+  set_time_limit(2m)
+  play(() => {
+    (ann, _) = invited("ann", :teacher)
+    id = warriors_class(ann)
+    (at_first, tab) = (ann.send(Server.classes.one(id)).plans, ann.open_tab("/studio/{id}"))
+    expect tab.count(css(".saved-for, .notes-left_out")) == 0
+
+    choose(tab, "Bridge", "40 and 60 minutes")
+    expect tab.texts(css(".saved-for")) == ["40 and 60 minutes"]
+    expect given(tab) == "2:30, 2 rounds, 4 × 0:30, 4 × 1:15, 4 × 1:00, 4 × 0:30, Left out, 4:30"
+    expect tab.texts(css(".notes-left_out summary")) == ["Left out (1)"]
+    expect tab.texts(css(".notes-left_out li"))
+      == ["Bridge Its teacher chose 40 and 60 minutes for it."]
+    expect tab.count(css(".notes-dropped")) == 0
+
+    tab.click("40 min")
+    expect tab.texts(css(".saved-for")) == ["40 and 60 minutes"]
+    expect tab.count(css(".left-out, .notes-left_out")) == 0
+
+    choose(tab, "Bridge", "Every length")
+    expect tab.count(css(".saved-for")) == 0 and ann.send(Server.classes.one(id)).plans == at_first
+  })
+}
+
+test "a pose keeps its choice through other edits, and a new one starts at every length" {
+  set_time_limit(2m)
+  play(() => {
+    (ann, _) = invited("ann", :teacher)
+    id = warriors_class(ann)
+    tab = ann.open_tab("/studio/{id}")
+    choose(tab, "Bridge", "40 and 60 minutes")
+
+    tab.click("Edit Bridge")
+    tab.type("Longest", "5:00")
+    tab.click("Save")
+    tab.click("Edit Bridge")
+    pick_suggestion(tab, "Camel")
+    tab.click("Save")
+    move_up(tab, "Camel")
+
+    for (name, choice) in [("Crow", some("60 minutes only")), ("Boat", none)] {
+      tab.click("Add a pose")
+      expect tab.is_checked("Every length")
+      if choice is some(label) { tab.click(label) }
+      pick_suggestion(tab, name)
+      tab.click("Add")
+    }
+
+    expect slots_of(ann, id)[4..].map(slot => "{slot.pose.name} {slot.pose.lengths.name}")
+      == ["Camel from_forty", "Dog every_length", "Crow hour_only", "Boat every_length"]
+
+    tab.click("Edit the final rest")
+    expect not tab.has_text(css("dialog"), "Every length")
+  })
+}
+
+test "a series whose way in is left out is shown as left out, and not as dropped" {
+  set_time_limit(2m)
+  play(() => {
+    (ann, _) = invited("ann", :teacher)
+    tab = ann.open_tab("/studio/{warriors_class(ann)}")
+    tab.click("Edit Breathing")
+    tab.type("Longest", "6:00")
+    tab.click("Save")
+    choose(tab, "Lunge", "60 minutes only")
+    expect given(tab) == "6:00, Left out, Left out, Left out, Left out, Left out, 6:00, 8:00"
+    expect tab.texts(css(".saved-for")) == ["60 minutes only"]
+  })
+}
+
+test "a class that fits no length without its pose says why, and can't be sent for review" {
+  set_time_limit(2m)
+  play(() => {
+    (ann, _) = invited("ann", :teacher)
+    id = ann.send(Server.classes.create(Details { title: "Upside down" }))
+    for slot in headstand_class().slots { ann.send(Server.poses.add(id, none, slot.pose)) }
+    tab = ann.open_tab("/studio/{id}")
+    expect tab.texts(css(".figures dd"))[0] == "20:00"
+
+    choose(tab, "Headstand", "40 and 60 minutes")
+    expect tab.has_text(css(".problem"), "With Headstand left out, the class lasts 19:00 at most")
+    expect tab.texts(css(".notes-left_out b")) == ["Headstand"]
+    expect tab.texts(css(".saved-for")) == ["40 and 60 minutes"]
+
+    tab.click("Send for review")
+    expect tab.is_visible("The class doesn't fit any length yet, so there's nothing to review.")
+    expect ann.send(Server.classes.one(id)).status is :draft
+  })
+}
