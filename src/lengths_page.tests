@@ -1,15 +1,20 @@
 // Scenes of a pose that's saved for the longer versions.
 import calls { Edit }
 import test_tabs { BrowserTab, css }
-import server/scenarios { TestClient }
+import server/scenarios { kill, start }
 import ../share/details { Details }
-import ./grouping { warriors_class }
+import ../share/hold { clock }
+import ../share/pose { Pose }
+import ./account { joined, signed_in }
+import ./grouping { sequence_of, warriors_class }
 import ./lineup { headstand_class }
 import ./main { play }
 import ./people { invited }
 import ./planning_page { move_up, pick_suggestion }
 import ./poses { slots_of }
+import ./review { publish, send_for_review }
 import ./classes
+import ./library
 
 with scenarios, test_tabs
 
@@ -109,5 +114,79 @@ test "a class that fits no length without its pose says why, and can't be sent f
     tab.click("Send for review")
     expect tab.is_visible("The class doesn't fit any length yet, so there's nothing to review.")
     expect ann.send(Server.classes.one(id)).status is :draft
+  })
+}
+
+// ## Review and release
+
+test "the lead teacher sees a pose's choice, and that it has changed since the release" {
+  set_time_limit(2m)
+  play(() => {
+    (ann, _) = invited("ann", :teacher)
+    id = warriors_class(ann)
+    publish(ann, id)
+    released = ann.send(Server.library.one(id)).routines.flat_map(routine => {
+      routine.steps.filter(step => step.name == "Bridge").map(step => clock(step.seconds))
+    })
+
+    choose(ann.open_tab("/studio/{id}"), "Bridge", "40 and 60 minutes")
+    send_for_review(ann, id)
+
+    tab = signed_in("admin").open_tab("/studio/{id}/review")
+    expect tab.texts(css(".changes ins")).join(" ").contains("40 and 60 minutes")
+    expect tab.count(css(".changes del")) == 0
+    expect tab.texts(css(".comparison tbody small"))[5..7]
+      == ["Medium · 0:30–1:00 a side", "Medium · 40 and 60 minutes · 3:00–6:00"]
+    bridge = tab.texts(css(".comparison tbody td")).chunks(4).list()[6]
+    expect bridge[1..] == ["Left out", released[1], released[2]]
+    expect tab.texts(css(".notes-left_out b")) == ["Bridge"]
+  })
+}
+
+test "a choice is copied with its class, and reaches members only in the next release" {
+  set_time_limit(2m)
+  play(() => {
+    ((ann, _), mia) = (invited("ann", :teacher), joined("mia"))
+    id = warriors_class(ann)
+    publish(ann, id)
+    as_released = mia.send(Server.library.one(id))
+    expect as_released.routines[0].steps.any(step => step.name == "Bridge")
+
+    tab = ann.open_tab("/studio/{id}")
+    choose(tab, "Bridge", "40 and 60 minutes")
+    send_for_review(ann, id)
+    copied = sequence_of(ann, ann.send(Server.classes.duplicate(id)))
+    expect copied == sequence_of(ann, id) and copied.slots[5].pose.lengths is :from_forty
+
+    choose(tab, "Bridge", "60 minutes only")
+    expect ann.send(Server.classes.one(id)).status is :edited
+    expect mia.send(Server.library.one(id)) == as_released
+    kill()
+    start([])
+    expect mia.send(Server.library.one(id)) == as_released
+    expect slots_of(ann, id)[5].pose.lengths is :hour_only
+
+    publish(ann, id)
+    routines = mia.send(Server.library.one(id)).routines
+    expect routines.map(it => it.steps.any(step => step.name == "Bridge")) == [false, false, true]
+  })
+}
+
+test "a member is told nothing of a pose that's left out, not even by its preparation" {
+  set_time_limit(2m)
+  play(() => {
+    (ann, _) = invited("ann", :teacher)
+    id = warriors_class(ann)
+    (dog, bridge) = (slots_of(ann, id)[4], slots_of(ann, id)[5])
+    saved = Pose { ..bridge.pose, prepared_by: [dog.id], lengths: :hour_only }
+    _ = ann.send(Server.poses.update(id, bridge.id, Edit.of(bridge.pose, saved)))
+    publish(ann, id, lengths: [:short, :medium])
+
+    tab = joined("mia").open_tab("/")
+    tab.visit("/classes/{id}")
+    expect tab.received_text().contains("Triangle")
+    for word in ["Bridge", bridge.id, `"lengths":"hour_only"`, `"left_out":[`] {
+      expect not tab.received_text().contains(word)
+    }
   })
 }

@@ -1,6 +1,8 @@
 // What has to be true of every screen.
+import calls { Edit }
 import test_tabs { css }
 import server/scenarios
+import ../share/pose { Pose }
 import ./account { signed_in }
 import ./grouping { warriors_class }
 import ./main { play }
@@ -21,6 +23,10 @@ test "each screen fits a phone, even with the longest names" {
       series = series_of(slots[1], slots[2], 1, 4, name: "S".repeat(80))
       _ = lead.send(Server.poses.add_series(id, series))
     }
+
+    twist = slots_of(lead, id)[3]
+    saved = Edit.of(twist.pose, Pose { ..twist.pose, lengths: :from_forty })
+    _ = lead.send(Server.poses.update(id, twist.id, saved))
 
     publish(lead, id)
     rename(lead, id, slots_of(lead, id)[2], "H".repeat(80))

@@ -43,7 +43,7 @@ pub view Comparison(sequence: Sequence, plans: List<Plan>) {
     view cell(row, field) {
       if Length.from_name(field) is some(length) {
         time = row.times[Int(length)]
-        <span class.dropped={time == "Dropped"} class.total={row.id == "total"}>{time}</span>
+        <span class.dropped={time == "Dropped"} class.muted={time == "Left out"} class.total={row.id == "total"}>{time}</span>
       } else {
         <b>{row.name}</b>
         <small>{row.about}</small>
@@ -71,10 +71,11 @@ fn series_row(group: Group, sequence: Sequence, plans: [Plan]) -> Row {
 
 fn pose_row(slot: Slot, sequence: Sequence, plans: [Plan]) -> Row {
   pose = slot.pose
+  choice = if pose.lengths is :every_length { "" } else { " · {pose.lengths.label}" }
   Row {
     id: slot.id,
     name: pose.name,
-    about: "{pose.priority.label} · {timing_text(slot, sequence)}",
+    about: "{pose.priority.label}{choice} · {timing_text(slot, sequence)}",
     cue: pose.cue,
     times: plans.map(plan => time_text(plan, slot.id)),
   }

@@ -48,6 +48,7 @@ fn paragraphs_at(slot: Slot, sequence: Sequence) -> List<Paragraph> {
 
 fn pose_paragraph(slot: Slot, sequence: Sequence) -> Paragraph {
   pose = slot.pose
+  choice = if pose.lengths is :every_length { "" } else { "{pose.lengths.label}, " }
   sides = if pose.has_sides { " a side" } else { "" }
   after = if pose.prepared_by.is_empty() {
     ""
@@ -57,7 +58,7 @@ fn pose_paragraph(slot: Slot, sequence: Sequence) -> Paragraph {
 
   paragraph(
     pose.name,
-    "{pose.priority.label}, {range_in_words(pose.time)}{sides}{after}. {pose.cue} (Picture: {pose.figure.label})",
+    "{pose.priority.label}, {choice}{range_in_words(pose.time)}{sides}{after}. {pose.cue} (Picture: {pose.figure.label})",
   )
 }
 

@@ -1,6 +1,6 @@
 import random
 import ../../share/figure { Figure }
-import ../../share/pose { Pose, Priority, Rest }
+import ../../share/pose { Lengths, Pose, Priority, Rest }
 import ../../share/series { Group, Series }
 
 // Makes a class in which names come more than once, with one number for each thing that a teacher
@@ -45,6 +45,19 @@ test "two classes that differ are never written out alike" (seed: u64) {
       expect after == before or written_out(after.0, after.1) != written_out(before.0, before.1)
     }
   }
+}
+
+test "two classes whose poses are for different lengths are never written out alike" {
+  (about, plain) = class_of(List.filled(47, 0))
+  var classes: List<Sequence> = [plain]
+  for slot in plain.slots {
+    for lengths in Lengths.all[1..] {
+      classes.push(plain.replacing(slot.id, Pose { ..slot.pose, lengths }))
+    }
+  }
+
+  written = classes.map(class => written_out(about, class))
+  for at, one in written { expect not written[..at].has(one) }
 }
 
 test "two classes whose series differ are never written out alike" {
