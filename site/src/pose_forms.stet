@@ -189,7 +189,7 @@ view LengthsField(edit lengths: Draft<Lengths>) {
       }
     </div>
     <small class="muted">
-      "It's left out of the others, with any pose that needs it. If one of those is essential, there's no version at that length."
+      "It's left out of the others, with any pose that needs it. A length that would lose an essential pose has no version."
     </small>
   </fieldset>
 }

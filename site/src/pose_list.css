@@ -29,7 +29,7 @@
 .series-end { grid-area: 3 / 2; max-width: none; margin-top: 0.5rem; padding-top: 0.25rem; border-top: 1px solid var(--input); overflow-wrap: anywhere; font-size: 0.8rem; color: var(--primary-text) }
 
 .priority, .saved-for { padding: 0 0.45rem; border: 1px solid transparent; border-radius: 1rem; font-size: 0.72rem; white-space: nowrap }
-.saved-for { border-color: var(--primary); color: var(--primary-text) }
+.saved-for { border-color: var(--primary); color: var(--primary-text); white-space: normal }
 .priority-low { border: 1px dashed var(--input); color: var(--muted-foreground) }
 .priority-medium { background: var(--muted); color: var(--muted-foreground) }
 .priority-high { background: color-mix(in oklab, var(--primary) 22%, var(--card)) }
