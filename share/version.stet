@@ -14,7 +14,13 @@ pub table Length | minutes: Int {
 pub fn Length.seconds(self) -> Int { @minutes * 60 }
 
 // Whether its teacher lets this pose be in a version of this length.
-pub fn Length.admits(self, pose: Pose) -> Bool { @minutes >= pose.lengths.least_minutes }
+pub fn Length.admits(self, pose: Pose) -> Bool {
+  claim if self is :short { result == (pose.lengths is :every_length) }
+  claim if self is :medium { result == (pose.lengths is not :hour_only) }
+  claim if self is :full { result }
+
+  @minutes >= pose.lengths.least_minutes
+}
 
 // Such as "20, 40 min".
 pub fn lengths_text(lengths: [Length]) -> Text {

@@ -30,6 +30,11 @@ pub fn choose(lineup: Lineup, seconds: Size, effort: Effort = Effort {}) -> List
     every entry in result { entry.pose.priority is not :essential }
   }
 
+  // Nor is there a version that leaves one out.
+  claim if succeeds {
+    every entry in lineup.left_out { entry.pose.priority is not :essential }
+  }
+
   if lineup.left_out.first_where(entry => entry.pose.priority is :essential) is some(entry) {
     fail Misfit.essential_left_out(entry.pose.name)
   }

@@ -17,6 +17,10 @@ pub fn trim(sequence: Sequence, length: Length) -> Trimmed {
   spec full = Lineup(sequence, length)
   claim if Reach(full.entries, full.rest).least <= length.seconds() { result.lineup == full }
 
+  // Cutting rounds brings back nothing that's left out.
+  claim result.lineup.left_out == full.left_out
+  claim every entry in result.lineup.entries { length.admits(entry.pose) }
+
   seconds = length.seconds()
   var lineup = Lineup(sequence, length), turns = List<Turn>()
   whole = Reach(lineup.entries, lineup.rest)

@@ -43,7 +43,13 @@ pub view Comparison(sequence: Sequence, plans: List<Plan>) {
     view cell(row, field) {
       if Length.from_name(field) is some(length) {
         time = row.times[Int(length)]
-        <span class.dropped={time == "Dropped"} class.muted={time == "Left out"} class.total={row.id == "total"}>{time}</span>
+        <span
+          class.dropped={time == "Dropped"}
+          class.muted={time == "Left out"}
+          class.total={row.id == "total"}
+        >
+          {time}
+        </span>
       } else {
         <b>{row.name}</b>
         <small>{row.about}</small>
