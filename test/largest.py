@@ -122,6 +122,22 @@ def check_lists():
     assert len(timed("library/list", length="short")) == 203
 
 
+def check_most_left_out():
+    """Each pose is prepared by all those before it, so one choice takes all the later ones."""
+    class_id = call("classes/create", details={"title": "Most left out"})
+    for at in range(MAX_POSES):
+        add_poses(class_id, 1, has_sides=True, time={"shortest": "0:05", "longest": "60:00"},
+                  prepared_by=pose_ids(class_id),
+                  lengths={1: "from_forty", 61: "hour_only"}.get(at, "every_length"))
+    add_series(class_id, pose_ids(class_id), 2, fewest=1, most=4)
+    plans = timed("classes/one", id=class_id)["plans"]
+    assert [len(plan["left_out"]) for plan in plans] == [119, 59, 0]
+    release(class_id)
+    routines = timed("library/one", id=class_id)["routines"]
+    assert [sum(step["seconds"] for step in it["steps"]) for it in routines] == [1200, 2400, 3600]
+    assert [len({step["pose_id"] for step in it["steps"][:-1]}) for it in routines] == [1, 61, 120]
+
+
 def check_list_of_hardest_classes():
     """Planning all of these would take minutes, and a request has no room to hold them all."""
     listed = call("classes/list")
@@ -142,6 +158,7 @@ try:
     check_largest_series()
     check_hardest_classes()
     check_lists()
+    check_most_left_out()
     check_list_of_hardest_classes()
 except urllib.error.HTTPError as refusal:
     raise SystemExit(f"{refusal.url}: {refusal.code} {refusal.read().decode()}")
