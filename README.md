@@ -1,6 +1,6 @@
 # Stillpoint
 
-A yoga studio's class planner. A teacher lists an hour's poses once, and it derives the 20, 40 and 60 minute versions, with a reason for every cut. Poses can be grouped into a series, which is done all on the right and then all on the left, and loses rounds before any pose is dropped. A lead teacher reviews and releases them. Members pick a length, and read the timed sequence or follow it with a timer. NOTES.md has the rules.
+A yoga studio's class planner. A teacher lists an hour's poses once, and it derives the 20, 40 and 60 minute versions, with a reason for every cut. Poses can be grouped into a series, which is done all on the right and then all on the left, and loses rounds before any pose is dropped. A pose can be saved for the longer versions, and is then left out of the others. A lead teacher reviews and releases them. Members pick a length, and read the timed sequence or follow it with a timer. NOTES.md has the rules.
 
 ## Starting it
     ADMIN_EMAIL=you@example.com ADMIN_PASSWORD=a-long-password stet run --watch
@@ -16,7 +16,7 @@ share/ has what a class and a version are. In src/, planner.stet derives a versi
 ## How sure each rule is
 The proofs are about calls that return, and take Stet's store and sign-in on trust. None covers the page.
 
-**Checked whenever a version is made or read back:** it adds up, has every pose's preparation, and keeps each time in its range. Each series in it has its way in, and a number of rounds that its teacher allowed. A release is also checked to have the class's own poses in order, each in its own series, with every essential one, and it's proved that nothing else passes that check. So a mistake in the planner that broke one of these would give an error in place of a bad release. Whenever a class is made or read back, each series is checked to have two poses or more, to begin with one that has sides, and to overlap no other. Who may set someone's name is checked at each change.
+**Checked whenever a version is made or read back:** it adds up, has every pose's preparation, keeps each time in its range, and has no pose that's saved for a longer version. Each series in it has its way in, and a number of rounds that its teacher allowed. A release is also checked to have the class's own poses in order, each in its own series, with every essential one, and it's proved that nothing else passes that check. So a mistake in the planner that broke one of these would give an error in place of a bad release. Whenever a class is made or read back, each series is checked to have two poses or more, to begin with one that has sides, and to overlap no other. Who may set someone's name is checked at each change.
 
 **Proved of the timed sequence that's made from a version** (share/timeline.stet):
 - It adds up exactly to the advertised time, and ends with the final rest.
@@ -25,7 +25,12 @@ The proofs are about calls that return, and take Stet's store and sign-in on tru
 - No pose comes without its preparation before it, or is held for more or less time than its teacher allowed.
 - It has each of the version's poses in order, and just once if left sides and later rounds aren't counted. For a released version, that's the teacher's order.
 
-**Proved of what's cut** (src/rounds.stet, src/dropping.stet): no round goes if the class is short enough with them all. An essential pose is never dropped, and no pose is if shortening is enough with the rounds that are left. The sums behind both are only tested, and so is that each series starts with its most rounds.
+**Proved of what's left out** (src/lineup.stet, src/rounds.stet, src/dropping.stet):
+- The poses that the planner goes on to fit include none that's saved for a longer version, and none whose preparation or way in is left out. No other pose is left out.
+- If every pose may be in a version, the planner is given them all, in order. That such a class has the same versions as before rests on the tests.
+- There's no version at a length that leaves out an essential pose.
+
+**Proved of what's cut** (src/rounds.stet, src/dropping.stet): no round goes if what's left of the class is short enough with them all. An essential pose is never dropped, and no pose is if shortening is enough with the rounds that are left. The sums behind both are only tested, and so is that each series starts with its most rounds.
 
 **Proved of every change to the saved data** (src/state.stet):
 - A release is never changed or removed, and only a lead teacher can add one or change what's on offer.
@@ -57,10 +62,12 @@ These don't cover rows that an earlier build saved. But the server won't start o
 
 **Only tested:**
 - That the planner finds a version when there is one, and drops nothing more important than it must. Its exact choice is compared with trying every one on classes of up to 12 poses, at 20 minutes and with a fixed rest, also with its limits turned down until it reaches them. Classes of up to 120 poses are built around a version that it has to match or better.
-- Which rounds are cut or spared, and which poses go after that. Both are compared with a slow model, on classes of 9 poses with a few series, at 20 minutes.
+- Which rounds are cut or spared, and which poses go after that. Both are compared with a slow model, on classes of 9 poses with a few series, at 20 minutes, also with some poses left out.
 - Which poses a series has after a move or a removal, and when that's refused, which is compared with a model too.
 - That when the planner gives up, it says so and offers no version at that length. In the classes tried, that takes some 40 poses or more, whose times hardly vary and which have several preparations each.
-- The explanations, including that the reason for each drop and each round is true, and how spare time is shared.
+- The explanations, including that the reason for each drop, each round and each pose that's left out is true, and how spare time is shared.
+- That members are sent nothing of a pose that's left out.
+- That each drag handle is level with its pose, in Chromium at 1280 and 360 wide.
 - That the Studio's list still opens with 1,000 of the largest classes. The compiler checks that it never runs the planner.
 - That a valid request is accepted, and that sending for review, sending back, taking back and deleting are refused from a screen that's behind.
 - That the whole timer fits the screen, in Chromium with a touch screen and the usual size of text. Every step of a class with extreme names and cues, with series and without, is measured on 11 screens, from 360 by 560 and 640 by 300.
@@ -72,7 +79,7 @@ The page uses the look, data_table, sortable, diff_view, combobox, dialog, menus
 ## Putting it online
 Stet's pages are experimental, and `stet doc KNOWN.pages` lists their known bugs.
 
-Once a class has a series, a build from before series won't start on the data.
+Once a class has a series, a build from before series won't start on the data. The same goes for a pose that's saved for the longer versions.
 
 For a hosting service, run `stet release --verify --target x86_64-linux-gnu` and then `stet deploy docker`, which adds a Dockerfile and out/backup. Ship everything in out/, and give it these settings. `stet doc DEPLOY BACKUPS` has the rest.
 - HOST=0.0.0.0 serves other machines, and PORT is 8080 by default. HOSTS lists the names that people call it by, separated by commas, such as notes.example.com or a router's nas.lan or nas.fritz.box. The server refuses any other, apart from an address or a local name such as localhost.
