@@ -25,6 +25,10 @@ pub fn Lineup.new(sequence: Sequence, length: Length) -> Lineup {
     is_among(slot, result.entries) or is_among(slot, result.left_out)
   }
 
+  // The way in that counts is that of the series which the class has the pose in.
+  claim every entry in result.entries { is_in_its_series(entry, sequence) }
+  claim every entry in result.left_out { is_in_its_series(entry, sequence) }
+
   // If every pose may be in this version, the planner is given the whole class, in order.
   claim if sequence.slots.all(slot => length.admits(slot.pose)) {
     result.left_out.is_empty()
@@ -68,6 +72,12 @@ spec fn needs_any(entry: Entry, others: [Entry]) -> Bool {
 
 spec fn relies_on(entry: Entry, id: Str) -> Bool {
   entry.pose.prepared_by.has(id) or (id != entry.id and entry.repeat?.series.first == id)
+}
+
+spec fn is_in_its_series(entry: Entry, sequence: Sequence) -> Bool {
+  any at in 0..sequence.slots.size {
+    sequence.slots[at].id == entry.id and sequence.series_at(at) == entry.repeat?.series
+  }
 }
 
 spec fn is_among(slot: Slot, entries: [Entry]) -> Bool {
