@@ -16,7 +16,13 @@ share/ has what a class and a version are. In src/, planner.stet derives a versi
 ## How sure each rule is
 The proofs are about calls that return, and take Stet's store and sign-in on trust. None covers the page.
 
-**Checked whenever a version is made or read back:** it adds up, has every pose's preparation, keeps each time in its range, and has no pose that's saved for a longer version. Each series in it has its way in, and a number of rounds that its teacher allowed. A release is also checked to have the class's own poses in order, each in its own series, with every essential one, and it's proved that nothing else passes that check. So a mistake in the planner that broke one of these would give an error in place of a bad release. Whenever a class is made or read back, each series is checked to have two poses or more, to begin with one that has sides, and to overlap no other. Who may set someone's name is checked at each change.
+**Checked as the server runs,** so that a mistake gives an error in place of a bad class:
+- A version adds up, has every pose's preparation, keeps each time in its range, and has no pose that's saved for a longer version. Each series in it has its first pose, which is its way in, and a number of rounds that its teacher allowed.
+- A release has the class's own poses in order, each in its own series, with every essential one. It's proved that this check lets nothing else through.
+- A series has two poses or more, begins with one that has sides, and overlaps no other.
+- Only a lead teacher can set someone else's name.
+
+The first three are checked whenever one is made or read back, and the last at each change.
 
 **Proved of the timed sequence that's made from a version** (share/timeline.stet):
 - It adds up exactly to the advertised time, and ends with the final rest.
@@ -25,12 +31,13 @@ The proofs are about calls that return, and take Stet's store and sign-in on tru
 - No pose comes without its preparation before it, or is held for more or less time than its teacher allowed.
 - It has each of the version's poses in order, and just once if left sides and later rounds aren't counted. For a released version, that's the teacher's order.
 
-**Proved of what's left out** (src/lineup.stet, src/rounds.stet, src/dropping.stet):
-- The poses that the planner goes on to fit include none that's saved for a longer version, and none whose preparation or way in is left out. No other pose is left out.
-- If every pose may be in a version, the planner is given them all, in order. That such a class has the same versions as before rests on the tests.
-- There's no version at a length that leaves out an essential pose.
+**Proved of the planner's steps** (src/lineup.stet, src/rounds.stet, src/dropping.stet). It leaves out what's saved for a longer version, then cuts rounds, and then drops poses:
+- A pose is left out if it's saved for a longer version, or if its preparation or way in is left out. No other pose is. If every pose may be in the version, they all go on to the next step, in order.
+- A length that leaves out an essential pose is refused.
+- No round is cut if shortening the poses is enough.
+- An essential pose is never dropped. No pose is if shortening is enough with the rounds that are left.
 
-**Proved of what's cut** (src/rounds.stet, src/dropping.stet): no round goes if what's left of the class is short enough with them all. An essential pose is never dropped, and no pose is if shortening is enough with the rounds that are left. The sums behind both are only tested, and so is that each series starts with its most rounds.
+Each step is proved by itself. That the finished version has just the poses and rounds that the steps keep is only tested. So are the sums that say whether shortening is enough, and that each series starts with its most rounds. It's also only tested that a class whose poses are all for every length has the same versions as before there was that choice.
 
 **Proved of every change to the saved data** (src/state.stet):
 - A release is never changed or removed, and only a lead teacher can add one or change what's on offer.
@@ -41,19 +48,19 @@ The proofs are about calls that return, and take Stet's store and sign-in on tru
 These don't cover rows that an earlier build saved. But the server won't start on rows that offer a deleted class, or any release but a class's latest.
 
 **Proved of a teacher's edits** (src/poses.stet, src/classes.stet, share/sequence.stet), when the server accepts one:
-- An edit of a pose, a series, the final rest or the description saves every field as the request has it. Making or ungrouping a series does just that, and so does adding a pose.
-- Moving or removing a pose changes no other pose, no series' name or rounds, and no first or last pose but those of its own series. What becomes of that series is only tested.
-- The rest of the class and every other class stay as they were, except that the class may leave review. That a form sends what was typed is only tested.
+- An edit of a pose, a series, the final rest or the description saves every field as the request has it. Adding a pose, and making or ungrouping a series, save what was asked for.
+- Moving or removing a pose changes no other pose, and no series' name or rounds. Only the series that it was in can get a new first or last pose, or be ungrouped. What becomes of that series is only tested.
+- Everything else in the class stays as it was, except that it may leave review. No other class changes. That a form sends what was typed is only tested.
 - A copy has its class's summary, level, poses, series and final rest, and a name that begins with its class's. It belongs to whoever made it, and no other class changes.
 
 **Proved of a lead teacher's decision** (src/classes.stet, src/review.stet):
 - The review screen is sent the saved class and the planner's versions of it.
 - A release is made only of the revision, the teacher's name and the versions that the request names, at just the lengths that it asks for. That the request names what the screen showed is only tested.
-- A class is withdrawn just when the request names the release that's on offer.
+- A withdrawal goes through if it names the release that's on offer, and is refused otherwise.
 - Releasing or withdrawing one class leaves every other on offer as it was.
 - No other save changes what's on offer, whoever makes it. The compiler checks that only those two can reach it (src/main.stet).
 
-**Proved of what members are sent** (src/library.stet): the list has just the classes on offer at the chosen length, each with the description and the teacher that it was released with. The rest of each card isn't proved. A class comes with the timed sequence of each version in the release on offer, and is refused just when there's none.
+**Proved of what members are sent** (src/library.stet): the list has just the classes on offer at the chosen length, each with the description and the teacher that it was released with. The rest of each card isn't proved. A class that's on offer comes with the timed sequence of each released version, and any other is refused.
 
 **Proved about drafts** (src/access.stet, src/privacy.stet):
 - One function opens them, and only for their teacher or a lead teacher. The two queries that show classes to members never call it.
@@ -61,10 +68,10 @@ These don't cover rows that an earlier build saved. But the server won't start o
 - A member or another teacher who asks for a draft or its history gets the same refusal whether or not it exists. That the other routes give nothing away is only tested.
 
 **Only tested:**
-- That the planner finds a version when there is one, and drops nothing more important than it must. Its exact choice is compared with trying every one on classes of up to 12 poses, at 20 minutes and with a fixed rest, also with its limits turned down until it reaches them. Classes of up to 120 poses are built around a version that it has to match or better.
+- That the planner finds a version when there is one with the rounds that are left, and drops nothing more important than it must. It doesn't go back to try other rounds. Its exact choice is compared with trying every one on classes of up to 12 poses, at 20 minutes and with a fixed rest, also with its limits turned down until it reaches them. Classes of up to 120 poses are built around a version that it has to match or better.
 - Which rounds are cut or spared, and which poses go after that. Both are compared with a slow model, on classes of 9 poses with a few series, at 20 minutes, also with some poses left out.
 - Which poses a series has after a move or a removal, and when that's refused, which is compared with a model too.
-- That when the planner gives up, it says so and offers no version at that length. In the classes tried, that takes some 40 poses or more, whose times hardly vary and which have several preparations each.
+- That when the planner gives up, it says so and offers no version at that length. In the classes tried, that takes some 40 poses or more, whose times hardly vary and many of which need a preparation.
 - The explanations, including that the reason for each drop, each round and each pose that's left out is true, and how spare time is shared.
 - That members are sent nothing of a pose that's left out.
 - That each drag handle is level with its pose, in Chromium at 1280 and 360 wide.
