@@ -28,3 +28,41 @@ NOTES.md allows each of these, but each could hurt someone.
 - **The server:** a visitor, a member, another teacher and a demoted one; eight releases at once; one request sent eight times; eight callers adding poses past the limit of 120; a kill during saves, which lost none of 4,410; odd times and names; inviting someone who has an account, and joining when invited.
 - **The page:** two people editing one pose; a pose removed under its form; a reload during typing; a double press and a lost reply; editing a copy; dragging into, within and out of a series; a restart and a new release during a practice; and the list of poses and the review screen at 360 wide.
 - **Not tried:** a real phone or printer, any browser but Chromium, the bell, and damaged data files.
+
+## 2027-01-09, second review, at 7c13ebc
+I looked where the first review didn't. The code is the same, so its two bugs still stand. Two more, both on the page and both seen in Chromium 156.
+
+### Bug 3. While its tab is hidden, the timer's bell is late or doesn't ring, so the sides are unequal
+- **Input:** add the sample classes and release Morning flow. Start its 20 minute version, go to another tab of the same window, as you would to put on music, and follow the class by its bell. Leave it for ten minutes or more, since the first minute's bells can be on time.
+- **Right answer:** a bell as each step begins, which is every 45 seconds from 5:45 to 13:15, or else a warning that the timer has to stay in view. SPEC.md gives both sides equal time, and the bell is there for someone who can't look. With the tab in view, every bell of the first 13:15 came on the second.
+- **What it did:** bells came up to 55 seconds late, and two never came. Nothing said so, and the countdown was right when the tab was read.
+
+  | Pose, 0:45 a side | Bells due | Bells rung | By ear |
+  |-|-|-|-|
+  | Low lunge | 5:45, 6:30 | 6:25, 6:30 | 0:05 on the right, 0:55 on the left |
+  | Warrior I | 7:15, 8:00 | 7:25, 8:25 | 1:00 on the right, 0:20 on the left |
+  | Warrior II | 8:45, 9:30 | 8:45, and next at 10:25 | 1:40 on the right, and no bell for the left |
+  | Tree | 11:45, 12:30 | 11:45, and next at 13:25 | 1:40 on the right, and no bell for the left |
+
+  A second run, which hid the tab after 20 seconds, missed 4 of the first 14 bells. Both were in headless Chromium with its usual handling of hidden tabs, and I noted the time at which the page began each tone.
+
+### Bug 4. The list of classes is wider than a phone
+- **Input:** sign in as anyone on a touch screen of 360 by 740, and open Classes. It's the same at 375 wide, but not at 390, and not in a narrow window with a mouse.
+- **Right answer:** it fits, as the other screens do at that size. It's the first screen that a member sees, and src/screens.tests means it to fit at 360.
+- **What it did:** the page is 386 wide. The Level filter runs off the right edge, and the page slides sideways. The bar with Classes, Studio and People is below the bottom of the screen until you scroll down.
+
+### For the owner to decide
+README.md or NOTES.md allows each of these, or says nothing, but each could hurt someone.
+- **With large text, the timer loses its countdown.** README.md says that it's tested only at the usual size. With the browser's text at 150%, take Standing strong on a phone of 360 by 560. Pause covers the countdown, the cue has gone, and Previous and Next are half off the screen. Pause lies over the countdown at 390 by 664 too. At 640 by 300, Pause is partly off the screen.
+- **A length that the lead teacher left out is ticked again without a word.** Untick 20 minutes, look at the class's Poses tab and come back, or reload. Release then offers all three. NOTES.md allows it, since they left the screen, but a note that they'd typed does come back from Poses, so the form looks kept.
+- **The Poses screen doesn't say that lengths were held back.** After a release of just 40 minutes it shows all three versions, under "Members see this class as it is here."
+- **A session that ends during a practice hides the timer, which runs on.** The member gets the sign-in form, and can't pause until they've signed in. I ended it by changing the password elsewhere. Sessions also end 30 days after signing in.
+
+### What I tried, and found nothing wrong with
+- **Upgrades:** data from the builds before series (87e8ce5) and before a pose's choice (97491f3). Releases, versions and history were the same afterwards. A practice went on through the upgrade, and a form in an old page was refused and overwrote nothing. The old builds refuse the new data, as README.md says.
+- **Damaged data:** the store's logs, each deleted, cut short or with a bit changed, with DATA_THERE=1. The server refused to start or had everything. The exception is a log that's cut short after a kill, where it starts without the lost part and logs that.
+- **Spare time:** in 5,656 versions of random classes, each pose's share was within 20 seconds of the exact proportion in 95% of them, and within 71 seconds in all. The "Shortened" notes named just the shortened poses, with the right times.
+- **Size:** 1,300 people, 3,300 released classes, and 1,000 releases of one class. No list or history took the server over half a second. The slowest screen took 2.5 s, with 120 poses that each need all the earlier ones and have changed since the release.
+- **People and mail:** joining and invitations through the page; a relay that refuses one address, fails twice, and a kill meanwhile, after which the others came within five minutes; two lead teachers demoting each other at once, 200 times; a restart with a demoted or a teacher's ADMIN_EMAIL; a disabled invitation; and Back after signing out.
+- **The page:** an hour's class printed to PDF from dark mode; the bell and the wake lock through pausing and muting; the changes since a release, for case, spaces and moves; Cancel and reopening; typing in one class and opening another; a series changed under its form; saves and moves on a slow or dead line; refusals on a short screen; a class that's only a rest; and odd addresses.
+- **Not tried:** a real phone, speaker or printer, any browser but Chromium, a screen reader, and backups.
