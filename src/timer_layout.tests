@@ -14,9 +14,9 @@ import ./people { invited }
 import ./poses { hip_class, rename, slots_of }
 import ./practice_page { showing }
 import ./review { publish }
+import ./samples { sample }
 import ./classes
 import ./library
-import ./samples
 
 with scenarios, test_tabs
 
@@ -87,8 +87,7 @@ test "Morning flow's timer is all on a phone that's on its side, and so is Done"
   set_time_limit(2m)
   play(() => {
     (ann, _) = invited("ann", :teacher)
-    ann.send(Server.samples.load())
-    id = ann.send(Server.classes.list()).filter(it => it.title == "Morning flow")[0].id
+    id = sample(ann, "Morning flow")
     publish(ann, id)
     screen = each(Screen { width: 740, height: 300 }, Screen { width: 844, height: 390 })
     tab = begin_on_phone(id, screen)
