@@ -1,6 +1,7 @@
 // Scenes of the field "Prepared by", where typing isn't a preparation until a pose is picked.
-import test_tabs { BrowserTab, css }
-import server/scenarios
+import random
+import test_tabs { BrowserTab, css, wait }
+import server/scenarios { TestClient }
 import ./main { play }
 import ./people { invited }
 import ./poses { hip_class, slots_of }
@@ -68,4 +69,96 @@ test "Add is stopped by typing after a pick, and says so in view on a phone" {
     slots = slots_of(ann, id)
     expect slots[4].pose.name == "Frog" and slots[4].pose.prepared_by == [slots[1].id]
   })
+}
+
+// What can happen to the field while its form is open.
+type Happening =
+  | type_name
+  | type_whole_label
+  | type_nonsense
+  | type_spaces
+  | paste_name
+  | clear
+  | backspace
+  | pick_first
+  | remove_first
+  | leave
+  | pose_is_moved_first
+
+fn chips(tab: BrowserTab) -> List<Text> {
+  labels: List<Text> = ["1. Flow", "2. Lunge", "3. Pigeon"]
+  labels.filter(label => tab.count("Remove: {label}") == 1)
+}
+
+test "a pose's form saves just the preparations that it shows, or else stays as it is" {
+  set_time_limit(10m)
+  play(() => {
+    (ann, _) = invited("ann", :teacher)
+    (tab, first) = (ann.open_tab("/studio"), each(Happening.all))
+    var rng = random.new(u64(Int(first)))
+    for second in Happening.all {
+      more = List.filled_by(rng.below(3), _ => Happening.all[rng.below(Happening.all.size)])
+      check_form(ann, tab, is_new: rng.below(2) == 0, [first, second] + more)
+    }
+  })
+}
+
+fn check_form(ann: TestClient, tab: BrowserTab, is_new: Bool, happenings: [Happening]) {
+  id = hip_class(ann)
+  twist = slots_of(ann, id)[3]
+  tab.visit("/studio/{id}")
+  if is_new {
+    tab.click("More for Twist")
+    tab.click("Add a pose before")
+  } else {
+    tab.click("Edit Twist")
+  }
+
+  for (field, text) in [("Name", "Frog"), ("Shortest", "1:00"), ("Longest", "2:00")] {
+    tab.type(field, text)
+  }
+
+  var typed = ""
+  for happening in happenings {
+    // A pose that's first has no such field.
+    if tab.count("Prepared by") == 0 { break }
+    match happening {
+      :type_name => tab.type("Prepared by", "Lunge")
+      :type_whole_label => tab.type("Prepared by", "1. Flow")
+      :type_nonsense => tab.type("Prepared by", " zzz")
+      :type_spaces => tab.type("Prepared by", "  ")
+      :paste_name => tab.paste("Prepared by", "Pigeon")
+      :clear => tab.type("Prepared by", "")
+      :backspace => tab.press_in("Prepared by", "backspace")
+      :pick_first => {
+        tab.press_in("Prepared by", "down")
+        if tab.texts(css("[role=option]")).first() is some(label) { pick(tab, label) }
+      }
+      :remove_first => if chips(tab).first() is some(label) {
+        tab.press_in("Remove: {label}", "enter")
+      }
+      :leave => tab.focus("Cue")
+      :pose_is_moved_first => if chips(tab).is_empty() and slots_of(ann, id)[0] != twist {
+        ann.send(Server.poses.move(id, twist.id, slots_of(ann, id)[0].id))
+        wait(5s)
+      }
+    }
+
+    // Only typing and picking may change what's typed.
+    now = if tab.count("Prepared by") == 1 { tab.value("Prepared by") } else { "" }
+    if happening is :remove_first | :leave | :pose_is_moved_first { expect now == typed }
+    typed = now
+  }
+
+  (before, shown) = (slots_of(ann, id), chips(tab))
+  tab.press_in(if is_new { "Add" } else { "Save" }, "enter")
+  after = slots_of(ann, id)
+  if typed.is_blank() {
+    saved = after.filter(slot => slot.pose.name == "Frog")[0].pose.prepared_by
+    expect saved.sorted() == shown.map(label => before[Int(label[0] - '1')].id).sorted()
+    expect tab.count(css("dialog[open]")) == 0
+  } else {
+    expect after == before and tab.is_visible(advice)
+    expect (tab.value("Name"), tab.value("Prepared by"), chips(tab)) == ("Frog", typed, shown)
+  }
 }
