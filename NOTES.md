@@ -30,11 +30,12 @@ Who may do what:
 Editing:
 
 15. An edit saves all that the teacher asked for, and nothing else.
-16. A copy has all of its class: its summary, level, poses, series and final rest.
+16. A pose's form never closes as saved without a preparation that it showed.
+17. A copy has all of its class: its summary, level, poses, series and final rest.
 
 Practice:
 
-17. A member can always see which pose and side they're in, and in a series which round, and can pause or close without scrolling.
+18. A member can always see which pose and side they're in, and in a series which round, and can pause or close without scrolling.
 
 ## Other rules
 People:
@@ -46,6 +47,7 @@ Planning:
 - Outside a series, each pose with sides is done on the right and then the left, before the next begins.
 - A class has up to 120 poses. A pose may have several preparations, and needs them all.
 - Picking a suggested name sets the pose's picture, sides and times. It sets the cue too, unless the teacher has written their own.
+- While "Prepared by" holds typing that wasn't picked, other than spaces, Save and Add save nothing. The form keeps all its typing, and says by that field to pick a pose or clear it. No pose is guessed, even from its whole name.
 - Escape may close a form and discard its typing, as Cancel does.
 - A preparation can't be removed, or moved after the pose that needs it. If the class has its name more than once, it's shown as in "after Lunge (2 of 3)".
 - Poses are dropped only if shortening and cutting rounds aren't enough. The lowest priority goes first, then the one that saves most, then the later one. A preparation stays for as long as a pose that needs it.

@@ -56,13 +56,14 @@ test "Add is stopped by typing after a pick, and says so in view on a phone" {
     tab.type("Prepared by", "lun")
     pick(tab, "2. Lunge")
     tab.type("Prepared by", "zzz")
-    tab.click("Add")
+    if each(false, true) { tab.press("enter") } else { tab.click("Add") }
     expect tab.is_visible(advice) and slots_of(ann, id).size == 4
 
     // Pointing fails if the message is out of view or under something, such as the list.
-    (message, form) = (tab.bounding_box(advice), tab.bounding_box(css("dialog[open]")))
+    note = css(".field-error", text: advice)
+    (message, form) = (tab.bounding_box(note), tab.bounding_box(css("dialog[open]")))
     expect form.y <= message.y and message.y + message.height <= form.y + form.height
-    tab.point_at(advice, 5.0, message.height / 2.0)
+    tab.point_at(note, 5.0, message.height / 2.0)
 
     tab.type("Prepared by", each("", " "))
     tab.click("Add")

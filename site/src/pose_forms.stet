@@ -1,6 +1,7 @@
 // The dialogs in which a teacher describes a pose, or the final rest.
 import editing { Draft }
 import text_search
+import unicode
 import widgets/combobox
 import widgets/dialog
 import ../../share/common_poses { CommonPose }
@@ -118,7 +119,7 @@ view PoseFields(edit pose: Draft<Pose>, earlier: List<Slot>, is_in_series: Bool)
     <small class="muted">"Low goes first when time is short. Essential is never dropped."</small>
   </fieldset>
   <LengthsField lengths={edit @pose.lengths}/>
-  if not earlier.is_empty() { <PreparationField pose={edit @pose} earlier={earlier}/> }
+  <PreparationField pose={edit @pose} earlier={earlier}/>
   <div><label>"Cue" <textarea rows="2" value={edit @pose.cue}></textarea></label></div>
 }
 
@@ -196,6 +197,7 @@ view LengthsField(edit lengths: Draft<Lengths>) {
 
 view PreparationField(edit pose: Draft<Pose>, earlier: List<Slot>) {
   var search = ""
+  live is_unpicked = not unicode.trim(@search).is_empty()
 
   // The same pose can come twice, so each is shown with its place.
   live options = List.filled_by(earlier.size, at => combobox.Option {
@@ -208,12 +210,17 @@ view PreparationField(edit pose: Draft<Pose>, earlier: List<Slot>) {
       else combobox.Option { value: id, label: "A pose that's no longer earlier" }
   })
 
-  <div class="field">
+  // Someone else may move the pose to the top while this has typing, which mustn't go with it.
+  if earlier.is_empty() and @search.is_empty() { return }
+
+  <div class="field preparation">
     <label for="preparation">"Prepared by"</label>
     <combobox.MultiSelect
       id="preparation"
       chosen={@chosen}
       options={@options.filter(option => text_search.contains(option.label, @search))}
+      form-part={edit @pose.prepared_by}
+      form-problem={if @is_unpicked { "Pick a pose from the list, or clear what you typed." }}
       on.search={@search = value}
       on.change={@pose.prepared_by.set(value.map(option => option.value))}
     />
