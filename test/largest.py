@@ -1,27 +1,10 @@
 #!/usr/bin/env python3
 """Runs the largest and the hardest classes through the built server, among 200 ordinary ones."""
-import json
-import os
-import subprocess
 import time
-import urllib.error
-import urllib.request
-import uuid
 
-URL = os.environ["URL"]
-LOGIN = {"email": "lead@example.com", "password": "a-long-password"}
+from studio import call, pose_ids, release, running_server
+
 MAX_POSES = 120
-cookie = ""
-
-
-def call(name, **arguments):
-    global cookie
-    headers = {"content-type": "application/json", "origin": URL, "cookie": cookie,
-               "idempotency-key": str(uuid.uuid4())}
-    request = urllib.request.Request(f"{URL}/_calls/{name}", json.dumps(arguments).encode(), headers)
-    with urllib.request.urlopen(request, timeout=30) as reply:
-        cookie = reply.headers.get("set-cookie", cookie).split(";")[0]
-        return json.load(reply)
 
 
 def timed(name, **arguments):
@@ -31,24 +14,10 @@ def timed(name, **arguments):
     return result
 
 
-def wait_for_server():
-    for _ in range(300):
-        try:
-            return urllib.request.urlopen(f"{URL}/healthz").close()
-        except OSError:
-            time.sleep(0.1)
-
-
 def add_poses(class_id, count, **fields):
     pose = {"name": "🧘" * 80, "cue": "🧘" * 500, **fields}
     for _ in range(count):
         call("poses/add", class_id=class_id, before=None, pose=pose)
-
-
-def release(class_id):
-    call("review/submit", seen=call("classes/one", id=class_id)["stamp"])
-    call("review/release", seen=call("classes/one", id=class_id)["stamp"],
-         lengths=["short", "medium", "full"])
 
 
 def check_largest_class():
@@ -57,10 +26,6 @@ def check_largest_class():
     release(class_id)
     routines = timed("library/one", id=class_id)["routines"]
     assert [sum(step["seconds"] for step in it["steps"]) for it in routines] == [1200, 2400, 3600]
-
-
-def pose_ids(class_id):
-    return [slot["id"] for slot in call("classes/one", id=class_id)["sequence"]["slots"]]
 
 
 def add_series(class_id, ids, size, fewest, most):
@@ -148,20 +113,10 @@ def check_list_of_hardest_classes():
     assert len(timed("classes/list")) == len(listed) + 1000
 
 
-settings = {"ADMIN_EMAIL": LOGIN["email"], "ADMIN_PASSWORD": LOGIN["password"]}
-server = subprocess.Popen([os.environ["PROGRAM"]], env={**os.environ, **settings},
-                          stderr=subprocess.DEVNULL)
-try:
-    wait_for_server()
-    call("account/sign_in", **LOGIN)
+with running_server():
     check_largest_class()
     check_largest_series()
     check_hardest_classes()
     check_lists()
     check_most_left_out()
     check_list_of_hardest_classes()
-except urllib.error.HTTPError as refusal:
-    raise SystemExit(f"{refusal.url}: {refusal.code} {refusal.read().decode()}")
-finally:
-    server.terminate()
-    server.wait()

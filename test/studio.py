@@ -1,0 +1,57 @@
+"""Runs the built server for a script, and calls it as a lead teacher."""
+import contextlib
+import json
+import os
+import subprocess
+import time
+import urllib.error
+import urllib.request
+import uuid
+
+URL = os.environ["URL"]
+LOGIN = {"email": "lead@example.com", "password": "a-long-password"}
+cookie = ""
+
+
+def call(name, **arguments):
+    global cookie
+    headers = {"content-type": "application/json", "origin": URL, "cookie": cookie,
+               "idempotency-key": str(uuid.uuid4())}
+    request = urllib.request.Request(f"{URL}/_calls/{name}", json.dumps(arguments).encode(), headers)
+    with urllib.request.urlopen(request, timeout=30) as reply:
+        cookie = reply.headers.get("set-cookie", cookie).split(";")[0]
+        return json.load(reply)
+
+
+def release(class_id):
+    call("review/submit", seen=call("classes/one", id=class_id)["stamp"])
+    call("review/release", seen=call("classes/one", id=class_id)["stamp"],
+         lengths=["short", "medium", "full"])
+
+
+def pose_ids(class_id):
+    return [slot["id"] for slot in call("classes/one", id=class_id)["sequence"]["slots"]]
+
+
+def wait_for_server():
+    for _ in range(300):
+        try:
+            return urllib.request.urlopen(f"{URL}/healthz").close()
+        except OSError:
+            time.sleep(0.1)
+
+
+@contextlib.contextmanager
+def running_server():
+    settings = {"ADMIN_EMAIL": LOGIN["email"], "ADMIN_PASSWORD": LOGIN["password"]}
+    server = subprocess.Popen([os.environ["PROGRAM"]], env={**os.environ, **settings},
+                              stderr=subprocess.DEVNULL)
+    try:
+        wait_for_server()
+        call("account/sign_in", **LOGIN)
+        yield
+    except urllib.error.HTTPError as refusal:
+        raise SystemExit(f"{refusal.url}: {refusal.code} {refusal.read().decode()}")
+    finally:
+        server.terminate()
+        server.wait()
