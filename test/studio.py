@@ -33,6 +33,13 @@ def pose_ids(class_id):
     return [slot["id"] for slot in call("classes/one", id=class_id)["sequence"]["slots"]]
 
 
+def released_sample(title):
+    call("samples/load")
+    class_id = next(it["id"] for it in call("classes/list") if it["title"] == title)
+    release(class_id)
+    return class_id
+
+
 def wait_for_server():
     for _ in range(300):
         try:
