@@ -45,7 +45,7 @@ class Tab:
 
     def wait_until(self, condition):
         deadline = time.monotonic() + 60
-        while not self.run(f"Boolean({condition})"):
+        while not self.run(f"Boolean(({condition}))"):
             assert time.monotonic() < deadline, f"never true: {condition}"
             time.sleep(0.02)
 
