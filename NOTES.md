@@ -36,6 +36,7 @@ Editing:
 Practice:
 
 18. A member can always see which pose and side they're in, and in a series which round, and can pause or close without scrolling.
+19. Someone who follows the bell gives both sides equal time.
 
 ## Other rules
 People:
@@ -98,3 +99,6 @@ The timer:
 - The picture shrinks to make room. A name that's too long is cut short, whether it's the class's, the series', the pose's or the next pose's, but a side and a round always show.
 - A cue that's too long scrolls in its own place, and starts from its first line at each step.
 - A notice, such as that the phone is offline, takes the place of the class's name, so that it covers nothing.
+- The bell rings once as each step begins and once as the class ends, within a second, whether or not the tab is in view. One that can't ring in that second doesn't ring at all.
+- Previous and Next ring it at once, even while paused, and so does Previous on the first step, which starts that again. Resume doesn't, and nor does switching the bell on.
+- Switching the bell off silences it at once, and so does anything that closes the timer.

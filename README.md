@@ -13,6 +13,9 @@ Open http://127.0.0.1:8081 and sign in with those, as the first lead teacher. An
 
 share/ has what a class and a version are. In src/, planner.stet derives a version, state.stet has the saved data and its rules, and access.stet says who may do what. site/ is the page.
 
+## The timer's limits
+The bell keeps time in a hidden tab, but can't ring while a device stops the page or its sound altogether, as a locked phone may. The bells that are missed then don't ring afterwards, and the next comes on time.
+
 ## How sure each rule is
 The proofs are about calls that return, and take Stet's store and sign-in on trust. None covers the page.
 
@@ -78,7 +81,8 @@ These don't cover rows that an earlier build saved. But the server won't start o
 - That the Studio's list still opens with 1,000 of the largest classes. The compiler checks that it never runs the planner.
 - That a valid request is accepted, and that sending for review, sending back, taking back and deleting are refused from a screen that's behind.
 - That the whole timer fits the screen, in Chromium with a touch screen and the usual size of text. Every step of a class with extreme names and cues, with series and without, is measured on 11 screens, from 360 by 560 and 640 by 300.
-- All that the page shows and sends, including a class that changes under an open review screen, or one that's withdrawn or released again during a practice. The timer's bell and its keeping a phone awake aren't tested.
+- All that the page shows and sends, including a class that changes under an open review screen, or one that's withdrawn or released again during a practice. The timer's keeping a phone awake isn't tested.
+- That each bell rings once and on time, and no other does. test/bell.py compares 20 drawn practices with a model, in Chromium on made-up clocks, as they're hidden, stopped, paused, skipped, muted and closed. slow/bell_in_real_time.py listens to Morning flow in a hidden tab on the real ones. No phone or other browser has been tried.
 
 ## Stet's parts
 The page uses the look, data_table, sortable, diff_view, combobox, dialog, menus, tabs, toasts, notices and icons. It leaves out shortcuts, since the timer's one key is Space on its focused button, and tooltips, since nothing that someone needs is behind a hover. The pose list is sortable and not a data_table, whose rows can't be dragged.

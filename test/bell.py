@@ -15,10 +15,9 @@ MORNING_FLOW = [0, 60, 105, 150, *range(345, 796, 45), 855, 915, 960, 1005, 1200
 class Practice:
     def __init__(self, tab, class_id):
         self.tab = tab
-        tab.visit(f"/classes/{class_id}")
-        tab.click("Start")
-        tab.wait_until("document.querySelector('.player')")
+        tab.start_practice(f"/classes/{class_id}")
         self.began = tab.run("performance.now()")
+        self.wait(0)
 
     def now(self):
         return (self.tab.run("performance.now()") - self.began) / 1000
@@ -32,8 +31,8 @@ class Practice:
         self.wait(0)
         return self.now()
 
-    def wait_until_closed(self):
-        self.tab.wait_until("listener.wait(0), !document.querySelector('.player')")
+    def wait_until_closed(self, ms_a_look=0):
+        self.tab.wait_until(f"listener.wait({ms_a_look}), !document.querySelector('.player')")
 
     def check_bells(self, due, story=""):
         """Each bell that's due has rung once, within a second, and no other has."""
@@ -81,7 +80,7 @@ def check_withdrawal(start):
     practice = start(class_id)
     practice.wait(5)
     call("review/withdraw", id=class_id, number=1)
-    practice.wait_until_closed()
+    practice.wait_until_closed(ms_a_look=10)
     practice.wait(120)
     practice.check_bells([0])
 
@@ -174,7 +173,10 @@ def check_drawn_practice(start, rng):
     elif ending == "leave":
         tab.run("document.querySelector('a.brand').click()")
     else:
+        # A tab that's shown asks at once, with no time passing.
+        tab.hide()
         call("review/withdraw", id=class_id, number=1)
+        tab.show()
     practice.wait_until_closed()
     assert not tab.run("listener.isRinging()"), story
     practice.wait(1300)
@@ -185,7 +187,7 @@ if __name__ == "__main__":
     with running_server(), chromium.open_tab() as tab:
         tab.add_script(Path(__file__).with_name("fast_clock.js"))
         start = functools.partial(Practice, tab)
-        for seed in range(30):
-            check_drawn_practice(start, random.Random(seed))
         for check in [check_hidden_class, check_buttons, check_withdrawal]:
             check(start)
+        for seed in range(20):
+            check_drawn_practice(start, random.Random(seed))

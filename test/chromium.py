@@ -40,7 +40,7 @@ class Tab:
         """Runs JavaScript as if the person had just pressed something, and gives its value."""
         reply = self.send("Runtime.evaluate", expression=script, awaitPromise=True,
                           returnByValue=True, userGesture=True)
-        assert "exceptionDetails" not in reply, (script, reply["result"].get("description"))
+        assert "exceptionDetails" not in reply, (script, reply["exceptionDetails"])
         return reply["result"].get("value")
 
     def wait_until(self, condition):
@@ -59,6 +59,13 @@ class Tab:
                   secure=name.startswith("__"))
         self.send("Page.navigate", url=studio.URL + path)
         self.wait_until("document.readyState == 'complete' && document.querySelector('main')")
+
+    def start_practice(self, path):
+        self.visit(path)
+
+        # A press can come before the page's script has.
+        self.wait_until("""document.querySelector(".player")
+            || document.querySelector(".toolbar .primary").click()""")
 
     def click(self, label):
         self.run(f"""[...document.querySelectorAll("button")]

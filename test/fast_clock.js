@@ -6,7 +6,10 @@
 
   performance.now = () => now
   Date.now = () => began + now
-  window.setTimeout = (run, wait = 0) => (timers.set(++lastId, { run, at: now + wait }), lastId)
+  window.setTimeout = (run, wait = 0, ...values) => {
+    timers.set(++lastId, { run: () => run(...values), at: now + wait })
+    return lastId
+  }
   window.clearTimeout = id => timers.delete(id)
 
   Object.defineProperties(BaseAudioContext.prototype, {

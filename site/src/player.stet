@@ -12,6 +12,8 @@ import ./ribbon { Ribbon }
 
 pub view Player(title: Str, steps: List<Step>, on.close) {
   var elapsed = 0s
+  var counted_at = Clock.monotonic()
+  var jumps = 0  // Previous can start a step again without changing `current`.
   var is_paused = false
   var has_bell = true
 
@@ -20,23 +22,24 @@ pub view Player(title: Str, steps: List<Step>, on.close) {
   live current = timeline.position_at(steps, @seconds)
   live is_running = not @is_paused and @current is not none
 
-  // This goes by the clock and not by counting ticks, since a browser slows a hidden tab's timers.
   task count_time {
     run while @is_running
+    restart on tab.visible
 
-    var last = Clock.monotonic()
     loop {
-      await sleep(250ms)
-      now = Clock.monotonic()
-      @elapsed += now - last
-      last = now
+      if tab.visible { await sleep(250ms) } else { await chime.sleep_even_if_hidden(250ms) }
+      catch_up()
     }
   }
 
+  // A bell that's late would mislead, so it's only rung in a step's first second.
   task ring_bell {
-    restart on @current
+    restart on @current, @jumps
 
-    if @has_bell { chime.ring() }
+    if not @has_bell { return }
+    into_step = @elapsed - 1s * timeline.start_of(steps, @current else steps.size)
+    deadline = @counted_at - into_step + 1s
+    await race(() => await chime.ring(deadline), () => await until not @has_bell)
   }
 
   task stay_awake {
@@ -45,7 +48,21 @@ pub view Player(title: Str, steps: List<Step>, on.close) {
     await keep_screen_on()
   }
 
+  // This goes by the clock and not by counting ticks, since a device may stop the page.
+  fn catch_up() {
+    now = Clock.monotonic()
+    if @is_running { @elapsed += now - @counted_at }
+    @counted_at = now
+  }
+
+  fn pause_or_resume() {
+    catch_up()
+    @is_paused = not @is_paused
+  }
+
   fn go_to(position: Int) {
+    @counted_at = Clock.monotonic()
+    @jumps += 1
     @elapsed = 1s * timeline.start_of(steps, position.clamp(0, steps.size))
   }
 
@@ -73,7 +90,7 @@ pub view Player(title: Str, steps: List<Step>, on.close) {
         <button class="icon" aria-label="Previous" on.click={go_to(at - 1)}>
           <Icon name={icons.skip_back}/>
         </button>
-        <button class="primary" autofocus on.click={@is_paused = not @is_paused}>
+        <button class="primary" autofocus on.click={pause_or_resume()}>
           if @is_paused {
             <Icon name={icons.play}/>"Resume"
           } else {
