@@ -151,6 +151,45 @@ test "Release is stopped once if the class left review and came back, and a leng
   })
 }
 
+test "Release is stopped once after another lead teacher has withdrawn the class" {
+  play(() => {
+    ((ann, _), (lee, _)) = (invited("ann", :teacher), invited("lee", :lead))
+    id = hip_class(ann)
+    publish(ann, id)
+    send_for_review(ann, id)
+    office = signed_in("admin").open_tab("/studio/{id}/review")
+    office.click("20 minutes")
+    lee.send(Server.review.withdraw(id, Seen.of(1)))
+    wait(5s)
+    office.click("Release to members")
+    expect ann.send(Server.classes.list())[0].on_offer.is_empty()
+    expect office.has_text(css("body"), "Someone else has withdrawn it.")
+    office.click("Release to members")
+    expect ann.send(Server.classes.list())[0].on_offer == [:medium, :full]
+  })
+}
+
+test "a decision is stopped once if the class was edited since its screen was opened as a draft" {
+  play(() => {
+    (ann, _) = invited("ann", :teacher)
+    id = hip_class(ann)
+    office = signed_in("admin").open_tab("/studio/{id}/review")
+    (is_hidden, button) = (each(false, true), each("Release to members", "Send back"))
+    if is_hidden { office.hide() }
+    rename(ann, id, slots_of(ann, id)[0], "Headstand")
+    send_for_review(ann, id)
+    if is_hidden { office.show() }
+    wait(5s)
+    if button == "Send back" { office.type("Or ask for changes", "Slower") }
+    office.click(button)
+    expect ann.send(Server.classes.one(id)).status is :in_review
+    expect office.has_text(css("body"), "Someone else has edited it.")
+    office.click(button)
+    expect office.texts(css("hgroup .badge"))
+      == [if button == "Send back" { "Sent back" } else { "Released" }]
+  })
+}
+
 // What other people can do to a released class that's in review again, while a lead teacher's
 // screen is open on it.
 type Meanwhile = change_pose | take_back | send_back | release | withdraw_and_release
