@@ -1,0 +1,134 @@
+// Whatever happens to a class under a lead teacher's review screen, Release and Send back are
+// stopped just when someone else has changed it since they opened that or were last stopped.
+import calls { Seen }
+import random
+import test_tabs { BrowserTab, css, wait }
+import server/scenarios { TestClient }
+import ./account { signed_in }
+import ./main { play }
+import ./people { invited }
+import ./poses { hip_class, rename, slots_of }
+import ./review { TeachersSave, make_save, seen_by, send_for_review }
+import ./classes
+import ./history
+
+with scenarios, test_tabs
+
+type Deed = edit_pose | submit | take_back | send_back | release | withdraw
+
+fn is_in_review(person: TestClient, id: Str) -> Bool {
+  person.send(Server.classes.one(id)).status is :in_review
+}
+
+fn offered(person: TestClient, id: Str) -> Int? {
+  person.send(Server.history.of_class(id)).releases.first_where(it => it.is_on_offer)?.number
+}
+
+// Returns false if that can't be done to the class as it stands.
+fn do_by_call(lead: TestClient, id: Str, deed: Deed) -> Bool {
+  is_waiting = is_in_review(lead, id)
+  match deed {
+    :edit_pose => {
+      first = slots_of(lead, id)[0]
+      rename(lead, id, first, if first.pose.name == "Flow" { "Headstand" } else { "Flow" })
+    }
+    :submit if not is_waiting => send_for_review(lead, id)
+    :take_back if is_waiting => lead.send(Server.review.take_back(seen_by(lead, id)))
+    :send_back if is_waiting => lead.send(Server.review.send_back(seen_by(lead, id), "Too hard"))
+    :release if is_waiting => lead.send(Server.review.release(seen_by(lead, id), [:full]))
+    :withdraw => {
+      number = offered(lead, id) else return false
+      lead.send(Server.review.withdraw(id, Seen.of(number)))
+    }
+    else => return false
+  }
+
+  true
+}
+
+// Presses Release or Send back on a class that's in review, and says whether that was stopped.
+fn is_stopped(office: BrowserTab, lead: TestClient, id: Str, is_release: Bool) -> Bool {
+  before = lead.send(Server.history.of_class(id))
+  if not is_release { office.type("Or ask for changes", "Slower") }
+  office.click(if is_release { "Release to members" } else { "Send back" })
+  wait(1s)
+  if not is_in_review(lead, id) { return false }
+  expect office.has_text(css("body"), "has changed since")
+  expect lead.send(Server.history.of_class(id)) == before
+  true
+}
+
+// These buttons have stops of their own, so each may take two presses.
+fn do_on_screen(office: BrowserTab, lead: TestClient, id: Str, deed: Deed) {
+  for _ in 0..2 {
+    match deed {
+      :submit if not is_in_review(lead, id) => office.click("Send for review")
+      :take_back if is_in_review(lead, id) => office.click("Take back")
+      :withdraw if offered(lead, id) is not none => {
+        office.click("Withdraw")
+        office.click("Withdraw it")
+      }
+      else => return
+    }
+
+    wait(1s)
+  }
+}
+
+test "a decision is stopped once after someone else's change, and never after one's own" {
+  set_time_limit(5m)
+  play(() => {
+    (lead, (lee, _), (ann, _)) =
+      (signed_in("admin"), invited("lee", :lead), invited("ann", :teacher))
+    var rng = random.new(u64(each(0..24)))
+    id = hip_class(ann)
+    for _ in 0..rng.below(10) { _ = do_by_call(lee, id, Deed.all[rng.below(Deed.all.size)]) }
+
+    office = lead.open_tab("/studio/{id}/review")
+    for _ in 0..5 {
+      var is_unread = false
+      for _ in 0..rng.below(5) {
+        deed = Deed.all[rng.below(Deed.all.size)]
+        is_hidden = rng.below(2) == 0
+        if is_hidden { office.hide() }
+        match rng.below(4) {
+          0 if not is_hidden => do_on_screen(office, lead, id, deed)
+          0 | 1 => _ = do_by_call(lead, id, deed)
+          else => if do_by_call(lee, id, deed) and deed is not :submit { is_unread = true }
+        }
+
+        wait(if rng.below(8) == 0 { 11m } else { 2s })
+        if is_hidden { office.show() }
+        wait(2s)
+      }
+
+      // Sending a class for review changes nothing in it.
+      if rng.below(2) == 0 { do_on_screen(office, lead, id, :submit) }
+      _ = do_by_call(lee, id, :submit)
+      wait(2s)
+      expect is_stopped(office, lead, id, is_release: rng.below(2) == 0) == is_unread
+      if is_unread {
+        expect not is_stopped(office, lead, id, is_release: rng.below(2) == 0)
+      }
+    }
+  })
+}
+
+test "every save of a teacher's stops a decision once, even if the screen hasn't heard of it" {
+  set_time_limit(5m)
+  play(() => {
+    (lead, (ann, _)) = (signed_in("admin"), invited("ann", :teacher))
+    id = hip_class(ann)
+    is_behind = each(false, true)
+    if is_behind { send_for_review(ann, id) }
+    office = lead.open_tab("/studio/{id}/review")
+
+    // A hidden tab isn't kept up to date.
+    if is_behind { office.hide() }
+    make_save(ann, id, each(TeachersSave.all))
+    _ = do_by_call(ann, id, :submit)
+    wait(2s)
+    expect is_stopped(office, lead, id, is_release: true)
+    expect not is_stopped(office, lead, id, is_release: true)
+  })
+}
