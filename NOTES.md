@@ -20,23 +20,24 @@ Releases:
 9. Only a lead teacher can release a class, or withdraw it.
 10. What's released is the class that was sent for review, in just the versions that the lead teacher saw.
 11. Nothing but a release or a withdrawal changes what members are offered.
+12. No first press releases a change that someone else made under the lead teacher's open screen.
 
 Who may do what:
 
-12. A visitor can only join or sign in. A member reads and practices released classes.
-13. A teacher also writes classes. Only its teacher and the lead teachers can see or change a draft.
-14. A lead teacher also reviews classes, and gives out roles.
+13. A visitor can only join or sign in. A member reads and practices released classes.
+14. A teacher also writes classes. Only its teacher and the lead teachers can see or change a draft.
+15. A lead teacher also reviews classes, and gives out roles.
 
 Editing:
 
-15. An edit saves all that the teacher asked for, and nothing else.
-16. A pose's form never closes as saved without a preparation that it showed.
-17. A copy has all of its class: its summary, level, poses, series and final rest.
+16. An edit saves all that the teacher asked for, and nothing else.
+17. A pose's form never closes as saved without a preparation that it showed.
+18. A copy has all of its class: its summary, level, poses, series and final rest.
 
 Practice:
 
-18. A member can always see which pose and side they're in, and in a series which round, and can pause or close without scrolling.
-19. Someone who follows the bell gives both sides equal time.
+19. A member can always see which pose and side they're in, and in a series which round, and can pause or close without scrolling.
+20. Someone who follows the bell gives both sides equal time.
 
 ## Other rules
 People:
@@ -88,7 +89,10 @@ Review:
 - Sending a class back needs a note, which its teacher sees until they send it again.
 - A lead teacher may release their own class.
 - The lead teacher chooses the lengths to release. A release replaces the last one at every length.
-- If someone else changes a class or its release while a lead teacher's review screen is open, their next press is stopped once and they're told. A length that they've left out stays out until they release the class or leave the screen.
+- If someone else has edited, released or withdrawn a class since a lead teacher opened its review screen, their next press of Release or Send back is stopped once, with the reason. That's so whatever its status was then, and whether or not the tab was hidden. It's the same if someone else took it back, sent it back or changed its teacher's name, but not if they only sent it for review.
+- A lead teacher's own changes stop nothing, even from another tab, once the screen shows them.
+- Withdraw is stopped only if the release on offer has changed.
+- A length that the lead teacher has left out stays out until they release the class or leave the screen.
 - A withdrawn class goes from members' screens at once, even during a practice. A tab that's hidden or offline may go on with it until it's back. A new release leaves a practice that has begun as it was.
 - The studio shows the versions that the planner makes today. After an update to the planner, those can differ from a release of the same class, until it's released again.
 - A class can't be deleted while members can see it. A copy belongs to whoever makes it.

@@ -47,6 +47,7 @@ Each step is proved by itself. That the finished version has just the poses and 
 - A new release has just the description, poses, series and rest of a class that was in review. Its versions are the planner's for that class, and no two have one length.
 - A new release takes the place of the last. One that was replaced or withdrawn never comes back, and a deleted class isn't on offer.
 - Only its teacher or a lead teacher can change a draft. Each change is a new revision, and an edit takes the class out of review.
+- Each edit, release or withdrawal of a class adds to the count of its changes by whoever made it.
 
 These don't cover rows that an earlier build saved. But the server won't start on rows that offer a deleted class, or any release but a class's latest.
 
@@ -59,6 +60,7 @@ These don't cover rows that an earlier build saved. But the server won't start o
 **Proved of a lead teacher's decision** (src/classes.stet, src/review.stet):
 - The review screen is sent the saved class and the planner's versions of it.
 - A release is made only of the revision, the teacher's name and the versions that the request names, at just the lengths that it asks for. That the request names what the screen showed is only tested.
+- Release and Send back are refused unless the request has the true count of other people's changes to the class. Adding that count up is only tested, and so is that the screen sends the one that it was opened or last stopped with.
 - A withdrawal goes through if it names the release that's on offer, and is refused otherwise.
 - Releasing or withdrawing one class leaves every other on offer as it was.
 - No other save changes what's on offer, whoever makes it. The compiler checks that only those two can reach it (src/main.stet).
@@ -90,7 +92,7 @@ The page uses the look, data_table, sortable, diff_view, combobox, dialog, menus
 ## Putting it online
 Stet's pages are experimental, and `stet doc KNOWN.pages` lists their known bugs.
 
-Once a class has a series, a build from before series won't start on the data. The same goes for a pose that's saved for the longer versions.
+Once a class has a series, a build from before series won't start on the data. The same goes for a pose that's saved for the longer versions. And once a class has been edited, released or withdrawn in this build, one from before changes were counted won't start.
 
 For a hosting service, run `stet release --verify --target x86_64-linux-gnu` and then `stet deploy docker`, which adds a Dockerfile and out/backup. Ship everything in out/, and give it these settings. `stet doc DEPLOY BACKUPS` has the rest.
 - HOST=0.0.0.0 serves other machines, and PORT is 8080 by default. HOSTS lists the names that people call it by, separated by commas, such as notes.example.com or a router's nas.lan or nas.fritz.box. The server refuses any other, apart from an address or a local name such as localhost.

@@ -10,7 +10,7 @@ import ./main { play }
 import ./people { invited }
 import ./planner { series_of, slot_of }
 import ./poses { hip_class, rename, slots_of }
-import ./review { publish, seen_by, send_for_review }
+import ./review { publish, reviewed_by, seen_by, send_for_review }
 import ./classes
 
 // This fails if a teacher can see or change another's class, or anyone can use what their role
@@ -65,7 +65,7 @@ test "a member or another teacher can't tell that a class was written, reviewed 
       send_for_review(ann, hip_class(ann, "Waiting"))
       id = hip_class(ann, "Headstands")
       send_for_review(ann, id)
-      lead.post_call(Server.review.send_back(seen_by(lead, id), "Too risky"))
+      lead.post_call(Server.review.send_back(reviewed_by(lead, id), "Too risky"))
     })
   })
 }
@@ -121,7 +121,7 @@ fn plan_class(teacher: TestClient, name: Str) {
   send_for_review(teacher, id)
   teacher.send(Server.review.take_back(seen_by(teacher, id)))
   send_for_review(teacher, id)
-  signed_in("admin").send(Server.review.send_back(seen_by(teacher, id), "Slower, {name}"))
+  signed_in("admin").send(Server.review.send_back(reviewed_by(teacher, id), "Slower, {name}"))
   send_for_review(teacher, id)
   plan_series(teacher, name)
 }

@@ -7,6 +7,7 @@ import ../share/sequence { Sequence }
 import ../share/version { Length, Version }
 import ./access { Class }
 import ./account
+import ./changes { Change }
 import ./dropping
 import ./explaining { Plan }
 import ./planner
@@ -76,8 +77,23 @@ pub fn outline(version: Version) -> Outline {
   Outline { length: version.length, holds, rounds, rest_seconds: version.rest_seconds }
 }
 
+// All that people other than one user have done to a class. That includes its teacher's choice of
+// name, unless it's that user's own class.
+pub data ByOthers { changes: List<(Change, Int)>, teacher: Text? }
+
+pub fn ByOthers.new(db: State, class: Class, user_id: Str) -> ByOthers {
+  teacher = if class.teacher_id == user_id {
+    none
+  } else {
+    some(account.name_of(db, class.teacher_id))
+  }
+
+  ByOthers { changes: db.changes_to(class.id).by_others(user_id), teacher }
+}
+
 pub data OpenClass {
   stamp: Stamp,
+  by_others: ByOthers,
   details: Details,
   status: Status,
   sequence: Sequence,
@@ -106,6 +122,7 @@ export query one(user: User, db: State, id: Text) -> OpenClass {
   teacher = account.name_of(db, class.teacher_id)
   OpenClass {
     stamp: Stamp { id: class.id, revision: class.draft.revision, teacher, outlines },
+    by_others: ByOthers(db, class, user.id),
     details: class.draft.details,
     status: status.of(db, class),
     sequence: class.draft.sequence,
@@ -157,6 +174,7 @@ export mutation delete(edit db: State, edit tx: Tx, seen: Seen<Stamp>) {
   }
 
   db.drafts.remove(class.id)
+  db.changes.remove(class.id)
 }
 
 pub fn add(edit db: State, edit tx: Tx, details: Details, sequence: Sequence) -> Text {
@@ -199,6 +217,7 @@ pub fn save_edit(edit db: State, tx: Tx, class: Class, edited: Draft) {
   if edited == class.draft { return }
   stage: Stage = if edited.stage is :in_review { :drafting } else { edited.stage }
   save(edit db, tx, class, Draft { ..edited, stage })
+  db.count_change(class.id, tx.user_id, :edited)
 }
 
 pub fn save(edit db: State, tx: Tx, class: Class, changed: Draft) {

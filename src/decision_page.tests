@@ -8,7 +8,7 @@ import ./account { signed_in }
 import ./main { play }
 import ./people { invited }
 import ./poses { hip_class, rename, slots_of }
-import ./review { TeachersSave, make_save, seen_by, send_for_review }
+import ./review { TeachersSave, make_save, reviewed_by, seen_by, send_for_review }
 import ./classes
 import ./history
 
@@ -34,8 +34,9 @@ fn do_by_call(lead: TestClient, id: Str, deed: Deed) -> Bool {
     }
     :submit if not is_waiting => send_for_review(lead, id)
     :take_back if is_waiting => lead.send(Server.review.take_back(seen_by(lead, id)))
-    :send_back if is_waiting => lead.send(Server.review.send_back(seen_by(lead, id), "Too hard"))
-    :release if is_waiting => lead.send(Server.review.release(seen_by(lead, id), [:full]))
+    :send_back if is_waiting =>
+      lead.send(Server.review.send_back(reviewed_by(lead, id), "Too hard"))
+    :release if is_waiting => lead.send(Server.review.release(reviewed_by(lead, id), [:full]))
     :withdraw => {
       number = offered(lead, id) else return false
       lead.send(Server.review.withdraw(id, Seen.of(number)))
@@ -46,12 +47,14 @@ fn do_by_call(lead: TestClient, id: Str, deed: Deed) -> Bool {
   true
 }
 
-// Presses Release or Send back on a class that's in review, and says whether that was stopped.
+// Presses Release or Send back on a class that's in review, and says whether that was stopped. If
+// the tab is offline, the press goes once it's back.
 fn is_stopped(office: BrowserTab, lead: TestClient, id: Str, is_release: Bool) -> Bool {
   before = lead.send(Server.history.of_class(id))
   if not is_release { office.type("Or ask for changes", "Slower") }
   office.click(if is_release { "Release to members" } else { "Send back" })
-  wait(1s)
+  office.set_network(:ok)
+  wait(5s)
   if not is_in_review(lead, id) { return false }
   expect office.has_text(css("body"), "has changed since")
   expect lead.send(Server.history.of_class(id)) == before
@@ -122,13 +125,27 @@ test "every save of a teacher's stops a decision once, even if the screen hasn't
     is_behind = each(false, true)
     if is_behind { send_for_review(ann, id) }
     office = lead.open_tab("/studio/{id}/review")
-
-    // A hidden tab isn't kept up to date.
-    if is_behind { office.hide() }
+    if is_behind { office.set_network(:offline) }
     make_save(ann, id, each(TeachersSave.all))
     _ = do_by_call(ann, id, :submit)
     wait(2s)
+    if is_behind { expect not office.screen().contains("Unread") }
     expect is_stopped(office, lead, id, is_release: true)
+    expect not is_stopped(office, lead, id, is_release: true)
+  })
+}
+
+test "a change that overtakes a press stops that one, and not the next" {
+  play(() => {
+    (lead, (lee, _)) = (signed_in("admin"), invited("lee", :lead))
+    id = hip_class(lee)
+    for deed in [Deed.submit, :release, :submit] { _ = do_by_call(lee, id, deed) }
+    office = lead.open_tab("/studio/{id}/review")
+    office.set_network(:late_request(3s))
+    office.click("Release to members")
+    expect do_by_call(lee, id, :withdraw)
+    wait(5s)
+    expect offered(lead, id) is none and office.has_text(css("body"), "has withdrawn it")
     expect not is_stopped(office, lead, id, is_release: true)
   })
 }

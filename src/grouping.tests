@@ -11,7 +11,7 @@ import ./main { play }
 import ./people { invited }
 import ./planner { series_of }
 import ./poses { slots_of }
-import ./review { publish, seen_by, send_for_review }
+import ./review { publish, reviewed_by, send_for_review }
 import ./classes
 import ./library
 
@@ -178,12 +178,12 @@ test "rounds that the lead teacher didn't see aren't released, though the class 
     ((ann, _), lead) = (invited("ann", :teacher), signed_in("admin"))
     id = warriors_class(ann)
     send_for_review(ann, id)
-    var stamp = seen_by(lead, id).value
-    expect stamp.outlines[0].rounds.map(it => it.1) == [2, 2, 2, 2]
+    var reviewed = reviewed_by(lead, id).value
+    expect reviewed.stamp.outlines[0].rounds.map(it => it.1) == [2, 2, 2, 2]
 
     // This is how a screen would differ if an earlier planner had drawn it.
-    for edit it in stamp.outlines[0].rounds { it.1 = 1 }
-    expect lead.send(Server.review.release(Seen.of(stamp), [:short])) fails e
+    for edit it in reviewed.stamp.outlines[0].rounds { it.1 = 1 }
+    expect lead.send(Server.review.release(Seen.of(reviewed), [:short])) fails e
       and e.code == "changed_elsewhere"
   })
 }

@@ -5,7 +5,7 @@ import ./account { joined, signed_in }
 import ./main { play }
 import ./people { id_of, invited }
 import ./poses { hip_class, rename, slots_of }
-import ./review { TeachersSave, make_save, publish, seen_by, send_for_review }
+import ./review { TeachersSave, make_save, publish, reviewed_by, seen_by, send_for_review }
 import ./classes
 import ./samples
 
@@ -71,7 +71,7 @@ test "members keep a class as it was released when its next draft is sent back" 
 
     rename(ann, id, slots_of(ann, id)[0], "Dance")
     send_for_review(ann, id)
-    lead.send(Server.review.send_back(seen_by(lead, id), "Keep the old name"))
+    lead.send(Server.review.send_back(reviewed_by(lead, id), "Keep the old name"))
     expect library_of(mia) == as_released and first_pose(mia, id) == "Flow"
   })
 }
@@ -90,7 +90,7 @@ test "none of a lead teacher's other saves changes what members are sent" {
     send_for_review(lead, id)
     lead.send(Server.review.take_back(seen_by(lead, id)))
     send_for_review(lead, id)
-    lead.send(Server.review.send_back(seen_by(lead, id), "Slower"))
+    lead.send(Server.review.send_back(reviewed_by(lead, id), "Slower"))
     lead.send(Server.classes.delete(seen_by(lead, lead.send(Server.classes.duplicate(id)))))
     _ = lead.send(Server.classes.create(Details { title: "Hips" }))
     lead.send(Server.samples.load())
@@ -112,7 +112,7 @@ test "a release is made once and whole, even if the server crashes or its disk f
     id = hip_class(ann)
     send_for_review(ann, id)
     same_call = lead.with_header("idempotency-key", "k1")
-    releasing = Server.review.release(seen_by(lead, id), [:short, :medium])
+    releasing = Server.review.release(reviewed_by(lead, id), [:short, :medium])
     _ = simulate(() => same_call.post_call(releasing))
     same_call.send(releasing)
     expect ann.send(Server.library.one(id)).routines.map(it => it.length) == [:short, :medium]

@@ -7,9 +7,12 @@ import ../share/sequence { Sequence }
 import ../share/version { Length, Version }
 import ./access { Class }
 import ./account
-import ./classes { Stamp }
+import ./classes { ByOthers, Stamp }
 import ./planner
 import ./state { Draft, Release, State }
+
+// The class as a lead teacher has read it, before they release it or send it back.
+pub data Reviewed { stamp: Stamp, by_others: ByOthers }
 
 export mutation submit(edit db: State, edit tx: Tx, seen: Seen<Stamp>) {
   claim identical(db.on_offer, (old db).on_offer)
@@ -25,19 +28,29 @@ export mutation submit(edit db: State, edit tx: Tx, seen: Seen<Stamp>) {
 export mutation take_back(edit db: State, edit tx: Tx, seen: Seen<Stamp>) {
   claim identical(db.on_offer, (old db).on_offer)
 
-  class = class_in_review(db, tx, seen)
+  class = class_as_seen(db, tx, seen)
+  check_in_review(class)
   classes.save(edit db, tx, class, Draft { ..class.draft, stage: :drafting })
+  db.count_change(class.id, tx.user_id, :taken_back)
 }
 
-export mutation send_back(_: Staff, edit db: State, edit tx: Tx, seen: Seen<Stamp>, note: Remark) {
+export mutation send_back(
+  _: Staff,
+  edit db: State,
+  edit tx: Tx,
+  seen: Seen<Reviewed>,
+  note: Remark,
+) {
   claim identical(db.on_offer, (old db).on_offer)
+  claim if succeeds { knows_of_others(old db, tx, seen.value) }
 
-  class = class_in_review(db, tx, seen)
+  class = class_as_reviewed(db, tx, seen)
   if note.is_blank() {
     fail calls.invalid("Tell the teacher what to change.", field: "note")
   }
 
   classes.save(edit db, tx, class, Draft { ..class.draft, stage: :sent_back(note) })
+  db.count_change(class.id, tx.user_id, :sent_back)
 }
 
 // The new release takes the place of the last, at every length.
@@ -45,25 +58,28 @@ export mutation release(
   _: Staff,
   edit db: State,
   edit tx: Tx,
-  seen: Seen<Stamp>,
+  seen: Seen<Reviewed>,
   lengths: List<Length>,
 ) {
   // What goes on offer is the revision that the lead teacher saw, under the name and in the
   // versions that they saw, at just the lengths that they chose.
   claim if succeeds {
-    (old db).drafts.row(seen.value.id) is some(stored)
+    (old db).drafts.row(seen.value.stamp.id) is some(stored)
       and access.open(stored, tx.user_id, tx.role) is some(reviewed)
-      and reviewed.revision == seen.value.revision
-      and db.release_on_offer(seen.value.id) is some(added)
+      and reviewed.revision == seen.value.stamp.revision
+      and db.release_on_offer(seen.value.stamp.id) is some(added)
       and added.sequence == reviewed.sequence
-      and added.teacher == seen.value.teacher
-      and (every version in added.versions { seen.value.outlines.has(classes.outline(version)) })
+      and added.teacher == seen.value.stamp.teacher
+      and (every version in added.versions {
+        seen.value.stamp.outlines.has(classes.outline(version))
+      })
       and every length: Length { added.lengths().has(length) == lengths.has(length) }
   }
 
-  claim leaves_other_offers(old db, db, seen.value.id)
+  claim leaves_other_offers(old db, db, seen.value.stamp.id)
+  claim if succeeds { knows_of_others(old db, tx, seen.value) }
 
-  class = class_in_review(db, tx, seen)
+  class = class_as_reviewed(db, tx, seen)
   draft = class.draft
   number = db.releases.count_under(class.id) + 1
   db.releases.insert((class.id, number), Release {
@@ -77,10 +93,11 @@ export mutation release(
 
   db.put_on_offer(class.id, number)
   classes.save(edit db, tx, class, Draft { ..draft, stage: :drafting })
+  db.count_change(class.id, tx.user_id, :released)
 }
 
 // `number` is the release that the lead teacher saw on offer.
-export mutation withdraw(_: Staff, edit db: State, id: Text, number: Seen<Int>) {
+export mutation withdraw(_: Staff, edit db: State, edit tx: Tx, id: Text, number: Seen<Int>) {
   claim succeeds == ((old db).on_offer.row(id) == number.value)
   claim if succeeds { db.on_offer.row(id) is none }
   claim leaves_other_offers(old db, db, id)
@@ -88,6 +105,7 @@ export mutation withdraw(_: Staff, edit db: State, id: Text, number: Seen<Int>) 
   offered = db.on_offer.get(id) else fail calls.not_found("That class has already been withdrawn.")
   number.check_unchanged(offered)
   db.take_off_offer(id)
+  db.count_change(id, tx.user_id, :withdrawn)
 }
 
 // A decision on one class never takes another from members, or changes which release they see.
@@ -95,6 +113,11 @@ spec fn leaves_other_offers(before: State, after: State, id: Str) -> Bool {
   every other: Text {
     other == id or after.on_offer.row(other) == before.on_offer.row(other)
   }
+}
+
+// Nobody else has changed the class since it was read.
+spec fn knows_of_others(db: State, tx: Tx, reviewed: Reviewed) -> Bool {
+  reviewed.by_others.changes == db.changes_to(reviewed.stamp.id).by_others(tx.user_id)
 }
 
 fn versions_of(sequence: Sequence, lengths: [Length]) -> List<Version> {
@@ -114,11 +137,23 @@ fn class_as_seen(db: State, tx: Tx, seen: Seen<Stamp>) -> Class {
   class
 }
 
-fn class_in_review(db: State, tx: Tx, seen: Seen<Stamp>) -> Class {
-  class = class_as_seen(db, tx, seen)
+fn class_as_reviewed(db: State, tx: Tx, seen: Seen<Reviewed>) -> Class {
+  class = access.class_to_change(db, tx, seen.value.stamp.id)
+  now = Reviewed { stamp: Stamp(db, class), by_others: ByOthers(db, class, tx.user_id) }
+  seen.check_unchanged(now, message: reason_to_stop(seen.value.by_others, now.by_others))
+  check_in_review(class)
+  class
+}
+
+fn reason_to_stop(was: ByOthers, now: ByOthers) -> Text {
+  var deeds = now.changes.filter(it => not was.changes.has(it)).map(((change, _)) => change.words)
+  if now.teacher != was.teacher { deeds.push("changed its teacher's name") }
+  what = if deeds.is_empty() { "" } else { "Someone else has {deeds.join(" and ")}. " }
+  "This class has changed since you opened it. {what}Look it over, and press again to go ahead."
+}
+
+fn check_in_review(class: Class) {
   if class.draft.stage is not :in_review {
     fail calls.invalid("That class isn't waiting for review.")
   }
-
-  class
 }

@@ -17,6 +17,11 @@ pub fn seen_by(person: TestClient, id: Str) -> Seen<Stamp> {
   Seen.of(person.send(Server.classes.one(id)).stamp)
 }
 
+pub fn reviewed_by(lead: TestClient, id: Str) -> Seen<Reviewed> {
+  class = lead.send(Server.classes.one(id))
+  Seen.of(Reviewed { stamp: class.stamp, by_others: class.by_others })
+}
+
 pub fn send_for_review(teacher: TestClient, id: Str) {
   teacher.send(Server.review.submit(seen_by(teacher, id)))
 }
@@ -24,22 +29,22 @@ pub fn send_for_review(teacher: TestClient, id: Str) {
 pub fn publish(teacher: TestClient, id: Str, lengths: List<Length> = [:short, :medium, :full]) {
   send_for_review(teacher, id)
   lead = signed_in("admin")
-  lead.send(Server.review.release(seen_by(lead, id), lengths))
+  lead.send(Server.review.release(reviewed_by(lead, id), lengths))
 }
 
 test "only a lead teacher decides, and only on a class that's in review" {
   play(() => {
     ((ann, _), lead) = (invited("ann", :teacher), signed_in("admin"))
     id = hip_class(ann)
-    expect lead.send(Server.review.release(seen_by(lead, id), [:short])) fails e
+    expect lead.send(Server.review.release(reviewed_by(lead, id), [:short])) fails e
       and e.message == "That class isn't waiting for review."
 
     send_for_review(ann, id)
-    expect ann.send(Server.review.release(seen_by(ann, id), [:short])) fails e
+    expect ann.send(Server.review.release(reviewed_by(ann, id), [:short])) fails e
       and e.kind is :forbidden
-    expect ann.send(Server.review.send_back(seen_by(ann, id), "No")) fails e
+    expect ann.send(Server.review.send_back(reviewed_by(ann, id), "No")) fails e
       and e.kind is :forbidden
-    lead.send(Server.review.release(seen_by(lead, id), [:short]))
+    lead.send(Server.review.release(reviewed_by(lead, id), [:short]))
     expect ann.send(Server.review.withdraw(id, Seen.of(1))) fails e and e.kind is :forbidden
   })
 }
@@ -49,9 +54,9 @@ test "a class that's edited in review isn't released, even once it has been sent
     ((ann, _), lead) = (invited("ann", :teacher), signed_in("admin"))
     id = hip_class(ann)
     send_for_review(ann, id)
-    as_reviewed = seen_by(lead, id)
+    as_reviewed = reviewed_by(lead, id)
     rename(ann, id, slots_of(ann, id)[0], "Headstand")
-    expect lead.send(Server.review.release(seen_by(lead, id), [:short])) fails e
+    expect lead.send(Server.review.release(reviewed_by(lead, id), [:short])) fails e
       and e.message == "That class isn't waiting for review."
 
     send_for_review(ann, id)
@@ -67,8 +72,8 @@ test "versions that the lead teacher didn't see aren't released, though the clas
     send_for_review(ann, id)
 
     (lunge, pigeon) = (slots_of(ann, id)[1].id, slots_of(ann, id)[2].id)
-    var stamp = seen_by(lead, id).value
-    expect stamp.outlines[0] == classes.Outline {
+    var reviewed = reviewed_by(lead, id).value
+    expect reviewed.stamp.outlines[0] == classes.Outline {
       length: :short,
       holds: [(lunge, 120), (pigeon, 300)],
       rounds: [],
@@ -76,9 +81,9 @@ test "versions that the lead teacher didn't see aren't released, though the clas
     }
 
     // This is how a screen would differ if an earlier planner had drawn it.
-    stamp.outlines[0].holds[0].1 += 5
-    stamp.outlines[0].rest_seconds -= 10
-    expect lead.send(Server.review.release(Seen.of(stamp), [:short])) fails e
+    reviewed.stamp.outlines[0].holds[0].1 += 5
+    reviewed.stamp.outlines[0].rest_seconds -= 10
+    expect lead.send(Server.review.release(Seen.of(reviewed), [:short])) fails e
       and e.code == "changed_elsewhere"
   })
 }
@@ -88,10 +93,29 @@ test "a name that the lead teacher didn't see isn't released" {
     ((ann, _), lead) = (invited("ann", :teacher), signed_in("admin"))
     id = hip_class(ann)
     send_for_review(ann, id)
-    as_reviewed = seen_by(lead, id)
+    as_reviewed = reviewed_by(lead, id)
     _ = ann.send(Server.account.rename(Edit.of("ann", "Ann, who is cheaper at home")))
     expect lead.send(Server.review.release(as_reviewed, [:short])) fails e
       and e.code == "changed_elsewhere"
+  })
+}
+
+test "a withdrawal that a screen hasn't heard of stops a decision, which says all that others did" {
+  play(() => {
+    ((ann, _), (lee, _), lead) =
+      (invited("ann", :teacher), invited("lee", :lead), signed_in("admin"))
+    id = hip_class(ann)
+    publish(ann, id)
+    send_for_review(ann, id)
+    as_reviewed = reviewed_by(lead, id)
+    lee.send(Server.review.withdraw(id, Seen.of(1)))
+    expect lead.send(Server.review.release(as_reviewed, [:short])) fails e
+      and e.message.contains("Someone else has withdrawn it.")
+
+    rename(ann, id, slots_of(ann, id)[0], "Headstand")
+    publish(ann, id)
+    expect lead.send(Server.review.send_back(as_reviewed, "No")) fails e
+      and e.message.contains("Someone else has edited it and withdrawn it.")
   })
 }
 
@@ -132,7 +156,7 @@ test "whatever a teacher saves after the lead teacher has looked, none of it rea
     id = hip_class(ann)
     publish(ann, id)
     send_for_review(ann, id)
-    (as_reviewed, as_released) = (seen_by(lead, id), lead.send(Server.library.one(id)))
+    (as_reviewed, as_released) = (reviewed_by(lead, id), lead.send(Server.library.one(id)))
     make_save(ann, id, each(TeachersSave.all))
     if ann.send(Server.classes.one(id)).status is not :in_review { send_for_review(ann, id) }
     _ = lead.post_call(Server.review.release(as_reviewed, [:short, :medium, :full]))
@@ -146,7 +170,7 @@ test "members are sent the versions that were reviewed, and a length that's name
     id = hip_class(ann)
     send_for_review(ann, id)
     shown = lead.send(Server.classes.one(id))
-    lead.send(Server.review.release(Seen.of(shown.stamp), [:full, :short, :full]))
+    lead.send(Server.review.release(reviewed_by(lead, id), [:full, :short, :full]))
     expect ann.send(Server.library.one(id)).routines.map(it => it.steps)
       == [shown.plans[0], shown.plans[2]].filter_map(plan => plan.version.map(timeline.steps))
   })
@@ -157,7 +181,7 @@ test "saving a pose as it was leaves the class in review" {
     ((ann, _), lead) = (invited("ann", :teacher), signed_in("admin"))
     id = hip_class(ann)
     send_for_review(ann, id)
-    as_reviewed = seen_by(lead, id)
+    as_reviewed = reviewed_by(lead, id)
     rename(ann, id, slots_of(ann, id)[0], "Flow")
     lead.send(Server.review.release(as_reviewed, [:short]))
   })
@@ -181,12 +205,12 @@ test "of several people who decide on a class at once, just one does" {
       (invited("ann", :teacher), invited("lee", :lead), signed_in("admin"))
     id = hip_class(ann)
     send_for_review(ann, id)
-    seen = seen_by(lead, id)
+    (by_lead, by_lee, seen) = (reviewed_by(lead, id), reviewed_by(lee, id), seen_by(ann, id))
     simulate(only: [], () => {
       replies = tasks.map_index(4, i => match i {
-        0 => lead.post_call(Server.review.release(seen, [:short]))
-        1 => lee.post_call(Server.review.release(seen, [:full]))
-        2 => lee.post_call(Server.review.send_back(seen, "Too hard"))
+        0 => lead.post_call(Server.review.release(by_lead, [:short]))
+        1 => lee.post_call(Server.review.release(by_lee, [:full]))
+        2 => lee.post_call(Server.review.send_back(by_lee, "Too hard"))
         else => ann.post_call(Server.review.take_back(seen))
       })
 
@@ -205,7 +229,8 @@ test "a class is withdrawn before it's deleted, and a newer release isn't withdr
       and e.message.contains("withdraw it first")
     expect lead.send(Server.review.withdraw(id, Seen.of(1))) fails e
       and e.code == "changed_elsewhere"
+    before_withdrawal = seen_by(ann, id)
     lead.send(Server.review.withdraw(id, Seen.of(2)))
-    ann.send(Server.classes.delete(seen_by(ann, id)))
+    ann.send(Server.classes.delete(before_withdrawal))
   })
 }

@@ -9,7 +9,7 @@ import ./main { play }
 import ./people { invited }
 import ./planner { slot_of }
 import ./poses { hip_class, rename, slots_of }
-import ./review { publish, seen_by, send_for_review }
+import ./review { TeachersSave, make_save, publish, reviewed_by, seen_by, send_for_review }
 import ./classes
 
 with scenarios, test_tabs
@@ -207,12 +207,12 @@ test "whatever others do to a class, no first press decides on what the lead tea
     match meanwhile {
       :change_pose => rename(ann, id, slots_of(ann, id)[0], "Headstand")
       :take_back => ann.send(Server.review.take_back(seen_by(ann, id)))
-      :send_back => lee.send(Server.review.send_back(seen_by(lee, id), "Too hard"))
-      :release => lee.send(Server.review.release(seen_by(lee, id), [:full]))
+      :send_back => lee.send(Server.review.send_back(reviewed_by(lee, id), "Too hard"))
+      :release => lee.send(Server.review.release(reviewed_by(lee, id), [:full]))
       :withdraw_and_release => {
         lee.send(Server.review.withdraw(id, Seen.of(1)))
         wait(5s)
-        lee.send(Server.review.release(seen_by(lee, id), [:full]))
+        lee.send(Server.review.release(reviewed_by(lee, id), [:full]))
       }
     }
 
@@ -254,6 +254,34 @@ test "a lead teacher's own decisions stop nothing, and each release starts with 
     tab.click("Withdraw")
     tab.click("Withdraw it")
     expect lead.send(Server.classes.list())[0].on_offer.is_empty()
+  })
+}
+
+test "a lead teacher's own edit and own new name stop nothing, even from another tab" {
+  play(() => {
+    lead = signed_in("admin")
+    id = hip_class(lead)
+    tab = lead.open_tab("/studio/{id}/review")
+    make_save(lead, id, each(TeachersSave.all))
+    wait(5s)
+    send_for_review(lead, id)
+    wait(5s)
+    tab.click("Release to members")
+    expect tab.texts(css("hgroup .badge")) == ["Released"]
+  })
+}
+
+test "Withdraw isn't stopped by an edit, which leaves the release as it was" {
+  play(() => {
+    (ann, _) = invited("ann", :teacher)
+    id = hip_class(ann)
+    publish(ann, id)
+    office = signed_in("admin").open_tab("/studio/{id}/review")
+    rename(ann, id, slots_of(ann, id)[0], "Headstand")
+    wait(5s)
+    office.click("Withdraw")
+    office.click("Withdraw it")
+    expect ann.send(Server.classes.list())[0].on_offer.is_empty()
   })
 }
 

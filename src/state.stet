@@ -8,6 +8,7 @@ import ../share/details { Details, Remark }
 import ../share/sequence { Sequence }
 import ../share/version { Length, Version }
 import ./access
+import ./changes { Change, Changes }
 import ./planner
 import ./roles { Role }
 
@@ -50,6 +51,9 @@ pub type State {
   // The number of the release that members see, by class id. Only the two methods below can change
   // it, and main.stet claims who calls them.
   pub readonly on_offer: store.Table<Text, Int> = store.Table(),
+
+  // By class id.
+  pub changes: store.Table<Text, Changes> = store.Table(),
 }
 
 pub State is store.Tables
@@ -59,6 +63,14 @@ pub fn State.take_off_offer(edit self, class_id: Str) { @on_offer.remove(class_i
 
 pub fn State.release_on_offer(self, class_id: Str) -> Release? {
   @releases.get((class_id, try @on_offer.get(class_id)))
+}
+
+pub fn State.changes_to(self, class_id: Str) -> Changes { @changes.get(class_id) else Changes {} }
+
+pub fn State.count_change(edit self, class_id: Str, user_id: Str, change: Change) {
+  var counted = @changes_to(class_id)
+  counted.count(user_id, change)
+  @changes.put(class_id, counted)
 }
 
 pub const database = saved_state.Database<State>.new()
@@ -80,7 +92,7 @@ pub State is saved_state.Stored {
   // This runs after every change, whichever mutation, job or sign-up made it. If a rule is broken,
   // nothing is saved.
   fn rules(before: State, after: State, edit tx: saved_state.Tx) {
-    State { names, drafts, releases, on_offer } = after
+    State { names, drafts, releases, on_offer, changes: _ } = after
     is_lead = tx.role >= Role.lead.rank()
     is_teacher = tx.role >= Role.teacher.rank()
 
@@ -142,6 +154,17 @@ pub State is saved_state.Stored {
     are_offered = releases.all_changes(before.releases, (key, _, _) => on_offer.get(key.0) == key.1)
     kept_offered = tx.keeps_rule("a new release takes the place of the last", are_offered)
     proved require kept_offered
+
+    // A class that ends up in review was only sent there, since an edit takes it out.
+    are_counted = drafts.all_changes(before.drafts, (id, old_row, new_row) => {
+      old_row is none
+        or new_row is not some(now)
+        or access.open(now, tx.user_id, tx.role)?.stage is some(:in_review)
+        or is_counted(before, after, tx, id)
+    }) and on_offer.all_changes(before.on_offer, (id, _, _) => is_counted(before, after, tx, id))
+
+    kept_counted = tx.keeps_rule("a change to a class is counted for whoever made it", are_counted)
+    proved require kept_counted
   }
 
   fn invariants(before: State, after: State, edit checks: saved_state.Checks) {
@@ -178,6 +201,10 @@ pub fn is_revised(old_row: Private<Draft>, new_row: Private<Draft>, tx: saved_st
   now = access.open(new_row, tx.user_id, tx.role) else return false
   is_same_class = now.details == was.details and now.sequence == was.sequence
   now.revision > was.revision and (is_same_class or now.stage is not :in_review)
+}
+
+fn is_counted(before: State, after: State, tx: saved_state.Tx, id: Str) -> Bool {
+  after.changes_to(id).times_by(tx.user_id) > before.changes_to(id).times_by(tx.user_id)
 }
 
 fn is_as_reviewed(before: State, tx: saved_state.Tx, id: Str, release: Release) -> Bool {

@@ -41,8 +41,13 @@ fn release_of(title: Title, pose_name: Title = "Flow") -> Release {
 
 // Returns the first rule that this user's edit breaks. Ann's class 1 has been released and is in
 // review again, her class 3 has never been sent, her class 4 is on its second release, and her
-// class 5 has been withdrawn.
-fn broken_rule(user_id: Str, role: Role, make_edit: fn(edit State)) -> Text? {
+// class 5 has been withdrawn. With `is_counted`, the edit counts as their change to every class.
+fn broken_rule(
+  user_id: Str,
+  role: Role,
+  is_counted: Bool = true,
+  make_edit: fn(edit State),
+) -> Text? {
   var before = State {}
   before.drafts.insert("1", draft_by("ann", "Flow"))
   for id in ["3", "4", "5"] {
@@ -57,6 +62,10 @@ fn broken_rule(user_id: Str, role: Role, make_edit: fn(edit State)) -> Text? {
   before.on_offer.insert("4", 2)
   var after = copy before, tx = saved_state.fake_tx(user_id, Moment.epoch(), role.rank())
   make_edit(edit after)
+  if is_counted {
+    for id in ["1", "2", "3", "4", "5"] { after.count_change(id, user_id, :edited) }
+  }
+
   saved_state.run_rules(before, after, edit tx)
   "{try tx.broken_rule}"
 }
@@ -171,4 +180,25 @@ test "a class isn't deleted while it's on offer, or offered as it's deleted" {
     db.offer("1", 2, release_of("Flow"))
     db.drafts.remove("1")
   }) == rule
+}
+
+test "a change to a class is counted for whoever made it, unless it's only sent for review" {
+  rule = "a change to a class is counted for whoever made it"
+  change = each(Change.all)
+  (id, user_id, is_right) = each(("1", "lee", true), ("1", "ann", false), ("3", "lee", false))
+  expect broken_rule("lee", :lead, is_counted: false, db => {
+    match change {
+      :edited => db.drafts.put("1", draft_by("ann", "Slow flow", stage: :drafting, revision: 2))
+      :taken_back => db.drafts.put("1", draft_by("ann", "Flow", stage: :drafting, revision: 2))
+      :sent_back =>
+        db.drafts.put("1", draft_by("ann", "Flow", stage: :sent_back("No"), revision: 2))
+      :released => db.offer("1", 2, release_of("Flow"))
+      :withdrawn => db.on_offer.remove("1")
+    }
+
+    db.count_change(id, user_id, change)
+  }) == if is_right { none } else { some(Text(rule)) }
+
+  sent = draft_by("ann", "Flow", revision: 2)
+  expect broken_rule("ann", :teacher, is_counted: false, db => db.drafts.put("3", sent)) is none
 }

@@ -25,7 +25,8 @@ def call(name, **arguments):
 
 def release(class_id):
     call("review/submit", seen=call("classes/one", id=class_id)["stamp"])
-    call("review/release", seen=call("classes/one", id=class_id)["stamp"],
+    shown = call("classes/one", id=class_id)
+    call("review/release", seen={"stamp": shown["stamp"], "by_others": shown["by_others"]},
          lengths=["short", "medium", "full"])
 
 

@@ -1,18 +1,47 @@
 // The lead teacher's two answers to a class that's in review.
-import calls
+import calls { CallError, Seen }
 import widgets/toasts
 import ../../share/version { Length }
 import ../../src/classes { OpenClass }
-import ../../src/review
+import ../../src/review { Reviewed }
 
 // Draw this whatever the class's status. It has to be there while the class leaves review and comes
 // back, or it wouldn't know that the class had changed, or which lengths were left out.
 pub view Decision(class: OpenClass, is_on_offer: Bool) {
-  live decision = calls.deciding_on(class.stamp)
+  live shown = Reviewed { stamp: class.stamp, by_others: class.by_others }
+
+  // The class as it was opened, or at the last stop. The server stops a decision if that's behind.
+  var reviewed = @shown
+  var stops = 0
+
+  // allow(unchecked-edit): `deciding_on` would excuse a change that came with the button.
+  live seen = Seen.of(@reviewed)
+
   var left_out: List<Length> = []
   live chosen = class.plans
     .filter(plan => plan.version is not none and not @left_out.has(plan.length))
     .map(plan => plan.length)
+
+  task follow_own_changes {
+    restart on @shown
+
+    // If only the versions differ, that's the work of a new planner, and not their own.
+    (was, now) = (@reviewed.stamp, @shown.stamp)
+    is_revised = now.revision != was.revision or now.teacher != was.teacher
+    if is_revised and @shown.by_others == @reviewed.by_others { @reviewed = @shown }
+  }
+
+  // A handler keeps the class that it began with, and only a task sees what a refusal has brought.
+  task start_over {
+    restart on @stops
+
+    @reviewed = @shown
+  }
+
+  fn report(error: CallError) {
+    if error.code == "changed_elsewhere" { @stops += 1 }
+    fail error
+  }
 
   fn choose(length: Length, is_chosen: Bool) {
     @left_out.retain(other => other != length)
@@ -23,7 +52,7 @@ pub view Decision(class: OpenClass, is_on_offer: Bool) {
     <div class="card decision">
       <form
         on.submit={
-          await Server.review.release(@decision.seen, @chosen)
+          await Server.review.release(@seen, @chosen) catch error { report(error) }
           @left_out = []
           toasts.show("Released. Members can see it now.", kind: :success)
         }
@@ -53,7 +82,7 @@ pub view Decision(class: OpenClass, is_on_offer: Bool) {
       </form>
       <form
         on.submit={
-          await Server.review.send_back(@decision.seen, form)
+          await Server.review.send_back(@seen, form) catch error { report(error) }
           toasts.show("Sent back to {class.stamp.teacher}.")
         }
       >
