@@ -23,11 +23,11 @@ def call(name, **arguments):
         return json.load(reply)
 
 
-def release(class_id):
+def release(class_id, lengths=("short", "medium", "full")):
     call("review/submit", seen=call("classes/one", id=class_id)["stamp"])
     shown = call("classes/one", id=class_id)
     call("review/release", seen={"stamp": shown["stamp"], "by_others": shown["by_others"]},
-         lengths=["short", "medium", "full"])
+         lengths=lengths)
 
 
 def pose_ids(class_id):

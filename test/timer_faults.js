@@ -13,6 +13,7 @@
 
   window.timerFaults = (width, height) => {
     const faults = [], screen = new DOMRect(0, 0, width, height)
+    if (innerWidth > width) faults.push("the page under the timer slides sideways")
     const parts = all(`${texts}, .track, .top > button, .controls button`)
     parts.forEach((part, at) => {
       if (!isInside(box(part), screen)) faults.push(`${name(part)} is off the screen`)
