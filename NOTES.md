@@ -100,6 +100,7 @@ Review:
 
 The timer:
 - On any screen from 360 by 560 upright, or 640 by 300 sideways, it shows the pose's name and side, any series and round, its countdown, the next pose, the time left and all five buttons at once. The closing screen shows Done.
+- All of that holds with the browser's text from 100% to 150%. Its text grows only as far as there's room, and is never smaller than at 100%.
 - The picture shrinks to make room. A name that's too long is cut short, whether it's the class's, the series', the pose's or the next pose's, but a side and a round always show.
 - A cue that's too long scrolls in its own place, and starts from its first line at each step.
 - A notice, such as that the phone is offline, takes the place of the class's name, so that it covers nothing.

@@ -84,7 +84,7 @@ with running_server(), chromium.open_tab() as tab:
     for script in ["fast_clock.js", "timer_faults.js"]:
         tab.add_script(Path(__file__).with_name(script))
     tab.send("Emulation.setTouchEmulationEnabled", enabled=True)
-    for has_series in (False, True):
-        check_extremes(tab, has_series, random.Random(has_series))
     for _ in each_step(tab, f"/classes/{released_sample('Standing strong')}"):
         check_step(tab, [(360, 560), (390, 664), (640, 300)])
+    for has_series in (False, True):
+        check_extremes(tab, has_series, random.Random(has_series))

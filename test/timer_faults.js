@@ -1,7 +1,7 @@
 // Says what's wrong with the timer's layout, by the same measures as src/timer_layout.tests.
 (() => {
   const all = selector => [...document.querySelectorAll(`.player :is(${selector})`)]
-    .filter(it => it.checkVisibility() && (it.matches("button, .track") || it.textContent))
+    .filter(it => it.checkVisibility() && (it.matches("button, .track, .drawing") || it.textContent))
   const box = element => element.getBoundingClientRect()
   const name = element => element.ariaLabel ?? element.textContent.slice(0, 20)
   const isInside = (a, b) => a.left > b.left - 1 && a.top > b.top - 1 && a.right < b.right + 1 && a.bottom < b.bottom + 1
@@ -14,7 +14,7 @@
   window.timerFaults = (width, height) => {
     const faults = [], screen = new DOMRect(0, 0, width, height)
     if (innerWidth > width) faults.push("the page under the timer slides sideways")
-    const parts = all(`${texts}, .track, .top > button, .controls button`)
+    const parts = all(`${texts}, .drawing, .track, .top > button, .controls button`)
     parts.forEach((part, at) => {
       if (!isInside(box(part), screen)) faults.push(`${name(part)} is off the screen`)
       for (const earlier of parts.slice(0, at)) {
