@@ -2,15 +2,38 @@
 import calls { Edit }
 import test_tabs { css }
 import server/scenarios
+import ../share/details { Level }
 import ../share/pose { Pose }
-import ./account { signed_in }
+import ./account { joined, sign_in_by_form, signed_in }
 import ./grouping { warriors_class }
 import ./main { play }
 import ./planner { series_of }
 import ./poses { hip_class, rename, slots_of }
 import ./review { publish, send_for_review }
+import ./timer_layout { Screen, misplaced, open_on_phone }
+import ./classes
+import ./samples
 
 with scenarios, test_tabs
+
+test "the list of classes fits a touch screen, with any level chosen" {
+  set_time_limit(2m)
+  play(() => {
+    (lead, _) = (signed_in("admin"), joined("mia"))
+    lead.send(Server.samples.load())
+    for class in lead.send(Server.classes.list()) { publish(lead, class.id) }
+
+    screen = each(Screen { width: 360, height: 740 }, Screen { width: 375, height: 667 })
+    tab = open_on_phone("/", screen)
+    sign_in_by_form(tab, each("mia", "admin"), "a-password")
+    expect tab.count(css(".offer")) == 4
+    for level in [Text("")] + Level.all.map(it => Text(it.name)) {
+      tab.type("Level", level)
+      expect misplaced(tab, screen, ["Search", "Level", css(".shell nav")]) == []
+      expect not tab.overflows_horizontally(css("html"))
+    }
+  })
+}
 
 test "each screen fits a phone, even with the longest names" {
   set_time_limit(2m)

@@ -20,18 +20,23 @@ import ./library
 
 with scenarios, test_tabs
 
-data Screen { width: Int, height: Int }
+pub data Screen { width: Int, height: Int }
 
 fn Screen.box(self) -> BoundingBox {
   BoundingBox { x: 0.0, y: 0.0, width: F64(@width), height: F64(@height) }
 }
 
 // A touch screen has larger buttons, and has to be added before the first page.
-fn begin_on_phone(id: Str, screen: Screen) -> BrowserTab {
-  (_, tab) = (joined("mia"), open_blank_tab())
+pub fn open_on_phone(path: Str, screen: Screen) -> BrowserTab {
+  tab = open_blank_tab()
   tab.add_touch_screen()
   tab.resize(screen.width, screen.height)
-  tab.visit("/classes/{id}")
+  tab.visit(path)
+  tab
+}
+
+fn begin_on_phone(id: Str, screen: Screen) -> BrowserTab {
+  (_, tab) = (joined("mia"), open_on_phone("/classes/{id}", screen))
   sign_in_by_form(tab, "mia", "a-password")
   tab.click("Start")
   wait(500ms)
@@ -47,7 +52,7 @@ fn is_inside(inner: BoundingBox, outer: BoundingBox) -> Bool {
 }
 
 // Says which of these parts aren't wholly on the screen, and which cover one another.
-fn misplaced(tab: BrowserTab, screen: Screen, parts: [Text]) -> List<Text> {
+pub fn misplaced(tab: BrowserTab, screen: Screen, parts: [Text]) -> List<Text> {
   boxes = parts.map(part => tab.bounding_box(part))
   var faults = List<Text>()
   for at, box in boxes {
