@@ -1,8 +1,8 @@
 // What has to be true of every screen.
 import calls { Edit }
-import test_tabs { css }
+import test_tabs { BrowserTab, css, open_tab }
 import server/scenarios
-import ../share/details { Level }
+import ../share/details { Details, Level }
 import ../share/pose { Pose }
 import ./account { joined, sign_in_by_form, signed_in }
 import ./grouping { warriors_class }
@@ -13,6 +13,7 @@ import ./review { publish, send_for_review }
 import ./timer_layout { Screen, misplaced, open_on_phone }
 import ./classes
 import ./samples
+import ./people
 
 with scenarios, test_tabs
 
@@ -35,11 +36,35 @@ test "the list of classes fits a touch screen, with any level chosen" {
   })
 }
 
-test "each screen fits a phone, even with the longest names" {
-  set_time_limit(2m)
+// The narrowest phones, and each side of the widths at which a layout changes.
+const widths = [360, 375, 390, 480, 481, 640, 641, 767, 768, 959, 960]
+
+fn check_fits(tab: BrowserTab) {
+  for width in widths {
+    tab.resize(width, 740)
+    expect (width, tab.overflows_horizontally(css("html, dialog[open]"))) == (width, false)
+
+    // These have a fixed position, and so don't make the page any wider.
+    for fixed in [css(".shell > header nav"), css("dialog[open]")] {
+      if not tab.is_visible(fixed) { continue }
+      expect misplaced(tab, Screen { width, height: 740 }, [fixed]) == []
+    }
+  }
+}
+
+test "each screen and form fits a phone, even with the longest names" {
+  set_time_limit(5m)
   play(() => {
     lead = signed_in("admin")
+    _ = lead.send(Server.account.rename(Edit.of("Lead teacher", "N".repeat(100))))
+    lead.send(Server.people.invite("I".repeat(100), "{"m".repeat(60)}@example.com", :teacher))
     id = hip_class(lead, "W".repeat(80))
+    details = lead.send(Server.classes.one(id)).details
+    _ = lead.send(Server.classes.describe(id, Edit.of(details, Details {
+      ..details,
+      summary: "W".repeat(500),
+    })))
+
     rename(lead, id, slots_of(lead, id)[1], "M".repeat(80))
     if each(false, true) {
       slots = slots_of(lead, id)
@@ -55,19 +80,44 @@ test "each screen fits a phone, even with the longest names" {
     rename(lead, id, slots_of(lead, id)[2], "H".repeat(80))
     send_for_review(lead, id)
 
-    tab = lead.open_tab("/account")
-    tab.resize(360, 740)
-    paths: List<Text> = [
-      "/",
-      "/classes/{id}",
-      "/studio",
-      "/studio/{id}",
-      "/studio/{id}/review",
-      "/people",
-    ]
-    for path in paths {
+    has_touch = each(true, false)
+    tab = if has_touch {
+      open_on_phone("/", Screen { width: 360, height: 740 })
+    } else {
+      open_tab("/")
+    }
+
+    for path in ["/forgot-password", "/reset", "/"] {
       tab.visit(path)
-      expect not tab.overflows_horizontally(css("html"))
+      check_fits(tab)
+    }
+
+    tab.click("Create an account")
+    check_fits(tab)
+    tab.click("Back")
+    sign_in_by_form(tab, "admin", "a-password")
+
+    // Each has an address, and then the presses that open a form there.
+    screens: List<(Text, List<Text>)> = [
+      ("/", []),
+      ("/classes/{id}", []),
+      ("/account", []),
+      ("/people", []),
+      ("/nowhere", []),
+      ("/studio", ["New class"]),
+      ("/studio/{id}", ["Edit {"H".repeat(80)}"]),
+      ("/studio/{id}", ["Add a pose"]),
+      ("/studio/{id}", ["Make a series"]),
+      ("/studio/{id}", ["Edit the final rest"]),
+      ("/studio/{id}", ["More for this class", "Delete"]),
+      ("/studio/{id}/review", ["More for this class", "Name and description"]),
+    ]
+
+    for (path, presses) in screens {
+      tab.visit(path)
+      check_fits(tab)
+      for label in presses { tab.click(label) }
+      if not presses.is_empty() { check_fits(tab) }
     }
   })
 }
