@@ -40,6 +40,8 @@ Practice:
 20. Someone who follows the bell gives both sides equal time.
 
 ## Other rules
+Every screen fits a touch screen from 360 wide, and doesn't slide sideways.
+
 People:
 - Anyone with an email address may join as a member, and can then read every released class.
 - There's no limit on a teacher's classes, since teachers are invited.

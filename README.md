@@ -84,6 +84,7 @@ These don't cover rows that an earlier build saved. But the server won't start o
 - That each drag handle is level with its pose, in Chromium at 1280 and 360 wide.
 - That the Studio's list still opens with 1,000 of the largest classes. The compiler checks that it never runs the planner.
 - That a valid request is accepted, and that sending for review, sending back, taking back and deleting are refused from a screen that's behind.
+- That every screen fits a touch screen, in Chromium at 11 widths from 360 with the longest names. So do the dialogs. That's at the usual size of text. At 150%, screens other than the timer can slide sideways on a small phone.
 - That the whole timer fits the screen, in Chromium with a touch screen. Every step of a class with extreme names and cues, with series and without, is measured on 11 screens at the usual size of text, and on 9 with text up to 150% (test/large_text.py).
 - All that the page shows and sends, including a class that changes under an open review screen, or one that's withdrawn or released again during a practice. The timer's keeping a phone awake isn't tested.
 - That each bell rings once and on time, and no other does. test/bell.py compares 20 drawn practices with a model, in Chromium on made-up clocks, as they're hidden, stopped, paused, skipped, muted and closed. slow/bell_in_real_time.py listens to Morning flow in a hidden tab on the real ones. No phone or other browser has been tried.

@@ -12,6 +12,7 @@
 
 p:where(:not(.flow > *, hgroup > *)) { margin: 0 }
 h1 { font-size: 2rem; font-weight: 500; overflow-wrap: anywhere }
+hgroup p, dialog h2 { overflow-wrap: anywhere }
 .brand { font-family: var(--font-heading); font-size: 1.25rem }
 .account-link { display: flex; align-items: center; gap: 0.5rem; color: inherit; text-decoration: none }
 .written { white-space: pre-line; overflow-wrap: anywhere }
@@ -20,6 +21,13 @@ h1 { font-size: 2rem; font-weight: 500; overflow-wrap: anywhere }
 .pair { display: grid; grid-template-columns: repeat(2, minmax(0, 1fr)); gap: 1rem; align-items: start }
 .drawing { flex: none; width: 2.75rem; height: 2.75rem; color: var(--primary-text) }
 .drawing.mirrored { transform: scaleX(-1) }
+
+/* Where the top bar has the person's name, that's cut short to fit. */
+@media (width > 48rem) {
+  .row:has(> .account-link) { flex: 1 1 0; flex-wrap: nowrap; justify-content: end; min-width: 0 }
+  .account-link { min-width: 0 }
+  .account-link > .wide-only { overflow: hidden; text-overflow: ellipsis; white-space: nowrap }
+}
 
 /* A main column, and a narrower one that goes below it on a small screen. */
 .beside { display: grid; grid-template-columns: minmax(0, 1fr); gap: 2rem; align-items: start }

@@ -37,7 +37,7 @@ test "the list of classes fits a touch screen, with any level chosen" {
 }
 
 // The narrowest phones, and each side of the widths at which a layout changes.
-const widths = [360, 375, 390, 480, 481, 640, 641, 767, 768, 959, 960]
+const widths = [360, 375, 390, 480, 481, 640, 641, 768, 769, 959, 960]
 
 fn check_fits(tab: BrowserTab) {
   for width in widths {
@@ -101,6 +101,9 @@ test "each screen and form fits a phone, even with the longest names" {
     screens: List<(Text, List<Text>)> = [
       ("/", []),
       ("/classes/{id}", []),
+      ("/studio", []),
+      ("/studio/{id}", []),
+      ("/studio/{id}/review", []),
       ("/account", []),
       ("/people", []),
       ("/nowhere", []),
@@ -115,9 +118,8 @@ test "each screen and form fits a phone, even with the longest names" {
 
     for (path, presses) in screens {
       tab.visit(path)
-      check_fits(tab)
       for label in presses { tab.click(label) }
-      if not presses.is_empty() { check_fits(tab) }
+      check_fits(tab)
     }
   })
 }

@@ -1,7 +1,7 @@
 .choices { display: flex; flex-wrap: wrap; align-items: center; justify-content: space-between; gap: 1rem }
-.filters { display: flex; gap: 0.5rem }
+.filters { display: flex; gap: 0.5rem; min-width: 0 }
 .filters > * { min-width: 0 }
-.filters select { width: auto }
+.filters select { flex: none; width: auto }
 
 .offers { display: grid; grid-template-columns: repeat(auto-fill, minmax(min(18rem, 100%), 1fr)); gap: 1.25rem; padding: 0; list-style: none }
 .offer { position: relative; display: flex; flex-direction: column; gap: 0; margin: 0; padding: 0; overflow: hidden }
