@@ -1,8 +1,7 @@
 # Notes
 
 ## Open questions
-- May a version be without an essential pose, if its teacher saved it for the longer ones? The ticket doesn't say, so rule 5 stands: there's no version at a length that leaves out an essential pose, or anything that it needs.
-- What should happen when a preparation, or a series' first pose, is saved for the longer versions? Rule 4 stands, so the poses that need it are left out with it, whatever was chosen for them. The other way would be to refuse that choice.
+None.
 
 ## Rules that always hold
 Every version:
@@ -80,8 +79,8 @@ Series:
 Saving a pose for the longer versions:
 - Each pose is for every length, for 40 and 60 minutes, or for 60 minutes only. It starts at every length, as do the poses that were saved before there was a choice. The final rest has no choice.
 - At any other length it's left out before a round is cut or a pose is dropped, and what's left is fitted as usual. Its own preparations stay, unless they're dropped.
-- A pose that needs one that's left out is left out too. So a series' first pose takes the whole series with it.
-- There's no version if what's left can't be fitted, or if an essential pose is left out. The teacher is told why, and what was left out.
+- A pose that needs one that's left out is left out too, whatever was chosen for it. So a series' first pose takes the whole series with it.
+- There's no version if what's left can't be fitted, or if an essential pose is left out, since the choice doesn't outrank Essential. The teacher is told why, and what was left out.
 - The explanations list what's left out apart from what's dropped. They say that its teacher chose that, or else which pose it needs.
 - The list of poses and the review screen show the choice, unless it's every length. Where a version is without the pose for that reason, they say "Left out" and not "Dropped".
 - Changing the choice is an edit like any other, for review, history and release.
