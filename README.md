@@ -87,6 +87,7 @@ These don't cover rows that an earlier build saved. But the server won't start o
 - That every screen fits a touch screen, in Chromium at 11 widths from 360 with the longest names. So do the dialogs. That's at the usual size of text. At 150%, screens other than the timer can slide sideways on a small phone.
 - That the whole timer fits the screen, in Chromium with a touch screen. Every step of a class with extreme names and cues, with series and without, is measured on 11 screens at the usual size of text, and on 9 with text up to 150% (test/large_text.py).
 - All that the page shows and sends, including a class that changes under an open review screen, or one that's withdrawn or released again during a practice. The timer's keeping a phone awake isn't tested.
+- That a pose's form saves just the preparations that it shows, and that Release and Send back are stopped once after someone else's change and not after one's own. Both are tried on drawn runs of events.
 - That each bell rings once and on time, and no other does. test/bell.py compares 20 drawn practices with a model, in Chromium on made-up clocks, as they're hidden, stopped, paused, skipped, muted and closed. slow/bell_in_real_time.py listens to Morning flow in a hidden tab on the real ones. No phone or other browser has been tried.
 
 ## Stet's parts
