@@ -121,7 +121,8 @@ fn plan_class(teacher: TestClient, name: Str) {
   send_for_review(teacher, id)
   teacher.send(Server.review.take_back(seen_by(teacher, id)))
   send_for_review(teacher, id)
-  signed_in("admin").send(Server.review.send_back(reviewed_by(teacher, id), "Slower, {name}"))
+  lead = signed_in("admin")
+  lead.send(Server.review.send_back(reviewed_by(lead, id), "Slower, {name}"))
   send_for_review(teacher, id)
   plan_series(teacher, name)
 }
