@@ -93,6 +93,16 @@ test "a copy has all of its class" with scenarios {
   })
 }
 
+test "a copy's name says that it's a copy, unless that would make it too long" with scenarios {
+  play(() => {
+    (ann, _) = invited("ann", :teacher)
+    (length, added) = each((73, " (copy)"), (74, ""))
+    title = each("W", "🧘").repeat(length)
+    copy_id = ann.send(Server.classes.duplicate(ann.send(Server.classes.create(Details { title }))))
+    expect ann.send(Server.classes.one(copy_id)).details.title == title + added
+  })
+}
+
 test "a copy goes its own way, and a class that has changed isn't deleted unseen" with scenarios {
   play(() => {
     (ann, _) = invited("ann", :teacher)

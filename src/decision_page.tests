@@ -1,6 +1,6 @@
 // Whatever happens to a class under a lead teacher's review screen, Release and Send back are
 // stopped just when someone else has changed it since they opened that or were last stopped.
-import calls { Seen }
+import calls { Edit, Seen }
 import random
 import test_tabs { BrowserTab, css, wait }
 import server/scenarios { TestClient }
@@ -11,6 +11,7 @@ import ./poses { hip_class, rename, slots_of }
 import ./review { TeachersSave, make_save, reviewed_by, seen_by, send_for_review }
 import ./classes
 import ./history
+import ./library
 
 with scenarios, test_tabs
 
@@ -147,5 +148,55 @@ test "a change that overtakes a press stops that one, and not the next" {
     wait(5s)
     expect offered(lead, id) is none and office.has_text(css("body"), "has withdrawn it")
     expect not is_stopped(office, lead, id, is_release: true)
+  })
+}
+
+test "a stop names each kind of thing that others have done" {
+  play(() => {
+    (lead, (lee, _), (ann, _)) =
+      (signed_in("admin"), invited("lee", :lead), invited("ann", :teacher))
+    id = hip_class(ann)
+    send_for_review(ann, id)
+    office = lead.open_tab("/studio/{id}/review")
+    for (person, deed) in [(lee, Deed.send_back), (ann, Deed.take_back), (lee, Deed.release)] {
+      expect do_by_call(person, id, deed)
+      send_for_review(ann, id)
+    }
+
+    wait(5s)
+    expect is_stopped(office, lead, id, is_release: true)
+    expect office.is_visible(
+      "This class has changed since you opened it. Someone else has taken it out of review and sent it back and released it. Look it over, and press again to go ahead."
+    )
+  })
+}
+
+test "a teacher's new name stops the first press, and the second releases the class under it" {
+  play(() => {
+    (lead, (ann, _)) = (signed_in("admin"), invited("ann", :teacher))
+    id = hip_class(ann)
+    send_for_review(ann, id)
+    office = lead.open_tab("/studio/{id}/review")
+    _ = ann.send(Server.account.rename(Edit.of("ann", "Ann Okafor")))
+    wait(5s)
+    expect is_stopped(office, lead, id, is_release: true)
+    expect office.is_visible(
+      "This class has changed since you opened it. Someone else has changed its teacher's name. Look it over, and press again to go ahead."
+    )
+    expect not is_stopped(office, lead, id, is_release: true)
+    expect ann.send(Server.library.one(id)).teacher == "Ann Okafor"
+  })
+}
+
+test "a lead teacher's own new name, which the screen hasn't shown yet, isn't put down to others" {
+  play(() => {
+    lead = signed_in("admin")
+    id = hip_class(lead)
+    send_for_review(lead, id)
+    as_reviewed = reviewed_by(lead, id)
+    make_save(lead, id, :own_name)
+    expect lead.send(Server.review.release(as_reviewed, [:short])) fails e
+      and e.message
+        == "This class has changed since you opened it. Look it over, and press again to go ahead."
   })
 }

@@ -13,6 +13,7 @@ import ./people { invited }
 import ./planning_page { move_up, pick_suggestion }
 import ./poses { slots_of }
 import ./review { publish, send_for_review }
+import ./samples { sample }
 import ./classes
 import ./library
 
@@ -140,6 +141,19 @@ test "the lead teacher sees a pose's choice, and that it has changed since the r
     bridge = tab.texts(css(".comparison tbody td")).chunks(4).list()[6]
     expect bridge[1..] == ["Left out", released[1], released[2]]
     expect tab.texts(css(".notes-left_out b")) == ["Bridge"]
+  })
+}
+
+test "the review screen tells a pose that's left out from one that's dropped" {
+  set_time_limit(2m)
+  play(() => {
+    (ann, _) = invited("ann", :teacher)
+    tab = ann.open_tab("/studio/{sample(ann, "Morning flow")}")
+    choose(tab, "Tree", "60 minutes only")
+    tab.click("Review")
+    expect tab.texts(css(".comparison tbody b"))[12..14] == ["Tree", "Cobra"]
+    rows = tab.texts(css(".comparison td span")).chunks(3).map(row => row.join(" | "))
+    expect rows[12..14] == ["Left out | Left out | 2 × 1:30", "Dropped | 0:45 | 1:00"]
   })
 }
 

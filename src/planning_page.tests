@@ -1,4 +1,5 @@
 // Scenes of the screen on which a teacher writes a class.
+import calls { Seen }
 import test_tabs { BrowserTab, css, wait }
 import server/scenarios
 import ../share/common_poses { CommonPose }
@@ -9,6 +10,7 @@ import ./main { play }
 import ./people { invited }
 import ./poses { hip_class, rename, slots_of }
 import ./review { publish }
+import ./samples { sample }
 import ./library
 import ./classes
 
@@ -295,5 +297,19 @@ test "a class is renamed, copied and deleted from its menu" {
     tab.click("Delete")
     tab.click("Delete it")
     expect tab.texts(css(".row-link")) == ["Open hips"]
+  })
+}
+
+test "a pose's form closes, and says why, if someone else removes the pose" {
+  play(() => {
+    (ann, _) = invited("ann", :teacher)
+    id = sample(ann, "Morning flow")
+    tab = ann.open_tab("/studio/{id}")
+    tab.click("Edit Tree")
+    expect tab.texts(css("dialog h2")) == ["Edit a pose"]
+    signed_in("admin").send(Server.poses.remove(id, Seen.of(slots_of(ann, id)[12])))
+    wait(5s)
+    expect tab.count(css("dialog[open]")) == 0
+    expect tab.is_visible("Someone has removed the pose that you were editing.")
   })
 }

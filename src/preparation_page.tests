@@ -2,6 +2,7 @@
 import random
 import test_tabs { BrowserTab, css, wait }
 import server/scenarios { TestClient }
+import ./account { signed_in }
 import ./main { play }
 import ./people { invited }
 import ./poses { hip_class, slots_of }
@@ -69,6 +70,29 @@ test "Add is stopped by typing after a pick, and says so in view on a phone" {
     tab.click("Add")
     slots = slots_of(ann, id)
     expect slots[4].pose.name == "Frog" and slots[4].pose.prepared_by == [slots[1].id]
+  })
+}
+
+test "a preparation that someone else moves later is shown as that, and Save is refused" {
+  set_time_limit(2m)
+  play(() => {
+    (ann, _) = invited("ann", :teacher)
+    id = sample(ann, "Morning flow")
+    tab = ann.open_tab("/studio/{id}")
+    tab.click("Edit Bridge")
+    tab.type("Prepared by", "Cobra")
+    pick(tab, "14. Cobra")
+    signed_in("admin").send(Server.poses.move(id, "cobra", none))
+    wait(5s)
+    expect tab.has_text(css(".preparation"), "A pose that's no longer earlier")
+
+    tab.click("Save")
+    expect tab.has_text(
+      css("dialog[open]"),
+      "Bridge has to come after Cobra, which prepares for it.",
+    )
+    bridge = slots_of(ann, id)[13].pose
+    expect bridge.name == "Bridge" and bridge.prepared_by.is_empty()
   })
 }
 

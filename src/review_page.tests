@@ -1,6 +1,6 @@
 // Scenes of a class's review, on the teacher's screens and the lead teacher's.
 import calls { Edit, Seen }
-import test_tabs { css, wait }
+import test_tabs { css, role, wait }
 import server/scenarios
 import ../share/details { Details }
 import ../share/pose { Pose }
@@ -295,6 +295,42 @@ test "a length that doesn't fit isn't offered for release" {
     expect tab.is_disabled("40 minutes (doesn't fit)")
     tab.click("Release to members")
     expect lead.send(Server.classes.list())[0].on_offer == [:short]
+  })
+}
+
+test "a length that doesn't fit has no times, on the review screen or in the list of poses" {
+  play(() => {
+    lead = signed_in("admin")
+    id = lead.send(Server.classes.create(Details { title: "Brief" }))
+    lead.send(Server.poses.add(id, none, slot_of("Flow", 10, 20).pose))
+    tab = lead.open_tab("/studio/{id}/review")
+    expect tab.texts(css(".comparison td span")).chunks(3).map(row => row.join(" | "))
+      == ["13:30 | – | –", "6:30 | – | –", "20:00 | – | –"]
+
+    tab.click("Poses")
+    expect tab.texts(css(".given")) == ["13:30", "6:30"]
+    tab.click(role(:tab, "40 min doesn't fit"))
+    expect tab.texts(css(".about .name")) == ["Flow", "Savasana"] and tab.count(css(".given")) == 0
+  })
+}
+
+test "the lead teacher is told that a release replaces the last only while that's on offer" {
+  play(() => {
+    (ann, _) = invited("ann", :teacher)
+    id = hip_class(ann)
+    send_for_review(ann, id)
+    office = signed_in("admin").open_tab("/studio/{id}/review")
+    warning = "This replaces the last release, so a length that you leave out goes off the list."
+    expect office.is_visible("Release to members") and not office.is_visible(warning)
+
+    office.click("Release to members")
+    send_for_review(ann, id)
+    wait(5s)
+    expect office.is_visible(warning)
+
+    office.click("Withdraw")
+    office.click("Withdraw it")
+    expect office.is_visible("Release to members") and not office.is_visible(warning)
   })
 }
 

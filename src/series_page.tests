@@ -1,5 +1,5 @@
 // Scenes of a series on the teacher's, the lead teacher's and the member's screens.
-import calls { Edit }
+import calls { Edit, Seen }
 import test_tabs { BoundingBox, BrowserTab, css, wait }
 import server/scenarios
 import ../share/details { Details }
@@ -15,6 +15,7 @@ import ./planner { series_of }
 import ./planning_page { move_up }
 import ./poses { slots_of }
 import ./review { publish, send_for_review }
+import ./samples { sample }
 import ./classes
 
 with scenarios, test_tabs
@@ -105,6 +106,20 @@ test "a series that breaks a rule is refused with the reason" {
     tab.click("Make it")
     expect tab.has_text(css("dialog"), "Floor would overlap Standing.")
     expect sequence_of(ann, id) == before
+  })
+}
+
+test "a series' form closes, and says why, if someone else ungroups the series" {
+  play(() => {
+    (ann, _) = invited("ann", :teacher)
+    id = sample(ann, "Standing strong")
+    tab = ann.open_tab("/studio/{id}")
+    tab.click("Edit the series Warriors")
+    expect tab.texts(css("dialog h2")) == ["Edit a series"]
+    signed_in("admin").send(Server.poses.ungroup(id, Seen.of(sequence_of(ann, id).groups[0])))
+    wait(5s)
+    expect tab.count(css("dialog[open]")) == 0
+    expect tab.is_visible("Someone has ungrouped the series that you were editing.")
   })
 }
 

@@ -34,9 +34,13 @@ def pose_ids(class_id):
     return [slot["id"] for slot in call("classes/one", id=class_id)["sequence"]["slots"]]
 
 
-def released_sample(title):
+def sample(title):
     call("samples/load")
-    class_id = next(it["id"] for it in call("classes/list") if it["title"] == title)
+    return next(it["id"] for it in call("classes/list") if it["title"] == title)
+
+
+def released_sample(title):
+    class_id = sample(title)
     release(class_id)
     return class_id
 
