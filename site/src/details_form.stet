@@ -1,54 +1,45 @@
 // The dialogs in which a teacher names and describes a class.
 import editing { Draft }
 import router
-import widgets/dialog
 import ../../share/details { Details, Level }
 import ../../src/classes
+import ./form_dialog { FormDialog }
 import ./layout { Field }
 
 pub view NewClassDialog(on.close) {
   var draft = Draft<Details>.blank()
 
-  <dialog.AlertDialog aria-label="New class" on.close={on.close()}>
-    <form
-      edits={edit @draft}
-      key={1}
-      on.submit={
-        id = await Server.classes.create(form)
-        form.reset()
-        router.push("/studio/{id}")
-      }
-    >
-      <h2>"New class"</h2>
-      <DetailsFields details={edit @draft}/>
-      <footer>
-        <button type="button" on.click={on.close()}>"Cancel"</button>
-        <button class="primary">"Create"</button>
-      </footer>
-    </form>
-  </dialog.AlertDialog>
+  <FormDialog
+    title="New class"
+    accept="Create"
+    edits={edit @draft}
+    key={1}
+    on.submit={
+      id = await Server.classes.create(form)
+      form.reset()
+      router.push("/studio/{id}")
+    }
+    on.close={on.close()}
+  >
+    <DetailsFields details={edit @draft}/>
+  </FormDialog>
 }
 
 pub view DetailsDialog(id: Text, details: Details, on.close) {
   var draft = Draft.of(details)
 
-  <dialog.AlertDialog aria-label="Name and description" on.close={on.close()}>
-    <form
-      edits={edit @draft}
-      key={id}
-      on.submit={
-        await Server.classes.describe(id, form)
-        on.close()
-      }
-    >
-      <h2>"Name and description"</h2>
-      <DetailsFields details={edit @draft}/>
-      <footer>
-        <button type="button" on.click={on.close()}>"Cancel"</button>
-        <button class="primary">"Save"</button>
-      </footer>
-    </form>
-  </dialog.AlertDialog>
+  <FormDialog
+    title="Name and description"
+    edits={edit @draft}
+    key={id}
+    on.submit={
+      await Server.classes.describe(id, form)
+      on.close()
+    }
+    on.close={on.close()}
+  >
+    <DetailsFields details={edit @draft}/>
+  </FormDialog>
 }
 
 view DetailsFields(edit details: Draft<Details>) {

@@ -3,12 +3,12 @@ import editing { Draft }
 import text_search
 import unicode
 import widgets/combobox
-import widgets/dialog
 import ../../share/common_poses { CommonPose }
 import ../../share/figure { Figure }
 import ../../share/pose { Lengths, Pose, Priority, Range, Rest, Slot }
 import ../../src/poses
 import ./drawing { Drawing }
+import ./form_dialog { FormDialog }
 import ./layout { Field }
 
 // `before` is the id of the pose that the new one goes ahead of, and `earlier` are those it
@@ -22,70 +22,56 @@ pub view NewPoseDialog(
 ) {
   var draft = Draft<Pose>.blank()
 
-  <dialog.AlertDialog aria-label="Add a pose" on.close={on.close()}>
-    <form
-      edits={edit @draft}
-      key={class_id}
-      on.submit={
-        await Server.poses.add(class_id, before, form)
-        form.reset()
-        on.close()
-      }
-    >
-      <h2>"Add a pose"</h2>
-      <PoseFields pose={edit @draft} earlier={earlier} is_in_series={is_in_series}/>
-      <footer>
-        <button type="button" on.click={on.close()}>"Cancel"</button>
-        <button class="primary">"Add"</button>
-      </footer>
-    </form>
-  </dialog.AlertDialog>
+  <FormDialog
+    title="Add a pose"
+    accept="Add"
+    edits={edit @draft}
+    key={class_id}
+    on.submit={
+      await Server.poses.add(class_id, before, form)
+      form.reset()
+      on.close()
+    }
+    on.close={on.close()}
+  >
+    <PoseFields pose={edit @draft} earlier={earlier} is_in_series={is_in_series}/>
+  </FormDialog>
 }
 
 pub view PoseDialog(class_id: Text, slot: Slot, earlier: List<Slot>, is_in_series: Bool, on.close) {
   var draft = Draft.of(slot.pose)
 
-  <dialog.AlertDialog aria-label="Edit a pose" on.close={on.close()}>
-    <form
-      edits={edit @draft}
-      key={slot.id}
-      on.submit={
-        await Server.poses.update(class_id, slot.id, form)
-        on.close()
-      }
-    >
-      <h2>"Edit a pose"</h2>
-      <PoseFields pose={edit @draft} earlier={earlier} is_in_series={is_in_series}/>
-      <footer>
-        <button type="button" on.click={on.close()}>"Cancel"</button>
-        <button class="primary">"Save"</button>
-      </footer>
-    </form>
-  </dialog.AlertDialog>
+  <FormDialog
+    title="Edit a pose"
+    edits={edit @draft}
+    key={slot.id}
+    on.submit={
+      await Server.poses.update(class_id, slot.id, form)
+      on.close()
+    }
+    on.close={on.close()}
+  >
+    <PoseFields pose={edit @draft} earlier={earlier} is_in_series={is_in_series}/>
+  </FormDialog>
 }
 
 pub view RestDialog(class_id: Text, rest: Rest, on.close) {
   var draft = Draft.of(rest)
 
-  <dialog.AlertDialog aria-label="Edit the final rest" on.close={on.close()}>
-    <form
-      edits={edit @draft}
-      key={class_id}
-      on.submit={
-        await Server.poses.update_rest(class_id, form)
-        on.close()
-      }
-    >
-      <h2>"Edit the final rest"</h2>
-      <Field label="Name" value={edit @draft.name} required autocomplete="off"/>
-      <RangeFields time={edit @draft.time} has_sides={false}/>
-      <div><label>"Cue" <textarea rows="2" value={edit @draft.cue}></textarea></label></div>
-      <footer>
-        <button type="button" on.click={on.close()}>"Cancel"</button>
-        <button class="primary">"Save"</button>
-      </footer>
-    </form>
-  </dialog.AlertDialog>
+  <FormDialog
+    title="Edit the final rest"
+    edits={edit @draft}
+    key={class_id}
+    on.submit={
+      await Server.poses.update_rest(class_id, form)
+      on.close()
+    }
+    on.close={on.close()}
+  >
+    <Field label="Name" value={edit @draft.name} required autocomplete="off"/>
+    <RangeFields time={edit @draft.time} has_sides={false}/>
+    <div><label>"Cue" <textarea rows="2" value={edit @draft.cue}></textarea></label></div>
+  </FormDialog>
 }
 
 view PoseFields(edit pose: Draft<Pose>, earlier: List<Slot>, is_in_series: Bool) {

@@ -1,9 +1,9 @@
 // The dialogs in which a teacher makes or changes a series.
 import editing { Draft }
-import widgets/dialog
 import ../../share/pose { Slot }
 import ../../share/series { Group, Series }
 import ../../src/poses
+import ./form_dialog { FormDialog }
 import ./layout { Field }
 
 pub view NewSeriesDialog(class_id: Text, slots: List<Slot>, on.close) {
@@ -12,46 +12,37 @@ pub view NewSeriesDialog(class_id: Text, slots: List<Slot>, on.close) {
     new.most.set(2)
   })
 
-  <dialog.AlertDialog aria-label="Make a series" on.close={on.close()}>
-    <form
-      edits={edit @draft}
-      key={class_id}
-      on.submit={
-        _ = await Server.poses.add_series(class_id, form)
-        form.reset()
-        on.close()
-      }
-    >
-      <h2>"Make a series"</h2>
-      <SeriesFields series={edit @draft} slots={slots}/>
-      <footer>
-        <button type="button" on.click={on.close()}>"Cancel"</button>
-        <button class="primary">"Make it"</button>
-      </footer>
-    </form>
-  </dialog.AlertDialog>
+  <FormDialog
+    title="Make a series"
+    accept="Make it"
+    edits={edit @draft}
+    key={class_id}
+    on.submit={
+      _ = await Server.poses.add_series(class_id, form)
+      form.reset()
+      on.close()
+    }
+    on.close={on.close()}
+  >
+    <SeriesFields series={edit @draft} slots={slots}/>
+  </FormDialog>
 }
 
 pub view SeriesDialog(class_id: Text, group: Group, slots: List<Slot>, on.close) {
   var draft = Draft.of(group.series)
 
-  <dialog.AlertDialog aria-label="Edit a series" on.close={on.close()}>
-    <form
-      edits={edit @draft}
-      key={group.id}
-      on.submit={
-        await Server.poses.update_series(class_id, group.id, form)
-        on.close()
-      }
-    >
-      <h2>"Edit a series"</h2>
-      <SeriesFields series={edit @draft} slots={slots}/>
-      <footer>
-        <button type="button" on.click={on.close()}>"Cancel"</button>
-        <button class="primary">"Save"</button>
-      </footer>
-    </form>
-  </dialog.AlertDialog>
+  <FormDialog
+    title="Edit a series"
+    edits={edit @draft}
+    key={group.id}
+    on.submit={
+      await Server.poses.update_series(class_id, group.id, form)
+      on.close()
+    }
+    on.close={on.close()}
+  >
+    <SeriesFields series={edit @draft} slots={slots}/>
+  </FormDialog>
 }
 
 view SeriesFields(edit series: Draft<Series>, slots: List<Slot>) {
