@@ -8,12 +8,11 @@ import ../../share/series { Group }
 import ../../share/timeline
 import ../../share/version { Length, Version }
 import ../../src/explaining { Plan }
-import ./pose_text {
-  allowed_rounds_text, range_text, rounds_text, span_text, time_text, timing_text,
-}
+import ./fate { Fate }
+import ./pose_text { allowed_rounds_text, range_text, span_text, timing_text }
 
-// `times` has a cell for each length.
-data Row { id: Text, name: Text, about: Text, cue: Text = "", times: List<Text> }
+// `fates` has one for each length.
+data Row { id: Text, name: Text, about: Text, cue: Text = "", fates: List<Fate> }
 
 Row is fields.Fields
 
@@ -42,13 +41,13 @@ pub view Comparison(sequence: Sequence, plans: List<Plan>) {
   >
     view cell(row, field) {
       if Length.from_name(field) is some(length) {
-        time = row.times[Int(length)]
+        shown = row.fates[Int(length)]
         <span
-          class.dropped={time == "Dropped"}
-          class.muted={time == "Left out"}
+          class.dropped={shown is :dropped}
+          class.muted={shown is :left_out}
           class.total={row.id == "total"}
         >
-          {time}
+          {shown.text()}
         </span>
       } else {
         <b>{row.name}</b>
@@ -71,7 +70,7 @@ fn series_row(group: Group, sequence: Sequence, plans: [Plan]) -> Row {
     id: "series {group.id}",
     name: series.name,
     about: "Series · {allowed_rounds_text(series)} · {span_text(series, sequence)}",
-    times: plans.map(plan => rounds_text(plan, series)),
+    fates: plans.map(plan => fate.of_series(plan, series)),
   }
 }
 
@@ -83,26 +82,27 @@ fn pose_row(slot: Slot, sequence: Sequence, plans: [Plan]) -> Row {
     name: pose.name,
     about: "{pose.priority.label}{choice} · {timing_text(slot, sequence)}",
     cue: pose.cue,
-    times: plans.map(plan => time_text(plan, slot.id)),
+    fates: plans.map(plan => fate.of_pose(plan, slot.id)),
   }
 }
 
 fn closing_rows(sequence: Sequence, plans: [Plan]) -> List<Row> {
   rest = sequence.rest
-  rests = cells(plans, version => clock(version.rest_seconds))
-  totals = cells(plans, version => clock(timeline.steps(version).sum(step => step.seconds)))
+  rests = in_each_version(plans, version => clock(version.rest_seconds))
+  totals =
+    in_each_version(plans, version => clock(timeline.steps(version).sum(step => step.seconds)))
   [
     Row {
       id: "final rest",
       name: rest.name,
       about: "Final rest · {range_text(rest.time)}",
       cue: rest.cue,
-      times: rests,
+      fates: rests,
     },
-    Row { id: "total", name: "Total", about: "", times: totals },
+    Row { id: "total", name: "Total", about: "", fates: totals },
   ]
 }
 
-fn cells(plans: [Plan], cell: fn(Version) -> Text) -> List<Text> {
-  plans.map(plan => if plan.version is some(version) { cell(version) } else { "–" })
+fn in_each_version(plans: [Plan], given: fn(Version) -> Text) -> List<Fate> {
+  plans.map(plan => if plan.version is some(version) { :kept(given(version)) } else { :no_version })
 }

@@ -9,10 +9,11 @@
 .about small { color: var(--muted-foreground) }
 .given { font-variant-numeric: tabular-nums; font-weight: 550; white-space: nowrap }
 
-.dropped .name { color: var(--muted-foreground); text-decoration: line-through }
-.dropped :global(.drawing) { opacity: 0.35 }
-.dropped .given { color: var(--clay); font-size: 0.85rem; font-weight: 400 }
-.dropped.left-out .given { color: var(--muted-foreground) }
+.dropped .name, .left-out .name { color: var(--muted-foreground); text-decoration: line-through }
+.dropped :global(.drawing), .left-out :global(.drawing) { opacity: 0.35 }
+.dropped .given, .left-out .given { font-size: 0.85rem; font-weight: 400 }
+.dropped .given { color: var(--clay) }
+.left-out .given { color: var(--muted-foreground) }
 .add { flex: 1; border-style: dashed; box-shadow: none }
 .rest { padding: 0.5rem 0.75rem; border-radius: var(--radius); background: var(--wash) }
 @media (min-width: 48rem) {

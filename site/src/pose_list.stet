@@ -12,8 +12,9 @@ import ../../share/version { Version }
 import ../../src/explaining { Plan }
 import ../../src/poses
 import ./drawing { Drawing }
+import ./fate { Fate }
 import ./pose_forms { NewPoseDialog, PoseDialog, RestDialog }
-import ./pose_text { allowed_rounds_text, range_text, rounds_text, time_text, timing_text }
+import ./pose_text { allowed_rounds_text, range_text, timing_text }
 import ./series_forms { NewSeriesDialog, SeriesDialog }
 
 // The dialog that's open.
@@ -132,7 +133,7 @@ fn slots_before(sequence: Sequence, id: Str?) -> List<Slot> {
 
 view PoseRow(class_id: Text, slot: Slot, sequence: Sequence, plan: Plan, on.open: Form) {
   live pose = slot.pose
-  live is_absent = plan.version is some(version) and version.seconds_of(slot.id) is none
+  live pose_fate = fate.of_pose(plan, slot.id)
   live decision = calls.deciding_on(slot)
 
   fn remove() {
@@ -145,7 +146,7 @@ view PoseRow(class_id: Text, slot: Slot, sequence: Sequence, plan: Plan, on.open
     }
   }
 
-  <div class="pose" class.dropped={@is_absent} class.left-out={plan.left_out.has(slot.id)}>
+  <div class="pose" class.dropped={@pose_fate is :dropped} class.left-out={@pose_fate is :left_out}>
     <span class="place wide-only">"{slots_before(sequence, slot.id).size + 1}"</span>
     <Drawing figure={@pose.figure}/>
     <div class="about">
@@ -163,7 +164,7 @@ view PoseRow(class_id: Text, slot: Slot, sequence: Sequence, plan: Plan, on.open
       </p>
       <small>{timing_text(slot, sequence)}</small>
     </div>
-    if plan.version is not none { <p class="given">{time_text(plan, slot.id)}</p> }
+    <Given shown={@pose_fate}/>
     <menus.Menu class="ghost icon small" aria-label="More for {@pose.name}">
       view label() { <Icon name={icons.ellipsis}/> }
       <menus.MenuItem on.click={on.open(:pose(slot.id))}>"Edit"</menus.MenuItem>
@@ -192,7 +193,7 @@ view SeriesRow(class_id: Text, group: Group, plan: Plan, on.open: Form) {
       </p>
       <small>"Series · {allowed_rounds_text(@series)}"</small>
     </div>
-    if plan.version is not none { <p class="given">{rounds_text(plan, @series)}</p> }
+    <Given shown={fate.of_series(plan, @series)}/>
     <menus.Menu class="ghost icon small" aria-label="More for the series {@series.name}">
       view label() { <Icon name={icons.ellipsis}/> }
       <menus.MenuItem on.click={on.open(:series(group.id))}>"Edit"</menus.MenuItem>
@@ -219,6 +220,10 @@ view RestRow(rest: Rest, version: Version?, on.edit) {
       <Icon name={icons.pencil}/>
     </button>
   </div>
+}
+
+view Given(shown: Fate) {
+  if shown is not :no_version { <p class="given">{shown.text()}</p> }
 }
 
 view PriorityBadge(priority: Priority) {

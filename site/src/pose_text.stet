@@ -1,9 +1,7 @@
 // How the studio's screens word a pose's times and its preparation, and a series' rounds.
-import ../../share/hold { clock }
 import ../../share/pose { Range, Slot }
 import ../../share/sequence { Sequence }
 import ../../share/series { Series }
-import ../../src/explaining { Plan }
 
 // Such as "1:00–2:30 a side · after Low lunge".
 pub fn timing_text(slot: Slot, sequence: Sequence) -> Text {
@@ -24,12 +22,6 @@ pub fn range_text(time: Range) -> Text {
   if time.shortest == time.longest { "{time.shortest}" } else { "{time.shortest}–{time.longest}" }
 }
 
-// Such as "4 × 0:30", for two rounds.
-pub fn time_text(plan: Plan, id: Str) -> Text {
-  timed = plan.version?.poses.first_where(it => it.id == id) else return absence_text(plan, id)
-  if timed.times() > 1 { "{timed.times()} × {clock(timed.seconds)}" } else { clock(timed.seconds) }
-}
-
 pub fn allowed_rounds_text(series: Series) -> Text {
   most = series.most.with_noun("round", "rounds")
   if series.fewest == series.most { most } else { "{series.fewest} to {most}" }
@@ -39,15 +31,6 @@ pub fn allowed_rounds_text(series: Series) -> Text {
 pub fn span_text(series: Series, sequence: Sequence) -> Text {
   ends = sequence.slots.filter(slot => slot.id == series.first or slot.id == series.last)
   ends.map(slot => distinct_name(slot, sequence)).join(" to ")
-}
-
-pub fn rounds_text(plan: Plan, series: Series) -> Text {
-  plan.version?.rounds_of(series)?.with_noun("round", "rounds")
-    else absence_text(plan, series.first)
-}
-
-fn absence_text(plan: Plan, id: Str) -> Text {
-  if plan.version is none { "–" } else if plan.left_out.has(id) { "Left out" } else { "Dropped" }
 }
 
 pub fn preparation_names(slot: Slot, sequence: Sequence) -> Text {
