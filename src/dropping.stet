@@ -1,16 +1,9 @@
 // Chooses the poses to drop from a class that's too long even with every pose at its shortest.
 import bitset { BitSet }
 import ./lineup { Entry, Lineup }
+import ./misfit { Misfit }
 import ./reach { Reach }
 import ./totals { Candidates }
-
-// Why a class can't be made to last a given time.
-pub type Misfit =
-  | essential_left_out(name: Text)
-  | too_short(longest: Int)  // with every pose at its longest
-  | too_long(shortest: Int)  // with only what can't be dropped, at its shortest
-  | inexact                  // No choice of poses adds up.
-  | gave_up                  // There may be a choice that does.
 
 // Finding poses that add up exactly can take for ever, if their times hardly vary and their
 // preparations are tangled. Once its `steps` are spent, the search stops ruling out choices by
@@ -28,15 +21,6 @@ pub fn choose(lineup: Lineup, seconds: Size, effort: Effort = Effort {}) -> List
   claim if succeeds and Reach(lineup.entries, lineup.rest).has(seconds) { result.is_empty() }
   claim if succeeds {
     every entry in result { entry.pose.priority is not :essential }
-  }
-
-  // Nor is there a version that leaves one out.
-  claim if succeeds {
-    every entry in lineup.left_out { entry.pose.priority is not :essential }
-  }
-
-  if lineup.left_out.first_where(entry => entry.pose.priority is :essential) is some(entry) {
-    fail Misfit.essential_left_out(entry.pose.name)
   }
 
   whole = Reach(lineup.entries, lineup.rest)
@@ -63,7 +47,7 @@ pub fn choose(lineup: Lineup, seconds: Size, effort: Effort = Effort {}) -> List
 // The least important pose goes first. Among equals it's the one that saves most time, and then the
 // later one. A preparation or a way in waits until all that need it have gone, so the essential
 // poses and all that they need are never listed.
-pub fn drop_order(entries: [Entry]) -> List<Entry> {
+fn drop_order(entries: [Entry]) -> List<Entry> {
   claim every entry in result { entry.pose.priority is not :essential }
 
   var left = entries.reversed(), order = List<Entry>()

@@ -3,9 +3,9 @@ import ../share/hold { clock }
 import ../share/pose { Priority, Range }
 import ../share/sequence { Sequence }
 import ../share/version { Length, Version }
-import ./dropping { Misfit }
 import ./lineup { Entry, Lineup }
-import ./planner
+import ./misfit { Misfit }
+import ./planner { Cuts }
 import ./reach { Reach }
 import ./rounds { Turn }
 
@@ -27,21 +27,16 @@ pub data Plan {
 pub fn plans(sequence: Sequence) -> List<Plan> { Length.all.map(length => plan(sequence, length)) }
 
 fn plan(sequence: Sequence, length: Length) -> Plan {
-  trimmed = rounds.trim(sequence, length)
-  lineup = trimmed.lineup
+  cuts = planner.cut(sequence, length)
+  lineup = cuts.lineup
   left_out = lineup.left_out.map(entry => entry.id)
-  first_notes = left_out_notes(lineup.left_out, length) + trimmed.turns.map(round_note)
-  version = planner.fit(sequence, length) catch misfit {
+  first_notes = left_out_notes(lineup.left_out, length) + cuts.turns.map(round_note)
+  version = cuts.version() catch misfit {
     problem = advice(misfit, length.seconds(), lineup)
     return Plan { length, left_out, notes: first_notes, problem }
   }
 
-  dropped =
-    dropping.drop_order(lineup.entries).filter(entry => version.seconds_of(entry.id) is none)
-  notes = first_notes
-    + drop_notes(lineup, dropped, length)
-    + spared_notes(version, dropped)
-    + shortening_notes(version)
+  notes = first_notes + drop_notes(cuts) + spared_notes(cuts) + shortening_notes(version)
   Plan { length, version, left_out, notes }
 }
 
@@ -101,7 +96,8 @@ fn saving(over: Int, saved: Int) -> Text {
 }
 
 // Follows the drops in the order that they were made, with how far over the class was before each.
-fn drop_notes(lineup: Lineup, dropped: [Entry], length: Length) -> List<Note> {
+fn drop_notes(cuts: Cuts) -> List<Note> {
+  Cuts { length, lineup, dropped, .. } = cuts
   var over = Reach(lineup.entries, lineup.rest).least - length.seconds(), notes = List<Note>()
   for entry in dropped {
     saved = entry.shortest_total()
@@ -125,9 +121,9 @@ fn drop_notes(lineup: Lineup, dropped: [Entry], length: Length) -> List<Note> {
   notes
 }
 
-fn spared_notes(version: Version, dropped: [Entry]) -> List<Note> {
-  highest_dropped = dropped.map(entry => Int(entry.pose.priority)).max() else return []
-  kept = version.poses.map(timed => Entry { id: timed.id, pose: timed.pose, repeat: timed.repeat })
+fn spared_notes(cuts: Cuts) -> List<Note> {
+  highest_dropped = cuts.dropped.map(entry => Int(entry.pose.priority)).max() else return []
+  kept = cuts.kept()
   needed = Set.of(kept.flat_map(entry => entry.needs()))
   spared = kept.filter(entry => {
     priority = Int(entry.pose.priority)
@@ -137,11 +133,11 @@ fn spared_notes(version: Version, dropped: [Entry]) -> List<Note> {
   spared.map(entry => Note {
     change: :spared,
     name: entry.pose.name,
-    reason: "{rank(entry.pose.priority)}, but {why_spared(entry, kept, version)}.",
+    reason: "{rank(entry.pose.priority)}, but {why_spared(entry, kept, cuts)}.",
   })
 }
 
-fn why_spared(entry: Entry, kept: [Entry], version: Version) -> Text {
+fn why_spared(entry: Entry, kept: [Entry], cuts: Cuts) -> Text {
   needy = kept.filter(it => it.pose.prepared_by.has(entry.id)).map(it => it.pose.name)
   if entry.repeat is some(repeat)
       and repeat.series.first == entry.id
@@ -152,8 +148,8 @@ fn why_spared(entry: Entry, kept: [Entry], version: Version) -> Text {
 
   if not needy.is_empty() { return "it prepares for {needy.join(" and ")}" }
 
-  seconds = version.length.seconds()
-  if Reach(kept, version.rest).without(entry).has(seconds) { return "there's room for it now" }
+  seconds = cuts.length.seconds()
+  if Reach(kept, cuts.lineup.rest).without(entry).has(seconds) { return "there's room for it now" }
   "without it the other poses couldn't fill exactly {clock(seconds)}"
 }
 

@@ -1,5 +1,4 @@
 // Cuts rounds from a class that's too long even with every pose at its shortest.
-import ../share/sequence { Sequence }
 import ../share/series { Repeat }
 import ../share/version { Length }
 import ./lineup { Lineup }
@@ -12,17 +11,10 @@ pub data Turn { repeat: Repeat, over: Int, saves: Int, longest: Int, is_spared: 
 // The class with the rounds that are left, and the turns that led there, in order.
 pub data Trimmed { lineup: Lineup, turns: List<Turn> }
 
-pub fn trim(sequence: Sequence, length: Length) -> Trimmed {
-  // No round goes if shortening is enough.
-  spec full = Lineup(sequence, length)
-  claim if Reach(full.entries, full.rest).least <= length.seconds() { result.lineup == full }
-
-  // Cutting rounds brings back nothing that's left out.
-  claim result.lineup.left_out == full.left_out
-  claim every entry in result.lineup.entries { length.admits(entry.pose) }
-
+// `planner.cut` has the claims about this.
+pub fn trim(take full: Lineup, length: Length) -> Trimmed {
   seconds = length.seconds()
-  var lineup = Lineup(sequence, length), turns = List<Turn>()
+  var lineup = full, turns = List<Turn>()
   whole = Reach(lineup.entries, lineup.rest)
   var least = whole.least, most = whole.most, tallies = tally(lineup)
   while least > seconds {

@@ -1,5 +1,6 @@
 import random
 import ../share/pose { Lengths, Priority, Range, Slot }
+import ../share/sequence { Sequence }
 import ../share/series { Rounds, Series, held, warriors }
 import ../share/timeline
 import ./planner { class_with, planned, series_of }
