@@ -1,14 +1,5 @@
-// Who has changed a class, and how often. A review screen can't tell from the class alone whether a
-// change was its own user's, or see one that has since been undone.
-
-// Sending a class for review isn't one of these, since it leaves nothing new to read.
-pub table Change | words: Str {
-  edited         | "edited it"
-  taken_back     | "taken it out of review"
-  sent_back      | "sent it back"
-  released       | "released it"
-  withdrawn      | "withdrawn it"
-}
+// The saved count of who has changed a class, and how often. share/stamps.stet says what it's for.
+import ../share/stamps { Change }
 
 pub data Tally { user_id: Text, change: Change, times: Int }
 

@@ -1,16 +1,17 @@
-// Teachers' classes: listing, starting, describing, copying and deleting them.
+// Teachers' classes: listing, opening, starting, describing, copying and deleting them.
 import calls { Edit, Seen }
 import server/backend { Tx, User }
 import server/private_rows { Private }
 import ../share/details { Details, Title }
 import ../share/sequence { Sequence }
-import ../share/version { Length, Version }
+import ../share/stamps { Reviewed, Stamp }
+import ../share/version { Length }
 import ./access { Class }
 import ./account
-import ./changes { Change }
 import ./dropping
 import ./explaining { Plan }
 import ./planner
+import ./review
 import ./state { Draft, Stage, State }
 import ./status { Status }
 
@@ -52,48 +53,8 @@ export query fits(user: User, db: State, ids: List<Text>) -> List<Fit> {
   })
 }
 
-// The class as someone saw it when they decided what to do with it. It has the teacher's name and
-// the versions too, since a release has those, and they can change without a new revision.
-pub data Stamp { id: Text, revision: Int, teacher: Text, outlines: List<Outline> }
-
-pub fn Stamp.new(db: State, class: Class) -> Stamp {
-  versions = Length.all.filter_map(length => planner.version_of(class.draft.sequence, length))
-  teacher = account.name_of(db, class.teacher_id)
-  Stamp { id: class.id, revision: class.draft.revision, teacher, outlines: versions.map(outline) }
-}
-
-// What tells two versions of one revision apart: the poses that are kept, their times, and the
-// rounds of those that are in a series.
-pub data Outline {
-  length: Length,
-  holds: List<(Text, Int)>,
-  rounds: List<(Text, Int)>,
-  rest_seconds: Int,
-}
-
-pub fn outline(version: Version) -> Outline {
-  holds = version.poses.map(timed => (timed.id, timed.seconds))
-  rounds = version.poses.filter_map(timed => timed.repeat.map(it => (timed.id, Int(it.rounds))))
-  Outline { length: version.length, holds, rounds, rest_seconds: version.rest_seconds }
-}
-
-// All that people other than one user have done to a class. That includes its teacher's choice of
-// name, unless it's that user's own class.
-pub data ByOthers { changes: List<(Change, Int)>, teacher: Text? }
-
-pub fn ByOthers.new(db: State, class: Class, user_id: Str) -> ByOthers {
-  teacher = if class.teacher_id == user_id {
-    none
-  } else {
-    some(account.name_of(db, class.teacher_id))
-  }
-
-  ByOthers { changes: db.changes_to(class.id).by_others(user_id), teacher }
-}
-
 pub data OpenClass {
-  stamp: Stamp,
-  by_others: ByOthers,
+  reviewed: Reviewed,
   details: Details,
   status: Status,
   sequence: Sequence,
@@ -105,7 +66,7 @@ export query one(user: User, db: State, id: Text) -> OpenClass {
   claim if succeeds {
     db.drafts.row(id) is some(stored)
       and access.open(stored, user.id, user.role) is some(draft)
-      and (result.stamp.id, result.stamp.revision) == (id, draft.revision)
+      and (result.reviewed.stamp.id, result.reviewed.stamp.revision) == (id, draft.revision)
       and (result.details, result.sequence) == (draft.details, draft.sequence)
   }
 
@@ -118,11 +79,8 @@ export query one(user: User, db: State, id: Text) -> OpenClass {
 
   class = access.class_to_read(db, user, id)
   plans = explaining.plans(class.draft.sequence)
-  outlines = plans.filter_map(plan => plan.version.map(outline))
-  teacher = account.name_of(db, class.teacher_id)
   OpenClass {
-    stamp: Stamp { id: class.id, revision: class.draft.revision, teacher, outlines },
-    by_others: ByOthers(db, class, user.id),
+    reviewed: review.as_shown(db, class, user.id, plans.filter_map(plan => plan.version)),
     details: class.draft.details,
     status: status.of(db, class),
     sequence: class.draft.sequence,
@@ -167,8 +125,7 @@ export mutation describe(edit db: State, edit tx: Tx, id: Text, details: Edit<De
 }
 
 export mutation delete(edit db: State, edit tx: Tx, seen: Seen<Stamp>) {
-  class = access.class_to_change(db, tx, seen.value.id)
-  seen.check_unchanged(Stamp(db, class))
+  class = review.class_as_seen(db, tx, seen)
   if db.on_offer.has(class.id) {
     fail calls.invalid("Members can see this class. A lead teacher has to withdraw it first.")
   }

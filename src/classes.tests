@@ -43,7 +43,8 @@ test "another teacher can't open, copy, change or delete a class" with scenarios
     expect bo.send(Server.classes.fits([id])).is_empty()
     expect bo.send(Server.classes.duplicate(id)) fails e and e.kind is :not_found
     expect rename(bo, id, class.sequence.slots[0], "Mine") fails e and e.kind is :not_found
-    expect bo.send(Server.classes.delete(Seen.of(class.stamp))) fails e and e.kind is :not_found
+    expect bo.send(Server.classes.delete(Seen.of(class.reviewed.stamp))) fails e
+      and e.kind is :not_found
   })
 }
 
@@ -67,7 +68,7 @@ test "a class stays its teacher's when a lead teacher edits it, and a copy is it
 
     lead.send(Server.people.set_disabled(ann_id, true))
     rename(lead, id, slots_of(lead, id)[0], "Sway")
-    expect lead.send(Server.classes.one(id)).stamp.teacher == "ann"
+    expect lead.send(Server.classes.one(id)).reviewed.stamp.teacher == "ann"
   })
 }
 
@@ -108,12 +109,12 @@ test "a copy goes its own way, and a class that has changed isn't deleted unseen
     (ann, _) = invited("ann", :teacher)
     id = hip_class(ann)
     (copy_id, stamp) =
-      (ann.send(Server.classes.duplicate(id)), ann.send(Server.classes.one(id)).stamp)
+      (ann.send(Server.classes.duplicate(id)), ann.send(Server.classes.one(id)).reviewed.stamp)
     rename(ann, id, slots_of(ann, id)[0], "Dance")
     expect slots_of(ann, copy_id)[0].pose.name == "Flow"
     expect ann.send(Server.classes.delete(Seen.of(stamp))) fails e and e.code == "changed_elsewhere"
 
-    ann.send(Server.classes.delete(Seen.of(ann.send(Server.classes.one(id)).stamp)))
+    ann.send(Server.classes.delete(Seen.of(ann.send(Server.classes.one(id)).reviewed.stamp)))
     expect ann.send(Server.classes.list()).map(it => it.title) == ["Hips (copy)"]
   })
 }

@@ -1,18 +1,16 @@
 // A class's way to members: its teacher sends it for review, and a lead teacher sends it back or
-// releases it. Each decision is refused if the class has changed since the person saw it.
+// releases it. share/stamps.stet says when a decision is stopped because the class has changed.
 import calls { Seen }
 import server/backend { Staff, Tx }
 import ../share/details { Remark }
 import ../share/sequence { Sequence }
+import ../share/stamps { Reviewed, Stamp }
 import ../share/version { Length, Version }
 import ./access { Class }
 import ./account
-import ./classes { ByOthers, Stamp }
+import ./classes
 import ./planner
 import ./state { Draft, Release, State }
-
-// The class as a lead teacher has read it, before they release it or send it back.
-pub data Reviewed { stamp: Stamp, by_others: ByOthers }
 
 export mutation submit(edit db: State, edit tx: Tx, seen: Seen<Stamp>) {
   claim identical(db.on_offer, (old db).on_offer)
@@ -71,7 +69,7 @@ export mutation release(
       and added.sequence == reviewed.sequence
       and added.teacher == seen.value.stamp.teacher
       and (every version in added.versions {
-        seen.value.stamp.outlines.has(classes.outline(version))
+        seen.value.stamp.outlines.has(stamps.outline(version))
       })
       and every length: Length { added.lengths().has(length) == lengths.has(length) }
   }
@@ -117,7 +115,7 @@ spec fn leaves_other_offers(before: State, after: State, id: Str) -> Bool {
 
 // Nobody else has changed the class since it was read.
 spec fn knows_of_others(db: State, tx: Tx, reviewed: Reviewed) -> Bool {
-  reviewed.by_others.changes == db.changes_to(reviewed.stamp.id).by_others(tx.user_id)
+  reviewed.by_others == db.changes_to(reviewed.stamp.id).by_others(tx.user_id)
 }
 
 fn versions_of(sequence: Sequence, lengths: [Length]) -> List<Version> {
@@ -131,25 +129,38 @@ fn versions_of(sequence: Sequence, lengths: [Length]) -> List<Version> {
   })
 }
 
-fn class_as_seen(db: State, tx: Tx, seen: Seen<Stamp>) -> Class {
+// This is the only place where a Reviewed or a Stamp is put together. It's given the class's
+// versions, so that a caller who has them needn't plan it twice.
+pub fn as_shown(db: State, class: Class, user_id: Str, versions: [Version]) -> Reviewed {
+  Reviewed {
+    stamp: Stamp {
+      id: class.id,
+      revision: class.draft.revision,
+      teacher: account.name_of(db, class.teacher_id),
+      outlines: versions.map(stamps.outline),
+    },
+    by_others: db.changes_to(class.id).by_others(user_id),
+    is_own_class: class.teacher_id == user_id,
+  }
+}
+
+fn as_it_stands(db: State, tx: Tx, class: Class) -> Reviewed {
+  versions = Length.all.filter_map(length => planner.version_of(class.draft.sequence, length))
+  as_shown(db, class, tx.user_id, versions)
+}
+
+pub fn class_as_seen(db: State, tx: Tx, seen: Seen<Stamp>) -> Class {
   class = access.class_to_change(db, tx, seen.value.id)
-  seen.check_unchanged(Stamp(db, class))
+  seen.check_unchanged(as_it_stands(db, tx, class).stamp)
   class
 }
 
 fn class_as_reviewed(db: State, tx: Tx, seen: Seen<Reviewed>) -> Class {
   class = access.class_to_change(db, tx, seen.value.stamp.id)
-  now = Reviewed { stamp: Stamp(db, class), by_others: ByOthers(db, class, tx.user_id) }
-  seen.check_unchanged(now, message: reason_to_stop(seen.value.by_others, now.by_others))
+  now = as_it_stands(db, tx, class)
+  seen.check_unchanged(now, message: now.reason_to_stop(seen.value))
   check_in_review(class)
   class
-}
-
-fn reason_to_stop(was: ByOthers, now: ByOthers) -> Text {
-  var deeds = now.changes.filter(it => not was.changes.has(it)).map(((change, _)) => change.words)
-  if now.teacher != was.teacher { deeds.push("changed its teacher's name") }
-  what = if deeds.is_empty() { "" } else { "Someone else has {deeds.join(" and ")}. " }
-  "This class has changed since you opened it. {what}Look it over, and press again to go ahead."
 }
 
 fn check_in_review(class: Class) {

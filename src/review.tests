@@ -14,12 +14,11 @@ import ./library
 with scenarios
 
 pub fn seen_by(person: TestClient, id: Str) -> Seen<Stamp> {
-  Seen.of(person.send(Server.classes.one(id)).stamp)
+  Seen.of(person.send(Server.classes.one(id)).reviewed.stamp)
 }
 
 pub fn reviewed_by(lead: TestClient, id: Str) -> Seen<Reviewed> {
-  class = lead.send(Server.classes.one(id))
-  Seen.of(Reviewed { stamp: class.stamp, by_others: class.by_others })
+  Seen.of(lead.send(Server.classes.one(id)).reviewed)
 }
 
 pub fn send_for_review(teacher: TestClient, id: Str) {
@@ -73,7 +72,7 @@ test "versions that the lead teacher didn't see aren't released, though the clas
 
     (lunge, pigeon) = (slots_of(ann, id)[1].id, slots_of(ann, id)[2].id)
     var reviewed = reviewed_by(lead, id).value
-    expect reviewed.stamp.outlines[0] == classes.Outline {
+    expect reviewed.stamp.outlines[0] == stamps.Outline {
       length: :short,
       holds: [(lunge, 120), (pigeon, 300)],
       rounds: [],

@@ -6,9 +6,10 @@ import server/saved_state
 import server/store
 import ../share/details { Details, Remark }
 import ../share/sequence { Sequence }
+import ../share/stamps { Change }
 import ../share/version { Length, Version }
 import ./access
-import ./changes { Change, Changes }
+import ./changes { Changes }
 import ./planner
 import ./roles { Role }
 

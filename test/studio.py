@@ -24,10 +24,8 @@ def call(name, **arguments):
 
 
 def release(class_id, lengths=("short", "medium", "full")):
-    call("review/submit", seen=call("classes/one", id=class_id)["stamp"])
-    shown = call("classes/one", id=class_id)
-    call("review/release", seen={"stamp": shown["stamp"], "by_others": shown["by_others"]},
-         lengths=lengths)
+    call("review/submit", seen=call("classes/one", id=class_id)["reviewed"]["stamp"])
+    call("review/release", seen=call("classes/one", id=class_id)["reviewed"], lengths=lengths)
 
 
 def pose_ids(class_id):

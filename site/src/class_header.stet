@@ -12,13 +12,15 @@ import ./details_form { DetailsDialog }
 pub type Section = poses | review
 
 pub view ClassHeader(class: OpenClass, section: Section) {
+  live stamp = class.reviewed.stamp
+
   <title>{class.details.title}</title>
   <header>
     <hgroup>
       <h1>{class.details.title}</h1>
       <p class="row">
         <StatusBadge status={class.status}/>
-        <span>"{class.details.level.label} · {class.stamp.teacher}"</span>
+        <span>"{class.details.level.label} · {@stamp.teacher}"</span>
       </p>
     </hgroup>
     <div class="row">
@@ -27,17 +29,17 @@ pub view ClassHeader(class: OpenClass, section: Section) {
     </div>
   </header>
   <nav class="sections" aria-label="This class">
-    <a href="/studio/{class.stamp.id}" aria-current={if section is :poses { "page" }}>
+    <a href="/studio/{@stamp.id}" aria-current={if section is :poses { "page" }}>
       "Poses"
     </a>
-    <a href="/studio/{class.stamp.id}/review" aria-current={if section is :review { "page" }}>
+    <a href="/studio/{@stamp.id}/review" aria-current={if section is :review { "page" }}>
       "Review"
     </a>
   </nav>
 }
 
 view ReviewButton(class: OpenClass) {
-  live decision = calls.deciding_on(class.stamp)
+  live decision = calls.deciding_on(class.reviewed.stamp)
 
   if class.status is :in_review {
     <button on.click={await Server.review.take_back(@decision.seen)}>"Take back"</button>
@@ -52,11 +54,12 @@ view ReviewButton(class: OpenClass) {
 }
 
 view ClassMenu(class: OpenClass) {
-  live decision = calls.deciding_on(class.stamp)
+  live stamp = class.reviewed.stamp
+  live decision = calls.deciding_on(@stamp)
   var is_describing = false
 
   fn duplicate() {
-    id = await Server.classes.duplicate(class.stamp.id)
+    id = await Server.classes.duplicate(@stamp.id)
     router.push("/studio/{id}")
   }
 
@@ -80,6 +83,6 @@ view ClassMenu(class: OpenClass) {
     <menus.MenuItem on.click={await delete()}>"Delete"</menus.MenuItem>
   </menus.Menu>
   if @is_describing {
-    <DetailsDialog id={class.stamp.id} details={class.details} on.close={@is_describing = false}/>
+    <DetailsDialog id={@stamp.id} details={class.details} on.close={@is_describing = false}/>
   }
 }

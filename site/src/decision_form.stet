@@ -3,15 +3,13 @@ import calls { CallError, Seen }
 import widgets/toasts
 import ../../share/version { Length }
 import ../../src/classes { OpenClass }
-import ../../src/review { Reviewed }
+import ../../src/review
 
 // Draw this whatever the class's status. It has to be there while the class leaves review and comes
 // back, or it wouldn't know that the class had changed, or which lengths were left out.
 pub view Decision(class: OpenClass, is_on_offer: Bool) {
-  live shown = Reviewed { stamp: class.stamp, by_others: class.by_others }
-
   // The class as it was opened, or at the last stop. The server stops a decision if that's behind.
-  var reviewed = @shown
+  var reviewed = class.reviewed
   var stops = 0
 
   // allow(unchecked-edit): `deciding_on` would excuse a change that came with the button.
@@ -23,19 +21,16 @@ pub view Decision(class: OpenClass, is_on_offer: Bool) {
     .map(plan => plan.length)
 
   task follow_own_changes {
-    restart on @shown
+    restart on class.reviewed
 
-    // If only the versions differ, that's the work of a new planner, and not their own.
-    (was, now) = (@reviewed.stamp, @shown.stamp)
-    is_revised = now.revision != was.revision or now.teacher != was.teacher
-    if is_revised and @shown.by_others == @reviewed.by_others { @reviewed = @shown }
+    if class.reviewed.is_own_change_of(@reviewed) { @reviewed = class.reviewed }
   }
 
   // A handler keeps the class that it began with, and only a task sees what a refusal has brought.
   task start_over {
     restart on @stops
 
-    @reviewed = @shown
+    @reviewed = class.reviewed
   }
 
   fn report(error: CallError) {
@@ -83,7 +78,7 @@ pub view Decision(class: OpenClass, is_on_offer: Bool) {
       <form
         on.submit={
           await Server.review.send_back(@seen, form) catch error { report(error) }
-          toasts.show("Sent back to {class.stamp.teacher}.")
+          toasts.show("Sent back to {class.reviewed.stamp.teacher}.")
         }
       >
         <div>
