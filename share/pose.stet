@@ -11,11 +11,11 @@ pub table Priority | label: Str {
   essential        | "Essential"
 }
 
-// The versions that a pose may be in.
-pub table Lengths | label: Str          | least_minutes: Int {
-  every_length    | "Every length"      | 20
-  from_forty      | "40 and 60 minutes" | 40
-  hour_only       | "60 minutes only"   | 60
+// A teacher's choice of the versions that a pose may be in.
+pub table LengthChoice | label: Str          | least_minutes: Int {
+  every_length         | "Every length"      | 20
+  from_forty           | "40 and 60 minutes" | 40
+  hour_only            | "60 minutes only"   | 60
 }
 
 pub data Range { shortest: Hold, longest: Hold }
@@ -36,7 +36,7 @@ pub data Pose {
   time: Range,
   priority: Priority = :medium,
   prepared_by: List<Text> = [],  // the ids of earlier poses, all of which it needs
-  lengths: Lengths = :every_length,
+  lengths: LengthChoice = :every_length,
 } where Set.of(prepared_by).size == prepared_by.size, "Choose each preparation just once."
 
 // A pose at its place in a class. The same pose can come twice, so it's known by an id.

@@ -6,7 +6,7 @@ import ./series { Group, Series, Span }
 pub const max_poses = 120
 
 pub data Sequence { slots: List<Slot> = [], rest: Rest = usual_rest, groups: List<Group> = [] }
-  where slots.size <= max_poses, is_in_order(slots), are_apart(groups, slots)
+  where slots.size <= max_poses, is_in_order(slots), are_valid_series(groups, slots)
 
 // Each pose has an id of its own, and comes after all the poses that prepare for it.
 pub fn is_in_order(slots: [Slot]) -> Bool {
@@ -31,14 +31,14 @@ pub fn is_in_order(slots: [Slot]) -> Bool {
 }
 
 // Each series has two poses or more, begins with one that has sides, and shares none with another.
-fn are_apart(groups: [Group], slots: [Slot]) -> Bool {
-  claim result == every at in 0..groups.size { stands_apart(groups, at, slots) }
+fn are_valid_series(groups: [Group], slots: [Slot]) -> Bool {
+  claim result == every at in 0..groups.size { is_valid_series(groups, at, slots) }
 
   var spans = List<Span>()
   for done, group in groups {
     invariant spans.size == done
     invariant every at in 0..done {
-      groups[at].series.span(slots) == spans[at] and stands_apart(groups, at, slots)
+      groups[at].series.span(slots) == spans[at] and is_valid_series(groups, at, slots)
     }
 
     span = group.series.span(slots) else return false
@@ -50,7 +50,7 @@ fn are_apart(groups: [Group], slots: [Slot]) -> Bool {
   true
 }
 
-spec fn stands_apart(groups: [Group], at: Int, slots: [Slot]) -> Bool {
+spec fn is_valid_series(groups: [Group], at: Int, slots: [Slot]) -> Bool {
   span = groups.get(at)?.series.span(slots) else return false
   span.first < span.last and slots[span.first].pose.has_sides and every earlier in 0..at {
     groups[earlier].series.span(slots) is some(other)

@@ -14,8 +14,13 @@ pub data Group { key id: Text, series: Series }
 // A series as it's done in one version.
 pub data Repeat { series: Series, rounds: Rounds } where series.fewest <= rounds <= series.most
 
+// That's both sides of the most `Rounds`. The claim below fails if they outgrow it.
+pub const max_times_done = 2 * 4
+
 // In a series, even a pose without sides is done on both.
 pub fn times_done(pose: Pose, repeat: Repeat?) -> Int {
+  claim 1 <= result <= max_times_done
+
   if repeat is some(it) { 2 * it.rounds } else if pose.has_sides { 2 } else { 1 }
 }
 

@@ -78,12 +78,12 @@ fn is_led_in(poses: [Timed]) -> Bool {
   true
 }
 
-// It's none if all of the series' poses were dropped.
+// It's none if the version is without the series, whether that was dropped or left out.
 pub fn Version.rounds_of(self, series: Series) -> Int? {
   @poses.first_where(timed => timed.repeat?.series == series)?.repeat?.rounds
 }
 
-// How long each side of a pose is held, or none if the pose was dropped.
+// How long each side of a pose is held, or none if the pose was dropped or left out.
 pub fn Version.seconds_of(self, id: Str) -> Int? {
   @poses.first_where(timed => timed.id == id)?.seconds
 }

@@ -11,9 +11,9 @@ import ./rounds { Turn }
 
 // A pose is `:spared` if it stays though a more important one was dropped, or an equal one was and
 // this is a preparation or a way in.
-pub type Change = left_out | round_cut | round_spared | dropped | spared | shortened
+pub type PlanChange = left_out | round_cut | round_spared | dropped | spared | shortened
 
-pub data Note { change: Change, name: Text, reason: Text }
+pub data Note { change: PlanChange, name: Text, reason: Text }
 
 // A class at one length. If it doesn't fit there's no version, and `problem` says what to do.
 pub data Plan {
@@ -156,7 +156,8 @@ fn why_spared(entry: Entry, kept: [Entry], cuts: Cuts) -> Text {
 fn shortening_notes(version: Version) -> List<Note> {
   var notes = version.poses.filter_map(timed => {
     pose = timed.pose
-    shortening(pose.name, rank(pose.priority), pose.time, timed.seconds, timed.times() > 1)
+    is_per_side = pose.has_sides or timed.repeat is not none
+    shortening(pose.name, rank(pose.priority), pose.time, timed.seconds, is_per_side)
   })
 
   rest = version.rest
@@ -167,11 +168,11 @@ fn shortening_notes(version: Version) -> List<Note> {
   notes
 }
 
-fn shortening(name: Str, rank: Str, time: Range, seconds: Int, has_sides: Bool) -> Note? {
+fn shortening(name: Str, rank: Str, time: Range, seconds: Int, is_per_side: Bool) -> Note? {
   (shortest, longest) = (time.shortest.seconds, time.longest.seconds)
   if seconds == longest { return none }
 
-  side = if has_sides { " a side" } else { "" }
+  side = if is_per_side { " a side" } else { "" }
   amount = if seconds == shortest {
     "all"
   } else {

@@ -1,4 +1,4 @@
-import ../share/pose { Lengths }
+import ../share/pose { LengthChoice }
 import ../share/series { standing, warriors }
 import ../share/timeline
 import ../share/version { Version }
@@ -6,7 +6,7 @@ import ./planner { fit, lengths_that_fit, planned, slot_of, version_of }
 import ./samples
 
 // The class, with this choice for the pose that has this id.
-pub fn choosing(class: Sequence, id: Str, lengths: Lengths) -> Sequence {
+pub fn choosing(class: Sequence, id: Str, lengths: LengthChoice) -> Sequence {
   class.replacing(id, Pose { ..class.pose(id), lengths })
 }
 

@@ -1,13 +1,13 @@
 // The lengths of class that some poses can be stretched to, with the final rest.
 import ../share/pose { Range, Rest }
+import ../share/series { max_times_done }
 import ./lineup { Entry }
 
-// A pose is done 1, 2, 4, 6 or 8 times. Of those that are done n times, `slack[n]` is how often one
-// can be lengthened by 5 seconds.
-pub data Reach { least: Int, most: Int, slack: [Int; 9] }
+// Of the poses that are done n times, `slack[n]` is how often one can be lengthened by 5 seconds.
+pub data Reach { least: Int, most: Int, slack: [Int; max_times_done + 1] }
 
 pub fn Reach.new(entries: [Entry], rest: Rest) -> Reach {
-  var slack = [0; 9]
+  var slack = [0; max_times_done + 1]
   slack[1] = slack_of(rest.time)
   for entry in entries { slack[entry.times()] += slack_of(entry.pose.time) }
   Reach {
@@ -29,6 +29,10 @@ pub fn Reach.lengthening(self, times: Int) -> Reach {
   slack[times] -= 1
   Reach { ..self, least: @least + 5 * times, slack }
 }
+
+// `Reach.has` knows only of poses that are done 1, 2, 4, 6 or 8 times, so more rounds would need
+// another method.
+claim max_times_done <= 8
 
 // A pose that's done 6 times grows 30 seconds at a time, so there can be gaps between the least and
 // the most. Each of 1, 2, 4 and 8 divides the next, so among those it's safe to take the largest

@@ -16,10 +16,10 @@ pub fn trim(take full: Lineup, length: Length) -> Trimmed {
   seconds = length.seconds()
   var lineup = full, turns = List<Turn>()
   whole = Reach(lineup.entries, lineup.rest)
-  var least = whole.least, most = whole.most, tallies = tally(lineup)
+  var least = whole.least, most = whole.most, all_series = times_of_series(lineup)
   while least > seconds {
-    at = next_to_cut(tallies) else break
-    Tally { repeat, from, to, shortest, longest, .. } = copy tallies[at]
+    at = next_to_cut(all_series) else break
+    SeriesTimes { repeat, from, to, shortest, longest, .. } = copy all_series[at]
     is_spared = most - longest < seconds
     turns.push(Turn {
       repeat,
@@ -31,10 +31,10 @@ pub fn trim(take full: Lineup, length: Length) -> Trimmed {
 
     // Cuts only make the class shorter, so a round that's spared once would be spared again.
     if is_spared {
-      tallies[at].is_spared = true
+      all_series[at].is_spared = true
     } else {
       fewer = Repeat { ..repeat, rounds: repeat.rounds - 1 }
-      tallies[at].repeat = fewer
+      all_series[at].repeat = fewer
       for edit entry in lineup.entries[from..to] { entry.repeat = fewer }
       least -= shortest
       most -= longest
@@ -45,7 +45,7 @@ pub fn trim(take full: Lineup, length: Length) -> Trimmed {
 }
 
 // A series, where its poses are, and the shortest and the longest that one round of it can take.
-data Tally {
+data SeriesTimes {
   repeat: Repeat,
   from: Size,
   to: Size,
@@ -54,25 +54,26 @@ data Tally {
   is_spared: Bool = false,
 }
 
-fn tally(lineup: Lineup) -> List<Tally> {
-  var tallies = List<Tally>()
+fn times_of_series(lineup: Lineup) -> List<SeriesTimes> {
+  var all_series = List<SeriesTimes>()
   for at, entry in lineup.entries {
     repeat = entry.repeat else continue
-    if entry.id == repeat.series.first { tallies.push(Tally { repeat, from: at, to: at }) }
-    edit current = tallies[tallies.size - 1]
+    if entry.id == repeat.series.first { all_series.push(SeriesTimes { repeat, from: at, to: at }) }
+    edit current = all_series[all_series.size - 1]
     current.to = at + 1
     current.shortest += 2 * entry.pose.time.shortest.seconds
     current.longest += 2 * entry.pose.time.longest.seconds
   }
 
-  tallies
+  all_series
 }
 
 // It's the series with the most rounds left, then the one where it saves most, then the later one.
-fn next_to_cut(tallies: [Tally]) -> Size? {
-  open = List.filled_by(tallies.size, at => at).filter(at => {
-    not tallies[at].is_spared and tallies[at].repeat.rounds > tallies[at].repeat.series.fewest
+fn next_to_cut(all_series: [SeriesTimes]) -> Size? {
+  open = List.filled_by(all_series.size, at => at).filter(at => {
+    not all_series[at].is_spared
+      and all_series[at].repeat.rounds > all_series[at].repeat.series.fewest
   })
 
-  open.max_by(at => (tallies[at].repeat.rounds, tallies[at].shortest, at))
+  open.max_by(at => (all_series[at].repeat.rounds, all_series[at].shortest, at))
 }

@@ -1,5 +1,5 @@
 import random
-import ../share/pose { Lengths, Priority, Range, Slot }
+import ../share/pose { LengthChoice, Priority, Range, Slot }
 import ../share/sequence { Sequence }
 import ../share/series { Rounds, Series, held, warriors }
 import ../share/timeline
@@ -99,7 +99,7 @@ pub fn drawn_class(seed: u64) -> Sequence {
 pub fn drawn_class_with_choices(seed: u64) -> Sequence {
   var class = drawn_class(seed), rng = random.stream(seed, 1)
   for _ in 0..=rng.below(2) {
-    class.slots[rng.below(class.slots.size)].pose.lengths = Lengths.all[1 + rng.below(2)]
+    class.slots[rng.below(class.slots.size)].pose.lengths = LengthChoice.all[1 + rng.below(2)]
   }
 
   class

@@ -1,6 +1,7 @@
 // Rules out a whole set of choices at once. Many choices of poses make the same total, and an hour
 // has only 721 totals, so this works with those.
 import bitset { BitSet }
+import ../share/series { max_times_done }
 import ./lineup { Entry }
 import ./reach { Reach }
 
@@ -106,7 +107,11 @@ fn Candidates.linked_to(self, start: Size, open: BitSet) -> BitSet {
 fn adding(totals: [Bool], entry: Entry) -> Totals {
   (least, most) = (entry.shortest_total() / 5, entry.longest_total() / 5)
   stride = entry.times()
-  var found = List.filled(totals.size, false), furthest = [-1; 8]
+  var found = List.filled(totals.size, false)
+
+  // A total can only grow into those that leave the same remainder by `stride`. For each remainder,
+  // this is the furthest that any has reached so far.
+  var furthest = [-1; max_times_done]
   for i in least..totals.size {
     if totals[i - least] { furthest[i % stride] = i - least + most }
     found[i] = i <= furthest[i % stride]

@@ -4,7 +4,7 @@ import widgets/tabs
 import ../../share/hold { clock }
 import ../../share/timeline
 import ../../share/version { Length }
-import ../../src/explaining { Change, Note, Plan }
+import ../../src/explaining { PlanChange, Note, Plan }
 import ./ribbon { Ribbon, RibbonKey }
 
 pub view PlanPanel(plans: List<Plan>, pose_count: Int, edit length: Length) {
@@ -49,13 +49,13 @@ view PlanDetail(plan: Plan, pose_count: Int) {
       <h3>"It doesn't fit {plan.length.minutes} minutes yet"</h3>
       <p class="problem">{plan.problem}</p>
     }
-    for change in Change.all key change {
+    for change in PlanChange.all key change {
       <NoteList change={change} notes={plan.notes.filter(note => note.change == change)}/>
     }
   </div>
 }
 
-table heading(change: Change) -> Str {
+table heading(change: PlanChange) -> Str {
   :left_out     => "Left out"
   :round_cut    => "Rounds cut"
   :round_spared => "Rounds spared"
@@ -64,7 +64,7 @@ table heading(change: Change) -> Str {
   :shortened    => "Shortened"
 }
 
-table change_rule(change: Change) -> Str {
+table change_rule(change: PlanChange) -> Str {
   :left_out     => "A pose that's saved for a longer version goes before any cut, with all that need it."
   :round_cut    => "A round goes from the series with the most left, then where it saves most, then the later one."
   :round_spared => "A round stays if the class couldn't fill the time without it."
@@ -73,7 +73,7 @@ table change_rule(change: Change) -> Str {
   :shortened    => "The lower a pose's priority, the more of its spare time it gives up."
 }
 
-view NoteList(change: Change, notes: List<Note>) {
+view NoteList(change: PlanChange, notes: List<Note>) {
   if not notes.is_empty() {
     <details class="notes-{change.name}" open>
       <summary>"{heading(change)} ({notes.size})"</summary>

@@ -5,7 +5,7 @@ import unicode
 import widgets/combobox
 import ../../share/common_poses { CommonPose }
 import ../../share/figure { Figure }
-import ../../share/pose { Lengths, Pose, Priority, Range, Rest, Slot }
+import ../../share/pose { LengthChoice, Pose, Priority, Range, Rest, Slot }
 import ../../src/poses
 import ./drawing { Drawing }
 import ./form_dialog { FormDialog }
@@ -69,7 +69,7 @@ pub view RestDialog(class_id: Text, rest: Rest, on.close) {
     on.close={on.close()}
   >
     <Field label="Name" value={edit @draft.name} required autocomplete="off"/>
-    <RangeFields time={edit @draft.time} has_sides={false}/>
+    <RangeFields time={edit @draft.time} is_per_side={false}/>
     <div><label>"Cue" <textarea rows="2" value={edit @draft.cue}></textarea></label></div>
   </FormDialog>
 }
@@ -92,7 +92,10 @@ view PoseFields(edit pose: Draft<Pose>, earlier: List<Slot>, is_in_series: Bool)
   <label>
     <input type="checkbox" checked={edit @pose.has_sides}/> "Done on the right, then the left"
   </label>
-  <RangeFields time={edit @pose.time} has_sides={is_in_series or @pose.has_sides.value() == true}/>
+  <RangeFields
+    time={edit @pose.time}
+    is_per_side={is_in_series or @pose.has_sides.value() == true}
+  />
   <fieldset>
     <legend>"Priority"</legend>
     <div class="choices">
@@ -104,7 +107,7 @@ view PoseFields(edit pose: Draft<Pose>, earlier: List<Slot>, is_in_series: Bool)
     </div>
     <small class="muted">"Low goes first when time is short. Essential is never dropped."</small>
   </fieldset>
-  <LengthsField lengths={edit @pose.lengths}/>
+  <LengthChoiceField lengths={edit @pose.lengths}/>
   <PreparationField pose={edit @pose} earlier={earlier}/>
   <div><label>"Cue" <textarea rows="2" value={edit @pose.cue}></textarea></label></div>
 }
@@ -144,8 +147,8 @@ view NameField(edit pose: Draft<Pose>) {
   </div>
 }
 
-view RangeFields(edit time: Draft<Range>, has_sides: Bool) {
-  live suffix = if has_sides { ", each side" } else { "" }
+view RangeFields(edit time: Draft<Range>, is_per_side: Bool) {
+  live suffix = if is_per_side { ", each side" } else { "" }
 
   <div class="pair">
     <Field
@@ -165,11 +168,11 @@ view RangeFields(edit time: Draft<Range>, has_sides: Bool) {
   </div>
 }
 
-view LengthsField(edit lengths: Draft<Lengths>) {
+view LengthChoiceField(edit lengths: Draft<LengthChoice>) {
   <fieldset>
     <legend>"Versions that it may be in"</legend>
     <div class="choices">
-      for choice in Lengths.all key choice {
+      for choice in LengthChoice.all key choice {
         <label>
           <input type="radio" value={choice.name} checked={edit @lengths}/> {choice.label}
         </label>

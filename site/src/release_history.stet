@@ -13,7 +13,7 @@ import ../../src/history { PastRelease, Snapshot }
 import ../../src/review
 import ./pose_text { allowed_rounds_text, preparation_names, span_text }
 
-pub view Changes(latest: Snapshot, details: Details, sequence: Sequence) {
+pub view ChangedSinceRelease(latest: Snapshot, details: Details, sequence: Sequence) {
   if latest.details != details or latest.sequence != sequence {
     <div class="card stack changes">
       <h2>"Changed since the last release"</h2>

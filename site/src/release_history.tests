@@ -1,6 +1,6 @@
 import random
 import ../../share/figure { Figure }
-import ../../share/pose { Lengths, Pose, Priority, Rest }
+import ../../share/pose { LengthChoice, Pose, Priority, Rest }
 import ../../share/series { Group, Series }
 
 // Makes a class in which names come more than once, with one number for each thing that a teacher
@@ -51,7 +51,7 @@ test "two classes whose poses are for different lengths are never written out al
   (about, plain) = class_of(List.filled(47, 0))
   var classes: List<Sequence> = [plain]
   for slot in plain.slots {
-    for lengths in Lengths.all[1..] {
+    for lengths in LengthChoice.all[1..] {
       classes.push(plain.replacing(slot.id, Pose { ..slot.pose, lengths }))
     }
   }

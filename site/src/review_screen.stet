@@ -9,7 +9,7 @@ import ./comparison { Comparison }
 import ./decision_form { Decision }
 import ./layout { Shell }
 import ./plan_panel { PlanPanel }
-import ./release_history { Changes, Releases }
+import ./release_history { ChangedSinceRelease, Releases }
 
 view ReviewScreen(id: Text, edit length: Length = :short) at "/studio/{id}/review" in Shell {
   live class = await Server.classes.one(id)
@@ -25,7 +25,7 @@ view ReviewScreen(id: Text, edit length: Length = :short) at "/studio/{id}/revie
     <div class="stack">
       if not @class.details.summary.is_blank() { <p class="written">{@class.details.summary}</p> }
       if @past.latest is some(latest) {
-        <Changes latest={latest} details={@class.details} sequence={@class.sequence}/>
+        <ChangedSinceRelease latest={latest} details={@class.details} sequence={@class.sequence}/>
       }
       <Comparison sequence={@class.sequence} plans={@class.plans}/>
       <Releases class_id={id} releases={@past.releases} may_withdraw={@me.is_lead}/>
