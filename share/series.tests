@@ -1,17 +1,7 @@
 import json
+import ./class_helpers { slot_of }
 import ./pose { Pose, Priority, Range }
 import ./sequence { Refusal, Sequence }
-
-// The times are in seconds, and the pose's name is its id.
-pub fn held(
-  name: Text,
-  shortest: Int,
-  longest: Int,
-  priority: Priority = :medium,
-  has_sides: Bool = true,
-) -> Slot {
-  Slot { id: name, pose: Pose { name, time: Range.of(shortest, longest), priority, has_sides } }
-}
 
 // Each series' name is its id.
 pub fn by_name(all: [Series]) -> List<Group> {
@@ -22,12 +12,12 @@ pub const standing = Series { name: "Standing", first: "Lunge", last: "Dog", few
 
 pub fn warriors(fewest: Rounds = 1) -> Sequence {
   slots: List<Slot> = [
-    held("Breathing", 120, 240, :essential, has_sides: false),
-    held("Lunge", 30, 60, :low),
-    held("Warrior", 60, 120, :high),
-    held("Triangle", 60, 90),
-    held("Dog", 30, 60, has_sides: false),
-    held("Bridge", 180, 360, has_sides: false),
+    slot_of("Breathing", 120s, 240s, :essential),
+    slot_of("Lunge", 30s, 60s, :low, has_sides: true),
+    slot_of("Warrior", 60s, 120s, :high, has_sides: true),
+    slot_of("Triangle", 60s, 90s, has_sides: true),
+    slot_of("Dog", 30s, 60s),
+    slot_of("Bridge", 180s, 360s),
   ]
   Sequence { slots, groups: by_name([Series { ..standing, fewest }]) }
 }
@@ -43,7 +33,7 @@ fn written(class: Sequence) -> Text {
 }
 
 test "a pose that's put between two poses of a series joins it, and one beside it doesn't" {
-  chair = held("Chair", 30, 60, has_sides: false)
+  chair = slot_of("Chair", 30s, 60s)
   expect written(warriors().adding(chair, "Triangle"))
     == "Breathing [Lunge Warrior Chair Triangle Dog] Bridge"
   expect written(warriors().adding(chair, "Lunge"))
@@ -75,11 +65,10 @@ test "a series outlasts its first pose, and is ungrouped when it's left with one
 
 test "no edit leaves a series beginning with a pose that has no sides" {
   expect warriors().moving("Dog", "Lunge") fails :no_sides("Standing", "Dog")
-  expect warriors()
-    .replacing("Lunge", held("Lunge", 30, 60, has_sides: false).pose) fails :no_sides(
-      "Standing",
-      "Lunge",
-    )
+  expect warriors().replacing("Lunge", slot_of("Lunge", 30s, 60s).pose) fails :no_sides(
+    "Standing",
+    "Lunge",
+  )
   expect warriors().moving("Dog", "Warrior").removing("Lunge") fails :no_sides("Standing", "Dog")
   expect warriors()
     .regrouping("Standing", Series { ..standing, first: "Breathing" }) fails :no_sides(
@@ -169,7 +158,7 @@ test "any moves and removals leave the series as the model does, or are refused 
 ) {
   set_time_limit(1m)
   var class = Sequence {
-    slots: List.filled_by(10, i => held("{i}", 30, 60, has_sides: i % 3 != 2)),
+    slots: List.filled_by(10, i => slot_of("{i}", 30s, 60s, has_sides: i % 3 != 2)),
     groups: by_name([
       Series { ..standing, name: "A", first: "0", last: "2" },
       Series { ..standing, name: "B", first: "3", last: "4" },

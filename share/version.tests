@@ -1,25 +1,17 @@
 import json
-import ./pose { Priority, Range, Slot, usual_rest }
+import ./class_helpers { slot_of }
+import ./pose { Slot, usual_rest }
 import ./series { by_name }
 import ./timeline
 
-fn timed(
-  name: Text,
-  seconds: Int,
-  has_sides: Bool = false,
-  prepared_by: List<Text> = [],
-  priority: Priority = :medium,
-) -> Timed {
-  Timed {
-    id: name,
-    pose: Pose { name, has_sides, time: Range.of(60, 600), priority, prepared_by },
-    seconds,
-  }
-}
+fn timed(slot: Slot, seconds: Int) -> Timed { Timed { id: slot.id, pose: slot.pose, seconds } }
 
 // 5:00, then 4:30 a side, and a rest of 6:00.
 fn hips() -> Version {
-  poses = [timed("Lunge", 300), timed("Pigeon", 270, has_sides: true, prepared_by: ["Lunge"])]
+  poses = [
+    timed(slot_of("Lunge"), 300),
+    timed(slot_of("Pigeon", has_sides: true, needs: ["Lunge"]), 270),
+  ]
   Version { length: :short, poses, rest: usual_rest, rest_seconds: 360 }
 }
 
@@ -55,19 +47,20 @@ fn class_of(poses: [Timed]) -> Sequence {
 
 test "a version is cut from a class only if it has that class's poses, and every essential one" {
   (lunge, pigeon) = (hips().poses[0], hips().poses[1])
-  expect hips().is_cut_from(class_of([lunge, timed("Crow", 60), pigeon]))
-  expect not hips().is_cut_from(class_of([lunge, timed("Crow", 60, priority: :essential), pigeon]))
+  expect hips().is_cut_from(class_of([lunge, timed(slot_of("Crow"), 60), pigeon]))
+  expect not hips()
+    .is_cut_from(class_of([lunge, timed(slot_of("Crow", priority: :essential), 60), pigeon]))
   expect not hips().is_cut_from(class_of([lunge]))
-  expect not hips().is_cut_from(class_of([timed("Pigeon", 270, has_sides: true), lunge]))
+  expect not hips().is_cut_from(class_of([timed(slot_of("Pigeon", has_sides: true), 270), lunge]))
 
-  needs_more = timed("Pigeon", 270, has_sides: true, prepared_by: ["Lunge", "Crow"])
-  expect not hips().is_cut_from(class_of([lunge, timed("Crow", 60), needs_more]))
+  needs_more = timed(slot_of("Pigeon", has_sides: true, needs: ["Lunge", "Crow"]), 270)
+  expect not hips().is_cut_from(class_of([lunge, timed(slot_of("Crow"), 60), needs_more]))
   expect not hips()
     .is_cut_from(Sequence { ..class_of([lunge, pigeon]), rest: Rest { ..usual_rest, name: "Nap" } })
 }
 
 test "a version isn't cut from a class that has its poses in another order" {
-  (cat, tree) = (timed("Cat", 300), timed("Tree", 540))
+  (cat, tree) = (timed(slot_of("Cat"), 300), timed(slot_of("Tree"), 540))
   version = Version { ..hips(), poses: [cat, tree] }
   expect version.is_cut_from(class_of([cat, tree]))
   expect not version.is_cut_from(class_of([tree, cat]))
@@ -86,9 +79,9 @@ const standing = Series { name: "Standing", first: "Lunge", last: "Dog", fewest:
 fn in_two_rounds() -> Version {
   repeat = Repeat { series: standing, rounds: 2 }
   poses = [
-    Timed { ..timed("Lunge", 60, has_sides: true), repeat },
-    Timed { ..timed("Dog", 120), repeat },
-    timed("Bridge", 120),
+    Timed { ..timed(slot_of("Lunge", has_sides: true), 60), repeat },
+    Timed { ..timed(slot_of("Dog"), 120), repeat },
+    timed(slot_of("Bridge"), 120),
   ]
   Version { length: :short, poses, rest: usual_rest, rest_seconds: 360 }
 }
@@ -135,6 +128,10 @@ test "a version is cut from a class only if it has just that class's series" {
   other = each(Series { ..standing, fewest: 3 }, Series { ..standing, last: "Bridge" })
   expect not version.is_cut_from(Sequence { ..class, groups: by_name([other]) })
 
-  ungrouped = Version { ..hips(), poses: [timed("Lunge", 300, has_sides: true), timed("Dog", 240)] }
+  ungrouped = Version {
+    ..hips(),
+    poses: [timed(slot_of("Lunge", has_sides: true), 300), timed(slot_of("Dog"), 240)],
+  }
+
   expect not ungrouped.is_cut_from(Sequence { ..class, groups: by_name([standing]) })
 }

@@ -3,12 +3,13 @@ import server/access_test { Customer }
 import server/request_search
 import server/scenarios { TestClient, anonymous }
 import server/two_worlds
+import ../share/class_helpers { slot_of }
 import ../share/series { Series }
 import ./account { joined, signed_in }
 import ./grouping { edit_series, sequence_of }
 import ./main { play }
 import ./people { invited }
-import ./planner { series_of, slot_of }
+import ./planner { series_of }
 import ./poses { hip_class, rename, slots_of }
 import ./review { publish, reviewed_by, seen_by, send_for_review }
 import ./classes
@@ -108,7 +109,7 @@ fn plan_class(teacher: TestClient, name: Str) {
   rename(teacher, id, slots[0], "Flow by {name}")
   teacher.send(Server.poses.move(id, slots[3].id, slots[2].id))
   teacher.send(
-    Server.poses.add(id, none, slot_of("Bind", 1, 2, needs: [slots[0].id, slots[1].id]).pose)
+    Server.poses.add(id, none, slot_of("Bind", 1m, 2m, needs: [slots[0].id, slots[1].id]).pose)
   )
 
   _ = teacher.send(Server.classes.fits([id]))

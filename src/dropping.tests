@@ -1,7 +1,8 @@
 import random
+import ../share/class_helpers { slot_of }
 import ../share/pose { Pose, Priority, Range, Slot }
 import ../share/sequence { max_poses }
-import ./planner { can_last, class, class_with_minutes, fixed_slot, least_of, stretching_in_tens }
+import ./planner { can_last, class, class_with_minutes, least_of, stretching_in_tens }
 
 // What becomes of a class in 20 minutes: the ids of the poses that are dropped, or else why not.
 type Outcome = drops(List<Text>) | no_version | gave_up
@@ -139,7 +140,7 @@ fn planted(seed: u64, count: Size, max_needs: Size, least: Priority) -> List<Slo
     }
   }
 
-  slots + [fixed_slot("Last", left, least)]
+  slots + [slot_of("Last", 1s * left, 1s * left, least)]
 }
 
 test "a large class keeps its important poses whenever some version does" (seed: u64, extra: u8) {

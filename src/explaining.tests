@@ -1,11 +1,12 @@
+import ../share/class_helpers { slot_of }
 import ../share/pose { Pose, Rest, Slot }
-import ../share/series { held, warriors }
+import ../share/series { warriors }
 import ./lineup { choosing, headstand_class }
 import ./samples
 import ./rounds { class_with_spared_round, drawn_class, drawn_class_with_choices }
 import ./planner {
-  class_with, series_of, three_rounds, Sketch, can_last, class, fixed_slot, least_of, sketched,
-  slot_of, stretching_in_tens,
+  class_with, series_of, three_rounds, Sketch, can_last, class, least_of, sketched,
+  stretching_in_tens,
 }
 
 fn explained(slots: List<Slot>) -> List<Text> { notes_on(class(slots)) }
@@ -16,12 +17,12 @@ fn notes_on(sequence: Sequence) -> List<Text> {
 
 test "each drop says how far over the class was, and each shortening what was given up" {
   slots = [
-    slot_of("Lunge", 1, 2, :low, has_sides: true),
-    slot_of("Bridge", 3, 3, :low),
-    slot_of("Squat", 4, 4, :low),
-    slot_of("Crow", 2, 2, needs: ["Squat"]),
-    slot_of("Wheel", 8, 8, :high, needs: ["Bridge"]),
-    slot_of("Twist", 1, 5, :essential, has_sides: true),
+    slot_of("Lunge", 1m, 2m, :low, has_sides: true),
+    slot_of("Bridge", 3m, 3m, :low),
+    slot_of("Squat", 4m, 4m, :low),
+    slot_of("Crow", 2m, 2m, needs: ["Squat"]),
+    slot_of("Wheel", 8m, 8m, :high, needs: ["Bridge"]),
+    slot_of("Twist", 1m, 5m, :essential, has_sides: true),
   ]
   expect explained(slots) == [
     "dropped Lunge: Low priority. Even with every pose at its shortest the class was 6:00 over, and this saves 2:00.",
@@ -33,14 +34,14 @@ test "each drop says how far over the class was, and each shortening what was gi
 }
 
 test "a pose that outlasts a more important one says why" {
-  needed = [slot_of("A", 1, 1, :low), slot_of("B", 10, 10), slot_of("C", 14, 14, :high)]
+  needed = [slot_of("A", 1m, 1m, :low), slot_of("B", 10m, 10m), slot_of("C", 14m, 14m, :high)]
   expect explained(needed)[1]
     == "spared A: Low priority, but without it the other poses couldn't fill exactly 20:00."
 
   freed = [
-    slot_of("A", 1, 1, :low),
-    slot_of("B", 10, 10, needs: ["A"]),
-    slot_of("C", 14, 15, :high),
+    slot_of("A", 1m, 1m, :low),
+    slot_of("B", 10m, 10m, needs: ["A"]),
+    slot_of("C", 14m, 15m, :high),
   ]
   expect explained(freed)[1..] == [
     "spared A: Low priority, but there's room for it now.",
@@ -49,32 +50,32 @@ test "a pose that outlasts a more important one says why" {
 }
 
 test "a pose that's dropped to keep the sides equal says so" {
-  odd = Slot { id: "B", pose: Pose { name: "B", time: Range.of(65, 65) } }
-  expect explained([slot_of("A", 1, 9, :essential, has_sides: true), odd])[0]
+  odd = slot_of("B", 65s, 65s)
+  expect explained([slot_of("A", 1m, 9m, :essential, has_sides: true), odd])[0]
     == "dropped B: Medium priority. With it, the class couldn't add up to exactly 20:00 with equal sides."
 }
 
 test "a shorter final rest is explained, and nothing is if nothing was cut" {
-  expect explained([slot_of("A", 5, 15)]).is_empty()
-  notes = plan(Sequence { slots: [slot_of("A", 15, 15)] }, :short).notes
+  expect explained([slot_of("A", 5m, 15m)]).is_empty()
+  notes = plan(Sequence { slots: [slot_of("A", 15m, 15m)] }, :short).notes
   expect notes.map(note => note.reason)
     == ["From 8:00 to 5:00. The final rest, giving up 3:00 of the 5:00 that it can spare."]
 }
 
 test "a length that doesn't fit says by how much" {
-  problems = plans(class([slot_of("A", 18, 50, :essential)])).map(it => it.problem)
+  problems = plans(class([slot_of("A", 18m, 50m, :essential)])).map(it => it.problem)
   expect problems[0].contains("need at least 23:00, which is 3:00 too long")
   expect problems[1] == ""
   expect problems[2].contains("lasts 55:00, which is 5:00 too short")
 }
 
 test "a class that can't add up is told apart from one that has too many choices to try" {
-  simple = [slot_of("A", 10, 10), slot_of("B", 10, 10)]
+  simple = [slot_of("A", 10m, 10m), slot_of("B", 10m, 10m)]
   expect plan(class(simple), :short).problem.starts_with("No choice of poses")
 
   tangled = List.filled_by(120, i => {
     needs: List<Text> = if i < 60 { [] } else { ["{i - 60}", "{(i - 59) % 60}", "{(i - 53) % 60}"] }
-    fixed_slot("{i}", 35, :low, needs: needs)
+    slot_of("{i}", 35s, 35s, :low, needs: needs)
   })
 
   expect plan(class(tangled), :short).problem.starts_with("There are too many choices")
@@ -82,9 +83,9 @@ test "a class that can't add up is told apart from one that has too many choices
 
 test "a preparation that outlasts its equals says why" {
   slots = [
-    slot_of("A", 9, 9, :low),
-    slot_of("B", 2, 2, :low),
-    slot_of("C", 6, 6, :high, needs: ["A"]),
+    slot_of("A", 9m, 9m, :low),
+    slot_of("B", 2m, 2m, :low),
+    slot_of("C", 6m, 6m, :high, needs: ["A"]),
   ]
   expect explained(slots)[1..] == ["spared A: Low priority, but it prepares for C."]
 }
@@ -171,7 +172,7 @@ test "a way in that's a preparation too says both, and one that's left alone say
   expect cuts_of(sequence)[2]
     == "spared Lunge: Low priority, but it's the way into Standing, and prepares for Warrior."
 
-  (a, b) = (held("A", 60, 60, :low), held("B", 60, 60))
+  (a, b) = (slot_of("A", 60s, 60s, :low, has_sides: true), slot_of("B", 60s, 60s, has_sides: true))
   expect cuts_of(class_with([a, b], [series_of(a, b, 3, 3)], Range.of(600, 900)))[1]
     == "spared A: Low priority, but without it the other poses couldn't fill exactly 20:00."
 }

@@ -2,10 +2,11 @@
 import calls { Edit, Seen }
 import tasks
 import server/scenarios { TestClient, kill, start }
+import ../share/class_helpers { slot_of }
 import ../share/details { Details }
 import ../share/pose { Pose }
 import ../share/sequence { Sequence }
-import ../share/series { Group, Series, held, standing, warriors }
+import ../share/series { Group, Series, standing, warriors }
 import ./account { joined, signed_in }
 import ./main { play }
 import ./people { invited }
@@ -62,7 +63,7 @@ test "a series follows the poses that are added, moved and removed" {
     [_, lunge, warrior, triangle, dog, bridge] = slots_of(ann, id) else panic("it has six poses")
     expected = match each(0..5) {
       0 => {
-        ann.send(Server.poses.add(id, triangle.id, held("Chair", 30, 60, has_sides: false).pose))
+        ann.send(Server.poses.add(id, triangle.id, slot_of("Chair", 30s, 60s).pose))
         "Lunge Warrior Chair Triangle Dog"
       }
       1 => {

@@ -1,8 +1,9 @@
+import ../share/class_helpers { slot_of }
 import ../share/pose { LengthChoice }
 import ../share/series { standing, warriors }
 import ../share/timeline
 import ../share/version { Version }
-import ./planner { fit, lengths_that_fit, planned, slot_of, version_of }
+import ./planner { fit, lengths_that_fit, planned, version_of }
 import ./samples
 
 // The class, with this choice for the pose that has this id.
@@ -52,7 +53,7 @@ test "a pose is left out of every round of its series, which can save a round" {
 // It fits just 20 minutes, and needs Headstand for that.
 pub fn headstand_class() -> Sequence {
   Sequence {
-    slots: [slot_of("Breathing", 2, 4), slot_of("Headstand", 5, 10), slot_of("Child", 5, 7)],
+    slots: [slot_of("Breathing", 2m, 4m), slot_of("Headstand", 5m, 10m), slot_of("Child", 5m, 7m)],
   }
 }
 
@@ -71,10 +72,10 @@ fn left_out_of(class: Sequence, length: Length) -> Text {
 
 test "a pose goes with its preparation, however far back that is" {
   class = planner.class([
-    slot_of("Cat", 1, 2),
-    slot_of("Cobra", 1, 2, needs: ["Cat"]),
-    slot_of("Tree", 5, 60),
-    slot_of("Camel", 1, 2, :high, needs: ["Tree", "Cobra"]),
+    slot_of("Cat", 1m, 2m),
+    slot_of("Cobra", 1m, 2m, needs: ["Cat"]),
+    slot_of("Tree", 5m, 60m),
+    slot_of("Camel", 1m, 2m, :high, needs: ["Tree", "Cobra"]),
   ])
   saved = choosing(class, "Cat", :from_forty)
   expect Length.all.map(length => names(fit(saved, length)))

@@ -1,26 +1,8 @@
 import random
+import ../share/class_helpers { slot_of }
 import ../share/hold { clock }
 import ../share/pose { Pose, Priority, Range, Rest, Slot }
-import ../share/series { Rounds, Series, by_name, held, warriors }
-
-// The times are in minutes, and the pose's name is its id.
-pub fn slot_of(
-  name: Text,
-  shortest: Int,
-  longest: Int,
-  priority: Priority = :medium,
-  has_sides: Bool = false,
-  needs: List<Text> = [],
-) -> Slot {
-  time = Range.of(shortest * 60, longest * 60)
-  Slot { id: name, pose: Pose { name, time, priority, has_sides, prepared_by: needs } }
-}
-
-// A pose whose time, in seconds, can't vary.
-pub fn fixed_slot(name: Text, seconds: Int, priority: Priority, needs: List<Text> = []) -> Slot {
-  time = Range.of(seconds, seconds)
-  Slot { id: name, pose: Pose { name, time, priority, prepared_by: needs } }
-}
+import ../share/series { Rounds, Series, by_name, warriors }
 
 // What a pose outside a series takes at its shortest.
 pub fn least_of(slot: Slot) -> Int {
@@ -37,114 +19,111 @@ fn in_twenty(slots: List<Slot>) -> Text {
 }
 
 test "poses are shortened before any is dropped, and the less important give up more" {
-  expect in_twenty([slot_of("A", 5, 10, :low), slot_of("B", 5, 10, :essential)]) == "A 6:00, B 9:00"
-  expect in_twenty([slot_of("A", 5, 10, :low), slot_of("B", 10, 15, :essential)])
+  expect in_twenty([slot_of("A", 5m, 10m, :low), slot_of("B", 5m, 10m, :essential)])
+    == "A 6:00, B 9:00"
+  expect in_twenty([slot_of("A", 5m, 10m, :low), slot_of("B", 10m, 15m, :essential)])
     == "A 5:00, B 10:00"
 }
 
 test "spare time goes by each pose's range, and the final rest counts as essential" {
-  expect in_twenty([slot_of("A", 5, 15), slot_of("B", 4, 9)]) == "A 9:00, B 6:00"
+  expect in_twenty([slot_of("A", 5m, 15m), slot_of("B", 4m, 9m)]) == "A 9:00, B 6:00"
 
   rest = Rest { name: "Rest", time: Range.of(300, 900) }
-  expect fit(Sequence { slots: [slot_of("A", 5, 15, :essential)], rest }, :short).rest_seconds
+  expect fit(Sequence { slots: [slot_of("A", 5m, 15m, :essential)], rest }, :short).rest_seconds
     == 600
 }
 
 test "a pose with sides counts twice" {
-  expect in_twenty([slot_of("A", 1, 9, has_sides: true), slot_of("B", 4, 4)]) == "A 5:30, B 4:00"
+  expect in_twenty([slot_of("A", 1m, 9m, has_sides: true), slot_of("B", 4m, 4m)])
+    == "A 5:30, B 4:00"
 }
 
 test "the least important pose is dropped, wherever it comes" {
-  expect in_twenty([slot_of("A", 6, 9, :low), slot_of("B", 6, 6, :high), slot_of("C", 6, 9)])
+  expect in_twenty([slot_of("A", 6m, 9m, :low), slot_of("B", 6m, 6m, :high), slot_of("C", 6m, 9m)])
     == "B 6:00, C 9:00"
 }
 
 test "among equals, the pose that saves most is dropped, and then the later one" {
-  expect in_twenty([slot_of("A", 7, 7), slot_of("B", 6, 9), slot_of("C", 6, 6)]) == "B 9:00, C 6:00"
-  expect in_twenty([slot_of("A", 6, 9), slot_of("B", 6, 6), slot_of("C", 6, 9)]) == "A 9:00, B 6:00"
+  expect in_twenty([slot_of("A", 7m, 7m), slot_of("B", 6m, 9m), slot_of("C", 6m, 6m)])
+    == "B 9:00, C 6:00"
+  expect in_twenty([slot_of("A", 6m, 9m), slot_of("B", 6m, 6m), slot_of("C", 6m, 9m)])
+    == "A 9:00, B 6:00"
 }
 
 test "a preparation of low priority stays for as long as the pose that needs it" {
   slots = [
-    slot_of("A", 3, 3, :low),
-    slot_of("B", 3, 3, :low, needs: ["A"]),
-    slot_of("C", 6, 9),
-    slot_of("D", 6, 9, :high, needs: ["B"]),
+    slot_of("A", 3m, 3m, :low),
+    slot_of("B", 3m, 3m, :low, needs: ["A"]),
+    slot_of("C", 6m, 9m),
+    slot_of("D", 6m, 9m, :high, needs: ["B"]),
   ]
   expect in_twenty(slots) == "A 3:00, B 3:00, D 9:00"
 }
 
 test "a pose is spared if the class would be too short without it" {
-  expect in_twenty([slot_of("A", 1, 1, :low), slot_of("B", 10, 10), slot_of("C", 14, 14, :high)])
-    == "A 1:00, C 14:00"
+  expect in_twenty([
+    slot_of("A", 1m, 1m, :low),
+    slot_of("B", 10m, 10m),
+    slot_of("C", 14m, 14m, :high),
+  ]) == "A 1:00, C 14:00"
 }
 
 test "a class that can't fit says why" {
   expect in_twenty([]) fails :too_short(300)
-  expect in_twenty([slot_of("A", 1, 7, has_sides: true)]) fails :too_short(1140)
+  expect in_twenty([slot_of("A", 1m, 7m, has_sides: true)]) fails :too_short(1140)
   expect in_twenty([
-    slot_of("A", 8, 9, :low),
-    slot_of("B", 8, 9, :essential, needs: ["A"]),
+    slot_of("A", 8m, 9m, :low),
+    slot_of("B", 8m, 9m, :essential, needs: ["A"]),
   ]) fails :too_long(1260)
-  expect in_twenty([slot_of("A", 10, 10), slot_of("B", 10, 10)]) fails :inexact
+  expect in_twenty([slot_of("A", 10m, 10m), slot_of("B", 10m, 10m)]) fails :inexact
 }
 
 test "an odd 5 seconds never go to just one side" {
-  sided = slot_of("A", 1, 9, :essential, has_sides: true)
-  fixed = Slot { id: "B", pose: Pose { name: "B", time: Range.of(65, 65), priority: :essential } }
+  sided = slot_of("A", 1m, 9m, :essential, has_sides: true)
+  fixed = slot_of("B", 65s, 65s, :essential)
   expect in_twenty([sided, fixed]) fails :inexact
 
-  loose = Slot { id: "B", pose: Pose { name: "B", time: Range.of(60, 65), priority: :essential } }
+  loose = slot_of("B", 60s, 65s, :essential)
   expect in_twenty([sided, loose]) == "A 7:00, B 1:00"
 }
 
 test "the only pose that could take an odd 5 seconds isn't used up, or counted on once it's dropped" {
-  sided = Slot {
-    id: "A",
-    pose: Pose { name: "A", has_sides: true, time: Range.of(60, 70), priority: :low },
-  }
+  sided = slot_of("A", 60s, 70s, :low, has_sides: true)
 
-  single = Slot {
-    id: "B",
-    pose: Pose { name: "B", time: Range.of(770, 775), priority: :essential },
-  }
+  single = slot_of("B", 770s, 775s, :essential)
 
   expect in_twenty([sided, single]) == "A 1:05, B 12:50"
 
-  fixed = Slot { id: "B", pose: Pose { name: "B", time: Range.of(65, 65), priority: :essential } }
+  fixed = slot_of("B", 65s, 65s, :essential)
   expect in_twenty([
-    slot_of("A", 1, 9, :essential, has_sides: true),
+    slot_of("A", 1m, 9m, :essential, has_sides: true),
     fixed,
-    slot_of("C", 14, 15),
+    slot_of("C", 14m, 15m),
   ]) fails :inexact
 }
 
 test "an odd 5 seconds cost just the pose that has them, and any that it prepares for" {
   slots = [
-    slot_of("Pigeon", 1, 9, :essential, has_sides: true),
-    fixed_slot("Cat", 60, :low),
-    fixed_slot("Tree", 120, :medium),
-    fixed_slot("Bridge", 65, :high),
-    fixed_slot("Wheel", 60, :medium, needs: ["Bridge"]),
+    slot_of("Pigeon", 1m, 9m, :essential, has_sides: true),
+    slot_of("Cat", 60s, 60s, :low),
+    slot_of("Tree", 120s, 120s, :medium),
+    slot_of("Bridge", 65s, 65s, :high),
+    slot_of("Wheel", 60s, 60s, :medium, needs: ["Bridge"]),
   ]
   expect in_twenty(slots) == "Pigeon 6:00, Cat 1:00, Tree 2:00"
 }
 
 test "the largest class is planned, and one that can never add up is known not to" {
-  tight = List.filled_by(120, i => Slot {
-    id: "{i}",
-    pose: Pose { name: "Flow", time: Range.of(35, 35) },
-  })
-
+  tight = List.filled_by(120, i => slot_of("{i}", 35s, 35s))
   expect fit(class(tight), :short) fails :inexact
   expect fit(class(tight), :medium).poses.size == 60
 }
 
 // Only 6:05 and one minute fill the time beside the high pose, and the 6:05 is first in line to go.
 pub fn class_with_minutes(count: Int) -> List<Slot> {
-  [fixed_slot("Long", 365, :low)]
-    + List.filled_by(count, i => fixed_slot("Minute {i}", 60, :low))
-    + [fixed_slot("High", 55, :high), fixed_slot("Peak", 420, :essential)]
+  [slot_of("Long", 365s, 365s, :low)]
+    + List.filled_by(count, i => slot_of("Minute {i}", 60s, 60s, :low))
+    + [slot_of("High", 55s, 55s, :high), slot_of("Peak", 420s, 420s, :essential)]
 }
 
 test "a high pose isn't dropped because the way to keep it takes long to find" {
@@ -181,15 +160,18 @@ test "what a pose saves counts each time that it's done, and the way in stays th
 }
 
 test "a way in that's left alone keeps its rounds, and it goes if it has to" {
-  (a, b) = (held("A", 60, 60, :low), held("B", 60, 60))
+  (a, b) = (slot_of("A", 60s, 60s, :low, has_sides: true), slot_of("B", 60s, 60s, has_sides: true))
   series = [series_of(a, b, 3, 3)]
   expect planned(class_with([a, b], series, Range.of(600, 900))) == "A 6×1:00, rest 14:00"
-  expect planned(class_with([a, b, slot_of("C", 5, 5, :high)], series, Range.of(600, 900)))
+  expect planned(class_with([a, b, slot_of("C", 5m, 5m, :high)], series, Range.of(600, 900)))
     == "C 1×5:00, rest 15:00"
 }
 
 pub fn three_rounds(rest: Range) -> Sequence {
-  (a, b) = (held("A", 60, 120, :essential), held("B", 60, 120, :essential))
+  (a, b) = (
+    slot_of("A", 60s, 120s, :essential, has_sides: true),
+    slot_of("B", 60s, 120s, :essential, has_sides: true),
+  )
   class_with([a, b], [series_of(a, b, 3, 3)], rest)
 }
 
@@ -201,9 +183,9 @@ test "three rounds grow 30 seconds at a time, and the rest has to make up the di
 test "a gap that takes two poses to mend costs just those two" {
   class = three_rounds(Range.of(240, 240))
   others = [
-    fixed_slot("Thirty", 30, :low),
-    fixed_slot("Ten", 10, :low),
-    fixed_slot("Five", 5, :medium),
+    slot_of("Thirty", 30s, 30s, :low),
+    slot_of("Ten", 10s, 10s, :low),
+    slot_of("Five", 5s, 5s, :medium),
   ]
   expect planned(Sequence { ..class, slots: class.slots + others })
     == "A 6×1:20, B 6×1:15, Thirty 1×0:30, rest 4:00"

@@ -1,11 +1,11 @@
 import tasks
 import server/scenarios { TestClient, kill, start }
+import ../share/class_helpers { slot_of }
 import ../share/details { Details }
 import ../share/pose { Range }
 import ./account { signed_in }
 import ./main { play }
 import ./people { invited }
-import ./planner { slot_of }
 
 with scenarios
 
@@ -18,13 +18,13 @@ pub fn slots_of(teacher: TestClient, id: Str) -> List<Slot> {
 // - In 40 it also has Flow for 20:00, and in 60 everything is at its longest.
 pub fn hip_class(teacher: TestClient, title: details.Title = "Hips") -> Text {
   id = teacher.send(Server.classes.create(Details { title }))
-  teacher.send(Server.poses.add(id, none, slot_of("Flow", 20, 25).pose))
-  teacher.send(Server.poses.add(id, none, slot_of("Lunge", 2, 3, :low, has_sides: true).pose))
+  teacher.send(Server.poses.add(id, none, slot_of("Flow", 20m, 25m).pose))
+  teacher.send(Server.poses.add(id, none, slot_of("Lunge", 2m, 3m, :low, has_sides: true).pose))
   needs: List<Text> = [slots_of(teacher, id)[1].id]
   teacher.send(
-    Server.poses.add(id, none, slot_of("Pigeon", 5, 7, :high, has_sides: true, needs: needs).pose)
+    Server.poses.add(id, none, slot_of("Pigeon", 5m, 7m, :high, has_sides: true, needs: needs).pose)
   )
-  teacher.send(Server.poses.add(id, none, slot_of("Twist", 4, 7, :low).pose))
+  teacher.send(Server.poses.add(id, none, slot_of("Twist", 4m, 7m, :low).pose))
 
   rest = teacher.send(Server.classes.one(id)).sequence.rest
   _ = teacher.send(Server.poses.update_rest(id, Edit.of(rest, Rest {
@@ -80,7 +80,7 @@ test "if one person removes a pose as another makes it a preparation, just one s
       replies = tasks.map_index(2, i => if i == 0 {
         ann.post_call(Server.poses.remove(id, Seen.of(twist)))
       } else {
-        lead.post_call(Server.poses.add(id, none, slot_of("Bind", 1, 2, needs: [twist.id]).pose))
+        lead.post_call(Server.poses.add(id, none, slot_of("Bind", 1m, 2m, needs: [twist.id]).pose))
       })
 
       expect replies.count(reply => reply.status() == 200) == 1
@@ -94,7 +94,7 @@ test "a pose is added once, even if it's sent again after the server is killed" 
     (ann, _) = invited("ann", :teacher)
     id = hip_class(ann)
     same_call = ann.with_header("idempotency-key", "k1")
-    adding = Server.poses.add(id, slots_of(ann, id)[0].id, slot_of("Cat", 1, 2).pose)
+    adding = Server.poses.add(id, slots_of(ann, id)[0].id, slot_of("Cat", 1m, 2m).pose)
     same_call.send(adding)
     kill()
     start([])

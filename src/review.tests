@@ -1,13 +1,14 @@
 import calls { Edit }
 import tasks
 import server/scenarios { TestClient }
+import ../share/class_helpers { slot_of }
 import ../share/details { Details }
 import ../share/pose { Rest }
 import ../share/timeline
 import ./account { signed_in }
 import ./main { play }
 import ./people { invited }
-import ./planner { series_of, slot_of }
+import ./planner { series_of }
 import ./poses { hip_class, rename, slots_of }
 import ./library
 
@@ -135,7 +136,7 @@ pub fn make_save(teacher: TestClient, id: Str, save: TeachersSave) {
   match save {
     :describe => _ =
       teacher.send(Server.classes.describe(id, Edit.of(class.details, Details { title: "Unread" })))
-    :add_pose => teacher.send(Server.poses.add(id, none, slot_of("Unread", 1, 2).pose))
+    :add_pose => teacher.send(Server.poses.add(id, none, slot_of("Unread", 1m, 2m).pose))
     :edit_pose => rename(teacher, id, first, "Unread")
     :move_pose => teacher.send(Server.poses.move(id, first.id, none))
     :remove_pose => teacher.send(Server.poses.remove(id, Seen.of(first)))
@@ -191,7 +192,7 @@ test "a length that doesn't fit can't be released, and nor can none at all" {
     (ann, _) = invited("ann", :teacher)
     id = ann.send(Server.classes.create(Details { title: "Brief" }))
     expect send_for_review(ann, id) fails e and e.message.contains("doesn't fit any length")
-    ann.send(Server.poses.add(id, none, slot_of("Flow", 10, 20).pose))
+    ann.send(Server.poses.add(id, none, slot_of("Flow", 10m, 20m).pose))
     expect publish(ann, id, lengths: [:short, :medium]) fails e
       and e.message == "The class doesn't fit 40 minutes."
     expect publish(ann, id, lengths: []) fails e and e.message == "Choose a length to release."

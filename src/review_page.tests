@@ -2,12 +2,12 @@
 import calls { Edit, Seen }
 import test_tabs { css, role, wait }
 import server/scenarios
+import ../share/class_helpers { slot_of }
 import ../share/details { Details }
 import ../share/pose { Pose }
 import ./account { signed_in }
 import ./main { play }
 import ./people { invited }
-import ./planner { slot_of }
 import ./poses { hip_class, rename, slots_of }
 import ./review { TeachersSave, make_save, publish, reviewed_by, seen_by, send_for_review }
 import ./classes
@@ -38,7 +38,7 @@ test "the studio lists each class's status, the lengths that it fits and those t
     publish(ann, edited, lengths: [:full, :short])
     rename(ann, edited, slots_of(ann, edited)[0], "Dance")
     wait(1s)
-    ann.send(Server.poses.add(brief, none, slot_of("Flow", 10, 20).pose))
+    ann.send(Server.poses.add(brief, none, slot_of("Flow", 10m, 20m).pose))
     wait(1s)
     publish(ann, hip_class(ann, "Fresh"), lengths: [:medium])
 
@@ -289,7 +289,7 @@ test "a length that doesn't fit isn't offered for release" {
   play(() => {
     lead = signed_in("admin")
     id = lead.send(Server.classes.create(Details { title: "Brief" }))
-    lead.send(Server.poses.add(id, none, slot_of("Flow", 10, 20).pose))
+    lead.send(Server.poses.add(id, none, slot_of("Flow", 10m, 20m).pose))
     tab = lead.open_tab("/studio/{id}/review")
     tab.click("Send for review")
     expect tab.is_disabled("40 minutes (doesn't fit)")
@@ -302,7 +302,7 @@ test "a length that doesn't fit has no times, on the review screen or in the lis
   play(() => {
     lead = signed_in("admin")
     id = lead.send(Server.classes.create(Details { title: "Brief" }))
-    lead.send(Server.poses.add(id, none, slot_of("Flow", 10, 20).pose))
+    lead.send(Server.poses.add(id, none, slot_of("Flow", 10m, 20m).pose))
     tab = lead.open_tab("/studio/{id}/review")
     expect tab.texts(css(".comparison td span")).chunks(3).map(row => row.join(" | "))
       == ["13:30 | – | –", "6:30 | – | –", "20:00 | – | –"]
@@ -356,7 +356,7 @@ test "the review marks a change of preparation between two poses that have one n
   play(() => {
     (ann, _) = invited("ann", :teacher)
     id = hip_class(ann)
-    ann.send(Server.poses.add(id, slots_of(ann, id)[0].id, slot_of("Lunge", 1, 1).pose))
+    ann.send(Server.poses.add(id, slots_of(ann, id)[0].id, slot_of("Lunge", 1m, 1m).pose))
     publish(ann, id)
     (brief_lunge, pigeon) = (slots_of(ann, id)[0], slots_of(ann, id)[3])
     less_prepared = Pose { ..pigeon.pose, prepared_by: [brief_lunge.id] }
@@ -395,7 +395,7 @@ test "the comparison has every pose of a long class" {
     lead = signed_in("admin")
     id = lead.send(Server.classes.create(Details { title: "Long" }))
     for number in 1..=60 {
-      lead.send(Server.poses.add(id, none, slot_of("Pose {number}", 1, 1).pose))
+      lead.send(Server.poses.add(id, none, slot_of("Pose {number}", 1m, 1m).pose))
     }
 
     names = lead.open_tab("/studio/{id}/review").texts(css(".comparison td b"))

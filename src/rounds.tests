@@ -1,7 +1,8 @@
 import random
+import ../share/class_helpers { slot_of }
 import ../share/pose { LengthChoice, Priority, Range, Slot }
 import ../share/sequence { Sequence }
-import ../share/series { Rounds, Series, held, warriors }
+import ../share/series { Rounds, Series, warriors }
 import ../share/timeline
 import ./planner { class_with, planned, series_of }
 
@@ -22,8 +23,11 @@ test "a series stops at its fewest rounds, and only then is a pose dropped" {
 }
 
 pub fn class_with_spared_round() -> Sequence {
-  (a, b) = (held("A", 120, 120, :high), held("B", 120, 120, :high))
-  bridge = held("Bridge", 180, 180, :low, has_sides: false)
+  (a, b) = (
+    slot_of("A", 120s, 120s, :high, has_sides: true),
+    slot_of("B", 120s, 120s, :high, has_sides: true),
+  )
+  bridge = slot_of("Bridge", 180s, 180s, :low)
   class_with([a, b, bridge], [series_of(a, b, 1, 2)], Range.of(240, 360))
 }
 
@@ -32,12 +36,16 @@ test "a round is spared if the class would be too short without it" {
 }
 
 // Each has two poses with sides and fixed times, and from 1 to `most` rounds.
-fn two_series(a: (Int, Int, Rounds), b: (Int, Int, Rounds), rest: Range) -> Sequence {
+fn two_series(
+  a: (Duration, Duration, Rounds),
+  b: (Duration, Duration, Rounds),
+  rest: Range,
+) -> Sequence {
   slots: List<Slot> = [
-    held("A1", a.0, a.0),
-    held("A2", a.1, a.1),
-    held("B1", b.0, b.0),
-    held("B2", b.1, b.1),
+    slot_of("A1", a.0, a.0, has_sides: true),
+    slot_of("A2", a.1, a.1, has_sides: true),
+    slot_of("B1", b.0, b.0, has_sides: true),
+    slot_of("B2", b.1, b.1, has_sides: true),
   ]
   series = [
     series_of(slots[2], slots[3], 1, b.2, name: "B"),
@@ -47,19 +55,19 @@ fn two_series(a: (Int, Int, Rounds), b: (Int, Int, Rounds), rest: Range) -> Sequ
 }
 
 test "a round goes from the series with the most left, and then where it saves most" {
-  expect planned(two_series((30, 30, 4), (60, 90, 2), Range.of(300, 600)))
+  expect planned(two_series((30s, 30s, 4), (60s, 90s, 2), Range.of(300, 600)))
     == "A1 4×0:30, A2 4×0:30, B1 4×1:00, B2 4×1:30, rest 6:00"
-  expect planned(two_series((30, 30, 4), (60, 90, 2), Range.of(420, 720)))
+  expect planned(two_series((30s, 30s, 4), (60s, 90s, 2), Range.of(420, 720)))
     == "A1 4×0:30, A2 4×0:30, B1 2×1:00, B2 2×1:30, rest 11:00"
 }
 
 test "among equals, a round goes from the series that's later in the class" {
-  expect planned(two_series((60, 60, 2), (60, 60, 2), Range.of(300, 600)))
+  expect planned(two_series((60s, 60s, 2), (60s, 60s, 2), Range.of(300, 600)))
     == "A1 4×1:00, A2 4×1:00, B1 2×1:00, B2 2×1:00, rest 8:00"
 }
 
 test "when a round is spared, the next series is tried" {
-  expect planned(two_series((30, 30, 2), (60, 120, 2), Range.of(360, 360)))
+  expect planned(two_series((30s, 30s, 2), (60s, 120s, 2), Range.of(360, 360)))
     == "A1 2×0:30, A2 2×0:30, B1 4×1:00, B2 4×2:00, rest 6:00"
 }
 
@@ -73,7 +81,13 @@ pub fn drawn_class(seed: u64) -> Sequence {
     (shortest, other) = (5 + 5 * rng.below(14), rng.below(30))
     slack = if is_tight { 0 } else { 5 * rng.below(3) * rng.below(6) }
     priority = Priority.all[rng.below(7) / 2]
-    var slot = held("{at}", shortest, shortest + slack, priority, has_sides: rng.below(3) == 0)
+    var slot = slot_of(
+      "{at}",
+      1s * shortest,
+      1s * (shortest + slack),
+      priority,
+      has_sides: rng.below(3) == 0,
+    )
     if other < at { slot.pose.prepared_by = ["{other}"] }
     slots.push(slot)
   }

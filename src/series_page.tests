@@ -2,10 +2,11 @@
 import calls { Edit, Seen }
 import test_tabs { BoundingBox, BrowserTab, css, wait }
 import server/scenarios
+import ../share/class_helpers { slot_of }
 import ../share/details { Details }
 import ../share/pose { Pose }
 import ../share/sequence { Sequence }
-import ../share/series { Series, held }
+import ../share/series { Series }
 import ./account { joined, signed_in }
 import ./grouping { edit_series, sequence_of, ungrouped_warriors, warriors_class }
 import ./library { sequence_on }
@@ -197,7 +198,7 @@ test "the comparison has a row for everything in a class that's all series" {
     lead = signed_in("admin")
     id = lead.send(Server.classes.create(Details { title: "Pairs" }))
     for _ in 0..120 {
-      lead.send(Server.poses.add(id, none, held("Pose", 5, 5).pose))
+      lead.send(Server.poses.add(id, none, slot_of("Pose", 5s, 5s, has_sides: true).pose))
     }
 
     for pair in slots_of(lead, id).chunks(2) {

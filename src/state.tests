@@ -1,13 +1,14 @@
 // These tests break each rule in `State.rules` on purpose. The mutations never do, so nothing else
 // would notice if a rule were weakened or removed.
 
+import ../share/class_helpers { slot_of }
 import ../share/details { Title }
 import ../share/version { Timed }
-import ./planner { class, slot_of }
+import ./planner { class }
 
 // It fits 20 minutes and 40.
 fn sequence_with(pose_name: Title) -> Sequence {
-  class([slot_of(pose_name, 10, 40), slot_of("Twist", 1, 5, :low)])
+  class([slot_of(pose_name, 10m, 40m), slot_of("Twist", 1m, 5m, :low)])
 }
 
 fn draft_by(
