@@ -1,26 +1,6 @@
 import json
-import ./class_helpers { slot_of }
-import ./pose { Pose, Priority, Range }
-import ./sequence { Refusal, Sequence }
-
-// Each series' name is its id.
-pub fn by_name(all: [Series]) -> List<Group> {
-  all.map(series => Group { id: series.name, series })
-}
-
-pub const standing = Series { name: "Standing", first: "Lunge", last: "Dog", fewest: 1, most: 4 }
-
-pub fn warriors(fewest: Rounds = 1) -> Sequence {
-  slots: List<Slot> = [
-    slot_of("Breathing", 120s, 240s, :essential),
-    slot_of("Lunge", 30s, 60s, :low, has_sides: true),
-    slot_of("Warrior", 60s, 120s, :high, has_sides: true),
-    slot_of("Triangle", 60s, 90s, has_sides: true),
-    slot_of("Dog", 30s, 60s),
-    slot_of("Bridge", 180s, 360s),
-  ]
-  Sequence { slots, groups: by_name([Series { ..standing, fewest }]) }
-}
+import ./class_helpers { by_name, slot_of, standing, warriors }
+import ./sequence { Sequence }
 
 // Each series is in brackets.
 fn written(class: Sequence) -> Text {

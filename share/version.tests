@@ -1,7 +1,6 @@
 import json
-import ./class_helpers { slot_of }
+import ./class_helpers { by_name, slot_of }
 import ./pose { Slot, usual_rest }
-import ./series { by_name }
 import ./timeline
 
 fn timed(slot: Slot, seconds: Int) -> Timed { Timed { id: slot.id, pose: slot.pose, seconds } }

@@ -3,13 +3,12 @@ import server/access_test { Customer }
 import server/request_search
 import server/scenarios { TestClient, anonymous }
 import server/two_worlds
-import ../share/class_helpers { slot_of }
+import ../share/class_helpers { series_of, slot_of }
 import ../share/series { Series }
 import ./account { joined, signed_in }
 import ./grouping { edit_series, sequence_of }
 import ./main { play }
 import ./people { invited }
-import ./planner { series_of }
 import ./poses { hip_class, rename, slots_of }
 import ./review { publish, reviewed_by, seen_by, send_for_review }
 import ./classes

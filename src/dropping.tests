@@ -1,8 +1,8 @@
 import random
-import ../share/class_helpers { slot_of }
+import ../share/class_helpers { class, class_with_minutes, slot_of }
 import ../share/pose { Pose, Priority, Range, Slot }
 import ../share/sequence { max_poses }
-import ./planner { can_last, class, class_with_minutes, least_of, stretching_in_tens }
+import ./planner_helpers { can_last, least_of, stretching_in_tens }
 
 // What becomes of a class in 20 minutes: the ids of the poses that are dropped, or else why not.
 type Outcome = drops(List<Text>) | no_version | gave_up

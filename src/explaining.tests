@@ -1,13 +1,12 @@
-import ../share/class_helpers { slot_of }
-import ../share/pose { Pose, Rest, Slot }
-import ../share/series { warriors }
-import ./lineup { choosing, headstand_class }
-import ./samples
-import ./rounds { class_with_spared_round, drawn_class, drawn_class_with_choices }
-import ./planner {
-  class_with, series_of, three_rounds, Sketch, can_last, class, least_of, sketched,
-  stretching_in_tens,
+import ../share/class_helpers {
+  choosing, class, class_with, class_with_spared_round, headstand_class, series_of, slot_of,
+  three_rounds, warriors,
 }
+import ../share/pose { Rest, Slot }
+import ./planner_helpers {
+  Sketch, can_last, drawn_class, drawn_class_with_choices, least_of, sketched, stretching_in_tens,
+}
+import ./samples
 
 fn explained(slots: List<Slot>) -> List<Text> { notes_on(class(slots)) }
 

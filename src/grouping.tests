@@ -2,15 +2,14 @@
 import calls { Edit, Seen }
 import tasks
 import server/scenarios { TestClient, kill, start }
-import ../share/class_helpers { slot_of }
+import ../share/class_helpers { series_of, slot_of, standing, warriors }
 import ../share/details { Details }
 import ../share/pose { Pose }
 import ../share/sequence { Sequence }
-import ../share/series { Group, Series, standing, warriors }
+import ../share/series { Series }
 import ./account { joined, signed_in }
 import ./main { play }
 import ./people { invited }
-import ./planner { series_of }
 import ./poses { slots_of }
 import ./review { publish, reviewed_by, send_for_review }
 import ./classes

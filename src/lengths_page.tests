@@ -2,12 +2,12 @@
 import calls { Edit }
 import test_tabs { BrowserTab, css }
 import server/scenarios { kill, start }
+import ../share/class_helpers { headstand_class }
 import ../share/details { Details }
 import ../share/hold { clock }
 import ../share/pose { Pose }
 import ./account { joined, signed_in }
 import ./grouping { sequence_of, warriors_class }
-import ./lineup { headstand_class }
 import ./main { play }
 import ./people { invited }
 import ./planning_page { move_up, pick_suggestion }

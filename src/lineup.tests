@@ -1,15 +1,9 @@
-import ../share/class_helpers { slot_of }
-import ../share/pose { LengthChoice }
-import ../share/series { standing, warriors }
+import ../share/class_helpers { choosing, class, headstand_class, slot_of, standing, warriors }
 import ../share/timeline
 import ../share/version { Version }
-import ./planner { fit, lengths_that_fit, planned, version_of }
+import ./planner { fit, lengths_that_fit }
+import ./planner_helpers { planned }
 import ./samples
-
-// The class, with this choice for the pose that has this id.
-pub fn choosing(class: Sequence, id: Str, lengths: LengthChoice) -> Sequence {
-  class.replacing(id, Pose { ..class.pose(id), lengths })
-}
 
 // What a member reads of a version.
 fn steps_at(class: Sequence, length: Length) -> List<timeline.Step> {
@@ -50,13 +44,6 @@ test "a pose is left out of every round of its series, which can save a round" {
   expect fit(class, :full).seconds_of("Triangle") is not none
 }
 
-// It fits just 20 minutes, and needs Headstand for that.
-pub fn headstand_class() -> Sequence {
-  Sequence {
-    slots: [slot_of("Breathing", 2m, 4m), slot_of("Headstand", 5m, 10m), slot_of("Child", 5m, 7m)],
-  }
-}
-
 test "a pose that's left out doesn't come back to fill the time" {
   class = choosing(headstand_class(), "Headstand", :from_forty)
   expect lengths_that_fit(headstand_class()) == [:short]
@@ -71,16 +58,16 @@ fn left_out_of(class: Sequence, length: Length) -> Text {
 }
 
 test "a pose goes with its preparation, however far back that is" {
-  class = planner.class([
+  backbends = class([
     slot_of("Cat", 1m, 2m),
     slot_of("Cobra", 1m, 2m, needs: ["Cat"]),
     slot_of("Tree", 5m, 60m),
     slot_of("Camel", 1m, 2m, :high, needs: ["Tree", "Cobra"]),
   ])
-  saved = choosing(class, "Cat", :from_forty)
+  saved = choosing(backbends, "Cat", :from_forty)
   expect Length.all.map(length => names(fit(saved, length)))
     == ["Tree", "Cat Cobra Tree Camel", "Cat Cobra Tree Camel"]
-  expect names(fit(choosing(class, "Camel", :from_forty), :short)) == "Cat Cobra Tree"
+  expect names(fit(choosing(backbends, "Camel", :from_forty), :short)) == "Cat Cobra Tree"
 }
 
 test "a series goes with its way in, and stays without any of its other poses" {

@@ -1,18 +1,9 @@
-import random
-import ../share/class_helpers { slot_of }
+import ../share/class_helpers {
+  class, class_with, class_with_minutes, series_of, slot_of, three_rounds, warriors,
+}
 import ../share/hold { clock }
-import ../share/pose { Pose, Priority, Range, Rest, Slot }
-import ../share/series { Rounds, Series, by_name, warriors }
-
-// What a pose outside a series takes at its shortest.
-pub fn least_of(slot: Slot) -> Int {
-  slot.pose.time.shortest.seconds * if slot.pose.has_sides { 2 } else { 1 }
-}
-
-// The final rest is just 5 minutes, which leaves 15 for the poses of a short version.
-pub fn class(slots: List<Slot>) -> Sequence {
-  Sequence { slots, rest: Rest { name: "Rest", time: Range.of(300, 300) } }
-}
+import ../share/pose { Priority, Range, Rest, Slot }
+import ./planner_helpers { Sketch, can_last, planned, sketched }
 
 fn in_twenty(slots: List<Slot>) -> Text {
   fit(class(slots), :short).poses.map(timed => "{timed.id} {clock(timed.seconds)}").join(", ")
@@ -119,40 +110,12 @@ test "the largest class is planned, and one that can never add up is known not t
   expect fit(class(tight), :medium).poses.size == 60
 }
 
-// Only 6:05 and one minute fill the time beside the high pose, and the 6:05 is first in line to go.
-pub fn class_with_minutes(count: Int) -> List<Slot> {
-  [slot_of("Long", 365s, 365s, :low)]
-    + List.filled_by(count, i => slot_of("Minute {i}", 60s, 60s, :low))
-    + [slot_of("High", 55s, 55s, :high), slot_of("Peak", 420s, 420s, :essential)]
-}
-
 test "a high pose isn't dropped because the way to keep it takes long to find" {
   expect in_twenty(class_with_minutes(each(14, 117)))
     == "Long 6:05, Minute 0 1:00, High 0:55, Peak 7:00"
 }
 
 // ## With a series
-
-pub fn series_of(
-  first: Slot,
-  last: Slot,
-  fewest: Rounds,
-  most: Rounds,
-  name: Text = "S",
-) -> Series {
-  Series { name, first: first.id, last: last.id, fewest, most }
-}
-
-pub fn class_with(slots: List<Slot>, series: [Series], rest: Range) -> Sequence {
-  Sequence { slots, groups: by_name(series), rest: Rest { name: "Rest", time: rest } }
-}
-
-// The 20 minute version, with how often each pose is done.
-pub fn planned(sequence: Sequence) -> Text {
-  version = fit(sequence, :short)
-  poses = version.poses.map(timed => "{timed.id} {timed.times()}×{clock(timed.seconds)}")
-  "{poses.join(", ")}, rest {clock(version.rest_seconds)}"
-}
 
 test "what a pose saves counts each time that it's done, and the way in stays though it's low" {
   expect planned(warriors(fewest: 4))
@@ -165,14 +128,6 @@ test "a way in that's left alone keeps its rounds, and it goes if it has to" {
   expect planned(class_with([a, b], series, Range.of(600, 900))) == "A 6×1:00, rest 14:00"
   expect planned(class_with([a, b, slot_of("C", 5m, 5m, :high)], series, Range.of(600, 900)))
     == "C 1×5:00, rest 15:00"
-}
-
-pub fn three_rounds(rest: Range) -> Sequence {
-  (a, b) = (
-    slot_of("A", 60s, 120s, :essential, has_sides: true),
-    slot_of("B", 60s, 120s, :essential, has_sides: true),
-  )
-  class_with([a, b], [series_of(a, b, 3, 3)], rest)
 }
 
 test "three rounds grow 30 seconds at a time, and the rest has to make up the difference" {
@@ -192,64 +147,6 @@ test "a gap that takes two poses to mend costs just those two" {
 }
 
 // ## Against a slow model, which tries every choice of poses
-
-pub data Sketch { shortest: u8, slack: u8, priority: Priority, has_sides: Bool, needs: u8 }
-
-// A third of the poses have a fixed time, since that's when a choice is hardest to find.
-pub fn sketched(sketches: [Sketch]) -> Sequence {
-  class(List.filled_by(sketches.size, i => {
-    sketch = sketches[i]
-    shortest = 5 + Int(sketch.shortest) * 37 % 90 * 5
-    longest = shortest + if sketch.slack % 3 == 0 { 0 } else { Int(sketch.slack) * 53 % 120 * 5 }
-    prepared_by: List<Text> = if sketch.needs % 10 < i { ["{sketch.needs % 10}"] } else { [] }
-    pose = Pose {
-      name: "{i}",
-      time: Range.of(shortest, longest),
-      priority: sketch.priority,
-      has_sides: sketch.has_sides,
-      prepared_by,
-    }
-
-    Slot { id: "{i}", pose }
-  }))
-}
-
-// Only poses with sides can stretch, so an odd 5 seconds can't be made up.
-pub fn stretching_in_tens(seed: u64) -> List<Slot> {
-  var rng = random.new(seed), slots = List<Slot>()
-  for at in 0..7 {
-    (shortest, has_sides, other) = (5 + 5 * rng.below(30), rng.below(2) == 0, rng.below(20))
-    pose = Pose {
-      name: "{at}",
-      time: Range.of(shortest, shortest + if has_sides { 5 * rng.below(80) } else { 0 }),
-      priority: Priority.all[rng.below(4)],
-      has_sides,
-      prepared_by: if other < at { ["{other}"] } else { [] },
-    }
-
-    slots.push(Slot { id: "{at}", pose })
-  }
-
-  slots
-}
-
-// Whether these poses can last exactly `seconds`, found by listing every total that they can make.
-pub fn can_last(slots: [Slot], seconds: Int) -> Bool {
-  var totals = Set.of([300])
-  for slot in slots {
-    (time, sides) = (slot.pose.time, if slot.pose.has_sides { 2 } else { 1 })
-    var next = Set<Int>()
-    for total in totals {
-      for hold in time.shortest.seconds..=time.longest.seconds by 5 {
-        if total + hold * sides <= seconds { next.add(total + hold * sides) }
-      }
-    }
-
-    totals = next
-  }
-
-  totals.has(seconds)
-}
 
 // Whether some version exists that keeps every pose of priority `least` or above.
 fn has_version(slots: [Slot], least: Priority, seconds: Int) -> Bool {

@@ -1,10 +1,4 @@
-import ../share/pose { Pose }
-import ../share/series { Repeat, standing }
-
-pub fn entry_done(times: Int, time: Range) -> Entry {
-  repeat = if times > 2 { Repeat { series: standing, rounds: times / 2 } } else { none }
-  Entry { id: "A", pose: Pose { name: "A", time, has_sides: times > 1 }, repeat }
-}
+import ./planner_helpers { entry_done }
 
 test "a length is in reach just when some times add up to it" (choices: [u8; 5]) {
   slacks = choices.map(it => if it % 3 == 0 { 0 } else { Int(it) % 11 })

@@ -1,14 +1,13 @@
 import calls { Edit }
 import tasks
 import server/scenarios { TestClient }
-import ../share/class_helpers { slot_of }
+import ../share/class_helpers { series_of, slot_of }
 import ../share/details { Details }
 import ../share/pose { Rest }
 import ../share/timeline
 import ./account { signed_in }
 import ./main { play }
 import ./people { invited }
-import ./planner { series_of }
 import ./poses { hip_class, rename, slots_of }
 import ./library
 

@@ -1,10 +1,12 @@
-import random
-import ../share/class_helpers { slot_of }
-import ../share/pose { LengthChoice, Priority, Range, Slot }
+import ../share/class_helpers {
+  class_with, class_with_spared_round, series_of, slot_of, standing, warriors,
+}
+import ../share/pose { Range, Slot }
 import ../share/sequence { Sequence }
-import ../share/series { Rounds, Series, warriors }
+import ../share/series { Rounds, Series }
 import ../share/timeline
-import ./planner { class_with, planned, series_of }
+import ./planner_helpers { drawn_class, drawn_class_with_choices, planned }
+import ./planner
 
 test "Warriors loses two rounds and no pose in 20 minutes, and nothing in 40 or 60" {
   steps = timeline.steps(planner.fit(warriors(), :short))
@@ -14,21 +16,12 @@ test "Warriors loses two rounds and no pose in 20 minutes, and nothing in 40 or 
   expect steps[1..17].chunks(4).map(it => it.count(step => step.part is :left)) == [0, 4, 0, 4]
 
   longer = planner.fit(warriors(), each(:medium, :full))
-  expect longer.rounds_of(series.standing) == 4 and timeline.steps(longer).size == 35
+  expect longer.rounds_of(standing) == 4 and timeline.steps(longer).size == 35
 }
 
 test "a series stops at its fewest rounds, and only then is a pose dropped" {
   expect planned(warriors(fewest: 3))
     == "Breathing 1×2:00, Lunge 6×0:30, Warrior 6×1:00, Dog 6×0:30, Bridge 1×3:00, rest 3:00"
-}
-
-pub fn class_with_spared_round() -> Sequence {
-  (a, b) = (
-    slot_of("A", 120s, 120s, :high, has_sides: true),
-    slot_of("B", 120s, 120s, :high, has_sides: true),
-  )
-  bridge = slot_of("Bridge", 180s, 180s, :low)
-  class_with([a, b, bridge], [series_of(a, b, 1, 2)], Range.of(240, 360))
 }
 
 test "a round is spared if the class would be too short without it" {
@@ -72,52 +65,6 @@ test "when a round is spared, the next series is tried" {
 }
 
 // ## A slow model, written from the ticket, which tries every choice of poses
-
-// Has up to three series. Half of the classes have times that hardly vary, which leaves gaps.
-pub fn drawn_class(seed: u64) -> Sequence {
-  var rng = random.new(seed), slots = List<Slot>(), series = List<Series>()
-  is_tight = rng.below(2) == 0
-  for at in 0..9 {
-    (shortest, other) = (5 + 5 * rng.below(14), rng.below(30))
-    slack = if is_tight { 0 } else { 5 * rng.below(3) * rng.below(6) }
-    priority = Priority.all[rng.below(7) / 2]
-    var slot = slot_of(
-      "{at}",
-      1s * shortest,
-      1s * (shortest + slack),
-      priority,
-      has_sides: rng.below(3) == 0,
-    )
-    if other < at { slot.pose.prepared_by = ["{other}"] }
-    slots.push(slot)
-  }
-
-  var first = rng.below(4)
-  while first < slots.size - 1 {
-    (last, most) = (min(first + 1 + rng.below(2), slots.size - 1), 1 + rng.below(4))
-    slots[first].pose.has_sides = true
-    slots[first].pose.time.longest.seconds += 5 * rng.below(40)
-    series.push(series_of(slots[first], slots[last], 1 + rng.below(most), most, name: "S{first}"))
-    first = last + 1 + rng.below(6)
-  }
-
-  rest = 5 + 5 * rng.below(140)
-  class_with(
-    slots,
-    series.reversed(),
-    Range.of(rest, rest + if is_tight { 0 } else { 5 * rng.below(20) }),
-  )
-}
-
-// The same, with a pose or two saved for the longer versions.
-pub fn drawn_class_with_choices(seed: u64) -> Sequence {
-  var class = drawn_class(seed), rng = random.stream(seed, 1)
-  for _ in 0..=rng.below(2) {
-    class.slots[rng.below(class.slots.size)].pose.lengths = LengthChoice.all[1 + rng.below(2)]
-  }
-
-  class
-}
 
 // A pose's id is its position. `rounds` goes by the series' name.
 type Model { class: Sequence, rounds: Map<Text, Int> }

@@ -2,12 +2,12 @@
 import calls { Edit }
 import test_tabs { BrowserTab, css, open_tab }
 import server/scenarios
+import ../share/class_helpers { series_of }
 import ../share/details { Details, Level }
 import ../share/pose { Pose }
 import ./account { joined, sign_in_by_form, signed_in }
 import ./grouping { warriors_class }
 import ./main { play }
-import ./planner { series_of }
 import ./poses { hip_class, rename, slots_of }
 import ./review { publish, send_for_review }
 import ./timer_layout { Screen, misplaced, open_on_phone }

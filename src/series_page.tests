@@ -2,7 +2,7 @@
 import calls { Edit, Seen }
 import test_tabs { BoundingBox, BrowserTab, css, wait }
 import server/scenarios
-import ../share/class_helpers { slot_of }
+import ../share/class_helpers { series_of, slot_of }
 import ../share/details { Details }
 import ../share/pose { Pose }
 import ../share/sequence { Sequence }
@@ -12,7 +12,6 @@ import ./grouping { edit_series, sequence_of, ungrouped_warriors, warriors_class
 import ./library { sequence_on }
 import ./main { play }
 import ./people { invited }
-import ./planner { series_of }
 import ./planning_page { move_up }
 import ./poses { slots_of }
 import ./review { publish, send_for_review }

@@ -1,10 +1,10 @@
 // These tests break each rule in `State.rules` on purpose. The mutations never do, so nothing else
 // would notice if a rule were weakened or removed.
 
-import ../share/class_helpers { slot_of }
+import ../share/class_helpers { class, slot_of }
 import ../share/details { Title }
 import ../share/version { Timed }
-import ./planner { class }
+import ./planner
 
 // It fits 20 minutes and 40.
 fn sequence_with(pose_name: Title) -> Sequence {

@@ -1,5 +1,5 @@
 import ../share/pose { Range }
-import ./reach { entry_done }
+import ./planner_helpers { entry_done }
 
 test "a pose adds each time that it can be held for, as often as it's done" (
   totals: [Bool; 40],
