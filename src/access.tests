@@ -6,11 +6,14 @@ import server/two_worlds
 import ../share/class_helpers { series_of, slot_of }
 import ../share/series { Series }
 import ./account { joined, signed_in }
-import ./grouping { edit_series, sequence_of }
 import ./main { play }
 import ./people { invited }
-import ./poses { hip_class, rename, slots_of }
-import ./review { publish, reviewed_by, seen_by, send_for_review }
+import ./poses
+import ./review
+import ./server_helpers {
+  edit_series, hip_class, publish, rename, reviewed_by, seen_by, send_for_review, sequence_of,
+  slots_of,
+}
 import ./classes
 
 // This fails if a teacher can see or change another's class, or anyone can use what their role

@@ -6,7 +6,7 @@ import ../share/timeline
 import ./account { joined, signed_in }
 import ./main { play }
 import ./people { invited }
-import ./poses { hip_class, rename, slots_of }
+import ./server_helpers { hip_class, rename, slots_of }
 
 test "a teacher's list has their own classes, and a lead teacher's has everyone's"
     with scenarios, test_tabs {

@@ -7,8 +7,10 @@ import server/scenarios { TestClient }
 import ./account { signed_in }
 import ./main { play }
 import ./people { invited }
-import ./poses { hip_class, rename, slots_of }
-import ./review { TeachersSave, make_save, reviewed_by, seen_by, send_for_review }
+import ./review
+import ./server_helpers {
+  TeachersSave, hip_class, make_save, rename, reviewed_by, seen_by, send_for_review, slots_of,
+}
 import ./classes
 import ./history
 import ./library

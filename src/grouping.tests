@@ -3,50 +3,22 @@ import calls { Edit, Seen }
 import tasks
 import server/scenarios { TestClient, kill, start }
 import ../share/class_helpers { series_of, slot_of, standing, warriors }
-import ../share/details { Details }
 import ../share/pose { Pose }
 import ../share/sequence { Sequence }
 import ../share/series { Series }
 import ./account { joined, signed_in }
 import ./main { play }
 import ./people { invited }
-import ./poses { slots_of }
-import ./review { publish, reviewed_by, send_for_review }
+import ./poses
+import ./review
+import ./server_helpers {
+  edit_series, publish, reviewed_by, send_for_review, sequence_of, slots_of, ungrouped_warriors,
+  warriors_class,
+}
 import ./classes
 import ./library
 
 with scenarios
-
-pub fn ungrouped_warriors(teacher: TestClient) -> Text {
-  id = teacher.send(Server.classes.create(Details { title: "Warriors" }))
-  for slot in warriors().slots { teacher.send(Server.poses.add(id, none, slot.pose)) }
-  id
-}
-
-// In 20 minutes it has two rounds of Standing, with every pose at its shortest.
-pub fn warriors_class(teacher: TestClient) -> Text {
-  id = ungrouped_warriors(teacher)
-  slots = slots_of(teacher, id)
-  _ = teacher.send(Server.poses.add_series(id, Series {
-    ..standing,
-    first: slots[1].id,
-    last: slots[4].id,
-  }))
-
-  id
-}
-
-pub fn sequence_of(teacher: TestClient, id: Str) -> Sequence {
-  teacher.send(Server.classes.one(id)).sequence
-}
-
-// Changes the first series that was made.
-pub fn edit_series(teacher: TestClient, id: Str, changed: fn(Series) -> Series) {
-  group = sequence_of(teacher, id).groups[0]
-  _ = teacher.send(
-    Server.poses.update_series(id, group.id, Edit.of(group.series, changed(group.series)))
-  )
-}
 
 fn poses_in_series(teacher: TestClient, id: Str) -> Text {
   class = sequence_of(teacher, id)

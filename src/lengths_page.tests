@@ -7,13 +7,11 @@ import ../share/details { Details }
 import ../share/hold { clock }
 import ../share/pose { Pose }
 import ./account { joined, signed_in }
-import ./grouping { sequence_of, warriors_class }
 import ./main { play }
+import ./page_helpers { move_up, pick_suggestion }
 import ./people { invited }
-import ./planning_page { move_up, pick_suggestion }
-import ./poses { slots_of }
-import ./review { publish, send_for_review }
-import ./samples { sample }
+import ./poses
+import ./server_helpers { publish, sample, send_for_review, sequence_of, slots_of, warriors_class }
 import ./classes
 import ./library
 

@@ -3,9 +3,13 @@ import test_tabs { BrowserTab, css, wait }
 import server/scenarios { TestClient, anonymous, kill, start }
 import ./account { joined, signed_in }
 import ./main { play }
+import ./page_helpers { sequence_on }
 import ./people { id_of, invited }
-import ./poses { hip_class, rename, slots_of }
-import ./review { TeachersSave, make_save, publish, reviewed_by, seen_by, send_for_review }
+import ./review
+import ./server_helpers {
+  TeachersSave, hip_class, make_save, publish, rename, reviewed_by, seen_by, send_for_review,
+  slots_of,
+}
 import ./classes
 import ./samples
 
@@ -121,12 +125,6 @@ test "a release is made once and whole, even if the server crashes or its disk f
 }
 
 // ## Through the page
-
-pub fn sequence_on(tab: BrowserTab) -> List<Text> {
-  (starts, names, holds) =
-    (tab.texts(css(".start")), tab.texts(css(".steps h2")), tab.texts(css(".held")))
-  List.filled_by(names.size, i => "{starts[i]} {names[i]} {holds[i]}")
-}
 
 test "a member picks a length and reads its timed sequence" with test_tabs {
   play(() => {

@@ -7,10 +7,10 @@ import ../share/details { Details }
 import ../share/pose { Pose, Range, Rest }
 import ./account { signed_in }
 import ./main { play }
+import ./page_helpers { move_up, pick_suggestion }
 import ./people { invited }
-import ./poses { hip_class, rename, slots_of }
-import ./review { publish }
-import ./samples { sample }
+import ./poses
+import ./server_helpers { hip_class, publish, rename, sample, slots_of }
 import ./library
 import ./classes
 
@@ -80,11 +80,6 @@ test "a teacher builds a class from a suggested pose and one of their own" {
     expect tab.is_visible("1:30–8:00 · after Low lunge")
     expect tab.texts(css(".given")) == ["2 × 2:00", "8:00", "8:00"]
   })
-}
-
-pub fn pick_suggestion(tab: BrowserTab, name: Str) {
-  tab.type("Name", name)
-  tab.click(css("[role=option]", text: name))
 }
 
 test "picking a suggested name keeps a cue that the teacher wrote" {
@@ -238,12 +233,6 @@ test "poses are inserted, moved and removed, but never past their preparation" {
     tab.click("Add")
     expect names(tab) == "Tree, Lunge, Pigeon, Twist, Savasana"
   })
-}
-
-pub fn move_up(tab: BrowserTab, name: Str) {
-  tab.press_in("Move {name}", "space")
-  tab.press("up")
-  tab.press("space")
 }
 
 test "the final rest's times can be changed, even over a bad line" {

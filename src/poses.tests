@@ -1,43 +1,12 @@
 import tasks
 import server/scenarios { TestClient, kill, start }
 import ../share/class_helpers { slot_of }
-import ../share/details { Details }
-import ../share/pose { Range }
 import ./account { signed_in }
 import ./main { play }
 import ./people { invited }
+import ./server_helpers { hip_class, rename, slots_of }
 
 with scenarios
-
-pub fn slots_of(teacher: TestClient, id: Str) -> List<Slot> {
-  teacher.send(Server.classes.one(id)).sequence.slots
-}
-
-// Makes a class whose three versions are easy to work out by hand, and returns its id.
-// - In 20 minutes it's Lunge 2:00 a side, Pigeon 5:00 a side and a rest of 6:00.
-// - In 40 it also has Flow for 20:00, and in 60 everything is at its longest.
-pub fn hip_class(teacher: TestClient, title: details.Title = "Hips") -> Text {
-  id = teacher.send(Server.classes.create(Details { title }))
-  teacher.send(Server.poses.add(id, none, slot_of("Flow", 20m, 25m).pose))
-  teacher.send(Server.poses.add(id, none, slot_of("Lunge", 2m, 3m, :low, has_sides: true).pose))
-  needs: List<Text> = [slots_of(teacher, id)[1].id]
-  teacher.send(
-    Server.poses.add(id, none, slot_of("Pigeon", 5m, 7m, :high, has_sides: true, needs: needs).pose)
-  )
-  teacher.send(Server.poses.add(id, none, slot_of("Twist", 4m, 7m, :low).pose))
-
-  rest = teacher.send(Server.classes.one(id)).sequence.rest
-  _ = teacher.send(Server.poses.update_rest(id, Edit.of(rest, Rest {
-    ..rest,
-    time: Range.of(360, 480),
-  })))
-
-  id
-}
-
-pub fn rename(teacher: TestClient, id: Str, slot: Slot, name: details.Title) {
-  _ = teacher.send(Server.poses.update(id, slot.id, Edit.of(slot.pose, Pose { ..slot.pose, name })))
-}
 
 fn names(teacher: TestClient, id: Str) -> Text {
   slots_of(teacher, id).map(it => it.pose.name).join(" ")

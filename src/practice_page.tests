@@ -6,8 +6,8 @@ import ../share/details { Details }
 import ./account { joined, signed_in }
 import ./main { play }
 import ./people { invited }
-import ./poses { hip_class, rename, slots_of }
-import ./review { publish }
+import ./review
+import ./server_helpers { hip_class, publish, rename, slots_of }
 import ./classes
 
 with scenarios, test_tabs

@@ -5,9 +5,8 @@ import server/scenarios { TestClient }
 import ./account { signed_in }
 import ./main { play }
 import ./people { invited }
-import ./poses { hip_class, slots_of }
-import ./review { publish }
-import ./samples { sample }
+import ./poses
+import ./server_helpers { hip_class, publish, sample, slots_of }
 import ./library
 
 with scenarios, test_tabs

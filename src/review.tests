@@ -3,33 +3,18 @@ import tasks
 import server/scenarios { TestClient }
 import ../share/class_helpers { series_of, slot_of }
 import ../share/details { Details }
-import ../share/pose { Rest }
 import ../share/timeline
 import ./account { signed_in }
 import ./main { play }
 import ./people { invited }
-import ./poses { hip_class, rename, slots_of }
+import ./poses
+import ./server_helpers {
+  TeachersSave, hip_class, make_save, publish, rename, reviewed_by, seen_by, send_for_review,
+  slots_of,
+}
 import ./library
 
 with scenarios
-
-pub fn seen_by(person: TestClient, id: Str) -> Seen<Stamp> {
-  Seen.of(person.send(Server.classes.one(id)).reviewed.stamp)
-}
-
-pub fn reviewed_by(lead: TestClient, id: Str) -> Seen<Reviewed> {
-  Seen.of(lead.send(Server.classes.one(id)).reviewed)
-}
-
-pub fn send_for_review(teacher: TestClient, id: Str) {
-  teacher.send(Server.review.submit(seen_by(teacher, id)))
-}
-
-pub fn publish(teacher: TestClient, id: Str, lengths: List<Length> = [:short, :medium, :full]) {
-  send_for_review(teacher, id)
-  lead = signed_in("admin")
-  lead.send(Server.review.release(reviewed_by(lead, id), lengths))
-}
 
 test "only a lead teacher decides, and only on a class that's in review" {
   play(() => {
@@ -116,37 +101,6 @@ test "a withdrawal that a screen hasn't heard of stops a decision, which says al
     expect lead.send(Server.review.send_back(as_reviewed, "No")) fails e
       and e.message.contains("Someone else has edited it and withdrawn it.")
   })
-}
-
-// The saves that a teacher can make, apart from decisions.
-pub type TeachersSave =
-  | describe
-  | add_pose
-  | edit_pose
-  | move_pose
-  | remove_pose
-  | edit_rest
-  | add_series
-  | own_name
-
-pub fn make_save(teacher: TestClient, id: Str, save: TeachersSave) {
-  class = teacher.send(Server.classes.one(id))
-  (first, rest) = (class.sequence.slots[0], class.sequence.rest)
-  match save {
-    :describe => _ =
-      teacher.send(Server.classes.describe(id, Edit.of(class.details, Details { title: "Unread" })))
-    :add_pose => teacher.send(Server.poses.add(id, none, slot_of("Unread", 1m, 2m).pose))
-    :edit_pose => rename(teacher, id, first, "Unread")
-    :move_pose => teacher.send(Server.poses.move(id, first.id, none))
-    :remove_pose => teacher.send(Server.poses.remove(id, Seen.of(first)))
-    :edit_rest =>
-      _ = teacher.send(Server.poses.update_rest(id, Edit.of(rest, Rest { ..rest, cue: "Unread" })))
-    :add_series => _ = teacher.send(
-      Server.poses.add_series(id, series_of(class.sequence.slots[1], class.sequence.slots[2], 1, 2))
-    )
-    :own_name => _ =
-      teacher.send(Server.account.rename(Edit.of(teacher.send(Server.account.me()).name, "Unread")))
-  }
 }
 
 test "whatever a teacher saves after the lead teacher has looked, none of it reaches members" {

@@ -8,8 +8,12 @@ import ../share/pose { Pose }
 import ./account { signed_in }
 import ./main { play }
 import ./people { invited }
-import ./poses { hip_class, rename, slots_of }
-import ./review { TeachersSave, make_save, publish, reviewed_by, seen_by, send_for_review }
+import ./poses
+import ./review
+import ./server_helpers {
+  TeachersSave, hip_class, make_save, publish, rename, reviewed_by, seen_by, send_for_review,
+  slots_of,
+}
 import ./classes
 
 with scenarios, test_tabs

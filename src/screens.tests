@@ -6,11 +6,10 @@ import ../share/class_helpers { series_of }
 import ../share/details { Details, Level }
 import ../share/pose { Pose }
 import ./account { joined, sign_in_by_form, signed_in }
-import ./grouping { warriors_class }
 import ./main { play }
-import ./poses { hip_class, rename, slots_of }
-import ./review { publish, send_for_review }
-import ./timer_layout { Screen, misplaced, open_on_phone }
+import ./page_helpers { Screen, misplaced, open_on_phone }
+import ./poses
+import ./server_helpers { hip_class, publish, rename, send_for_review, slots_of, warriors_class }
 import ./classes
 import ./samples
 import ./people

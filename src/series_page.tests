@@ -8,14 +8,14 @@ import ../share/pose { Pose }
 import ../share/sequence { Sequence }
 import ../share/series { Series }
 import ./account { joined, signed_in }
-import ./grouping { edit_series, sequence_of, ungrouped_warriors, warriors_class }
-import ./library { sequence_on }
 import ./main { play }
+import ./page_helpers { move_up, sequence_on }
 import ./people { invited }
-import ./planning_page { move_up }
-import ./poses { slots_of }
-import ./review { publish, send_for_review }
-import ./samples { sample }
+import ./poses
+import ./server_helpers {
+  edit_series, publish, sample, send_for_review, sequence_of, slots_of, ungrouped_warriors,
+  warriors_class,
+}
 import ./classes
 
 with scenarios, test_tabs

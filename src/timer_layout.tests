@@ -8,32 +8,18 @@ import ../share/pose { Pose, Range, Rest }
 import ../share/series { Series }
 import ../share/timeline { Step }
 import ./account { joined, sign_in_by_form }
-import ./grouping { edit_series, warriors_class }
 import ./main { play }
+import ./page_helpers { Screen, is_inside, misplaced, open_on_phone }
 import ./people { invited }
-import ./poses { hip_class, rename, slots_of }
+import ./poses
 import ./practice_page { showing }
-import ./review { publish }
-import ./samples { sample }
+import ./server_helpers {
+  edit_series, hip_class, publish, rename, sample, slots_of, warriors_class,
+}
 import ./classes
 import ./library
 
 with scenarios, test_tabs
-
-pub data Screen { width: Int, height: Int }
-
-fn Screen.box(self) -> BoundingBox {
-  BoundingBox { x: 0.0, y: 0.0, width: F64(@width), height: F64(@height) }
-}
-
-// A touch screen has larger buttons, and has to be added before the first page.
-pub fn open_on_phone(path: Str, screen: Screen) -> BrowserTab {
-  tab = open_blank_tab()
-  tab.add_touch_screen()
-  tab.resize(screen.width, screen.height)
-  tab.visit(path)
-  tab
-}
 
 fn begin_on_phone(id: Str, screen: Screen) -> BrowserTab {
   (_, tab) = (joined("mia"), open_on_phone("/classes/{id}", screen))
@@ -41,28 +27,6 @@ fn begin_on_phone(id: Str, screen: Screen) -> BrowserTab {
   tab.click("Start")
   wait(500ms)
   tab
-}
-
-// A browser rounds a scroll position to a whole pixel.
-fn is_inside(inner: BoundingBox, outer: BoundingBox) -> Bool {
-  inner.x > outer.x - 1.0
-    and inner.y > outer.y - 1.0
-    and inner.x + inner.width < outer.x + outer.width + 1.0
-    and inner.y + inner.height < outer.y + outer.height + 1.0
-}
-
-// Says which of these parts aren't wholly on the screen, and which cover one another.
-pub fn misplaced(tab: BrowserTab, screen: Screen, parts: [Text]) -> List<Text> {
-  boxes = parts.map(part => tab.bounding_box(part))
-  var faults = List<Text>()
-  for at, box in boxes {
-    if not is_inside(box, screen.box()) { faults.push("{parts[at]} is off the screen") }
-    for earlier in 0..at {
-      if box.overlaps(boxes[earlier]) { faults.push("{parts[at]} covers {parts[earlier]}") }
-    }
-  }
-
-  faults
 }
 
 fn timer_parts() -> List<Text> {
