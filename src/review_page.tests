@@ -1,4 +1,5 @@
-// Scenes of a class's review, on the teacher's screens and the lead teacher's.
+// Scenes of a class's review, on the teacher's screens and the lead teacher's. Those of a
+// decision that's stopped are in decision_page.tests.
 import calls { Edit, Seen }
 import test_tabs { css, role, wait }
 import server/scenarios
@@ -9,7 +10,6 @@ import ./account { signed_in }
 import ./main { play }
 import ./people { invited }
 import ./poses
-import ./review
 import ./server_helpers {
   TeachersSave, hip_class, make_save, publish, rename, reviewed_by, seen_by, send_for_review,
   slots_of,
@@ -115,177 +115,6 @@ test "a class is sent back with a note, which its teacher sees until they send i
     expect tab.is_visible("Sent back: Pigeon is too long.")
     tab.click("Send for review")
     expect not tab.is_visible("Sent back: Pigeon is too long.")
-  })
-}
-
-test "Release is stopped once if the class was changed while the screen was out of sight" {
-  play(() => {
-    (ann, _) = invited("ann", :teacher)
-    id = hip_class(ann)
-    send_for_review(ann, id)
-    office = signed_in("admin").open_tab("/studio/{id}/review")
-    office.hide()
-    rename(ann, id, slots_of(ann, id)[0], "Headstand")
-    send_for_review(ann, id)
-    office.show()
-    office.click("Release to members")
-    expect office.has_text(css("body"), "has changed since")
-    expect ann.send(Server.classes.list())[0].on_offer.is_empty()
-    office.click("Release to members")
-    expect office.texts(css("hgroup .badge")) == ["Released"]
-  })
-}
-
-test "Release is stopped once if the class left review and came back, and a length stays left out" {
-  play(() => {
-    (ann, _) = invited("ann", :teacher)
-    id = hip_class(ann)
-    send_for_review(ann, id)
-    office = signed_in("admin").open_tab("/studio/{id}/review")
-    office.click("20 minutes")
-    rename(ann, id, slots_of(ann, id)[0], "Headstand")
-    wait(5s)
-    send_for_review(ann, id)
-    wait(5s)
-    office.click("Release to members")
-    expect ann.send(Server.classes.list())[0].on_offer.is_empty()
-    expect office.has_text(css("body"), "has changed since")
-    office.click("Release to members")
-    expect ann.send(Server.classes.list())[0].on_offer == [:medium, :full]
-  })
-}
-
-test "Release is stopped once after another lead teacher has withdrawn the class" {
-  play(() => {
-    ((ann, _), (lee, _)) = (invited("ann", :teacher), invited("lee", :lead))
-    id = hip_class(ann)
-    publish(ann, id)
-    send_for_review(ann, id)
-    office = signed_in("admin").open_tab("/studio/{id}/review")
-    office.click("20 minutes")
-    lee.send(Server.review.withdraw(id, Seen.of(1)))
-    wait(5s)
-    office.click("Release to members")
-    expect ann.send(Server.classes.list())[0].on_offer.is_empty()
-    expect office.has_text(css("body"), "Someone else has withdrawn it.")
-    office.click("Release to members")
-    expect ann.send(Server.classes.list())[0].on_offer == [:medium, :full]
-  })
-}
-
-test "a decision is stopped once if the class was edited since its screen was opened as a draft" {
-  play(() => {
-    (ann, _) = invited("ann", :teacher)
-    id = hip_class(ann)
-    office = signed_in("admin").open_tab("/studio/{id}/review")
-    (is_hidden, button) = (each(false, true), each("Release to members", "Send back"))
-    if is_hidden { office.hide() }
-    rename(ann, id, slots_of(ann, id)[0], "Headstand")
-    send_for_review(ann, id)
-    if is_hidden { office.show() }
-    wait(5s)
-    if button == "Send back" { office.type("Or ask for changes", "Slower") }
-    office.click(button)
-    expect ann.send(Server.classes.one(id)).status is :in_review
-    expect office.has_text(css("body"), "Someone else has edited it.")
-    office.click(button)
-    expect office.texts(css("hgroup .badge"))
-      == [if button == "Send back" { "Sent back" } else { "Released" }]
-  })
-}
-
-// What other people can do to a released class that's in review again, while a lead teacher's
-// screen is open on it.
-type Meanwhile = change_pose | take_back | send_back | release | withdraw_and_release
-
-test "whatever others do to a class, no first press decides on what the lead teacher didn't read" {
-  set_time_limit(3m)
-  play(() => {
-    ((ann, _), (lee, _)) = (invited("ann", :teacher), invited("lee", :lead))
-    id = hip_class(ann)
-    publish(ann, id)
-    send_for_review(ann, id)
-    office = signed_in("admin").open_tab("/studio/{id}/review")
-    (meanwhile, is_hidden) = (each(Meanwhile.all), each(false, true))
-    if is_hidden { office.hide() }
-    match meanwhile {
-      :change_pose => rename(ann, id, slots_of(ann, id)[0], "Headstand")
-      :take_back => ann.send(Server.review.take_back(seen_by(ann, id)))
-      :send_back => lee.send(Server.review.send_back(reviewed_by(lee, id), "Too hard"))
-      :release => lee.send(Server.review.release(reviewed_by(lee, id), [:full]))
-      :withdraw_and_release => {
-        lee.send(Server.review.withdraw(id, Seen.of(1)))
-        wait(5s)
-        lee.send(Server.review.release(reviewed_by(lee, id), [:full]))
-      }
-    }
-
-    wait(5s)
-    send_for_review(ann, id)
-    wait(5s)
-    if is_hidden { office.show() }
-
-    // Withdraw decides on the release that's on offer, and the others on the draft.
-    has_new_release = meanwhile is :release | :withdraw_and_release
-    button = if has_new_release {
-      each("Release to members", "Send back", "Withdraw")
-    } else {
-      each("Release to members", "Send back")
-    }
-
-    before = ann.send(Server.classes.list())
-    if button == "Send back" { office.type("Or ask for changes", "Slower") }
-    office.click(button)
-    if button == "Withdraw" { office.click("Withdraw it") }
-    expect ann.send(Server.classes.list()) == before
-    expect office.has_text(css("body"), "has changed since")
-  })
-}
-
-test "a lead teacher's own decisions stop nothing, and each release starts with every length" {
-  play(() => {
-    lead = signed_in("admin")
-    tab = lead.open_tab("/studio/{hip_class(lead)}/review")
-    tab.click("Send for review")
-    for minutes in [20, 40, 60] { tab.click("{minutes} minutes") }
-    tab.click("Release to members")
-    expect tab.is_visible("Choose a length to release.")
-    tab.click("40 minutes")
-    tab.click("Release to members")
-    tab.click("Send for review")
-    tab.click("Release to members")
-    expect tab.texts(css(".releases span")) == ["Release 2: 20, 40, 60 min", "Release 1: 40 min"]
-    tab.click("Withdraw")
-    tab.click("Withdraw it")
-    expect lead.send(Server.classes.list())[0].on_offer.is_empty()
-  })
-}
-
-test "a lead teacher's own edit and own new name stop nothing, even from another tab" {
-  play(() => {
-    lead = signed_in("admin")
-    id = hip_class(lead)
-    tab = lead.open_tab("/studio/{id}/review")
-    make_save(lead, id, each(TeachersSave.all))
-    wait(5s)
-    send_for_review(lead, id)
-    wait(5s)
-    tab.click("Release to members")
-    expect tab.texts(css("hgroup .badge")) == ["Released"]
-  })
-}
-
-test "Withdraw isn't stopped by an edit, which leaves the release as it was" {
-  play(() => {
-    (ann, _) = invited("ann", :teacher)
-    id = hip_class(ann)
-    publish(ann, id)
-    office = signed_in("admin").open_tab("/studio/{id}/review")
-    rename(ann, id, slots_of(ann, id)[0], "Headstand")
-    wait(5s)
-    office.click("Withdraw")
-    office.click("Withdraw it")
-    expect ann.send(Server.classes.list())[0].on_offer.is_empty()
   })
 }
 
