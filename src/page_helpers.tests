@@ -36,7 +36,7 @@ pub fn open_on_phone(path: Str, screen: Screen) -> BrowserTab {
 }
 
 // A browser rounds a scroll position to a whole pixel.
-pub fn is_inside(inner: BoundingBox, outer: BoundingBox) -> Bool {
+fn is_inside(inner: BoundingBox, outer: BoundingBox) -> Bool {
   inner.x > outer.x - 1.0
     and inner.y > outer.y - 1.0
     and inner.x + inner.width < outer.x + outer.width + 1.0

@@ -1,4 +1,4 @@
-// Scenes of a member practicing with the timer.
+// Scenes of a member practicing with the timer. Its layout is measured by test/timer*.py.
 import calls { Edit, Seen }
 import test_tabs { BrowserTab, css, wait }
 import server/scenarios
@@ -7,12 +7,12 @@ import ./account { joined, signed_in }
 import ./main { play }
 import ./people { invited }
 import ./review
-import ./server_helpers { hip_class, publish, rename, slots_of }
+import ./server_helpers { hip_class, publish, rename, slots_of, warriors_class }
 import ./classes
 
 with scenarios, test_tabs
 
-pub fn showing(tab: BrowserTab) -> Text {
+fn showing(tab: BrowserTab) -> Text {
   tab.texts(css(".stage h2, .countdown, .next, .remaining")).join(" | ")
 }
 
@@ -49,6 +49,40 @@ test "the timer goes through each step, stands still while it's paused, and ends
     expect showing(tab) == "That's the class"
     tab.click("Done")
     expect showing(tab) == ""
+  })
+}
+
+test "the timer goes on when the phone is turned" {
+  set_time_limit(2m)
+  play(() => {
+    (ann, _) = invited("ann", :teacher)
+    id = hip_class(ann)
+    publish(ann, id)
+    tab = begin_practice(id)
+    tab.resize(390, 664)
+    wait(130s)
+    tab.resize(664, 390)
+    expect showing(tab) == "Lunge, left side | 1:50 | Next: Pigeon, right side | 17:50 left"
+    wait(10s)
+    expect showing(tab) == "Lunge, left side | 1:40 | Next: Pigeon, right side | 17:40 left"
+  })
+}
+
+test "the timer shows the series, the round and the side" {
+  set_time_limit(2m)
+  play(() => {
+    (ann, _) = invited("ann", :teacher)
+    id = warriors_class(ann)
+    publish(ann, id)
+    tab = begin_practice(id)
+    expect tab.count(css(".player .round")) == 0
+    wait(280s)
+    expect showing(tab) == "Dog, right side | 0:20 | Next: Lunge, left side | 15:20 left"
+    expect tab.texts(css(".player .round")) == ["Standing, round 1 of 2"]
+
+    wait(210s)
+    expect showing(tab) == "Lunge, right side | 0:20 | Next: Warrior, right side | 11:50 left"
+    expect tab.texts(css(".player .round")) == ["Standing, round 2 of 2"]
   })
 }
 

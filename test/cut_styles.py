@@ -3,7 +3,7 @@
 import json
 
 import chromium
-from studio import call, running_server, sample
+from studio import call, running_server, sample, update_pose
 
 
 def style_of(tab, row, name, selector):
@@ -25,8 +25,7 @@ def color_of(tab, variable):
 
 def check_morning_flow(tab):
     class_id = sample("Morning flow")
-    tree = call("classes/one", id=class_id)["sequence"]["slots"][12]["pose"]
-    call("poses/update", class_id=class_id, id="tree", pose={"was": tree, "now": {**tree, "lengths": "hour_only"}})
+    update_pose(class_id, "tree", lengths="hour_only")
 
     tab.visit(f"/studio/{class_id}/review")
     clay, gray, plain = (color_of(tab, it) for it in ["--clay", "--muted-foreground", "--foreground"])

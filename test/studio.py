@@ -32,6 +32,12 @@ def pose_ids(class_id):
     return [slot["id"] for slot in call("classes/one", id=class_id)["sequence"]["slots"]]
 
 
+def update_pose(class_id, pose_id, **fields):
+    slots = call("classes/one", id=class_id)["sequence"]["slots"]
+    was = next(slot["pose"] for slot in slots if slot["id"] == pose_id)
+    call("poses/update", class_id=class_id, id=pose_id, pose={"was": was, "now": {**was, **fields}})
+
+
 def sample(title):
     call("samples/load")
     return next(it["id"] for it in call("classes/list") if it["title"] == title)
