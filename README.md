@@ -1,17 +1,33 @@
 # Stillpoint
 
-A yoga studio's class planner. A teacher lists an hour's poses once, and it derives the 20, 40 and 60 minute versions, with a reason for every cut. Poses can be grouped into a series, which is done all on the right and then all on the left, and loses rounds before any pose is dropped. A pose can be saved for the longer versions, and is then left out of the others. A lead teacher reviews and releases them. Members pick a length, and read the timed sequence or follow it with a timer. NOTES.md has the rules.
+Stillpoint is a web app that turns a yoga studio's hour-long classes into shorter ones for practice at home. A teacher lists a class's poses once, each with a shortest and a longest time, a priority and any pose that prepares for it. The app derives the 20, 40 and 60 minute versions, and gives a reason for every cut. A lead teacher reviews and releases them. Members pick a length, and read the timed sequence or follow it with a timer.
 
-## Starting it
+A teacher can also save a pose for the longer versions, or group poses into a series, which is done all on the right and then all on the left. NOTES.md has the rules, and AGENTS.md says how to work on the code.
+
+## Trying it
+You need Stet, and Node 22.15 or later. Start the server from this folder:
+
     ADMIN_EMAIL=you@example.com ADMIN_PASSWORD=a-long-password stet run --watch
 
-Open http://127.0.0.1:8081 and sign in with those, as the first lead teacher. An empty Studio offers four sample classes, one with a series, and People is where you invite teachers. `stet run` prints the mail that it would send. It needs Node 22.15 or later.
+1. Open http://127.0.0.1:8081, and sign in with that address and password. You're the first lead teacher, so you can both write a class and release it.
+2. Go to **Studio**, press **Add four sample classes**, and open **Morning flow**. Its 20 minute version has 12 of its 18 poses, and a final rest of 3:15. The first of the six that are dropped is Seated twist: "Low priority. Even with every pose at its shortest the class was 5:30 over, and this saves 1:30."
+3. Press **Send for review**, and open the **Review** tab, which has the versions side by side. Triangle reads Dropped, 2 × 1:00 and 2 × 1:30, and the totals are 20:00, 40:00 and 60:00.
+4. Press **Release to members**.
+5. Go to **Classes**, which is what members see. Morning flow is there, with "20 min · 12 poses · 3:15 rest". Open it to read the timed sequence, or press **Start** there for the timer.
 
-    stet test     # add --scripts for the built server, which needs Chromium and Python
-    stet prove
-    stet accept   # records the saved types, after they change
+| Starts at | Pose | Held for |
+|-|-|-|
+| 0:00 | Seated breathing | 1:00 |
+| 1:00 | Cat and cow | 0:45 |
+| 1:45 | Downward dog | 0:45 |
+| 2:30 | Sun salutations | 3:15 |
+| 5:45 | Low lunge, right side | 0:45 |
+| 6:30 | Low lunge, left side | 0:45 |
+| … | twelve more steps | … |
+| 16:45 | Savasana | 3:15 |
+| 20:00 | End of class | |
 
-share/ has what a class and a version are. In src/, planner.stet derives a version, state.stet has the saved data and its rules, and access.stet says who may do what. site/ is the page.
+You invite teachers from **People**, and members join from the sign-in screen with **Create an account**. `stet run` prints the mail that it would send them.
 
 ## The timer's limits
 The bell keeps time in a hidden tab, but can't ring while a device stops the page or its sound altogether, as a locked phone may. The bells that are missed then don't ring afterwards, and the next comes on time.
@@ -19,86 +35,45 @@ The bell keeps time in a hidden tab, but can't ring while a device stops the pag
 The whole timer fits a screen from 360 by 560, or 640 by 300, with the browser's text from 100% to 150%. Its text grows only as far as there's room, which on the smallest screens is very little. Above 150% nothing is promised.
 
 ## How sure each rule is
-The proofs are about calls that return, and take Stet's store and sign-in on trust. None covers the page.
+A rule that's *proved* holds for every input, in any call that returns. One that's *checked* is tested as the server runs, so a mistake gives an error in place of a bad class. One that's *only tested* has been tried on some inputs. The proofs take Stet's store and sign-in on trust, and none covers the page.
 
-**Checked as the server runs,** so that a mistake gives an error in place of a bad class:
-- A version adds up, has every pose's preparation, keeps each time in its range, and has no pose that's saved for a longer version. Each series in it has its first pose, which is its way in, and a number of rounds that its teacher allowed.
-- A release has the class's own poses in order, each in its own series, with every essential one. It's proved that this check lets nothing else through.
-- A series has two poses or more, begins with one that has sides, and overlaps no other.
-- Only a lead teacher can set someone else's name.
+Run `stet prove` for the proofs and `stet test` for the tests. `stet test --scripts` also tests the built server, with Chromium and Python.
 
-The first three are checked whenever one is made or read back, and the last at each change.
+### Versions
+- **Checked:** A version adds up, has each pose's preparation and each series' first pose, keeps to the teacher's times and rounds, and has nothing that's saved for a longer version. A release has the class's own poses in order, with every essential one. A series has two poses or more, begins with one that has sides, and overlaps no other.
+- **Proved:** A version's timed sequence adds up exactly, and ends with the final rest. It has the version's poses in order, each after its preparation and within its times. The left side follows the right with the same poses, rounds and times.
 
-**Proved of the timed sequence that's made from a version** (share/timeline.stet):
-- It adds up exactly to the advertised time, and ends with the final rest.
-- The left side has the same poses as the right, in the same order, in the same rounds and for the same times.
-- Outside a series, each right side is followed at once by the left. A series is done all on the right and then all on the left, for each of its rounds in turn, with nothing in between.
-- No pose comes without its preparation before it, or is held for more or less time than its teacher allowed.
-- It has each of the version's poses in order, and just once if left sides and later rounds aren't counted. For a released version, that's the teacher's order.
+### The planner
+- **Proved, a step at a time:** A pose is left out just when it's saved for a longer version, or needs one that's left out. A length that leaves out an essential pose is refused, and an essential pose is never dropped. No round is cut if shortening is enough, and no pose is dropped if it's enough with the rounds that are left.
+- **Only tested:** The finished version has just what those steps keep, and the sums that say whether shortening is enough are right. Each series starts with its most rounds. The right rounds and poses go, and a version is found if there is one with the rounds that are left. Those choices are compared with slow models, on classes of up to 12 poses at 20 minutes. The explanations and the sharing of spare time are only tested too.
 
-**Proved of the planner's steps** (src/lineup.stet, src/rounds.stet, src/dropping.stet). It leaves out what's saved for a longer version, then cuts rounds, and then drops poses:
-- A pose is left out if it's saved for a longer version, or if its preparation or way in is left out. No other pose is. If every pose may be in the version, they all go on to the next step, in order.
-- A length that leaves out an essential pose is refused.
-- No round is cut if shortening the poses is enough.
-- An essential pose is never dropped. No pose is if shortening is enough with the rounds that are left.
+The planner doesn't go back to try other rounds. It can also give up, and then says so. In the classes tried, that takes some 40 poses whose times hardly vary.
 
-Each step is proved by itself. That the finished version has just the poses and rounds that the steps keep is only tested. So are the sums that say whether shortening is enough, and that each series starts with its most rounds. It's also only tested that a class whose poses are all for every length has the same versions as before there was that choice.
+### Editing
+- **Proved:** Only its teacher or a lead teacher can change a draft, and an edit takes it out of review. An edit that's accepted saves what the request asked for, and leaves the class's other poses and every other class alone. A copy has its class's summary, level, poses, series and final rest.
+- **Checked:** Only a lead teacher can set someone else's name.
+- **Only tested:** A valid request is accepted. A series has the right poses after one of them is moved or removed. Sending for review, sending back, taking back and deleting are refused from a screen that's behind.
 
-**Proved of every change to the saved data** (src/state.stet):
-- A release is never changed or removed, and only a lead teacher can add one or change what's on offer.
-- A new release has just the description, poses, series and rest of a class that was in review. Its versions are the planner's for that class, and no two have one length.
-- A new release takes the place of the last. One that was replaced or withdrawn never comes back, and a deleted class isn't on offer.
-- Only its teacher or a lead teacher can change a draft. Each change is a new revision, and an edit takes the class out of review.
-- Each edit, release or withdrawal of a class adds to the count of its changes by whoever made it.
+### Releases
+- **Proved:** Only a lead teacher's release or withdrawal changes what's on offer, and only for that class. A release is never changed or removed, and never comes back once it's replaced or withdrawn. It has the class that was in review, in the planner's versions, which are those that the review screen is sent. It has just the revision, teacher's name, versions and lengths that the request names. Each edit, release and withdrawal is counted, and Release and Send back are refused unless the request has the count of other people's changes.
+- **Only tested:** That count is added up rightly, and the screen sends what it showed. So it's only tested that a decision is stopped once after someone else's change, and not after one's own.
 
-These don't cover rows that an earlier build saved. But the server won't start on rows that offer a deleted class, or any release but a class's latest.
+The proofs about saved data cover this build's changes, and not the rows that another build saved.
 
-**Proved of a teacher's edits** (src/poses.stet, src/classes.stet, share/sequence.stet), when the server accepts one:
-- An edit of a pose, a series, the final rest or the description saves every field as the request has it. Adding a pose, and making or ungrouping a series, save what was asked for.
-- Moving or removing a pose changes no other pose, and no series' name or rounds. Only the series that it was in can get a new first or last pose, or be ungrouped. What becomes of that series is only tested.
-- Everything else in the class stays as it was, except that it may leave review. No other class changes. That a form sends what was typed is only tested.
-- A copy has its class's summary, level, poses, series and final rest, and a name that begins with its class's. It belongs to whoever made it, and no other class changes.
+### What people can see
+- **Proved:** Members are sent just the classes on offer, each with the description, teacher and timed sequences that it was released with. Only its teacher or a lead teacher can open a draft. A member or another teacher who asks for one, or for its history, can't tell whether it exists.
+- **Only tested:** The rest of a class's card is right, members are sent nothing of a pose that's left out, and the other routes give nothing away.
 
-**Proved of a lead teacher's decision** (src/classes.stet, src/review.stet):
-- The review screen is sent the saved class and the planner's versions of it.
-- A release is made only of the revision, the teacher's name and the versions that the request names, at just the lengths that it asks for. That the request names what the screen showed is only tested.
-- Release and Send back are refused unless the request has the true count of other people's changes to the class. Adding that count up is only tested, and so is that the screen sends the one that it was opened or last stopped with.
-- A withdrawal goes through if it names the release that's on offer, and is refused otherwise.
-- Releasing or withdrawing one class leaves every other on offer as it was.
-- No other save changes what's on offer, whoever makes it. The compiler checks that only those two can reach it (src/main.stet).
-
-**Proved of what members are sent** (src/library.stet): the list has just the classes on offer at the chosen length, each with the description and the teacher that it was released with. The rest of each card isn't proved. A class that's on offer comes with the timed sequence of each released version, and any other is refused.
-
-**Proved about drafts** (src/access.stet, src/privacy.stet):
-- One function opens them, and only for their teacher or a lead teacher. The two queries that show classes to members never call it.
-- No draft makes any difference to the reply for a released class.
-- A member or another teacher who asks for a draft or its history gets the same refusal whether or not it exists. That the other routes give nothing away is only tested.
-
-**Only tested:**
-- That the planner finds a version when there is one with the rounds that are left, and drops nothing more important than it must. It doesn't go back to try other rounds. Its exact choice is compared with trying every one on classes of up to 12 poses, at 20 minutes and with a fixed rest, also with its limits turned down until it reaches them. Classes of up to 120 poses are built around a version that it has to match or better.
-- Which rounds are cut or spared, and which poses go after that. Both are compared with a slow model, on classes of 9 poses with a few series, at 20 minutes, also with some poses left out.
-- Which poses a series has after a move or a removal, and when that's refused, which is compared with a model too.
-- That when the planner gives up, it says so and offers no version at that length. In the classes tried, that takes some 40 poses or more, whose times hardly vary and many of which need a preparation.
-- The explanations, including that the reason for each drop, each round and each pose that's left out is true, and how spare time is shared.
-- That members are sent nothing of a pose that's left out.
-- That each drag handle is level with its pose, in Chromium at 1280 and 360 wide.
-- That the Studio's list still opens with 1,000 of the largest classes. The compiler checks that it never runs the planner.
-- That a valid request is accepted, and that sending for review, sending back, taking back and deleting are refused from a screen that's behind.
-- That every screen fits a touch screen, in Chromium at 11 widths from 360 with the longest names. So do the dialogs. That's at the usual size of text. At 150%, screens other than the timer can slide sideways on a small phone.
-- That the whole timer fits the screen, in Chromium with a touch screen. Every step of a class with extreme names and cues, with series and without, is measured on 11 screens at the usual size of text, and on 9 with text up to 150% (test/large_text.py).
-- All that the page shows and sends, including a class that changes under an open review screen, or one that's withdrawn or released again during a practice. The timer's keeping a phone awake isn't tested.
-- That a pose's form saves just the preparations that it shows, and that Release and Send back are stopped once after someone else's change and not after one's own. Both are tried on drawn runs of events.
-- That each bell rings once and on time, and no other does. test/bell.py compares 20 drawn practices with a model, in Chromium on made-up clocks, as they're hidden, stopped, paused, skipped, muted and closed. slow/bell_in_real_time.py listens to Morning flow in a hidden tab on the real ones. No phone or other browser has been tried.
+### The page
+All of this is **only tested**, in a simulated browser or in Chromium, and never on a real phone. That covers what each screen shows and sends, how it fits a touch screen from 360 wide, and the timer's layout and bell. With text at 150%, screens other than the timer can slide sideways on a small phone. The timer's keeping a phone awake isn't tested.
 
 ## Stet's parts
 The page uses the look, data_table, sortable, diff_view, combobox, dialog, menus, tabs, toasts, notices and icons. It leaves out shortcuts, since the timer's one key is Space on its focused button, and tooltips, since nothing that someone needs is behind a hover. The pose list is sortable and not a data_table, whose rows can't be dragged.
 
 ## Putting it online
-Stet's pages are experimental, and `stet doc KNOWN.pages` lists their known bugs.
+Stet's pages are experimental. Don't go back to an earlier build without a backup from that time, since it may not start on data that a later one has saved.
 
-Once a class has a series, a build from before series won't start on the data. The same goes for a pose that's saved for the longer versions. And once a class has been edited, released or withdrawn in this build, one from before changes were counted won't start.
-
-For a hosting service, run `stet release --verify --target x86_64-linux-gnu` and then `stet deploy docker`, which adds a Dockerfile and out/backup. Ship everything in out/, and give it these settings. `stet doc DEPLOY BACKUPS` has the rest.
+For a hosting service, run `stet release --verify --target x86_64-linux-gnu` and then `stet deploy docker`, which adds a Dockerfile and out/backup. `stet help deploy` lists the other targets. Ship everything in out/, and give it these settings:
 - HOST=0.0.0.0 serves other machines, and PORT is 8080 by default. HOSTS lists the names that people call it by, separated by commas, such as notes.example.com or a router's nas.lan or nas.fritz.box. The server refuses any other, apart from an address or a local name such as localhost.
 - STET_BEHIND_PROXY=https says that a proxy in front of it handles TLS. With no proxy, as on a local network, set it to `none`. Passwords and cookies then travel unencrypted.
 - DATA is the folder that it saves in, which has to be on a disk that lasts. After the first start, set DATA_THERE=1, so that it won't start empty if that disk is missing. Back it up with `out/backup --from FOLDER --to NEW_FOLDER`, and never with cp.
