@@ -15,6 +15,12 @@ import ./state { Draft, Release, State }
 export mutation submit(edit db: State, edit tx: Tx, seen: Seen<Stamp>) {
   claim identical(db.on_offer, (old db).on_offer)
 
+  // It ends up in review, which is why `State.rules` doesn't need this change to be counted.
+  claim if succeeds {
+    db.drafts.row(seen.value.id) is some(stored)
+      and access.open(stored, tx.user_id, tx.role)?.stage is some(:in_review)
+  }
+
   class = class_as_seen(db, tx, seen)
   if planner.lengths_that_fit(class.draft.sequence).is_empty() {
     fail calls.invalid("The class doesn't fit any length yet, so there's nothing to review.")
