@@ -59,6 +59,9 @@ def wait_for_server():
 
 @contextlib.contextmanager
 def running_server():
+    # The scripts all start at once, and this gives play.sh its second or two alone. On a busy machine
+    # it can fail with ENOTEMPTY, as it removes its Chromium's profile.
+    time.sleep(5)
     settings = {"ADMIN_EMAIL": LOGIN["email"], "ADMIN_PASSWORD": LOGIN["password"]}
     server = subprocess.Popen([os.environ["PROGRAM"]], env={**os.environ, **settings},
                               stderr=subprocess.DEVNULL)
